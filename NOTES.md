@@ -1,0 +1,33 @@
+# Notes
+
+## Open questions
+- **Can a trailer pass from one carrier to another?** Here it has one carrier. Changing that is a correction, which moves all of its stays, past ones too. Two carriers can't share a number.
+- **Should a month be closed once it's invoiced?** Here a statement always follows the accepted lists, so a late list or a decision on a typo can change an earlier month. Taxes and payments are left to the yard's invoicing.
+- **Is there a longest gap that may be bridged?** The brief gives none, so there's none. The manager sees how many nights a list would infer before accepting it.
+- **Can two guards share a night?** Here they can. A trailer was seen that night if it's on any of the night's accepted lists.
+- **Do the guards need Spanish?** The brief is in English, and so is the app.
+
+## Rules that always hold
+1. A night with an accepted list is billed, as witnessed, for just the trailers on that list.
+2. A night without one is billed, as inferred, only if the trailer is on the nearest accepted lists on both sides. A list that's waiting, returned or withdrawn counts for nothing.
+3. Nobody is charged twice for a trailer's night.
+4. A suspected typo is never merged without the manager's decision, and a merge never changes what the guard wrote.
+5. Carriers never see another carrier's trailers, even as the other half of a typo.
+6. Only a guard hands in a list, in their own name, for a night that has begun.
+7. Only a manager accepts or returns a list, and nobody accepts their own.
+8. An accepted list's numbers can't be changed, and no list or line of its history is ever erased.
+9. A new price never reaches back to a night that's already billed.
+10. Only a manager says whose a trailer is, whom an account works for, and what a night costs.
+
+Who may see and do what:
+
+| Person | Sees | Does |
+|-|-|-|
+| Manager | Everything | Accepts and returns lists, decides typos, assigns trailers, sets prices, gives roles |
+| Guard | Their own lists, and which nights have an accepted one. No stays, carriers or prices | Hands in, corrects and withdraws their own lists |
+| Carrier | Their company's trailers, stays and statements, and which nights have an accepted list | Only reads |
+| Newcomer | Nothing, until a manager gives them a role | Nothing |
+
+## Other rules
+- A night is named for the date of its evening, and begins at 6 pm on the yard's clock.
+- Capitals, spaces, hyphens and dots in a trailer number don't matter, so "tx-4821" is TX4821. A number has 2 to 12 letters and digits.
