@@ -1,0 +1,15 @@
+expect parse(each("TX4821", "tx-4821", "TX 48 21", "t.x.4821")) == "TX4821"
+expect parse(each("", "7", "--", "TX/4821", "AÑO12", "1234567890123")) is none
+expect parse("123456789012") == "123456789012"
+
+test "a list has each number once, and sets aside what isn't one" {
+  reading = read_all("tx-4821\r\n\n 53012, TX 4821; 77B\t48?1\ntx4821")
+  expect reading.numbers == ["TX4821", "53012", "77B"]
+  expect reading.repeated == ["TX4821"]
+  expect reading.unreadable == ["48?1"]
+}
+
+test "a list reads back as it was saved" (typed: Text) {
+  numbers = read_all(typed).numbers
+  expect read_all(numbers.join("\n")) == Reading { numbers }
+}

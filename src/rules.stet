@@ -1,0 +1,54 @@
+// The rules that every change has to follow, whichever mutation makes it. If one is broken, nothing
+// is saved. Each `proved require` has `stet prove` show that no mutation can break its rule.
+part of state
+
+pub State is saved_state.Stored {
+  keeps_members = true
+  keeps_jobs = true
+  staff_role = Role.manager.rank()  // The lowest rank for an export that takes `Staff`.
+
+  fn rules(before: State, after: State, edit tx: saved_state.Tx) {
+    // A new table won't compile until it's listed here.
+    State { names, lists, clock } = after
+    role = roles.with_rank(tx.role)
+    is_manager = tx.role >= Role.manager.rank()
+
+    only_own_name = names.all_changes(before.names, (member_id, _, _) => member_id == tx.user_id)
+    tx.guard_rule("only a manager can set someone else's name", only_own_name or is_manager)
+
+    steps_are_allowed = lists.all_changes(before.lists, (key, old_row, new_row) => {
+      row = new_row else return false
+      list = row.read(private_rows.read_as(key.1)) else return false
+      earlier = old_row?.read(private_rows.read_as(key.1))
+      may_move(earlier?.status, list.status, role, is_author: key.1 == tx.user_id)
+        and keeps_the_record(earlier else NightList {}, list, tx.user_id)
+    })
+
+    kept_steps =
+      tx.keeps_rule("a list only takes allowed steps, and records them", steps_are_allowed)
+    proved require kept_steps
+
+    nights_have_begun = lists.all_changes(before.lists, (key, old_row, _) => {
+      old_row is not none or key.0 <= clock.latest_night(tx.now)
+    })
+
+    kept_nights = tx.keeps_rule("a list is for a night that has begun", nights_have_begun)
+    proved require kept_nights
+  }
+}
+
+// Who may give a list which status. `from` is none for a new list.
+table may_move(from: Status?, to: Status, role: Role, is_author: Bool) -> Bool {
+  some(:accepted) | :waiting | _      | _    => false
+  _               | :waiting | :guard | true => true
+  _               | _        | _      | _    => false
+}
+
+// Numbers only change as a list is handed in, and its history gains a line that says who acted.
+fn keeps_the_record(earlier: NightList, list: NightList, user_id: Str) -> Bool {
+  if list.status != :waiting and list.numbers != earlier.numbers { return false }
+  step = list.history.last() else return false
+  step.status == list.status
+    and step.by_id == user_id
+    and list.history[..list.history.size - 1] == earlier.history[..]
+}

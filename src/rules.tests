@@ -1,0 +1,66 @@
+// These tests break each rule on purpose. The mutations never do, so nothing else would notice if a
+// rule were weakened or removed.
+import ./scene { february }
+
+const now = february(28).start_of_day()
+
+// Whether the rules let someone make this edit. "mia" is a manager, "cora" works for a carrier, and
+// anyone else is a guard.
+fn passes(before: State, user_id: Str, make_edit: fn(edit State)) -> Bool {
+  role: Role = match user_id {
+    "mia" => :manager
+    "cora" => :carrier
+    else => :guard
+  }
+
+  var after = copy before, tx = saved_state.fake_tx(user_id, now, role.rank())
+  make_edit(edit after)
+  saved_state.run_rules(before, after, edit tx)
+  tx.broken_rule is none
+}
+
+fn marked(take list: NightList, status: Status, by_id: Str) -> NightList {
+  list.mark(status, by_id, now)
+  list
+}
+
+fn list_by(guard_id: Str, status: Status = :waiting) -> NightList {
+  marked(NightList { numbers: ["TX4821"] }, status, guard_id)
+}
+
+// Whether someone may save `list` in place of `earlier`, as a guard's list for February 1.
+fn may_save(user_id: Str, earlier: NightList?, list: NightList, guard_id: Str = "gus") -> Bool {
+  var before = State {}
+  if earlier is some(saved) { before.put_list(february(1), guard_id, saved) }
+  passes(before, user_id, db => db.put_list(february(1), guard_id, list))
+}
+
+test "only a manager can set someone else's name" {
+  expect passes(State {}, each("gus", "mia"), db => db.names.put("gus", "Gus"))
+  expect not passes(State {}, each("lupe", "cora"), db => db.names.put("gus", "Gus"))
+}
+
+test "only a guard hands in a list, and in their own name" {
+  expect may_save("gus", none, list_by("gus"))
+  expect not may_save("lupe", none, list_by(each("gus", "lupe")))
+  other = each("mia", "cora")
+  expect not may_save(other, none, list_by(other), guard_id: other)
+}
+
+test "a list is for a night that has begun" {
+  expect passes(State {}, "gus", db => db.put_list(february(27), "gus", list_by("gus")))
+  expect not passes(State {}, "gus", db => db.put_list(february(28), "gus", list_by("gus")))
+}
+
+test "a guard can correct a list unless it has been accepted" {
+  earlier = list_by("gus", status: each(Status.all))
+  corrected = marked(NightList { ..earlier, numbers: ["TX4827"] }, :waiting, "gus")
+  expect may_save("gus", earlier, corrected) == (earlier.status != :accepted)
+}
+
+test "no list or line of its history is erased" {
+  var before = State {}
+  before.put_list(february(1), "gus", list_by("gus"))
+  expect not passes(before, each("gus", "mia"), db => db.lists.remove((february(1), "gus")))
+  expect not may_save("gus", list_by("gus", status: :returned), list_by("gus"))
+}

@@ -1,0 +1,21 @@
+// Which night it is at the yard.
+import time { Date }
+import tzdata
+
+// The border's time zones, from west to east.
+pub table YardClock | zone_name: Str          | cities: Str {
+  tijuana           | "America/Tijuana"       | "Tijuana, Tecate, Mexicali"
+  sonora            | "America/Hermosillo"    | "San Luis Río Colorado, Nogales, Agua Prieta"
+  juarez            | "America/Ciudad_Juarez" | "Ciudad Juárez"
+  matamoros         | "America/Matamoros"     | "Ojinaga, Piedras Negras, Nuevo Laredo, Reynosa, Matamoros"
+}
+
+const nightfall_hour = 18
+
+// The latest night that has begun. A night is named for the date of its evening.
+pub fn YardClock.latest_night(self, now: Moment) -> Date {
+  zone = tzdata.load(@zone_name) else panic("every border zone is in tzdata")
+  local = zone.to_local(now)
+  if local.time.hour >= nightfall_hour { return local.date }
+  local.date.plus_days(-1) else panic("the calendar began long ago")
+}
