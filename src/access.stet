@@ -39,3 +39,24 @@ pub fn State.own_list(self, user: User, night: Date) -> NightList? {
   stored = try @lists.get((night, user.id))
   open_list(user, stored) else panic("a list is saved under its guard's id")
 }
+
+pub fn State.list_to_review(self, user: User, night: Date, guard_id: Str) -> NightList {
+  permit(user, :manage)
+  stored = @lists.get((night, guard_id)) else fail calls.not_found("There's no such list.")
+  open_list(user, stored) else panic("a manager may read any list")
+}
+
+// In the order of their nights.
+pub fn State.all_lists(self, user: User) -> List<FiledList> {
+  permit(user, :manage)
+  @lists.all().map(row => {
+    (night, guard_id) = row.key()
+    list = open_list(user, row.value()) else panic("a manager may read any list")
+    FiledList { night, guard_id, list }
+  })
+}
+
+// A guard who has become a manager can't vouch for their own walk.
+pub fn may_accept(user: User, guard_id: Str) -> Bool {
+  is_allowed(user, :manage) and user.id != guard_id
+}

@@ -5,7 +5,9 @@ import time { Date }
 pub data Walk { night: Date, trailers: Set<Text> }
 
 pub type Ledger { pub readonly walks: List<Walk> = [] }
-  claim every j in 0..@walks.size { every i in 0..j { @walks[i].night < @walks[j].night } }
+  claim every j in 0..@walks.size {
+    every i in 0..j { @walks[i].night < @walks[j].night }
+  }
 
 pub fn Ledger.new() -> Ledger { Ledger {} }
 
@@ -34,6 +36,12 @@ pub fn Ledger.walk_on(self, night: Date) -> read Walk? {
   if walk.night == night { walk } else { none }
 }
 
+pub fn Ledger.walk_before(self, night: Date) -> read Walk? { @walks.get(@count_before(night) - 1) }
+
+pub fn Ledger.walk_after(self, night: Date) -> read Walk? {
+  @walks.get(@walks.partition_point(walk => walk.night <= night))
+}
+
 pub type Evidence = witnessed | inferred
 
 spec fn Ledger.is_on_list(self, trailer: Str, night: Date) -> Bool {
@@ -57,7 +65,10 @@ pub fn Ledger.evidence(self, trailer: Str, night: Date) -> Evidence? {
 
   // Nobody pays for a night when a guard looked and didn't find their trailer, or for one before
   // it was first seen or after it was last seen.
-  claim every walk in @walks { if walk.night == night and not walk.trailers.has(trailer) { result is none } }
+  claim every walk in @walks {
+    if walk.night == night and not walk.trailers.has(trailer) { result is none }
+  }
+
   claim result is none or any walk in @walks { walk.night <= night and walk.trailers.has(trailer) }
   claim result is none or any walk in @walks { walk.night >= night and walk.trailers.has(trailer) }
 

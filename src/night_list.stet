@@ -1,5 +1,7 @@
 // One guard's list for one night, as it's saved.
+import time { Date }
 import ../share/trailer_number { TrailerNumber }
+import ./ledger { Ledger }
 
 pub type Status = waiting | accepted | returned | withdrawn
 
@@ -16,3 +18,19 @@ pub fn NightList.mark(edit self, status: Status, by_id: Str, at: Moment, note: S
   @status = status
   @history.push(Step { status, by_id, at, trailer_count: @numbers.size, note })
 }
+
+// A list, with the night and the guard that it's saved under.
+pub data FiledList { night: Date, guard_id: Text, list: NightList }
+
+// The ledger that these lists make, given in the order of their nights. Only accepted ones count.
+pub fn to_ledger(lists: [FiledList]) -> Ledger {
+  var ledger = Ledger()
+  for filed in lists {
+    if filed.list.status == :accepted { ledger.add_list(filed.night, filed.list.counted()) }
+  }
+
+  ledger
+}
+
+// The trailers that this list vouches for.
+pub fn NightList.counted(self) -> List<Text> { @numbers.map(number => Text(number)) }

@@ -23,7 +23,7 @@ fn set_up_users(name: Str) -> Customer {
   Customer {
     people: [guard],
     staff: [copy manager],
-    staff_only: ["/_calls/people/*"],
+    staff_only: ["/_calls/people/*", "/_calls/reviews/*"],
     refused: [(signed_out, "/_calls/account/me")],
     leavers: [(leaver, manager.new_call(Server.people.set_disabled(leaver_id, true)))],
   }

@@ -39,9 +39,12 @@ pub State is saved_state.Stored {
 
 // Who may give a list which status. `from` is none for a new list.
 table may_move(from: Status?, to: Status, role: Role, is_author: Bool) -> Bool {
-  some(:accepted) | :waiting | _      | _    => false
-  _               | :waiting | :guard | true => true
-  _               | _        | _      | _    => false
+  some(:accepted)                   | :waiting   | _        | _     => false
+  _                                 | :waiting   | :guard   | true  => true
+  some(:waiting) or some(:returned) | :withdrawn | :guard   | true  => true
+  some(:waiting)                    | :accepted  | :manager | false => true
+  some(:waiting) or some(:accepted) | :returned  | :manager | _     => true
+  _                                 | _          | _        | _     => false
 }
 
 // Numbers only change as a list is handed in, and its history gains a line that says who acted.

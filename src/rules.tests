@@ -64,3 +64,23 @@ test "no list or line of its history is erased" {
   expect not passes(before, each("gus", "mia"), db => db.lists.remove((february(1), "gus")))
   expect not may_save("gus", list_by("gus", status: :returned), list_by("gus"))
 }
+
+test "only a manager accepts or returns a list" {
+  (user_id, status) = (each("mia", "gus", "lupe", "cora"), each(Status.accepted, Status.returned))
+  decided = marked(list_by("gus"), status, user_id)
+  expect may_save(user_id, list_by("gus"), decided) == (user_id == "mia")
+}
+
+test "nobody accepts their own list" {
+  expect not may_save(
+    "mia",
+    list_by("mia"),
+    marked(list_by("mia"), :accepted, "mia"),
+    guard_id: "mia",
+  )
+}
+
+test "a manager can't change what a guard wrote" {
+  altered = NightList { ..list_by("gus"), numbers: ["TX4827"] }
+  expect not may_save("mia", list_by("gus"), marked(altered, each(Status.all), "mia"))
+}

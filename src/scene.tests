@@ -1,7 +1,11 @@
 // What the tests share.
-import calls { Edit, ExportCall }
+import calls { Edit, ExportCall, Seen }
 import time { Date }
+import server/scenarios { TestClient }
+import ./account { signed_in }
 import ./ledger { Ledger }
+import ./people { invited }
+import ./reviews { Review }
 import ./rounds { Sheet }
 
 // A night in the month that ends as each scene begins. Day 0 is January 31, and day 29 is March 1.
@@ -19,8 +23,41 @@ pub fn handing_in(day: Int, numbers: Str) -> ExportCall<Sheet> {
 pub fn ledger_of(lists: [Str]) -> Ledger {
   var ledger = Ledger()
   for i, list in lists {
-    if list != "?" { ledger.add_list(february(i + 1), list.words().list().map(word => Text(word))) }
+    if list != "?" {
+      ledger.add_list(february(i + 1), list.words().list().map(word => Text(word)))
+    }
   }
 
   ledger
+}
+
+// The manager, and Gus, who is a guard.
+pub data Crew { manager: TestClient, gus: TestClient, gus_id: Text }
+
+pub fn Crew.new() -> Crew {
+  (gus, gus_id) = invited("gus", :guard)
+  Crew { manager: signed_in("manager"), gus, gus_id }
+}
+
+pub fn Crew.hand_in(self, day: Int, numbers: Str) { _ = @gus.send(handing_in(day, numbers)) }
+
+pub fn Crew.review(self, day: Int) -> Review {
+  @manager.send(Server.reviews.one(february(day), @gus_id))
+}
+
+pub fn Crew.accept(self, day: Int) {
+  @manager.send(Server.reviews.accept(Seen.of(@review(day).version)))
+}
+
+pub fn Crew.send_back(self, day: Int) {
+  @manager.send(Server.reviews.send_back(Seen.of(@review(day).version), "Row C is missing."))
+}
+
+// Has a list handed in and accepted for each night from `first_day`, except for those that are "?".
+pub fn Crew.walk(self, first_day: Int, lists: [Str]) {
+  for i, numbers in lists {
+    if numbers == "?" { continue }
+    @hand_in(first_day + i, numbers)
+    @accept(first_day + i)
+  }
 }

@@ -10,7 +10,7 @@ import server/members
 import server/private_rows { Private }
 import server/saved_state
 import server/store
-import ./night_list { NightList, Status }
+import ./night_list { FiledList, NightList, Status }
 import ./roles { Role }
 import ./yard_clock { YardClock }
 

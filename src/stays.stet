@@ -75,3 +75,19 @@ pub fn trailers_between(ledger: Ledger, first: Date, last: Date) -> List<Text> {
 
   billed.sorted()
 }
+
+// How many nights are billed, of each kind.
+pub data Tally { witnessed: Int = 0, inferred: Int = 0 }
+
+pub fn Tally.of(stays: [Stay]) -> Tally {
+  Tally {
+    witnessed: stays.sum(stay => stay.count(:witnessed)),
+    inferred: stays.sum(stay => stay.count(:inferred)),
+  }
+}
+
+// The tally of every trailer's nights from `first` through `last`.
+pub fn tally_between(ledger: Ledger, first: Date, last: Date) -> Tally {
+  trailers = trailers_between(ledger, first, last)
+  Tally.of(trailers.flat_map(trailer => of_trailer(ledger, trailer, first, last)))
+}

@@ -1,0 +1,103 @@
+import calls { Edit }
+import tasks
+import server/scenarios { kill, start }
+import ./main { play }
+import ./people { invited }
+import ./rounds { Sheet }
+import ./scene { Crew, february, handing_in }
+
+with scenarios
+
+test "a review compares a list with the last accepted one, and says what it would bill" {
+  play(() => {
+    crew = Crew()
+    crew.walk(1, ["AA, BB, CC"])
+    crew.hand_in(2, "ZZ")
+    crew.hand_in(4, "DD, BB, AA")
+    review = crew.review(4)
+    expect review.comparison == Comparison {
+      previous_night: february(1),
+      arrived: ["DD"],
+      stayed: ["AA", "BB"],
+      gone: ["CC"],
+    }
+
+    expect review.effect == Tally { witnessed: 3, inferred: 4 }
+  })
+}
+
+test "a late list takes away the inferred nights that it witnesses or contradicts" {
+  play(() => {
+    crew = Crew()
+    crew.walk(1, ["AA, BB", "?", "?", "AA, BB"])
+    crew.hand_in(2, "AA")
+    expect crew.review(2).effect == Tally { witnessed: 1, inferred: -3 }
+  })
+}
+
+test "a second guard's list only adds the trailers that the first didn't see" {
+  play(() => {
+    (crew, (lupe, lupe_id)) = (Crew(), invited("lupe", :guard))
+    crew.walk(1, ["AA, BB, CC, DD", "AA, BB"])
+    _ = lupe.send(handing_in(2, "BB, CC"))
+    review = crew.manager.send(Server.reviews.one(february(2), lupe_id))
+    expect review.effect == Tally { witnessed: 1 } and review.comparison.gone == ["DD"]
+  })
+}
+
+test "a list isn't accepted if the guard has changed it since the manager saw it" {
+  play(() => {
+    crew = Crew()
+    crew.hand_in(1, "AA")
+    seen = Seen.of(crew.review(1).version)
+    change = Edit.of(Sheet { numbers: "AA" }, Sheet { numbers: "BB" })
+    _ = crew.gus.send(Server.rounds.hand_in(february(1), change))
+    expect crew.manager.send(Server.reviews.accept(seen)) fails e and e.code == "changed_elsewhere"
+  })
+}
+
+test "an accepted list can't be changed until it's returned, even after a restart" {
+  play(() => {
+    crew = Crew()
+    crew.walk(1, ["AA"])
+    kill()
+    start([])
+    change =
+      Server.rounds.hand_in(february(1), Edit.of(Sheet { numbers: "AA" }, Sheet { numbers: "BB" }))
+    expect crew.gus.send(change) fails e and e.message.contains("ask the manager to return it")
+    crew.send_back(1)
+    expect crew.accept(1) fails e and e.message == "That list has already been returned."
+    _ = crew.gus.send(change)
+    expect crew.review(1).history.map(line => line.status)
+      == [:waiting, :accepted, :returned, :waiting]
+  })
+}
+
+test "nobody accepts their own list, even once they're a manager" {
+  play(() => {
+    crew = Crew()
+    crew.hand_in(1, "AA")
+    accepting = Server.reviews.accept(Seen.of(crew.review(1).version))
+    expect crew.gus.send(accepting) fails e and e.message == "Only the yard manager can do that."
+    crew.manager.send(Server.people.set_role(crew.gus_id, :manager))
+    expect crew.gus.send(accepting) fails e and e.message.contains("another manager")
+    expect not crew.gus.send(Server.reviews.one(february(1), crew.gus_id)).may_accept
+  })
+}
+
+test "of two managers who decide on a list at once, only one succeeds" {
+  play(() => {
+    (crew, (mia, _)) = (Crew(), invited("mia", :manager))
+    crew.hand_in(1, "AA")
+    seen = Seen.of(crew.review(1).version)
+    simulate(only: [], () => {
+      replies = tasks.map_index(2, i => match i {
+        0 => crew.manager.post_call(Server.reviews.accept(seen))
+        else => mia.post_call(Server.reviews.send_back(seen, "Walk it again."))
+      })
+
+      expect replies.count(reply => reply.status() == 200) == 1
+      expect (crew.review(1).status == :accepted) == (replies[0].status() == 200)
+    })
+  })
+}
