@@ -31,3 +31,6 @@ Who may see and do what:
 ## Other rules
 - A night is named for the date of its evening, and begins at 6 pm on the yard's clock.
 - Capitals, spaces, hyphens and dots in a trailer number don't matter, so "tx-4821" is TX4821. A number has 2 to 12 letters and digits.
+- A guard has one list for each night, and can begin one for any of the last 31 nights. They can correct or withdraw it until it's accepted. They're never offered earlier numbers to tick, so that a sighting is a real one.
+- An empty list has to be ticked as meant, since it ends every stay.
+- Returning a list takes a reason. An accepted list can be returned too, and then stops counting.

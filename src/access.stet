@@ -40,6 +40,11 @@ pub fn State.own_list(self, user: User, night: Date) -> NightList? {
   open_list(user, stored) else panic("a list is saved under its guard's id")
 }
 
+pub fn State.own_nights(self, user: User) -> List<Date> {
+  permit(user, :hand_in)
+  @lists.all().keys().filter(key => key.1 == user.id).map(key => key.0)
+}
+
 pub fn State.list_to_review(self, user: User, night: Date, guard_id: Str) -> NightList {
   permit(user, :manage)
   stored = @lists.get((night, guard_id)) else fail calls.not_found("There's no such list.")

@@ -2,7 +2,7 @@ import server/scenarios { wait }
 import ./main { play }
 import ./people { invited }
 import ./roles { Role }
-import ./scene { february, handing_in }
+import ./scene { Crew, february, handing_in }
 
 with scenarios
 
@@ -38,5 +38,32 @@ test "nobody but a guard can hand in a list" {
   play(() => {
     (ann, _) = invited("ann", each(Role.newcomer, Role.carrier, Role.manager))
     expect ann.send(handing_in(28, "TX4821")) fails e and e.kind is :forbidden
+  })
+}
+
+test "a night closes after a month, unless its list is still unsettled" {
+  play(() => {
+    crew = Crew()
+    expect crew.hand_in(-3, "AA") fails e and e.message.contains("the last 31 nights")
+    crew.hand_in(-2, "AA")
+    crew.send_back(-2)
+    wait(24h)
+    rounds = crew.gus.send(Server.rounds.mine())
+    expect rounds.size == 32 and rounds[31].night == february(-2)
+    change = Edit.of(Sheet { numbers: "AA" }, Sheet { numbers: "BB" })
+    _ = crew.gus.send(Server.rounds.hand_in(february(-2), change))
+  })
+}
+
+test "a guard can withdraw only their own list, and not once it's accepted" {
+  play(() => {
+    (crew, (lupe, _)) = (Crew(), invited("lupe", :guard))
+    crew.walk(1, ["AA"])
+    withdrawing = Server.rounds.withdraw(february(1), Seen.of(Sheet { numbers: "AA" }))
+    expect crew.gus.send(withdrawing) fails e and e.message.contains("has been accepted")
+    crew.send_back(1)
+    expect lupe.send(withdrawing) fails e and e.kind is :not_found
+    crew.gus.send(withdrawing)
+    expect crew.accept(1) fails e and e.message == "That list has already been withdrawn."
   })
 }

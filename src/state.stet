@@ -18,12 +18,22 @@ import ./yard_clock { YardClock }
 pub type UserName = Text
   where not it.is_blank() and it.char_count() <= 100, "Enter a name of up to 100 characters."
 
+// Which nights have an accepted list is no secret.
+pub data ListIndexes { accepted: store.Index<Date> }
+
+pub ListIndexes is store.Indexes<(Date, Text), Private<NightList>> {
+  fn add_keys(edit self, key: (Date, Text), stored: Private<NightList>) {
+    if stored.read_for_index(@accepted).status == :accepted { @accepted.add(key.0) }
+  }
+}
+
 pub type State {
   // By user id. Show these to others, and not email addresses.
   pub names: store.Table<Text, UserName> = store.Table(),
 
   // By night and the id of the guard, who is the row's owner.
-  pub lists: store.Table<(Date, Text), Private<NightList>> = store.Table(),
+  pub lists: store.Table<(Date, Text), Private<NightList>, store.InMemory, ListIndexes> =
+    store.Table(),
 
   pub clock: YardClock = :matamoros,
 }
@@ -44,3 +54,5 @@ pub const store_options: saved_state.Options = saved_state.Options {
 pub fn State.put_list(edit self, night: Date, guard_id: Str, take list: NightList) {
   @lists.put((night, guard_id), Private(guard_id, list))
 }
+
+pub fn State.is_walked(self, night: Date) -> Bool { @lists.count_by(it => it.accepted, night) > 0 }

@@ -16,6 +16,10 @@ const nightfall_hour = 18
 pub fn YardClock.latest_night(self, now: Moment) -> Date {
   zone = tzdata.load(@zone_name) else panic("every border zone is in tzdata")
   local = zone.to_local(now)
-  if local.time.hour >= nightfall_hour { return local.date }
-  local.date.plus_days(-1) else panic("the calendar began long ago")
+  if local.time.hour >= nightfall_hour { local.date } else { shifted(local.date, -1) }
+}
+
+// Only for a night that's near the present, and not for one that a caller has sent.
+pub fn shifted(night: Date, nights: Int) -> Date {
+  night.plus_days(nights) else panic("the present is far from the calendar's ends")
 }
