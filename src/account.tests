@@ -80,3 +80,17 @@ test "nobody joins without the code that was mailed to their address" with scena
     expect anonymous().send(Server.account.sign_in("bo@example.com", "a-password")) fails _
   })
 }
+
+test "someone changes their name, and a sign-out clears every tab" with scenarios, test_tabs {
+  play(() => {
+    tab = open_tab("/account")
+    join_by_form(tab, "ann")
+    tab.type("Name", "Ana Ruiz")
+    tab.click("Change name")
+    other = open_tab("/")
+    expect other.is_visible("Welcome, Ana Ruiz")
+    other.click("Account")
+    other.click("Sign out")
+    expect tab.is_visible("Sign in")
+  })
+}

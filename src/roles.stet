@@ -2,7 +2,12 @@
 // include a lower one, so access.stet says what each role may do.
 
 // Everyone who joins is a newcomer, until a manager gives them another role.
-pub type Role = newcomer | carrier | guard | manager
+pub table Role | title: Str {
+  newcomer     | "Newcomer"
+  carrier      | "Carrier"
+  guard        | "Guard"
+  manager      | "Manager"
+}
 
 // The gap is for later roles, since a saved rank can't change its meaning.
 pub table Role.rank(self) -> Int {

@@ -1,10 +1,23 @@
-// The first screen.
+// The first screen, which sends each person on to their own work.
+import icons { Icon }
+import router
 import ../../src/account
-import ./layout { Layout }
+import ./layout { Shell }
 
-view Home() at "/" in Layout {
+view Home() at "/" in Shell {
   live me = await Server.account.me()
 
-  <h1>"Hello, {@me.name}"</h1>
-  <button on.click={Server.sign_out("/")}>"Sign out"</button>
+  task forward {
+    restart on @me.role
+
+    if @me.role is :manager { router.replace("/people") }
+  }
+
+  if @me.role is :newcomer {
+    <div class="empty">
+      <Icon name={icons.hourglass}/>
+      <h1>"Welcome, {@me.name}"</h1>
+      <p>"Ask the yard manager to add you as a guard, or to link you to your carrier."</p>
+    </div>
+  }
 }
