@@ -29,3 +29,18 @@
 .sign-in-again > .row { order: -1 }
 .sign-in-again::backdrop { background: var(--background) }
 fieldset[name=code] { display: contents }
+
+/* Trailer numbers. A monospace face keeps 0 and O, and 1 and I, apart. */
+.plate, .numbers { font-family: ui-monospace, "DejaVu Sans Mono", Menlo, Consolas, monospace; letter-spacing: .03em }
+.plate { font-weight: 600 }
+.plates { display: flex; flex-wrap: wrap; gap: .375rem; margin: 0; padding: 0; list-style: none }
+.plates .plate { margin: 0; padding: .15rem .5rem; border: 1px solid var(--border); border-radius: .3rem; background: var(--muted) }
+
+/* A guard's screens */
+.latest-night { border: 0; background: var(--sky); color: var(--foreground) }
+.latest-night h2 { font-size: 1.4rem }
+.latest-night .button { max-width: 24rem; min-height: 3rem; border-color: transparent; background: var(--lamp); color: var(--sky); font-size: 1.05rem }
+.rounds li { position: relative; display: flex; justify-content: space-between; min-height: 3rem }
+.rounds a::after { content: ""; position: absolute; inset: 0 }
+.numbers { min-height: 12rem; max-height: 45dvh; font-size: 1.2rem; text-transform: uppercase }
+.preview { --gap: .5rem }

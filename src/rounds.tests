@@ -1,3 +1,4 @@
+import test_tabs { css }
 import server/scenarios { wait }
 import ./main { play }
 import ./people { invited }
@@ -65,5 +66,78 @@ test "a guard can withdraw only their own list, and not once it's accepted" {
     expect lupe.send(withdrawing) fails e and e.kind is :not_found
     crew.gus.send(withdrawing)
     expect crew.accept(1) fails e and e.message == "That list has already been withdrawn."
+  })
+}
+
+// ## Through the page
+
+test "a guard sees how their list is read, and hands it in" with test_tabs {
+  play(() => {
+    tab = Crew().gus.open_tab("/")
+    tab.click("Start the walk")
+    tab.type("Trailer numbers", "tx-4821\n53012\nTX4821\n48?1")
+    expect tab.texts(css(".plate")) == ["TX4821", "53012"] and tab.is_visible("2 trailers")
+    expect tab.texts(css(".preview p"))
+      == ["Can't be read: 48?1", "Repeated, and counted once: TX4821"]
+    tab.click("Hand in")
+    expect tab.has_text(css("form"), "“48?1” isn't a trailer number.")
+
+    tab.type("Trailer numbers", "tx-4821\n53012\n4871")
+    tab.click("Hand in")
+    expect tab.is_visible("Sunday, February 28, 2027")
+    expect tab.texts(css(".latest-night .round-state")) == ["3 trailers Waiting"]
+  })
+}
+
+test "a walk survives a reload, and is handed in once whatever the network does" with test_tabs {
+  play(() => {
+    crew = Crew()
+    tab = crew.gus.open_tab("/rounds/2027-02-28")
+    tab.type("Trailer numbers", "AA\nBB")
+    wait(5s)
+    tab.reload()
+    expect tab.value("Trailer numbers") == "AA\nBB"
+    tab.set_network(each(:lost_request(1), :lost_reply(1), :repeat(5s)))
+    tab.click("Hand in")
+    wait(45s)
+    expect tab.address() == "/rounds" and crew.review(28).history.size == 1
+  })
+}
+
+test "a guard is told why a list came back, corrects it, and then withdraws it" with test_tabs {
+  play(() => {
+    crew = Crew()
+    crew.hand_in(27, "AA")
+    tab = crew.gus.open_tab("/")
+    crew.send_back(27)
+    wait(5s)
+    expect tab.is_visible("Your list for Sat, Feb 27 came back. Row C is missing.")
+    tab.click("Correct it")
+    tab.type("Trailer numbers", "AA\nCC")
+    tab.click("Hand in")
+    tab.click("Sat, Feb 27")
+    tab.click("Withdraw this list")
+    tab.click("Withdraw")
+    expect tab.texts(css(".history p")) == [
+      "gus handed in a list of 1 trailer",
+      "Yard manager returned a list of 1 trailer",
+      "gus handed in a list of 2 trailers",
+      "gus withdrew a list of 2 trailers",
+    ]
+  })
+}
+
+test "a guard sees which nights others have walked, but not what they saw" with test_tabs {
+  play(() => {
+    (crew, (lupe, _)) = (Crew(), invited("lupe", :guard))
+    crew.walk(27, ["TX4821"])
+    crew.hand_in(26, "TX4821")
+    tab = lupe.open_tab("/")
+    states = tab.texts(css(".rounds .round-state"))
+    expect states.size == 7 and states[..2] == ["Walked by another guard", "No accepted list"]
+    tab.click("Show the whole month")
+    expect tab.count(css(".rounds li")) == 30
+    tab.click("Sat, Feb 27")
+    expect tab.value("Trailer numbers") == ""
   })
 }

@@ -10,6 +10,7 @@ view Home() at "/" in Shell {
   task forward {
     restart on @me.role
 
+    if @me.role is :guard { router.replace("/rounds") }
     if @me.role is :manager { router.replace("/people") }
   }
 

@@ -1,0 +1,51 @@
+// What the guards' and the manager's screens of lists share.
+import locale
+import time { Date }
+import ../../src/night_list { Status }
+import ../../src/reviews { HistoryLine }
+
+// As in "Sun, Feb 28".
+pub fn night_name(night: Date) -> Text {
+  "{locale.date(night, :short_weekday)}, {locale.date(night, :month_and_day)}"
+}
+
+pub fn trailer_count(count: Int) -> Text { count.with_noun("trailer", "trailers") }
+
+pub view StatusBadge(status: Status) {
+  match status {
+    :waiting => <span class="badge primary">"Waiting"</span>
+    :accepted => <span class="badge success">"Accepted"</span>
+    :returned => <span class="badge danger">"Returned"</span>
+    :withdrawn => <span class="badge">"Withdrawn"</span>
+  }
+}
+
+pub view Plates(numbers: [Text], ...ul) {
+  <ul class="plates" ...>
+    for number in numbers { <li class="plate">{number}</li> }
+  </ul>
+}
+
+table deed(status: Status) -> Str {
+  :waiting   => "handed in"
+  :accepted  => "accepted"
+  :returned  => "returned"
+  :withdrawn => "withdrew"
+}
+
+pub view History(lines: [HistoryLine]) {
+  <section>
+    <h2>"History"</h2>
+    <ol class="list history">
+      for i, line in lines key i {
+        <li>
+          <div>
+            <p>"{line.name} {deed(line.status)} a list of {trailer_count(line.trailer_count)}"</p>
+            if not line.note.is_blank() { <q>{line.note}</q> }
+            <small>{locale.date_time(line.at)}</small>
+          </div>
+        </li>
+      }
+    </ol>
+  </section>
+}
