@@ -9,8 +9,12 @@
 }
 
 /* The frame */
-.shell > header { background: var(--sky); color: var(--foreground) }
-.brand svg, .welcome > .dark > svg { color: var(--lamp) }
+.shell > header, .shell > header nav { background: var(--sky); color: var(--foreground) }
+.shell > header nav a { color: #c3c9e6 }
+.shell > header nav a:is([aria-current], :hover) { background: #ffffff14; color: white }
+.brand svg { background: none }
+main > section { border-top: 1px solid var(--border); padding-top: 1.25rem }
+.brand svg, .shell > header [aria-current] svg, .welcome > .dark > svg { color: var(--lamp) }
 .account { height: auto; padding: .25rem; text-align: start }
 .account small { display: block; color: var(--muted-foreground); font-weight: 400 }
 .columns { align-items: start }
@@ -40,7 +44,14 @@ fieldset[name=code] { display: contents }
 .latest-night { border: 0; background: var(--sky); color: var(--foreground) }
 .latest-night h2 { font-size: 1.4rem }
 .latest-night .button { max-width: 24rem; min-height: 3rem; border-color: transparent; background: var(--lamp); color: var(--sky); font-size: 1.05rem }
-.rounds li { position: relative; display: flex; justify-content: space-between; min-height: 3rem }
+.rounds li { position: relative; display: flex; align-items: center; justify-content: space-between; min-height: 3rem }
 .rounds a::after { content: ""; position: absolute; inset: 0 }
 .numbers { min-height: 12rem; max-height: 45dvh; font-size: 1.2rem; text-transform: uppercase }
 .preview { --gap: .5rem }
+form .preview .plates { max-height: 9rem; overflow-y: auto }
+
+/* Reviewing lists */
+.tiles { display: grid; grid-template-columns: repeat(auto-fill, minmax(min(21rem, 100%), 1fr)); gap: 1rem; padding: 0; list-style: none }
+.tiles > li { margin: 0 }
+.arrived .plate { border-color: light-dark(#86c9a0, #2c6b45); background: light-dark(#e6f6ec, #13291c) }
+.gone .plate { border-style: dashed; border-color: var(--muted-foreground); background: none; color: var(--muted-foreground) }

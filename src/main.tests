@@ -1,6 +1,6 @@
 // Scenes run the real main on a simulated network, disk and clock.
 import server/scenarios
-import ./account { joined }  // so that stet eval has it
+import ./scene { Crew }  // so that stet eval has it
 
 // Starts the server and runs a scene. It begins at 3 am in the yard, in the night of February 28.
 pub fn play(scene: fn()) {

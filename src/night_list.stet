@@ -3,7 +3,12 @@ import time { Date }
 import ../share/trailer_number { TrailerNumber }
 import ./ledger { Ledger }
 
-pub type Status = waiting | accepted | returned | withdrawn
+pub table Status | title: Str {
+  waiting        | "Waiting"
+  accepted       | "Accepted"
+  returned       | "Returned"
+  withdrawn      | "Withdrawn"
+}
 
 // One line of a list's history. Someone gave it this status, when it had this many trailers.
 pub data Step { status: Status, by_id: Text, at: Moment, trailer_count: Int, note: Text }

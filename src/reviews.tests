@@ -1,6 +1,7 @@
 import calls { Edit }
 import tasks
-import server/scenarios { kill, start }
+import test_tabs { css }
+import server/scenarios { kill, start, wait }
 import ./main { play }
 import ./people { invited }
 import ./rounds { Sheet }
@@ -99,5 +100,60 @@ test "of two managers who decide on a list at once, only one succeeds" {
       expect replies.count(reply => reply.status() == 200) == 1
       expect (crew.review(1).status == :accepted) == (replies[0].status() == 200)
     })
+  })
+}
+
+// ## Through the page
+
+test "the manager reads what has changed, and accepts a list" with test_tabs {
+  play(() => {
+    crew = Crew()
+    crew.walk(1, ["AA, BB, CC"])
+    crew.hand_in(4, "EE, DD, BB, AA, FF")
+    tab = crew.manager.open_tab("/lists")
+    expect tab.texts(css(".tiles p")) == ["5 trailers, from gus"]
+    tab.click("Review gus's list for Thu, Feb 4")
+    expect tab.texts(css(".stats dt + dd")) == ["5", "+5", "+4"]
+    expect tab.is_visible("Since the walk of Mon, Feb 1")
+    expect tab.texts(css(".arrived .plate")) == ["DD", "EE", "FF"]
+    expect tab.texts(css(".gone .plate")) == ["CC"]
+    expect tab.texts(css(".stayed .plate")) == ["AA", "BB"]
+
+    tab.set_network(each(:ok, :lost_reply(1)))
+    tab.click("Accept")
+    wait(45s)
+    expect tab.is_visible("No list is waiting for you.")
+    expect tab.texts(css("td"))
+      == ["Feb 4, 2027", "gus", "Accepted", "5", "Feb 1, 2027", "gus", "Accepted", "3"]
+  })
+}
+
+test "returning a list takes a reason, which reaches the guard" with test_tabs {
+  play(() => {
+    crew = Crew()
+    crew.hand_in(28, "AA")
+    tab = crew.manager.open_tab("/lists/2027-02-28/{crew.gus_id}")
+    tab.click("Return…")
+    tab.type("What needs correcting?", " ")
+    tab.click("Return the list")
+    expect tab.is_visible("Tell the guard why, in up to 500 characters.")
+    tab.type("What needs correcting?", "Only one?")
+    tab.click("Return the list")
+    expect crew.gus.send(Server.rounds.mine())[0].note == "Only one?"
+  })
+}
+
+test "Accept is stopped once if the list changes while the manager reads it" with test_tabs {
+  play(() => {
+    crew = Crew()
+    crew.hand_in(28, "AA")
+    tab = crew.manager.open_tab("/lists/2027-02-28/{crew.gus_id}")
+    change = Edit.of(Sheet { numbers: "AA" }, Sheet { numbers: "AA, BB" })
+    _ = crew.gus.send(Server.rounds.hand_in(february(28), change))
+    wait(5s)
+    tab.click("Accept")
+    expect tab.has_text(css("body"), "has changed since") and crew.review(28).status == :waiting
+    tab.click("Accept")
+    expect crew.review(28).status == :accepted
   })
 }

@@ -5,8 +5,10 @@ import site
 import ./layout { Layout }
 import ./account_screen
 import ./home_screen
+import ./lists_screen
 import ./people_screen
 import ./reset_screens
+import ./review_screen
 import ./rounds_screen
 import ./sheet_screen
 import ./sign_in { Welcome }

@@ -39,6 +39,7 @@ pub view Shell(children: view()) in Layout {
           <NavLink section="rounds"><Icon name={icons.clipboard_list}/>"My lists"</NavLink>
         }
         if @me.role is :manager {
+          <NavLink section="lists"><Icon name={icons.clipboard_check}/>"Lists"</NavLink>
           <NavLink section="people"><Icon name={icons.users}/>"People"</NavLink>
         }
       </nav>

@@ -12,16 +12,18 @@ pub fn night_name(night: Date) -> Text {
 pub fn trailer_count(count: Int) -> Text { count.with_noun("trailer", "trailers") }
 
 pub view StatusBadge(status: Status) {
-  match status {
-    :waiting => <span class="badge primary">"Waiting"</span>
-    :accepted => <span class="badge success">"Accepted"</span>
-    :returned => <span class="badge danger">"Returned"</span>
-    :withdrawn => <span class="badge">"Withdrawn"</span>
-  }
+  <span
+    class="badge"
+    class.primary={status is :waiting}
+    class.success={status is :accepted}
+    class.danger={status is :returned}
+  >
+    {status.title}
+  </span>
 }
 
-pub view Plates(numbers: [Text], ...ul) {
-  <ul class="plates" ...>
+pub view Plates(numbers: [Text]) {
+  <ul class="plates">
     for number in numbers { <li class="plate">{number}</li> }
   </ul>
 }

@@ -1,0 +1,129 @@
+// One list, beside the walk before it, for the manager to accept or return.
+import calls
+import router
+import time { Date }
+import widgets/dialog
+import widgets/toasts
+import ../../src/reviews { Comparison, Review }
+import ./layout { Shell }
+import ./list_parts { History, night_name, Plates, StatusBadge }
+
+view ReviewScreen(night: Date, guard_id: Text) at "/lists/{night}/{guard_id}" in Shell {
+  live review = await Server.reviews.one(night, guard_id)
+
+  <title>"{@review.guard}'s list for {night_name(night)}"</title>
+  <header>
+    <hgroup>
+      <h1>"Night of {night_name(night)}"</h1>
+      <p>"{@review.guard}'s list " <StatusBadge status={@review.status}/></p>
+    </hgroup>
+    <Decision review={@review}/>
+  </header>
+  if @review.history.last() is some(latest) and not latest.note.is_blank() {
+    <p class="alert">"{latest.name} says: {latest.note}"</p>
+  }
+  <Effect review={@review}/>
+  <Changes comparison={@review.comparison}/>
+  <History lines={@review.history}/>
+}
+
+view Decision(review: Review) {
+  live decision = calls.deciding_on(review.version)
+  var is_returning = false
+
+  fn finish(news: Str) {
+    toasts.show(news, kind: :success)
+    router.push("/lists")
+  }
+
+  if review.status is :waiting | :accepted {
+    <button on.click={@is_returning = true}>"Return…"</button>
+  }
+  if review.may_accept {
+    <button
+      class="primary"
+      on.click={
+        await Server.reviews.accept(@decision.seen)
+        finish("The list has been accepted.")
+      }
+    >
+      "Accept"
+    </button>
+  }
+  if @is_returning {
+    <dialog.Dialog aria-label="Return this list" on.close={@is_returning = false}>
+      <form
+        on.submit={
+          await Server.reviews.send_back(@decision.seen, form)
+          finish("The list has been returned.")
+        }
+      >
+        <h2>"Return this list to {review.guard}"</h2>
+        if review.status is :accepted {
+          <p class="alert warning">
+            "It has been accepted. Returning it takes its sightings off the bills."
+          </p>
+        }
+        <label>
+          "What needs correcting?" <textarea name="reason" required autofocus></textarea>
+        </label>
+        <footer>
+          <button type="button" on.click={@is_returning = false}>"Cancel"</button>
+          <button class="primary">"Return the list"</button>
+        </footer>
+      </form>
+    </dialog.Dialog>
+  }
+}
+
+fn signed(change: Int) -> Text {
+  if change > 0 { "+{change}" } else { "{change}" }
+}
+
+view Effect(review: Review) {
+  live caption = if review.status is :accepted {
+    "because it's accepted"
+  } else {
+    "if it's accepted"
+  }
+
+  <dl class="stats">
+    <div>
+      <dt>"Trailers seen"</dt>
+      <dd>"{review.comparison.arrived.size + review.comparison.stayed.size}"</dd>
+    </div>
+    <div>
+      <dt>"Witnessed nights"</dt>
+      <dd>{signed(review.effect.witnessed)}</dd>
+      <dd>{@caption}</dd>
+    </div>
+    <div>
+      <dt>"Inferred nights"</dt>
+      <dd>{signed(review.effect.inferred)}</dd>
+      <dd>{@caption}</dd>
+    </div>
+  </dl>
+}
+
+view Changes(comparison: Comparison) {
+  <section>
+    if comparison.previous_night is some(previous) {
+      <h2>"Since the walk of {night_name(previous)}"</h2>
+      <div class="columns">
+        <Group title="Arrived" numbers={comparison.arrived} class="arrived"/>
+        <Group title="Gone" numbers={comparison.gone} class="gone"/>
+      </div>
+      <Group title="Still here" numbers={comparison.stayed} class="stayed"/>
+    } else {
+      <h2>"There's no earlier walk to compare it with"</h2>
+      <Plates numbers={comparison.arrived}/>
+    }
+  </section>
+}
+
+view Group(title: Str, numbers: [Text], ...div) {
+  <div class="card stack" ...>
+    <h3>"{title} ({numbers.size})"</h3>
+    if numbers.is_empty() { <p class="muted">"None"</p> } else { <Plates numbers={numbers}/> }
+  </div>
+}
