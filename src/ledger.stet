@@ -4,6 +4,16 @@ import time { Date }
 // A night that has an accepted list, and the trailers that were seen on it.
 pub data Walk { night: Date, trailers: Set<Text> }
 
+// The trailers that this walk saw and the other didn't, in order.
+pub fn Walk.without(self, other: Walk) -> List<Text> {
+  var only_here = List<Text>()
+  for trailer in @trailers {
+    if not other.trailers.has(trailer) { only_here.push(trailer) }
+  }
+
+  only_here.sorted()
+}
+
 pub type Ledger { pub readonly walks: List<Walk> = [] }
   claim every j in 0..@walks.size {
     every i in 0..j { @walks[i].night < @walks[j].night }

@@ -95,16 +95,11 @@ fn compare(ledger: Ledger, night: Date, trailers: [Text]) -> Comparison {
 
   // A trailer isn't gone if another guard's accepted list has it.
   walk = ledger.walk_on(night) else panic("the ledger has this list")
-  var gone = List<Text>()
-  for trailer in previous.trailers {
-    if not walk.trailers.has(trailer) { gone.push(trailer) }
-  }
-
   Comparison {
     previous_night: previous.night,
     arrived: trailers.filter(trailer => not previous.trailers.has(trailer)),
     stayed: trailers.filter(trailer => previous.trailers.has(trailer)),
-    gone: gone.sorted(),
+    gone: previous.without(walk),
   }
 }
 
