@@ -5,12 +5,14 @@ part of state
 pub table Action | refusal: Str {
   hand_in        | "Only a guard can hand in a list."
   manage         | "Only the yard manager can do that."
+  see_stays      | "Stays and bills are only for the yard manager and the carriers."
 }
 
 table may(role: Role, action: Action) -> Bool {
-  :guard   | :hand_in => true
-  :manager | :manage  => true
-  _        | _        => false
+  :guard               | :hand_in   => true
+  :manager             | :manage    => true
+  :manager or :carrier | :see_stays => true
+  _                    | _          => false
 }
 
 pub fn is_allowed(user: User, action: Action) -> Bool { may(roles.with_rank(user.role), action) }
@@ -64,4 +66,22 @@ pub fn State.all_lists(self, user: User) -> List<FiledList> {
 // A guard who has become a manager can't vouch for their own walk.
 pub fn may_accept(user: User, guard_id: Str) -> Bool {
   is_allowed(user, :manage) and user.id != guard_id
+}
+
+// ## Carriers
+// Someone who works for a carrier can't even tell which other carriers there are.
+
+fn State.may_see_carrier(self, user: User, carrier_id: Str) -> Bool {
+  is_allowed(user, :manage) or @employers.get(user.id) == carrier_id
+}
+
+pub fn State.visible_carriers(self, user: User) -> List<(Text, CarrierName)> {
+  permit(user, :see_stays)
+  @carriers.all().to_list().filter(((id, _)) => @may_see_carrier(user, id))
+}
+
+pub fn State.carrier_name(self, user: User, id: Str) -> CarrierName {
+  permit(user, :see_stays)
+  if @may_see_carrier(user, id) and @carriers.get(id) is some(name) { return name }
+  fail calls.not_found("There's no such carrier.")
 }

@@ -23,7 +23,9 @@ fn set_up_users(name: Str) -> Customer {
   Customer {
     people: [guard],
     staff: [copy manager],
-    staff_only: ["/_calls/people/*", "/_calls/reviews/*"],
+    staff_only: [
+      "/_calls/people/*", "/_calls/reviews/*", "/_calls/carriers/add", "/_calls/carriers/rename",
+    ],
     refused: [(signed_out, "/_calls/account/me")],
     leavers: [(leaver, manager.new_call(Server.people.set_disabled(leaver_id, true)))],
   }

@@ -9,7 +9,7 @@ pub State is saved_state.Stored {
 
   fn rules(before: State, after: State, edit tx: saved_state.Tx) {
     // A new table won't compile until it's listed here.
-    State { names, lists, clock } = after
+    State { names, lists, carriers, employers, clock } = after
     role = roles.with_rank(tx.role)
     is_manager = tx.role >= Role.manager.rank()
 
@@ -34,6 +34,21 @@ pub State is saved_state.Stored {
 
     kept_nights = tx.keeps_rule("a list is for a night that has begun", nights_have_begun)
     proved require kept_nights
+
+    office_is_unchanged = carriers.all_changes(before.carriers, (_, _, _) => false)
+      and employers.all_changes(before.employers, (_, _, _) => false)
+      and clock == before.clock
+    kept_office =
+      tx.keeps_rule("only a manager changes the yard's records", is_manager or office_is_unchanged)
+    proved require kept_office
+  }
+
+  fn invariants(before: State, after: State, edit checks: saved_state.Checks) {
+    State { carriers, employers, .. } = after
+    carriers_exist = carriers.all_changes(before.carriers, (_, _, name) => name is not none)
+      and employers.all_new_values(before.employers, id => id, id => carriers.has(id))
+    kept_carriers = checks.keeps_rule("a carrier that's referred to exists", carriers_exist)
+    proved require kept_carriers
   }
 }
 

@@ -84,3 +84,20 @@ test "a manager can't change what a guard wrote" {
   altered = NightList { ..list_by("gus"), numbers: ["TX4827"] }
   expect not may_save("mia", list_by("gus"), marked(altered, each(Status.all), "mia"))
 }
+
+test "only a manager changes the yard's records" {
+  var before = State {}
+  before.carriers.put("norte", "Norte")
+  user_id = each("mia", "gus", "cora")
+  may_edit = user_id == "mia"
+  expect passes(before, user_id, db => db.carriers.put("norte", "Sur")) == may_edit
+  expect passes(before, user_id, db => db.employers.put("cora", "norte")) == may_edit
+  expect passes(before, user_id, db => { db.clock = :tijuana }) == may_edit
+}
+
+test "a carrier that's referred to exists" {
+  var before = State {}
+  before.carriers.put("norte", "Norte")
+  expect not passes(before, "mia", db => db.carriers.remove("norte"))
+  expect not passes(before, "mia", db => db.employers.put("cora", "sur"))
+}

@@ -18,6 +18,9 @@ import ./yard_clock { YardClock }
 pub type UserName = Text
   where not it.is_blank() and it.char_count() <= 100, "Enter a name of up to 100 characters."
 
+pub type CarrierName = Text
+  where not it.is_blank() and it.char_count() <= 80, "Enter a name of up to 80 characters."
+
 // Which nights have an accepted list is no secret.
 pub data ListIndexes { accepted: store.Index<Date> }
 
@@ -34,6 +37,10 @@ pub type State {
   // By night and the id of the guard, who is the row's owner.
   pub lists: store.Table<(Date, Text), Private<NightList>, store.InMemory, ListIndexes> =
     store.Table(),
+
+  // Even the keys of these tables are private, so other modules read them through access.stet.
+  carriers: store.Table<Text, CarrierName> = store.Table(),  // by id
+  employers: store.Table<Text, Text> = store.Table(),        // a carrier's id, by user id
 
   pub clock: YardClock = :matamoros,
 }
@@ -56,3 +63,5 @@ pub fn State.put_list(edit self, night: Date, guard_id: Str, take list: NightLis
 }
 
 pub fn State.is_walked(self, night: Date) -> Bool { @lists.count_by(it => it.accepted, night) > 0 }
+
+pub fn State.put_carrier(edit self, id: Str, name: CarrierName) { @carriers.put(id, name) }

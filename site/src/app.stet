@@ -10,6 +10,7 @@ import ./people_screen
 import ./reset_screens
 import ./review_screen
 import ./rounds_screen
+import ./settings_screen
 import ./sheet_screen
 import ./sign_in { Welcome }
 
