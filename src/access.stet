@@ -85,3 +85,9 @@ pub fn State.carrier_name(self, user: User, id: Str) -> CarrierName {
   if @may_see_carrier(user, id) and @carriers.get(id) is some(name) { return name }
   fail calls.not_found("There's no such carrier.")
 }
+
+// The id of the carrier that someone works for. Only they and the managers are told.
+pub fn State.employer_of(self, user: User, member_id: Str) -> Text? {
+  if member_id != user.id { permit(user, :manage) }
+  @employers.get(member_id)
+}

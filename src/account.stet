@@ -3,6 +3,7 @@ import calls { Edit }
 import server/backend { Password, Session, User }
 import ../share/joining { anyone_may_join }
 import ./account_mail
+import ./carriers { Carrier }
 import ./roles { Role }
 import ./state { database, State }
 
@@ -14,10 +15,11 @@ fn own_name(db: State, user: User) -> UserName {
   db.names.get(user.id) else panic("every account has a name")
 }
 
-pub data Me { name: UserName, role: Role }
+pub data Me { name: UserName, role: Role, carrier: Carrier? }
 
 export query me(user: User, db: State) -> Me {
-  Me { name: own_name(db, user), role: roles.with_rank(user.role) }
+  carrier = carriers.employer_of(db, user, user.id)
+  Me { name: own_name(db, user), role: roles.with_rank(user.role), carrier }
 }
 
 export mutation rename(user: User, edit db: State, name: Edit<UserName>) -> UserName {

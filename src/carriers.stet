@@ -14,6 +14,11 @@ pub fn visible_to(db: State, user: User) -> List<Carrier> {
   carriers.sorted_by(carrier => unicode.name_key(carrier.name))
 }
 
+pub fn employer_of(db: State, user: User, member_id: Str) -> Carrier? {
+  id = try db.employer_of(user, member_id)
+  Carrier { id, name: db.carrier_name(user, id) }
+}
+
 export query list(user: User, db: State) -> List<Carrier> { visible_to(db, user) }
 
 export mutation add(user: User, edit db: State, edit tx: Tx, name: CarrierName) -> Text {

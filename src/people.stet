@@ -3,13 +3,14 @@
 //
 // Nothing here sets a password or an address, since whoever can do that can sign in as anyone, and
 // read what's private to them. People choose their own passwords, by a link that's mailed to them.
-import server/backend { After, Staff, Tx }
+import calls { Edit }
+import fields
+import server/backend { After, Staff, Tx, User }
 import server/members
 import server/password_reset
-import ./account
 import ./account { UserName }
 import ./account_mail
-import ./roles
+import ./carriers
 import ./roles { Role }
 import ./state { database, State }
 
@@ -25,42 +26,77 @@ pub fn add_first_manager() {
   )
 }
 
+// A role, and for a carrier's people, which carrier.
+pub data Position { role: Role, carrier_id: Text? = none }
+
 pub data Person {
   key id: Text,
   name: Text,
   email: Text,
-  role: Role,
+  position: Position,
+  title: Text,  // their role, or else their carrier's name
   is_invited: Bool,
   is_disabled: Bool,
   may_change: Bool,
 }
 
+pub Person is fields.Fields
+
 export query list(staff: Staff) -> List<Person> {
-  database.members().list().items.map(member => Person {
-    id: member.id,
-    name: account.name_of(database.state(), member.id),
-    email: member.name,
-    role: roles.with_rank(member.role),
-    is_invited: member.invited,
-    is_disabled: member.disabled,
-    may_change: member.id != staff.id,
+  db = database.state()
+  database.members().list().items.map(member => {
+    role = roles.with_rank(member.role)
+    carrier = carriers.employer_of(db, User.of_staff(staff), member.id)
+    Person {
+      id: member.id,
+      name: account.name_of(db, member.id),
+      email: member.name,
+      position: Position { role, carrier_id: carrier?.id },
+      title: carrier?.name else role.title,
+      is_invited: member.invited,
+      is_disabled: member.disabled,
+      may_change: member.id != staff.id,
+    }
   })
+}
+
+// Returns the position as it's saved, which only has a carrier if that's their role.
+fn appoint(
+  staff: Staff,
+  edit db: State,
+  edit tx: Tx,
+  id: Str,
+  take position: Position,
+) -> Position {
+  if position.role != :carrier { position.carrier_id = none }
+  if position.role == :carrier and position.carrier_id is none {
+    fail calls.invalid("Choose the carrier that they work for.")
+  }
+
+  members.set_role(edit tx, id, position.role.rank(), members.as_staff(staff), database)
+  db.set_employer(id, position.carrier_id)
+  position
 }
 
 // Adds a member, and mails them a link. Until they've used it, inviting them again sends a new one.
 // Checking the mail settings needs a port, which a transaction can't use. So this returns `After`,
 // and Invitation's `save` is the transaction.
-export mutation invite(_: Staff, name: UserName, email: Text, role: Role) -> After<Invitation, ()> {
+export mutation invite(
+  _: Staff,
+  name: UserName,
+  email: Text,
+  position: Position,
+) -> After<Invitation, ()> {
   account_mail.check_can_send()
-  After(Invitation { name, email, role })
+  After(Invitation { name, email, position })
 }
 
-data Invitation { name: UserName, email: Text, role: Role }
+data Invitation { name: UserName, email: Text, position: Position }
 
 Invitation is backend.Change {
   fn save(self, staff: Staff, edit db: State, edit tx: Tx) {
     member = password_reset.invite(edit tx, @email, members.as_staff(staff), database)
-    members.set_role(edit tx, member.id, @role.rank(), members.as_staff(staff), database)
+    _ = appoint(staff, edit db, edit tx, member.id, @position)
     db.names.put(member.id, @name)
   }
 }
@@ -69,10 +105,23 @@ Invitation is backend.Change {
 export mutation withdraw(staff: Staff, edit db: State, edit tx: Tx, id: Text) {
   members.withdraw_invitation(edit tx, id, members.as_staff(staff), database)
   db.names.remove(id)
+  db.set_employer(id, none)
 }
 
-export mutation set_role(staff: Staff, edit _db: State, edit tx: Tx, id: Text, role: Role) {
-  members.set_role(edit tx, id, role.rank(), members.as_staff(staff), database)
+export mutation set_position(
+  staff: Staff,
+  edit db: State,
+  edit tx: Tx,
+  id: Text,
+  change: Edit<Position>,
+) -> Position {
+  member = tx.members.get(id) else fail calls.not_found("There's no such person.")
+  saved = Position {
+    role: roles.with_rank(member.role),
+    carrier_id: db.employer_of(User.of_staff(staff), id),
+  }
+
+  appoint(staff, edit db, edit tx, id, change.over(saved))
 }
 
 // For someone who has left. They're signed out and can't sign in, and their rows stay.

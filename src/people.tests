@@ -1,4 +1,4 @@
-import test_tabs { open_tab }
+import test_tabs { css }
 import server/scenarios { TestClient, anonymous, checkpoint }
 import ./account { mailed_code, signed_in }
 import ./main { play }
@@ -7,11 +7,15 @@ import ./reset
 import ./roles { Role }
 
 // Returns someone whom the manager has invited, and their account's id.
-pub fn invited(name: Str, role: Role = :newcomer) -> (TestClient, Text) {
+pub fn invited(name: Str, role: Role = :newcomer, carrier_id: Text? = none) -> (TestClient, Text) {
   (manager, since) = (signed_in("manager"), checkpoint())
-  manager.send(Server.people.invite(name, "{name}@example.com", role))
+  manager.send(Server.people.invite(name, "{name}@example.com", Position { role, carrier_id }))
   anonymous().send(Server.reset.set_password(mailed_code(name, since), "a-password"))
   (signed_in(name), id_of(manager, name))
+}
+
+pub fn moving(id: Str, from: Role, to: Role) -> calls.ExportCall<Position> {
+  Server.people.set_position(id, Edit.of(Position { role: from }, Position { role: to }))
 }
 
 fn id_of(staff: TestClient, name: Str) -> Text {
@@ -24,6 +28,7 @@ test "a manager invites someone as another, demotes them, and disables them"
   play(() => {
     (office, since) = (signed_in("manager").open_tab("/account"), checkpoint())
     office.click("People")
+    office.click("Invite someone")
     office.type("Their name", "ann")
     office.type("Their email", "ann@example.com")
     office.type("Their role", "manager")
@@ -32,9 +37,13 @@ test "a manager invites someone as another, demotes them, and disables them"
 
     ann = signed_in("ann")
     expect ann.send(Server.people.list()).size == 2
-    office.click("Make ann@example.com guard")
+    office.click("Manage ann@example.com")
+    office.click("Change role…")
+    office.type("Their role", "guard")
+    office.click("Save")
     expect ann.send(Server.people.list()) fails e and e.kind is :forbidden
-    office.click("Disable ann@example.com")
+    office.click("Manage ann@example.com")
+    office.click("Disable")
     expect ann.send(Server.people.list()) fails e and e.kind is :signed_out
   })
 }
@@ -42,9 +51,9 @@ test "a manager invites someone as another, demotes them, and disables them"
 test "only a manager can invite someone, give a role or disable an account" with scenarios {
   play(() => {
     ((ann, _), (_, bo_id)) = (invited("ann", each(Role.newcomer, Role.guard)), invited("bo"))
-    inviting = Server.people.invite("cy", "cy@example.com", :guard)
+    inviting = Server.people.invite("cy", "cy@example.com", Position { role: :guard })
     expect ann.send(inviting) fails e and e.kind is :forbidden
-    expect ann.send(Server.people.set_role(bo_id, :guard)) fails e and e.kind is :forbidden
+    expect ann.send(moving(bo_id, :newcomer, :guard)) fails e and e.kind is :forbidden
     expect ann.send(Server.people.set_disabled(bo_id, true)) fails e and e.kind is :forbidden
   })
 }
@@ -55,5 +64,26 @@ test "a manager can disable another, even the first, but not themselves" with sc
     ann.send(Server.people.set_disabled(id_of(ann, "manager"), true))
     expect first.send(Server.people.list()) fails e and e.kind is :signed_out
     expect ann.send(Server.people.set_disabled(ann_id, true)) fails e and e.kind is :forbidden
+  })
+}
+
+test "a newcomer sees nothing until the manager links them to one carrier"
+    with scenarios, test_tabs {
+  play(() => {
+    (manager, (cora, _)) = (signed_in("manager"), invited("cora"))
+    _ = manager.send(Server.carriers.add("Bravo"))
+    norte = manager.send(Server.carriers.add("Norte"))
+    expect cora.send(Server.carriers.list()) fails e and e.kind is :forbidden
+
+    office = manager.open_tab("/people")
+    office.click("Manage cora@example.com")
+    office.click("Change role…")
+    office.type("Their role", "carrier")
+    office.click("Save")
+    expect office.is_visible("Choose the carrier that they work for.")
+    office.type("Their carrier", norte)
+    office.click("Save")
+    expect office.texts(css(".title")) == ["Norte", "Manager"]
+    expect cora.send(Server.carriers.list()).map(carrier => carrier.id) == [norte]
   })
 }

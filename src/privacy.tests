@@ -4,7 +4,7 @@ import server/scenarios { anonymous }
 import server/two_worlds
 import ./account { joined, signed_in }
 import ./main { play }
-import ./people { invited }
+import ./people { invited, Position }
 import ./scene { handing_in }
 
 // This fails if a user can see or change what's another's, or use what's only for managers.
@@ -40,8 +40,12 @@ test "only a manager can tell what someone's email address is" with scenarios {
     _ = worlds.secretly_either(
       owner: manager,
       outsiders: [gus, anonymous()],
-      () => manager.post_call(Server.people.invite("Ann", "ann@example.com", :guard)),
-      () => manager.post_call(Server.people.invite("Ann", "amy@example.com", :guard)),
+      () => manager.post_call(Server.people.invite("Ann", "ann@example.com", Position {
+        role: :guard,
+      })),
+      () => manager.post_call(Server.people.invite("Ann", "amy@example.com", Position {
+        role: :guard,
+      })),
     )
   })
 }

@@ -3,7 +3,7 @@ import tasks
 import test_tabs { css }
 import server/scenarios { kill, start, wait }
 import ./main { play }
-import ./people { invited }
+import ./people { invited, moving }
 import ./rounds { Sheet }
 import ./scene { Crew, february, handing_in }
 
@@ -80,7 +80,7 @@ test "nobody accepts their own list, even once they're a manager" {
     crew.hand_in(1, "AA")
     accepting = Server.reviews.accept(Seen.of(crew.review(1).version))
     expect crew.gus.send(accepting) fails e and e.message == "Only the yard manager can do that."
-    crew.manager.send(Server.people.set_role(crew.gus_id, :manager))
+    _ = crew.manager.send(moving(crew.gus_id, :guard, :manager))
     expect crew.gus.send(accepting) fails e and e.message.contains("another manager")
     expect not crew.gus.send(Server.reviews.one(february(1), crew.gus_id)).may_accept
   })

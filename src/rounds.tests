@@ -2,7 +2,6 @@ import test_tabs { css }
 import server/scenarios { wait }
 import ./main { play }
 import ./people { invited }
-import ./roles { Role }
 import ./scene { Crew, february, handing_in }
 
 with scenarios
@@ -37,8 +36,10 @@ test "a night's list can't be handed in before 6 pm" {
 
 test "nobody but a guard can hand in a list" {
   play(() => {
-    (ann, _) = invited("ann", each(Role.newcomer, Role.carrier, Role.manager))
-    expect ann.send(handing_in(28, "TX4821")) fails e and e.kind is :forbidden
+    crew = Crew()
+    for person in [invited("ann").0, crew.add_carrier("Norte").0, crew.manager] {
+      expect person.send(handing_in(28, "TX4821")) fails e and e.kind is :forbidden
+    }
   })
 }
 

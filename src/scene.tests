@@ -7,6 +7,7 @@ import ./ledger { Ledger }
 import ./people { invited }
 import ./reviews { Review }
 import ./rounds { Sheet }
+import ./carriers
 
 // A night in the month that ends as each scene begins. Day 0 is January 31, and day 29 is March 1.
 pub fn february(day: Int) -> Date {
@@ -60,4 +61,10 @@ pub fn Crew.walk(self, first_day: Int, lists: [Str]) {
     @hand_in(first_day + i, numbers)
     @accept(first_day + i)
   }
+}
+
+// Adds a carrier, and returns someone who works for it, and its id.
+pub fn Crew.add_carrier(self, name: Str) -> (TestClient, Text) {
+  id = @manager.send(Server.carriers.add(name))
+  (invited(name.lower_ascii(), :carrier, id).0, id)
 }

@@ -65,3 +65,9 @@ pub fn State.put_list(edit self, night: Date, guard_id: Str, take list: NightLis
 pub fn State.is_walked(self, night: Date) -> Bool { @lists.count_by(it => it.accepted, night) > 0 }
 
 pub fn State.put_carrier(edit self, id: Str, name: CarrierName) { @carriers.put(id, name) }
+
+pub fn State.set_employer(edit self, user_id: Str, carrier_id: Text?) {
+  id = carrier_id else return @employers.remove(user_id)
+  if not @carriers.has(id) { fail calls.not_found("There's no such carrier.") }
+  @employers.put(user_id, id)
+}

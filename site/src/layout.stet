@@ -41,6 +41,7 @@ pub view Shell(children: view()) in Layout {
         if @me.role is :manager {
           <NavLink section="lists"><Icon name={icons.clipboard_check}/>"Lists"</NavLink>
           <NavLink section="people"><Icon name={icons.users}/>"People"</NavLink>
+          <NavLink section="settings"><Icon name={icons.settings}/>"Settings"</NavLink>
         }
       </nav>
       <div class="row"><AccountMenu me={@me}/></div>
@@ -65,7 +66,7 @@ view AccountMenu(me: Me) {
   <menus.Menu class="ghost account" aria-label="Account">
     view label() {
       <Avatar name={me.name}/>
-      <span class="wide-only">{me.name} <small>{me.role.title}</small></span>
+      <span class="wide-only">{me.name} <small>{me.carrier?.name else me.role.title}</small></span>
     }
     <menus.MenuLink href="/account">"Your account"</menus.MenuLink>
     <menus.MenuItem on.click={Server.sign_out("/")}>"Sign out"</menus.MenuItem>
