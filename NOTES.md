@@ -36,3 +36,4 @@ Who may see and do what:
 - Returning a list takes a reason. An accepted list can be returned too, and then stops counting.
 - A typo is suspected when a trailer is on one walk, off the next and back on the one after, and a nearly identical number is new on the middle one. Nights when nobody walked are skipped. Nearly identical means one character wrong, added or left out, two neighbors swapped, or any mix-ups of O/0, I/1, Z/2, S/5 and B/8.
 - Anyone can create an account, and is a newcomer until a manager gives them a role. Carriers can be renamed but not removed, and no two share a name.
+- A new trailer has no carrier, and only managers see it until they assign it. A number that loses its last sighting loses its carrier too.

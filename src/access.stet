@@ -91,3 +91,36 @@ pub fn State.employer_of(self, user: User, member_id: Str) -> Text? {
   if member_id != user.id { permit(user, :manage) }
   @employers.get(member_id)
 }
+
+// ## Trailers
+
+fn State.may_see_trailer(self, user: User, trailer: Str) -> Bool {
+  is_allowed(user, :manage) or (@owners.get(trailer) is some(id) and @may_see_carrier(user, id))
+}
+
+// Every stay and bill is worked out from this, so a carrier's can't depend on anyone else's
+// trailers.
+pub fn State.ledger(self, user: User) -> Ledger {
+  claim if succeeds and user.role != Role.manager.rank() {
+    every walk in result.walks {
+      every trailer in walk.trailers {
+        @owners.row(trailer) is some(id) and @employers.row(user.id) == id
+      }
+    }
+  }
+
+  permit(user, :see_stays)
+  lists = @lists.all().map(row => {
+    ((night, guard_id), stored) = (row.key(), row.value())
+    list = stored.read(private_rows.read_as(stored.owner)) else panic("that's its owner")
+    FiledList { night, guard_id, list }
+  })
+
+  night_list.to_ledger(lists).only(trailer => @may_see_trailer(user, trailer))
+}
+
+// To a carrier, someone else's trailer looks like nobody's.
+pub fn State.owner_of(self, user: User, trailer: Str) -> Text? {
+  permit(user, :see_stays)
+  if @may_see_trailer(user, trailer) { @owners.get(trailer) } else { none }
+}

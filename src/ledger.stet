@@ -33,6 +33,28 @@ fn add_all(edit seen: Set<Text>, trailers: [Text]) {
   for trailer in trailers { seen.add(trailer) }
 }
 
+// The same walks, with just some of the trailers.
+pub fn Ledger.only(self, is_kept: fn(Str) -> Bool) -> Ledger {
+  claim every walk in result.walks {
+    every trailer in walk.trailers { is_kept(trailer) }
+  }
+
+  Ledger {
+    walks: @walks.map(walk => Walk { night: walk.night, trailers: subset(walk.trailers, is_kept) }),
+  }
+}
+
+fn subset(trailers: Set<Text>, is_kept: fn(Str) -> Bool) -> Set<Text> {
+  claim every trailer in result { is_kept(trailer) }
+
+  var kept = Set<Text>()
+  for trailer in trailers {
+    if is_kept(trailer) { kept.add(trailer) }
+  }
+
+  kept
+}
+
 // How many walks came before this night, which is also the position of the next one.
 pub fn Ledger.count_before(self, night: Date) -> Int {
   claim 0 <= result <= @walks.size

@@ -17,7 +17,11 @@ import ./routes
 import ./state { database }
 
 // Only these can look inside a saved list. This doesn't cover a copy that they return.
-claim never uses private_rows.read_as except [state.open_list, state.State.rules]
+claim never uses private_rows.read_as except [
+  state.open_list,
+  state.State.ledger,
+  state.State.rules,
+]
 
 fn main() {
   system.private_file_modes()  // so that this machine's other users can't read what it saves

@@ -8,6 +8,7 @@ import ./ledger { Ledger }
 import ./night_list { FiledList, NightList, Status }
 import ./state { State }
 import ./stays { Tally }
+import ./trailers
 
 pub data ListSummary {
   night: Date,
@@ -89,16 +90,16 @@ fn ledger_if(take lists: List<FiledList>, which: ListVersion, status: Status) ->
   night_list.to_ledger(lists)
 }
 
-fn compare(ledger: Ledger, night: Date, trailers: [Text]) -> Comparison {
+fn compare(ledger: Ledger, night: Date, numbers: [Text]) -> Comparison {
   previous = ledger.walk_before(night)
-    else return Comparison { previous_night: none, arrived: trailers, stayed: [], gone: [] }
+    else return Comparison { previous_night: none, arrived: numbers, stayed: [], gone: [] }
 
   // A trailer isn't gone if another guard's accepted list has it.
   walk = ledger.walk_on(night) else panic("the ledger has this list")
   Comparison {
     previous_night: previous.night,
-    arrived: trailers.filter(trailer => not previous.trailers.has(trailer)),
-    stayed: trailers.filter(trailer => previous.trailers.has(trailer)),
+    arrived: numbers.filter(trailer => not previous.trailers.has(trailer)),
+    stayed: numbers.filter(trailer => previous.trailers.has(trailer)),
     gone: previous.without(walk),
   }
 }
@@ -155,4 +156,5 @@ export mutation send_back(
 
   list.mark(:returned, user.id, tx.now, note: reason.trim())
   db.put_list(seen.value.night, seen.value.guard_id, list)
+  trailers.forget_unseen(edit db, user, list.counted())
 }

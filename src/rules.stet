@@ -9,7 +9,7 @@ pub State is saved_state.Stored {
 
   fn rules(before: State, after: State, edit tx: saved_state.Tx) {
     // A new table won't compile until it's listed here.
-    State { names, lists, carriers, employers, clock } = after
+    State { names, lists, carriers, employers, owners, clock } = after
     role = roles.with_rank(tx.role)
     is_manager = tx.role >= Role.manager.rank()
 
@@ -19,7 +19,12 @@ pub State is saved_state.Stored {
     steps_are_allowed = lists.all_changes(before.lists, (key, old_row, new_row) => {
       row = new_row else return false
       list = row.read(private_rows.read_as(key.1)) else return false
-      earlier = old_row?.read(private_rows.read_as(key.1))
+      earlier = if old_row is some(saved) {
+        saved.read(private_rows.read_as(saved.owner))
+      } else {
+        none
+      }
+
       may_move(earlier?.status, list.status, role, is_author: key.1 == tx.user_id)
         and keeps_the_record(earlier else NightList {}, list, tx.user_id)
     })
@@ -37,6 +42,7 @@ pub State is saved_state.Stored {
 
     office_is_unchanged = carriers.all_changes(before.carriers, (_, _, _) => false)
       and employers.all_changes(before.employers, (_, _, _) => false)
+      and owners.all_changes(before.owners, (_, _, _) => false)
       and clock == before.clock
     kept_office =
       tx.keeps_rule("only a manager changes the yard's records", is_manager or office_is_unchanged)
@@ -44,9 +50,10 @@ pub State is saved_state.Stored {
   }
 
   fn invariants(before: State, after: State, edit checks: saved_state.Checks) {
-    State { carriers, employers, .. } = after
+    State { carriers, employers, owners, .. } = after
     carriers_exist = carriers.all_changes(before.carriers, (_, _, name) => name is not none)
       and employers.all_new_values(before.employers, id => id, id => carriers.has(id))
+      and owners.all_new_values(before.owners, id => id, id => carriers.has(id))
     kept_carriers = checks.keeps_rule("a carrier that's referred to exists", carriers_exist)
     proved require kept_carriers
   }

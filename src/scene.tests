@@ -7,6 +7,7 @@ import ./ledger { Ledger }
 import ./people { invited }
 import ./reviews { Review }
 import ./rounds { Sheet }
+import ./trailers { Ownership }
 import ./carriers
 
 // A night in the month that ends as each scene begins. Day 0 is January 31, and day 29 is March 1.
@@ -67,4 +68,10 @@ pub fn Crew.walk(self, first_day: Int, lists: [Str]) {
 pub fn Crew.add_carrier(self, name: Str) -> (TestClient, Text) {
   id = @manager.send(Server.carriers.add(name))
   (invited(name.lower_ascii(), :carrier, id).0, id)
+}
+
+// Gives a carrier trailers that have none.
+pub fn Crew.assign(self, numbers: [Str], carrier_id: Str) {
+  unowned = numbers.map(number => Ownership { number, carrier_id: none })
+  @manager.send(Server.trailers.assign(Seen.of(unowned), carrier_id))
 }

@@ -10,6 +10,7 @@ import server/members
 import server/private_rows { Private }
 import server/saved_state
 import server/store
+import ./ledger { Ledger }
 import ./night_list { FiledList, NightList, Status }
 import ./roles { Role }
 import ./yard_clock { YardClock }
@@ -41,6 +42,7 @@ pub type State {
   // Even the keys of these tables are private, so other modules read them through access.stet.
   carriers: store.Table<Text, CarrierName> = store.Table(),  // by id
   employers: store.Table<Text, Text> = store.Table(),        // a carrier's id, by user id
+  owners: store.Table<Text, Text> = store.Table(),           // a carrier's id, by trailer number
 
   pub clock: YardClock = :matamoros,
 }
@@ -70,4 +72,10 @@ pub fn State.set_employer(edit self, user_id: Str, carrier_id: Text?) {
   id = carrier_id else return @employers.remove(user_id)
   if not @carriers.has(id) { fail calls.not_found("There's no such carrier.") }
   @employers.put(user_id, id)
+}
+
+pub fn State.set_owner(edit self, trailer: Str, carrier_id: Text?) {
+  id = carrier_id else return @owners.remove(trailer)
+  if not @carriers.has(id) { fail calls.not_found("There's no such carrier.") }
+  @owners.put(trailer, id)
 }

@@ -1,0 +1,48 @@
+import server/scenarios { TestClient }
+import ./main { play }
+import ./scene { Crew }
+
+with scenarios
+
+fn numbers_shown_to(person: TestClient) -> List<Text> {
+  person.send(Server.trailers.list()).map(trailer => trailer.number)
+}
+
+test "a carrier sees just their own trailers, and a guard sees none" {
+  play(() => {
+    crew = Crew()
+    ((norte, norte_id), (bravo, bravo_id)) = (crew.add_carrier("Norte"), crew.add_carrier("Bravo"))
+    crew.walk(1, ["AA, BB, CC"])
+    crew.assign(["AA"], norte_id)
+    crew.assign(["BB"], bravo_id)
+    expect numbers_shown_to(crew.manager) == ["AA", "BB", "CC"]
+    expect numbers_shown_to(norte) == ["AA"] and numbers_shown_to(bravo) == ["BB"]
+    expect numbers_shown_to(crew.gus) fails e and e.kind is :forbidden
+  })
+}
+
+test "a trailer is only assigned by a manager, to a real carrier, from a current screen" {
+  play(() => {
+    crew = Crew()
+    ((norte, norte_id), (_, bravo_id)) = (crew.add_carrier("Norte"), crew.add_carrier("Bravo"))
+    crew.walk(1, ["AA"])
+    taking =
+      Server.trailers.assign(Seen.of([Ownership { number: "AA", carrier_id: none }]), norte_id)
+    expect norte.send(taking) fails e and e.kind is :forbidden
+    expect crew.assign(["AA"], "nobody") fails e and e.message == "There's no such carrier."
+    crew.assign(["AA"], bravo_id)
+    expect crew.manager.send(taking) fails e and e.message.contains("Someone has just assigned")
+  })
+}
+
+test "a number loses its carrier when its only sighting is returned" {
+  play(() => {
+    crew = Crew()
+    (norte, norte_id) = crew.add_carrier("Norte")
+    crew.walk(1, ["AA", "AA, BB"])
+    crew.assign(["AA", "BB"], norte_id)
+    crew.send_back(2)
+    crew.walk(9, ["BB"])
+    expect numbers_shown_to(norte) == ["AA"]
+  })
+}
