@@ -37,3 +37,4 @@ Who may see and do what:
 - A typo is suspected when a trailer is on one walk, off the next and back on the one after, and a nearly identical number is new on the middle one. Nights when nobody walked are skipped. Nearly identical means one character wrong, added or left out, two neighbors swapped, or any mix-ups of O/0, I/1, Z/2, S/5 and B/8.
 - Anyone can create an account, and is a newcomer until a manager gives them a role. Carriers can be renamed but not removed, and no two share a name.
 - A new trailer has no carrier, and only managers see it until they assign it. A number that loses its last sighting loses its carrier too.
+- A merge covers one night's sighting, which then counts as witnessed. Until a typo is decided, both numbers are billed just as they were written. A decision can be undone, and goes if its list is returned.

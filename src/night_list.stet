@@ -13,14 +13,21 @@ pub table Status | title: Str {
 // One line of a list's history. Someone gave it this status, when it had this many trailers.
 pub data Step { status: Status, by_id: Text, at: Moment, trailer_count: Int, note: Text }
 
+pub type Verdict = merged | kept_apart
+
+// A manager's decision on whether the guard who wrote `written` was looking at `missing`.
+pub data Ruling { written: Text, missing: Text, verdict: Verdict, by_id: Text, at: Moment }
+
 pub data NightList {
   numbers: List<TrailerNumber> = [],
   status: Status = :waiting,
   history: List<Step> = [],
+  rulings: List<Ruling> = [],
 }
 
 pub fn NightList.mark(edit self, status: Status, by_id: Str, at: Moment, note: Str = "") {
   @status = status
+  @rulings = []  // They were about the list as it was accepted.
   @history.push(Step { status, by_id, at, trailer_count: @numbers.size, note })
 }
 
@@ -38,4 +45,19 @@ pub fn to_ledger(lists: [FiledList]) -> Ledger {
 }
 
 // The trailers that this list vouches for.
-pub fn NightList.counted(self) -> List<Text> { @numbers.map(number => Text(number)) }
+pub fn NightList.counted(self) -> List<Text> {
+  // Each number counts as it was written, unless a ruling has merged it.
+  claim result.size == @numbers.size
+  claim every i in 0..result.size {
+    result[i] == @numbers[i] or any ruling in @rulings {
+      ruling.verdict == :merged and ruling.written == @numbers[i] and ruling.missing == result[i]
+    }
+  }
+
+  @numbers.map(number => @counts_as(number))
+}
+
+pub fn NightList.counts_as(self, written: Str) -> Text {
+  merge = @rulings.first_where(ruling => ruling.verdict == :merged and ruling.written == written)
+  merge?.missing else written
+}

@@ -154,7 +154,8 @@ export mutation send_back(
     fail calls.invalid("That list has already been {list.status.name}.")
   }
 
+  counted = list.counted()
   list.mark(:returned, user.id, tx.now, note: reason.trim())
   db.put_list(seen.value.night, seen.value.guard_id, list)
-  trailers.forget_unseen(edit db, user, list.counted())
+  trailers.forget_unseen(edit db, user, counted)
 }

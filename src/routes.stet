@@ -10,6 +10,7 @@ import ./reviews
 import ./rounds
 import ./state { database }
 import ./trailers
+import ./typos
 
 // To keep one user from filling the server, add `calls_per_tenant` (`stet doc OVERLOAD`).
 pub fn config() -> http.Config {
@@ -27,6 +28,7 @@ pub fn add(edit router: backend.Router) {
   reviews.add_routes(edit router)
   rounds.add_routes(edit router)
   trailers.add_routes(edit router)
+  typos.add_routes(edit router)
   backend.add_sign_out(edit router, database)
   router.background(() => account_mail.send_codes(database))
   router.background(() => account_mail.send_links(database))

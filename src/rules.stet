@@ -25,6 +25,7 @@ pub State is saved_state.Stored {
         none
       }
 
+      if is_manager and is_ruling(earlier, list, tx.user_id) { return true }
       may_move(earlier?.status, list.status, role, is_author: key.1 == tx.user_id)
         and keeps_the_record(earlier else NightList {}, list, tx.user_id)
     })
@@ -69,11 +70,34 @@ table may_move(from: Status?, to: Status, role: Role, is_author: Bool) -> Bool {
   _                                 | _          | _        | _     => false
 }
 
-// Numbers only change as a list is handed in, and its history gains a line that says who acted.
+// Numbers only change as a list is handed in, no ruling comes along with a step, and the history
+// gains a line that says who acted.
 fn keeps_the_record(earlier: NightList, list: NightList, user_id: Str) -> Bool {
+  if not list.rulings.is_empty() { return false }
   if list.status != :waiting and list.numbers != earlier.numbers { return false }
   step = list.history.last() else return false
   step.status == list.status
     and step.by_id == user_id
     and list.history[..list.history.size - 1] == earlier.history[..]
+}
+
+// Whether all that has changed is an accepted list's rulings, with any new one in the user's name.
+fn is_ruling(earlier: NightList?, list: NightList, user_id: Str) -> Bool {
+  saved = earlier else return false
+  saved.status == :accepted
+    and list == NightList { ..saved, rulings: list.rulings }
+    and list.rulings.all(ruling => ruling.by_id == user_id or saved.rulings.has(ruling))
+}
+
+// The same for every list, for the proof of a loop that rules on several.
+pub spec fn only_rulings_differ(before: State, after: State, user: User) -> Bool {
+  every key: (Date, Text) {
+    identical(before.lists.row(key), after.lists.row(key))
+      or (before.lists.row(key) is some(saved)
+        and after.lists.row(key) is some(row)
+        and row.owner == key.1
+        and is_allowed(user, :manage)
+        and open_list(user, row) is some(list)
+        and is_ruling(open_list(user, saved), list, user.id))
+  }
 }

@@ -1,5 +1,6 @@
 // These tests break each rule on purpose. The mutations never do, so nothing else would notice if a
 // rule were weakened or removed.
+import ./night_list { Ruling }
 import ./scene { february }
 
 const now = february(28).start_of_day()
@@ -100,4 +101,28 @@ test "a carrier that's referred to exists" {
   before.carriers.put("norte", "Norte")
   expect not passes(before, "mia", db => db.carriers.remove("norte"))
   expect not passes(before, "mia", db => db.employers.put("cora", "sur"))
+}
+
+fn merged_by(take list: NightList, by_id: Str) -> NightList {
+  list.rulings.push(Ruling {
+    written: "TX4821",
+    missing: "TX4827",
+    verdict: :merged,
+    by_id,
+    at: now,
+  })
+
+  list
+}
+
+test "only a manager rules on a typo, in their own name, and on an accepted list" {
+  (accepted, user_id) = (marked(list_by("gus"), :accepted, "mia"), each("mia", "gus", "cora"))
+  expect may_save(user_id, accepted, merged_by(accepted, user_id)) == (user_id == "mia")
+  expect not may_save("mia", accepted, merged_by(accepted, "max"))
+  expect not may_save("mia", list_by("gus"), merged_by(list_by("gus"), "mia"))
+  expect not may_save("gus", none, merged_by(list_by("gus"), "mia"))
+  expect not may_save("mia", accepted, NightList {
+    ..merged_by(accepted, "mia"),
+    numbers: ["TX4827"],
+  })
 }

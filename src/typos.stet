@@ -1,0 +1,131 @@
+// The manager's decisions on suspected typos.
+import calls
+import time { Date }
+import server/backend { Tx, User }
+import ./account
+import ./ledger { Ledger }
+import ./night_list { FiledList, NightList, Ruling, Verdict }
+import ./state { State }
+import ./suspects { Suspect }
+import ./trailers
+
+// The suspects that the manager has yet to decide on.
+pub fn open_suspects(lists: [FiledList], ledger: Ledger) -> List<Suspect> {
+  suspects.find(ledger).filter(suspect => lists.any(filed => awaits_ruling(filed, suspect)))
+}
+
+fn awaits_ruling(filed: FiledList, suspect: Suspect) -> Bool {
+  list = filed.list
+  filed.night == suspect.night
+    and list.status == :accepted
+    and list.numbers.any(number => number == suspect.written)
+    and list.counts_as(suspect.written) == suspect.written
+    and not list.rulings.any(ruling => suspect_of(filed.night, ruling) == suspect)
+}
+
+fn suspect_of(night: Date, ruling: Ruling) -> Suspect {
+  Suspect { night, missing: ruling.missing, written: ruling.written }
+}
+
+// What's known of one of a suspect's two numbers.
+pub data Candidate { number: Text, carrier: Text, sighting_count: Int, is_on_next_walk: Bool }
+
+pub data Question {
+  suspect: Suspect,
+  previous_night: Date,
+  next_night: Date,
+  missing: Candidate,
+  written: Candidate,
+}
+
+export query questions(user: User, db: State) -> List<Question> {
+  lists = db.all_lists(user)
+  ledger = night_list.to_ledger(lists)
+  open_suspects(lists, ledger).map(suspect => Question {
+    suspect,
+    previous_night: ledger.walk_before(suspect.night)?.night else panic("it was seen before"),
+    next_night: ledger.walk_after(suspect.night)?.night else panic("it was seen after"),
+    missing: candidate(db, user, ledger, suspect.missing, suspect.night),
+    written: candidate(db, user, ledger, suspect.written, suspect.night),
+  })
+}
+
+fn candidate(db: State, user: User, ledger: Ledger, number: Str, night: Date) -> Candidate {
+  Candidate {
+    number,
+    carrier: trailers.carrier_name_of(db, user, number),
+    sighting_count: ledger.walks.count(walk => walk.trailers.has(number)),
+    is_on_next_walk: ledger.walk_after(night) is some(next) and next.trailers.has(number),
+  }
+}
+
+pub data Decision { suspect: Suspect, verdict: Verdict, manager: Text, at: Moment }
+
+// The latest come first. One that covers two guards' lists is given once.
+export query decisions(user: User, db: State) -> List<Decision> {
+  decisions_on(db, db.all_lists(user))
+}
+
+fn decisions_on(db: State, lists: [FiledList]) -> List<Decision> {
+  var found = List<Decision>()
+  for filed in lists {
+    for ruling in filed.list.rulings {
+      decision = decision_of(db, filed.night, ruling)
+      if not found.has(decision) { found.push(decision) }
+    }
+  }
+
+  found.sorted_by(decision => decision.at).reversed()
+}
+
+fn decision_of(db: State, night: Date, ruling: Ruling) -> Decision {
+  manager = account.name_of(db, ruling.by_id)
+  Decision { suspect: suspect_of(night, ruling), verdict: ruling.verdict, manager, at: ruling.at }
+}
+
+export mutation decide(
+  user: User,
+  edit db: State,
+  edit tx: Tx,
+  suspect: Suspect,
+  verdict: Verdict,
+) {
+  lists = db.all_lists(user)
+  if not open_suspects(lists, night_list.to_ledger(lists)).has(suspect) {
+    fail calls.invalid(
+      "That's no longer an open question. It has been decided, or the lists have changed."
+    )
+  }
+
+  Suspect { missing, written, .. } = suspect
+  ruling = Ruling { written, missing, verdict, by_id: user.id, at: tx.now }
+  affected = lists.filter(filed => awaits_ruling(filed, suspect))
+  revise(edit db, user, affected, :add(ruling))
+  trailers.forget_unseen(edit db, user, [written])
+}
+
+export mutation undo(user: User, edit db: State, decision: Decision) {
+  affected = db.all_lists(user).filter(filed => decisions_on(db, [filed]).has(decision))
+  if affected.is_empty() { fail calls.invalid("That decision has already been undone.") }
+  revise(edit db, user, affected, :remove(decision.suspect))
+}
+
+type Revision = add(Ruling) | remove(Suspect)
+
+fn revise(edit db: State, user: User, affected: [FiledList], revision: Revision) {
+  require if revision is :add(added) { added.by_id == user.id }
+  claim if succeeds { state.only_rulings_differ(old db, db, user) }
+
+  for filed in affected {
+    invariant state.only_rulings_differ(old db, db, user)
+
+    var list = db.list_to_review(user, filed.night, filed.guard_id)
+    if list.status != :accepted { panic("only an accepted list has suspects or rulings") }
+    match revision {
+      :add(ruling) => list.rulings.push(ruling)
+      :remove(suspect) => list.rulings.retain(ruling => suspect_of(filed.night, ruling) != suspect)
+    }
+
+    db.put_list(filed.night, filed.guard_id, list)
+  }
+}

@@ -1,0 +1,96 @@
+import tasks
+import server/scenarios { kill, start }
+import ./main { play }
+import ./people { invited }
+import ./scene { Crew, february }
+import ./rounds
+
+with scenarios
+
+const suspect = Suspect { night: february(2), missing: "TX4821", written: "TX4827" }
+
+fn with_a_typo() -> Crew {
+  crew = Crew()
+  crew.walk(1, ["TX4821", "TX4827", "TX4821"])
+  crew
+}
+
+fn numbers(crew: Crew) -> List<Text> {
+  crew.manager.send(Server.trailers.list()).map(trailer => trailer.number)
+}
+
+fn open_count(crew: Crew) -> Int { crew.manager.send(Server.typos.questions()).size }
+
+test "a typo stays a trailer of its own until the manager merges it" {
+  play(() => {
+    crew = with_a_typo()
+    merging = Server.typos.decide(suspect, :merged)
+    for person in [copy crew.gus, crew.add_carrier("Norte").0] {
+      expect person.send(merging) fails e and e.kind is :forbidden
+      expect person.send(Server.typos.questions()) fails e and e.kind is :forbidden
+    }
+
+    expect numbers(crew) == ["TX4821", "TX4827"] and open_count(crew) == 1
+    crew.manager.send(merging)
+    kill()
+    start([])
+    expect numbers(crew) == ["TX4821"] and open_count(crew) == 0
+    expect crew.gus.send(Server.rounds.one(february(2))).sheet.numbers == "TX4827"
+  })
+}
+
+test "either decision closes the question, and undoing it opens it again" {
+  play(() => {
+    (crew, verdict) = (with_a_typo(), each(Verdict.all))
+    crew.manager.send(Server.typos.decide(suspect, verdict))
+    expect open_count(crew) == 0 and numbers(crew).has("TX4827") == (verdict == :kept_apart)
+    undoing = Server.typos.undo(crew.manager.send(Server.typos.decisions())[0])
+    expect crew.gus.send(undoing) fails e and e.kind is :forbidden
+    crew.manager.send(undoing)
+    expect open_count(crew) == 1 and numbers(crew).has("TX4827")
+    expect crew.manager.send(undoing) fails e and e.message.contains("already been undone")
+  })
+}
+
+test "numbers that aren't suspected can't be merged" {
+  play(() => {
+    backwards = Suspect { night: february(1), missing: "TX4827", written: "TX4821" }
+    expect with_a_typo().manager.send(Server.typos.decide(backwards, :merged)) fails e
+      and e.kind is :invalid
+  })
+}
+
+test "two managers can't merge one sighting into two trailers at once" {
+  play(() => {
+    (crew, (mia, _)) = (Crew(), invited("mia", :manager))
+    crew.walk(1, ["TX4821, TX4822", "TX4827", "TX4821, TX4822"])
+    expect open_count(crew) == 2
+    simulate(only: [], () => {
+      replies = tasks.map_index(2, i => match i {
+        0 => crew.manager.post_call(Server.typos.decide(suspect, :merged))
+        else =>
+          mia.post_call(Server.typos.decide(Suspect { ..suspect, missing: "TX4822" }, :merged))
+      })
+
+      expect replies.count(reply => reply.status() == 200) == 1 and open_count(crew) == 0
+    })
+  })
+}
+
+test "one decision covers two guards who made the same typo" {
+  play(() => {
+    (crew, (lupe, lupe_id)) = (with_a_typo(), invited("lupe", :guard))
+    Crew { ..crew, gus: lupe, gus_id: lupe_id }.walk(2, ["TX4827"])
+    crew.manager.send(Server.typos.decide(suspect, :merged))
+    expect numbers(crew) == ["TX4821"] and crew.manager.send(Server.typos.decisions()).size == 1
+  })
+}
+
+test "returning a list drops the decisions on it" {
+  play(() => {
+    crew = with_a_typo()
+    crew.manager.send(Server.typos.decide(suspect, :merged))
+    crew.send_back(2)
+    expect crew.manager.send(Server.typos.decisions()).is_empty()
+  })
+}
