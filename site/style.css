@@ -55,3 +55,13 @@ form .preview .plates { max-height: 9rem; overflow-y: auto }
 .tiles > li { margin: 0 }
 .arrived .plate { border-color: light-dark(#86c9a0, #2c6b45); background: light-dark(#e6f6ec, #13291c) }
 .gone .plate { border-style: dashed; border-color: var(--muted-foreground); background: none; color: var(--muted-foreground) }
+
+/* Suspected typos */
+.questions { grid-template-columns: repeat(auto-fill, minmax(min(27rem, 100%), 1fr)) }
+.questions > li { display: flex; flex-direction: column }
+.verdicts { margin-top: auto }
+.three-walks { display: grid; grid-template-columns: repeat(3, 1fr); gap: .375rem; padding: 0; list-style: none; text-align: center }
+.three-walks li { display: grid; gap: .125rem; margin: 0; padding: .625rem .25rem; border: 1px solid transparent; border-radius: var(--radius); background: var(--muted) }
+.three-walks .odd-one { border: 1px dashed var(--destructive); background: none }
+.three-walks .plate { font-size: 1.1rem; overflow-wrap: anywhere }
+.three-walks mark { padding: 0 1px; background: var(--lamp); color: var(--sky) }

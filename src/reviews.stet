@@ -8,6 +8,7 @@ import ./ledger { Ledger }
 import ./night_list { FiledList, NightList, Status }
 import ./state { State }
 import ./stays { Tally }
+import ./suspects { Suspect }
 import ./trailers
 
 pub data ListSummary {
@@ -51,6 +52,7 @@ pub data Comparison {
   arrived: List<Text>,
   stayed: List<Text>,
   gone: List<Text>,
+  swaps: List<Suspect> = [],
 }
 
 pub data Review {
@@ -101,6 +103,7 @@ fn compare(ledger: Ledger, night: Date, numbers: [Text]) -> Comparison {
     arrived: numbers.filter(trailer => not previous.trailers.has(trailer)),
     stayed: numbers.filter(trailer => previous.trailers.has(trailer)),
     gone: previous.without(walk),
+    swaps: suspects.swaps_between(previous, walk).filter(swap => numbers.has(swap.written)),
   }
 }
 

@@ -1,5 +1,6 @@
 // The manager's decisions on suspected typos.
 import calls
+import fields
 import time { Date }
 import server/backend { Tx, User }
 import ./account
@@ -60,6 +61,8 @@ fn candidate(db: State, user: User, ledger: Ledger, number: Str, night: Date) ->
 }
 
 pub data Decision { suspect: Suspect, verdict: Verdict, manager: Text, at: Moment }
+
+pub Decision is fields.Fields
 
 // The latest come first. One that covers two guards' lists is given once.
 export query decisions(user: User, db: State) -> List<Decision> {

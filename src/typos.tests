@@ -1,5 +1,6 @@
 import tasks
-import server/scenarios { kill, start }
+import test_tabs { css }
+import server/scenarios { kill, start, wait }
 import ./main { play }
 import ./people { invited }
 import ./scene { Crew, february }
@@ -92,5 +93,39 @@ test "returning a list drops the decisions on it" {
     crew.manager.send(Server.typos.decide(suspect, :merged))
     crew.send_back(2)
     expect crew.manager.send(Server.typos.decisions()).is_empty()
+  })
+}
+
+// ## Through the page
+
+test "the manager sees the evidence for a typo, merges it, and undoes that" with test_tabs {
+  play(() => {
+    tab = with_a_typo().manager.open_tab("/typos")
+    expect tab.texts(css(".three-walks small")) == ["Mon, Feb 1", "Tue, Feb 2", "Wed, Feb 3"]
+    expect tab.texts(css(".three-walks .plate")) == ["TX4821", "TX4827", "TX4821"]
+    expect tab.texts(css("mark")) == ["7"] and tab.count(css(".alert")) == 0
+    expect tab.texts(css(".background"))
+      == ["TX4821 · seen on 2 nights · No carrier yet", "TX4827 · seen on 1 night · No carrier yet"]
+
+    tab.set_network(each(:ok, :lost_reply(1)))
+    tab.click("Merge into TX4821")
+    wait(45s)
+    expect tab.is_visible("There's nothing to decide.")
+    tab.click("Undo: TX4827 counts as TX4821")
+    tab.click("Keep TX4827 apart")
+    expect tab.texts(css(".outcome")) == ["TX4827 isn't TX4821"]
+  })
+}
+
+test "the manager is warned of a look-alike as it comes, and if it then stays" with test_tabs {
+  play(() => {
+    crew = Crew()
+    crew.walk(1, ["TX4821", "?", "TX4821, TX4812"])
+    crew.hand_in(2, "TX4812")
+    tab = crew.manager.open_tab("/lists/2027-02-02/{crew.gus_id}")
+    expect tab.has_text(css(".alert"), "TX4821 has gone, and TX4812 has arrived.")
+    tab.click("Accept")
+    tab.visit("/typos")
+    expect tab.texts(css("mark")) == ["12"] and tab.has_text(css(".alert"), "saw both numbers")
   })
 }

@@ -40,6 +40,7 @@ pub view Shell(children: view()) in Layout {
         }
         if @me.role is :manager {
           <NavLink section="lists"><Icon name={icons.clipboard_check}/>"Lists"</NavLink>
+          <NavLink section="typos"><Icon name={icons.spell_check}/>"Typos"</NavLink>
           <NavLink section="people"><Icon name={icons.users}/>"People"</NavLink>
           <NavLink section="settings"><Icon name={icons.settings}/>"Settings"</NavLink>
         }

@@ -109,6 +109,11 @@ view Changes(comparison: Comparison) {
   <section>
     if comparison.previous_night is some(previous) {
       <h2>"Since the walk of {night_name(previous)}"</h2>
+      for swap in comparison.swaps key (swap.missing, swap.written) {
+        <p class="alert warning">
+          "{swap.missing} has gone, and {swap.written} has arrived. If {swap.missing} is back on the next walk, that's flagged as a suspected typo."
+        </p>
+      }
       <div class="columns">
         <Group title="Arrived" numbers={comparison.arrived} class="arrived"/>
         <Group title="Gone" numbers={comparison.gone} class="gone"/>
