@@ -1,5 +1,6 @@
 // What the tests share.
 import calls { Edit, ExportCall, Seen }
+import test_tabs { BrowserTab, css }
 import time { Date }
 import server/scenarios { TestClient }
 import ./account { signed_in }
@@ -74,4 +75,12 @@ pub fn Crew.add_carrier(self, name: Str) -> (TestClient, Text) {
 pub fn Crew.assign(self, numbers: [Str], carrier_id: Str) {
   unowned = numbers.map(number => Ownership { number, carrier_id: none })
   @manager.send(Server.trailers.assign(Seen.of(unowned), carrier_id))
+}
+
+// The rows of the screen's table, with " | " between the cells that have any text.
+pub fn rows(tab: BrowserTab) -> List<Text> {
+  List.filled_by(tab.count(css("tbody tr")), i => {
+    cells = tab.texts(css("tbody tr:nth-child({i + 1}) td"))
+    cells.filter(cell => not cell.is_empty()).join(" | ")
+  })
 }

@@ -1,6 +1,7 @@
+import test_tabs { css }
 import server/scenarios { TestClient }
 import ./main { play }
-import ./scene { Crew }
+import ./scene { Crew, rows }
 
 with scenarios
 
@@ -44,5 +45,27 @@ test "a number loses its carrier when its only sighting is returned" {
     crew.send_back(2)
     crew.walk(9, ["BB"])
     expect numbers_shown_to(norte) == ["AA"]
+  })
+}
+
+// ## Through the page
+
+test "the manager assigns several trailers, and their carrier sees them at once" with test_tabs {
+  play(() => {
+    crew = Crew()
+    (norte, norte_id) = crew.add_carrier("Norte")
+    crew.walk(1, ["AA, BB", "BB, CC"])
+    (office, tab) = (crew.manager.open_tab("/trailers"), norte.open_tab("/trailers"))
+    expect tab.is_visible("No trailers have been seen yet.")
+
+    office.click("Select AA")
+    office.click("Select BB")
+    office.click("Assign 2 trailers…")
+    office.type("Belongs to", norte_id)
+    office.click("Assign")
+    office.click("Only unassigned")
+    expect rows(office) == ["CC | No carrier yet | In the yard | Feb 2, 2027"]
+    scenarios.wait(5s)
+    expect rows(tab) == ["BB | In the yard | Feb 2, 2027", "AA | Gone | Feb 1, 2027"]
   })
 }

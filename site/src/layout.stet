@@ -38,6 +38,9 @@ pub view Shell(children: view()) in Layout {
         if @me.role is :guard {
           <NavLink section="rounds"><Icon name={icons.clipboard_list}/>"My lists"</NavLink>
         }
+        if @me.role is :manager | :carrier {
+          <NavLink section="trailers"><Icon name={icons.truck}/>"Trailers"</NavLink>
+        }
         if @me.role is :manager {
           <NavLink section="lists"><Icon name={icons.clipboard_check}/>"Lists"</NavLink>
           <NavLink section="typos"><Icon name={icons.spell_check}/>"Typos"</NavLink>

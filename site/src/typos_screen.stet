@@ -1,5 +1,6 @@
 // Suspected typos, each with the three walks that raised it, and the decisions made so far.
 import icons { Icon }
+import locale
 import extra/data_table { DataTable }
 import widgets/toasts
 import ../../src/night_list { Verdict }
@@ -126,6 +127,8 @@ view DecisionTable(decisions: List<Decision>) {
         "suspect.written" => <span class="outcome">
           {outcome(decision.suspect, decision.verdict)}
         </span>
+        "suspect.night" => "{locale.date(decision.suspect.night)}"
+        "at" => "{locale.date_time(decision.at)}"
         "actions" => <UndoButton decision={decision}/>
         else => "{@table.cell_text(decision, field)}"
       }
