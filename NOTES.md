@@ -38,3 +38,4 @@ Who may see and do what:
 - Anyone can create an account, and is a newcomer until a manager gives them a role. Carriers can be renamed but not removed, and no two share a name.
 - A new trailer has no carrier, and only managers see it until they assign it. A number that loses its last sighting loses its carrier too.
 - A merge covers one night's sighting, which then counts as witnessed. Until a typo is decided, both numbers are billed just as they were written. A decision can be undone, and goes if its list is returned.
+- A carrier is told that a night's number was corrected, but not what the guard wrote.

@@ -6,6 +6,8 @@
 :root {
   --sky: #131a3a;
   --lamp: #f5b63f;
+  --witnessed: light-dark(#3446a8, #7d8ff0);
+  --inferred: light-dark(#c47f06, #f5b63f);
 }
 
 /* The frame */
@@ -65,3 +67,18 @@ form .preview .plates { max-height: 9rem; overflow-y: auto }
 .three-walks .odd-one { border: 1px dashed var(--destructive); background: none }
 .three-walks .plate { font-size: 1.1rem; overflow-wrap: anywhere }
 .three-walks mark { padding: 0 1px; background: var(--lamp); color: var(--sky) }
+
+/* One night. The kinds differ in pattern as well as in color, so they survive a gray printer. */
+.mark { display: inline-block; flex: none; width: .9rem; height: .9rem; border-radius: 3px; vertical-align: -.1rem; print-color-adjust: exact }
+dt > .mark { margin-inline-end: .4rem }
+.mark.witnessed { background: var(--witnessed) }
+.mark.corrected { background: radial-gradient(circle, white 18%, var(--witnessed) 22%) }
+.mark.inferred { background: repeating-linear-gradient(135deg, var(--inferred) 0 2px, color-mix(in srgb, var(--lamp) 25%, transparent) 2px 5px); box-shadow: inset 0 0 0 1px var(--inferred) }
+
+/* A trailer's stays */
+.days { display: flex; flex-wrap: wrap; gap: .5rem 3px }
+.days > div { display: grid; justify-items: center; color: var(--muted-foreground) }
+.days .mark { width: 1.75rem; height: 1.75rem }
+.stay li > strong { flex: 0 0 8.5rem }
+.stay li > p { flex: 1 1 16rem }
+dialog .plates { max-height: 9rem; overflow-y: auto }

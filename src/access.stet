@@ -100,7 +100,7 @@ fn State.may_see_trailer(self, user: User, trailer: Str) -> Bool {
 
 // Every stay and bill is worked out from this, so a carrier's can't depend on anyone else's
 // trailers.
-pub fn State.ledger(self, user: User) -> Ledger {
+pub fn State.ledger(self, user: User, with_merges: Bool = true) -> Ledger {
   claim if succeeds and user.role != Role.manager.rank() {
     every walk in result.walks {
       every trailer in walk.trailers {
@@ -112,7 +112,8 @@ pub fn State.ledger(self, user: User) -> Ledger {
   permit(user, :see_stays)
   lists = @lists.all().map(row => {
     ((night, guard_id), stored) = (row.key(), row.value())
-    list = stored.read(private_rows.read_as(stored.owner)) else panic("that's its owner")
+    var list = copy (stored.read(private_rows.read_as(stored.owner)) else panic("that's its owner"))
+    if not with_merges { list.rulings.clear() }
     FiledList { night, guard_id, list }
   })
 

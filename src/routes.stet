@@ -9,6 +9,7 @@ import ./reset
 import ./reviews
 import ./rounds
 import ./state { database }
+import ./timeline
 import ./trailers
 import ./typos
 
@@ -27,6 +28,7 @@ pub fn add(edit router: backend.Router) {
   reset.add_routes(edit router)
   reviews.add_routes(edit router)
   rounds.add_routes(edit router)
+  timeline.add_routes(edit router)
   trailers.add_routes(edit router)
   typos.add_routes(edit router)
   backend.add_sign_out(edit router, database)

@@ -24,7 +24,7 @@ pub fn carrier_name_of(db: State, user: User, number: Str) -> Text {
   db.carrier_name(user, id)
 }
 
-fn describe(db: State, user: User, ledger: Ledger, number: Str, last_seen: Date) -> Trailer {
+pub fn describe(db: State, user: User, ledger: Ledger, number: Str, last_seen: Date) -> Trailer {
   Trailer {
     number,
     carrier_id: db.owner_of(user, number),

@@ -13,6 +13,7 @@ import ./rounds_screen
 import ./settings_screen
 import ./sheet_screen
 import ./sign_in { Welcome }
+import ./timeline_screen
 import ./trailers_screen
 import ./typos_screen
 

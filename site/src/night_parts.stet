@@ -1,0 +1,28 @@
+// How nights are named and counted, on every screen that shows stays.
+import locale
+import time { Date }
+import ../../src/stays { Tally }
+
+// As in "Feb 1 – Feb 4".
+pub fn span_name(first: Date, last: Date) -> Text {
+  start = locale.date(first, :month_and_day)
+  if first == last { start } else { "{start} – {locale.date(last, :month_and_day)}" }
+}
+
+pub fn night_count(count: Int) -> Text { count.with_noun("night", "nights") }
+
+// Two figures for a list of stats.
+pub view TallyStats(tally: Tally) {
+  <div>
+    <dt><span class="mark witnessed"></span>"Witnessed nights"</dt>
+    <dd>{locale.number(tally.witnessed)}</dd>
+  </div>
+  <div>
+    <dt><span class="mark inferred"></span>"Inferred nights"</dt>
+    <dd>{locale.number(tally.inferred)}</dd>
+  </div>
+}
+
+pub fn total_of(tallies: [Tally]) -> Tally {
+  Tally { witnessed: tallies.sum(it => it.witnessed), inferred: tallies.sum(it => it.inferred) }
+}

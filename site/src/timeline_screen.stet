@@ -1,0 +1,78 @@
+// One trailer's stays, and why each night is billed.
+import locale
+import time { Date }
+import ../../src/account
+import ../../src/timeline { StayStory, Stretch }
+import ../../src/trailers { Trailer }
+import ./assign_dialog { AssignDialog }
+import ./layout { Shell }
+import ./list_parts { night_name }
+import ./night_parts { night_count, span_name, TallyStats, total_of }
+import ./trailers_screen { Whereabouts }
+
+view TimelineScreen(number: Text) at "/trailers/{number}" in Shell {
+  live me = await Server.account.me()
+  live found = await Server.timeline.of_trailer(number)
+  var picked: List<Trailer> = []
+
+  <title>{number}</title>
+  <header>
+    <hgroup>
+      <h1 class="plate">{number}</h1>
+      <p>"{@found.trailer.carrier} " <Whereabouts trailer={@found.trailer}/></p>
+    </hgroup>
+    if @me.role is :manager {
+      <button on.click={@picked = [@found.trailer]}>"Assign…"</button>
+    }
+  </header>
+  <dl class="stats">
+    <div><dt>"Stays"</dt><dd>"{@found.stays.size}"</dd></div>
+    <TallyStats tally={total_of(@found.stays.map(stay => stay.tally))}/>
+  </dl>
+  for stay in @found.stays { <StayCard stay={stay}/> }
+  if not @picked.is_empty() { <AssignDialog picked={@picked} on.close={@picked = []}/> }
+}
+
+view StayCard(stay: StayStory) {
+  <article class="card stack stay">
+    <div class="row">
+      <h2>"{span_name(stay.first, stay.last)}, {stay.last.year}"</h2>
+      <strong class="end">{night_count(stay.tally.witnessed + stay.tally.inferred)}</strong>
+    </div>
+    <div class="days" aria-hidden="true">
+      for stretch in stay.stretches {
+        for night in stretch.first.through(stretch.last) key night {
+          <div><span class="mark {stretch.basis.name}"></span><small>"{night.day}"</small></div>
+        }
+      }
+    </div>
+    <ol class="list">
+      for stretch in stay.stretches {
+        <li>
+          <strong>{span_name(stretch.first, stretch.last)}</strong>
+          <p>{explanation(stretch)}</p>
+        </li>
+      }
+    </ol>
+    <p class="muted ending">
+      if stay.gone_by is some(night) {
+        "It wasn't on the next walk, on {night_name(night)}, so the stay ends at its last sighting."
+      } else {
+        "It was here on the latest walk. Later nights are only billed if the next walk sees it too."
+      }
+    </p>
+  </article>
+}
+
+fn explanation(stretch: Stretch) -> Text {
+  match stretch.basis {
+    :witnessed => "Witnessed. A guard saw it, and the manager accepted the list."
+    :corrected =>
+      "Witnessed. The guard wrote a nearly identical number, which the manager ruled a typo."
+    :inferred => "Inferred. There's no accepted list, but it was seen on {beside(stretch.first, -1)} and on {beside(stretch.last, 1)}."
+  }
+}
+
+fn beside(night: Date, step: Int) -> Text {
+  locale.date(night.plus_days(step) else panic("a walk was made then"), :month_and_day)
+}

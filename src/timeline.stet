@@ -1,0 +1,63 @@
+// One trailer's stays, with the evidence for each night.
+import calls
+import time { Date }
+import server/backend { User }
+import ./ledger { Ledger }
+import ./state { State }
+import ./stays { BilledNight, Stay, Tally }
+import ./trailers { Trailer }
+
+// A corrected night was witnessed under another number. That number is left out, since it might
+// also be another carrier's.
+pub type Basis = witnessed | corrected | inferred
+
+// Nights in a row that are billed for the same reason.
+pub data Stretch { key first: Date, last: Date, basis: Basis }
+
+pub data StayStory {
+  key first: Date,
+  last: Date,
+  tally: Tally,
+  stretches: List<Stretch>,
+  gone_by: Date?,  // the next walk, if there has been one
+}
+
+pub data Timeline { trailer: Trailer, stays: List<StayStory> }
+
+export query of_trailer(user: User, db: State, number: Text) -> Timeline {
+  ledger = db.ledger(user)
+  first = ledger.walks.first_where(walk => walk.trailers.has(number))?.night
+    else fail calls.not_found("There are no sightings of that trailer for you to see.")
+  last = ledger.walks.last_where(walk => walk.trailers.has(number))?.night else first
+  as_written = db.ledger(user, with_merges: false)
+  latest_first = stays.of_trailer(ledger, number, first, last).reversed()
+  Timeline {
+    trailer: trailers.describe(db, user, ledger, number, last),
+    stays: latest_first.map(stay => StayStory {
+      first: stay.first(),
+      last: stay.last(),
+      tally: Tally.of([stay]),
+      stretches: stretches_of(stay, as_written, number),
+      gone_by: ledger.walk_after(stay.last())?.night,
+    }),
+  }
+}
+
+fn stretches_of(stay: Stay, as_written: Ledger, number: Str) -> List<Stretch> {
+  var stretches = List<Stretch>()
+  for billed in stay.nights {
+    basis = basis_of(billed, as_written, number)
+    if stretches.last()?.basis == basis {
+      stretches[stretches.size - 1].last = billed.night
+    } else {
+      stretches.push(Stretch { first: billed.night, last: billed.night, basis })
+    }
+  }
+
+  stretches
+}
+
+fn basis_of(billed: BilledNight, as_written: Ledger, number: Str) -> Basis {
+  if billed.evidence == :inferred { return :inferred }
+  if as_written.evidence(number, billed.night) == :witnessed { :witnessed } else { :corrected }
+}
