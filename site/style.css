@@ -74,6 +74,9 @@ dt > .mark { margin-inline-end: .4rem }
 .mark.witnessed { background: var(--witnessed) }
 .mark.corrected { background: radial-gradient(circle, white 18%, var(--witnessed) 22%) }
 .mark.inferred { background: repeating-linear-gradient(135deg, var(--inferred) 0 2px, color-mix(in srgb, var(--lamp) 25%, transparent) 2px 5px); box-shadow: inset 0 0 0 1px var(--inferred) }
+.mark.pending { border: 1px dashed var(--muted-foreground) }
+.mark.unbilled { background: var(--muted) }
+.mark.questioned { outline: 2px solid var(--destructive); outline-offset: -1px }
 
 /* A trailer's stays */
 .days { display: flex; flex-wrap: wrap; gap: .5rem 3px }
@@ -82,3 +85,20 @@ dt > .mark { margin-inline-end: .4rem }
 .stay li > strong { flex: 0 0 8.5rem }
 .stay li > p { flex: 1 1 16rem }
 dialog .plates { max-height: 9rem; overflow-y: auto }
+
+/* The chart of the yard */
+.legend { display: flex; flex-wrap: wrap; gap: .25rem 1.25rem; padding: 0; list-style: none; color: var(--muted-foreground); font-size: .8rem }
+.legend li { display: flex; align-items: center; gap: .375rem; margin: 0 }
+.legend b { padding-inline: .2rem }
+.strip { display: grid; grid-auto-flow: column; grid-auto-columns: minmax(0, 1fr); gap: 2px; width: 100% }
+.strip .mark { width: auto; height: 1.25rem }
+.calendar { font-size: .7rem; line-height: 1.3; text-align: center }
+.calendar :is(small, b) { display: block; font-size: inherit; font-weight: 500 }
+.calendar small { color: var(--muted-foreground) }
+.unwalked { border-radius: 3px; background: color-mix(in srgb, var(--lamp) 35%, transparent); color: var(--foreground) }
+.chart .strip-cell { width: 100%; min-width: 26rem }
+@media (width < 48rem) {
+  .chart .strip-cell { min-width: 100% }
+  .strip { gap: 1px }
+  .calendar { font-size: .55rem }
+}

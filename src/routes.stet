@@ -12,6 +12,7 @@ import ./state { database }
 import ./timeline
 import ./trailers
 import ./typos
+import ./yard
 
 // To keep one user from filling the server, add `calls_per_tenant` (`stet doc OVERLOAD`).
 pub fn config() -> http.Config {
@@ -31,6 +32,7 @@ pub fn add(edit router: backend.Router) {
   timeline.add_routes(edit router)
   trailers.add_routes(edit router)
   typos.add_routes(edit router)
+  yard.add_routes(edit router)
   backend.add_sign_out(edit router, database)
   router.background(() => account_mail.send_codes(database))
   router.background(() => account_mail.send_links(database))

@@ -16,6 +16,7 @@ import ./sign_in { Welcome }
 import ./timeline_screen
 import ./trailers_screen
 import ./typos_screen
+import ./yard_screen
 
 // The page's settings, which an ordinary app leaves as they are.
 const config = site.Config {}

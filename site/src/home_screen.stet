@@ -11,7 +11,7 @@ view Home() at "/" in Shell {
     restart on @me.role
 
     if @me.role is :guard { router.replace("/rounds") }
-    if @me.role is :manager { router.replace("/lists") }
+    if @me.role is :manager | :carrier { router.replace("/yard") }
   }
 
   if @me.role is :newcomer {

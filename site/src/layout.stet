@@ -39,6 +39,7 @@ pub view Shell(children: view()) in Layout {
           <NavLink section="rounds"><Icon name={icons.clipboard_list}/>"My lists"</NavLink>
         }
         if @me.role is :manager | :carrier {
+          <NavLink section="yard"><Icon name={icons.chart_gantt}/>"Yard"</NavLink>
           <NavLink section="trailers"><Icon name={icons.truck}/>"Trailers"</NavLink>
         }
         if @me.role is :manager {

@@ -1,0 +1,60 @@
+// The yard at a glance: four weeks of nights, for each trailer that the user may see.
+import icons { Icon }
+import locale
+import time { Date }
+import ../../src/account
+import ../../src/yard { Chart }
+import ./layout { Shell }
+import ./list_parts { night_name }
+import ./night_chart { NightChart }
+import ./night_parts { span_name, TallyStats, total_of }
+
+view YardScreen(edit through: Date? = none) at "/yard" in Shell {
+  live me = await Server.account.me()
+  live chart = await Server.yard.chart(@through)
+
+  <title>"The yard"</title>
+  <header>
+    <hgroup>
+      <h1>
+        if @me.carrier is some(carrier) { {carrier.name} } else { "The yard" }
+      </h1>
+      if @chart.nights is [first, .., last] {
+        <p>"Nights of {span_name(first.night, last.night)}, {last.night.year}"</p>
+      }
+    </hgroup>
+    <button
+      class="icon"
+      aria-label="Earlier nights"
+      disabled={@chart.earlier is none}
+      on.click={@through = @chart.earlier}
+    >
+      <Icon name={icons.chevron_left}/>
+    </button>
+    <button
+      class="icon"
+      aria-label="Later nights"
+      disabled={@chart.later is none}
+      on.click={@through = @chart.later}
+    >
+      <Icon name={icons.chevron_right}/>
+    </button>
+  </header>
+  <Figures chart={@chart}/>
+  <NightChart chart={@chart} is_manager={@me.role is :manager}/>
+}
+
+view Figures(chart: Chart) {
+  <dl class="stats">
+    <div>
+      <dt>"In the yard"</dt>
+      <dd>{locale.number(chart.in_yard_count)}</dd>
+      if chart.latest_walk is some(night) { <dd>"on the walk of {night_name(night)}"</dd> }
+    </div>
+    <TallyStats tally={total_of(chart.rows.map(row => row.tally))}/>
+    <div>
+      <dt>"Nights walked"</dt>
+      <dd>"{chart.nights.count(night => night.is_walked)} of {chart.nights.size}"</dd>
+    </div>
+  </dl>
+}
