@@ -39,3 +39,5 @@ Who may see and do what:
 - A new trailer has no carrier, and only managers see it until they assign it. A number that loses its last sighting loses its carrier too.
 - A merge covers one night's sighting, which then counts as witnessed. Until a typo is decided, both numbers are billed just as they were written. A decision can be undone, and goes if its list is returned.
 - A carrier is told that a night's number was corrected, but not what the guard wrote.
+- There's one price for every carrier and both kinds of night, in pesos. The first price covers all earlier nights, and a later one has to start after the latest accepted list.
+- The yard's clock is Nuevo Laredo's until the manager picks another border city.

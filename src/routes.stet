@@ -8,6 +8,7 @@ import ./people
 import ./reset
 import ./reviews
 import ./rounds
+import ./setup
 import ./state { database }
 import ./timeline
 import ./trailers
@@ -29,6 +30,7 @@ pub fn add(edit router: backend.Router) {
   reset.add_routes(edit router)
   reviews.add_routes(edit router)
   rounds.add_routes(edit router)
+  setup.add_routes(edit router)
   timeline.add_routes(edit router)
   trailers.add_routes(edit router)
   typos.add_routes(edit router)

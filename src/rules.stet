@@ -9,7 +9,7 @@ pub State is saved_state.Stored {
 
   fn rules(before: State, after: State, edit tx: saved_state.Tx) {
     // A new table won't compile until it's listed here.
-    State { names, lists, carriers, employers, owners, clock } = after
+    State { names, lists, carriers, employers, owners, opening_price, prices, clock } = after
     role = roles.with_rank(tx.role)
     is_manager = tx.role >= Role.manager.rank()
 
@@ -44,10 +44,19 @@ pub State is saved_state.Stored {
     office_is_unchanged = carriers.all_changes(before.carriers, (_, _, _) => false)
       and employers.all_changes(before.employers, (_, _, _) => false)
       and owners.all_changes(before.owners, (_, _, _) => false)
+      and prices.all_changes(before.prices, (_, _, _) => false)
+      and opening_price == before.opening_price
       and clock == before.clock
     kept_office =
       tx.keeps_rule("only a manager changes the yard's records", is_manager or office_is_unchanged)
     proved require kept_office
+
+    only_unbilled = prices.all_changes(
+      before.prices,
+      (night, _, _) => not before.is_billed_from(night),
+    ) and (opening_price == before.opening_price or before.may_set_opening_price())
+    kept_prices = tx.keeps_rule("a billed night isn't repriced", only_unbilled)
+    proved require kept_prices
   }
 
   fn invariants(before: State, after: State, edit checks: saved_state.Checks) {

@@ -93,6 +93,9 @@ test "only a manager changes the yard's records" {
   may_edit = user_id == "mia"
   expect passes(before, user_id, db => db.carriers.put("norte", "Sur")) == may_edit
   expect passes(before, user_id, db => db.employers.put("cora", "norte")) == may_edit
+  expect passes(before, user_id, db => db.owners.put("TX4821", "norte")) == may_edit
+  expect passes(before, user_id, db => db.prices.put(february(1), 350)) == may_edit
+  expect passes(before, user_id, db => { db.opening_price = 350 }) == may_edit
   expect passes(before, user_id, db => { db.clock = :tijuana }) == may_edit
 }
 
@@ -125,4 +128,12 @@ test "only a manager rules on a typo, in their own name, and on an accepted list
     ..merged_by(accepted, "mia"),
     numbers: ["TX4827"],
   })
+}
+
+test "a billed night isn't repriced" {
+  var before = State { opening_price: 350 }
+  before.put_list(february(2), "gus", list_by("gus", status: :accepted))
+  day = each(1, 2, 3)
+  expect passes(before, "mia", db => db.prices.put(february(day), 400)) == (day == 3)
+  expect not passes(before, "mia", db => { db.opening_price = 400 })
 }

@@ -13,6 +13,7 @@ import server/store
 import ./ledger { Ledger }
 import ./night_list { FiledList, NightList, Status }
 import ./roles { Role }
+import ./tariff { Price, PriceChange, Tariff }
 import ./yard_clock { YardClock }
 
 // A form shows the message that follows each `where`.
@@ -44,6 +45,8 @@ pub type State {
   employers: store.Table<Text, Text> = store.Table(),        // a carrier's id, by user id
   owners: store.Table<Text, Text> = store.Table(),           // a carrier's id, by trailer number
 
+  pub opening_price: Price? = none,
+  pub prices: store.Table<Date, Price> = store.Table(),  // later ones, by their first night
   pub clock: YardClock = :matamoros,
 }
 
@@ -78,4 +81,18 @@ pub fn State.set_owner(edit self, trailer: Str, carrier_id: Text?) {
   id = carrier_id else return @owners.remove(trailer)
   if not @carriers.has(id) { fail calls.not_found("There's no such carrier.") }
   @owners.put(trailer, id)
+}
+
+pub fn State.tariff(self) -> Tariff {
+  changes = @prices.all().map(row => PriceChange { from: row.key(), price: row.value() })
+  Tariff { opening: @opening_price, changes }
+}
+
+// Whether this night or a later one has an accepted list.
+pub fn State.is_billed_from(self, night: Date) -> Bool {
+  @lists.all_by(it => it.accepted).from(night).keys().size > 0
+}
+
+pub fn State.may_set_opening_price(self) -> Bool {
+  @opening_price is none or @lists.all_by(it => it.accepted).keys().is_empty()
 }

@@ -1,7 +1,8 @@
-// How nights are named and counted, on every screen that shows stays.
+// How nights are named, counted and priced, on every screen that shows stays.
 import locale
 import time { Date }
 import ../../src/stays { Tally }
+import ../../src/tariff { Pesos }
 
 // As in "Feb 1 – Feb 4".
 pub fn span_name(first: Date, last: Date) -> Text {
@@ -10,6 +11,8 @@ pub fn span_name(first: Date, last: Date) -> Text {
 }
 
 pub fn night_count(count: Int) -> Text { count.with_noun("night", "nights") }
+
+pub fn pesos(amount: Pesos) -> Text { locale.money(amount, "MXN") }
 
 // Two figures for a list of stats.
 pub view TallyStats(tally: Tally) {

@@ -1,0 +1,52 @@
+import test_tabs { css }
+import server/scenarios { wait }
+import ./main { play }
+import ./scene { Crew, february }
+
+with scenarios
+
+test "the manager sets a price, and can only change it for nights that aren't billed"
+    with test_tabs {
+  play(() => {
+    crew = Crew()
+    crew.walk(10, ["AA"])
+    tab = crew.manager.open_tab("/settings")
+    tab.type("Pesos for each trailer", "350")
+    tab.click("Set the price")
+    tab.click("Charge that")
+    tab.type("New price in pesos", "400.50")
+    tab.type("From the night of", "2027-02-10")
+    tab.click("Change the price")
+    expect tab.has_text(css(".prices"), "That would reprice nights that are already billed.")
+    tab.type("From the night of", "2027-02-11")
+    tab.click("Change the price")
+    expect tab.texts(css(".prices li p"))
+      == ["MX$350.00 from the start", "MX$400.50 from Feb 11, 2027"]
+    tab.click("Cancel the price from Feb 11, 2027")
+    expect tab.count(css(".prices li")) == 1
+  })
+}
+
+test "a price that has been billed can't be replaced or canceled" {
+  play(() => {
+    (crew, change) = (Crew(), PriceChange { from: february(5), price: 400 })
+    crew.manager.send(Server.setup.set_opening_price(350))
+    expect crew.gus.send(Server.setup.change_price(change)) fails e and e.kind is :forbidden
+    crew.manager.send(Server.setup.change_price(change))
+    crew.walk(6, ["AA"])
+    expect crew.manager.send(Server.setup.set_opening_price(1)) fails e and e.kind is :invalid
+    expect crew.manager.send(Server.setup.cancel_price(change)) fails e and e.kind is :invalid
+    expect not crew.manager.send(Server.setup.current()).changes[0].may_cancel
+  })
+}
+
+test "the yard's clock says when a night begins" with test_tabs {
+  play(() => {
+    crew = Crew()
+    wait(16h)  // It's now 7 pm in Nuevo Laredo, and 5 pm in Tijuana.
+    tab = crew.manager.open_tab("/settings")
+    tab.type("The yard is in", "tijuana")
+    tab.click("Set the clock")
+    expect crew.hand_in(29, "AA") fails e and e.message.contains("hasn't begun")
+  })
+}
