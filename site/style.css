@@ -102,3 +102,7 @@ dialog .plates { max-height: 9rem; overflow-y: auto }
   .strip { gap: 1px }
   .calendar { font-size: .55rem }
 }
+
+@media print {
+  main > header button { display: none }
+}

@@ -79,8 +79,11 @@ pub fn Crew.assign(self, numbers: [Str], carrier_id: Str) {
 
 // The rows of the screen's table, with " | " between the cells that have any text.
 pub fn rows(tab: BrowserTab) -> List<Text> {
-  List.filled_by(tab.count(css("tbody tr")), i => {
+  // A table that isn't paged has an empty element before its rows.
+  all = List.filled_by(tab.count(css("tbody tr")) + 1, i => {
     cells = tab.texts(css("tbody tr:nth-child({i + 1}) td"))
     cells.filter(cell => not cell.is_empty()).join(" | ")
   })
+
+  all.filter(row => not row.is_empty())
 }

@@ -4,6 +4,7 @@ import calls { CallError }
 import site
 import ./layout { Layout }
 import ./account_screen
+import ./billing_screen
 import ./home_screen
 import ./lists_screen
 import ./people_screen
@@ -13,6 +14,7 @@ import ./rounds_screen
 import ./settings_screen
 import ./sheet_screen
 import ./sign_in { Welcome }
+import ./statement_screen
 import ./timeline_screen
 import ./trailers_screen
 import ./typos_screen

@@ -45,8 +45,14 @@ pub view Shell(children: view()) in Layout {
         if @me.role is :manager {
           <NavLink section="lists"><Icon name={icons.clipboard_check}/>"Lists"</NavLink>
           <NavLink section="typos"><Icon name={icons.spell_check}/>"Typos"</NavLink>
+          <NavLink section="billing"><Icon name={icons.receipt_text}/>"Billing"</NavLink>
           <NavLink section="people"><Icon name={icons.users}/>"People"</NavLink>
           <NavLink section="settings"><Icon name={icons.settings}/>"Settings"</NavLink>
+        }
+        if @me.carrier is some(carrier) {
+          <a href="/billing/{carrier.id}" aria-current={if is_in("billing") { "page" }}>
+            <Icon name={icons.receipt_text}/>"Statement"
+          </a>
         }
       </nav>
       <div class="row"><AccountMenu me={@me}/></div>
@@ -61,8 +67,10 @@ pub view Shell(children: view()) in Layout {
   <tooltips.Tooltips/>
 }
 
+fn is_in(section: Str) -> Bool { router.segments().first() == section }
+
 view NavLink(section: Str, children: view()) {
-  <a href="/{section}" aria-current={if router.segments().first() == section { "page" }}>
+  <a href="/{section}" aria-current={if is_in(section) { "page" }}>
     children()
   </a>
 }

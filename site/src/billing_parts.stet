@@ -1,0 +1,60 @@
+// What the billing screen and a statement share.
+import icons { Icon }
+import locale
+import time { YearMonth }
+import extra/data_table { Column }
+import ../../src/billing { Charges, Period }
+import ./night_parts { night_count, pesos }
+
+pub fn month_name(period: Period) -> Text { locale.date(period.month.first_day(), :month_and_year) }
+
+pub view MonthButtons(period: Period, on.pick: YearMonth?) {
+  <button class="icon" aria-label="Previous month" on.click={on.pick(period.month.plus_months(-1))}>
+    <Icon name={icons.chevron_left}/>
+  </button>
+  <button
+    class="icon"
+    aria-label="Next month"
+    disabled={period.is_latest}
+    on.click={on.pick(period.month.plus_months(1))}
+  >
+    <Icon name={icons.chevron_right}/>
+  </button>
+}
+
+pub view Totals(total: Charges, period: Period) {
+  <dl class="stats">
+    <div>
+      <dt>"Total"</dt>
+      <dd>{pesos(total.amount)}</dd>
+      <dd>{night_count(total.tally.witnessed + total.tally.inferred)}</dd>
+    </div>
+    <div>
+      <dt><span class="mark witnessed"></span>"Witnessed"</dt>
+      <dd>{pesos(total.witnessed_amount)}</dd>
+      <dd>{night_count(total.tally.witnessed)}</dd>
+    </div>
+    <div>
+      <dt><span class="mark inferred"></span>"Inferred"</dt>
+      <dd>{pesos(total.inferred_amount)}</dd>
+      <dd>{night_count(total.tally.inferred)}</dd>
+    </div>
+  </dl>
+  if not period.has_price {
+    <p class="alert warning">
+      "The yard hasn't set its price yet, so these nights have no amounts."
+    </p>
+  }
+  if period.is_open {
+    <p class="alert">"This month is still open. Its last nights await the next accepted list."</p>
+  }
+}
+
+// For rows that have a field `charges`.
+pub fn charge_columns() -> List<Column> {
+  [
+    data_table.column("charges.tally.witnessed", "Witnessed", searchable: false),
+    data_table.column("charges.tally.inferred", "Inferred", searchable: false),
+    data_table.column("charges.amount", "Amount", searchable: false),
+  ]
+}

@@ -1,0 +1,37 @@
+// What every carrier owes for a month.
+import time { YearMonth }
+import extra/data_table
+import ../../src/billing { Overview }
+import ./billing_parts { charge_columns, month_name, MonthButtons, Totals }
+import ./layout { Shell }
+import ./night_parts { pesos }
+
+view BillingScreen(edit month: YearMonth? = none) at "/billing" in Shell {
+  live overview = await Server.billing.overview(@month)
+
+  <title>"Billing"</title>
+  <header>
+    <hgroup><h1>"Billing"</h1><p>{month_name(@overview.period)}</p></hgroup>
+    <MonthButtons period={@overview.period} on.pick={@month = value}/>
+  </header>
+  <Totals total={@overview.total} period={@overview.period}/>
+  <Balances overview={@overview}/>
+}
+
+view Balances(overview: Overview) {
+  live columns = [data_table.column("carrier", "Carrier")] + charge_columns()
+  live table =
+    data_table.table(overview.balances, it => it.carrier_id else "none", @columns, is_paged: false)
+
+  <data_table.Table table={@table} label="Carriers" empty="There are no carriers yet.">
+    view cell(balance, field) {
+      if field == "carrier" and balance.carrier_id is some(id) {
+        <a href="/billing/{id}?month={overview.period.month}">{balance.carrier}</a>
+      } else if field == "charges.amount" {
+        {pesos(balance.charges.amount)}
+      } else {
+        {@table.cell_text(balance, field)}
+      }
+    }
+  </data_table.Table>
+}

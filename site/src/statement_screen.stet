@@ -1,0 +1,77 @@
+// One carrier's stays in a month, to read, print or download.
+import browser
+import csv
+import icons { Icon }
+import time { YearMonth }
+import extra/data_table
+import ../../src/billing { Line, Statement }
+import ./billing_parts { charge_columns, month_name, MonthButtons, Totals }
+import ./layout { Shell }
+import ./night_parts { pesos, span_name }
+
+view StatementScreen(
+  carrier_id: Text,
+  edit month: YearMonth? = none,
+) at "/billing/{carrier_id}" in Shell {
+  live statement = await Server.billing.statement(carrier_id, @month)
+
+  <title>"{@statement.carrier}, {month_name(@statement.period)}"</title>
+  <header>
+    <hgroup>
+      <h1>{@statement.carrier}</h1><p>"Statement for {month_name(@statement.period)}"</p>
+    </hgroup>
+    <button class="ghost" on.click={Files.download(spreadsheet(@statement))}>
+      <Icon name={icons.download}/>"Download"
+    </button>
+    <button class="ghost wide-only" on.click={Window.print()}>
+      <Icon name={icons.printer}/>"Print"
+    </button>
+    <MonthButtons period={@statement.period} on.pick={@month = value}/>
+  </header>
+  <Totals total={@statement.total} period={@statement.period}/>
+  <Lines lines={@statement.lines}/>
+  <p class="muted">
+    "A night is witnessed if the trailer is on its accepted list. A night with no such list is inferred, and is only billed if the trailer is on the nearest accepted lists on both sides."
+  </p>
+}
+
+view Lines(lines: List<Line>) {
+  live columns = [data_table.column("number", "Trailer"), data_table.column("first", "Nights")]
+    + charge_columns()
+  live table = data_table.table(
+    lines,
+    line => "{line.number} {line.first}",
+    @columns,
+    default_sort: "first",
+    is_paged: false,
+  )
+
+  <data_table.Table table={@table} label="Stays" empty="There were no stays in this month.">
+    view cell(line, field) {
+      match field {
+        "number" => <a class="plate" href="/trailers/{line.number}">{line.number}</a>
+        "first" => "{span_name(line.first, line.last)}"
+        "charges.amount" => "{pesos(line.charges.amount)}"
+        else => "{@table.cell_text(line, field)}"
+      }
+    }
+  </data_table.Table>
+}
+
+fn spreadsheet(statement: Statement) -> File {
+  var sheet = csv.Writer.for_people(',', [:words])
+  sheet.write_row(["Trailer", "First night", "Last night", "Witnessed", "Inferred", "Amount (MXN)"])
+  for line in statement.lines {
+    tally = line.charges.tally
+    sheet.write_row([
+      line.number,
+      "{line.first}",
+      "{line.last}",
+      "{tally.witnessed}",
+      "{tally.inferred}",
+      "{line.charges.amount}",
+    ])
+  }
+
+  File([sheet.take_text()], "{statement.carrier} {statement.period.month}.csv")
+}
