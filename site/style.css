@@ -103,6 +103,16 @@ dialog .plates { max-height: 9rem; overflow-y: auto }
   .calendar { font-size: .55rem }
 }
 
+/* What's waiting for the manager */
+.reminders:not(:has(a)) { display: none }
+.reminders a { display: flex; align-items: center; gap: .5rem; padding: .45rem .8rem; border-radius: 2rem; background: color-mix(in srgb, var(--lamp) 25%, transparent); color: var(--foreground); font-weight: 500; text-decoration: none }
+.reminders a:hover { background: color-mix(in srgb, var(--lamp) 45%, transparent) }
+.count { margin-inline-start: auto; padding-inline: .4rem; border-radius: 1rem; background: var(--lamp); color: var(--sky); font-size: .75rem; font-weight: 700 }
+@media (width < 48rem) {
+  .shell > header nav a { position: relative; min-width: 0; padding-inline: 0 }
+  .count { position: absolute; inset: .2rem .2rem auto auto }
+}
+
 @media print {
-  main > header button { display: none }
+  main > header button, .reminders { display: none }
 }

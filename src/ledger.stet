@@ -74,6 +74,16 @@ pub fn Ledger.walk_after(self, night: Date) -> read Walk? {
   @walks.get(@walks.partition_point(walk => walk.night <= night))
 }
 
+// The night when each trailer was last seen.
+pub fn Ledger.last_sightings(self) -> Map<Text, Date> {
+  var nights = Map<Text, Date>()
+  for walk in @walks {
+    for trailer in walk.trailers { nights[trailer] = walk.night }
+  }
+
+  nights
+}
+
 pub type Evidence = witnessed | inferred
 
 spec fn Ledger.is_on_list(self, trailer: Str, night: Date) -> Bool {

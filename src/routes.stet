@@ -12,6 +12,7 @@ import ./rounds
 import ./setup
 import ./state { database }
 import ./timeline
+import ./to_do
 import ./trailers
 import ./typos
 import ./yard
@@ -34,6 +35,7 @@ pub fn add(edit router: backend.Router) {
   rounds.add_routes(edit router)
   setup.add_routes(edit router)
   timeline.add_routes(edit router)
+  to_do.add_routes(edit router)
   trailers.add_routes(edit router)
   typos.add_routes(edit router)
   yard.add_routes(edit router)

@@ -36,12 +36,8 @@ pub fn describe(db: State, user: User, ledger: Ledger, number: Str, last_seen: D
 
 export query list(user: User, db: State) -> List<Trailer> {
   ledger = db.ledger(user)
-  var last_seen = Map<Text, Date>()
-  for walk in ledger.walks {
-    for number in walk.trailers { last_seen[number] = walk.night }
-  }
-
-  trailers = last_seen.map((number, night) => describe(db, user, ledger, number, night))
+  trailers =
+    ledger.last_sightings().map((number, night) => describe(db, user, ledger, number, night))
   trailers.sorted_by(trailer => trailer.number)
 }
 

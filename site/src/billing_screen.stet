@@ -5,6 +5,7 @@ import ../../src/billing { Overview }
 import ./billing_parts { charge_columns, month_name, MonthButtons, Totals }
 import ./layout { Shell }
 import ./night_parts { pesos }
+import ./reminders { Reminders }
 
 view BillingScreen(edit month: YearMonth? = none) at "/billing" in Shell {
   live overview = await Server.billing.overview(@month)
@@ -14,6 +15,7 @@ view BillingScreen(edit month: YearMonth? = none) at "/billing" in Shell {
     <hgroup><h1>"Billing"</h1><p>{month_name(@overview.period)}</p></hgroup>
     <MonthButtons period={@overview.period} on.pick={@month = value}/>
   </header>
+  <Reminders/>
   <Totals total={@overview.total} period={@overview.period}/>
   <Balances overview={@overview}/>
 }

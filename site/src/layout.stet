@@ -2,12 +2,12 @@
 import avatar { Avatar }
 import drafts
 import icons { Icon }
-import router
 import widgets/dialog
 import widgets/menus
 import widgets/toasts
 import widgets/tooltips
 import ../../src/account { Me }
+import ./navigation { Navigation }
 import ./sign_in { SignInAgain }
 
 // Goes around every screen.
@@ -34,27 +34,7 @@ pub view Shell(children: view()) in Layout {
   <div class="shell side">
     <header class="dark">
       <a class="brand" href="/"><Icon name={icons.moon_star}/>"Nights in the Yard"</a>
-      <nav>
-        if @me.role is :guard {
-          <NavLink section="rounds"><Icon name={icons.clipboard_list}/>"My lists"</NavLink>
-        }
-        if @me.role is :manager | :carrier {
-          <NavLink section="yard"><Icon name={icons.chart_gantt}/>"Yard"</NavLink>
-          <NavLink section="trailers"><Icon name={icons.truck}/>"Trailers"</NavLink>
-        }
-        if @me.role is :manager {
-          <NavLink section="lists"><Icon name={icons.clipboard_check}/>"Lists"</NavLink>
-          <NavLink section="typos"><Icon name={icons.spell_check}/>"Typos"</NavLink>
-          <NavLink section="billing"><Icon name={icons.receipt_text}/>"Billing"</NavLink>
-          <NavLink section="people"><Icon name={icons.users}/>"People"</NavLink>
-          <NavLink section="settings"><Icon name={icons.settings}/>"Settings"</NavLink>
-        }
-        if @me.carrier is some(carrier) {
-          <a href="/billing/{carrier.id}" aria-current={if is_in("billing") { "page" }}>
-            <Icon name={icons.receipt_text}/>"Statement"
-          </a>
-        }
-      </nav>
+      <Navigation me={@me}/>
       <div class="row"><AccountMenu me={@me}/></div>
     </header>
     <main class="flow">
@@ -65,14 +45,6 @@ pub view Shell(children: view()) in Layout {
   <dialog.ConfirmDialog/>
   <toasts.ToastList/>
   <tooltips.Tooltips/>
-}
-
-fn is_in(section: Str) -> Bool { router.segments().first() == section }
-
-view NavLink(section: Str, children: view()) {
-  <a href="/{section}" aria-current={if is_in(section) { "page" }}>
-    children()
-  </a>
 }
 
 view AccountMenu(me: Me) {

@@ -8,6 +8,7 @@ import ./layout { Shell }
 import ./list_parts { night_name }
 import ./night_chart { NightChart }
 import ./night_parts { span_name, TallyStats, total_of }
+import ./reminders { Reminders }
 
 view YardScreen(edit through: Date? = none) at "/yard" in Shell {
   live me = await Server.account.me()
@@ -40,6 +41,7 @@ view YardScreen(edit through: Date? = none) at "/yard" in Shell {
       <Icon name={icons.chevron_right}/>
     </button>
   </header>
+  if @me.role is :manager { <Reminders/> }
   <Figures chart={@chart}/>
   <NightChart chart={@chart} is_manager={@me.role is :manager}/>
 }

@@ -1,0 +1,31 @@
+// Links to what's waiting for the manager.
+import icons { Icon }
+import ../../src/to_do
+import ./list_parts { trailer_count }
+
+pub view Reminders() {
+  live counts = Server.to_do.counts()
+
+  waiting = @counts else return
+
+  <div class="row reminders">
+    if waiting.needs_price {
+      <a href="/settings"><Icon name={icons.coins}/>"Set the price of a night"</a>
+    }
+    if waiting.lists > 0 {
+      <a href="/lists">
+        <Icon name={icons.clipboard_check}/>"Review {waiting.lists.with_noun("list", "lists")}"
+      </a>
+    }
+    if waiting.typos > 0 {
+      <a href="/typos">
+        <Icon name={icons.spell_check}/>"Decide on {waiting.typos.with_noun("typo", "typos")}"
+      </a>
+    }
+    if waiting.unassigned > 0 {
+      <a href="/trailers?unassigned=true">
+        <Icon name={icons.truck}/>"Assign {trailer_count(waiting.unassigned)}"
+      </a>
+    }
+  </div>
+}
