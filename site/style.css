@@ -15,11 +15,12 @@
 .shell > header nav a { color: #c3c9e6 }
 .shell > header nav a:is([aria-current], :hover) { background: #ffffff14; color: white }
 .brand svg { background: none }
-main > section { border-top: 1px solid var(--border); padding-top: 1.25rem }
+main section { border-top: 1px solid var(--border); padding-top: 1.25rem }
 .brand svg, .shell > header [aria-current] svg, .welcome > .dark > svg { color: var(--lamp) }
 .account { height: auto; padding: .25rem; text-align: start }
 .account small { display: block; color: var(--muted-foreground); font-weight: 400 }
 .columns { align-items: start }
+.stats { grid-template-columns: repeat(auto-fit, minmax(9rem, 1fr)); column-gap: 1.5rem; margin-block: .25rem .75rem }
 
 /* Signing in */
 .welcome { display: grid; grid-template-columns: repeat(auto-fit, minmax(min(24rem, 100%), 1fr)); align-items: center; min-height: 100dvh }
@@ -61,6 +62,7 @@ form .preview .plates { max-height: 9rem; overflow-y: auto }
 /* Suspected typos */
 .questions { grid-template-columns: repeat(auto-fill, minmax(min(27rem, 100%), 1fr)) }
 .questions > li { display: flex; flex-direction: column }
+.background { margin: .125rem 0 }
 .verdicts { margin-top: auto }
 .three-walks { display: grid; grid-template-columns: repeat(3, 1fr); gap: .375rem; padding: 0; list-style: none; text-align: center }
 .three-walks li { display: grid; gap: .125rem; margin: 0; padding: .625rem .25rem; border: 1px solid transparent; border-radius: var(--radius); background: var(--muted) }
@@ -79,6 +81,7 @@ dt > .mark { margin-inline-end: .4rem }
 .mark.questioned { outline: 2px solid var(--destructive); outline-offset: -1px }
 
 /* A trailer's stays */
+.stay { padding-bottom: 1.25rem }
 .days { display: flex; flex-wrap: wrap; gap: .5rem 3px }
 .days > div { display: grid; justify-items: center; color: var(--muted-foreground) }
 .days .mark { width: 1.75rem; height: 1.75rem }
@@ -96,12 +99,21 @@ dialog .plates { max-height: 9rem; overflow-y: auto }
 .calendar :is(small, b) { display: block; font-size: inherit; font-weight: 500 }
 .calendar small { color: var(--muted-foreground) }
 .unwalked { border-radius: 3px; background: color-mix(in srgb, var(--lamp) 35%, transparent); color: var(--foreground) }
-.chart .strip-cell { width: 100%; min-width: 26rem }
+.ruler { display: none }
+.chart .strip-cell { width: 100%; min-width: 24rem }
+@media (48rem <= width < 75rem) {
+  .chart .tally-cell, .chart th.strip-cell ~ th { display: none }
+}
 @media (width < 48rem) {
-  .chart .strip-cell { min-width: 100% }
+  .chart td.strip-cell { display: block; min-width: 100%; padding-inline: 0 }
+  .chart td.strip-cell::before, .chart td.strip-cell > :not(.strip, :has(.strip)) { display: none }
+  .ruler { display: block; position: sticky; top: 3.25rem; z-index: 1; padding-block: .25rem; background: var(--background) }
   .strip { gap: 1px }
   .calendar { font-size: .55rem }
 }
+
+/* Billing */
+.amounts dt + dd { font-size: clamp(1.2rem, 2.3vw, 1.875rem) }
 
 /* What's waiting for the manager */
 .reminders:not(:has(a)) { display: none }

@@ -109,6 +109,7 @@ test "the manager sees the evidence for a typo, merges it, and undoes that" with
 
     tab.set_network(each(:ok, :lost_reply(1)))
     tab.click("Merge into TX4821")
+    tab.click("Merge")
     wait(45s)
     expect tab.is_visible("There's nothing to decide.")
     tab.click("Undo: TX4827 counts as TX4821")

@@ -58,12 +58,12 @@ test "the chart pages back to the first walk, and no night is on two pages" with
   play(() => {
     crew = Crew()
     tab = crew.manager.open_tab("/")
-    expect tab.is_visible("No trailer was here on these nights.")
+    expect tab.is_visible("No nights are billed in these four weeks.")
     crew.walk(-2, ["AA", "?", "?", "?", "AA"])
     tab.reload()
-    expect rows(tab) == ["AA | No carrier yet | 1 | 1"] and tab.is_disabled("Later nights")
-    tab.click("Earlier nights")
+    expect rows(tab) == ["AA | No carrier yet | 1 | 1"] and tab.is_disabled("Next four weeks")
+    tab.click("Previous four weeks")
     expect tab.is_visible("Nights of Jan 4 – Jan 31, 2027")
-    expect rows(tab) == ["AA | No carrier yet | 1 | 2"] and tab.is_disabled("Earlier nights")
+    expect rows(tab) == ["AA | No carrier yet | 1 | 2"] and tab.is_disabled("Previous four weeks")
   })
 }

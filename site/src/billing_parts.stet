@@ -1,29 +1,23 @@
 // What the billing screen and a statement share.
-import icons { Icon }
 import locale
 import time { YearMonth }
 import extra/data_table { Column }
 import ../../src/billing { Charges, Period }
-import ./night_parts { night_count, pesos }
+import ./night_parts { Arrows, night_count, pesos }
 
 pub fn month_name(period: Period) -> Text { locale.date(period.month.first_day(), :month_and_year) }
 
 pub view MonthButtons(period: Period, on.pick: YearMonth?) {
-  <button class="icon" aria-label="Previous month" on.click={on.pick(period.month.plus_months(-1))}>
-    <Icon name={icons.chevron_left}/>
-  </button>
-  <button
-    class="icon"
-    aria-label="Next month"
-    disabled={period.is_latest}
-    on.click={on.pick(period.month.plus_months(1))}
-  >
-    <Icon name={icons.chevron_right}/>
-  </button>
+  <Arrows
+    period="month"
+    has_later={not period.is_latest}
+    on.earlier={on.pick(period.month.plus_months(-1))}
+    on.later={on.pick(period.month.plus_months(1))}
+  />
 }
 
 pub view Totals(total: Charges, period: Period) {
-  <dl class="stats">
+  <dl class="stats amounts">
     <div>
       <dt>"Total"</dt>
       <dd>{pesos(total.amount)}</dd>

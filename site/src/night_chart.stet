@@ -9,20 +9,20 @@ pub view NightChart(chart: Chart, is_manager: Bool) {
     data_table.column("number", "Trailer"),
     data_table.column("carrier", "Carrier", filter: is_manager, hidden: not is_manager, width: 170),
     data_table.column("strip", "Nights", cell_class: "strip-cell", has_data: false),
-    data_table.column("tally.witnessed", "Witnessed", searchable: false),
-    data_table.column("tally.inferred", "Inferred", searchable: false),
+    data_table.column("tally.witnessed", "Witnessed", cell_class: "tally-cell", searchable: false),
+    data_table.column("tally.inferred", "Inferred", cell_class: "tally-cell", searchable: false),
   ]
   live table = data_table.table(chart.rows, row => row.number, @columns)
   live names = chart.nights.map(it => night_name(it.night))
 
   <data_table.Toolbar table={@table}/>
   <Legend has_typos={is_manager}/>
-  <div class="narrow-only"><Calendar nights={chart.nights}/></div>
+  <div class="ruler"><Calendar nights={chart.nights}/></div>
   <data_table.Table
     table={@table}
     label="Nights by trailer"
     class="chart"
-    empty="No trailer was here on these nights."
+    empty="No nights are billed in these four weeks."
   >
     view header(index, column) {
       if column.field == "strip" {

@@ -1,4 +1,5 @@
 // How nights are named, counted and priced, on every screen that shows stays.
+import icons { Icon }
 import locale
 import time { Date }
 import ../../src/stays { Tally }
@@ -28,4 +29,21 @@ pub view TallyStats(tally: Tally) {
 
 pub fn total_of(tallies: [Tally]) -> Tally {
   Tally { witnessed: tallies.sum(it => it.witnessed), inferred: tallies.sum(it => it.inferred) }
+}
+
+// Buttons for moving to the period before or after the one that's shown.
+pub view Arrows(period: Str, has_earlier: Bool = true, has_later: Bool, on.earlier, on.later) {
+  <div class="row">
+    <button
+      class="icon"
+      aria-label="Previous {period}"
+      disabled={not has_earlier}
+      on.click={on.earlier()}
+    >
+      <Icon name={icons.chevron_left}/>
+    </button>
+    <button class="icon" aria-label="Next {period}" disabled={not has_later} on.click={on.later()}>
+      <Icon name={icons.chevron_right}/>
+    </button>
+  </div>
 }

@@ -27,7 +27,6 @@ view ClockSettings(clock: YardClock) {
   <section>
     <hgroup><h2>"Clock"</h2><p>"Each night begins at 6 pm, local time."</p></hgroup>
     <form
-      class="row"
       edits={edit @draft}
       key={1}
       on.submit={

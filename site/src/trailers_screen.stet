@@ -47,9 +47,14 @@ view TrailersScreen(edit unassigned: Bool = false) at "/trailers" in Shell {
       }
     }
     view buttons() {
-      if not @table.selected.is_empty() {
-        <button class="primary" on.click={@picked = @table.rows_when_selected()}>
-          "Assign {trailer_count(@table.selected.size)}…"
+      if @is_manager {
+        count = @table.selected.size
+        <button
+          class="primary"
+          disabled={count == 0}
+          on.click={@picked = @table.rows_when_selected()}
+        >
+          if count == 0 { "Tick trailers to assign" } else { "Assign {trailer_count(count)}…" }
         </button>
       }
     }

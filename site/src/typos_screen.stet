@@ -2,6 +2,7 @@
 import icons { Icon }
 import locale
 import extra/data_table { DataTable }
+import widgets/dialog
 import widgets/toasts
 import ../../src/night_list { Verdict }
 import ../../src/suspects { Suspect }
@@ -51,6 +52,18 @@ view QuestionCard(question: Question) {
     toasts.show(news, kind: :success)
   }
 
+  // The next card slides under the pointer, so one click too many mustn't merge it.
+  fn merge() {
+    detail = "The night of {night_name(@suspect.night)} will be billed as a witnessed night of {@suspect.missing}."
+    if await dialog.confirm(
+      "Count {@suspect.written} as {@suspect.missing}?",
+      detail: detail,
+      accept: "Merge",
+    ) {
+      await decide(:merged)
+    }
+  }
+
   <li class="card stack">
     <h2>"Was {@suspect.written} really {@suspect.missing}?"</h2>
     <ol class="three-walks">
@@ -75,9 +88,7 @@ view QuestionCard(question: Question) {
       <p class="alert warning">"The next walk saw both numbers, so there may be two trailers."</p>
     }
     <div class="row verdicts">
-      <button class="primary" on.click={await decide(:merged)}>
-        "Merge into {@suspect.missing}"
-      </button>
+      <button class="primary" on.click={await merge()}>"Merge into {@suspect.missing}"</button>
       <button on.click={await decide(:kept_apart)}>"Keep {@suspect.written} apart"</button>
     </div>
   </li>

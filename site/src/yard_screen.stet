@@ -1,5 +1,4 @@
 // The yard at a glance: four weeks of nights, for each trailer that the user may see.
-import icons { Icon }
 import locale
 import time { Date }
 import ../../src/account
@@ -7,7 +6,7 @@ import ../../src/yard { Chart }
 import ./layout { Shell }
 import ./list_parts { night_name }
 import ./night_chart { NightChart }
-import ./night_parts { span_name, TallyStats, total_of }
+import ./night_parts { Arrows, span_name, TallyStats, total_of }
 import ./reminders { Reminders }
 
 view YardScreen(edit through: Date? = none) at "/yard" in Shell {
@@ -24,22 +23,13 @@ view YardScreen(edit through: Date? = none) at "/yard" in Shell {
         <p>"Nights of {span_name(first.night, last.night)}, {last.night.year}"</p>
       }
     </hgroup>
-    <button
-      class="icon"
-      aria-label="Earlier nights"
-      disabled={@chart.earlier is none}
-      on.click={@through = @chart.earlier}
-    >
-      <Icon name={icons.chevron_left}/>
-    </button>
-    <button
-      class="icon"
-      aria-label="Later nights"
-      disabled={@chart.later is none}
-      on.click={@through = @chart.later}
-    >
-      <Icon name={icons.chevron_right}/>
-    </button>
+    <Arrows
+      period="four weeks"
+      has_earlier={@chart.earlier is not none}
+      has_later={@chart.later is not none}
+      on.earlier={@through = @chart.earlier}
+      on.later={@through = @chart.later}
+    />
   </header>
   if @me.role is :manager { <Reminders/> }
   <Figures chart={@chart}/>
