@@ -103,6 +103,18 @@ test "of two managers who decide on a list at once, only one succeeds" {
   })
 }
 
+test "a list is accepted once, even if the server crashes or its disk fails" {
+  play(() => {
+    crew = Crew()
+    crew.hand_in(1, "AA")
+    accepting = Server.reviews.accept(Seen.of(crew.review(1).version))
+    same_call = crew.manager.with_header("idempotency-key", "first-acceptance")
+    _ = simulate(() => same_call.post_call(accepting))
+    same_call.send(accepting)
+    expect crew.review(1).history.map(line => line.status) == [:waiting, :accepted]
+  })
+}
+
 // ## Through the page
 
 test "the manager reads what has changed, and accepts a list" with test_tabs {
