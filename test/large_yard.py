@@ -1,0 +1,92 @@
+#!/usr/bin/env python3
+"""Runs a month of the longest lists through the built server, and checks the bill.
+
+That's about as many sightings as a yard of 300 trailers has in two years.
+"""
+import json
+import os
+import re
+import subprocess
+import time
+import urllib.request
+
+TRAILERS, TURNOVER, PRICE = 7000, 700, 350
+PASSWORD = "a-long-test-password"
+
+
+class Person:
+    cookie = ""
+
+    def call(self, route, **arguments):
+        headers = {"Content-Type": "application/json", "Cookie": self.cookie, "Origin": os.environ["URL"]}
+        url = f"{os.environ['URL']}/_calls/{route}"
+        request = urllib.request.Request(url, json.dumps(arguments).encode(), headers)
+        with urllib.request.urlopen(request, timeout=60) as reply:
+            self.cookie = reply.headers.get("Set-Cookie", self.cookie).split(";")[0]
+            return json.load(reply)
+
+    def timed(self, route, **arguments):
+        start = time.monotonic()
+        result = self.call(route, **arguments)
+        print(f"{route}: {time.monotonic() - start:.2f} s")
+        return result
+
+
+def eventually(attempt):
+    for _ in range(300):
+        try:
+            return attempt()
+        except (OSError, IndexError):
+            time.sleep(0.1)
+    return attempt()
+
+
+def sign_in(name):
+    person = Person()
+    person.call("account/sign_in", email=f"{name}@example.com", password=PASSWORD)
+    return person
+
+
+def hire_guard(manager):
+    manager.call("people/invite", name="Gus", email="gus@example.com", position={"role": "guard"})
+    code = eventually(lambda: re.findall(r"/reset#([\w.-]+)", open("server.log").read())[0])
+    Person().call("reset/set_password", code=code, password=PASSWORD)
+    return sign_in("gus"), manager.call("people/list")[1]["id"]
+
+
+def check_a_month():
+    manager = eventually(lambda: sign_in("manager"))
+    guard, guard_id = hire_guard(manager)
+    manager.call("setup/set_opening_price", price=PRICE)
+    nights = sorted(round["night"] for round in guard.call("rounds/mine"))[1:]
+
+    # Nobody walks on the tenth night.
+    for walk, night in enumerate(nights[:9] + nights[10:]):
+        first = 100_000 + walk * TURNOVER
+        numbers = "\n".join(map(str, range(first, first + TRAILERS)))
+        guard.call("rounds/hand_in", night=night, change={"was": {}, "now": {"numbers": numbers}})
+        manager.call("reviews/accept", seen={"night": night, "guard_id": guard_id, "step_count": 1})
+
+    months = {night[:7] for night in nights}
+    totals = [manager.timed("billing/overview", month=month)["total"] for month in months]
+    witnessed, inferred = 29 * TRAILERS, TRAILERS - TURNOVER
+    assert sum(total["tally"]["witnessed"] for total in totals) == witnessed
+    assert sum(total["tally"]["inferred"] for total in totals) == inferred
+    assert sum(float(total["amount"]) for total in totals) == (witnessed + inferred) * PRICE
+
+    everyone = TRAILERS + 28 * TURNOVER
+    assert len(manager.timed("trailers/list")) == everyone
+    assert manager.timed("to_do/counts")["unassigned"] == everyone
+    assert manager.timed("yard/chart")["in_yard_count"] == TRAILERS
+    review = manager.timed("reviews/one", night=nights[-1], guard_id=guard_id)
+    assert len(review["comparison"]["gone"]) == TURNOVER
+
+
+settings = {"ADMIN_EMAIL": "manager@example.com", "ADMIN_PASSWORD": PASSWORD, "SMTP": "log"}
+with open("server.log", "w") as log:
+    server = subprocess.Popen([os.environ["PROGRAM"]], env=os.environ | settings, stdout=log, stderr=log)
+    try:
+        check_a_month()
+    finally:
+        server.terminate()
+        server.wait()
