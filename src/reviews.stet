@@ -10,6 +10,7 @@ import ./state { State }
 import ./stays { Tally }
 import ./suspects { Suspect }
 import ./trailers
+import ./typos
 
 pub data ListSummary {
   night: Date,
@@ -62,6 +63,7 @@ pub data Review {
   history: List<HistoryLine>,
   comparison: Comparison,
   effect: Tally,  // the nights that are billed with this list, less those billed without it
+  merges: List<Suspect>,
   may_accept: Bool,
 }
 
@@ -70,6 +72,7 @@ export query one(user: User, db: State, night: Date, guard_id: Text) -> Review {
   version = ListVersion { night, guard_id, step_count: list.history.size }
   lists = db.all_lists(user)
   (without, with_it) = (ledger_if(lists, version, :returned), ledger_if(lists, version, :accepted))
+  merges = list.rulings.filter(ruling => ruling.verdict == :merged)
   Review {
     version,
     guard: account.name_of(db, guard_id),
@@ -77,6 +80,7 @@ export query one(user: User, db: State, night: Date, guard_id: Text) -> Review {
     history: history_of(db, list),
     comparison: compare(with_it, night, list.counted().sorted()),
     effect: effect_on_bills(without, with_it, night),
+    merges: merges.map(ruling => typos.suspect_of(night, ruling)),
     may_accept: list.status == :waiting and state.may_accept(user, guard_id),
   }
 }

@@ -24,7 +24,7 @@ fn awaits_ruling(filed: FiledList, suspect: Suspect) -> Bool {
     and not list.rulings.any(ruling => suspect_of(filed.night, ruling) == suspect)
 }
 
-fn suspect_of(night: Date, ruling: Ruling) -> Suspect {
+pub fn suspect_of(night: Date, ruling: Ruling) -> Suspect {
   Suspect { night, missing: ruling.missing, written: ruling.written }
 }
 

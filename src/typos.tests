@@ -96,7 +96,28 @@ test "returning a list drops the decisions on it" {
   })
 }
 
+test "a number that was only ever a typo loses its carrier when it's merged" {
+  play(() => {
+    crew = with_a_typo()
+    (norte, norte_id) = crew.add_carrier("Norte")
+    crew.assign(["TX4827"], norte_id)
+    crew.manager.send(Server.typos.decide(suspect, :merged))
+    crew.walk(20, ["TX4827"])
+    expect norte.send(Server.trailers.list()).is_empty()
+  })
+}
+
 // ## Through the page
+
+test "an accepted list still shows what the guard wrote" with test_tabs {
+  play(() => {
+    crew = with_a_typo()
+    crew.manager.send(Server.typos.decide(suspect, :merged))
+    tab = crew.manager.open_tab("/lists/2027-02-02/{crew.gus_id}")
+    expect tab.texts(css(".alert"))
+      == ["The guard wrote TX4827, which has been merged into TX4821."]
+  })
+}
 
 test "the manager sees the evidence for a typo, merges it, and undoes that" with test_tabs {
   play(() => {

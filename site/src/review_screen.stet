@@ -19,9 +19,7 @@ view ReviewScreen(night: Date, guard_id: Text) at "/lists/{night}/{guard_id}" in
     </hgroup>
     <Decision review={@review}/>
   </header>
-  if @review.history.last() is some(latest) and not latest.note.is_blank() {
-    <p class="alert">"{latest.name} says: {latest.note}"</p>
-  }
+  <Remarks review={@review}/>
   <Effect review={@review}/>
   <Changes comparison={@review.comparison}/>
   <History lines={@review.history}/>
@@ -76,6 +74,26 @@ view Decision(review: Review) {
   }
 }
 
+view Remarks(review: Review) {
+  if review.history.last() is some(latest) and not latest.note.is_blank() {
+    <p class="alert">"{latest.name} says: {latest.note}"</p>
+  }
+  for merge in review.merges key merge.written {
+    <p class="alert">
+      "The guard wrote {merge.written}, which has been merged into {merge.missing}."
+    </p>
+  }
+  if review.status is not :waiting { return }
+  if not review.may_accept {
+    <p class="alert">"You handed this list in, so another manager has to accept it."</p>
+  }
+  for swap in review.comparison.swaps key (swap.missing, swap.written) {
+    <p class="alert warning">
+      "{swap.missing} has gone, and {swap.written} has arrived. If {swap.missing} is back on the next walk, that's flagged as a suspected typo."
+    </p>
+  }
+}
+
 fn signed(change: Int) -> Text {
   if change > 0 { "+{change}" } else { "{change}" }
 }
@@ -109,11 +127,6 @@ view Changes(comparison: Comparison) {
   <section>
     if comparison.previous_night is some(previous) {
       <h2>"Since the walk of {night_name(previous)}"</h2>
-      for swap in comparison.swaps key (swap.missing, swap.written) {
-        <p class="alert warning">
-          "{swap.missing} has gone, and {swap.written} has arrived. If {swap.missing} is back on the next walk, that's flagged as a suspected typo."
-        </p>
-      }
       <div class="columns">
         <Group title="Arrived" numbers={comparison.arrived} class="arrived"/>
         <Group title="Gone" numbers={comparison.gone} class="gone"/>
