@@ -35,8 +35,13 @@ fn add_all(edit seen: Set<Text>, trailers: [Text]) {
 
 // The same walks, with just some of the trailers.
 pub fn Ledger.only(self, is_kept: fn(Str) -> Bool) -> Ledger {
-  claim every walk in result.walks {
-    every trailer in walk.trailers { is_kept(trailer) }
+  // Every walk stays, even if it's left empty. Otherwise its night would be bridged, and billed.
+  claim result.walks.size == @walks.size
+  claim every i in 0..@walks.size {
+    result.walks[i].night == @walks[i].night and every trailer: Text {
+      result.walks[i].trailers.has(trailer)
+        == (@walks[i].trailers.has(trailer) and is_kept(trailer))
+    }
   }
 
   Ledger {
@@ -45,7 +50,9 @@ pub fn Ledger.only(self, is_kept: fn(Str) -> Bool) -> Ledger {
 }
 
 fn subset(trailers: Set<Text>, is_kept: fn(Str) -> Bool) -> Set<Text> {
-  claim every trailer in result { is_kept(trailer) }
+  claim every trailer: Text {
+    result.has(trailer) == (trailers.has(trailer) and is_kept(trailer))
+  }
 
   var kept = Set<Text>()
   for trailer in trailers {

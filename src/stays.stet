@@ -22,6 +22,15 @@ pub fn of_trailer(ledger: Ledger, trailer: Str, first: Date, last: Date) -> List
 fn billed_nights(ledger: Ledger, trailer: Str, first: Date, last: Date) -> List<BilledNight> {
   claim every billed in result { ledger.evidence(trailer, billed.night) == billed.evidence }
 
+  claim every day in first.day_number()..=last.day_number() {
+    ledger.evidence(trailer, Date.from_day_number(day)) is none
+      or any billed in result { billed.night == Date.from_day_number(day) }
+  }
+
+  claim every billed in result {
+    first.day_number() <= billed.night.day_number() <= last.day_number()
+  }
+
   // No night comes twice.
   claim every j in 0..result.size {
     every i in 0..j { result[i].night != result[j].night }

@@ -1,5 +1,5 @@
 // Saying whose some trailers are.
-import calls { Seen }
+import calls
 import widgets/dialog
 import ../../src/carriers
 import ../../src/trailers { Ownership, Trailer }
@@ -10,12 +10,13 @@ pub view AssignDialog(picked: [Trailer], on.close) {
   live choices = Server.carriers.list()
   live ownerships =
     picked.map(trailer => Ownership { number: trailer.number, carrier_id: trailer.carrier_id })
+  live decision = calls.deciding_on(@ownerships)
   live owned_count = picked.count(trailer => trailer.carrier_id is not none)
 
   <dialog.Dialog aria-label="Assign trailers" on.close={on.close()}>
     <form
       on.submit={
-        await Server.trailers.assign(Seen.of(@ownerships), form)
+        await Server.trailers.assign(@decision.seen, form)
         on.close()
       }
     >
