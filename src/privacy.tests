@@ -1,4 +1,5 @@
 // These tests find each export by themselves, so they also cover the ones that are added later.
+import calls { Seen }
 import server/access_test { Customer }
 import server/request_search
 import server/scenarios { anonymous }
@@ -6,6 +7,7 @@ import server/two_worlds
 import ./account { joined, signed_in }
 import ./main { play }
 import ./people { invited, Position }
+import ./rounds { Sheet }
 import ./scene { Crew, february, handing_in }
 import ./timeline
 import ./billing
@@ -34,15 +36,18 @@ fn set_up_users(name: Str) -> Customer {
   ((guard, guard_id), manager) = (invited("guard-{name}", :guard), signed_in("manager"))
   crew = Crew { manager, gus: guard, gus_id: guard_id }
   (carrier, carrier_id) = crew.add_carrier(name)
-  number = name.upper_ascii()
-  crew.walk(1, ["{number}1", "{number}7", "{number}1"])
-  crew.hand_in(5, "{number}1")
-  crew.assign(["{number}1"], carrier_id)
-  _ = carrier.send(Server.timeline.of_trailer("{number}1"))
-
   (newcomer, signed_out) = (joined("new-{name}"), joined("old-{name}"))
   expect signed_out.post("/_calls/sign_out", "").status() == 204
   (leaver, leaver_id) = invited("left-{name}", :manager)
+
+  number = name.upper_ascii()
+  crew.walk(1, ["{number}1", "{number}7", "{number}1"])
+  crew.hand_in(5, "{number}1")
+  crew.hand_in(6, number)
+  guard.send(Server.rounds.withdraw(february(6), Seen.of(Sheet { numbers: number })))
+  crew.assign(["{number}1"], carrier_id)
+  _ = carrier.send(Server.timeline.of_trailer("{number}1"))
+
   Customer {
     people: [copy carrier, copy guard],
     staff: [copy manager],
