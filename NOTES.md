@@ -16,7 +16,7 @@
 6. Only a guard hands in a list, in their own name, for a night that has begun.
 7. Only a manager accepts or returns a list, and nobody accepts their own.
 8. An accepted list's numbers can't be changed, and no list or line of its history is ever erased.
-9. A new price never reaches back to a night that's already billed.
+9. A change of price never reaches back to a night that's already billed.
 10. Only a manager says whose a trailer is, whom an account works for, and what a night costs.
 
 Who may see and do what:
