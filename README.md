@@ -24,7 +24,7 @@ Managers can demote or disable each other.
 | A saved list is only handed out whole to its guard or a manager. | What each screen then does with it |
 | Only a guard hands in a list, in their own name. Only a manager accepts or returns one, and never accepts their own. An accepted list's numbers don't change, and no list or line of its history is erased. | Refusing a press from an out-of-date screen, two people at once, lost replies, crashes and restarts |
 | Only a manager changes carriers, prices, or whose a trailer is. | Accounts, and giving roles |
-| No list is saved for a night after the yard's latest, and no price change for a night that counts as billed. | Working out which night it is, and which nights count as billed |
+| No list is begun for a night after the yard's latest, and no price is changed for a night that counts as billed. | Working out which night it is, and which nights count as billed |
 
 Nothing about the page is proved. Its tests read back figures, tables and the chart, and some need Chromium. To run everything:
 

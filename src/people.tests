@@ -87,3 +87,21 @@ test "a newcomer sees nothing until the manager links them to one carrier"
     expect cora.send(Server.carriers.list()).map(carrier => carrier.id) == [norte]
   })
 }
+
+test "someone who moves to another carrier, or becomes a guard, loses the old one" with scenarios {
+  play(() => {
+    manager = signed_in("manager")
+    (norte, bravo) =
+      (manager.send(Server.carriers.add("Norte")), manager.send(Server.carriers.add("Bravo")))
+    (cora, id) = invited("cora", :carrier, norte)
+    at_norte = Position { role: :carrier, carrier_id: norte }
+    at_bravo = Position { role: :carrier, carrier_id: bravo }
+    _ = manager.send(Server.people.set_position(id, Edit.of(at_norte, at_bravo)))
+    expect cora.send(Server.carriers.list()).map(carrier => carrier.id) == [bravo]
+
+    // The form still holds the carrier after its field has been hidden.
+    as_guard = Position { role: :guard, carrier_id: bravo }
+    _ = manager.send(Server.people.set_position(id, Edit.of(at_bravo, as_guard)))
+    expect cora.send(Server.account.me()).carrier is none
+  })
+}
