@@ -54,7 +54,6 @@ fn group(nights: [BilledNight]) -> List<Stay> {
   var stays = List<Stay>(), start = 0
   for i, billed in nights {
     invariant 0 <= start <= i and stays.flat_map(stay => stay.nights) == nights[..start]
-    invariant i < nights.size or start == i
 
     if nights.get(i + 1) is some(next) and time.days_between(billed.night, next.night) == 1 {
       continue
