@@ -1,6 +1,7 @@
+import tasks
 import test_tabs { css }
 import server/scenarios { TestClient, anonymous, checkpoint }
-import ./account { mailed_code, signed_in }
+import ./account { joined, mailed_code, signed_in }
 import ./main { play }
 import ./people
 import ./reset
@@ -103,5 +104,78 @@ test "someone who moves to another carrier, or becomes a guard, loses the old on
     as_guard = Position { role: :guard, carrier_id: bravo }
     _ = manager.send(Server.people.set_position(id, Edit.of(at_bravo, as_guard)))
     expect cora.send(Server.account.me()).carrier is none
+  })
+}
+
+// Invites Cora to work for a carrier, and returns her account's id and the code in her link.
+fn invite_cora(manager: TestClient, carrier_id: Str) -> (Text, Text) {
+  (position, since) = (Position { role: :carrier, carrier_id }, checkpoint())
+  manager.send(Server.people.invite("Cora", "cora@example.com", position))
+  (id_of(manager, "cora"), mailed_code("cora", since))
+}
+
+test "a withdrawn invitation's link is dead, and its address starts again as a newcomer"
+    with scenarios, test_tabs {
+  play(() => {
+    manager = signed_in("manager")
+    (_, code) = invite_cora(manager, manager.send(Server.carriers.add("Norte")))
+    office = manager.open_tab("/people")
+    office.click("Manage cora@example.com")
+    office.click("Withdraw the invitation")
+    expect office.texts(css(".title")) == ["Manager"]
+    expect anonymous().send(Server.reset.set_password(code, "a-password")) fails _
+
+    me = joined("cora").send(Server.account.me())
+    expect me.role == :newcomer and me.carrier is none
+  })
+}
+
+test "only a manager withdraws an invitation, and not once it's accepted" with scenarios {
+  play(() => {
+    manager = signed_in("manager")
+    norte = manager.send(Server.carriers.add("Norte"))
+    (id, code) = invite_cora(manager, norte)
+    withdrawing = Server.people.withdraw(id)
+    for other in [invited("gus", :guard).0, invited("cy", :carrier, norte).0, joined("ann")] {
+      expect other.send(withdrawing) fails e and e.kind is :forbidden
+    }
+
+    anonymous().send(Server.reset.set_password(code, "a-password"))
+    expect manager.send(withdrawing) fails e and e.code == "in_use"
+    me = signed_in("cora").send(Server.account.me())
+    expect me.name == "Cora" and me.carrier?.id == norte
+  })
+}
+
+test "an invitation that's accepted as it's withdrawn is one or the other" with scenarios {
+  play(() => {
+    manager = signed_in("manager")
+    (id, code) = invite_cora(manager, manager.send(Server.carriers.add("Norte")))
+    simulate(only: [], () => {
+      replies = tasks.map_index(2, i => match i {
+        0 => anonymous().post_call(Server.reset.set_password(code, "a-password"))
+        else => manager.post_call(Server.people.withdraw(id))
+      })
+
+      expect replies.count(reply => reply.status() == 200) == 1
+      titles = manager.send(Server.people.list()).map(person => person.title)
+      expect titles.has("Norte") == (replies[0].status() == 200)
+    })
+  })
+}
+
+test "two managers who demote each other at once leave one manager" with scenarios {
+  play(() => {
+    ((ann, ann_id), first) = (invited("ann", :manager), signed_in("manager"))
+    first_id = id_of(ann, "manager")
+    simulate(only: [], () => {
+      _ = tasks.map_index(2, i => match i {
+        0 => first.post_call(moving(ann_id, :manager, :guard))
+        else => ann.post_call(moving(first_id, :manager, :guard))
+      })
+
+      roles_left = [ann.send(Server.account.me()).role, first.send(Server.account.me()).role]
+      expect roles_left.count(role => role == :manager) == 1
+    })
   })
 }
