@@ -36,7 +36,7 @@ Who may see and do what:
 - Returning a list takes a reason. An accepted list can be returned too, and then stops counting.
 - A typo is suspected when a trailer is on one walk, off the next and back on the one after, and a nearly identical number is new on the middle one. Nights when nobody walked are skipped. Nearly identical means one character wrong, added or left out, two neighbors swapped, or any mix-ups of O/0, I/1, Z/2, S/5 and B/8.
 - Anyone can create an account, and is a newcomer until a manager gives them a role. Carriers can be renamed but not removed, and no two share a name.
-- A new trailer has no carrier, and only managers see it until they assign it. A number that loses its last sighting loses its carrier too.
+- A new trailer has no carrier, and only managers see it until they assign it. A number that loses its last sighting loses its carrier too, and can't be assigned until it's seen again.
 - A merge covers one night's sighting, which then counts as witnessed. Until a typo is decided, both numbers are billed just as they were written. A decision can be undone, and goes if its list is returned.
 - A carrier is told that a night's number was corrected, but not what the guard wrote.
 - There's one price for every carrier and both kinds of night, in pesos. The first price covers all earlier nights, and a later one has to start after the latest accepted list.

@@ -81,6 +81,10 @@ pub fn Ledger.walk_after(self, night: Date) -> read Walk? {
   @walks.get(@walks.partition_point(walk => walk.night <= night))
 }
 
+pub fn Ledger.has_sighting(self, trailer: Str) -> Bool {
+  @walks.any(walk => walk.trailers.has(trailer))
+}
+
 // The night when each trailer was last seen.
 pub fn Ledger.last_sightings(self) -> Map<Text, Date> {
   var nights = Map<Text, Date>()

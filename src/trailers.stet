@@ -50,7 +50,14 @@ export mutation assign(user: User, edit db: State, seen: Seen<List<Ownership>>, 
   numbers = seen.value.map(ownership => ownership.number)
   current = numbers.map(number => Ownership { number, carrier_id: db.owner_of(user, number) })
   seen.check_unchanged(current, "Someone has just assigned one of those trailers. Pick them again.")
-  for number in numbers { db.set_owner(number, carrier_id) }
+  ledger = db.ledger(user)
+  for number in numbers {
+    if carrier_id is not none and not ledger.has_sighting(number) {
+      fail calls.invalid("{number} isn't on any accepted list now. Pick the trailers again.")
+    }
+
+    db.set_owner(number, carrier_id)
+  }
 }
 
 // Takes the carrier from any of these numbers that no longer has a sighting. It was probably a
@@ -58,6 +65,6 @@ export mutation assign(user: User, edit db: State, seen: Seen<List<Ownership>>, 
 pub fn forget_unseen(edit db: State, user: User, numbers: [Text]) {
   ledger = db.ledger(user)
   for number in numbers {
-    if not ledger.walks.any(walk => walk.trailers.has(number)) { db.set_owner(number, none) }
+    if not ledger.has_sighting(number) { db.set_owner(number, none) }
   }
 }

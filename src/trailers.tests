@@ -48,6 +48,18 @@ test "a number loses its carrier when its only sighting is returned" {
   })
 }
 
+test "a number can't be assigned once it has no sighting, as from an old screen" {
+  play(() => {
+    crew = Crew()
+    (norte, norte_id) = crew.add_carrier("Norte")
+    crew.walk(1, ["AA", "AA, BB"])
+    crew.send_back(2)
+    expect crew.assign(["AA", "BB"], norte_id) fails e and e.message.starts_with("BB isn't on any")
+    crew.walk(9, ["BB"])
+    expect numbers_shown_to(norte).is_empty()
+  })
+}
+
 // ## Through the page
 
 test "the manager assigns several trailers, and their carrier sees them at once" with test_tabs {

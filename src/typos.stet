@@ -111,6 +111,7 @@ export mutation undo(user: User, edit db: State, decision: Decision) {
   affected = db.all_lists(user).filter(filed => decisions_on(db, [filed]).has(decision))
   if affected.is_empty() { fail calls.invalid("That decision has already been undone.") }
   revise(edit db, user, affected, :remove(decision.suspect))
+  trailers.forget_unseen(edit db, user, [decision.suspect.missing])
 }
 
 type Revision = add(Ruling) | remove(Suspect)

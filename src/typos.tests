@@ -107,6 +107,19 @@ test "a number that was only ever a typo loses its carrier when it's merged" {
   })
 }
 
+test "a number loses its carrier when a merge that was its last sighting is undone" {
+  play(() => {
+    crew = with_a_typo()
+    (norte, norte_id) = crew.add_carrier("Norte")
+    crew.assign(["TX4821"], norte_id)
+    crew.manager.send(Server.typos.decide(suspect, :merged))
+    for day in [1, 3] { crew.send_back(day) }
+    crew.manager.send(Server.typos.undo(crew.manager.send(Server.typos.decisions())[0]))
+    crew.walk(20, ["TX4821"])
+    expect norte.send(Server.trailers.list()).is_empty()
+  })
+}
+
 // ## Through the page
 
 test "an accepted list still shows what the guard wrote" with test_tabs {
