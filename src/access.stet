@@ -109,15 +109,55 @@ pub fn State.ledger(self, user: User, with_merges: Bool = true) -> Ledger {
     }
   }
 
+  claim succeeds == (user.role == Role.manager.rank() or user.role == Role.carrier.rank())
+
+  // The walks are the accepted lists and no others, with every trailer that the user may know of.
+  claim if succeeds {
+    every night: Date { result.has_walk(night) == @has_accepted_list(night) }
+  }
+
+  claim if succeeds {
+    every trailer: Text, night: Date {
+      result.is_on_list(trailer, night)
+        == (@is_shown_to(user, trailer)
+          and if with_merges { @was_seen(trailer, night) } else { @was_written(trailer, night) })
+    }
+  }
+
+  claim if succeeds and with_merges { @is_ledger_for(user, result) }
+
   permit(user, :see_stays)
-  lists = @lists.all().map(row => {
-    ((night, guard_id), stored) = (row.key(), row.value())
-    var list = copy (stored.read(private_rows.read_as(stored.owner)) else panic("that's its owner"))
-    if not with_merges { list.rulings.clear() }
+  whole = if with_merges { @whole_ledger() } else { @ledger_as_written() }
+  whole.only(trailer => @may_see_trailer(user, trailer))
+}
+
+fn State.whole_ledger(self) -> Ledger {
+  claim every night: Date { result.has_walk(night) == @has_accepted_list(night) }
+  claim every trailer: Text, night: Date {
+    result.is_on_list(trailer, night) == @was_seen(trailer, night)
+  }
+
+  night_list.to_ledger(@every_list())
+}
+
+fn State.ledger_as_written(self) -> Ledger {
+  claim every night: Date { result.has_walk(night) == @has_accepted_list(night) }
+  claim every trailer: Text, night: Date {
+    result.is_on_list(trailer, night) == @was_written(trailer, night)
+  }
+
+  var lists = @every_list()
+  for edit filed in lists { filed.list.rulings.clear() }
+  night_list.to_ledger(lists)
+}
+
+fn State.every_list(self) -> List<FiledList> {
+  claim @has_just(result)
+
+  @lists.all().to_list().map((((night, guard_id), stored)) => {
+    list = stored.read(private_rows.read_as(stored.owner)) else panic("that's its owner")
     FiledList { night, guard_id, list }
   })
-
-  night_list.to_ledger(lists).only(trailer => @may_see_trailer(user, trailer))
 }
 
 // To a carrier, someone else's trailer looks like nobody's.

@@ -23,6 +23,15 @@ pub fn Ledger.new() -> Ledger { Ledger {} }
 
 // Lists have to be added in the order of their nights. Those for one night make up one walk.
 pub fn Ledger.add_list(edit self, night: Date, trailers: [Text]) {
+  claim every other: Date {
+    @has_walk(other) == ((old self).has_walk(other) or other == night)
+  }
+
+  claim every trailer: Text, other: Date {
+    @is_on_list(trailer, other)
+      == ((old self).is_on_list(trailer, other) or (other == night and trailers.has(trailer)))
+  }
+
   if @walks.last() is some(latest) and night < latest.night { panic("the lists are out of order") }
   if @walks.last()?.night != night { @walks.push(Walk { night, trailers: Set() }) }
   last = @walks.size - 1
@@ -30,6 +39,10 @@ pub fn Ledger.add_list(edit self, night: Date, trailers: [Text]) {
 }
 
 fn add_all(edit seen: Set<Text>, trailers: [Text]) {
+  claim every trailer: Text {
+    seen.has(trailer) == ((old seen).has(trailer) or trailers.has(trailer))
+  }
+
   for trailer in trailers { seen.add(trailer) }
 }
 
@@ -97,7 +110,11 @@ pub fn Ledger.last_sightings(self) -> Map<Text, Date> {
 
 pub type Evidence = witnessed | inferred
 
-spec fn Ledger.is_on_list(self, trailer: Str, night: Date) -> Bool {
+pub spec fn Ledger.has_walk(self, night: Date) -> Bool {
+  any i in 0..@walks.size { @walks[i].night == night }
+}
+
+pub spec fn Ledger.is_on_list(self, trailer: Str, night: Date) -> Bool {
   any i in 0..@walks.size { @walks[i].night == night and @walks[i].trailers.has(trailer) }
 }
 
@@ -111,10 +128,23 @@ spec fn Ledger.is_on_both_sides(self, trailer: Str, night: Date) -> Bool {
   }
 }
 
+// The same, with no mention of where the walks are kept.
+pub spec fn Ledger.is_bridged(self, trailer: Str, night: Date) -> Bool {
+  any earlier: Date, later: Date {
+    earlier < night < later
+      and @is_on_list(trailer, earlier)
+      and @is_on_list(trailer, later)
+      and every between: Date {
+        if earlier < between < later { not @has_walk(between) }
+      }
+  }
+}
+
 // Why a trailer is billed for a night, or none if it isn't.
 pub fn Ledger.evidence(self, trailer: Str, night: Date) -> Evidence? {
   claim (result == :witnessed) == @is_on_list(trailer, night)
   claim (result == :inferred) == @is_on_both_sides(trailer, night)
+  claim (result == :inferred) == @is_bridged(trailer, night)
 
   // Nobody pays for a night when a guard looked and didn't find their trailer, or for one before
   // it was first seen or after it was last seen.

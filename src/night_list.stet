@@ -36,12 +36,33 @@ pub data FiledList { night: Date, guard_id: Text, list: NightList }
 
 // The ledger that these lists make, given in the order of their nights. Only accepted ones count.
 pub fn to_ledger(lists: [FiledList]) -> Ledger {
+  claim is_made_of(result, lists)
+
   var ledger = Ledger()
-  for filed in lists {
+  for done, filed in lists {
+    invariant is_made_of(ledger, lists[..done])
+
     if filed.list.status == :accepted { ledger.add_list(filed.night, filed.list.counted()) }
   }
 
   ledger
+}
+
+// The walks are the accepted lists and no others, with all of their numbers.
+spec fn is_made_of(ledger: Ledger, lists: [FiledList]) -> Bool {
+  (every night: Date {
+    ledger.has_walk(night)
+      == any filed in lists { filed.night == night and filed.list.status == :accepted }
+  })
+    and every trailer: Text, night: Date {
+      ledger.is_on_list(trailer, night) == any filed in lists {
+        filed.night == night and filed.list.status == :accepted and filed.list.vouches_for(trailer)
+      }
+    }
+}
+
+pub spec fn NightList.vouches_for(self, trailer: Str) -> Bool {
+  any number in @numbers { @counts_as(number) == trailer }
 }
 
 // The trailers that this list vouches for.
@@ -54,10 +75,21 @@ pub fn NightList.counted(self) -> List<Text> {
     }
   }
 
+  claim every trailer: Text { result.has(trailer) == @vouches_for(trailer) }
+
   @numbers.map(number => @counts_as(number))
 }
 
 pub fn NightList.counts_as(self, written: Str) -> Text {
+  // A number is only changed by a merge of that number, and a merge isn't ignored.
+  claim if any ruling in @rulings { ruling.verdict == :merged and ruling.written == written } {
+    any ruling in @rulings {
+      ruling.verdict == :merged and ruling.written == written and ruling.missing == result
+    }
+  } else {
+    result == written
+  }
+
   merge = @rulings.first_where(ruling => ruling.verdict == :merged and ruling.written == written)
   merge?.missing else written
 }

@@ -1,6 +1,7 @@
 // What the server saves. Stays and bills aren't among it, since they're worked out from the lists
 // whenever they're shown. rules.stet limits every change, and access.stet says who may see what.
 part access
+part facts
 part rules
 
 import calls
@@ -10,7 +11,7 @@ import server/members
 import server/private_rows { Private }
 import server/saved_state
 import server/store
-import ./ledger { Ledger }
+import ./ledger { Evidence, Ledger }
 import ./night_list { FiledList, NightList, Status }
 import ./roles { Role }
 import ./tariff { Price, PriceChange, Tariff }

@@ -1,0 +1,78 @@
+// What the saved rows say, in the words of the brief. Claims are written with these, and no code
+// runs them, so a slip in the code can't change what it's judged by.
+part of state
+
+pub spec fn State.saved_list(self, night: Date, guard_id: Str) -> NightList? {
+  stored = try @lists.row((night, guard_id))
+  stored.read(private_rows.read_as(stored.owner))
+}
+
+// These are the saved lists, with none added, altered or left out.
+pub spec fn State.has_just(self, lists: [FiledList]) -> Bool {
+  (every filed in lists {
+    identical(@saved_list(filed.night, filed.guard_id), some(filed.list))
+  })
+    and every night: Date, guard_id: Text {
+      if @saved_list(night, guard_id) is not none {
+        any filed in lists { filed.night == night and filed.guard_id == guard_id }
+      }
+    }
+}
+
+pub spec fn State.has_accepted_list(self, night: Date) -> Bool {
+  any guard_id: Text {
+    @saved_list(night, guard_id) is some(list) and list.status == :accepted
+  }
+}
+
+// The trailer is on one of that night's accepted lists.
+pub spec fn State.was_seen(self, trailer: Str, night: Date) -> Bool {
+  any guard_id: Text {
+    @saved_list(night, guard_id) is some(list)
+      and list.status == :accepted
+      and list.vouches_for(trailer)
+  }
+}
+
+// The same, going by what the guards wrote.
+pub spec fn State.was_written(self, trailer: Str, night: Date) -> Bool {
+  any guard_id: Text {
+    @saved_list(night, guard_id) is some(list)
+      and list.status == :accepted
+      and any number in list.numbers { number == trailer }
+  }
+}
+
+// The night has no accepted list, and the trailer is on the nearest ones on both sides.
+pub spec fn State.is_bridged(self, trailer: Str, night: Date) -> Bool {
+  any earlier: Date, later: Date {
+    earlier < night < later
+      and @was_seen(trailer, earlier)
+      and @was_seen(trailer, later)
+      and every between: Date {
+        if earlier < between < later { not @has_accepted_list(between) }
+      }
+  }
+}
+
+// The brief's billing rule.
+pub spec fn State.billed_as(self, trailer: Str, night: Date) -> Evidence? {
+  if @was_seen(trailer, night) { return :witnessed }
+  if @is_bridged(trailer, night) { :inferred } else { none }
+}
+
+// The ledger bills by that rule every trailer that the user may know of, and no other.
+pub spec fn State.is_ledger_for(self, user: User, ledger: Ledger) -> Bool {
+  every trailer: Text, night: Date {
+    ledger.evidence(trailer, night)
+      == if @is_shown_to(user, trailer) { @billed_as(trailer, night) } else { none }
+  }
+}
+
+// A manager may know of every trailer, and a carrier's people only of their company's.
+pub spec fn State.is_shown_to(self, user: User, trailer: Str) -> Bool {
+  user.role == Role.manager.rank()
+    or (user.role == Role.carrier.rank()
+      and @owners.row(trailer) is some(id)
+      and @employers.row(user.id) == id)
+}
