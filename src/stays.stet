@@ -14,9 +14,53 @@ pub fn Stay.count(self, evidence: Evidence) -> Int {
   @nights.count(billed => billed.evidence == evidence)
 }
 
+// The stay has every night from its first to its last, and says how the ledger bills each one.
+pub spec fn Stay.is_billed_by(self, ledger: Ledger, trailer: Str) -> Bool {
+  every i, billed in @nights {
+    billed.night.day_number() == @first().day_number() + i
+      and ledger.evidence(trailer, billed.night) == billed.evidence
+  }
+}
+
 // A trailer's stays, cut to the nights from `first` through `last`.
 pub fn of_trailer(ledger: Ledger, trailer: Str, first: Date, last: Date) -> List<Stay> {
-  group(billed_nights(ledger, trailer, first, last))
+  claim every stay in result {
+    stay.is_billed_by(ledger, trailer) and first <= stay.first() and stay.last() <= last
+  }
+
+  claim every night: Date {
+    if first <= night <= last and ledger.evidence(trailer, night) is not none {
+      any stay in result { stay.first() <= night <= stay.last() }
+    }
+  }
+
+  claim are_apart(result)
+
+  nights = billed_nights(ledger, trailer, first, last)
+  prove every night: Date {
+    if first <= night <= last and ledger.evidence(trailer, night) is not none {
+      any billed in nights { billed.night == night }
+    }
+  } by {
+    prove first.day_number() <= night.day_number() <= last.day_number()
+    prove Date.from_day_number(night.day_number()) == night
+  }
+
+  stays = group(nights)
+  prove every billed in nights {
+    any stay in stays { stay.first() <= billed.night <= stay.last() }
+  }
+
+  stays
+}
+
+// The stays are in order, with a free night between any two.
+pub spec fn are_apart(stays: [Stay]) -> Bool {
+  every j in 0..stays.size {
+    every i in 0..j {
+      stays[i].last().day_number() + 1 < stays[j].first().day_number()
+    }
+  }
 }
 
 fn billed_nights(ledger: Ledger, trailer: Str, first: Date, last: Date) -> List<BilledNight> {
@@ -31,10 +75,7 @@ fn billed_nights(ledger: Ledger, trailer: Str, first: Date, last: Date) -> List<
     first.day_number() <= billed.night.day_number() <= last.day_number()
   }
 
-  // No night comes twice.
-  claim every j in 0..result.size {
-    every i in 0..j { result[i].night != result[j].night }
-  }
+  claim are_in_order(result)
 
   var nights = List<BilledNight>()
   for day in first.day_number()..=last.day_number() {
@@ -48,12 +89,34 @@ fn billed_nights(ledger: Ledger, trailer: Str, first: Date, last: Date) -> List<
   nights
 }
 
+// No night comes twice.
+spec fn are_in_order(nights: [BilledNight]) -> Bool {
+  every j in 0..nights.size {
+    every i in 0..j { nights[i].night.day_number() < nights[j].night.day_number() }
+  }
+}
+
+spec fn is_unbroken(nights: [BilledNight]) -> Bool {
+  every i, billed in nights {
+    billed.night.day_number() == nights[0].night.day_number() + i
+  }
+}
+
 fn group(nights: [BilledNight]) -> List<Stay> {
+  proved require are_in_order(nights)
   claim result.flat_map(stay => stay.nights) == nights
+  claim every stay in result { is_unbroken(stay.nights) }
+  claim are_apart(result)
 
   var stays = List<Stay>(), start = 0
   for i, billed in nights {
     invariant 0 <= start <= i and stays.flat_map(stay => stay.nights) == nights[..start]
+    invariant is_unbroken(nights[start..min(i + 1, nights.size)])
+    invariant every stay in stays { is_unbroken(stay.nights) }
+    invariant are_apart(stays)
+    invariant start == nights.size or every stay in stays {
+      stay.last().day_number() + 1 < nights[start].night.day_number()
+    }
 
     if nights.get(i + 1) is some(next) and time.days_between(billed.night, next.night) == 1 {
       continue
@@ -68,20 +131,42 @@ fn group(nights: [BilledNight]) -> List<Stay> {
 
 // The trailers that are billed for any night from `first` through `last`, in order.
 pub fn trailers_between(ledger: Ledger, first: Date, last: Date) -> List<Text> {
-  // The walk after the period counts too, since it may bridge the period's last nights.
+  claim every trailer: Text {
+    result.has(trailer) == any night: Date {
+      first <= night <= last and ledger.evidence(trailer, night) is not none
+    }
+  }
+
+  claim result.all_distinct(trailer => trailer)
+
+  nights = first.through(last)
+  near = seen_near(ledger, first, last).keys()
+  prove near.all_distinct(trailer => trailer)
+  billed = near.filter(trailer => nights.any(night => ledger.evidence(trailer, night) is not none))
+  prove billed.all_distinct(trailer => trailer)
+  billed.sorted()
+}
+
+// The trailers on the period's walks and the one after it, which may bridge its last nights.
+fn seen_near(ledger: Ledger, first: Date, last: Date) -> Set<Text> {
+  claim every trailer: Text, night: Date {
+    if first <= night <= last and ledger.evidence(trailer, night) is not none {
+      result.has(trailer)
+    }
+  }
+
+  start = ledger.count_before(first)
   end = min(ledger.count_before(last) + 1, ledger.walks.size)
   var seen = Set<Text>()
-  for position in ledger.count_before(first)..end {
+  for position in start..end {
+    invariant every i in start..position {
+      every trailer in ledger.walks[i].trailers { seen.has(trailer) }
+    }
+
     for trailer in ledger.walks[position].trailers { seen.add(trailer) }
   }
 
-  nights = first.through(last)
-  var billed = List<Text>()
-  for trailer in seen {
-    if nights.any(night => ledger.evidence(trailer, night) is not none) { billed.push(trailer) }
-  }
-
-  billed.sorted()
+  seen
 }
 
 // How many nights are billed, of each kind.
