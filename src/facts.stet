@@ -76,3 +76,24 @@ pub spec fn State.is_shown_to(self, user: User, trailer: Str) -> Bool {
       and @owners.row(trailer) is some(id)
       and @employers.row(user.id) == id)
 }
+
+// What a night costs, in centavos. It's free until the manager has set the first price.
+pub spec fn State.price_for(self, night: Date) -> Int {
+  claim (any from: Date {
+    @is_latest_change(from, night) and @prices.row(from)?.units == result
+  })
+    or (result == (@opening_price?.units else 0)
+      and every from: Date { from > night or @prices.row(from) is none })
+
+  if @prices.entries().last_where(entry => entry.0 <= night) is some((_, price)) {
+    return price.units
+  }
+
+  @opening_price?.units else 0
+}
+
+spec fn State.is_latest_change(self, from: Date, night: Date) -> Bool {
+  from <= night and @prices.row(from) is not none and every later: Date {
+    if from < later <= night { @prices.row(later) is none }
+  }
+}

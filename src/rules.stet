@@ -57,6 +57,12 @@ pub State is saved_state.Stored {
     ) and (opening_price == before.opening_price or before.may_set_opening_price())
     kept_prices = tx.keeps_rule("a billed night isn't repriced", only_unbilled)
     proved require kept_prices
+
+    // What follows is only proved, so it leaves out the tests that break a rule on purpose.
+    if not tx.skips_proof {
+      proof billed_prices_stay(before, after)
+      proved require charges_the_same(before, after)
+    }
   }
 
   fn invariants(before: State, after: State, edit checks: saved_state.Checks) {
@@ -108,5 +114,33 @@ pub spec fn only_rulings_differ(before: State, after: State, user: User) -> Bool
         and is_allowed(user, :manage)
         and open_list(user, row) is some(list)
         and is_ruling(open_list(user, saved), list, user.id))
+  }
+}
+
+// Once there's a first price, no night that anyone is billed for comes to cost more or less.
+spec fn charges_the_same(before: State, after: State) -> Bool {
+  opaque
+
+  before.opening_price is none or every trailer: Text, night: Date {
+    before.billed_as(trailer, night) is none or after.price_for(night) == before.price_for(night)
+  }
+}
+
+proof fn billed_prices_stay(before: State, after: State) {
+  claim if every from: Date, later: Date {
+    if from <= later and before.has_accepted_list(later) {
+      after.prices.row(from) == before.prices.row(from)
+        and (before.opening_price is none or after.opening_price == before.opening_price)
+    }
+  } {
+    charges_the_same(before, after)
+  }
+
+  prove every night: Date {
+    if before.opening_price == after.opening_price and every from: Date {
+      if from <= night { before.prices.row(from) == after.prices.row(from) }
+    } {
+      after.price_for(night) == before.price_for(night)
+    }
   }
 }

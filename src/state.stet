@@ -68,7 +68,13 @@ pub fn State.put_list(edit self, night: Date, guard_id: Str, take list: NightLis
   @lists.put((night, guard_id), Private(guard_id, list))
 }
 
-pub fn State.is_walked(self, night: Date) -> Bool { @lists.count_by(it => it.accepted, night) > 0 }
+pub fn State.is_walked(self, night: Date) -> Bool {
+  claim result == @has_accepted_list(night)
+
+  keys = @lists.all_with_key(it => it.accepted, night).keys()
+  prove if keys.size > 0 { @saved_list(night, keys[0].1)?.status == :accepted }
+  keys.size > 0
+}
 
 pub fn State.put_carrier(edit self, id: Str, name: CarrierName) { @carriers.put(id, name) }
 
@@ -85,15 +91,29 @@ pub fn State.set_owner(edit self, trailer: Str, carrier_id: Text?) {
 }
 
 pub fn State.tariff(self) -> Tariff {
-  changes = @prices.all().map(row => PriceChange { from: row.key(), price: row.value() })
+  claim every night: Date { result.price_on(night).units == @price_for(night) }
+
+  changes = @prices.all().to_list().map(((from, price)) => PriceChange { from, price })
   Tariff { opening: @opening_price, changes }
 }
 
 // Whether this night or a later one has an accepted list.
 pub fn State.is_billed_from(self, night: Date) -> Bool {
-  @lists.all_by(it => it.accepted).from(night).keys().size > 0
+  claim result == any later: Date { later >= night and @has_accepted_list(later) }
+
+  @walked_nights().any(walked => walked >= night)
 }
 
 pub fn State.may_set_opening_price(self) -> Bool {
-  @opening_price is none or @lists.all_by(it => it.accepted).keys().is_empty()
+  claim result == (@opening_price is none or every night: Date { not @has_accepted_list(night) })
+
+  @opening_price is none or @walked_nights().is_empty()
+}
+
+fn State.walked_nights(self) -> List<Date> {
+  claim every night: Date { result.has(night) == @has_accepted_list(night) }
+
+  keys = @lists.all_by(it => it.accepted).keys()
+  prove every key in keys { @saved_list(key.0, key.1)?.status == :accepted }
+  keys.map(key => key.0)
 }
