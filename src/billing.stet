@@ -1,12 +1,15 @@
 // What each carrier owes for a month. A stay that crosses into the next month is split there.
+part billing_claims
+part billing_lines
+
 import fields
 import time { Date, YearMonth }
 import server/backend { Now, User }
 import ./carriers
-import ./ledger { Ledger }
+import ./ledger { Evidence, Ledger }
 import ./state { State }
-import ./stays { Tally }
-import ./tariff { Pesos }
+import ./stays { Stay, Tally }
+import ./tariff { Pesos, Tariff }
 import ./trailers
 
 // Some nights, and what each kind comes to.
@@ -15,44 +18,6 @@ pub data Charges { tally: Tally, witnessed_amount: Pesos, inferred_amount: Pesos
 pub data Line { number: Text, carrier_id: Text?, first: Date, last: Date, charges: Charges }
 
 pub Line is fields.Fields
-
-// A line for each stay that the user may see.
-fn lines_of(db: State, user: User, ledger: Ledger, month: YearMonth) -> List<Line> {
-  (first, last, prices) = (month.first_day(), month.last_day(), db.tariff())
-  stays.trailers_between(ledger, first, last).flat_map(number => {
-    stays.of_trailer(ledger, number, first, last).map(stay => Line {
-      number,
-      carrier_id: db.owner_of(user, number),
-      first: stay.first(),
-      last: stay.last(),
-      charges: charges_for(stay, prices),
-    })
-  })
-}
-
-fn charges_for(stay: stays.Stay, prices: tariff.Tariff) -> Charges {
-  witnessed = stay.nights.filter(billed => billed.evidence == :witnessed)
-  witnessed_amount = witnessed.sum(billed => prices.price_on(billed.night))
-  amount = stay.nights.sum(billed => prices.price_on(billed.night))
-  Charges {
-    tally: Tally.of([stay]),
-    witnessed_amount,
-    inferred_amount: amount - witnessed_amount,
-    amount,
-  }
-}
-
-fn total_of(lines: [Line]) -> Charges {
-  Charges {
-    tally: Tally {
-      witnessed: lines.sum(line => line.charges.tally.witnessed),
-      inferred: lines.sum(line => line.charges.tally.inferred),
-    },
-    witnessed_amount: lines.sum(line => line.charges.witnessed_amount),
-    inferred_amount: lines.sum(line => line.charges.inferred_amount),
-    amount: lines.sum(line => line.charges.amount),
-  }
-}
 
 pub data Period {
   month: YearMonth,
@@ -82,6 +47,14 @@ export query statement(
   carrier_id: Text,
   month: YearMonth?,
 ) -> Statement {
+  claim succeeds == (db.has_carrier(carrier_id) and db.acts_for(user, carrier_id))
+  claim if succeeds {
+    are_the_lines(db, result.period.month, result.lines, trailer => db.owner(trailer) == carrier_id)
+  }
+
+  claim if succeeds { is_total(result.total, result.lines) }
+  claim if succeeds and month is some(asked) { result.period.month == asked }
+
   carrier = db.carrier_name(user, carrier_id)
   period = period_of(db, now, month)
   var lines = lines_of(db, user, db.ledger(user), period.month)

@@ -97,3 +97,12 @@ spec fn State.is_latest_change(self, from: Date, night: Date) -> Bool {
     if from < later <= night { @prices.row(later) is none }
   }
 }
+
+pub spec fn State.owner(self, trailer: Str) -> Text? { @owners.row(trailer) }
+
+pub spec fn State.has_carrier(self, id: Str) -> Bool { @carriers.row(id) is not none }
+
+pub spec fn State.acts_for(self, user: User, carrier_id: Str) -> Bool {
+  user.role == Role.manager.rank()
+    or (user.role == Role.carrier.rank() and @employers.row(user.id) == carrier_id)
+}

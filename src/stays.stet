@@ -14,6 +14,10 @@ pub fn Stay.count(self, evidence: Evidence) -> Int {
   @nights.count(billed => billed.evidence == evidence)
 }
 
+pub fn Stay.nights_of(self, evidence: Evidence) -> List<Date> {
+  @nights.filter(billed => billed.evidence == evidence).map(billed => billed.night)
+}
+
 // The stay has every night from its first to its last, and says how the ledger bills each one.
 pub spec fn Stay.is_billed_by(self, ledger: Ledger, trailer: Str) -> Bool {
   every i, billed in @nights {

@@ -1,0 +1,104 @@
+// What it means for a bill to be right, going by the saved lists and prices.
+part of billing
+
+// The lines have each night of the month that these trailers are billed for, once, and no other.
+spec fn are_the_lines(
+  db: State,
+  month: YearMonth,
+  lines: [Line],
+  is_included: fn(Str) -> Bool,
+) -> Bool {
+  (every line in lines {
+    is_right(db, line) and is_in(month, line) and is_included(line.number)
+  })
+    and have_no_night_twice(lines)
+    and every trailer: Text {
+      if is_included(trailer) { have_every_night(db, month, trailer, lines) }
+    }
+}
+
+// No night falls between two months' bills, or is on both.
+pub proof fn a_night_is_in_one_month(night: Date, month: YearMonth) {
+  claim (month.first_day() <= night <= month.last_day()) == (month == night.year_month())
+}
+
+// The line is for one trailer's billed nights in a row, and names its carrier.
+// It counts and prices the two kinds of night separately.
+spec fn is_right(db: State, line: Line) -> Bool {
+  opaque
+
+  Line { number, carrier_id, first, last, charges } = line
+  carrier_id == db.owner(number)
+    and first <= last
+    and (every night: Date {
+      if first <= night <= last { db.billed_as(number, night) is not none }
+    })
+    and charges.tally.witnessed == nights_of(db, number, first, last, :witnessed).size
+    and charges.tally.inferred == nights_of(db, number, first, last, :inferred).size
+    and charges.witnessed_amount.units
+      == nights_of(db, number, first, last, :witnessed).sum(night => db.price_for(night))
+    and charges.inferred_amount.units
+      == nights_of(db, number, first, last, :inferred).sum(night => db.price_for(night))
+    and charges.amount.units == charges.witnessed_amount.units + charges.inferred_amount.units
+}
+
+spec fn is_in(month: YearMonth, line: Line) -> Bool {
+  month.first_day() <= line.first and line.last <= month.last_day()
+}
+
+spec fn nights_of(db: State, trailer: Str, first: Date, last: Date, kind: Evidence) -> List<Date> {
+  calendar(first, last).filter(night => db.billed_as(trailer, night) == kind)
+}
+
+spec fn calendar(first: Date, last: Date) -> List<Date> {
+  range_list(first.day_number(), last.day_number() + 1).map(day => time.date_of_epoch_day(day))
+}
+
+spec fn have_every_night(db: State, month: YearMonth, trailer: Str, lines: [Line]) -> Bool {
+  every night: Date {
+    if month.first_day() <= night <= month.last_day() and db.billed_as(trailer, night) is not none {
+      any line in lines { line.number == trailer and line.first <= night <= line.last }
+    }
+  }
+}
+
+spec fn have_no_night_twice(lines: [Line]) -> Bool {
+  every j in 0..lines.size {
+    every i in 0..j {
+      lines[i].number != lines[j].number or lines[i].last < lines[j].first
+    }
+  }
+}
+
+spec fn is_total(total: Charges, lines: [Line]) -> Bool {
+  total.tally.witnessed == lines.sum(line => line.charges.tally.witnessed)
+    and total.tally.inferred == lines.sum(line => line.charges.tally.inferred)
+    and total.witnessed_amount.units == lines.sum(line => line.charges.witnessed_amount.units)
+    and total.inferred_amount.units == lines.sum(line => line.charges.inferred_amount.units)
+    and total.amount.units == lines.sum(line => line.charges.amount.units)
+}
+
+// ## For the proofs
+
+spec fn is_stay_of(db: State, trailer: Str, stay: Stay) -> Bool {
+  every i, billed in stay.nights {
+    billed.night.day_number() == stay.first().day_number() + i
+      and db.billed_as(trailer, billed.night) == billed.evidence
+  }
+}
+
+proof fn stay_has_its_nights(db: State, trailer: Str, stay: Stay, kind: Evidence) {
+  require is_stay_of(db, trailer, stay)
+  claim nights_of(db, trailer, stay.first(), stay.last(), kind)
+    == stay.nights.filter(billed => billed.evidence == kind).map(billed => billed.night)
+  claim every night: Date {
+    if stay.first() <= night <= stay.last() { db.billed_as(trailer, night) is not none }
+  }
+
+  prove calendar(stay.first(), stay.last()) == stay.nights.map(billed => billed.night)
+  prove every night: Date {
+    if stay.first() <= night <= stay.last() {
+      stay.nights[night.day_number() - stay.first().day_number()].night == night
+    }
+  }
+}

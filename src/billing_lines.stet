@@ -1,0 +1,92 @@
+// The lines of a month's bill, and their total.
+part of billing
+
+// A line for each stay that the user may see.
+fn lines_of(db: State, user: User, ledger: Ledger, month: YearMonth) -> List<Line> {
+  proved require db.is_ledger_for(user, ledger)
+  claim succeeds or not state.is_allowed(user, :see_stays)
+  claim if succeeds {
+    are_the_lines(db, month, result, trailer => db.is_shown_to(user, trailer))
+  }
+
+  (first, last, prices) = (month.first_day(), month.last_day(), db.tariff())
+  var lines = List<Line>()
+  numbers = stays.trailers_between(ledger, first, last)
+  for done, number in numbers {
+    invariant every line in lines {
+      is_right(db, line) and is_in(month, line) and numbers[..done].has(line.number)
+    }
+
+    invariant have_no_night_twice(lines)
+    invariant every trailer in numbers[..done] { have_every_night(db, month, trailer, lines) }
+
+    lines.append(lines_for(db, user, ledger, prices, month, number))
+  }
+
+  lines
+}
+
+fn lines_for(
+  db: State,
+  user: User,
+  ledger: Ledger,
+  prices: Tariff,
+  month: YearMonth,
+  number: Str,
+) -> List<Line> {
+  proved require db.is_ledger_for(user, ledger) and db.is_shown_to(user, number)
+  proved require every night: Date { prices.price_on(night).units == db.price_for(night) }
+  claim if succeeds {
+    every line in result {
+      is_right(db, line) and is_in(month, line) and line.number == number
+    }
+  }
+
+  claim if succeeds {
+    have_no_night_twice(result) and have_every_night(db, month, number, result)
+  }
+
+  found = stays.of_trailer(ledger, number, month.first_day(), month.last_day())
+  found.map(stay => line_for(db, user, prices, number, stay))
+}
+
+fn line_for(db: State, user: User, prices: Tariff, number: Str, stay: Stay) -> Line {
+  proved require db.is_shown_to(user, number) and is_stay_of(db, number, stay)
+  proved require every night: Date { prices.price_on(night).units == db.price_for(night) }
+  claim if succeeds { is_right(db, result) and result.number == number }
+  claim if succeeds { result.first == stay.first() and result.last == stay.last() }
+
+  (witnessed, inferred) = (stay.nights_of(:witnessed), stay.nights_of(:inferred))
+  proof stay_has_its_nights(db, number, stay, :witnessed)
+  proof stay_has_its_nights(db, number, stay, :inferred)
+  witnessed_amount = witnessed.sum(night => prices.price_on(night))
+  inferred_amount = inferred.sum(night => prices.price_on(night))
+  prove witnessed_amount.units == witnessed.sum(night => db.price_for(night))
+  prove inferred_amount.units == inferred.sum(night => db.price_for(night))
+  Line {
+    number,
+    carrier_id: db.owner_of(user, number),
+    first: stay.first(),
+    last: stay.last(),
+    charges: Charges {
+      tally: Tally { witnessed: witnessed.size, inferred: inferred.size },
+      witnessed_amount,
+      inferred_amount,
+      amount: witnessed_amount + inferred_amount,
+    },
+  }
+}
+
+fn total_of(lines: [Line]) -> Charges {
+  claim is_total(result, lines)
+
+  Charges {
+    tally: Tally {
+      witnessed: lines.sum(line => line.charges.tally.witnessed),
+      inferred: lines.sum(line => line.charges.tally.inferred),
+    },
+    witnessed_amount: lines.sum(line => line.charges.witnessed_amount),
+    inferred_amount: lines.sum(line => line.charges.inferred_amount),
+    amount: lines.sum(line => line.charges.amount),
+  }
+}
