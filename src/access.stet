@@ -76,6 +76,14 @@ fn State.may_see_carrier(self, user: User, carrier_id: Str) -> Bool {
 }
 
 pub fn State.visible_carriers(self, user: User) -> List<(Text, CarrierName)> {
+  claim if succeeds {
+    every id: Text {
+      (any row in result { row.0 == id }) == (@has_carrier(id) and @acts_for(user, id))
+    }
+  }
+
+  claim if succeeds { result.all_distinct(row => row.0) }
+
   permit(user, :see_stays)
   @carriers.all().to_list().filter(((id, _)) => @may_see_carrier(user, id))
 }

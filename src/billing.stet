@@ -5,8 +5,9 @@ part billing_lines
 import fields
 import time { Date, YearMonth }
 import server/backend { Now, User }
-import ./carriers
+import ./carriers { Carrier }
 import ./ledger { Evidence, Ledger }
+import ./roles { Role }
 import ./state { State }
 import ./stays { Stay, Tally }
 import ./tariff { Pesos, Tariff }
@@ -70,23 +71,53 @@ pub Balance is fields.Fields
 pub data Overview { period: Period, balances: List<Balance>, total: Charges }
 
 export query overview(user: User, db: State, now: Now, month: YearMonth?) -> Overview {
+  claim succeeds == (user.role == Role.manager.rank())
+  claim if succeeds and db.has_every_owner() {
+    any lines: List<Line> {
+      are_the_lines(db, result.period.month, lines, _ => true)
+        and is_total(result.total, lines)
+        and are_the_balances(result.balances, lines)
+    }
+  }
+
+  // No money goes missing between the carriers, and none is asked of two.
+  claim if succeeds and db.has_every_owner() {
+    result.balances.sum(balance => balance.charges.amount.units) == result.total.amount.units
+  }
+
+  claim if succeeds and month is some(asked) { result.period.month == asked }
+
   state.permit(user, :manage)
   period = period_of(db, now, month)
   lines = lines_of(db, user, db.ledger(user), period.month)
-  var balances = carriers.visible_to(db, user).map(carrier => Balance {
-    carrier_id: carrier.id,
-    carrier: carrier.name,
-    charges: total_of(lines.filter(line => line.carrier_id == carrier.id)),
-  })
+  balances = balances_of(carriers.visible_to(db, user), lines)
+  prove are_the_lines(db, period.month, lines, _ => true)
+  prove if db.has_every_owner() { are_the_balances(balances, lines) }
+  proof balances_add_up(balances, lines)
+  Overview { period, balances, total: total_of(lines) }
+}
 
-  unassigned = lines.filter(line => line.carrier_id is none)
-  if not unassigned.is_empty() {
-    balances.push(Balance {
-      carrier_id: none,
-      carrier: trailers.no_carrier,
-      charges: total_of(unassigned),
-    })
+fn balances_of(known: [Carrier], lines: [Line]) -> List<Balance> {
+  claim if known.all_distinct(carrier => carrier.id) and every line in lines {
+    line.carrier_id is none or any carrier in known { line.carrier_id == carrier.id }
+  } {
+    are_the_balances(result, lines)
   }
 
-  Overview { period, balances, total: total_of(lines) }
+  var balances = known.map(carrier => balance_of(carrier.id, carrier.name, lines))
+  if lines.any(line => line.carrier_id is none) {
+    balances.push(balance_of(none, trailers.no_carrier, lines))
+  }
+
+  balances
+}
+
+fn balance_of(carrier_id: Text?, carrier: Str, lines: [Line]) -> Balance {
+  claim result.carrier_id == carrier_id and is_balance(result, lines)
+
+  Balance {
+    carrier_id,
+    carrier,
+    charges: total_of(lines.filter(line => line.carrier_id == carrier_id)),
+  }
 }

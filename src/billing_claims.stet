@@ -78,6 +78,21 @@ spec fn is_total(total: Charges, lines: [Line]) -> Bool {
     and total.amount.units == lines.sum(line => line.charges.amount.units)
 }
 
+// Each line is in just one balance, which is its carrier's, or the one for no carrier.
+spec fn are_the_balances(balances: [Balance], lines: [Line]) -> Bool {
+  balances.all_distinct(balance => balance.carrier_id)
+    and (every balance in balances { is_balance(balance, lines) })
+    and every line in lines { has_balance(balances, line) }
+}
+
+spec fn has_balance(balances: [Balance], line: Line) -> Bool {
+  any balance in balances { balance.carrier_id == line.carrier_id }
+}
+
+spec fn is_balance(balance: Balance, lines: [Line]) -> Bool {
+  is_total(balance.charges, lines.filter(line => line.carrier_id == balance.carrier_id))
+}
+
 // ## For the proofs
 
 spec fn is_stay_of(db: State, trailer: Str, stay: Stay) -> Bool {
@@ -102,3 +117,45 @@ proof fn stay_has_its_nights(db: State, trailer: Str, stay: Stay, kind: Evidence
     }
   }
 }
+
+proof fn balances_add_up(balances: [Balance], lines: [Line]) {
+  claim if are_the_balances(balances, lines) {
+    balances.sum(balance => balance.charges.amount.units) == amount_of(lines)
+  }
+
+  if not are_the_balances(balances, lines) { return }
+  shares_add_up(balances, lines)
+  filter_all(lines, line => has_balance(balances, line))
+}
+
+proof fn shares_add_up(balances: [Balance], lines: [Line]) {
+  require balances.all_distinct(balance => balance.carrier_id)
+  require every balance in balances { is_balance(balance, lines) }
+  claim balances.sum(balance => balance.charges.amount.units)
+    == amount_of(lines.filter(line => has_balance(balances, line)))
+
+  last = balances.last() else return
+  earlier = balances[..balances.size - 1]
+  shares_add_up(earlier, lines)
+  amounts_split(
+    lines,
+    line => has_balance(balances, line),
+    line => has_balance(earlier, line),
+    line => line.carrier_id == last.carrier_id,
+  )
+}
+
+proof fn amounts_split(
+  lines: [Line],
+  whole: fn(Line) -> Bool,
+  a: fn(Line) -> Bool,
+  b: fn(Line) -> Bool,
+) {
+  require every line in lines {
+    whole(line) == (a(line) or b(line)) and not (a(line) and b(line))
+  }
+
+  claim amount_of(lines.filter(whole)) == amount_of(lines.filter(a)) + amount_of(lines.filter(b))
+}
+
+spec fn amount_of(lines: [Line]) -> Int { lines.sum(line => line.charges.amount.units) }

@@ -10,6 +10,14 @@ pub data Carrier { key id: Text, name: CarrierName }
 
 // The carriers that the user may know of, by name.
 pub fn visible_to(db: State, user: User) -> List<Carrier> {
+  claim if succeeds {
+    every id: Text {
+      (any carrier in result { carrier.id == id }) == (db.has_carrier(id) and db.acts_for(user, id))
+    }
+  }
+
+  claim if succeeds { result.all_distinct(carrier => carrier.id) }
+
   carriers = db.visible_carriers(user).map(((id, name)) => Carrier { id, name })
   carriers.sorted_by(carrier => unicode.name_key(carrier.name))
 }

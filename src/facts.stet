@@ -106,3 +106,10 @@ pub spec fn State.acts_for(self, user: User, carrier_id: Str) -> Bool {
   user.role == Role.manager.rank()
     or (user.role == Role.carrier.rank() and @employers.row(user.id) == carrier_id)
 }
+
+// `State.invariants` keeps this true.
+pub spec fn State.has_every_owner(self) -> Bool {
+  every trailer: Text {
+    if @owners.row(trailer) is some(id) { @has_carrier(id) }
+  }
+}

@@ -72,8 +72,11 @@ pub State is saved_state.Stored {
       and owners.all_new_values(before.owners, id => id, id => carriers.has(id))
     kept_carriers = checks.keeps_rule("a carrier that's referred to exists", carriers_exist)
     proved require kept_carriers
+    proved require if before.has_every_owner() and checks.have_passed() { after.has_every_owner() }
   }
 }
+
+pub proof fn a_new_yard_is_valid() { claim State {}.has_every_owner() }
 
 // Who may give a list which status. `from` is none for a new list.
 table may_move(from: Status?, to: Status, role: Role, is_author: Bool) -> Bool {
