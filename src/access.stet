@@ -55,12 +55,11 @@ pub fn State.list_to_review(self, user: User, night: Date, guard_id: Str) -> Nig
 
 // In the order of their nights.
 pub fn State.all_lists(self, user: User) -> List<FiledList> {
+  claim succeeds == (user.role == Role.manager.rank())
+  claim if succeeds { @has_just(result) }
+
   permit(user, :manage)
-  @lists.all().map(row => {
-    (night, guard_id) = row.key()
-    list = open_list(user, row.value()) else panic("a manager may read any list")
-    FiledList { night, guard_id, list }
-  })
+  @every_list()
 }
 
 // A guard who has become a manager can't vouch for their own walk.
@@ -140,10 +139,7 @@ pub fn State.ledger(self, user: User, with_merges: Bool = true) -> Ledger {
 }
 
 fn State.whole_ledger(self) -> Ledger {
-  claim every night: Date { result.has_walk(night) == @has_accepted_list(night) }
-  claim every trailer: Text, night: Date {
-    result.is_on_list(trailer, night) == @was_seen(trailer, night)
-  }
+  claim @is_whole_ledger(result)
 
   night_list.to_ledger(@every_list())
 }

@@ -69,6 +69,56 @@ pub spec fn State.is_ledger_for(self, user: User, ledger: Ledger) -> Bool {
   }
 }
 
+// One trailer vanished for that night, while a nearly identical number appeared.
+pub spec fn State.is_suspected(self, suspect: Suspect) -> Bool {
+  Suspect { night, missing, written } = suspect
+  suspects.are_alike(missing, written)
+    and @was_seen(written, night)
+    and not @was_seen(missing, night)
+    and any earlier: Date, later: Date {
+      @are_next_walks(earlier, night)
+        and @are_next_walks(night, later)
+        and @was_seen(missing, earlier)
+        and not @was_seen(written, earlier)
+        and @was_seen(missing, later)
+    }
+}
+
+spec fn State.are_next_walks(self, earlier: Date, later: Date) -> Bool {
+  earlier < later and every between: Date {
+    if earlier < between < later { not @has_accepted_list(between) }
+  }
+}
+
+// The ledger's walks are the accepted lists and no others, with all of their numbers.
+pub spec fn State.is_whole_ledger(self, ledger: Ledger) -> Bool {
+  (every night: Date { ledger.has_walk(night) == @has_accepted_list(night) })
+    and every trailer: Text, night: Date {
+      ledger.is_on_list(trailer, night) == @was_seen(trailer, night)
+    }
+}
+
+pub proof fn suspects_agree(db: State, ledger: Ledger, suspect: Suspect) {
+  require db.is_whole_ledger(ledger)
+  claim suspect.is_in(ledger) == db.is_suspected(suspect)
+
+  if not db.is_suspected(suspect) { return }
+  (walks, i) = (ledger.walks, ledger.count_before(suspect.night))
+  prove 1 <= i < walks.size - 1 and walks[i].night == suspect.night
+  prove db.has_accepted_list(walks[i - 1].night) and db.has_accepted_list(walks[i + 1].night)
+  prove every earlier: Date {
+    if db.are_next_walks(earlier, suspect.night) and ledger.has_walk(earlier) {
+      earlier == walks[i - 1].night
+    }
+  }
+
+  prove every later: Date {
+    if db.are_next_walks(suspect.night, later) and ledger.has_walk(later) {
+      later == walks[i + 1].night
+    }
+  }
+}
+
 // A manager may know of every trailer, and a carrier's people only of their company's.
 pub spec fn State.is_shown_to(self, user: User, trailer: Str) -> Bool {
   user.role == Role.manager.rank()

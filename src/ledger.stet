@@ -6,6 +6,10 @@ pub data Walk { night: Date, trailers: Set<Text> }
 
 // The trailers that this walk saw and the other didn't, in order.
 pub fn Walk.without(self, other: Walk) -> List<Text> {
+  claim every trailer: Text {
+    result.has(trailer) == (@trailers.has(trailer) and not other.trailers.has(trailer))
+  }
+
   var only_here = List<Text>()
   for trailer in @trailers {
     if not other.trailers.has(trailer) { only_here.push(trailer) }

@@ -19,6 +19,7 @@ import ./state { database }
 // Only these can look inside a saved list. This doesn't cover a copy that they return.
 claim never uses private_rows.read_as except [
   state.open_list,
+  state.State.all_lists,
   state.State.ledger,
   state.State.rules,
 ]

@@ -49,7 +49,7 @@ pub fn to_ledger(lists: [FiledList]) -> Ledger {
 }
 
 // The walks are the accepted lists and no others, with all of their numbers.
-spec fn is_made_of(ledger: Ledger, lists: [FiledList]) -> Bool {
+pub spec fn is_made_of(ledger: Ledger, lists: [FiledList]) -> Bool {
   (every night: Date {
     ledger.has_walk(night)
       == any filed in lists { filed.night == night and filed.list.status == :accepted }

@@ -14,6 +14,7 @@ import server/store
 import ./ledger { Evidence, Ledger }
 import ./night_list { FiledList, NightList, Status }
 import ./roles { Role }
+import ./suspects { Suspect }
 import ./tariff { Price, PriceChange, Tariff }
 import ./yard_clock { YardClock }
 

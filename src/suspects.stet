@@ -6,10 +6,33 @@ import ./ledger { Ledger, Walk }
 // appeared.
 pub data Suspect { night: Date, missing: Text, written: Text }
 
+pub spec fn Suspect.is_in(self, ledger: Ledger) -> Bool {
+  any i in 1..ledger.walks.size - 1 {
+    @is_swap(ledger.walks[i - 1], ledger.walks[i]) and ledger.walks[i + 1].trailers.has(@missing)
+  }
+}
+
+spec fn Suspect.is_swap(self, previous: Walk, walk: Walk) -> Bool {
+  walk.night == @night
+    and previous.trailers.has(@missing)
+    and not walk.trailers.has(@missing)
+    and walk.trailers.has(@written)
+    and not previous.trailers.has(@written)
+    and are_alike(@missing, @written)
+}
+
 pub fn find(ledger: Ledger) -> List<Suspect> {
+  claim every suspect: Suspect { result.has(suspect) == suspect.is_in(ledger) }
+
   walks = ledger.walks
   var found = List<Suspect>()
   for i in 1..walks.size - 1 {
+    invariant every suspect: Suspect {
+      found.has(suspect) == any j in 1..i {
+        suspect.is_swap(walks[j - 1], walks[j]) and walks[j + 1].trailers.has(suspect.missing)
+      }
+    }
+
     swaps = swaps_between(walks[i - 1], walks[i])
     found.append(swaps.filter(swap => walks[i + 1].trailers.has(swap.missing)))
   }
@@ -19,18 +42,16 @@ pub fn find(ledger: Ledger) -> List<Suspect> {
 
 // The trailers that went from one walk to the next, just as a nearly identical number came.
 pub fn swaps_between(previous: Walk, walk: Walk) -> List<Suspect> {
-  arrivals = walk.without(previous)
-  var swaps = List<Suspect>()
-  for missing in previous.without(walk) {
-    for written in arrivals {
-      if are_alike(missing, written) { swaps.push(Suspect { night: walk.night, missing, written }) }
-    }
-  }
+  claim every swap: Suspect { result.has(swap) == swap.is_swap(previous, walk) }
 
-  swaps
+  arrivals = walk.without(previous)
+  previous.without(walk).flat_map(missing => {
+    alike = arrivals.filter(written => are_alike(missing, written))
+    alike.map(written => Suspect { night: walk.night, missing, written })
+  })
 }
 
-fn are_alike(a: [u8], b: [u8]) -> Bool { is_one_slip_apart(a, b) or look_the_same(a, b) }
+pub fn are_alike(a: [u8], b: [u8]) -> Bool { is_one_slip_apart(a, b) or look_the_same(a, b) }
 
 // A slip is a character that's wrong, added or left out, or two neighbors that are swapped.
 fn is_one_slip_apart(a: [u8], b: [u8]) -> Bool {

@@ -12,6 +12,11 @@ import ./trailers
 
 // The suspects that the manager has yet to decide on.
 pub fn open_suspects(lists: [FiledList], ledger: Ledger) -> List<Suspect> {
+  claim every suspect: Suspect {
+    result.has(suspect)
+      == (suspect.is_in(ledger) and any filed in lists { awaits_ruling(filed, suspect) })
+  }
+
   suspects.find(ledger).filter(suspect => lists.any(filed => awaits_ruling(filed, suspect)))
 }
 
@@ -22,6 +27,35 @@ fn awaits_ruling(filed: FiledList, suspect: Suspect) -> Bool {
     and list.numbers.any(number => number == suspect.written)
     and list.counts_as(suspect.written) == suspect.written
     and not list.rulings.any(ruling => suspect_of(filed.night, ruling) == suspect)
+}
+
+// It's suspected, and the manager hasn't decided on it or merged that sighting into another.
+spec fn is_open(db: State, suspect: Suspect) -> Bool {
+  db.is_suspected(suspect) and any guard_id: Text {
+    db.saved_list(suspect.night, guard_id) is some(list) and is_undecided(list, suspect)
+  }
+}
+
+spec fn is_undecided(list: NightList, suspect: Suspect) -> Bool {
+  list.status == :accepted
+    and (any number in list.numbers { number == suspect.written })
+    and list.counts_as(suspect.written) == suspect.written
+    and every ruling in list.rulings {
+      ruling.written != suspect.written or ruling.missing != suspect.missing
+    }
+}
+
+proof fn open_suspects_agree(db: State, lists: [FiledList], ledger: Ledger) {
+  require db.has_just(lists) and night_list.is_made_of(ledger, lists)
+  claim every suspect: Suspect {
+    is_open(db, suspect)
+      == (suspect.is_in(ledger) and any filed in lists { awaits_ruling(filed, suspect) })
+  }
+
+  prove db.is_whole_ledger(ledger)
+  prove every suspect: Suspect { suspect.is_in(ledger) == db.is_suspected(suspect) } by {
+    state.suspects_agree(db, ledger, suspect)
+  }
 }
 
 pub fn suspect_of(night: Date, ruling: Ruling) -> Suspect {
@@ -40,8 +74,15 @@ pub data Question {
 }
 
 export query questions(user: User, db: State) -> List<Question> {
+  claim if succeeds {
+    every suspect: Suspect {
+      (any question in result { question.suspect == suspect }) == is_open(db, suspect)
+    }
+  }
+
   lists = db.all_lists(user)
   ledger = night_list.to_ledger(lists)
+  proof open_suspects_agree(db, lists, ledger)
   open_suspects(lists, ledger).map(suspect => Question {
     suspect,
     previous_night: ledger.walk_before(suspect.night)?.night else panic("it was seen before"),
