@@ -9,6 +9,8 @@ limits src/main.stet
   may edit ($DATA or data) including $MORE_DATA
   // Otherwise a mutation could opt out of the proofs in src/rules.stet.
   nobody may use saved_state.Tx.skip_proof
+  // No other screen's mutation can decide a typo on the manager's behalf.
+  only src/typos may use src/typos.decide
 
 // The sites that the page may load from or send to. It checks each address against this as it runs (stet doc NEEDS, Pages).
 limits site

@@ -34,7 +34,11 @@ pub spec fn State.was_seen(self, trailer: Str, night: Date) -> Bool {
   }
 }
 
-// The same, going by what the guards wrote.
+pub spec fn State.has_sighting(self, trailer: Str) -> Bool {
+  any night: Date { @was_seen(trailer, night) }
+}
+
+// Like `was_seen`, but going by what the guards wrote.
 pub spec fn State.was_written(self, trailer: Str, night: Date) -> Bool {
   any guard_id: Text {
     @saved_list(night, guard_id) is some(list)

@@ -99,6 +99,8 @@ pub fn Ledger.walk_after(self, night: Date) -> read Walk? {
 }
 
 pub fn Ledger.has_sighting(self, trailer: Str) -> Bool {
+  claim result == any night: Date { @is_on_list(trailer, night) }
+
   @walks.any(walk => walk.trailers.has(trailer))
 }
 

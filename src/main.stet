@@ -15,14 +15,28 @@ import server/saved_state
 import ./people
 import ./routes
 import ./state { database }
+import ./typos
 
 // Only these can look inside a saved list. This doesn't cover a copy that they return.
 claim never uses private_rows.read_as except [
   state.open_list,
+  state.State.add_ruling,
   state.State.all_lists,
   state.State.ledger,
+  state.State.remove_rulings,
   state.State.rules,
 ]
+
+// A ruling is only made by the manager's decision. These are the only ways to save a list, and of
+// them only `add_ruling` can give it one. package.stet keeps other screens from calling `decide`.
+claim never uses private_rows.Private.new except [
+  state.State.add_ruling,
+  state.State.put_list,
+  state.State.remove_rulings,
+]
+
+claim never uses state.State.add_ruling except [typos.decide]
+claim never uses state.State.remove_rulings except [typos.undo]
 
 fn main() {
   system.private_file_modes()  // so that this machine's other users can't read what it saves

@@ -2,6 +2,7 @@
 import time { Date }
 import ../share/trailer_number { TrailerNumber }
 import ./ledger { Ledger }
+import ./suspects { Suspect }
 
 pub table Status | title: Str {
   waiting        | "Waiting"
@@ -17,6 +18,10 @@ pub type Verdict = merged | kept_apart
 
 // A manager's decision on whether the guard who wrote `written` was looking at `missing`.
 pub data Ruling { written: Text, missing: Text, verdict: Verdict, by_id: Text, at: Moment }
+
+pub fn Ruling.suspect(self, night: Date) -> Suspect {
+  Suspect { night, missing: @missing, written: @written }
+}
 
 pub data NightList {
   numbers: List<TrailerNumber> = [],

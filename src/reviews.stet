@@ -10,7 +10,6 @@ import ./state { State }
 import ./stays { Tally }
 import ./suspects { Suspect }
 import ./trailers
-import ./typos
 
 pub data ListSummary {
   night: Date,
@@ -80,7 +79,7 @@ export query one(user: User, db: State, night: Date, guard_id: Text) -> Review {
     history: history_of(db, list),
     comparison: compare(with_it, night, list.counted().sorted()),
     effect: effect_on_bills(without, with_it, night),
-    merges: merges.map(ruling => typos.suspect_of(night, ruling)),
+    merges: merges.map(ruling => ruling.suspect(night)),
     may_accept: list.status == :waiting and state.may_accept(user, guard_id),
   }
 }

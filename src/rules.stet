@@ -25,7 +25,7 @@ pub State is saved_state.Stored {
         none
       }
 
-      if is_manager and is_ruling(earlier, list, tx.user_id) { return true }
+      if is_manager and before.is_ruling(key.0, earlier, list, tx.user_id) { return true }
       may_move(earlier?.status, list.status, role, is_author: key.1 == tx.user_id)
         and keeps_the_record(earlier else NightList {}, list, tx.user_id)
     })
@@ -99,25 +99,51 @@ fn keeps_the_record(earlier: NightList, list: NightList, user_id: Str) -> Bool {
     and list.history[..list.history.size - 1] == earlier.history[..]
 }
 
-// Whether all that has changed is an accepted list's rulings, with any new one in the user's name.
-fn is_ruling(earlier: NightList?, list: NightList, user_id: Str) -> Bool {
+// Whether all that has changed is an accepted list's rulings. A new one has to be in the user's
+// name, and on a suspected typo.
+fn State.is_ruling(self, night: Date, earlier: NightList?, list: NightList, user_id: Str) -> Bool {
+  claim result == (earlier is some(was) and @allows_rulings(night, was, list, user_id))
+
   saved = earlier else return false
-  saved.status == :accepted
-    and list == NightList { ..saved, rulings: list.rulings }
-    and list.rulings.all(ruling => ruling.by_id == user_id or saved.rulings.has(ruling))
+  if saved.status != :accepted or list != NightList { ..saved, rulings: list.rulings } {
+    return false
+  }
+
+  suspected = @suspected()
+  list.rulings.filter(ruling => not saved.rulings.has(ruling)).all(ruling => {
+    ruling.by_id == user_id
+      and suspected.has(ruling.suspect(night))
+      and list.numbers.any(number => number == ruling.written)
+  })
 }
 
-// The same for every list, for the proof of a loop that rules on several.
-pub spec fn only_rulings_differ(before: State, after: State, user: User) -> Bool {
-  every key: (Date, Text) {
-    identical(before.lists.row(key), after.lists.row(key))
-      or (before.lists.row(key) is some(saved)
-        and after.lists.row(key) is some(row)
-        and row.owner == key.1
-        and is_allowed(user, :manage)
-        and open_list(user, row) is some(list)
-        and is_ruling(open_list(user, saved), list, user.id))
+spec fn State.allows_rulings(
+  self,
+  night: Date,
+  saved: NightList,
+  list: NightList,
+  user_id: Str,
+) -> Bool {
+  saved.status == :accepted
+    and list == NightList { ..saved, rulings: list.rulings }
+    and every ruling in list.rulings {
+      if not saved.rulings.has(ruling) {
+        ruling.by_id == user_id
+          and @is_suspected(ruling.suspect(night))
+          and any number in list.numbers { number == ruling.written }
+      }
+    }
+}
+
+fn State.suspected(self) -> List<Suspect> {
+  claim every suspect: Suspect { result.has(suspect) == @is_suspected(suspect) }
+
+  ledger = @whole_ledger()
+  prove every suspect: Suspect { suspect.is_in(ledger) == @is_suspected(suspect) } by {
+    suspects_agree(self, ledger, suspect)
   }
+
+  suspects.find(ledger)
 }
 
 // Once there's a first price, no night that anyone is billed for comes to cost more or less.

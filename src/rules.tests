@@ -1,6 +1,6 @@
 // These tests break each rule on purpose. The mutations never do, so nothing else would notice if a
 // rule were weakened or removed.
-import ./night_list { Ruling }
+import ../share/trailer_number { TrailerNumber }
 import ./scene { february }
 
 const now = february(28).start_of_day()
@@ -29,11 +29,23 @@ fn list_by(guard_id: Str, status: Status = :waiting) -> NightList {
   marked(NightList { numbers: ["TX4821"] }, status, guard_id)
 }
 
-// Whether someone may save `list` in place of `earlier`, as a guard's list for February 1.
-fn may_save(user_id: Str, earlier: NightList?, list: NightList, guard_id: Str = "gus") -> Bool {
+// Whether someone may save `list` in place of `earlier`, as a guard's list for February 1. The
+// nights on either side have accepted lists of just `around`.
+fn may_save(
+  user_id: Str,
+  earlier: NightList?,
+  list: NightList,
+  guard_id: Str = "gus",
+  around: [TrailerNumber] = ["TX4827", "TX4827"],
+) -> Bool {
   var before = State {}
-  if earlier is some(saved) { before.put_list(february(1), guard_id, saved) }
-  passes(before, user_id, db => db.put_list(february(1), guard_id, list))
+  for i, day in [0, 2] {
+    before.put_list(february(day), "lupe", NightList { numbers: [around[i]], status: :accepted })
+  }
+
+  key = (february(1), Text(guard_id))
+  if earlier is some(saved) { before.lists.put(key, Private(guard_id, saved)) }
+  passes(before, user_id, db => db.lists.put(key, Private(guard_id, list)))
 }
 
 test "only a manager can set someone else's name" {
@@ -106,15 +118,8 @@ test "a carrier that's referred to exists" {
   expect not passes(before, "mia", db => db.employers.put("cora", "sur"))
 }
 
-fn merged_by(take list: NightList, by_id: Str) -> NightList {
-  list.rulings.push(Ruling {
-    written: "TX4821",
-    missing: "TX4827",
-    verdict: :merged,
-    by_id,
-    at: now,
-  })
-
+fn merged_by(take list: NightList, by_id: Str, missing: Str = "TX4827") -> NightList {
+  list.rulings.push(Ruling { written: "TX4821", missing, verdict: :merged, by_id, at: now })
   list
 }
 
@@ -128,6 +133,29 @@ test "only a manager rules on a typo, in their own name, and on an accepted list
     ..merged_by(accepted, "mia"),
     numbers: ["TX4827"],
   })
+}
+
+test "even a manager can only merge a pair that's suspected" {
+  accepted = marked(list_by("gus"), :accepted, "mia")
+  merged = merged_by(accepted, "mia")
+  expect may_save("mia", accepted, merged)
+
+  // It wasn't there before, or didn't come back, or is another trailer, or is nothing like it.
+  expect not may_save("mia", accepted, merged, around: ["53012", "TX4827"])
+  expect not may_save("mia", accepted, merged, around: ["TX4827", "53012"])
+  expect not may_save("mia", accepted, merged, around: ["TX4822", "TX4822"])
+  unlike = merged_by(accepted, "mia", missing: "53012")
+  expect not may_save("mia", accepted, unlike, around: ["53012", "53012"])
+
+  // It never vanished.
+  both = NightList { ..accepted, numbers: ["TX4821", "TX4827"] }
+  expect not may_save("mia", both, merged_by(both, "mia"))
+}
+
+test "only a manager undoes a ruling, even one that's no longer suspected" {
+  (accepted, user_id) = (marked(list_by("gus"), :accepted, "mia"), each("mia", "gus", "cora"))
+  expect may_save(user_id, merged_by(accepted, "max"), accepted, around: ["53012", "53012"])
+    == (user_id == "mia")
 }
 
 test "a billed night isn't repriced" {

@@ -3,6 +3,7 @@
 part access
 part facts
 part rules
+part rulings
 
 import calls
 import time { Date }
@@ -12,7 +13,7 @@ import server/private_rows { Private }
 import server/saved_state
 import server/store
 import ./ledger { Evidence, Ledger }
-import ./night_list { FiledList, NightList, Status }
+import ./night_list { FiledList, NightList, Ruling, Status }
 import ./roles { Role }
 import ./suspects { Suspect }
 import ./tariff { Price, PriceChange, Tariff }
@@ -38,9 +39,9 @@ pub type State {
   // By user id. Show these to others, and not email addresses.
   pub names: store.Table<Text, UserName> = store.Table(),
 
-  // By night and the id of the guard, who is the row's owner.
-  pub lists: store.Table<(Date, Text), Private<NightList>, store.InMemory, ListIndexes> =
-    store.Table(),
+  // By night and the id of the guard, who is the row's owner. It's private so that other modules
+  // can't go round `put_list`.
+  lists: store.Table<(Date, Text), Private<NightList>, store.InMemory, ListIndexes> = store.Table(),
 
   // Even the keys of these tables are private, so other modules read them through access.stet.
   carriers: store.Table<Text, CarrierName> = store.Table(),  // by id
@@ -66,6 +67,8 @@ pub const store_options: saved_state.Options = saved_state.Options {
 }
 
 pub fn State.put_list(edit self, night: Date, guard_id: Str, take list: NightList) {
+  proved require list.rulings.is_empty()  // Only `add_ruling` saves one.
+
   @lists.put((night, guard_id), Private(guard_id, list))
 }
 

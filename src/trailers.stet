@@ -5,6 +5,7 @@ import time { Date }
 import server/backend { User }
 import ../share/trailer_number { TrailerNumber }
 import ./ledger { Ledger }
+import ./roles { Role }
 import ./state { State }
 
 pub data Trailer {
@@ -63,8 +64,29 @@ export mutation assign(user: User, edit db: State, seen: Seen<List<Ownership>>, 
 // Takes the carrier from any of these numbers that no longer has a sighting. It was probably a
 // typo, and a real trailer that came with that number might be someone else's.
 pub fn forget_unseen(edit db: State, user: User, numbers: [Text]) {
+  proved require user.role == Role.manager.rank()
+  claim succeeds
+  claim every trailer: Text {
+    db.owner(trailer)
+      == if numbers.has(trailer) and not (old db).has_sighting(trailer) {
+        none
+      } else {
+        (old db).owner(trailer)
+      }
+  }
+
   ledger = db.ledger(user)
-  for number in numbers {
+  prove every trailer: Text { ledger.has_sighting(trailer) == db.has_sighting(trailer) }
+  for done, number in numbers {
+    invariant every trailer: Text {
+      db.owner(trailer)
+        == if numbers[..done].has(trailer) and not (old db).has_sighting(trailer) {
+          none
+        } else {
+          (old db).owner(trailer)
+        }
+    }
+
     if not ledger.has_sighting(number) { db.set_owner(number, none) }
   }
 }

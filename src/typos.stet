@@ -6,6 +6,7 @@ import server/backend { Tx, User }
 import ./account
 import ./ledger { Ledger }
 import ./night_list { FiledList, NightList, Ruling, Verdict }
+import ./roles { Role }
 import ./state { State }
 import ./suspects { Suspect }
 import ./trailers
@@ -26,7 +27,7 @@ fn awaits_ruling(filed: FiledList, suspect: Suspect) -> Bool {
     and list.status == :accepted
     and list.numbers.any(number => number == suspect.written)
     and list.counts_as(suspect.written) == suspect.written
-    and not list.rulings.any(ruling => suspect_of(filed.night, ruling) == suspect)
+    and not list.rulings.any(ruling => ruling.suspect(filed.night) == suspect)
 }
 
 // It's suspected, and the manager hasn't decided on it or merged that sighting into another.
@@ -56,10 +57,6 @@ proof fn open_suspects_agree(db: State, lists: [FiledList], ledger: Ledger) {
   prove every suspect: Suspect { suspect.is_in(ledger) == db.is_suspected(suspect) } by {
     state.suspects_agree(db, ledger, suspect)
   }
-}
-
-pub fn suspect_of(night: Date, ruling: Ruling) -> Suspect {
-  Suspect { night, missing: ruling.missing, written: ruling.written }
 }
 
 // What's known of one of a suspect's two numbers.
@@ -124,7 +121,7 @@ fn decisions_on(db: State, lists: [FiledList]) -> List<Decision> {
 
 fn decision_of(db: State, night: Date, ruling: Ruling) -> Decision {
   manager = account.name_of(db, ruling.by_id)
-  Decision { suspect: suspect_of(night, ruling), verdict: ruling.verdict, manager, at: ruling.at }
+  Decision { suspect: ruling.suspect(night), verdict: ruling.verdict, manager, at: ruling.at }
 }
 
 export mutation decide(
@@ -134,8 +131,25 @@ export mutation decide(
   suspect: Suspect,
   verdict: Verdict,
 ) {
+  claim succeeds == (user.role == Role.manager.rank() and is_open(old db, suspect))
+  claim if succeeds { state.is_revision(old db, db, user.id) }
+
+  // It saves the decision that the manager sent, on each list that awaited it, and no other.
+  claim if succeeds {
+    every key: (Date, Text), ruling: Ruling {
+      db.has_ruling(key, ruling)
+        == ((old db).has_ruling(key, ruling)
+          or (ruling.suspect(key.0) == suspect
+            and (ruling.verdict, ruling.by_id, ruling.at) == (verdict, user.id, tx.now)
+            and (old db).saved_list(key.0, key.1) is some(list)
+            and is_undecided(list, suspect)))
+    }
+  }
+
   lists = db.all_lists(user)
-  if not open_suspects(lists, night_list.to_ledger(lists)).has(suspect) {
+  ledger = night_list.to_ledger(lists)
+  proof open_suspects_agree(db, lists, ledger)
+  if not open_suspects(lists, ledger).has(suspect) {
     fail calls.invalid(
       "That's no longer an open question. It has been decided, or the lists have changed."
     )
@@ -143,34 +157,32 @@ export mutation decide(
 
   Suspect { missing, written, .. } = suspect
   ruling = Ruling { written, missing, verdict, by_id: user.id, at: tx.now }
-  affected = lists.filter(filed => awaits_ruling(filed, suspect))
-  revise(edit db, user, affected, :add(ruling))
+  guard_ids = lists.filter(filed => awaits_ruling(filed, suspect)).map(filed => filed.guard_id)
+  prove every guard_id: Text {
+    guard_ids.has(guard_id)
+      == (db.saved_list(suspect.night, guard_id) is some(list) and is_undecided(list, suspect))
+  }
+
+  db.add_ruling(suspect.night, guard_ids, ruling)
   trailers.forget_unseen(edit db, user, [written])
 }
 
 export mutation undo(user: User, edit db: State, decision: Decision) {
+  claim if succeeds {
+    user.role == Role.manager.rank() and state.is_revision(old db, db, user.id)
+  }
+
+  // It makes no ruling, and leaves those on other suspects.
+  claim if succeeds {
+    every key: (Date, Text), ruling: Ruling {
+      if db.has_ruling(key, ruling) != (old db).has_ruling(key, ruling) {
+        ruling.suspect(key.0) == decision.suspect and not db.has_ruling(key, ruling)
+      }
+    }
+  }
+
   affected = db.all_lists(user).filter(filed => decisions_on(db, [filed]).has(decision))
   if affected.is_empty() { fail calls.invalid("That decision has already been undone.") }
-  revise(edit db, user, affected, :remove(decision.suspect))
+  db.remove_rulings(affected.map(filed => filed.guard_id), decision.suspect)
   trailers.forget_unseen(edit db, user, [decision.suspect.missing])
-}
-
-type Revision = add(Ruling) | remove(Suspect)
-
-fn revise(edit db: State, user: User, affected: [FiledList], revision: Revision) {
-  require if revision is :add(added) { added.by_id == user.id }
-  claim if succeeds { state.only_rulings_differ(old db, db, user) }
-
-  for filed in affected {
-    invariant state.only_rulings_differ(old db, db, user)
-
-    var list = db.list_to_review(user, filed.night, filed.guard_id)
-    if list.status != :accepted { panic("only an accepted list has suspects or rulings") }
-    match revision {
-      :add(ruling) => list.rulings.push(ruling)
-      :remove(suspect) => list.rulings.retain(ruling => suspect_of(filed.night, ruling) != suspect)
-    }
-
-    db.put_list(filed.night, filed.guard_id, list)
-  }
 }
