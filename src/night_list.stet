@@ -36,6 +36,40 @@ pub fn NightList.mark(edit self, status: Status, by_id: Str, at: Moment, note: S
   @history.push(Step { status, by_id, at, trailer_count: @numbers.size, note })
 }
 
+pub fn NightList.add_ruling(edit self, ruling: Ruling) {
+  claim identical(self, NightList { ..old self, rulings: @rulings })
+    and @rulings == old @rulings + [ruling]
+  claim @keeps_all_of(old self, ruling.written)
+
+  @rulings.push(ruling)
+  prove every number in @numbers {
+    @counts_as(number) == (old self).counts_as(number)
+      or (old self).counts_as(number) == ruling.written
+  }
+}
+
+pub fn NightList.remove_rulings(edit self, suspect: Suspect) {
+  claim identical(self, NightList { ..old self, rulings: @rulings })
+  claim every ruling: Ruling {
+    @rulings.has(ruling)
+      == ((old @rulings).has(ruling) and ruling.suspect(suspect.night) != suspect)
+  }
+
+  claim @keeps_all_of(old self, suspect.missing)
+
+  @rulings.retain(ruling => ruling.suspect(suspect.night) != suspect)
+  prove every number in @numbers {
+    @counts_as(number) == (old self).counts_as(number)
+      or (old self).counts_as(number) == suspect.missing
+  }
+}
+
+pub spec fn NightList.keeps_all_of(self, earlier: NightList, except: Str) -> Bool {
+  every trailer: Text {
+    if earlier.vouches_for(trailer) and trailer != except { @vouches_for(trailer) }
+  }
+}
+
 // A list, with the night and the guard that it's saved under.
 pub data FiledList { night: Date, guard_id: Text, list: NightList }
 

@@ -62,6 +62,7 @@ pub State is saved_state.Stored {
     if not tx.skips_proof {
       proof billed_prices_stay(before, after)
       proved require charges_the_same(before, after)
+      proved require leaves_no_stray_owner(before, after)
     }
   }
 
@@ -144,6 +145,16 @@ fn State.suspected(self) -> List<Suspect> {
   }
 
   suspects.find(ledger)
+}
+
+// A number that has a carrier has a sighting, unless it already had none. Otherwise a trailer that
+// came later with that number would be shown to that carrier, whoever it belonged to.
+pub spec fn leaves_no_stray_owner(before: State, after: State) -> Bool {
+  every trailer: Text {
+    if after.owner(trailer) is not none and not after.has_sighting(trailer) {
+      before.owner(trailer) == after.owner(trailer) and not before.has_sighting(trailer)
+    }
+  }
 }
 
 // Once there's a first price, no night that anyone is billed for comes to cost more or less.

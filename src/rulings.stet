@@ -4,12 +4,14 @@ part of state
 // Adds a ruling to these guards' accepted lists for a night.
 pub fn State.add_ruling(edit self, night: Date, guard_ids: [Text], ruling: Ruling) {
   claim is_added(old self, self, night, guard_ids, ruling)
+  claim keeps_sightings(old self, self, ruling.written)
 
   for done, guard_id in guard_ids {
     invariant is_added(old self, self, night, guard_ids[..done], ruling)
+    invariant keeps_sightings(old self, self, ruling.written)
 
     var list = @accepted_list(night, guard_id)
-    list.rulings.push(ruling)
+    list.add_ruling(ruling)
     @lists.put((night, guard_id), Private(guard_id, list))
   }
 }
@@ -17,12 +19,14 @@ pub fn State.add_ruling(edit self, night: Date, guard_ids: [Text], ruling: Rulin
 // Takes the rulings on a suspect from these guards' accepted lists for its night.
 pub fn State.remove_rulings(edit self, guard_ids: [Text], suspect: Suspect) {
   claim are_removed(old self, self, guard_ids, suspect)
+  claim keeps_sightings(old self, self, suspect.missing)
 
   for done, guard_id in guard_ids {
     invariant are_removed(old self, self, guard_ids[..done], suspect)
+    invariant keeps_sightings(old self, self, suspect.missing)
 
     var list = @accepted_list(suspect.night, guard_id)
-    list.rulings.retain(ruling => ruling.suspect(suspect.night) != suspect)
+    list.remove_rulings(suspect)
     @lists.put((suspect.night, guard_id), Private(guard_id, list))
   }
 }
@@ -61,6 +65,17 @@ pub spec fn are_removed(before: State, after: State, guard_ids: [Text], suspect:
       }
     } else {
       identical(after.lists.row(key), before.lists.row(key))
+    }
+  }
+}
+
+// No trailer but this one has lost a sighting.
+spec fn keeps_sightings(before: State, after: State, except: Str) -> Bool {
+  every key: (Date, Text) {
+    if before.saved_list(key.0, key.1) is some(saved) {
+      after.saved_list(key.0, key.1) is some(list)
+        and list.status == saved.status
+        and list.keeps_all_of(saved, except)
     }
   }
 }

@@ -133,6 +133,7 @@ export mutation decide(
 ) {
   claim succeeds == (user.role == Role.manager.rank() and is_open(old db, suspect))
   claim if succeeds { state.is_revision(old db, db, user.id) }
+  claim if succeeds { state.leaves_no_stray_owner(old db, db) }
 
   // It saves the decision that the manager sent, on each list that awaited it, and no other.
   claim if succeeds {
@@ -171,6 +172,8 @@ export mutation undo(user: User, edit db: State, decision: Decision) {
   claim if succeeds {
     user.role == Role.manager.rank() and state.is_revision(old db, db, user.id)
   }
+
+  claim if succeeds { state.leaves_no_stray_owner(old db, db) }
 
   // It makes no ruling, and leaves those on other suspects.
   claim if succeeds {
