@@ -88,6 +88,8 @@ pub fn State.visible_carriers(self, user: User) -> List<(Text, CarrierName)> {
 }
 
 pub fn State.carrier_name(self, user: User, id: Str) -> CarrierName {
+  claim succeeds == (@has_carrier(id) and @acts_for(user, id))
+
   permit(user, :see_stays)
   if @may_see_carrier(user, id) and @carriers.get(id) is some(name) { return name }
   fail calls.not_found("There's no such carrier.")
@@ -95,6 +97,8 @@ pub fn State.carrier_name(self, user: User, id: Str) -> CarrierName {
 
 // The id of the carrier that someone works for. Only they and the managers are told.
 pub fn State.employer_of(self, user: User, member_id: Str) -> Text? {
+  claim succeeds == (member_id == user.id or user.role == Role.manager.rank())
+
   if member_id != user.id { permit(user, :manage) }
   @employers.get(member_id)
 }
@@ -166,6 +170,11 @@ fn State.every_list(self) -> List<FiledList> {
 
 // To a carrier, someone else's trailer looks like nobody's.
 pub fn State.owner_of(self, user: User, trailer: Str) -> Text? {
+  claim succeeds == (user.role == Role.manager.rank() or user.role == Role.carrier.rank())
+  claim if succeeds {
+    result == if @is_shown_to(user, trailer) { @owner(trailer) } else { none }
+  }
+
   permit(user, :see_stays)
   if @may_see_trailer(user, trailer) { @owners.get(trailer) } else { none }
 }

@@ -106,8 +106,16 @@ pub fn Ledger.has_sighting(self, trailer: Str) -> Bool {
 
 // The night when each trailer was last seen.
 pub fn Ledger.last_sightings(self) -> Map<Text, Date> {
+  claim every trailer: Text {
+    result.has(trailer) == any night: Date { @is_on_list(trailer, night) }
+  }
+
   var nights = Map<Text, Date>()
-  for walk in @walks {
+  for done, walk in @walks {
+    invariant every trailer: Text {
+      nights.has(trailer) == any i in 0..done { @walks[i].trailers.has(trailer) }
+    }
+
     for trailer in walk.trailers { nights[trailer] = walk.night }
   }
 

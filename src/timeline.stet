@@ -3,6 +3,7 @@ import calls
 import time { Date }
 import server/backend { User }
 import ./ledger { Ledger }
+import ./roles { Role }
 import ./state { State }
 import ./stays { BilledNight, Stay, Tally }
 import ./trailers { Trailer }
@@ -24,10 +25,22 @@ pub data StayStory {
 
 pub data Timeline { trailer: Trailer, stays: List<StayStory> }
 
+const no_sightings = "There are no sightings of that trailer for you to see."
+
 export query of_trailer(user: User, db: State, number: Text) -> Timeline {
+  claim if succeeds {
+    db.is_shown_to(user, number) and result.trailer.number == number
+  }
+
+  // Someone else's trailer is refused in the same words as one that was never seen.
+  claim if user.role == Role.carrier.rank()
+      and not (db.is_shown_to(user, number) and db.has_sighting(number)) {
+    fails calls.CallError(e) and e.kind == :not_found and e.message == no_sightings
+  }
+
   ledger = db.ledger(user)
   first = ledger.walks.first_where(walk => walk.trailers.has(number))?.night
-    else fail calls.not_found("There are no sightings of that trailer for you to see.")
+    else fail calls.not_found(no_sightings)
   last = ledger.walks.last_where(walk => walk.trailers.has(number))?.night else first
   as_written = db.ledger(user, with_merges: false)
   latest_first = stays.of_trailer(ledger, number, first, last).reversed()

@@ -36,6 +36,17 @@ pub fn describe(db: State, user: User, ledger: Ledger, number: Str, last_seen: D
 }
 
 export query list(user: User, db: State) -> List<Trailer> {
+  claim if succeeds {
+    every number: Text {
+      (any trailer in result { trailer.number == number })
+        == (db.is_shown_to(user, number) and db.has_sighting(number))
+    }
+  }
+
+  claim if succeeds {
+    every trailer in result { trailer.carrier_id == db.owner(trailer.number) }
+  }
+
   ledger = db.ledger(user)
   trailers =
     ledger.last_sightings().map((number, night) => describe(db, user, ledger, number, night))

@@ -3,7 +3,8 @@ import calls
 import fields
 import time { Date }
 import server/backend { Now, User }
-import ./ledger { Ledger }
+import ./ledger { Evidence, Ledger }
+import ./roles { Role }
 import ./state { State }
 import ./stays { Tally }
 import ./suspects { Suspect }
@@ -18,6 +19,14 @@ pub table Mark | meaning: Str {
   inferred     | "Inferred"
   pending      | "Awaits the next walk"
   unbilled     | "Not billed"
+}
+
+spec fn Mark.evidence(self) -> Evidence? {
+  match self {
+    :witnessed => :witnessed
+    :inferred => :inferred
+    :pending | :unbilled => none
+  }
 }
 
 pub data ChartRow {
@@ -42,6 +51,22 @@ pub data Chart {
 }
 
 export query chart(user: User, db: State, now: Now, through: Date?) -> Chart {
+  claim if succeeds {
+    every row in result.rows {
+      db.is_shown_to(user, row.number)
+        and (user.role == Role.manager.rank() or row.questioned.is_empty())
+    }
+  }
+
+  // A night is marked as witnessed or inferred just when it's billed that way.
+  claim if succeeds {
+    every row in result.rows {
+      row.marks.size == result.nights.size and every i, mark in row.marks {
+        mark.evidence() == db.billed_as(row.number, result.nights[i].night)
+      }
+    }
+  }
+
   ledger = db.ledger(user)
   latest = db.clock.latest_night(now)
   last = if through is some(night) and night < latest { night } else { latest }
@@ -72,6 +97,8 @@ export query chart(user: User, db: State, now: Now, through: Date?) -> Chart {
 }
 
 fn mark_of(ledger: Ledger, number: Str, night: Date) -> Mark {
+  claim result.evidence() == ledger.evidence(number, night)
+
   if ledger.walks.last() is some(walk) and walk.night < night and walk.trailers.has(number) {
     return :pending
   }
