@@ -58,11 +58,15 @@ pub State is saved_state.Stored {
     kept_prices = tx.keeps_rule("a billed night isn't repriced", only_unbilled)
     proved require kept_prices
 
-    // What follows is only proved, so it leaves out the tests that break a rule on purpose.
+    // harms.stet has these. They're only proved, which leaves out the tests that break a rule on
+    // purpose.
     if not tx.skips_proof {
       proof billed_prices_stay(before, after)
       proved require charges_the_same(before, after)
       proved require leaves_no_stray_owner(before, after)
+      proved require keeps_the_evidence(before, after, tx.user_id)
+      proof same_lists_bill_the_same(before, after)
+      proved require is_manager or bills_the_same(before, after)
     }
   }
 
@@ -145,42 +149,4 @@ fn State.suspected(self) -> List<Suspect> {
   }
 
   suspects.find(ledger)
-}
-
-// A number that has a carrier has a sighting, unless it already had none. Otherwise a trailer that
-// came later with that number would be shown to that carrier, whoever it belonged to.
-pub spec fn leaves_no_stray_owner(before: State, after: State) -> Bool {
-  every trailer: Text {
-    if after.owner(trailer) is not none and not after.has_sighting(trailer) {
-      before.owner(trailer) == after.owner(trailer) and not before.has_sighting(trailer)
-    }
-  }
-}
-
-// Once there's a first price, no night that anyone is billed for comes to cost more or less.
-spec fn charges_the_same(before: State, after: State) -> Bool {
-  opaque
-
-  before.opening_price is none or every trailer: Text, night: Date {
-    before.billed_as(trailer, night) is none or after.price_for(night) == before.price_for(night)
-  }
-}
-
-proof fn billed_prices_stay(before: State, after: State) {
-  claim if every from: Date, later: Date {
-    if from <= later and before.has_accepted_list(later) {
-      after.prices.row(from) == before.prices.row(from)
-        and (before.opening_price is none or after.opening_price == before.opening_price)
-    }
-  } {
-    charges_the_same(before, after)
-  }
-
-  prove every night: Date {
-    if before.opening_price == after.opening_price and every from: Date {
-      if from <= night { before.prices.row(from) == after.prices.row(from) }
-    } {
-      after.price_for(night) == before.price_for(night)
-    }
-  }
 }

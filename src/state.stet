@@ -2,6 +2,7 @@
 // whenever they're shown. rules.stet limits every change, and access.stet says who may see what.
 part access
 part facts
+part harms
 part rules
 part rulings
 

@@ -1,0 +1,95 @@
+// What must never happen to the people who depend on the yard. These don't go by the tests in
+// rules.stet, which has them proved of every change.
+part of state
+
+// No list or line of its history is lost, an accepted list keeps its numbers, and nobody accepts
+// their own.
+spec fn keeps_the_evidence(before: State, after: State, user_id: Str) -> Bool {
+  every night: Date, guard_id: Text {
+    match (before.saved_list(night, guard_id), after.saved_list(night, guard_id)) {
+      (none, none) => true
+      (none, some(list)) => list.status != :accepted and guard_id == user_id
+      (some(_), none) => false
+      (some(saved), some(list)) => saved.history.size <= list.history.size
+        and list.history[..saved.history.size] == saved.history[..]
+        and (list.numbers == saved.numbers or (guard_id == user_id and saved.status != :accepted))
+        and (list.status != :accepted or saved.status == :accepted or guard_id != user_id)
+    }
+  }
+}
+
+// Every trailer is billed for the same nights, at the same prices, to the same carrier.
+spec fn bills_the_same(before: State, after: State) -> Bool {
+  opaque
+
+  every trailer: Text, night: Date {
+    after.billed_as(trailer, night) == before.billed_as(trailer, night)
+      and after.price_for(night) == before.price_for(night)
+      and after.owner(trailer) == before.owner(trailer)
+  }
+}
+
+proof fn same_lists_bill_the_same(before: State, after: State) {
+  claim if have_the_same_basis(before, after) { bills_the_same(before, after) }
+
+  if not have_the_same_basis(before, after) { return }
+  prove every night: Date {
+    after.has_accepted_list(night) == before.has_accepted_list(night)
+  }
+
+  prove every trailer: Text, night: Date {
+    after.was_seen(trailer, night) == before.was_seen(trailer, night)
+  }
+
+  prove every night: Date { after.price_for(night) == before.price_for(night) }
+}
+
+spec fn have_the_same_basis(before: State, after: State) -> Bool {
+  identical(
+    (before.owners, before.prices, before.opening_price),
+    (after.owners, after.prices, after.opening_price),
+  )
+    and every night: Date, guard_id: Text {
+      identical(before.saved_list(night, guard_id), after.saved_list(night, guard_id))
+        or (before.saved_list(night, guard_id)?.status != :accepted
+          and after.saved_list(night, guard_id)?.status != :accepted)
+    }
+}
+
+// A number that has a carrier has a sighting, unless it already had none. Otherwise a trailer that
+// came later with that number would be shown to that carrier, whoever it belonged to.
+pub spec fn leaves_no_stray_owner(before: State, after: State) -> Bool {
+  every trailer: Text {
+    if after.owner(trailer) is not none and not after.has_sighting(trailer) {
+      before.owner(trailer) == after.owner(trailer) and not before.has_sighting(trailer)
+    }
+  }
+}
+
+// Once there's a first price, no night that anyone is billed for comes to cost more or less.
+spec fn charges_the_same(before: State, after: State) -> Bool {
+  opaque
+
+  before.opening_price is none or every trailer: Text, night: Date {
+    before.billed_as(trailer, night) is none or after.price_for(night) == before.price_for(night)
+  }
+}
+
+proof fn billed_prices_stay(before: State, after: State) {
+  claim if every from: Date, later: Date {
+    if from <= later and before.has_accepted_list(later) {
+      after.prices.row(from) == before.prices.row(from)
+        and (before.opening_price is none or after.opening_price == before.opening_price)
+    }
+  } {
+    charges_the_same(before, after)
+  }
+
+  prove every night: Date {
+    if before.opening_price == after.opening_price and every from: Date {
+      if from <= night { before.prices.row(from) == after.prices.row(from) }
+    } {
+      after.price_for(night) == before.price_for(night)
+    }
+  }
+}
