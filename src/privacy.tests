@@ -2,15 +2,21 @@
 import calls { Seen }
 import server/access_test { Customer }
 import server/request_search
-import server/scenarios { anonymous }
+import server/scenarios { TestClient, anonymous }
 import server/two_worlds
 import ./account { joined, signed_in }
 import ./main { play }
 import ./people { invited, Position }
 import ./rounds { Sheet }
 import ./scene { Crew, february, handing_in }
+import ./suspects { Suspect }
 import ./timeline
+import ./trailers { Ownership }
+import ./typos
+import ./yard
 import ./billing
+import ./carriers
+import ./reviews
 
 // This fails if a user can see or change what's another's, or use what's only for managers.
 test "each route keeps users apart" with scenarios {
@@ -47,6 +53,12 @@ fn set_up_users(name: Str) -> Customer {
   guard.send(Server.rounds.withdraw(february(6), Seen.of(Sheet { numbers: number })))
   crew.assign(["{number}1"], carrier_id)
   _ = carrier.send(Server.timeline.of_trailer("{number}1"))
+
+  // The search only gets to undo a decision by replaying one.
+  suspect = Suspect { night: february(2), missing: "{number}1", written: "{number}7" }
+  manager.send(Server.typos.decide(suspect, :merged))
+  undo_the_decision(crew)
+  manager.send(Server.typos.decide(suspect, :kept_apart))
 
   Customer {
     people: [copy carrier, copy guard],
@@ -105,5 +117,144 @@ test "neither a carrier nor another guard can tell when Bravo's trailer was ther
     crew.accept(26)
     _ = norte.send(Server.timeline.of_trailer("TX4821"))
     _ = norte.send(Server.billing.statement(norte_id, none))
+  })
+}
+
+// Three carriers, whose numbers are each one slip from the others'.
+data Rivals { crew: Crew, norte: Rival, bravo: Rival, sur: Rival }
+data Rival { client: TestClient, id: Text }
+
+const nortes = "TX4821"
+const bravos = "TX4827"
+const surs = "TX4822"
+
+// Each of their trailers was first seen on February 20.
+fn Rivals.new() -> Rivals {
+  crew = Crew()
+  crew.walk(20, ["{nortes}, {bravos}, {surs}"])
+  Rivals {
+    norte: rival(crew, "Norte", nortes),
+    bravo: rival(crew, "Bravo", bravos),
+    sur: rival(crew, "Sur", surs),
+    crew,
+  }
+}
+
+fn rival(crew: Crew, name: Str, number: Str) -> Rival {
+  (client, id) = crew.add_carrier(name)
+  crew.assign([number], id)
+  Rival { client, id }
+}
+
+// Asks for all of a carrier's screens, and tries what only a manager may, in case a refusal tells.
+// The worlds are then compared at this point too, and not only at the scene's end.
+fn Rivals.look(self, viewer: Rival) {
+  _ = viewer.client.send(Server.yard.chart(none))
+  _ = viewer.client.send(Server.trailers.list())
+  _ = viewer.client.send(Server.carriers.list())
+  _ = viewer.client.post_call(Server.reviews.one(february(22), @crew.gus_id))
+  for number in [nortes, bravos, surs] {
+    _ = viewer.client.post_call(Server.timeline.of_trailer(number))
+    _ = viewer.client.post_call(moving_trailer(number, @bravo.id, viewer.id))
+    suspect = Suspect { night: february(22), missing: nortes, written: number }
+    _ = viewer.client.post_call(Server.typos.decide(suspect, :merged))
+  }
+
+  for id in [copy @norte.id, copy @bravo.id, copy @sur.id] {
+    _ = viewer.client.post_call(Server.billing.statement(id, none))
+  }
+}
+
+fn undo_the_decision(crew: Crew) {
+  crew.manager.send(Server.typos.undo(crew.manager.send(Server.typos.decisions())[0]))
+}
+
+fn moving_trailer(number: Str, from: Str, to: Text?) -> calls.ExportCall<()> {
+  Server.trailers.assign(Seen.of([Ownership { number, carrier_id: from }]), to)
+}
+
+test "a carrier can't tell whose number was merged into theirs, even once that's undone"
+    with scenarios {
+  set_time_limit(5m)
+  two_worlds.run(play, worlds => {
+    rivals = Rivals()
+    Rivals { crew, norte, .. } = rivals
+    crew.walk(21, [nortes, "?", nortes])
+    _ = worlds.secretly_either(
+      owner: crew.manager,
+      outsiders: [copy norte.client],
+      () => crew.gus.post_call(handing_in(22, bravos)),
+      () => crew.gus.post_call(handing_in(22, surs)),
+    )
+    crew.accept(22)
+    rivals.look(norte)
+
+    suspect = crew.manager.send(Server.typos.questions())[0].suspect
+    crew.manager.send(Server.typos.decide(suspect, :merged))
+    expect norte.client.send(Server.billing.statement(norte.id, none)).total.tally.witnessed == 4
+    rivals.look(norte)
+    undo_the_decision(crew)
+    rivals.look(norte)
+    crew.manager.send(Server.typos.decide(suspect, :merged))
+    crew.send_back(22)
+  })
+}
+
+test "neither a carrier nor the guard can tell whose trailer a sighting was merged into"
+    with scenarios {
+  set_time_limit(5m)
+  two_worlds.run(play, worlds => {
+    rivals = Rivals()
+    Rivals { crew, bravo, .. } = rivals
+    crew.walk(21, ["{nortes}, {surs}", bravos, "{nortes}, {surs}"])
+    suspect = Suspect { night: february(22), missing: nortes, written: bravos }
+    _ = worlds.secretly_either(
+      owner: crew.manager,
+      outsiders: [copy bravo.client, copy crew.gus],
+      () => crew.manager.post_call(Server.typos.decide(suspect, :merged)),
+      () => crew.manager.post_call(
+        Server.typos.decide(Suspect { ..suspect, missing: surs }, :merged)
+      ),
+    )
+    expect bravo.client.send(Server.billing.statement(bravo.id, none)).total.tally.witnessed == 1
+    rivals.look(bravo)
+  })
+}
+
+test "a carrier can't tell what's on a list that's waiting or returned, even their own trailer"
+    with scenarios {
+  set_time_limit(5m)
+  two_worlds.run(play, worlds => {
+    rivals = Rivals()
+    Rivals { crew, norte, .. } = rivals
+    crew.walk(23, [nortes])
+    _ = worlds.secretly_either(
+      owner: crew.manager,
+      outsiders: [copy norte.client],
+      () => crew.gus.post_call(handing_in(22, "{nortes}, 53012")),
+      () => crew.gus.post_call(handing_in(22, bravos)),
+    )
+    rivals.look(norte)
+    crew.accept(22)
+    crew.send_back(22)
+    rivals.look(norte)
+  })
+}
+
+test "a carrier can't tell who has a trailer that was taken from them" with scenarios {
+  set_time_limit(5m)
+  two_worlds.run(play, worlds => {
+    rivals = Rivals()
+    Rivals { crew, norte, bravo, sur } = rivals
+    _ = worlds.secretly_either(
+      owner: crew.manager,
+      outsiders: [copy norte.client, copy sur.client],
+      () => crew.manager.post_call(moving_trailer(nortes, norte.id, bravo.id)),
+      () => crew.manager.post_call(moving_trailer(nortes, norte.id, none)),
+    )
+    crew.walk(22, ["{nortes}, {surs}"])
+    expect norte.client.send(Server.trailers.list()).is_empty()
+    rivals.look(norte)
+    rivals.look(sur)
   })
 }
