@@ -1,0 +1,241 @@
+// Takes generated steps on the real server and on paper, and compares the screens after each one.
+import calls { Edit, ExportCall, Seen }
+import server/scenarios { TestClient, kill, start }
+import ./billing
+import ./main { play }
+import ./night_list { Verdict }
+import ./paper_yard { Carrier, Day, Guard, Number, PaperYard, Typo, days, first_price }
+import ./people { invited }
+import ./reviews { ListVersion }
+import ./rounds { Sheet }
+import ./scene { Crew, february }
+import ./setup
+import ./suspects { Suspect }
+import ./tariff { Pesos, Price, PriceChange }
+import ./timeline { Basis }
+import ./to_do
+import ./trailers { Ownership }
+import ./typos
+import ./yard
+
+type Numbers = List<Number> where it.size <= 3
+
+type Step =
+  | hand_in(Day, Guard, Numbers)
+  | walk(Day, Guard, Numbers)
+  | accept(Day, Guard)
+  | send_back(Day, Guard)
+  | withdraw(Day, Guard)
+  | decide(Typo, Verdict)
+  | answer(u8, Verdict)  // one of the open questions
+  | undo(u8)
+  | assign(Number, Carrier?)
+  | change_price(Day)
+  | restart
+
+type Steps = List<Step> where it.size <= 12
+
+// The people at the real server, and the paper yard that it should agree with.
+data Both {
+  manager: TestClient,
+  guards: List<(TestClient, Text)>,
+  carriers: List<(TestClient, Text)>,
+  paper: PaperYard,
+}
+
+fn suspect_of(typo: Typo) -> Suspect {
+  Suspect { night: february(typo.day), missing: typo.missing.text, written: typo.written.text }
+}
+
+fn expect_reply<T: Owned>(client: TestClient, call: ExportCall<T>, is_allowed: Bool) {
+  status = client.post_call(call).status()
+  expect if is_allowed { status == 200 } else { status is 400 | 404 }
+}
+
+fn Both.id_of(self, carrier: Carrier?) -> Text? { @carriers[Int(try carrier)].1 }
+
+fn Both.sheet(self, day: Day, guard: Guard) -> Sheet {
+  @guards[Int(guard)].0.send(Server.rounds.one(february(day))).sheet
+}
+
+fn Both.version(self, day: Day, guard: Guard) -> Seen<ListVersion> {
+  (client, guard_id) = @guards[Int(guard)]
+  step_count = client.send(Server.rounds.one(february(day))).history.size
+  Seen.of(ListVersion { night: february(day), guard_id, step_count })
+}
+
+fn Both.take_step(edit self, step: Step) {
+  match step {
+    :hand_in(day, guard, numbers) => {
+      typed = numbers.map(number => Text(number.text)).join(", ")
+      change =
+        Edit.of(@sheet(day, guard), Sheet { numbers: typed, is_yard_empty: numbers.is_empty() })
+      is_allowed = @paper.hand_in(day, guard, numbers)
+      expect_reply(@guards[Int(guard)].0, Server.rounds.hand_in(february(day), change), is_allowed)
+    }
+    :walk(day, guard, numbers) => {
+      @take_step(:hand_in(day, guard, numbers))
+      @take_step(:accept(day, guard))
+    }
+    :accept(day, guard) => {
+      is_allowed = @paper.mark(day, guard, :accepted)
+      expect_reply(@manager, Server.reviews.accept(@version(day, guard)), is_allowed)
+    }
+    :send_back(day, guard) => {
+      is_allowed = @paper.mark(day, guard, :returned)
+      expect_reply(@manager, Server.reviews.send_back(@version(day, guard), "Again."), is_allowed)
+    }
+    :withdraw(day, guard) => {
+      is_allowed = @paper.mark(day, guard, :withdrawn)
+      withdrawing = Server.rounds.withdraw(february(day), Seen.of(@sheet(day, guard)))
+      expect_reply(@guards[Int(guard)].0, withdrawing, is_allowed)
+    }
+    :decide(typo, verdict) => {
+      is_allowed = @paper.decide(typo, verdict)
+      expect_reply(@manager, Server.typos.decide(suspect_of(typo), verdict), is_allowed)
+    }
+    :answer(pick, verdict) => {
+      open = @paper.questions()
+      if not open.is_empty() { @take_step(:decide(open[Int(pick) % open.size], verdict)) }
+    }
+    :undo(pick) => {
+      made = @manager.send(Server.typos.decisions())
+      if made.is_empty() { return }
+      at = Int(pick) % made.size
+      @manager.send(Server.typos.undo(made[at]))
+      @paper.undo(@paper.decisions()[at])
+    }
+    :assign(number, carrier) => {
+      was = Ownership { number: number.text, carrier_id: @id_of(@paper.owners.get(number)) }
+      is_allowed = @paper.assign(number, carrier)
+      expect_reply(@manager, Server.trailers.assign(Seen.of([was]), @id_of(carrier)), is_allowed)
+    }
+    :change_price(day) => {
+      pesos = 1000 * (day + 2)
+      change = PriceChange {
+        from: february(day),
+        price: Price.of(Pesos(pesos)) else panic("a price"),
+      }
+
+      is_allowed = @paper.change_price(day, pesos)
+      expect_reply(@manager, Server.setup.change_price(change), is_allowed)
+    }
+    :restart => {
+      kill()
+      start([])
+    }
+  }
+}
+
+// What these trailers cost for these nights on paper, in witnessed nights and in inferred ones.
+fn Both.amounts(self, numbers: [Number], nights: [Day]) -> (Pesos, Pesos) {
+  var witnessed = 0, inferred = 0
+  for number in numbers {
+    for day in nights {
+      basis = @paper.basis(number, day) else continue
+      if basis == :inferred {
+        inferred += @paper.price(day)
+      } else {
+        witnessed += @paper.price(day)
+      }
+    }
+  }
+
+  (Pesos(witnessed), Pesos(inferred))
+}
+
+fn Both.trailers_of(self, carrier: Carrier?) -> List<Number> {
+  Number.all.filter(number => @paper.has_seen(number) and @paper.owners.get(number) == carrier)
+}
+
+fn Both.compare_bills(self, nights: [Day]) {
+  month = february(nights[0]).year_month()
+  balances = @manager.send(Server.billing.overview(month)).balances
+  for carrier in [some(Carrier.norte), some(:bravo), none] {
+    balance = balances.first_where(it => it.carrier_id == @id_of(carrier))?.charges
+    expect (balance?.witnessed_amount else 0, balance?.inferred_amount else 0)
+      == @amounts(@trailers_of(carrier), nights)
+    if carrier is some(known) {
+      (client, id) = @carriers[Int(known)]
+      expect client.send(Server.billing.statement(id, month)).total == balance
+    }
+  }
+}
+
+fn Both.compare_stays(self, client: TestClient, numbers: [Number]) {
+  texts = numbers.map(number => Text(number.text))
+  expect client.send(Server.trailers.list()).map(trailer => trailer.number) == texts
+  rows = client.send(Server.yard.chart(february(3))).rows.sorted_by(row => row.number)
+  expect rows.map(row => row.number) == texts
+  for i, number in numbers {
+    expected = days.map(day => @paper.basis(number, day))
+    stays = client.send(Server.timeline.of_trailer(number.text)).stays
+    stretches = stays.flat_map(stay => stay.stretches)
+    told = days.map(day => stretches.first_where(it => it.first <= february(day) <= it.last)?.basis)
+    expect told == expected
+    expect rows[i].tally.inferred == expected.count(basis => basis == :inferred)
+    expect rows[i].tally.witnessed
+      == expected.count(basis => basis is some(:witnessed | :corrected))
+  }
+}
+
+fn Both.compare(self) {
+  @compare_bills([-1, 0])
+  @compare_bills([1, 2, 3])
+  @compare_stays(@manager, Number.all.filter(number => @paper.has_seen(number)))
+  for carrier in Carrier.all {
+    @compare_stays(@carriers[Int(carrier)].0, @trailers_of(carrier))
+  }
+
+  asked = @manager.send(Server.typos.questions()).map(question => question.suspect)
+  expect asked == @paper.questions().map(typo => suspect_of(typo))
+  expect @manager.send(Server.typos.decisions()).map(it => (it.suspect, it.verdict))
+    == @paper.decisions().map(it => (suspect_of(it.typo), it.verdict))
+  to_do = @manager.send(Server.to_do.counts())
+  expect to_do.typos == asked.size and to_do.unassigned == @trailers_of(none).size
+}
+
+// Random steps seldom make a typo, so the yard begins with one, between two carriers' numbers.
+const opening_steps: List<Step> = [
+  :change_price(2),
+  :walk(-1, :gus, [:a, :unlike]),
+  :walk(1, :gus, [:c, :unlike]),
+  :walk(2, :lupe, [:a]),
+  :assign(:a, :norte),
+  :assign(:c, :bravo),
+]
+
+fn play_both(steps: [Step]) {
+  play(() => {
+    crew = Crew()
+    crew.manager.send(Server.setup.set_opening_price(first_price))
+    var both = Both {
+      guards: [(copy crew.gus, copy crew.gus_id), invited("lupe", :guard)],
+      carriers: [crew.add_carrier("Norte"), crew.add_carrier("Bravo")],
+      manager: crew.manager,
+      paper: PaperYard(),
+    }
+
+    for step in opening_steps { both.take_step(step) }
+    for step in steps {
+      both.take_step(step)
+      both.compare()
+    }
+  })
+}
+
+test "the server agrees with a yard that's run on paper" (steps: Steps) with scenarios {
+  set_time_limit(5m)
+  play_both(steps)
+}
+
+test "so it does when a second guard makes the same typo after the first's was kept apart"
+    with scenarios {
+  play_both([
+    :answer(0, :kept_apart),
+    :walk(1, :lupe, [:c]),
+    :answer(0, each(Verdict.all)),
+    :undo(each(0, 1)),
+    :send_back(1, :gus),
+  ])
+}

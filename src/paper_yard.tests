@@ -1,0 +1,169 @@
+// The yard as someone would run it on paper, for model.tests. It's written from NOTES.md, and shares
+// no code with the server.
+import ./night_list { Status, Verdict }
+import ./timeline { Basis }
+
+// There are few of each, so that steps often meet. The nights cross the end of January.
+pub type Day = Int where -1 <= it <= 3
+pub type Guard = gus | lupe
+pub type Carrier = norte | bravo
+
+pub table Number | text: Str {
+  unlike | "53012"
+  a | "TX4821"
+  b | "TX4822"
+  c | "TX4827"
+}
+
+pub const days: List<Day> = [-1, 0, 1, 2, 3]
+pub const first_price = 100
+
+pub data Typo { day: Day, missing: Number, written: Number }
+
+// The manager's decisions are numbered as they're made.
+pub data Decided { serial: Int, typo: Typo, verdict: Verdict }
+
+data Paper { numbers: List<Number>, status: Status, rulings: List<Decided> = [] }
+
+fn Paper.counts_as(self, written: Number) -> Number {
+  for ruling in @rulings {
+    if ruling.typo.written == written and ruling.verdict == :merged { return ruling.typo.missing }
+  }
+
+  written
+}
+
+fn Paper.awaits(self, typo: Typo) -> Bool {
+  @status == :accepted
+    and @numbers.has(typo.written)
+    and @counts_as(typo.written) == typo.written
+    and not @rulings.any(ruling => ruling.typo == typo)
+}
+
+pub type PaperYard {
+  papers: Map<(Day, Guard), Paper> = Map(),
+  pub readonly owners: Map<Number, Carrier> = Map(),
+  prices: Map<Day, Int> = Map(),
+  decision_count: Int = 0,
+}
+
+pub fn PaperYard.new() -> PaperYard { PaperYard {} }
+
+fn PaperYard.accepted(self, day: Day?) -> List<Paper> {
+  papers = @papers.map((key, paper) => (key.0, copy paper))
+  papers.filter(it => it.0 == day and it.1.status == :accepted).map(it => copy it.1)
+}
+
+fn PaperYard.is_walked(self, day: Day) -> Bool { not @accepted(day).is_empty() }
+fn PaperYard.before(self, day: Day) -> Day? { days.last_where(it => it < day and @is_walked(it)) }
+fn PaperYard.after(self, day: Day) -> Day? { days.first_where(it => it > day and @is_walked(it)) }
+
+fn PaperYard.saw(self, number: Number, day: Day?) -> Bool {
+  @accepted(day).any(paper => paper.numbers.any(written => paper.counts_as(written) == number))
+}
+
+pub fn PaperYard.has_seen(self, number: Number) -> Bool { days.any(day => @saw(number, day)) }
+
+// Why a night is billed, or none if it isn't.
+pub fn PaperYard.basis(self, number: Number, day: Day) -> Basis? {
+  if @saw(number, day) {
+    is_written = @accepted(day).any(paper => paper.numbers.has(number))
+    return if is_written { :witnessed } else { :corrected }
+  }
+
+  is_bridged = not @is_walked(day) and @saw(number, @before(day)) and @saw(number, @after(day))
+  if is_bridged { :inferred } else { none }
+}
+
+pub fn PaperYard.price(self, day: Day) -> Int {
+  from = days.last_where(it => it <= day and @prices.has(it)) else return first_price
+  @prices[from]
+}
+
+pub fn PaperYard.questions(self) -> List<Typo> {
+  alike = [Number.a, :b, :c]
+  var open = List<Typo>()
+  for day in days {
+    for missing in alike {
+      for written in alike {
+        typo = Typo { day, missing, written }
+        if @saw(missing, @before(day))
+            and not @saw(missing, day)
+            and @saw(missing, @after(day))
+            and not @saw(written, @before(day))
+            and @accepted(day).any(paper => paper.awaits(typo)) {
+          open.push(typo)
+        }
+      }
+    }
+  }
+
+  open
+}
+
+// The latest come first.
+pub fn PaperYard.decisions(self) -> List<Decided> {
+  standing = Set.of(@papers.values().flat_map(paper => paper.rulings))
+  standing.keys().sorted_by(decided => -decided.serial)
+}
+
+// ## Steps
+// These return false if the rules refuse them.
+
+pub fn PaperYard.hand_in(edit self, day: Day, guard: Guard, numbers: [Number]) -> Bool {
+  if @papers.get((day, guard))?.status == :accepted { return false }
+  @papers[(day, guard)] = Paper { numbers, status: :waiting }
+  true
+}
+
+pub fn PaperYard.mark(edit self, day: Day, guard: Guard, status: Status) -> Bool {
+  paper = copy (@papers.get((day, guard)) else return false)
+  is_allowed = match status {
+    :accepted => paper.status == :waiting
+    :returned => paper.status is :waiting | :accepted
+    else => paper.status != :accepted
+  }
+
+  if is_allowed { @papers[(day, guard)] = Paper { numbers: paper.numbers, status } }
+  @forget_unseen()
+  is_allowed
+}
+
+pub fn PaperYard.decide(edit self, typo: Typo, verdict: Verdict) -> Bool {
+  if not @questions().has(typo) { return false }
+  @decision_count += 1
+  decided = Decided { serial: @decision_count, typo, verdict }
+  for key, edit paper in @papers {
+    if key.0 == typo.day and paper.awaits(typo) { paper.rulings.push(decided) }
+  }
+
+  @forget_unseen()
+  true
+}
+
+pub fn PaperYard.undo(edit self, decided: Decided) {
+  for _, edit paper in @papers { paper.rulings.retain(ruling => ruling != decided) }
+  @forget_unseen()
+}
+
+pub fn PaperYard.assign(edit self, number: Number, carrier: Carrier?) -> Bool {
+  if carrier is some(owner) {
+    if not @has_seen(number) { return false }
+    @owners[number] = owner
+  } else {
+    _ = @owners.swap_remove(number)
+  }
+
+  true
+}
+
+pub fn PaperYard.change_price(edit self, day: Day, price: Int) -> Bool {
+  if @prices.has(day) or days.any(it => it >= day and @is_walked(it)) { return false }
+  @prices[day] = price
+  true
+}
+
+fn PaperYard.forget_unseen(edit self) {
+  seen = Number.all.filter(number => @has_seen(number))
+  @owners.retain((number, _) => seen.has(number))
+}
