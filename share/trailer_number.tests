@@ -13,3 +13,22 @@ test "a list reads back as it was saved" (typed: Text) {
   numbers = read_all(typed).numbers
   expect read_all(numbers.join("\n")) == Reading { numbers }
 }
+
+table Separator | text: Str {
+  line          | "\n"
+  windows_line  | "\r\n"
+  comma         | ", "
+  semicolon     | ";"
+  tab           | "\t"
+}
+
+test "no number that's typed is lost or altered" (entries: List<(u8, Separator)>) {
+  var typed = "", expected = List<Text>()
+  for (serial, separator) in entries {
+    typed.add("tx-{serial}{separator.text}")
+    if not expected.has("TX{serial}") { expected.push("TX{serial}") }
+  }
+
+  reading = read_all(typed)
+  expect reading.numbers.map(number => Text(number)) == expected and reading.unreadable.is_empty()
+}
