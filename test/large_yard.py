@@ -60,12 +60,18 @@ def check_a_month():
     manager.call("setup/set_opening_price", price=PRICE)
     nights = sorted(round["night"] for round in guard.call("rounds/mine"))[1:]
 
-    # Nobody walks on the tenth night.
+    # Nobody walks on the tenth night, and the sixth has a typo.
+    typo = {"night": nights[5], "missing": "106000", "written": "106OOO"}
     for walk, night in enumerate(nights[:9] + nights[10:]):
         first = 100_000 + walk * TURNOVER
         numbers = "\n".join(map(str, range(first, first + TRAILERS)))
+        if night == typo["night"]:
+            numbers = numbers.replace(typo["missing"], typo["written"])
         guard.call("rounds/hand_in", night=night, change={"was": {}, "now": {"numbers": numbers}})
         manager.call("reviews/accept", seen={"night": night, "guard_id": guard_id, "step_count": 1})
+
+    assert [question["suspect"] for question in manager.timed("typos/questions")] == [typo]
+    manager.timed("typos/decide", suspect=typo, verdict="merged")
 
     months = {night[:7] for night in nights}
     totals = [manager.timed("billing/overview", month=month)["total"] for month in months]
@@ -80,6 +86,13 @@ def check_a_month():
     assert manager.timed("yard/chart")["in_yard_count"] == TRAILERS
     review = manager.timed("reviews/one", night=nights[-1], guard_id=guard_id)
     assert len(review["comparison"]["gone"]) == TURNOVER
+
+    # One carrier is given every trailer, and then owes all of it.
+    carrier_id = manager.call("carriers/add", name="Norte")
+    for first in range(100_000, 100_000 + everyone, TURNOVER):
+        seen = [{"number": str(number)} for number in range(first, first + TURNOVER)]
+        manager.call("trailers/assign", seen=seen, carrier_id=carrier_id)
+    assert totals == [manager.timed("billing/statement", carrier_id=carrier_id, month=month)["total"] for month in months]
 
 
 settings = {"ADMIN_EMAIL": "manager@example.com", "ADMIN_PASSWORD": PASSWORD, "SMTP": "log"}
