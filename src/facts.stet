@@ -1,5 +1,5 @@
 // What the saved rows say, in the words of the brief. Claims are written with these, and no code
-// runs them, so a slip in the code can't change what it's judged by.
+// runs them. They share just `counts_as`, `are_alike` and the roles' ranks with the code.
 part of state
 
 pub spec fn State.saved_list(self, night: Date, guard_id: Str) -> NightList? {
@@ -102,27 +102,6 @@ pub spec fn State.is_whole_ledger(self, ledger: Ledger) -> Bool {
     }
 }
 
-pub proof fn suspects_agree(db: State, ledger: Ledger, suspect: Suspect) {
-  require db.is_whole_ledger(ledger)
-  claim suspect.is_in(ledger) == db.is_suspected(suspect)
-
-  if not db.is_suspected(suspect) { return }
-  (walks, i) = (ledger.walks, ledger.count_before(suspect.night))
-  prove 1 <= i < walks.size - 1 and walks[i].night == suspect.night
-  prove db.has_accepted_list(walks[i - 1].night) and db.has_accepted_list(walks[i + 1].night)
-  prove every earlier: Date {
-    if db.are_next_walks(earlier, suspect.night) and ledger.has_walk(earlier) {
-      earlier == walks[i - 1].night
-    }
-  }
-
-  prove every later: Date {
-    if db.are_next_walks(suspect.night, later) and ledger.has_walk(later) {
-      later == walks[i + 1].night
-    }
-  }
-}
-
 // A manager may know of every trailer, and a carrier's people only of their company's.
 pub spec fn State.is_shown_to(self, user: User, trailer: Str) -> Bool {
   user.role == Role.manager.rank()
@@ -165,5 +144,28 @@ pub spec fn State.acts_for(self, user: User, carrier_id: Str) -> Bool {
 pub spec fn State.has_every_owner(self) -> Bool {
   every trailer: Text {
     if @owners.row(trailer) is some(id) { @has_carrier(id) }
+  }
+}
+
+// ## For the proofs
+
+pub proof fn suspects_agree(db: State, ledger: Ledger, suspect: Suspect) {
+  require db.is_whole_ledger(ledger)
+  claim suspect.is_in(ledger) == db.is_suspected(suspect)
+
+  if not db.is_suspected(suspect) { return }
+  (walks, i) = (ledger.walks, ledger.count_before(suspect.night))
+  prove 1 <= i < walks.size - 1 and walks[i].night == suspect.night
+  prove db.has_accepted_list(walks[i - 1].night) and db.has_accepted_list(walks[i + 1].night)
+  prove every earlier: Date {
+    if db.are_next_walks(earlier, suspect.night) and ledger.has_walk(earlier) {
+      earlier == walks[i - 1].night
+    }
+  }
+
+  prove every later: Date {
+    if db.are_next_walks(suspect.night, later) and ledger.has_walk(later) {
+      later == walks[i + 1].night
+    }
   }
 }

@@ -1,5 +1,5 @@
-// The yard as someone would run it on paper, for model.tests. It's written from NOTES.md, and shares
-// no code with the server.
+// The yard as someone would run it on paper, for model.tests. It's written from NOTES.md, and
+// shares no code with the server.
 import ./night_list { Status, Verdict }
 import ./timeline { Basis }
 
@@ -9,10 +9,10 @@ pub type Guard = gus | lupe
 pub type Carrier = norte | bravo
 
 pub table Number | text: Str {
-  unlike | "53012"
-  a | "TX4821"
-  b | "TX4822"
-  c | "TX4827"
+  unlike         | "53012"
+  a              | "TX4821"
+  b              | "TX4822"
+  c              | "TX4827"
 }
 
 pub const days: List<Day> = [-1, 0, 1, 2, 3]
@@ -124,7 +124,10 @@ pub fn PaperYard.mark(edit self, day: Day, guard: Guard, status: Status) -> Bool
     else => paper.status != :accepted
   }
 
-  if is_allowed { @papers[(day, guard)] = Paper { numbers: paper.numbers, status } }
+  if is_allowed {
+    @papers[(day, guard)] = Paper { numbers: paper.numbers, status }
+  }
+
   @forget_unseen()
   is_allowed
 }

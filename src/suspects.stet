@@ -55,14 +55,35 @@ pub fn are_alike(a: [u8], b: [u8]) -> Bool { is_one_slip_apart(a, b) or look_the
 
 // A slip is a character that's wrong, added or left out, or two neighbors that are swapped.
 fn is_one_slip_apart(a: [u8], b: [u8]) -> Bool {
+  claim result == any at in 0..=min(a.size, b.size) {
+    a[..at] == b[..at] and begin_with_a_slip(a[at..], b[at..])
+  }
+
   var same = 0
-  while same < min(a.size, b.size) and a[same] == b[same] { same += 1 }
+  while same < min(a.size, b.size) and a[same] == b[same] {
+    invariant a[..same] == b[..same]
+
+    same += 1
+  }
 
   (x, y) = (a[same..], b[same..])
   if x.size > y.size { return x[1..] == y }
   if x.size < y.size { return x == y[1..] }
   if x.is_empty() { return false }
   x[1..] == y[1..] or (x[0] == y[1] and x[1] == y[0] and x[2..] == y[2..])
+}
+
+spec fn begin_with_a_slip(x: [u8], y: [u8]) -> Bool {
+  is_wrong = x.size > 0 and y.size > 0 and x[0] != y[0] and x[1..] == y[1..]
+  is_added = y.size > 0 and x == y[1..]
+  is_left_out = x.size > 0 and x[1..] == y
+  are_swapped = x.size > 1
+    and y.size > 1
+    and x[0] != x[1]
+    and x[0] == y[1]
+    and x[1] == y[0]
+    and x[2..] == y[2..]
+  is_wrong or is_added or is_left_out or are_swapped
 }
 
 fn look_the_same(a: [u8], b: [u8]) -> Bool {

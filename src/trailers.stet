@@ -36,6 +36,10 @@ pub fn describe(db: State, user: User, ledger: Ledger, number: Str, last_seen: D
 }
 
 export query list(user: User, db: State) -> List<Trailer> {
+  claim if db.has_every_owner() {
+    succeeds == (user.role == Role.manager.rank() or user.role == Role.carrier.rank())
+  }
+
   claim if succeeds {
     every number: Text {
       (any trailer in result { trailer.number == number })

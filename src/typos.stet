@@ -71,6 +71,7 @@ pub data Question {
 }
 
 export query questions(user: User, db: State) -> List<Question> {
+  claim if db.has_every_owner() { succeeds == (user.role == Role.manager.rank()) }
   claim if succeeds {
     every suspect: Suspect {
       (any question in result { question.suspect == suspect }) == is_open(db, suspect)
