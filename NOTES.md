@@ -5,19 +5,21 @@
 - **Should a month be closed once it's invoiced?** Here a statement always follows the accepted lists, so a late list or a decision on a typo can change an earlier month. Taxes and payments are left to the yard's invoicing.
 - **Is there a longest gap that may be bridged?** The brief gives none, so there's none. The manager sees how many nights a list would infer before accepting it.
 - **Can two guards share a night?** Here they can. A trailer was seen that night if it's on any of the night's accepted lists.
+- **Should a typo be flagged when the night's other list has the right number?** Here it isn't, since the trailer didn't vanish, and both numbers are billed. The same goes for a list that's accepted after a merge and repeats its typo, until the manager undoes that merge and makes it again.
 - **Do the guards need Spanish?** The brief is in English, and so is the app.
 
 ## Rules that always hold
 1. A night with an accepted list is billed, as witnessed, for just the trailers on that list.
 2. A night without one is billed, as inferred, only if the trailer is on the nearest accepted lists on both sides. A list that's waiting, returned or withdrawn counts for nothing.
 3. Nobody is charged twice for a trailer's night.
-4. A suspected typo is never merged without the manager's decision, and a merge never changes what the guard wrote.
+4. A suspected typo is never merged without the manager's decision on that pair, and nothing else is merged at all. A merge never changes what the guard wrote.
 5. Carriers never see another carrier's trailers, even as the other half of a typo.
 6. Only a guard hands in a list, in their own name, for a night that has begun.
 7. Only a manager accepts or returns a list, and nobody accepts their own.
 8. An accepted list's numbers can't be changed, and no list or line of its history is ever erased.
 9. A change of price never reaches back to a night that's already billed.
 10. Only a manager says whose a trailer is, whom an account works for, and what a night costs.
+11. A number only has a carrier while it has a sighting, since a trailer that comes later with that number may be someone else's.
 
 Who may see and do what:
 
@@ -35,6 +37,7 @@ Who may see and do what:
 - An empty list has to be ticked as meant, since it ends every stay.
 - Returning a list takes a reason. An accepted list can be returned too, and then stops counting.
 - A typo is suspected when a trailer is on one walk, off the next and back on the one after, and a nearly identical number is new on the middle one. Nights when nobody walked are skipped. Nearly identical means one character wrong, added or left out, two neighbors swapped, or any mix-ups of O/0, I/1, Z/2, S/5 and B/8.
+- A manager can withdraw an invitation until it's accepted, which ends its link and frees its address.
 - Anyone can create an account, and is a newcomer until a manager gives them a role. Carriers can be renamed but not removed, and no two share a name.
 - A new trailer has no carrier, and only managers see it until they assign it. A number that loses its last sighting loses its carrier too, and can't be assigned until it's seen again.
 - A merge covers one night's sighting, which then counts as witnessed. Until a typo is decided, both numbers are billed just as they were written. A decision can be undone, and goes if its list is returned.

@@ -17,14 +17,26 @@ Managers can demote or disable each other.
 
 | Proved, by `stet prove` | Only tested |
 |-|-|
-| Given the nights that were walked, a trailer's night is witnessed just when that walk saw it. It's inferred just when nobody walked and the nearest walks on both sides saw it. | Turning the accepted lists, and no others, into those walks |
-| A trailer's stays in a period have each of its billable nights exactly once. | Where one stay ends and the next begins, which trailers a statement covers, and all amounts and totals |
-| A number on a list counts as it was written, unless a ruling merges it. Only a manager can make or undo a ruling. | Which pairs are flagged, and that only those can be merged |
-| The walks that a carrier's screens are built from have no trailer but their own. | That every reply to a carrier keeps to those walks. One test tries each route as each role, and another compares a carrier's replies with and without a rival's trailer |
+| **Nights.** A trailer's night is witnessed just when it's on one of that night's accepted lists. It's inferred just when the night has none, and the trailer is on the nearest accepted lists on both sides. No other list counts. | Reading what a guard types into numbers, and that handing in, accepting, returning, withdrawing, assigning and setting a price each save what was asked for |
+| **Statements.** One is given just to a manager or that carrier's people. It has every night of the month that the carrier's trailers are billed for, once, and no other. Each night is counted as witnessed or inferred, at that night's price, and the totals add up. | Which month it is today, whether a month is still open, and the spreadsheet |
+| **The manager's overview** puts each billed night under just one carrier, or under none, and the balances add up to its total. | What a review says that a list would change, and the reminders' counts |
+| **Typos.** The manager is asked about just the undecided pairs where a trailer vanished for one walk while a nearly identical number appeared. Numbers that are one slip apart are recognized as such. | Mix-ups such as O for 0, and the evidence that's shown with a question |
+| **Merges.** A number counts as it was written, unless a ruling merges it. Only a manager's Decide adds a ruling, and it saves just the pair and the verdict that they sent. It's accepted just when that pair is an open question. Undo is only for a manager, and takes back no ruling on another pair. | That Undo does take the decision back |
+| **Carriers.** A carrier's list of trailers has all of their own that have been seen, and no others. Their chart has only their own, with no hint of a typo, and marks each night as it's billed. A timeline is only given for their own, and someone else's trailer is refused in the same words as one that was never seen. | That the chart leaves none of theirs out, the stays in a timeline, and that nothing else in a reply or a refusal depends on a rival's trailers |
 | A saved list is only handed out whole to its guard or a manager. | What each screen then does with it |
 | Only a guard hands in a list, in their own name. Only a manager accepts or returns one, and never accepts their own. An accepted list's numbers don't change, and no list or line of its history is erased. | Refusing a press from an out-of-date screen, two people at once, lost replies, crashes and restarts |
-| Only a manager changes carriers, prices, or whose a trailer is. | Accounts, and giving roles |
-| No list is begun for a night after the yard's latest, and no price is changed for a night that counts as billed. | Working out which night it is, and which nights count as billed |
+| Only a manager changes carriers, prices, or whose a trailer is, and nobody else's call changes any bill. No change gives a carrier to a number that has no sighting, or leaves one on a number that loses its last. | Accounts, invitations, and giving roles |
+| No list is begun for a night after the yard's latest. Once there's a first price, no change alters the price of a night that's billed. | Working out which night it is |
+
+**Where the proofs stop.**
+- They trust sign-in to say who is calling and in what role, and the store to keep its rows. They're about calls that return, so a panic is left to the tests.
+- Those about changes cover every route and job of this build, but not rows that an earlier one saved.
+- A new export gets the rules on changes by itself, but what it shows needs a claim of its own.
+- Code that's added to src/typos.stet could call `decide` on a manager's behalf, though only for an open question. No other module can.
+
+**Checked at run time.** That only a manager sets someone else's name is checked on every change, and isn't proved. The other rules in src/rules.stet are both checked and proved, and those in src/harms.stet are only proved.
+
+**The widest tests.** src/model.tests takes generated steps on the real server and in a yard that's run on paper, and compares their bills, stays and typos. src/privacy.tests tries the routes as each role. It also plays scenes twice, with and without a secret, and compares what a carrier is sent. Those cover a rival's sighting, a merge between two carriers' numbers, its undo, a returned list and a reassigned trailer.
 
 Nothing about the page is proved. Its tests read back figures, tables and the chart, and some need Chromium. To run everything:
 
@@ -33,9 +45,10 @@ Nothing about the page is proved. Its tests read back figures, tables and the ch
 ## The code
 - src/ledger.stet has the billing rule, src/stays.stet builds stays from it, and src/suspects.stet finds typos. They're plain functions.
 - src/state.stet is what's saved, src/rules.stet limits every change, and src/access.stet says who may see what. Most other files in src/ export what one screen calls.
+- src/facts.stet says what the saved rows mean, and most claims are written in its terms. src/billing_claims.stet says when a bill is right, and src/harms.stet what no change may do.
 - site/src/ is the page, which starts in app.stet.
 
-Stays aren't saved, and are worked out from all the lists for each request. With 200,000 sightings, or about two years of a 300-trailer yard, the slowest query in test/large_yard.py took 0.6 s. That grows with the yard's history.
+Stays aren't saved, and are worked out from all the lists for each request. With 200,000 sightings, or about two years of a 300-trailer yard, the slowest query in test/large_yard.py took about 0.8 s. That grows with the yard's history.
 
 The page uses Stet's look, data table, dialogs, menus, toasts, tooltips and icons. It leaves the combobox. A guard's hundreds of numbers go in a text area and not a MultiSelect, since they're kept as one draft and nothing should be suggested. Carriers are few enough for a plain select.
 
