@@ -3,8 +3,8 @@ part of billing
 
 // A line for each stay that the user may see.
 fn lines_of(db: State, user: User, ledger: Ledger, month: YearMonth) -> List<Line> {
-  proved require db.is_ledger_for(user, ledger)
-  claim succeeds or not state.is_allowed(user, :see_stays)
+  proved require db.is_ledger_for(user, ledger) and state.is_allowed(user, :see_stays)
+  claim succeeds
   claim if succeeds {
     are_the_lines(db, month, result, trailer => db.is_shown_to(user, trailer))
   }
@@ -36,6 +36,7 @@ fn lines_for(
 ) -> List<Line> {
   proved require db.is_ledger_for(user, ledger) and db.is_shown_to(user, number)
   proved require every night: Date { prices.price_on(night).units == db.price_for(night) }
+  claim succeeds
   claim if succeeds {
     every line in result {
       is_right(db, line) and is_in(month, line) and line.number == number
@@ -47,14 +48,16 @@ fn lines_for(
   }
 
   found = stays.of_trailer(ledger, number, month.first_day(), month.last_day())
-  found.map(stay => line_for(db, user, prices, number, stay))
+  carrier_id = db.owner_of(user, number)
+  found.map(stay => line_for(db, prices, number, carrier_id, stay))
 }
 
-fn line_for(db: State, user: User, prices: Tariff, number: Str, stay: Stay) -> Line {
-  proved require db.is_shown_to(user, number) and is_stay_of(db, number, stay)
+// `db` is only for the claims.
+fn line_for(db: State, prices: Tariff, number: Str, carrier_id: Text?, stay: Stay) -> Line {
+  proved require carrier_id == db.owner(number) and is_stay_of(db, number, stay)
   proved require every night: Date { prices.price_on(night).units == db.price_for(night) }
-  claim if succeeds { is_right(db, result) and result.number == number }
-  claim if succeeds { result.first == stay.first() and result.last == stay.last() }
+  claim is_right(db, result) and result.number == number
+  claim result.first == stay.first() and result.last == stay.last()
 
   (witnessed, inferred) = (stay.nights_of(:witnessed), stay.nights_of(:inferred))
   proof stay_has_its_nights(db, number, stay, :witnessed)
@@ -65,7 +68,7 @@ fn line_for(db: State, user: User, prices: Tariff, number: Str, stay: Stay) -> L
   prove inferred_amount.units == inferred.sum(night => db.price_for(night))
   Line {
     number,
-    carrier_id: db.owner_of(user, number),
+    carrier_id,
     first: stay.first(),
     last: stay.last(),
     charges: Charges {

@@ -10,6 +10,7 @@ pub data Carrier { key id: Text, name: CarrierName }
 
 // The carriers that the user may know of, by name.
 pub fn visible_to(db: State, user: User) -> List<Carrier> {
+  claim succeeds == state.is_allowed(user, :see_stays)
   claim if succeeds {
     every id: Text {
       (any carrier in result { carrier.id == id }) == (db.has_carrier(id) and db.acts_for(user, id))
