@@ -47,14 +47,14 @@ fn set_up_users(name: Str) -> Customer {
   (leaver, leaver_id) = invited("left-{name}", :manager)
 
   number = name.upper_ascii()
-  crew.walk(1, ["{number}1", "{number}7", "{number}1"])
+  crew.walk(1, ["{number}1", "{number}7, {number}8", "{number}1"])
   crew.hand_in(5, "{number}1")
   crew.hand_in(6, number)
   guard.send(Server.rounds.withdraw(february(6), Seen.of(Sheet { numbers: number })))
   crew.assign(["{number}1"], carrier_id)
   _ = carrier.send(Server.timeline.of_trailer("{number}1"))
 
-  // The search only gets to undo a decision by replaying one.
+  // This leaves one typo to decide, and one decision to undo.
   suspect = Suspect { night: february(2), missing: "{number}1", written: "{number}7" }
   manager.send(Server.typos.decide(suspect, :merged))
   undo_the_decision(crew)
