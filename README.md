@@ -20,7 +20,7 @@ Managers can demote or disable each other.
 | **Nights.** A trailer's night is witnessed just when it's on one of that night's accepted lists. It's inferred just when the night has none, and the trailer is on the nearest accepted lists on both sides. No other list counts. | Reading what a guard types into numbers, and that handing in, accepting, returning, withdrawing, assigning and setting a price each save what was asked for |
 | **Statements.** One is given just to a manager or that carrier's people. It has every night of the month that the carrier's trailers are billed for, once, and no other. Each night is counted as witnessed or inferred, at that night's price, and the totals add up. | Which month it is today, whether a month is still open, and the spreadsheet |
 | **The manager's overview** puts each billed night under just one carrier, or under none, and the balances add up to its total. | What a review says that a list would change, and the reminders' counts |
-| **Typos.** The manager is asked about just the undecided pairs where a trailer vanished for one walk while a nearly identical number appeared. Numbers that are one slip apart are recognized as such. | Mix-ups such as O for 0, and the evidence that's shown with a question |
+| **Typos.** The manager is asked about just the undecided pairs where a trailer vanished for one walk while a nearly identical number appeared. The test for whether two numbers are one slip apart is exact. | That "nearly identical" means that or a mix-up such as O for 0, and the evidence that's shown with a question |
 | **Merges.** A number counts as it was written, unless a ruling merges it. Only a manager's Decide adds a ruling, and it saves just the pair and the verdict that they sent. It's accepted just when that pair is an open question. Undo is only for a manager, and takes back no ruling on another pair. | That Undo does take the decision back |
 | **Carriers.** A carrier's list of trailers has all of their own that have been seen, and no others. Their chart has only their own, with no hint of a typo, and marks each night as it's billed. A timeline is only given for their own, and someone else's trailer is refused in the same words as one that was never seen. | That the chart leaves none of theirs out, the stays in a timeline, and that nothing else in a reply or a refusal depends on a rival's trailers |
 | A saved list is only handed out whole to its guard or a manager. | What each screen then does with it |
