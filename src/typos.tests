@@ -87,6 +87,40 @@ test "one decision covers two guards who made the same typo" {
   })
 }
 
+test "a second guard's typo is still asked about once the first's is merged" {
+  play(() => {
+    (crew, (lupe, lupe_id)) = (with_a_typo(), invited("lupe", :guard))
+    (written, is_late) = (each("TX4827", "TX4812"), each(true, false))
+    second = Crew { ..crew, gus: lupe, gus_id: lupe_id }
+    second.hand_in(2, written)
+    if not is_late { second.accept(2) }
+    crew.manager.send(Server.typos.decide(suspect, :merged))
+    hers = Suspect { ..suspect, written }
+    if is_late {
+      expect second.review(2).comparison.swaps == [hers]
+      second.accept(2)
+    }
+
+    if is_late or hers != suspect {
+      expect crew.manager.send(Server.typos.questions()).map(question => question.suspect) == [hers]
+      crew.manager.send(Server.typos.decide(hers, :merged))
+    }
+
+    expect numbers(crew) == ["TX4821"] and open_count(crew) == 0
+  })
+}
+
+test "once one number on a list is merged into a trailer, no other on that list can be" {
+  play(() => {
+    crew = Crew()
+    crew.walk(1, ["TX4821", "TX4827, TX4812", "TX4821"])
+    crew.manager.send(Server.typos.decide(suspect, :merged))
+    expect open_count(crew) == 0
+    other = Server.typos.decide(Suspect { ..suspect, written: "TX4812" }, :merged)
+    expect crew.manager.send(other) fails e and e.kind is :invalid
+  })
+}
+
 test "returning a list drops the decisions on it" {
   play(() => {
     crew = with_a_typo()
