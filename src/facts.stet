@@ -73,12 +73,13 @@ pub spec fn State.is_ledger_for(self, user: User, ledger: Ledger) -> Bool {
   }
 }
 
-// One trailer vanished for that night, while a nearly identical number appeared.
+// One trailer vanished for that night, while a nearly identical number appeared. That night goes
+// by what the guards wrote, so merging one guard's typo doesn't hide another's.
 pub spec fn State.is_suspected(self, suspect: Suspect) -> Bool {
   Suspect { night, missing, written } = suspect
   suspects.are_alike(missing, written)
-    and @was_seen(written, night)
-    and not @was_seen(missing, night)
+    and @was_written(written, night)
+    and not @was_written(missing, night)
     and any earlier: Date, later: Date {
       @are_next_walks(earlier, night)
         and @are_next_walks(night, later)

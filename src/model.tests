@@ -239,3 +239,11 @@ test "so it does when a second guard makes the same typo after the first's was k
     :send_back(1, :gus),
   ])
 }
+
+test "so it does whichever look-alikes a second guard hands in, before or after a decision"
+    with scenarios {
+  set_time_limit(5m)
+  numbers = [Number.a, :b, :c].filter(_ => each(true, false))
+  (second, answer) = (Step.walk(1, :lupe, numbers), Step.answer(0, each(Verdict.all)))
+  play_both(each([second, answer, answer], [answer, second, answer]))
+}

@@ -37,6 +37,7 @@ fn Paper.awaits(self, typo: Typo) -> Bool {
   @status == :accepted
     and @numbers.has(typo.written)
     and @counts_as(typo.written) == typo.written
+    and not @numbers.any(number => @counts_as(number) == typo.missing)
     and not @rulings.any(ruling => ruling.typo == typo)
 }
 
@@ -62,13 +63,16 @@ fn PaperYard.saw(self, number: Number, day: Day?) -> Bool {
   @accepted(day).any(paper => paper.numbers.any(written => paper.counts_as(written) == number))
 }
 
+fn PaperYard.wrote(self, number: Number, day: Day) -> Bool {
+  @accepted(day).any(paper => paper.numbers.has(number))
+}
+
 pub fn PaperYard.has_seen(self, number: Number) -> Bool { days.any(day => @saw(number, day)) }
 
 // Why a night is billed, or none if it isn't.
 pub fn PaperYard.basis(self, number: Number, day: Day) -> Basis? {
   if @saw(number, day) {
-    is_written = @accepted(day).any(paper => paper.numbers.has(number))
-    return if is_written { :witnessed } else { :corrected }
+    return if @wrote(number, day) { :witnessed } else { :corrected }
   }
 
   is_bridged = not @is_walked(day) and @saw(number, @before(day)) and @saw(number, @after(day))
@@ -88,7 +92,7 @@ pub fn PaperYard.questions(self) -> List<Typo> {
       for written in alike {
         typo = Typo { day, missing, written }
         if @saw(missing, @before(day))
-            and not @saw(missing, day)
+            and not @wrote(missing, day)
             and @saw(missing, @after(day))
             and not @saw(written, @before(day))
             and @accepted(day).any(paper => paper.awaits(typo)) {

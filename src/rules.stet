@@ -135,6 +135,7 @@ spec fn State.allows_rulings(
       if not saved.rulings.has(ruling) {
         ruling.by_id == user_id
           and @is_suspected(ruling.suspect(night))
+          and not saved.vouches_for(ruling.missing)
           and any number in list.numbers { number == ruling.written }
       }
     }

@@ -30,7 +30,8 @@ fn awaits_ruling(filed: FiledList, suspect: Suspect) -> Bool {
     and not list.rulings.any(ruling => ruling.suspect(filed.night) == suspect)
 }
 
-// It's suspected, and the manager hasn't decided on it or merged that sighting into another.
+// It's suspected, and the manager hasn't decided on it, merged that sighting into another trailer,
+// or found the missing one elsewhere on the same list.
 spec fn is_open(db: State, suspect: Suspect) -> Bool {
   db.is_suspected(suspect) and any guard_id: Text {
     db.saved_list(suspect.night, guard_id) is some(list) and is_undecided(list, suspect)
@@ -41,6 +42,7 @@ spec fn is_undecided(list: NightList, suspect: Suspect) -> Bool {
   list.status == :accepted
     and (any number in list.numbers { number == suspect.written })
     and list.counts_as(suspect.written) == suspect.written
+    and not list.vouches_for(suspect.missing)
     and every ruling in list.rulings {
       ruling.written != suspect.written or ruling.missing != suspect.missing
     }
@@ -145,6 +147,13 @@ export mutation decide(
             and (ruling.verdict, ruling.by_id, ruling.at) == (verdict, user.id, tx.now)
             and (old db).saved_list(key.0, key.1) is some(list)
             and is_undecided(list, suspect)))
+    }
+  }
+
+  // What's suspected on a night doesn't depend on how that night's other typos were decided.
+  claim if succeeds {
+    every other: Suspect {
+      if other.night == suspect.night { db.is_suspected(other) == (old db).is_suspected(other) }
     }
   }
 
