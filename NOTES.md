@@ -5,7 +5,7 @@
 - **Should a month be closed once it's invoiced?** Here a statement always follows the accepted lists, so a late list or a decision on a typo can change an earlier month. Taxes and payments are left to the yard's invoicing.
 - **Is there a longest gap that may be bridged?** The brief gives none, so there's none. The manager sees how many nights a list would infer before accepting it.
 - **Can two guards share a night?** Here they can. A trailer was seen that night if it's on any of the night's accepted lists.
-- **Should a typo be flagged when the night's other list has the right number?** Here it isn't, since the trailer didn't vanish, and both numbers are billed. The same goes for a list that's accepted after a merge and repeats its typo, until the manager undoes that merge and makes it again.
+- **Should a typo be flagged when the night's other list has the right number?** Here it isn't, since the trailer didn't vanish, and both numbers are billed.
 - **Do the guards need Spanish?** The brief is in English, and so is the app.
 
 ## Rules that always hold
@@ -40,7 +40,8 @@ Who may see and do what:
 - A manager can withdraw an invitation until it's accepted, which ends its link and frees its address.
 - Anyone can create an account, and is a newcomer until a manager gives them a role. Carriers can be renamed but not removed, and no two share a name.
 - A new trailer has no carrier, and only managers see it until they assign it. A number that loses its last sighting loses its carrier too, and can't be assigned until it's seen again.
-- A merge covers one night's sighting, which then counts as witnessed. Until a typo is decided, both numbers are billed just as they were written. A decision can be undone, and goes if its list is returned.
+- A merge covers one night's sighting, which then counts as witnessed. It settles the other look-alikes on the same list. One on another guard's list, or on a list that's accepted later, is still asked about.
+- Until a typo is decided, both numbers are billed just as they were written. A decision can be undone, and goes if its list is returned.
 - A carrier is told that a night's number was corrected, but not what the guard wrote.
 - There's one price for every carrier and both kinds of night, in pesos. The first price covers all earlier nights, and a later one has to start after the latest accepted list.
 - The yard's clock is Nuevo Laredo's until the manager picks another border city.

@@ -150,9 +150,13 @@ pub spec fn State.has_every_owner(self) -> Bool {
 
 // ## For the proofs
 
-pub proof fn suspects_agree(db: State, ledger: Ledger, suspect: Suspect) {
-  require db.is_whole_ledger(ledger)
-  claim suspect.is_in(ledger) == db.is_suspected(suspect)
+pub proof fn suspects_agree(db: State, ledger: Ledger, lists: [FiledList], suspect: Suspect) {
+  require db.is_whole_ledger(ledger) and db.has_just(lists)
+  claim suspect.is_in(ledger, lists) == db.is_suspected(suspect)
+
+  prove every trailer: Text {
+    night_list.is_written(lists, trailer, suspect.night) == db.was_written(trailer, suspect.night)
+  }
 
   if not db.is_suspected(suspect) { return }
   (walks, i) = (ledger.walks, ledger.count_before(suspect.night))

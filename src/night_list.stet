@@ -1,7 +1,7 @@
 // One guard's list for one night, as it's saved.
 import time { Date }
 import ../share/trailer_number { TrailerNumber }
-import ./ledger { Ledger }
+import ./ledger { Ledger, Walk }
 import ./suspects { Suspect }
 
 pub table Status | title: Str {
@@ -98,6 +98,34 @@ pub spec fn is_made_of(ledger: Ledger, lists: [FiledList]) -> Bool {
         filed.night == night and filed.list.status == :accepted and filed.list.vouches_for(trailer)
       }
     }
+}
+
+// The numbers on a night's accepted lists, before any merges.
+pub fn walk_as_written(lists: [FiledList], night: Date) -> Walk {
+  claim result.night == night
+  claim every trailer: Text {
+    result.trailers.has(trailer) == is_written(lists, trailer, night)
+  }
+
+  var trailers = Set<Text>()
+  for done, filed in lists {
+    invariant every trailer: Text {
+      trailers.has(trailer) == is_written(lists[..done], trailer, night)
+    }
+
+    if filed.night != night or filed.list.status != :accepted { continue }
+    for number in filed.list.numbers { trailers.add(number) }
+  }
+
+  Walk { night, trailers }
+}
+
+pub spec fn is_written(lists: [FiledList], trailer: Str, night: Date) -> Bool {
+  any filed in lists {
+    filed.night == night
+      and filed.list.status == :accepted
+      and any number in filed.list.numbers { number == trailer }
+  }
 }
 
 pub spec fn NightList.vouches_for(self, trailer: Str) -> Bool {

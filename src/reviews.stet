@@ -69,44 +69,46 @@ pub data Review {
 export query one(user: User, db: State, night: Date, guard_id: Text) -> Review {
   list = db.list_to_review(user, night, guard_id)
   version = ListVersion { night, guard_id, step_count: list.history.size }
-  lists = db.all_lists(user)
-  (without, with_it) = (ledger_if(lists, version, :returned), ledger_if(lists, version, :accepted))
+  lists = with_status(db.all_lists(user), version, :accepted)
+  without = night_list.to_ledger(with_status(lists, version, :returned))
+  with_it = night_list.to_ledger(lists)
   merges = list.rulings.filter(ruling => ruling.verdict == :merged)
   Review {
     version,
     guard: account.name_of(db, guard_id),
     status: list.status,
     history: history_of(db, list),
-    comparison: compare(with_it, night, list.counted().sorted()),
+    comparison: compare(with_it, lists, night, list.counted().sorted()),
     effect: effect_on_bills(without, with_it, night),
     merges: merges.map(ruling => ruling.suspect(night)),
     may_accept: list.status == :waiting and state.may_accept(user, guard_id),
   }
 }
 
-// The ledger as it would be if one list had this status.
-fn ledger_if(take lists: List<FiledList>, which: ListVersion, status: Status) -> Ledger {
+// The lists as they would be if one of them had this status.
+fn with_status(take lists: List<FiledList>, which: ListVersion, status: Status) -> List<FiledList> {
   for edit filed in lists {
     if filed.night == which.night and filed.guard_id == which.guard_id {
       filed.list.status = status
     }
   }
 
-  night_list.to_ledger(lists)
+  lists
 }
 
-fn compare(ledger: Ledger, night: Date, numbers: [Text]) -> Comparison {
+fn compare(ledger: Ledger, lists: [FiledList], night: Date, numbers: [Text]) -> Comparison {
   previous = ledger.walk_before(night)
     else return Comparison { previous_night: none, arrived: numbers, stayed: [], gone: [] }
 
   // A trailer isn't gone if another guard's accepted list has it.
   walk = ledger.walk_on(night) else panic("the ledger has this list")
+  swaps = suspects.swaps_between(previous, night_list.walk_as_written(lists, night))
   Comparison {
     previous_night: previous.night,
     arrived: numbers.filter(trailer => not previous.trailers.has(trailer)),
     stayed: numbers.filter(trailer => previous.trailers.has(trailer)),
     gone: previous.without(walk),
-    swaps: suspects.swaps_between(previous, walk).filter(swap => numbers.has(swap.written)),
+    swaps: swaps.filter(swap => numbers.has(swap.written)),
   }
 }
 

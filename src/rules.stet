@@ -105,7 +105,7 @@ fn keeps_the_record(earlier: NightList, list: NightList, user_id: Str) -> Bool {
 }
 
 // Whether all that has changed is an accepted list's rulings. A new one has to be in the user's
-// name, and on a suspected typo.
+// name, and on a suspected typo whose trailer the list doesn't have yet.
 fn State.is_ruling(self, night: Date, earlier: NightList?, list: NightList, user_id: Str) -> Bool {
   claim result == (earlier is some(was) and @allows_rulings(night, was, list, user_id))
 
@@ -118,6 +118,7 @@ fn State.is_ruling(self, night: Date, earlier: NightList?, list: NightList, user
   list.rulings.filter(ruling => not saved.rulings.has(ruling)).all(ruling => {
     ruling.by_id == user_id
       and suspected.has(ruling.suspect(night))
+      and not saved.counted().has(ruling.missing)
       and list.numbers.any(number => number == ruling.written)
   })
 }
@@ -144,10 +145,12 @@ spec fn State.allows_rulings(
 fn State.suspected(self) -> List<Suspect> {
   claim every suspect: Suspect { result.has(suspect) == @is_suspected(suspect) }
 
-  ledger = @whole_ledger()
-  prove every suspect: Suspect { suspect.is_in(ledger) == @is_suspected(suspect) } by {
-    suspects_agree(self, ledger, suspect)
+  lists = @every_list()
+  ledger = night_list.to_ledger(lists)
+  prove @is_whole_ledger(ledger)
+  prove every suspect: Suspect { suspect.is_in(ledger, lists) == @is_suspected(suspect) } by {
+    suspects_agree(self, ledger, lists, suspect)
   }
 
-  suspects.find(ledger)
+  suspects.find(ledger, lists)
 }

@@ -150,6 +150,11 @@ test "even a manager can only merge a pair that's suspected" {
   // It never vanished.
   both = NightList { ..accepted, numbers: ["TX4821", "TX4827"] }
   expect not may_save("mia", both, merged_by(both, "mia"))
+
+  // Another number on the same list has been merged into it.
+  var found = NightList { ..accepted, numbers: ["TX4821", "TX4822"] }
+  found.rulings.push(Ruling { ..merged.rulings[0], written: "TX4822" })
+  expect not may_save("mia", found, merged_by(found, "mia"))
 }
 
 test "only a manager undoes a ruling, even one that's no longer suspected" {

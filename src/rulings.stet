@@ -69,6 +69,30 @@ pub spec fn are_removed(before: State, after: State, guard_ids: [Text], suspect:
   }
 }
 
+// A night's rulings make no difference to what's suspected on that night.
+pub proof fn suspects_stay(before: State, after: State, night: Date) {
+  require every key: (Date, Text) {
+    identical(after.lists.row(key), before.lists.row(key))
+      or (key.0 == night and only_rulings_differ(before, after, key))
+  }
+
+  claim every suspect: Suspect {
+    if suspect.night == night { after.is_suspected(suspect) == before.is_suspected(suspect) }
+  }
+
+  prove every other: Date {
+    after.has_accepted_list(other) == before.has_accepted_list(other)
+  }
+
+  prove every trailer: Text {
+    after.was_written(trailer, night) == before.was_written(trailer, night)
+  }
+
+  prove every trailer: Text, other: Date {
+    other == night or after.was_seen(trailer, other) == before.was_seen(trailer, other)
+  }
+}
+
 // No trailer but this one has lost a sighting.
 spec fn keeps_sightings(before: State, after: State, except: Str) -> Bool {
   every key: (Date, Text) {

@@ -1,15 +1,32 @@
 // Finds the sightings that may be typos. It only points them out, and the manager decides.
 import time { Date }
 import ./ledger { Ledger, Walk }
+import ./night_list { FiledList }
 
-// `missing` was seen on the walks before and after `night`, but not on that one, when `written`
-// appeared.
+// `missing` was seen on the walks before and after `night`, but no guard wrote it on that one, when
+// `written` appeared.
 pub data Suspect { night: Date, missing: Text, written: Text }
 
-pub spec fn Suspect.is_in(self, ledger: Ledger) -> Bool {
+pub spec fn Suspect.is_in(self, ledger: Ledger, lists: [FiledList]) -> Bool {
   any i in 1..ledger.walks.size - 1 {
-    @is_swap(ledger.walks[i - 1], ledger.walks[i]) and ledger.walks[i + 1].trailers.has(@missing)
+    @is_between(ledger.walks[i - 1], ledger.walks[i].night, ledger.walks[i + 1], lists)
   }
+}
+
+spec fn Suspect.is_between(
+  self,
+  previous: Walk,
+  night: Date,
+  next: Walk,
+  lists: [FiledList],
+) -> Bool {
+  night == @night
+    and previous.trailers.has(@missing)
+    and not night_list.is_written(lists, @missing, night)
+    and next.trailers.has(@missing)
+    and night_list.is_written(lists, @written, night)
+    and not previous.trailers.has(@written)
+    and are_alike(@missing, @written)
 }
 
 spec fn Suspect.is_swap(self, previous: Walk, walk: Walk) -> Bool {
@@ -21,19 +38,20 @@ spec fn Suspect.is_swap(self, previous: Walk, walk: Walk) -> Bool {
     and are_alike(@missing, @written)
 }
 
-pub fn find(ledger: Ledger) -> List<Suspect> {
-  claim every suspect: Suspect { result.has(suspect) == suspect.is_in(ledger) }
+// `lists` are the ones that the ledger was made of.
+pub fn find(ledger: Ledger, lists: [FiledList]) -> List<Suspect> {
+  claim every suspect: Suspect { result.has(suspect) == suspect.is_in(ledger, lists) }
 
   walks = ledger.walks
   var found = List<Suspect>()
   for i in 1..walks.size - 1 {
     invariant every suspect: Suspect {
       found.has(suspect) == any j in 1..i {
-        suspect.is_swap(walks[j - 1], walks[j]) and walks[j + 1].trailers.has(suspect.missing)
+        suspect.is_between(walks[j - 1], walks[j].night, walks[j + 1], lists)
       }
     }
 
-    swaps = swaps_between(walks[i - 1], walks[i])
+    swaps = swaps_between(walks[i - 1], night_list.walk_as_written(lists, walks[i].night))
     found.append(swaps.filter(swap => walks[i + 1].trailers.has(swap.missing)))
   }
 

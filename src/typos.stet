@@ -15,10 +15,10 @@ import ./trailers
 pub fn open_suspects(lists: [FiledList], ledger: Ledger) -> List<Suspect> {
   claim every suspect: Suspect {
     result.has(suspect)
-      == (suspect.is_in(ledger) and any filed in lists { awaits_ruling(filed, suspect) })
+      == (suspect.is_in(ledger, lists) and any filed in lists { awaits_ruling(filed, suspect) })
   }
 
-  suspects.find(ledger).filter(suspect => lists.any(filed => awaits_ruling(filed, suspect)))
+  suspects.find(ledger, lists).filter(suspect => lists.any(filed => awaits_ruling(filed, suspect)))
 }
 
 fn awaits_ruling(filed: FiledList, suspect: Suspect) -> Bool {
@@ -27,6 +27,7 @@ fn awaits_ruling(filed: FiledList, suspect: Suspect) -> Bool {
     and list.status == :accepted
     and list.numbers.any(number => number == suspect.written)
     and list.counts_as(suspect.written) == suspect.written
+    and not list.counted().has(suspect.missing)
     and not list.rulings.any(ruling => ruling.suspect(filed.night) == suspect)
 }
 
@@ -52,12 +53,12 @@ proof fn open_suspects_agree(db: State, lists: [FiledList], ledger: Ledger) {
   require db.has_just(lists) and night_list.is_made_of(ledger, lists)
   claim every suspect: Suspect {
     is_open(db, suspect)
-      == (suspect.is_in(ledger) and any filed in lists { awaits_ruling(filed, suspect) })
+      == (suspect.is_in(ledger, lists) and any filed in lists { awaits_ruling(filed, suspect) })
   }
 
   prove db.is_whole_ledger(ledger)
-  prove every suspect: Suspect { suspect.is_in(ledger) == db.is_suspected(suspect) } by {
-    state.suspects_agree(db, ledger, suspect)
+  prove every suspect: Suspect { suspect.is_in(ledger, lists) == db.is_suspected(suspect) } by {
+    state.suspects_agree(db, ledger, lists, suspect)
   }
 }
 
@@ -176,6 +177,7 @@ export mutation decide(
 
   db.add_ruling(suspect.night, guard_ids, ruling)
   trailers.forget_unseen(edit db, user, [written])
+  proof state.suspects_stay(old db, db, suspect.night)
 }
 
 export mutation undo(user: User, edit db: State, decision: Decision) {
