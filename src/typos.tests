@@ -53,6 +53,28 @@ test "either decision closes the question, and undoing it opens it again" {
   })
 }
 
+test "a decision can be undone though its manager has changed their name since it was shown" {
+  play(() => {
+    (crew, (mia, _)) = (with_a_typo(), invited("mia", :manager))
+    mia.send(Server.typos.decide(suspect, :merged))
+    shown = crew.manager.send(Server.typos.decisions())[0]
+    _ = mia.send(Server.account.rename(calls.Edit.of("mia", "Mia Treviño")))
+    crew.manager.send(Server.typos.undo(shown))
+    expect open_count(crew) == 1
+  })
+}
+
+test "an old screen's Undo doesn't take back a later decision on the same pair" {
+  play(() => {
+    crew = with_a_typo()
+    crew.manager.send(Server.typos.decide(suspect, :merged))
+    undoing = Server.typos.undo(crew.manager.send(Server.typos.decisions())[0])
+    crew.manager.send(undoing)
+    crew.manager.send(Server.typos.decide(suspect, each(Verdict.all)))
+    expect crew.manager.send(undoing) fails e and e.message.contains("already been undone")
+  })
+}
+
 test "numbers that aren't suspected can't be merged" {
   play(() => {
     backwards = Suspect { night: february(1), missing: "TX4827", written: "TX4821" }
