@@ -180,19 +180,28 @@ export mutation decide(
   proof state.suspects_stay(old db, db, suspect.night)
 }
 
-export mutation undo(user: User, edit db: State, decision: Decision) {
-  claim if succeeds {
-    user.role == Role.manager.rank() and state.is_revision(old db, db, user.id)
+// The decision is in force on this list.
+spec fn stands_on(db: State, key: (Date, Text), decision: Decision) -> Bool {
+  any ruling: Ruling {
+    db.has_ruling(key, ruling)
+      and ruling.suspect(key.0) == decision.suspect
+      and (ruling.verdict, ruling.at) == (decision.verdict, decision.at)
   }
+}
 
+export mutation undo(user: User, edit db: State, decision: Decision) {
+  claim succeeds
+    == (user.role == Role.manager.rank()
+      and any key: (Date, Text) { stands_on(old db, key, decision) })
+  claim if succeeds { state.is_revision(old db, db, user.id) }
   claim if succeeds { state.leaves_no_stray_owner(old db, db) }
 
-  // It makes no ruling, and leaves those on other suspects.
+  // It takes the decision from each list that had it, and changes no other ruling.
   claim if succeeds {
     every key: (Date, Text), ruling: Ruling {
-      if db.has_ruling(key, ruling) != (old db).has_ruling(key, ruling) {
-        ruling.suspect(key.0) == decision.suspect and not db.has_ruling(key, ruling)
-      }
+      db.has_ruling(key, ruling)
+        == ((old db).has_ruling(key, ruling)
+          and not (ruling.suspect(key.0) == decision.suspect and stands_on(old db, key, decision)))
     }
   }
 
