@@ -21,7 +21,7 @@ Managers can demote or disable each other.
 | **Statements.** One is given just to a manager or that carrier's people. It has every night of the month that the carrier's trailers are billed for, once, and no other. Each night is counted as witnessed or inferred, at that night's price, and the totals add up. | Which month it is today, whether a month is still open, and the spreadsheet |
 | **The manager's overview** puts each billed night under just one carrier, or under none, and the balances add up to its total. | What a review says that a list would change, and the reminders' counts |
 | **Typos.** The manager is asked about just the undecided pairs where a trailer vanished for one walk while a nearly identical number appeared. The test for whether two numbers are one slip apart is exact. | That "nearly identical" means that or a mix-up such as O for 0, and the evidence that's shown with a question |
-| **Merges.** A number counts as it was written, unless a ruling merges it. Only a manager's Decide adds a ruling, and it saves just the pair and the verdict that they sent. It's accepted just when that pair is an open question. Undo is only for a manager, and takes back no ruling on another pair. | That Undo does take the decision back |
+| **Merges.** A number counts as it was written, unless a ruling merges it. Only a manager's Decide adds a ruling, and it saves just the pair and the verdict that they sent. It's accepted just when that pair is an open question. Undo is accepted just when a manager sends a decision that stands, and it takes back that one and no other. | The list of decisions, and that a trailer which still has a sighting keeps its carrier through either |
 | **Carriers.** A carrier's list of trailers has all of their own that have been seen, and no others. Their chart has only their own, with no hint of a typo, and marks each night as it's billed. A timeline is only given for their own, and someone else's trailer is refused in the same words as one that was never seen. | That the chart leaves none of theirs out, the stays in a timeline, and that nothing else in a reply or a refusal depends on a rival's trailers |
 | A saved list is only handed out whole to its guard or a manager. | What each screen then does with it |
 | Only a guard hands in a list, in their own name. Only a manager accepts or returns one, and never accepts their own. An accepted list's numbers don't change, and no list or line of its history is erased. | Refusing a press from an out-of-date screen, two people at once, lost replies, crashes and restarts |

@@ -108,12 +108,8 @@ pub Decision is fields.Fields
 
 // The latest come first. One that covers two guards' lists is given once.
 export query decisions(user: User, db: State) -> List<Decision> {
-  decisions_on(db, db.all_lists(user))
-}
-
-fn decisions_on(db: State, lists: [FiledList]) -> List<Decision> {
   var found = List<Decision>()
-  for filed in lists {
+  for filed in db.all_lists(user) {
     for ruling in filed.list.rulings {
       decision = decision_of(db, filed.night, ruling)
       if not found.has(decision) { found.push(decision) }
@@ -205,8 +201,21 @@ export mutation undo(user: User, edit db: State, decision: Decision) {
     }
   }
 
-  affected = db.all_lists(user).filter(filed => decisions_on(db, [filed]).has(decision))
+  affected = db.all_lists(user).filter(filed => has_decision(filed, decision))
   if affected.is_empty() { fail calls.invalid("That decision has already been undone.") }
-  db.remove_rulings(affected.map(filed => filed.guard_id), decision.suspect)
+  guard_ids = affected.map(filed => filed.guard_id)
+  prove every guard_id: Text {
+    guard_ids.has(guard_id) == stands_on(db, (decision.suspect.night, guard_id), decision)
+  }
+
+  db.remove_rulings(guard_ids, decision.suspect)
   trailers.forget_unseen(edit db, user, [decision.suspect.missing])
+}
+
+// This doesn't go by the manager's name, which they may have changed since it was shown.
+fn has_decision(filed: FiledList, decision: Decision) -> Bool {
+  filed.list.rulings.any(ruling => {
+    ruling.suspect(filed.night) == decision.suspect
+      and (ruling.verdict, ruling.at) == (decision.verdict, decision.at)
+  })
 }
