@@ -103,6 +103,23 @@ test "of two managers who decide on a list at once, only one succeeds" {
   })
 }
 
+test "two managers who are each shown no inferred nights can't bill a month of them at once" {
+  play(() => {
+    (crew, (mia, _)) = (Crew(), invited("mia", :manager))
+    for day in [1, 28] { crew.hand_in(day, "AA, BB") }
+    (first, last) = (crew.review(1), crew.review(28))
+    expect first.effect.inferred == 0 and last.effect.inferred == 0
+    simulate(only: [], () => {
+      replies = tasks.map_index(2, i => match i {
+        0 => crew.manager.post_call(Server.reviews.accept(Seen.of(first.version)))
+        else => mia.post_call(Server.reviews.accept(Seen.of(last.version)))
+      })
+
+      expect replies.count(reply => reply.status() == 200) == 1
+    })
+  })
+}
+
 test "a list is accepted once, even if the server crashes or its disk fails" {
   play(() => {
     crew = Crew()
@@ -165,6 +182,21 @@ test "Accept is stopped once if the list changes while the manager reads it" wit
     wait(5s)
     tab.click("Accept")
     expect tab.has_text(css("body"), "has changed since") and crew.review(28).status == :waiting
+    tab.click("Accept")
+    expect crew.review(28).status == :accepted
+  })
+}
+
+test "so it is if another list makes it bill more nights" with test_tabs {
+  play(() => {
+    crew = Crew()
+    crew.hand_in(28, "AA, BB")
+    tab = crew.manager.open_tab("/lists/2027-02-28/{crew.gus_id}")
+    crew.walk(1, ["AA, BB"])
+    wait(5s)
+    tab.click("Accept")
+    expect tab.has_text(css("body"), "has changed since") and crew.review(28).status == :waiting
+    expect tab.texts(css(".stats dt + dd")) == ["2", "+2", "+52"]
     tab.click("Accept")
     expect crew.review(28).status == :accepted
   })
