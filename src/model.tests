@@ -6,10 +6,11 @@ import ./main { play }
 import ./night_list { Verdict }
 import ./paper_yard { Carrier, Day, Guard, Number, PaperYard, Typo, days, first_price }
 import ./people { invited }
-import ./reviews { ListVersion }
+import ./reviews { ListVersion, Review }
 import ./rounds { Sheet }
 import ./scene { Crew, february }
 import ./setup
+import ./stays { Tally }
 import ./suspects { Suspect }
 import ./tariff { Pesos, Price, PriceChange }
 import ./timeline { Basis }
@@ -205,18 +206,23 @@ const opening_steps: List<Step> = [
   :assign(:c, :bravo),
 ]
 
+fn Both.new() -> Both {
+  crew = Crew()
+  crew.manager.send(Server.setup.set_opening_price(first_price))
+  var both = Both {
+    guards: [(copy crew.gus, copy crew.gus_id), invited("lupe", :guard)],
+    carriers: [crew.add_carrier("Norte"), crew.add_carrier("Bravo")],
+    manager: crew.manager,
+    paper: PaperYard(),
+  }
+
+  for step in opening_steps { both.take_step(step) }
+  both
+}
+
 fn play_both(steps: [Step]) {
   play(() => {
-    crew = Crew()
-    crew.manager.send(Server.setup.set_opening_price(first_price))
-    var both = Both {
-      guards: [(copy crew.gus, copy crew.gus_id), invited("lupe", :guard)],
-      carriers: [crew.add_carrier("Norte"), crew.add_carrier("Bravo")],
-      manager: crew.manager,
-      paper: PaperYard(),
-    }
-
-    for step in opening_steps { both.take_step(step) }
+    var both = Both()
     for step in steps {
       both.take_step(step)
       both.compare()
@@ -246,4 +252,66 @@ test "so it does whichever look-alikes a second guard hands in, before or after 
   numbers = [Number.a, :b, :c].filter(_ => each(true, false))
   (second, answer) = (Step.walk(1, :lupe, numbers), Step.answer(0, each(Verdict.all)))
   play_both(each([second, answer, answer], [answer, second, answer]))
+}
+
+// ## Old screens
+
+fn Both.review(self, day: Day, guard: Guard) -> Review? {
+  (client, guard_id) = @guards[Int(guard)]
+  if client.send(Server.rounds.one(february(day))).status is none { return none }
+  @manager.send(Server.reviews.one(february(day), guard_id))
+}
+
+// How many more nights are billed in one paper yard than in another.
+fn difference(more: PaperYard, less: PaperYard) -> Tally {
+  var tally = Tally {}
+  for (paper, sign) in [(copy more, 1), (copy less, -1)] {
+    for number in Number.all {
+      tally.inferred += sign * days.count(day => paper.basis(number, day) == :inferred)
+      tally.witnessed += sign
+        * days.count(day => paper.basis(number, day) is some(:witnessed | :corrected))
+    }
+  }
+
+  tally
+}
+
+// Accepts the list if it was waiting, and returns it if it was accepted.
+fn Both.press(edit self, day: Day, guard: Guard, shown: Review) {
+  (seen, is_waiting) = (Seen.of(shown.version), shown.status == :waiting)
+  var pressed = copy @paper
+  if not pressed.mark(day, guard, if is_waiting { :accepted } else { :returned }) { return }
+  effect = if is_waiting { difference(pressed, @paper) } else { difference(@paper, pressed) }
+  call = if is_waiting {
+    Server.reviews.accept(seen)
+  } else {
+    Server.reviews.send_back(seen, "Again.")
+  }
+
+  if effect == shown.effect {
+    @manager.send(call)
+    @paper = pressed
+  } else {
+    expect @manager.send(call) fails e and e.code == "changed_elsewhere"
+  }
+}
+
+// Every review is opened before any is acted on, so each press can put the others out of date.
+test "Accept and Return go through just when they change the bills by what the review showed" (
+  steps: Steps,
+) with scenarios {
+  set_time_limit(5m)
+  play(() => {
+    var both = Both(), opened = List<(Day, Guard, Review)>()
+    both.take_step(:hand_in(3, :gus, [:a, :unlike]))
+    for step in steps { both.take_step(step) }
+    for day in days {
+      for guard in Guard.all {
+        if both.review(day, guard) is some(review) { opened.push((day, guard, review)) }
+      }
+    }
+
+    for (day, guard, review) in opened { both.press(day, guard, review) }
+    both.compare()
+  })
 }
