@@ -35,6 +35,7 @@ Who may see and do what:
 - Capitals, spaces, hyphens and dots in a trailer number don't matter, so "tx-4821" is TX4821. A number has 2 to 12 letters and digits.
 - A guard has one list for each night, and can begin one for any of the last 31 nights. They can correct or withdraw it until it's accepted. They're never offered earlier numbers to tick, so that a sighting is a real one.
 - An empty list has to be ticked as meant, since it ends every stay.
+- Accept and Return are stopped once if the list, or the nights that it would bill, have changed since its review was opened.
 - Returning a list takes a reason. An accepted list can be returned too, and then stops counting.
 - A typo is suspected when a trailer is on one walk, off the next and back on the one after, and a nearly identical number is new on the middle one. Nights when nobody walked are skipped. Nearly identical means one character wrong, added or left out, two neighbors swapped, or any mix-ups of O/0, I/1, Z/2, S/5 and B/8.
 - A manager can withdraw an invitation until it's accepted, which ends its link and frees its address.

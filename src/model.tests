@@ -59,10 +59,17 @@ fn Both.sheet(self, day: Day, guard: Guard) -> Sheet {
   @guards[Int(guard)].0.send(Server.rounds.one(february(day))).sheet
 }
 
-fn Both.version(self, day: Day, guard: Guard) -> Seen<ListVersion> {
+fn Both.review(self, day: Day, guard: Guard) -> Review? {
   (client, guard_id) = @guards[Int(guard)]
-  step_count = client.send(Server.rounds.one(february(day))).history.size
-  Seen.of(ListVersion { night: february(day), guard_id, step_count })
+  if client.send(Server.rounds.one(february(day))).status is none { return none }
+  @manager.send(Server.reviews.one(february(day), guard_id))
+}
+
+// If there's no such list, this is made up.
+fn Both.version(self, day: Day, guard: Guard) -> Seen<ListVersion> {
+  if @review(day, guard) is some(review) { return Seen.of(review.version) }
+  guard_id = @guards[Int(guard)].1
+  Seen.of(ListVersion { night: february(day), guard_id, step_count: 0, effect: Tally {} })
 }
 
 fn Both.take_step(edit self, step: Step) {
@@ -256,12 +263,6 @@ test "so it does whichever look-alikes a second guard hands in, before or after 
 
 // ## Old screens
 
-fn Both.review(self, day: Day, guard: Guard) -> Review? {
-  (client, guard_id) = @guards[Int(guard)]
-  if client.send(Server.rounds.one(february(day))).status is none { return none }
-  @manager.send(Server.reviews.one(february(day), guard_id))
-}
-
 // How many more nights are billed in one paper yard than in another.
 fn difference(more: PaperYard, less: PaperYard) -> Tally {
   var tally = Tally {}
@@ -288,7 +289,7 @@ fn Both.press(edit self, day: Day, guard: Guard, shown: Review) {
     Server.reviews.send_back(seen, "Again.")
   }
 
-  if effect == shown.effect {
+  if effect == shown.version.effect {
     @manager.send(call)
     @paper = pressed
   } else {

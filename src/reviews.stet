@@ -31,8 +31,13 @@ export query all(user: User, db: State) -> List<ListSummary> {
   })
 }
 
-// A list as the manager saw it. Each change to its numbers or its status adds a step.
-pub data ListVersion { night: Date, guard_id: Text, step_count: Int }
+// What the manager decides on. Another list can change this one's effect while it's on the screen.
+pub data ListVersion {
+  night: Date,
+  guard_id: Text,
+  step_count: Int,  // Each change to the list's numbers or its status adds a step.
+  effect: Tally,    // the nights that are billed with this list, less those billed without it
+}
 
 pub data HistoryLine { status: Status, name: Text, at: Moment, trailer_count: Int, note: Text }
 
@@ -61,42 +66,62 @@ pub data Review {
   status: Status,
   history: List<HistoryLine>,
   comparison: Comparison,
-  effect: Tally,  // the nights that are billed with this list, less those billed without it
   merges: List<Suspect>,
   may_accept: Bool,
 }
 
 export query one(user: User, db: State, night: Date, guard_id: Text) -> Review {
   list = db.list_to_review(user, night, guard_id)
-  version = ListVersion { night, guard_id, step_count: list.history.size }
-  lists = with_status(db.all_lists(user), version, :accepted)
-  without = night_list.to_ledger(with_status(lists, version, :returned))
-  with_it = night_list.to_ledger(lists)
+  nearby = lists_near(db, user, night)
   merges = list.rulings.filter(ruling => ruling.verdict == :merged)
   Review {
-    version,
+    version: version_of(nearby, night, guard_id, list),
     guard: account.name_of(db, guard_id),
     status: list.status,
     history: history_of(db, list),
-    comparison: compare(with_it, lists, night, list.counted().sorted()),
-    effect: effect_on_bills(without, with_it, night),
+    comparison: compare(
+      with_status(nearby, night, guard_id, :accepted),
+      night,
+      list.counted().sorted(),
+    ),
     merges: merges.map(ruling => ruling.suspect(night)),
     may_accept: list.status == :waiting and state.may_accept(user, guard_id),
   }
 }
 
+// The lists from the walk before a night through the walk after it, which are all that a review
+// depends on.
+fn lists_near(db: State, user: User, night: Date) -> List<FiledList> {
+  var lists = db.all_lists(user)
+  first = lists.last_where(it => it.list.status == :accepted and it.night < night)?.night else night
+  last = lists.first_where(it => it.list.status == :accepted and it.night > night)?.night else night
+  lists.retain(filed => first <= filed.night <= last)
+  lists
+}
+
+fn version_of(nearby: [FiledList], night: Date, guard_id: Str, list: NightList) -> ListVersion {
+  without = night_list.to_ledger(with_status(nearby, night, guard_id, :returned))
+  with_it = night_list.to_ledger(with_status(nearby, night, guard_id, :accepted))
+  effect = effect_on_bills(without, with_it, night)
+  ListVersion { night, guard_id, step_count: list.history.size, effect }
+}
+
 // The lists as they would be if one of them had this status.
-fn with_status(take lists: List<FiledList>, which: ListVersion, status: Status) -> List<FiledList> {
+fn with_status(
+  take lists: List<FiledList>,
+  night: Date,
+  guard_id: Str,
+  status: Status,
+) -> List<FiledList> {
   for edit filed in lists {
-    if filed.night == which.night and filed.guard_id == which.guard_id {
-      filed.list.status = status
-    }
+    if filed.night == night and filed.guard_id == guard_id { filed.list.status = status }
   }
 
   lists
 }
 
-fn compare(ledger: Ledger, lists: [FiledList], night: Date, numbers: [Text]) -> Comparison {
+fn compare(lists: [FiledList], night: Date, numbers: [Text]) -> Comparison {
+  ledger = night_list.to_ledger(lists)
   previous = ledger.walk_before(night)
     else return Comparison { previous_night: none, arrived: numbers, stayed: [], gone: [] }
 
@@ -124,10 +149,11 @@ fn effect_on_bills(without: Ledger, with_it: Ledger, night: Date) -> Tally {
   }
 }
 
-// Returns the list, unless it has changed since the manager saw it.
+// Returns the list, unless it or its effect has changed since the manager saw it.
 fn unchanged_list(db: State, user: User, seen: Seen<ListVersion>) -> NightList {
-  list = db.list_to_review(user, seen.value.night, seen.value.guard_id)
-  seen.check_unchanged(ListVersion { ..seen.value, step_count: list.history.size })
+  ListVersion { night, guard_id, .. } = seen.value
+  list = db.list_to_review(user, night, guard_id)
+  seen.check_unchanged(version_of(lists_near(db, user, night), night, guard_id, list))
   list
 }
 

@@ -23,7 +23,7 @@ test "a review compares a list with the last accepted one, and says what it woul
       gone: ["CC"],
     }
 
-    expect review.effect == Tally { witnessed: 3, inferred: 4 }
+    expect review.version.effect == Tally { witnessed: 3, inferred: 4 }
   })
 }
 
@@ -32,7 +32,7 @@ test "a late list takes away the inferred nights that it witnesses or contradict
     crew = Crew()
     crew.walk(1, ["AA, BB", "?", "?", "AA, BB"])
     crew.hand_in(2, "AA")
-    expect crew.review(2).effect == Tally { witnessed: 1, inferred: -3 }
+    expect crew.review(2).version.effect == Tally { witnessed: 1, inferred: -3 }
   })
 }
 
@@ -42,7 +42,7 @@ test "a second guard's list only adds the trailers that the first didn't see" {
     crew.walk(1, ["AA, BB, CC, DD", "AA, BB"])
     _ = lupe.send(handing_in(2, "BB, CC"))
     review = crew.manager.send(Server.reviews.one(february(2), lupe_id))
-    expect review.effect == Tally { witnessed: 1 } and review.comparison.gone == ["DD"]
+    expect review.version.effect == Tally { witnessed: 1 } and review.comparison.gone == ["DD"]
   })
 }
 
@@ -108,7 +108,7 @@ test "two managers who are each shown no inferred nights can't bill a month of t
     (crew, (mia, _)) = (Crew(), invited("mia", :manager))
     for day in [1, 28] { crew.hand_in(day, "AA, BB") }
     (first, last) = (crew.review(1), crew.review(28))
-    expect first.effect.inferred == 0 and last.effect.inferred == 0
+    expect first.version.effect.inferred == 0 and last.version.effect.inferred == 0
     simulate(only: [], () => {
       replies = tasks.map_index(2, i => match i {
         0 => crew.manager.post_call(Server.reviews.accept(Seen.of(first.version)))

@@ -68,7 +68,7 @@ def check_a_month():
         if night == typo["night"]:
             numbers = numbers.replace(typo["missing"], typo["written"])
         guard.call("rounds/hand_in", night=night, change={"was": {}, "now": {"numbers": numbers}})
-        manager.call("reviews/accept", seen={"night": night, "guard_id": guard_id, "step_count": 1})
+        manager.call("reviews/accept", seen=manager.call("reviews/one", night=night, guard_id=guard_id)["version"])
 
     assert [question["suspect"] for question in manager.timed("typos/questions")] == [typo]
     manager.timed("typos/decide", suspect=typo, verdict="merged")

@@ -112,12 +112,12 @@ view Effect(review: Review) {
     </div>
     <div>
       <dt>"Witnessed nights"</dt>
-      <dd>{signed(review.effect.witnessed)}</dd>
+      <dd>{signed(review.version.effect.witnessed)}</dd>
       <dd>{@caption}</dd>
     </div>
     <div>
       <dt>"Inferred nights"</dt>
-      <dd>{signed(review.effect.inferred)}</dd>
+      <dd>{signed(review.version.effect.inferred)}</dd>
       <dd>{@caption}</dd>
     </div>
   </dl>
