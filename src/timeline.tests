@@ -1,5 +1,6 @@
 import test_tabs { css }
 import server/scenarios
+import ./account { signed_in }
 import ./main { play }
 import ./scene { Crew, february }
 import ./suspects { Suspect }
@@ -30,6 +31,19 @@ test "a carrier reads why each night is billed, but not the number that was merg
     expect endings[0].contains("on the latest walk") and endings[1].contains("on Mon, Feb 8")
     expect not tab.is_visible("Assign…")
     expect not norte.post_call(Server.timeline.of_trailer("TX4821")).contains("TX4827")
+  })
+}
+
+test "a stay of over a year doesn't read as one of six nights" with test_tabs {
+  play(() => {
+    crew = Crew()
+    crew.walk(1, ["AA"])
+    scenarios.wait(24h * 365)
+    later = Crew { ..crew, manager: signed_in("manager"), gus: signed_in("gus") }
+    later.walk(371, ["AA"])
+    tab = later.manager.open_tab("/trailers/AA")
+    expect tab.texts(css(".stay h2")) == ["Feb 1, 2027 – Feb 6, 2028"]
+    expect tab.texts(css(".stay li strong")) == ["Feb 1", "Feb 2, 2027 – Feb 5, 2028", "Feb 6"]
   })
 }
 
