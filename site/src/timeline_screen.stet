@@ -36,7 +36,7 @@ view TimelineScreen(number: Text) at "/trailers/{number}" in Shell {
 view StayCard(stay: StayStory) {
   <article class="card stack stay">
     <div class="row">
-      <h2>"{span_name(stay.first, stay.last)}, {stay.last.year}"</h2>
+      <h2>{span_name(stay.first, stay.last, with_year: true)}</h2>
       <strong class="end">{night_count(stay.tally.witnessed + stay.tally.inferred)}</strong>
     </div>
     <div class="days" aria-hidden="true">

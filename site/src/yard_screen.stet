@@ -20,7 +20,7 @@ view YardScreen(edit through: Date? = none) at "/yard" in Shell {
         if @me.carrier is some(carrier) { {carrier.name} } else { "The yard" }
       </h1>
       if @chart.nights is [first, .., last] {
-        <p>"Nights of {span_name(first.night, last.night)}, {last.night.year}"</p>
+        <p>"Nights of {span_name(first.night, last.night, with_year: true)}"</p>
       }
     </hgroup>
     <Arrows
