@@ -6,6 +6,7 @@ import server/backend { Tx, User }
 import ./account
 import ./ledger { Ledger }
 import ./night_list { FiledList, NightList, Status }
+import ./roles { Role }
 import ./state { State }
 import ./stays { Tally }
 import ./suspects { Suspect }
@@ -92,6 +93,8 @@ export query one(user: User, db: State, night: Date, guard_id: Text) -> Review {
 // The lists from the walk before a night through the walk after it, which are all that a review
 // depends on.
 fn lists_near(db: State, user: User, night: Date) -> List<FiledList> {
+  claim succeeds == (user.role == Role.manager.rank())
+
   var lists = db.all_lists(user)
   first = lists.last_where(it => it.list.status == :accepted and it.night < night)?.night else night
   last = lists.first_where(it => it.list.status == :accepted and it.night > night)?.night else night
@@ -100,6 +103,8 @@ fn lists_near(db: State, user: User, night: Date) -> List<FiledList> {
 }
 
 fn version_of(nearby: [FiledList], night: Date, guard_id: Str, list: NightList) -> ListVersion {
+  claim (result.night, result.guard_id, result.step_count) == (night, guard_id, list.history.size)
+
   without = night_list.to_ledger(with_status(nearby, night, guard_id, :returned))
   with_it = night_list.to_ledger(with_status(nearby, night, guard_id, :accepted))
   effect = effect_on_bills(without, with_it, night)
