@@ -59,6 +59,8 @@ spec fn have_the_same_basis(before: State, after: State) -> Bool {
 // A number that has a carrier has a sighting, unless it already had none. Otherwise a trailer that
 // came later with that number would be shown to that carrier, whoever it belonged to.
 pub spec fn leaves_no_stray_owner(before: State, after: State) -> Bool {
+  opaque
+
   every trailer: Text {
     if after.owner(trailer) is not none and not after.has_sighting(trailer) {
       before.owner(trailer) == after.owner(trailer) and not before.has_sighting(trailer)

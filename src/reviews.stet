@@ -188,6 +188,18 @@ export mutation send_back(
   seen: Seen<ListVersion>,
   reason: Reason,
 ) {
+  claim if succeeds {
+    user.role == Role.manager.rank()
+      and state.is_step(old db, db, (seen.value.night, seen.value.guard_id), :returned, user.id)
+  }
+
+  claim if succeeds { state.leaves_no_stray_owner(old db, db) }
+  claim if succeeds {
+    every trailer: Text {
+      db.owner(trailer) is none or db.owner(trailer) == (old db).owner(trailer)
+    }
+  }
+
   var list = unchanged_list(db, user, seen)
   if list.status is :returned | :withdrawn {
     fail calls.invalid("That list has already been {list.status.name}.")

@@ -104,6 +104,25 @@ fn keeps_the_record(earlier: NightList, list: NightList, user_id: Str) -> Bool {
     and list.history[..list.history.size - 1] == earlier.history[..]
 }
 
+// One list has taken a manager's step to this status, in the user's name, and no other has changed.
+pub spec fn is_step(
+  before: State,
+  after: State,
+  key: (Date, Text),
+  status: Status,
+  user_id: Str,
+) -> Bool {
+  before.saved_list(key.0, key.1) is some(saved)
+    and after.saved_list(key.0, key.1) is some(list)
+    and after.lists.row(key)?.owner == key.1
+    and list.status == status
+    and may_move(saved.status, status, :manager, is_author: key.1 == user_id)
+    and keeps_the_record(saved, list, user_id)
+    and every other: (Date, Text) {
+      other == key or identical(after.lists.row(other), before.lists.row(other))
+    }
+}
+
 // Whether all that has changed is an accepted list's rulings. A new one has to be in the user's
 // name, and on a suspected typo whose trailer the list doesn't have yet.
 fn State.is_ruling(self, night: Date, earlier: NightList?, list: NightList, user_id: Str) -> Bool {
