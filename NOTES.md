@@ -1,11 +1,15 @@
 # Notes
 
 ## Open questions
-- **Can a trailer pass from one carrier to another?** Here it has one carrier. Changing that is a correction, which moves all of its stays, past ones too. Two carriers can't share a number.
-- **Should a month be closed once it's invoiced?** Here a statement always follows the accepted lists, so a late list or a decision on a typo can change an earlier month. Taxes and payments are left to the yard's invoicing.
+- **Can two carriers use one number, or a trailer pass from one to another?** Please answer this before real carriers sign in. Here a number has one carrier for all time. If Norte's 53012 leaves and Bravo's own 53012 comes later, Norte is shown it and billed for it, and nobody is warned. Reassigning it then moves Norte's past stays to Bravo too. Either way a carrier sees another's trailer, which the brief forbids. The alternative is to assign each stay and not each number, which is more work for the manager.
+- **Should a month be closed once it's invoiced?** Here a statement always follows the accepted lists, so a late list or a decision on a typo can change an earlier month. So can a price, if the manager returns the latest lists, changes it and accepts them again. Taxes and payments are left to the yard's invoicing.
+- **Should a manager be able to take back a Return?** Here only the list's guard can hand it in again, so if they've left, it never counts again. Its typos have to be decided again too, and any trailer that was seen only on it has to be assigned again.
+- **Can a space separate two numbers?** Here it can't, so that "TX 4821" is one. But "53012 53013" on one line is then read as 5301253013, and only the guard's preview or the manager's review would catch it. The alternative is to refuse a space between digits.
+- **Should a merge lapse when the lists around it change?** Here it stands until it's undone, even if a late or returned list means that the pair would no longer be flagged.
+- **May people change their own names?** Here they may, to any name, and a list's history shows the current one. So a guard can appear as another guard, or as the manager. Only People shows their addresses.
 - **Is there a longest gap that may be bridged?** The brief gives none, so there's none. The manager sees how many nights a list would infer before accepting it.
 - **Can two guards share a night?** Here they can. A trailer was seen that night if it's on any of the night's accepted lists.
-- **Should a typo be flagged when the night's other list has the right number?** Here it isn't, since the trailer didn't vanish, and both numbers are billed.
+- **Should a typo be flagged when the night's other list has the right number?** Here it isn't, since the trailer didn't vanish, and both numbers are billed. Flagging it would also flag true arrivals whose numbers are next to those in another guard's rows.
 - **Do the guards need Spanish?** The brief is in English, and so is the app.
 
 ## Rules that always hold

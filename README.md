@@ -19,9 +19,9 @@ Managers can demote or disable each other.
 |-|-|
 | **Nights.** A trailer's night is witnessed just when it's on one of that night's accepted lists. It's inferred just when the night has none, and the trailer is on the nearest accepted lists on both sides. No other list counts. | Reading what a guard types into numbers, and that handing in, accepting, returning, withdrawing, assigning and setting a price each save what was asked for |
 | **Statements.** One is given just to a manager or that carrier's people. It has every night of the month that the carrier's trailers are billed for, once, and no other. Each night is counted as witnessed or inferred, at that night's price, and the totals add up. | Which month it is today, whether a month is still open, and the spreadsheet |
-| **The manager's overview** puts each billed night under just one carrier, or under none, and the balances add up to its total. | What a review says that a list would change, and the reminders' counts |
-| **Typos.** The manager is asked about just the undecided pairs where a trailer vanished for one walk while a nearly identical number appeared. The test for whether two numbers are one slip apart is exact. | That "nearly identical" means that or a mix-up such as O for 0, and the evidence that's shown with a question |
-| **Merges.** A number counts as it was written, unless a ruling merges it. Only a manager's Decide adds a ruling, and it saves just the pair and the verdict that they sent. It's accepted just when that pair is an open question. Undo is accepted just when a manager sends a decision that stands, and it takes back that one and no other. | The list of decisions, and that a trailer which still has a sighting keeps its carrier through either |
+| **The manager's overview** puts each billed night under just one carrier, or under none, and the balances add up to its total. | What a review says that a list would change, that Accept and Return go through only if that's still so, and the reminders' counts |
+| **Typos.** The manager is asked about just the undecided pairs where no guard wrote a trailer on one walk, though it's on those either side, while a nearly identical number appeared. That leaves out a list where either number is already settled by a merge. A decision never changes which pairs are suspected on its own night. The test for whether two numbers are one slip apart is exact. | That "nearly identical" means that or a mix-up such as O for 0, and the evidence that's shown with a question |
+| **Merges.** A number counts as it was written, unless a ruling merges it. Only a manager's Decide adds a ruling, and it saves just the pair and the verdict that they sent. It's accepted just when that pair is an open question. Undo is accepted just when a manager sends a decision that stands, and it takes back that one and no other. | The list of decisions, and that a trailer which still has a sighting keeps its carrier through a decision, an undo or a returned list |
 | **Carriers.** A carrier's list of trailers has all of their own that have been seen, and no others. Their chart has only their own, with no hint of a typo, and marks each night as it's billed. A timeline is only given for their own, and someone else's trailer is refused in the same words as one that was never seen. | That the chart leaves none of theirs out, the stays in a timeline, and that nothing else in a reply or a refusal depends on a rival's trailers |
 | A saved list is only handed out whole to its guard or a manager. | What each screen then does with it |
 | Only a guard hands in a list, in their own name. Only a manager accepts or returns one, and never accepts their own. An accepted list's numbers don't change, and no list or line of its history is erased. | Refusing a press from an out-of-date screen, two people at once, lost replies, crashes and restarts |
@@ -48,7 +48,7 @@ Nothing about the page is proved. Its tests read back figures, tables and the ch
 - src/facts.stet says what the saved rows mean, and most claims are written in its terms. src/billing_claims.stet says when a bill is right, and src/harms.stet what no change may do.
 - site/src/ is the page, which starts in app.stet.
 
-Stays aren't saved, and are worked out from all the lists for each request. With 200,000 sightings, or about two years of a 300-trailer yard, the slowest query in test/large_yard.py took about 0.8 s. That grows with the yard's history.
+Stays aren't saved, and are worked out from all the lists for each request. With 200,000 sightings, or about two years of a 300-trailer yard, the slowest query in test/large_yard.py took about 0.8 s. That grows with the yard's history. At about a million sightings a trailer's timeline runs out of the memory that one request may use, and at about two million so do the other screens that show stays.
 
 The page uses Stet's look, data table, dialogs, menus, toasts, tooltips and icons. It leaves the combobox. A guard's hundreds of numbers go in a text area and not a MultiSelect, since they're kept as one draft and nothing should be suggested. Carriers are few enough for a plain select.
 
