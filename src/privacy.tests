@@ -48,7 +48,9 @@ fn set_up_users(name: Str) -> Customer {
 
   number = name.upper_ascii()
   crew.walk(1, ["{number}1", "{number}7, {number}8", "{number}1"])
-  crew.hand_in(5, "{number}1")
+
+  // The search can accept the first of these, since its effect is the same as an earlier list's.
+  for day in [4, 5] { crew.hand_in(day, "{number}1") }
   crew.hand_in(6, number)
   guard.send(Server.rounds.withdraw(february(6), Seen.of(Sheet { numbers: number })))
   crew.assign(["{number}1"], carrier_id)
