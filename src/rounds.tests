@@ -24,6 +24,29 @@ test "a list is refused if a line isn't a number, or if it's empty by accident" 
   })
 }
 
+test "two numbers on one line are refused, and nothing is saved" {
+  play(() => {
+    (gus, _) = invited("gus", :guard)
+    for entry in ["53012 53013", "TX4821 TX4822", "53 012"] {
+      expect gus.send(handing_in(28, "77B\n{entry}")) fails e
+        and e.message.contains("“{entry}”")
+        and e.message.contains("Put each number on its own line.")
+    }
+
+    expect gus.send(Server.rounds.one(february(28))).status is none
+  })
+}
+
+test "a space that isn't between digits is ignored, even a no-break one" {
+  play(() => {
+    (gus, _) = invited("gus", :guard)
+    expect gus.send(handing_in(25, "TX 4821")).numbers == "TX4821"
+    expect gus.send(handing_in(26, "TX\u{a0}4821")).numbers == "TX4821"
+    expect gus.send(handing_in(27, "4821 A\n53-012")).numbers == "4821A\n53012"
+    expect gus.send(handing_in(28, "53012, 53013")).numbers == "53012\n53013"
+  })
+}
+
 test "a night's list can't be handed in before 6 pm" {
   play(() => {
     (gus, _) = invited("gus", :guard)
@@ -87,6 +110,17 @@ test "a guard sees how their list is read, and hands it in" with test_tabs {
     tab.click("Hand in")
     expect tab.is_visible("Sunday, February 28, 2027")
     expect tab.texts(css(".latest-night .round-state")) == ["3 trailers Waiting"]
+  })
+}
+
+test "the preview and the refusal both quote a line that has two numbers" with test_tabs {
+  play(() => {
+    tab = Crew().gus.open_tab("/rounds/2027-02-28")
+    tab.type("Trailer numbers", "77B\n53012 53013")
+    advice = "“53012 53013” has a space between digits. Put each number on its own line."
+    expect tab.texts(css(".plate")) == ["77B"] and tab.texts(css(".preview p")) == [advice]
+    tab.click("Hand in")
+    expect tab.texts(css("form [role=alert]")) == [advice]
   })
 }
 
