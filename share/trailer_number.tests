@@ -32,3 +32,30 @@ test "no number that's typed is lost or altered" (entries: List<(u8, Separator)>
   reading = read_all(typed)
   expect reading.numbers.map(number => Text(number)) == expected and reading.unreadable.is_empty()
 }
+
+table Keystroke | text: Str {
+  digit         | "7"
+  letter        | "x"
+  hyphen        | "-"
+}
+
+table Space       | text: Str {
+  plain           | " "
+  no_break        | "\u{a0}"
+  narrow_no_break | "\u{202f}"
+}
+
+type Word = List<Keystroke> where it.size <= 4
+type Words = List<(Word, Space)> where it.size <= 4
+
+test "no trailer's number is ever made from the digits of two words" (words: Words) {
+  var typed = "", joined = ""
+  for (word, space) in words {
+    typed.add(word.map(key => key.text).join("") + space.text)
+    joined.add(word.filter(key => key != :hyphen).map(key => key.text).join("").upper_ascii())
+  }
+
+  is_one_number = words.count(((word, _)) => word.has(:digit)) <= 1 and 2 <= joined.size <= 12
+  expect read_all(typed).numbers.map(number => Text(number))
+    == if is_one_number { [joined] } else { [] }
+}
