@@ -4,7 +4,6 @@
 - **Can two carriers use one number, or a trailer pass from one to another?** Please answer this before real carriers sign in. Here a number has one carrier for all time. If Norte's 53012 leaves and Bravo's own 53012 comes later, Norte is shown it and billed for it, and nobody is warned. Reassigning it then moves Norte's past stays to Bravo too. Either way a carrier sees another's trailer, which the brief forbids. The alternative is to assign each stay and not each number, which is more work for the manager.
 - **Should a month be closed once it's invoiced?** Here a statement always follows the accepted lists, so a late list or a decision on a typo can change an earlier month. So can a price, if the manager returns the latest lists, changes it and accepts them again. Taxes and payments are left to the yard's invoicing.
 - **Should a manager be able to take back a Return?** Here only the list's guard can hand it in again, so if they've left, it never counts again. Its typos have to be decided again too, and any trailer that was seen only on it has to be assigned again.
-- **Can a space separate two numbers?** Here it can't, so that "TX 4821" is one. But "53012 53013" on one line is then read as 5301253013, and only the guard's preview or the manager's review would catch it. The alternative is to refuse a space between digits.
 - **Should a merge lapse when the lists around it change?** Here it stands until it's undone, even if a late or returned list means that the pair would no longer be flagged.
 - **May people change their own names?** Here they may, to any name, and a list's history shows the current one. So a guard can appear as another guard, or as the manager. Only People shows their addresses.
 - **Is there a longest gap that may be bridged?** The brief gives none, so there's none. The manager sees how many nights a list would infer before accepting it.
@@ -37,6 +36,7 @@ Who may see and do what:
 ## Other rules
 - A night is named for the date of its evening, and begins at 6 pm on the yard's clock.
 - Capitals, spaces, hyphens and dots in a trailer number don't matter, so "tx-4821" is TX4821. A number has 2 to 12 letters and digits.
+- An entry is refused if a space has a digit anywhere before it and anywhere after it, as in "53012 53013" or "53 012". The preview and the refusal quote it, and say to put each number on its own line. A no-break space, wide or narrow, is a space.
 - A guard has one list for each night, and can begin one for any of the last 31 nights. They can correct or withdraw it until it's accepted. They're never offered earlier numbers to tick, so that a sighting is a real one.
 - An empty list has to be ticked as meant, since it ends every stay.
 - Accept and Return are stopped once if the list, or the nights that it would bill, have changed since its review was opened.

@@ -1,5 +1,5 @@
-expect parse(each("TX4821", "tx-4821", "TX 48 21", "t.x.4821")) == "TX4821"
-expect parse(each("", "7", "--", "TX/4821", "AÑO12", "1234567890123")) is none
+expect parse(each("TX4821", "tx-4821", "T X 4821", "t.x.4821")) == "TX4821"
+expect parse(each("", "7", "--", "TX/4821", "AÑO12", "1234567890123", "TX 48 21")) is none
 expect parse("123456789012") == "123456789012"
 
 test "a list has each number once, and sets aside what isn't one" {
@@ -7,6 +7,11 @@ test "a list has each number once, and sets aside what isn't one" {
   expect reading.numbers == ["TX4821", "53012", "77B"]
   expect reading.repeated == ["TX4821"]
   expect reading.unreadable == ["48?1"]
+}
+
+test "a line with several numbers is set aside as crowded, whatever else is wrong with it" {
+  entry = each("53012 53013", "53012 53013 53014", "5A B7", "48?1 4822")
+  expect read_all(" {entry} ") == Reading { crowded: [entry] }
 }
 
 test "a list reads back as it was saved" (typed: Text) {

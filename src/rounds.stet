@@ -55,6 +55,10 @@ fn sheet_of(saved: NightList?) -> Sheet {
 
 fn Sheet.read(self) -> List<TrailerNumber> {
   reading = trailer_number.read_all(@numbers)
+  if reading.crowded.first() is some(entry) {
+    fail calls.invalid(trailer_number.advice_on_crowded(entry))
+  }
+
   if reading.unreadable.first() is some(line) {
     fail calls.invalid("“{line}” isn't a trailer number. Each has 2 to 12 letters and digits.")
   }

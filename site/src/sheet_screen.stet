@@ -76,6 +76,9 @@ view SheetForm(night: Date, sheet: Sheet) {
 view Preview(reading: Reading) {
   <div class="stack preview">
     <strong>{trailer_count(reading.numbers.size)}</strong>
+    for i, entry in reading.crowded key i {
+      <p class="danger">{trailer_number.advice_on_crowded(entry)}</p>
+    }
     if not reading.unreadable.is_empty() {
       <p class="danger">"Can't be read: {locale.list(reading.unreadable)}"</p>
     }
