@@ -157,6 +157,24 @@ test "the manager reads what has changed, and accepts a list" with test_tabs {
   })
 }
 
+test "a guard who takes the manager's name is still told apart, by their address" with test_tabs {
+  play(() => {
+    crew = Crew()
+    crew.walk(28, ["AA"])
+    _ = crew.gus.send(Server.account.rename(Edit.of("gus", "Yard manager")))
+    office = crew.manager.open_tab("/lists/2027-02-28/{crew.gus_id}")
+    expect office.texts(css("hgroup p")) == ["List from Yard manager (gus@example.com) Accepted"]
+    expect office.texts(css(".history p")) == [
+      "Yard manager (gus@example.com) handed in a list of 1 trailer",
+      "Yard manager (manager@example.com) accepted a list of 1 trailer",
+    ]
+
+    own = crew.gus.open_tab("/rounds/2027-02-28")
+    expect own.count(css(".history p")) == 2 and not own.screen().contains("manager@")
+    expect not crew.gus.post_call(Server.rounds.one(february(28))).contains("manager@")
+  })
+}
+
 test "returning a list takes a reason, which reaches the guard" with test_tabs {
   play(() => {
     crew = Crew()
