@@ -175,6 +175,36 @@ test "a guard who takes the manager's name is still told apart, by their address
   })
 }
 
+const aliases: [Str] = ["gus", "Yard manager", "Yard manager (manager@example.com)"]
+
+test "whatever names people take, a review never gives one without that person's address"
+    with test_tabs {
+  play(() => {
+    (crew, (mia, _)) = (Crew(), invited("mia", :manager))
+    crew.walk(28, ["AA"])
+    mia.send(Server.reviews.send_back(Seen.of(crew.review(28).version), "Again."))
+    change = Edit.of(Sheet { numbers: "AA" }, Sheet { numbers: "BB", remark: "Row C too." })
+    _ = crew.gus.send(Server.rounds.hand_in(february(28), change))
+    (his, hers) = (each(aliases), each(aliases))
+    _ = crew.gus.send(Server.account.rename(Edit.of("gus", his)))
+    _ = mia.send(Server.account.rename(Edit.of("mia", hers)))
+
+    tab = crew.manager.open_tab("/lists/2027-02-28/{crew.gus_id}")
+    tab.click("Return…")
+    (guard, manager) = ("{his} (gus@example.com)", "Yard manager (manager@example.com)")
+    expect tab.texts(css("hgroup p, .alert, .history p, dialog h2")).sorted()
+      == [
+        "List from {guard} Waiting",
+        "Return this list to {guard}",
+        "{guard} says: Row C too.",
+        "{guard} handed in a list of 1 trailer",
+        "{manager} accepted a list of 1 trailer",
+        "{hers} (mia@example.com) returned a list of 1 trailer",
+        "{guard} handed in a list of 1 trailer",
+      ].sorted()
+  })
+}
+
 test "returning a list takes a reason, which reaches the guard" with test_tabs {
   play(() => {
     crew = Crew()
