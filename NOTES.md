@@ -5,7 +5,6 @@
 - **Should a month be closed once it's invoiced?** Here a statement always follows the accepted lists, so a late list or a decision on a typo can change an earlier month. So can a price, if the manager returns the latest lists, changes it and accepts them again. Taxes and payments are left to the yard's invoicing.
 - **Should a manager be able to take back a Return?** Here only the list's guard can hand it in again, so if they've left, it never counts again. Its typos have to be decided again too, and any trailer that was seen only on it has to be assigned again.
 - **Should a merge lapse when the lists around it change?** Here it stands until it's undone, even if a late or returned list means that the pair would no longer be flagged.
-- **May people change their own names?** Here they may, to any name, and a list's history shows the current one. So a guard can appear as another guard, or as the manager. Only People shows their addresses.
 - **Is there a longest gap that may be bridged?** The brief gives none, so there's none. The manager sees how many nights a list would infer before accepting it.
 - **Can two guards share a night?** Here they can. A trailer was seen that night if it's on any of the night's accepted lists.
 - **Should a typo be flagged when the night's other list has the right number?** Here it isn't, since the trailer didn't vanish, and both numbers are billed. Flagging it would also flag true arrivals whose numbers are next to those in another guard's rows.
@@ -40,6 +39,7 @@ Who may see and do what:
 - A guard has one list for each night, and can begin one for any of the last 31 nights. They can correct or withdraw it until it's accepted. They're never offered earlier numbers to tick, so that a sighting is a real one.
 - An empty list has to be ticked as meant, since it ends every stay.
 - Accept and Return are stopped once if the list, or the nights that it would bill, have changed since its review was opened.
+- People can change their own names, to any name. So a list's review shows the manager each person's address beside their name. Guards and carriers are shown nobody else's address.
 - Returning a list takes a reason. An accepted list can be returned too, and then stops counting.
 - A typo is suspected when a trailer is on one walk, off the next and back on the one after, and a nearly identical number is new on the middle one. Nights when nobody walked are skipped. Nearly identical means one character wrong, added or left out, two neighbors swapped, or any mix-ups of O/0, I/1, Z/2, S/5 and B/8.
 - A manager can withdraw an invitation until it's accepted, which ends its link and frees its address.

@@ -56,6 +56,7 @@ form .preview .plates { max-height: 9rem; overflow-y: auto }
 /* Reviewing lists */
 .tiles { display: grid; grid-template-columns: repeat(auto-fill, minmax(min(21rem, 100%), 1fr)); gap: 1rem; padding: 0; list-style: none }
 .tiles > li { margin: 0 }
+.address { color: var(--muted-foreground); font-weight: 400; overflow-wrap: anywhere }
 .arrived .plate { border-color: light-dark(#86c9a0, #2c6b45); background: light-dark(#e6f6ec, #13291c) }
 .gone .plate { border-style: dashed; border-color: var(--muted-foreground); background: none; color: var(--muted-foreground) }
 

@@ -1,5 +1,5 @@
 // These tests find each export by themselves, so they also cover the ones that are added later.
-import calls { Seen }
+import calls { Edit, Seen }
 import server/access_test { Customer }
 import server/request_search
 import server/scenarios { TestClient, anonymous }
@@ -98,6 +98,25 @@ test "only a manager can tell what someone's email address is" with scenarios {
         role: :guard,
       })),
     )
+  })
+}
+
+test "a guard can't tell the address of the manager who accepted their list" with scenarios {
+  set_time_limit(5m)
+  two_worlds.run(play, worlds => {
+    (crew, (mia, _), (max, _)) = (Crew(), invited("mia", :manager), invited("max", :manager))
+    (norte, _) = crew.add_carrier("Norte")
+    _ = max.send(Server.account.rename(Edit.of("max", "mia")))
+    crew.hand_in(28, "AA")
+    accepting = Server.reviews.accept(Seen.of(crew.review(28).version))
+    _ = worlds.secretly_either(
+      owner: crew.manager,
+      outsiders: [copy crew.gus, norte],
+      () => mia.post_call(accepting),
+      () => max.post_call(accepting),
+    )
+    expect crew.gus.send(Server.rounds.one(february(28))).history.size == 2
+    expect crew.review(28).history[1].by.name == "mia"
   })
 }
 

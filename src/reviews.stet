@@ -2,12 +2,13 @@
 import calls { Seen }
 import fields
 import time { Date }
-import server/backend { Tx, User }
+import server/backend { Request, Tx, User }
+import server/members { Members }
 import ./account
 import ./ledger { Ledger }
 import ./night_list { FiledList, NightList, Status }
 import ./roles { Role }
-import ./state { State }
+import ./state { database, State }
 import ./stays { Tally }
 import ./suspects { Suspect }
 import ./trailers
@@ -40,16 +41,23 @@ pub data ListVersion {
   effect: Tally,    // the nights that are billed with this list, less those billed without it
 }
 
-pub data HistoryLine { status: Status, name: Text, at: Moment, trailer_count: Int, note: Text }
+// People can take any name, so a manager is given each one's address too. Nobody else is.
+pub data Signature { name: Text, email: Text? }
 
-pub fn history_of(db: State, list: NightList) -> List<HistoryLine> {
+pub data HistoryLine { status: Status, by: Signature, at: Moment, trailer_count: Int, note: Text }
+
+pub fn history_of(list: NightList, sign: fn(Str) -> Signature) -> List<HistoryLine> {
   list.history.map(step => HistoryLine {
     status: step.status,
-    name: account.name_of(db, step.by_id),
+    by: sign(step.by_id),
     at: step.at,
     trailer_count: step.trailer_count,
     note: step.note,
   })
+}
+
+fn with_address(db: State, accounts: Members, id: Str) -> Signature {
+  Signature { name: account.name_of(db, id), email: accounts.get(id)?.name }
 }
 
 // How a list differs from the walk before it.
@@ -63,7 +71,7 @@ pub data Comparison {
 
 pub data Review {
   version: ListVersion,
-  guard: Text,
+  guard: Signature,
   status: Status,
   history: List<HistoryLine>,
   comparison: Comparison,
@@ -71,15 +79,20 @@ pub data Review {
   may_accept: Bool,
 }
 
-export query one(user: User, db: State, night: Date, guard_id: Text) -> Review {
+export query one(user: User, request: Request, night: Date, guard_id: Text) -> Review {
+  accounts = database.members()
+  database.read(request, db => review_of(db, accounts, user, night, guard_id))
+}
+
+fn review_of(db: State, accounts: Members, user: User, night: Date, guard_id: Str) -> Review {
   list = db.list_to_review(user, night, guard_id)
   nearby = lists_near(db, user, night)
   merges = list.rulings.filter(ruling => ruling.verdict == :merged)
   Review {
     version: version_of(nearby, night, guard_id, list),
-    guard: account.name_of(db, guard_id),
+    guard: with_address(db, accounts, guard_id),
     status: list.status,
-    history: history_of(db, list),
+    history: history_of(list, id => with_address(db, accounts, id)),
     comparison: compare(
       with_status(nearby, night, guard_id, :accepted),
       night,

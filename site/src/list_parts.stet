@@ -2,7 +2,7 @@
 import locale
 import time { Date }
 import ../../src/night_list { Status }
-import ../../src/reviews { HistoryLine }
+import ../../src/reviews { HistoryLine, Signature }
 
 // As in "Sun, Feb 28".
 pub fn night_name(night: Date) -> Text {
@@ -35,6 +35,12 @@ table deed(status: Status) -> Str {
   :withdrawn => "withdrew"
 }
 
+// A name is isolated, so that nothing in it can reverse the address that follows.
+pub view Signed(by: Signature) {
+  <bdi>{by.name}</bdi>
+  if by.email is some(email) { " " <span class="address">"({email})"</span> }
+}
+
 pub view History(lines: [HistoryLine]) {
   <section>
     <h2>"History"</h2>
@@ -42,7 +48,7 @@ pub view History(lines: [HistoryLine]) {
       for i, line in lines key i {
         <li>
           <div>
-            <p>"{line.name} {deed(line.status)} a list of {trailer_count(line.trailer_count)}"</p>
+            <p><Signed by={line.by}/>" {deed(line.status)} a list of {trailer_count(line.trailer_count)}"</p>
             if not line.note.is_blank() { <q>{line.note}</q> }
             <small>{locale.date_time(line.at)}</small>
           </div>

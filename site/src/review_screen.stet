@@ -6,16 +6,16 @@ import widgets/dialog
 import widgets/toasts
 import ../../src/reviews { Comparison, Review }
 import ./layout { Shell }
-import ./list_parts { History, night_name, Plates, StatusBadge }
+import ./list_parts { History, night_name, Plates, Signed, StatusBadge }
 
 view ReviewScreen(night: Date, guard_id: Text) at "/lists/{night}/{guard_id}" in Shell {
   live review = await Server.reviews.one(night, guard_id)
 
-  <title>"{@review.guard}'s list for {night_name(night)}"</title>
+  <title>"{@review.guard.name}'s list for {night_name(night)}"</title>
   <header>
     <hgroup>
       <h1>"Night of {night_name(night)}"</h1>
-      <p>"{@review.guard}'s list " <StatusBadge status={@review.status}/></p>
+      <p>"List from " <Signed by={@review.guard}/> " " <StatusBadge status={@review.status}/></p>
     </hgroup>
     <Decision review={@review}/>
   </header>
@@ -56,7 +56,7 @@ view Decision(review: Review) {
           finish("The list has been returned.")
         }
       >
-        <h2>"Return this list to {review.guard}"</h2>
+        <h2>"Return this list to " <Signed by={review.guard}/></h2>
         if review.status is :accepted {
           <p class="alert warning">
             "It has been accepted. Returning it takes its sightings off the bills."
@@ -76,7 +76,7 @@ view Decision(review: Review) {
 
 view Remarks(review: Review) {
   if review.history.last() is some(latest) and not latest.note.is_blank() {
-    <p class="alert">"{latest.name} says: {latest.note}"</p>
+    <p class="alert"><Signed by={latest.by}/>" says: {latest.note}"</p>
   }
   for merge in review.merges key merge.written {
     <p class="alert">
