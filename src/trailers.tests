@@ -1,7 +1,9 @@
 import test_tabs { css }
 import server/scenarios { TestClient }
 import ./main { play }
-import ./scene { Crew, rows }
+import ./billing
+import ./scene { Crew, february, rows }
+import ./setup
 
 with scenarios
 
@@ -57,6 +59,20 @@ test "a number can't be assigned once it has no sighting, as from an old screen"
     expect crew.assign(["AA", "BB"], norte_id) fails e and e.message.starts_with("BB isn't on any")
     crew.walk(9, ["BB"])
     expect numbers_shown_to(norte).is_empty()
+  })
+}
+
+test "a carrier isn't shown or billed for a later trailer with their trailer's number" {
+  play(() => {
+    crew = Crew()
+    crew.manager.send(Server.setup.set_opening_price(350))
+    (norte, norte_id) = crew.add_carrier("Norte")
+    crew.walk(1, ["53012", "53012", "53012", ""])
+    crew.assign(["53012"], norte_id)
+    crew.walk(20, ["53012", "53012"])
+    expect norte.send(Server.billing.statement(norte_id, none)).total.amount == 1050
+    expect norte.send(Server.trailers.list()).map(it => (it.last_seen, it.is_in_yard))
+      == [(february(3), false)]
   })
 }
 
