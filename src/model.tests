@@ -1,5 +1,6 @@
 // Takes generated steps on the real server and on paper, and compares the screens after each one.
 import calls { Edit, ExportCall, Seen }
+import time { Date }
 import server/scenarios { TestClient, kill, start }
 import ./billing
 import ./main { play }
@@ -30,7 +31,7 @@ type Step =
   | decide(Typo, Verdict)
   | answer(u8, Verdict)  // one of the open questions
   | undo(u8)
-  | assign(Number, Carrier?)
+  | assign(Number, Day, Carrier?)
   | change_price(Day)
   | restart
 
@@ -113,9 +114,9 @@ fn Both.take_step(edit self, step: Step) {
       @manager.send(Server.typos.undo(made[at]))
       @paper.undo(@paper.decisions()[at])
     }
-    :assign(number, carrier) => {
-      was = Ownership { number: number.text, carrier_id: @id_of(@paper.owners.get(number)) }
-      is_allowed = @paper.assign(number, carrier)
+    :assign(number, day, carrier) => {
+      was = Ownership { number: number.text, carrier_id: @id_of(@paper.owner(number, day)) }
+      is_allowed = @paper.assign(number, day, carrier)
       expect_reply(@manager, Server.trailers.assign(Seen.of([was]), @id_of(carrier)), is_allowed)
     }
     :change_price(day) => {
@@ -135,12 +136,12 @@ fn Both.take_step(edit self, step: Step) {
   }
 }
 
-// What these trailers cost for these nights on paper, in witnessed nights and in inferred ones.
-fn Both.amounts(self, numbers: [Number], nights: [Day]) -> (Pesos, Pesos) {
+// What a carrier's stays cost for these nights on paper, in witnessed nights and in inferred ones.
+fn Both.amounts(self, carrier: Carrier?, nights: [Day]) -> (Pesos, Pesos) {
   var witnessed = 0, inferred = 0
-  for number in numbers {
+  for number in Number.all {
     for day in nights {
-      basis = @paper.basis(number, day) else continue
+      basis = @basis_for([carrier], number, day) else continue
       if basis == :inferred {
         inferred += @paper.price(day)
       } else {
@@ -152,17 +153,20 @@ fn Both.amounts(self, numbers: [Number], nights: [Day]) -> (Pesos, Pesos) {
   (Pesos(witnessed), Pesos(inferred))
 }
 
-fn Both.trailers_of(self, carrier: Carrier?) -> List<Number> {
-  Number.all.filter(number => @paper.has_seen(number) and @paper.owners.get(number) == carrier)
+// Why a night is billed to one of these, or none if it isn't.
+fn Both.basis_for(self, payers: [Carrier?], number: Number, day: Day) -> Basis? {
+  if payers.has(@paper.owner(number, day)) { @paper.basis(number, day) } else { none }
 }
+
+const every_payer: List<Carrier?> = [some(:norte), some(:bravo), none]
 
 fn Both.compare_bills(self, nights: [Day]) {
   month = february(nights[0]).year_month()
   balances = @manager.send(Server.billing.overview(month)).balances
-  for carrier in [some(Carrier.norte), some(:bravo), none] {
+  for carrier in every_payer {
     balance = balances.first_where(it => it.carrier_id == @id_of(carrier))?.charges
     expect (balance?.witnessed_amount else 0, balance?.inferred_amount else 0)
-      == @amounts(@trailers_of(carrier), nights)
+      == @amounts(carrier, nights)
     if carrier is some(known) {
       (client, id) = @carriers[Int(known)]
       expect client.send(Server.billing.statement(id, month)).total == balance
@@ -170,37 +174,53 @@ fn Both.compare_bills(self, nights: [Day]) {
   }
 }
 
-fn Both.compare_stays(self, client: TestClient, numbers: [Number]) {
-  texts = numbers.map(number => Text(number.text))
-  expect client.send(Server.trailers.list()).map(trailer => trailer.number) == texts
-  rows = client.send(Server.yard.chart(february(3))).rows.sorted_by(row => row.number)
-  expect rows.map(row => row.number) == texts
-  for i, number in numbers {
-    expected = days.map(day => @paper.basis(number, day))
+// The client has to be shown the nights that are billed to these, and no others.
+fn Both.compare_stays(self, client: TestClient, payers: [Carrier?]) {
+  (trailers, chart) =
+    (client.send(Server.trailers.list()), client.send(Server.yard.chart(february(3))))
+  latest_walk = days.last_where(day => @paper.is_walked(day))
+  var listed = List<(Text, Date, Bool)>(), in_yard_count = 0
+  for number in Number.all {
+    expected = days.map(day => @basis_for(payers, number, day))
+    rows = chart.rows.filter(row => row.number == number.text)
+    expect rows.sum(row => row.tally.inferred) == expected.count(basis => basis == :inferred)
+    expect rows.sum(row => row.tally.witnessed)
+      == expected.count(basis => basis is some(:witnessed | :corrected))
+
+    last = days.last_where(day => @basis_for(payers, number, day) is not none) else {
+      expect rows.is_empty()
+      expect client.send(Server.timeline.of_trailer(number.text)) fails e and e.kind is :not_found
+      continue
+    }
+
+    listed.push((number.text, february(last), latest_walk == last))
+    if latest_walk == last { in_yard_count += 1 }
     stays = client.send(Server.timeline.of_trailer(number.text)).stays
     stretches = stays.flat_map(stay => stay.stretches)
     told = days.map(day => stretches.first_where(it => it.first <= february(day) <= it.last)?.basis)
     expect told == expected
-    expect rows[i].tally.inferred == expected.count(basis => basis == :inferred)
-    expect rows[i].tally.witnessed
-      == expected.count(basis => basis is some(:witnessed | :corrected))
   }
+
+  expect trailers.map(it => (copy it.number, it.last_seen, it.is_in_yard)) == listed
+  expect chart.in_yard_count == in_yard_count
 }
 
 fn Both.compare(self) {
   @compare_bills([-1, 0])
   @compare_bills([1, 2, 3])
-  @compare_stays(@manager, Number.all.filter(number => @paper.has_seen(number)))
-  for carrier in Carrier.all {
-    @compare_stays(@carriers[Int(carrier)].0, @trailers_of(carrier))
-  }
+  @compare_stays(@manager, every_payer)
+  for carrier in Carrier.all { @compare_stays(@carriers[Int(carrier)].0, [some(carrier)]) }
 
   asked = @manager.send(Server.typos.questions()).map(question => question.suspect)
   expect asked == @paper.questions().map(typo => suspect_of(typo))
   expect @manager.send(Server.typos.decisions()).map(it => (it.suspect, it.verdict))
     == @paper.decisions().map(it => (suspect_of(it.typo), it.verdict))
   to_do = @manager.send(Server.to_do.counts())
-  expect to_do.typos == asked.size and to_do.unassigned == @trailers_of(none).size
+  unassigned = Number.all.sum(number => days.count(day => {
+    @paper.stay(number, day).first() == day and @paper.owner(number, day) is none
+  }))
+
+  expect to_do.typos == asked.size and to_do.unassigned == unassigned
 }
 
 // Random steps seldom make a typo, so the yard begins with one, between two carriers' numbers.
@@ -209,8 +229,8 @@ const opening_steps: List<Step> = [
   :walk(-1, :gus, [:a, :unlike]),
   :walk(1, :gus, [:c, :unlike]),
   :walk(2, :lupe, [:a]),
-  :assign(:a, :norte),
-  :assign(:c, :bravo),
+  :assign(:a, -1, :norte),
+  :assign(:c, 1, :bravo),
 ]
 
 fn Both.new() -> Both {

@@ -43,7 +43,7 @@ fn Paper.awaits(self, typo: Typo) -> Bool {
 
 pub type PaperYard {
   papers: Map<(Day, Guard), Paper> = Map(),
-  pub readonly owners: Map<Number, Carrier> = Map(),
+  records: Map<(Number, Day), Carrier> = Map(),
   prices: Map<Day, Int> = Map(),
   decision_count: Int = 0,
 }
@@ -55,7 +55,7 @@ fn PaperYard.accepted(self, day: Day?) -> List<Paper> {
   papers.filter(it => it.0 == day and it.1.status == :accepted).map(it => copy it.1)
 }
 
-fn PaperYard.is_walked(self, day: Day) -> Bool { not @accepted(day).is_empty() }
+pub fn PaperYard.is_walked(self, day: Day) -> Bool { not @accepted(day).is_empty() }
 fn PaperYard.before(self, day: Day) -> Day? { days.last_where(it => it < day and @is_walked(it)) }
 fn PaperYard.after(self, day: Day) -> Day? { days.first_where(it => it > day and @is_walked(it)) }
 
@@ -67,8 +67,6 @@ fn PaperYard.wrote(self, number: Number, day: Day) -> Bool {
   @accepted(day).any(paper => paper.numbers.has(number))
 }
 
-pub fn PaperYard.has_seen(self, number: Number) -> Bool { days.any(day => @saw(number, day)) }
-
 // Why a night is billed, or none if it isn't.
 pub fn PaperYard.basis(self, number: Number, day: Day) -> Basis? {
   if @saw(number, day) {
@@ -77,6 +75,19 @@ pub fn PaperYard.basis(self, number: Number, day: Day) -> Basis? {
 
   is_bridged = not @is_walked(day) and @saw(number, @before(day)) and @saw(number, @after(day))
   if is_bridged { :inferred } else { none }
+}
+
+// The nights of the stay that has this one, or none of them if it isn't billed.
+pub fn PaperYard.stay(self, number: Number, day: Day) -> List<Day> {
+  days.filter(other => {
+    between = days.filter(it => min(day, other) <= it <= max(day, other))
+    between.all(it => @basis(number, it) is not none)
+  })
+}
+
+pub fn PaperYard.owner(self, number: Number, day: Day) -> Carrier? {
+  recorded = Set.of(@stay(number, day).filter_map(it => @records.get((number, it))))
+  if recorded.size == 1 { recorded.keys()[0] } else { none }
 }
 
 pub fn PaperYard.price(self, day: Day) -> Int {
@@ -132,7 +143,6 @@ pub fn PaperYard.mark(edit self, day: Day, guard: Guard, status: Status) -> Bool
     @papers[(day, guard)] = Paper { numbers: paper.numbers, status }
   }
 
-  @forget_unseen()
   is_allowed
 }
 
@@ -144,33 +154,25 @@ pub fn PaperYard.decide(edit self, typo: Typo, verdict: Verdict) -> Bool {
     if key.0 == typo.day and paper.awaits(typo) { paper.rulings.push(decided) }
   }
 
-  @forget_unseen()
   true
 }
 
 pub fn PaperYard.undo(edit self, decided: Decided) {
   for _, edit paper in @papers { paper.rulings.retain(ruling => ruling != decided) }
-  @forget_unseen()
 }
 
-pub fn PaperYard.assign(edit self, number: Number, carrier: Carrier?) -> Bool {
-  if carrier is some(owner) {
-    if not @has_seen(number) { return false }
-    @owners[number] = owner
-  } else {
-    _ = @owners.swap_remove(number)
+pub fn PaperYard.assign(edit self, number: Number, day: Day, carrier: Carrier?) -> Bool {
+  nights = @stay(number, day)
+  for night in nights {
+    _ = @records.swap_remove((number, night))
+    if carrier is some(owner) { @records[(number, night)] = owner }
   }
 
-  true
+  not nights.is_empty()
 }
 
 pub fn PaperYard.change_price(edit self, day: Day, price: Int) -> Bool {
   if @prices.has(day) or days.any(it => it >= day and @is_walked(it)) { return false }
   @prices[day] = price
   true
-}
-
-fn PaperYard.forget_unseen(edit self) {
-  seen = Number.all.filter(number => @has_seen(number))
-  @owners.retain((number, _) => seen.has(number))
 }
