@@ -1,9 +1,8 @@
 # Notes
 
 ## Open questions
-- **Can two carriers use one number, or a trailer pass from one to another?** Please answer this before real carriers sign in. Here a number has one carrier for all time. If Norte's 53012 leaves and Bravo's own 53012 comes later, Norte is shown it and billed for it, and nobody is warned. Reassigning it then moves Norte's past stays to Bravo too. Either way a carrier sees another's trailer, which the brief forbids. The alternative is to assign each stay and not each number, which is more work for the manager.
 - **Should a month be closed once it's invoiced?** Here a statement always follows the accepted lists, so a late list or a decision on a typo can change an earlier month. So can a price, if the manager returns the latest lists, changes it and accepts them again. Taxes and payments are left to the yard's invoicing.
-- **Should a manager be able to take back a Return?** Here only the list's guard can hand it in again, so if they've left, it never counts again. Its typos have to be decided again too, and any trailer that was seen only on it has to be assigned again.
+- **Should a manager be able to take back a Return?** Here only the list's guard can hand it in again, so if they've left, it never counts again. Its typos have to be decided again too.
 - **Should a merge lapse when the lists around it change?** Here it stands until it's undone, even if a late or returned list means that the pair would no longer be flagged.
 - **Is there a longest gap that may be bridged?** The brief gives none, so there's none. The manager sees how many nights a list would infer before accepting it.
 - **Can two guards share a night?** Here they can. A trailer was seen that night if it's on any of the night's accepted lists.
@@ -15,21 +14,23 @@
 2. A night without one is billed, as inferred, only if the trailer is on the nearest accepted lists on both sides. A list that's waiting, returned or withdrawn counts for nothing.
 3. Nobody is charged twice for a trailer's night.
 4. A suspected typo is never merged without the manager's decision on that pair, and nothing else is merged at all. A merge never changes what the guard wrote.
-5. Carriers never see another carrier's trailers, even as the other half of a typo.
+5. A carrier never sees, and is never billed for, a stay that isn't theirs, even one with their trailer's number, or the other half of a typo.
 6. Only a guard hands in a list, in their own name, for a night that has begun.
 7. Only a manager accepts or returns a list, and nobody accepts their own.
 8. An accepted list's numbers can't be changed, and no list or line of its history is ever erased.
 9. A change of price never reaches back to a night that's already billed.
-10. Only a manager says whose a trailer is, whom an account works for, and what a night costs.
-11. A number only has a carrier while it has a sighting, since a trailer that comes later with that number may be someone else's.
+10. Only a manager says whose a stay is, whom an account works for, and what a night costs.
+11. Assigning a stay records the carrier on each night that it has at that moment, replacing what was there. "No carrier" clears those nights. Nothing else adds, changes or removes a record.
+12. A stay is an unbroken run of one number's billed nights. It has a carrier when at least one of its nights has a record, and all its records agree. Otherwise it's unassigned, and only managers see it.
+13. Assigning one stay changes no other stay's carrier.
 
 Who may see and do what:
 
 | Person | Sees | Does |
 |-|-|-|
-| Manager | Everything | Accepts and returns lists, decides typos, assigns trailers, sets prices, gives roles |
+| Manager | Everything | Accepts and returns lists, decides typos, assigns stays, sets prices, gives roles |
 | Guard | Their own lists, and which nights have an accepted one. No stays, carriers or prices | Hands in, corrects and withdraws their own lists |
-| Carrier | Their company's trailers, stays and statements, and which nights have an accepted list | Only reads |
+| Carrier | Their company's stays, with the trailers and statements that those make, and which nights have an accepted list | Only reads |
 | Newcomer | Nothing, until a manager gives them a role | Nothing |
 
 ## Other rules
@@ -44,7 +45,9 @@ Who may see and do what:
 - A typo is suspected when a trailer is on one walk, off the next and back on the one after, and a nearly identical number is new on the middle one. Nights when nobody walked are skipped. Nearly identical means one character wrong, added or left out, two neighbors swapped, or any mix-ups of O/0, I/1, Z/2, S/5 and B/8.
 - A manager can withdraw an invitation until it's accepted, which ends its link and frees its address.
 - Anyone can create an account, and is a newcomer until a manager gives them a role. Carriers can be renamed but not removed, and no two share a name.
-- A new trailer has no carrier, and only managers see it until they assign it. A number that loses its last sighting loses its carrier too, and can't be assigned until it's seen again.
+- A stay keeps its carrier as it grows, but a number that comes back after a walk missed it starts unassigned. A carrier's "Last seen" and "In the yard" go by their own stays alone.
+- The manager's Trailers has a row for each stay, with its dates, and the reminder counts the unassigned ones. A press is refused whole if a picked stay's dates or carrier have changed since it was picked. A ticked row stays on the screen as it was until then.
+- On the manager's chart, a number has a row for each carrier whose stays it has, and one for its unassigned stays. A typo's question names the carriers of each number's stays on its three walks.
 - A merge covers one night's sighting, which then counts as witnessed. It settles the other look-alikes on the same list. One on another guard's list, or on a list that's accepted later, is still asked about.
 - Until a typo is decided, both numbers are billed just as they were written. A decision can be undone, and goes if its list is returned.
 - A carrier is told that a night's number was corrected, but not what the guard wrote.

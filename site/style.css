@@ -89,6 +89,7 @@ dt > .mark { margin-inline-end: .4rem }
 .stay li > strong { flex: 0 0 8.5rem }
 .stay li > p { flex: 1 1 16rem }
 dialog .plates { max-height: 9rem; overflow-y: auto }
+.plate small { font-weight: 400 }
 
 /* The chart of the yard */
 .legend { display: flex; flex-wrap: wrap; gap: .25rem 1.25rem; padding: 0; list-style: none; color: var(--muted-foreground); font-size: .8rem }

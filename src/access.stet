@@ -103,43 +103,78 @@ pub fn State.employer_of(self, user: User, member_id: Str) -> Text? {
   @employers.get(member_id)
 }
 
-// ## Trailers
+// ## Stays
 
-fn State.may_see_trailer(self, user: User, trailer: Str) -> Bool {
-  is_allowed(user, :manage) or (@owners.get(trailer) is some(id) and @may_see_carrier(user, id))
-}
-
-// Every stay and bill is worked out from this, so a carrier's can't depend on anyone else's
-// trailers.
-pub fn State.ledger(self, user: User, with_merges: Bool = true) -> Ledger {
+// Every stay and bill is worked out from this, so a carrier's can't depend on anyone else's stays.
+pub fn State.ledger(self, user: User) -> (Ledger, OwnedStays) {
   claim if succeeds and user.role != Role.manager.rank() {
-    every walk in result.walks {
+    every walk in result.0.walks {
       every trailer in walk.trailers {
-        @owners.row(trailer) is some(id) and @employers.row(user.id) == id
+        @employers.row(user.id) is some(id) and @belongs_to(trailer, walk.night, id)
       }
     }
   }
 
   claim succeeds == (user.role == Role.manager.rank() or user.role == Role.carrier.rank())
 
-  // The walks are the accepted lists and no others, with every trailer that the user may know of.
+  // The walks are the accepted lists and no others, with every sighting that the user may know of.
   claim if succeeds {
-    every night: Date { result.has_walk(night) == @has_accepted_list(night) }
+    every night: Date { result.0.has_walk(night) == @has_accepted_list(night) }
   }
 
   claim if succeeds {
     every trailer: Text, night: Date {
-      result.is_on_list(trailer, night)
-        == (@is_shown_to(user, trailer)
-          and if with_merges { @was_seen(trailer, night) } else { @was_written(trailer, night) })
+      result.0.is_on_list(trailer, night)
+        == (@is_shown_to(user, trailer, night) and @was_seen(trailer, night))
     }
   }
 
-  claim if succeeds and with_merges { @is_ledger_for(user, result) }
+  claim if succeeds {
+    @is_ledger_for(user, result.0) and @are_stays_for(user, result.1)
+  }
 
   permit(user, :see_stays)
-  whole = if with_merges { @whole_ledger() } else { @ledger_as_written() }
-  whole.only(trailer => @may_see_trailer(user, trailer))
+  whole = @whole_ledger()
+  owned = @owned_stays(user, whole)
+  (shown_part(user, whole, owned), owned)
+}
+
+// The same ledger, with no merges. `owned` are the user's stays.
+pub fn State.ledger_as_written(self, user: User, owned: OwnedStays) -> Ledger {
+  proved require @are_stays_for(user, owned)
+  claim every night: Date { result.has_walk(night) == @has_accepted_list(night) }
+  claim every trailer: Text, night: Date {
+    result.is_on_list(trailer, night)
+      == (@is_shown_to(user, trailer, night) and @was_written(trailer, night))
+  }
+
+  shown_part(user, @whole_ledger_as_written(), owned)
+}
+
+fn shown_part(user: User, take whole: Ledger, owned: OwnedStays) -> Ledger {
+  if is_allowed(user, :manage) { return whole }
+  whole.only((trailer, night) => owned.on(trailer, night) is not none)
+}
+
+// The stays that the user may know of, and whose they are.
+pub fn State.owned_stays(self, user: User, whole: Ledger) -> OwnedStays {
+  proved require @is_whole_ledger(whole) and is_allowed(user, :see_stays)
+  claim @are_stays_for(user, result)
+
+  (is_manager, employer) = (is_allowed(user, :manage), @employers.get(user.id))
+  var owned = OwnedStays {}
+  for number, found in spans.all_in(whole).group_by(span => span.number) {
+    owned.by_number[number] = @with_carriers(number, found).filter(stay => {
+      is_manager or (stay.carrier_id is not none and stay.carrier_id == employer)
+    })
+  }
+
+  owned
+}
+
+fn State.with_carriers(self, number: Str, found: [Span]) -> List<OwnedStay> {
+  assignments = @assignments.get(number) else []
+  found.map(span => OwnedStay { span, carrier_id: ownership.carrier_of(span, assignments) })
 }
 
 fn State.whole_ledger(self) -> Ledger {
@@ -148,7 +183,7 @@ fn State.whole_ledger(self) -> Ledger {
   night_list.to_ledger(@every_list())
 }
 
-fn State.ledger_as_written(self) -> Ledger {
+fn State.whole_ledger_as_written(self) -> Ledger {
   claim every night: Date { result.has_walk(night) == @has_accepted_list(night) }
   claim every trailer: Text, night: Date {
     result.is_on_list(trailer, night) == @was_written(trailer, night)
@@ -166,15 +201,4 @@ fn State.every_list(self) -> List<FiledList> {
     list = stored.read(private_rows.read_as(stored.owner)) else panic("that's its owner")
     FiledList { night, guard_id, list }
   })
-}
-
-// To a carrier, someone else's trailer looks like nobody's.
-pub fn State.owner_of(self, user: User, trailer: Str) -> Text? {
-  claim succeeds == (user.role == Role.manager.rank() or user.role == Role.carrier.rank())
-  claim if succeeds {
-    result == if @is_shown_to(user, trailer) { @owner(trailer) } else { none }
-  }
-
-  permit(user, :see_stays)
-  if @may_see_trailer(user, trailer) { @owners.get(trailer) } else { none }
 }

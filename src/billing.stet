@@ -7,6 +7,7 @@ import time { Date, YearMonth }
 import server/backend { Now, User }
 import ./carriers { Carrier }
 import ./ledger { Evidence, Ledger }
+import ./ownership { OwnedStays }
 import ./roles { Role }
 import ./state { State }
 import ./stays { Stay, Tally }
@@ -50,7 +51,12 @@ export query statement(
 ) -> Statement {
   claim succeeds == (db.has_carrier(carrier_id) and db.acts_for(user, carrier_id))
   claim if succeeds {
-    are_the_lines(db, result.period.month, result.lines, trailer => db.owner(trailer) == carrier_id)
+    are_the_lines(
+      db,
+      result.period.month,
+      result.lines,
+      (trailer, night) => db.belongs_to(trailer, night, carrier_id),
+    )
   }
 
   claim if succeeds { is_total(result.total, result.lines) }
@@ -58,12 +64,12 @@ export query statement(
 
   carrier = db.carrier_name(user, carrier_id)
   period = period_of(db, now, month)
-  var lines = lines_of(db, user, db.ledger(user), period.month)
+  var lines = lines_of(db, user, period.month)
   lines.retain(line => line.carrier_id == carrier_id)
   Statement { carrier, period, total: total_of(lines), lines }
 }
 
-// `carrier_id` is none for the trailers that haven't been assigned.
+// `carrier_id` is none for the stays that haven't been assigned.
 pub data Balance { carrier_id: Text?, carrier: Text, charges: Charges }
 
 pub Balance is fields.Fields
@@ -74,7 +80,7 @@ export query overview(user: User, db: State, now: Now, month: YearMonth?) -> Ove
   claim succeeds == (user.role == Role.manager.rank())
   claim if succeeds and db.has_every_owner() {
     any lines: List<Line> {
-      are_the_lines(db, result.period.month, lines, _ => true)
+      are_the_lines(db, result.period.month, lines, (_, _) => true)
         and is_total(result.total, lines)
         and are_the_balances(result.balances, lines)
     }
@@ -89,9 +95,9 @@ export query overview(user: User, db: State, now: Now, month: YearMonth?) -> Ove
 
   state.permit(user, :manage)
   period = period_of(db, now, month)
-  lines = lines_of(db, user, db.ledger(user), period.month)
+  lines = lines_of(db, user, period.month)
   balances = balances_of(carriers.visible_to(db, user), lines)
-  prove are_the_lines(db, period.month, lines, _ => true)
+  prove are_the_lines(db, period.month, lines, (_, _) => true)
   prove if db.has_every_owner() { are_the_balances(balances, lines) }
   proof balances_add_up(balances, lines)
   Overview { period, balances, total: total_of(lines) }

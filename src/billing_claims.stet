@@ -1,20 +1,24 @@
 // What it means for a bill to be right, going by the saved lists and prices.
 part of billing
 
-// The lines have each night of the month that these trailers are billed for, once, and no other.
+// The lines have each of these nights that's billed in the month, once, and no other.
 spec fn are_the_lines(
   db: State,
   month: YearMonth,
   lines: [Line],
-  is_included: fn(Str) -> Bool,
+  is_included: fn(Str, Date) -> Bool,
 ) -> Bool {
   (every line in lines {
-    is_right(db, line) and is_in(month, line) and is_included(line.number)
+    is_right(db, line) and is_in(month, line) and has_only(line, is_included)
   })
     and have_no_night_twice(lines)
-    and every trailer: Text {
-      if is_included(trailer) { have_every_night(db, month, trailer, lines) }
-    }
+    and every trailer: Text { have_every_night(db, month, trailer, lines, is_included) }
+}
+
+spec fn has_only(line: Line, is_included: fn(Str, Date) -> Bool) -> Bool {
+  every night: Date {
+    if line.first <= night <= line.last { is_included(line.number, night) }
+  }
 }
 
 // No night falls between two months' bills, or is on both.
@@ -22,16 +26,17 @@ pub proof fn a_night_is_in_one_month(night: Date, month: YearMonth) {
   claim (month.first_day() <= night <= month.last_day()) == (month == night.year_month())
 }
 
-// The line is for one trailer's billed nights in a row, and names its carrier.
+// The line is for one trailer's billed nights in a row, and names their carrier.
 // It counts and prices the two kinds of night separately.
 spec fn is_right(db: State, line: Line) -> Bool {
   opaque
 
   Line { number, carrier_id, first, last, charges } = line
-  carrier_id == db.owner(number)
-    and first <= last
+  first <= last
     and (every night: Date {
-      if first <= night <= last { db.billed_as(number, night) is not none }
+      if first <= night <= last {
+        db.billed_as(number, night) is not none and db.has_owner(number, night, carrier_id)
+      }
     })
     and charges.tally.witnessed == nights_of(db, number, first, last, :witnessed).size
     and charges.tally.inferred == nights_of(db, number, first, last, :inferred).size
@@ -54,9 +59,17 @@ spec fn calendar(first: Date, last: Date) -> List<Date> {
   range_list(first.day_number(), last.day_number() + 1).map(day => time.date_of_epoch_day(day))
 }
 
-spec fn have_every_night(db: State, month: YearMonth, trailer: Str, lines: [Line]) -> Bool {
+spec fn have_every_night(
+  db: State,
+  month: YearMonth,
+  trailer: Str,
+  lines: [Line],
+  is_included: fn(Str, Date) -> Bool,
+) -> Bool {
   every night: Date {
-    if month.first_day() <= night <= month.last_day() and db.billed_as(trailer, night) is not none {
+    if month.first_day() <= night <= month.last_day()
+        and db.billed_as(trailer, night) is not none
+        and is_included(trailer, night) {
       any line in lines { line.number == trailer and line.first <= night <= line.last }
     }
   }

@@ -2,25 +2,31 @@
 part of billing
 
 // A line for each stay that the user may see.
-fn lines_of(db: State, user: User, ledger: Ledger, month: YearMonth) -> List<Line> {
-  proved require db.is_ledger_for(user, ledger) and state.is_allowed(user, :see_stays)
+fn lines_of(db: State, user: User, month: YearMonth) -> List<Line> {
+  proved require state.is_allowed(user, :see_stays)
   claim succeeds
   claim if succeeds {
-    are_the_lines(db, month, result, trailer => db.is_shown_to(user, trailer))
+    are_the_lines(db, month, result, (trailer, night) => db.is_shown_to(user, trailer, night))
   }
 
+  (ledger, owned) = db.ledger(user)
   (first, last, prices) = (month.first_day(), month.last_day(), db.tariff())
   var lines = List<Line>()
   numbers = stays.trailers_between(ledger, first, last)
   for done, number in numbers {
     invariant every line in lines {
-      is_right(db, line) and is_in(month, line) and numbers[..done].has(line.number)
+      is_right(db, line)
+        and is_in(month, line)
+        and has_only(line, (it, night) => db.is_shown_to(user, it, night))
+        and numbers[..done].has(line.number)
     }
 
     invariant have_no_night_twice(lines)
-    invariant every trailer in numbers[..done] { have_every_night(db, month, trailer, lines) }
+    invariant every trailer in numbers[..done] {
+      have_every_night(db, month, trailer, lines, (it, night) => db.is_shown_to(user, it, night))
+    }
 
-    lines.append(lines_for(db, user, ledger, prices, month, number))
+    lines.append(lines_for(db, user, ledger, owned, prices, month, number))
   }
 
   lines
@@ -30,31 +36,45 @@ fn lines_for(
   db: State,
   user: User,
   ledger: Ledger,
+  owned: OwnedStays,
   prices: Tariff,
   month: YearMonth,
   number: Str,
 ) -> List<Line> {
-  proved require db.is_ledger_for(user, ledger) and db.is_shown_to(user, number)
+  proved require db.is_ledger_for(user, ledger) and db.are_stays_for(user, owned)
   proved require every night: Date { prices.price_on(night).units == db.price_for(night) }
   claim succeeds
   claim if succeeds {
     every line in result {
-      is_right(db, line) and is_in(month, line) and line.number == number
+      is_right(db, line)
+        and is_in(month, line)
+        and has_only(line, (it, night) => db.is_shown_to(user, it, night))
+        and line.number == number
     }
   }
 
   claim if succeeds {
-    have_no_night_twice(result) and have_every_night(db, month, number, result)
+    have_no_night_twice(result)
+      and have_every_night(
+        db,
+        month,
+        number,
+        result,
+        (it, night) => db.is_shown_to(user, it, night),
+      )
   }
 
   found = stays.of_trailer(ledger, number, month.first_day(), month.last_day())
-  carrier_id = db.owner_of(user, number)
-  found.map(stay => line_for(db, prices, number, carrier_id, stay))
+  found.map(stay => line_for(db, prices, number, owned.carrier_on(number, stay.first()), stay))
 }
 
 // `db` is only for the claims.
 fn line_for(db: State, prices: Tariff, number: Str, carrier_id: Text?, stay: Stay) -> Line {
-  proved require carrier_id == db.owner(number) and is_stay_of(db, number, stay)
+  proved require is_stay_of(db, number, stay)
+  proved require every night: Date {
+    if stay.first() <= night <= stay.last() { db.has_owner(number, night, carrier_id) }
+  }
+
   proved require every night: Date { prices.price_on(night).units == db.price_for(night) }
   claim is_right(db, result) and result.number == number
   claim result.first == stay.first() and result.last == stay.last()

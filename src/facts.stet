@@ -1,5 +1,6 @@
 // What the saved rows say, in the words of the brief. Claims are written with these, and no code
-// runs them. They share just `counts_as`, `are_alike` and the roles' ranks with the code.
+// runs them. They share just `counts_as`, `are_alike`, `record_on`, `Span.has` and the roles'
+// ranks with the code.
 part of state
 
 pub spec fn State.saved_list(self, night: Date, guard_id: Str) -> NightList? {
@@ -25,6 +26,11 @@ pub spec fn State.has_accepted_list(self, night: Date) -> Bool {
   }
 }
 
+pub spec fn State.is_latest_walk(self, night: Date) -> Bool {
+  @has_accepted_list(night)
+    and every later: Date { later <= night or not @has_accepted_list(later) }
+}
+
 // The trailer is on one of that night's accepted lists.
 pub spec fn State.was_seen(self, trailer: Str, night: Date) -> Bool {
   any guard_id: Text {
@@ -32,10 +38,6 @@ pub spec fn State.was_seen(self, trailer: Str, night: Date) -> Bool {
       and list.status == :accepted
       and list.vouches_for(trailer)
   }
-}
-
-pub spec fn State.has_sighting(self, trailer: Str) -> Bool {
-  any night: Date { @was_seen(trailer, night) }
 }
 
 // Like `was_seen`, but going by what the guards wrote.
@@ -65,11 +67,73 @@ pub spec fn State.billed_as(self, trailer: Str, night: Date) -> Evidence? {
   if @is_bridged(trailer, night) { :inferred } else { none }
 }
 
-// The ledger bills by that rule every trailer that the user may know of, and no other.
+// The trailer is billed for both nights, and for every night between them.
+pub spec fn State.are_one_stay(self, trailer: Str, one: Date, other: Date) -> Bool {
+  every night: Date {
+    if one <= night <= other or other <= night <= one { @billed_as(trailer, night) is not none }
+  }
+}
+
+// It has all the nights of one stay, and no others.
+pub spec fn State.is_stay(self, span: Span) -> Bool {
+  opaque
+
+  span.first <= span.last and every night: Date {
+    span.has(night) == @are_one_stay(span.number, span.first, night)
+  }
+}
+
+// The carrier that's recorded on a number's night, which needn't be a billed one.
+pub spec fn State.record(self, trailer: Str, night: Date) -> Text? {
+  ownership.record_on(try @assignments.row(trailer), night)
+}
+
+// The night is in a stay that has a record of this carrier, and none of any other.
+pub spec fn State.belongs_to(self, trailer: Str, night: Date, carrier_id: Str) -> Bool {
+  opaque
+
+  (any other: Date {
+    @are_one_stay(trailer, night, other) and @record(trailer, other) == carrier_id
+  })
+    and every other: Date {
+      if @are_one_stay(trailer, night, other) and @record(trailer, other) is some(id) {
+        id == carrier_id
+      }
+    }
+}
+
+// The night belongs to this carrier, or with none, to no carrier.
+pub spec fn State.has_owner(self, trailer: Str, night: Date, carrier_id: Text?) -> Bool {
+  every id: Text { @belongs_to(trailer, night, id) == (carrier_id == id) }
+}
+
+// The ledger bills by that rule every night that the user may know of, and no other.
 pub spec fn State.is_ledger_for(self, user: User, ledger: Ledger) -> Bool {
   every trailer: Text, night: Date {
     ledger.evidence(trailer, night)
-      == if @is_shown_to(user, trailer) { @billed_as(trailer, night) } else { none }
+      == if @is_shown_to(user, trailer, night) { @billed_as(trailer, night) } else { none }
+  }
+}
+
+// These are the stays that the user may know of and no others, each whole and with its carrier.
+pub spec fn State.are_stays_for(self, user: User, owned: OwnedStays) -> Bool {
+  (every number: Text {
+    every stay in owned.of(number) { stay.span.number == number and @is_stay_for(user, stay) }
+  })
+    and every trailer: Text, night: Date {
+      if @billed_as(trailer, night) is not none and @is_shown_to(user, trailer, night) {
+        any stay in owned.of(trailer) { stay.span.has(night) }
+      }
+    }
+}
+
+pub spec fn State.is_stay_for(self, user: User, stay: OwnedStay) -> Bool {
+  @is_stay(stay.span) and every night: Date {
+    if stay.span.has(night) {
+      @billed_as(stay.span.number, night) is not none
+        and @is_shown_to(user, stay.span.number, night)
+        and @has_owner(stay.span.number, night, stay.carrier_id)
+    }
   }
 }
 
@@ -103,12 +167,19 @@ pub spec fn State.is_whole_ledger(self, ledger: Ledger) -> Bool {
     }
 }
 
-// A manager may know of every trailer, and a carrier's people only of their company's.
-pub spec fn State.is_shown_to(self, user: User, trailer: Str) -> Bool {
+// A manager may know of every night, and a carrier's people only of those in their company's stays.
+pub spec fn State.is_shown_to(self, user: User, trailer: Str, night: Date) -> Bool {
   user.role == Role.manager.rank()
     or (user.role == Role.carrier.rank()
-      and @owners.row(trailer) is some(id)
-      and @employers.row(user.id) == id)
+      and @employers.row(user.id) is some(id)
+      and @belongs_to(trailer, night, id))
+}
+
+// The trailer has a sighting that the user may know of.
+pub spec fn State.has_sighting_for(self, user: User, trailer: Str) -> Bool {
+  any night: Date {
+    @was_seen(trailer, night) and @is_shown_to(user, trailer, night)
+  }
 }
 
 // What a night costs, in centavos. It's free until the manager has set the first price.
@@ -132,8 +203,6 @@ spec fn State.is_latest_change(self, from: Date, night: Date) -> Bool {
   }
 }
 
-pub spec fn State.owner(self, trailer: Str) -> Text? { @owners.row(trailer) }
-
 pub spec fn State.has_carrier(self, id: Str) -> Bool { @carriers.row(id) is not none }
 
 pub spec fn State.acts_for(self, user: User, carrier_id: Str) -> Bool {
@@ -144,7 +213,11 @@ pub spec fn State.acts_for(self, user: User, carrier_id: Str) -> Bool {
 // `State.invariants` keeps this true.
 pub spec fn State.has_every_owner(self) -> Bool {
   every trailer: Text {
-    if @owners.row(trailer) is some(id) { @has_carrier(id) }
+    if @assignments.row(trailer) is some(assignments) {
+      every assignment in assignments {
+        if assignment.carrier_id is some(id) { @has_carrier(id) }
+      }
+    }
   }
 }
 

@@ -18,14 +18,14 @@ spec fn keeps_the_evidence(before: State, after: State, user_id: Str) -> Bool {
   }
 }
 
-// Every trailer is billed for the same nights, at the same prices, to the same carrier.
+// Every trailer is billed for the same nights, at the same prices, with the same records.
 spec fn bills_the_same(before: State, after: State) -> Bool {
   opaque
 
   every trailer: Text, night: Date {
     after.billed_as(trailer, night) == before.billed_as(trailer, night)
       and after.price_for(night) == before.price_for(night)
-      and after.owner(trailer) == before.owner(trailer)
+      and after.record(trailer, night) == before.record(trailer, night)
   }
 }
 
@@ -46,26 +46,14 @@ proof fn same_lists_bill_the_same(before: State, after: State) {
 
 spec fn have_the_same_basis(before: State, after: State) -> Bool {
   identical(
-    (before.owners, before.prices, before.opening_price),
-    (after.owners, after.prices, after.opening_price),
+    (before.assignments, before.prices, before.opening_price),
+    (after.assignments, after.prices, after.opening_price),
   )
     and every night: Date, guard_id: Text {
       identical(before.saved_list(night, guard_id), after.saved_list(night, guard_id))
         or (before.saved_list(night, guard_id)?.status != :accepted
           and after.saved_list(night, guard_id)?.status != :accepted)
     }
-}
-
-// A number that has a carrier has a sighting, unless it already had none. Otherwise a trailer that
-// came later with that number would be shown to that carrier, whoever it belonged to.
-pub spec fn leaves_no_stray_owner(before: State, after: State) -> Bool {
-  opaque
-
-  every trailer: Text {
-    if after.owner(trailer) is not none and not after.has_sighting(trailer) {
-      before.owner(trailer) == after.owner(trailer) and not before.has_sighting(trailer)
-    }
-  }
 }
 
 // Once there's a first price, no night that anyone is billed for comes to cost more or less.

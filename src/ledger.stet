@@ -50,19 +50,22 @@ fn add_all(edit seen: Set<Text>, trailers: [Text]) {
   for trailer in trailers { seen.add(trailer) }
 }
 
-// The same walks, with just some of the trailers.
-pub fn Ledger.only(self, is_kept: fn(Str) -> Bool) -> Ledger {
+// The same walks, with just some of the sightings.
+pub fn Ledger.only(self, is_kept: fn(Str, Date) -> Bool) -> Ledger {
   // Every walk stays, even if it's left empty. Otherwise its night would be bridged, and billed.
   claim result.walks.size == @walks.size
   claim every i in 0..@walks.size {
     result.walks[i].night == @walks[i].night and every trailer: Text {
       result.walks[i].trailers.has(trailer)
-        == (@walks[i].trailers.has(trailer) and is_kept(trailer))
+        == (@walks[i].trailers.has(trailer) and is_kept(trailer, @walks[i].night))
     }
   }
 
   Ledger {
-    walks: @walks.map(walk => Walk { night: walk.night, trailers: subset(walk.trailers, is_kept) }),
+    walks: @walks.map(walk => Walk {
+      night: walk.night,
+      trailers: subset(walk.trailers, trailer => is_kept(trailer, walk.night)),
+    }),
   }
 }
 
@@ -96,30 +99,6 @@ pub fn Ledger.walk_before(self, night: Date) -> read Walk? { @walks.get(@count_b
 
 pub fn Ledger.walk_after(self, night: Date) -> read Walk? {
   @walks.get(@walks.partition_point(walk => walk.night <= night))
-}
-
-pub fn Ledger.has_sighting(self, trailer: Str) -> Bool {
-  claim result == any night: Date { @is_on_list(trailer, night) }
-
-  @walks.any(walk => walk.trailers.has(trailer))
-}
-
-// The night when each trailer was last seen.
-pub fn Ledger.last_sightings(self) -> Map<Text, Date> {
-  claim every trailer: Text {
-    result.has(trailer) == any night: Date { @is_on_list(trailer, night) }
-  }
-
-  var nights = Map<Text, Date>()
-  for done, walk in @walks {
-    invariant every trailer: Text {
-      nights.has(trailer) == any i in 0..done { @walks[i].trailers.has(trailer) }
-    }
-
-    for trailer in walk.trailers { nights[trailer] = walk.night }
-  }
-
-  nights
 }
 
 pub type Evidence = witnessed | inferred

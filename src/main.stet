@@ -23,6 +23,7 @@ claim never uses private_rows.read_as except [
   state.State.add_ruling,
   state.State.all_lists,
   state.State.ledger,
+  state.State.ledger_as_written,
   state.State.remove_rulings,
   state.State.rules,
 ]

@@ -1,24 +1,25 @@
 // Takes generated steps on the real server and on paper, and compares the screens after each one.
 import calls { Edit, ExportCall, Seen }
-import time { Date }
 import server/scenarios { TestClient, kill, start }
 import ./billing
 import ./main { play }
 import ./night_list { Verdict }
+import ./ownership { OwnedStay }
 import ./paper_yard { Carrier, Day, Guard, Number, PaperYard, Typo, days, first_price }
 import ./people { invited }
 import ./reviews { ListVersion, Review }
 import ./rounds { Sheet }
 import ./scene { Crew, february }
 import ./setup
+import ./spans { Span }
 import ./stays { Tally }
 import ./suspects { Suspect }
 import ./tariff { Pesos, Price, PriceChange }
 import ./timeline { Basis }
 import ./to_do
-import ./trailers { Ownership }
+import ./trailers
 import ./typos
-import ./yard
+import ./yard { Chart }
 
 type Numbers = List<Number> where it.size <= 3
 
@@ -73,6 +74,16 @@ fn Both.version(self, day: Day, guard: Guard) -> Seen<ListVersion> {
   Seen.of(ListVersion { night: february(day), guard_id, step_count: 0, effect: Tally {} })
 }
 
+// The stay that has this night on paper. If there's none, this is made up.
+fn Both.stay(self, number: Number, day: Day) -> OwnedStay {
+  nights = @paper.stay(number, day)
+  (first, last) = (february(nights.first() else day), february(nights.last() else day))
+  OwnedStay {
+    span: Span { number: number.text, first, last },
+    carrier_id: @id_of(@paper.owner(number, day)),
+  }
+}
+
 fn Both.take_step(edit self, step: Step) {
   match step {
     :hand_in(day, guard, numbers) => {
@@ -115,9 +126,14 @@ fn Both.take_step(edit self, step: Step) {
       @paper.undo(@paper.decisions()[at])
     }
     :assign(number, day, carrier) => {
-      was = Ownership { number: number.text, carrier_id: @id_of(@paper.owner(number, day)) }
+      was = @stay(number, day)
       is_allowed = @paper.assign(number, day, carrier)
-      expect_reply(@manager, Server.trailers.assign(Seen.of([was]), @id_of(carrier)), is_allowed)
+      assigning = Server.trailers.assign(Seen.of([was]), @id_of(carrier))
+      if is_allowed {
+        @manager.send(assigning)
+      } else {
+        expect @manager.send(assigning) fails e and e.code == "changed_elsewhere"
+      }
     }
     :change_price(day) => {
       pesos = 1000 * (day + 2)
@@ -174,35 +190,50 @@ fn Both.compare_bills(self, nights: [Day]) {
   }
 }
 
-// The client has to be shown the nights that are billed to these, and no others.
+// The client has to be shown the stays that are billed to these, and no others.
 fn Both.compare_stays(self, client: TestClient, payers: [Carrier?]) {
-  (trailers, chart) =
-    (client.send(Server.trailers.list()), client.send(Server.yard.chart(february(3))))
-  latest_walk = days.last_where(day => @paper.is_walked(day))
-  var listed = List<(Text, Date, Bool)>(), in_yard_count = 0
+  chart = client.send(Server.yard.chart(february(3)))
+  latest_walk = days.last_where(day => @paper.is_walked(day)).map(day => february(day))
+  var listed = List<OwnedStay>()
   for number in Number.all {
-    expected = days.map(day => @basis_for(payers, number, day))
-    rows = chart.rows.filter(row => row.number == number.text)
-    expect rows.sum(row => row.tally.inferred) == expected.count(basis => basis == :inferred)
-    expect rows.sum(row => row.tally.witnessed)
-      == expected.count(basis => basis is some(:witnessed | :corrected))
+    for payer in every_payer {
+      @compare_row(chart, number, payer, is_shown: payers.has(payer))
+    }
 
-    last = days.last_where(day => @basis_for(payers, number, day) is not none) else {
-      expect rows.is_empty()
+    billed = days.filter(day => @basis_for(payers, number, day) is not none)
+    stays = Set.of(billed.map(day => @stay(number, day))).keys()
+    latest = stays.last() else {
       expect client.send(Server.timeline.of_trailer(number.text)) fails e and e.kind is :not_found
       continue
     }
 
-    listed.push((number.text, february(last), latest_walk == last))
-    if latest_walk == last { in_yard_count += 1 }
-    stays = client.send(Server.timeline.of_trailer(number.text)).stays
-    stretches = stays.flat_map(stay => stay.stretches)
+    if payers == every_payer { listed.extend(stays) } else { listed.push(latest) }
+    timeline = client.send(Server.timeline.of_trailer(number.text))
+    expect scene.stay_of(timeline.trailer) == latest
+    expect timeline.stays.reversed().map(it => (it.first, it.last, copy it.carrier_id))
+      == stays.map(it => (it.span.first, it.span.last, copy it.carrier_id))
+    stretches = timeline.stays.flat_map(stay => stay.stretches)
     told = days.map(day => stretches.first_where(it => it.first <= february(day) <= it.last)?.basis)
-    expect told == expected
+    expect told == days.map(day => @basis_for(payers, number, day))
   }
 
-  expect trailers.map(it => (copy it.number, it.last_seen, it.is_in_yard)) == listed
-  expect chart.in_yard_count == in_yard_count
+  trailers = client.send(Server.trailers.list())
+  expect trailers.map(trailer => scene.stay_of(trailer)) == listed
+  expect trailers.all(trailer => trailer.is_in_yard == (trailer.last_seen == latest_walk))
+  expect chart.in_yard_count == listed.count(stay => stay.span.last == latest_walk)
+}
+
+fn Both.compare_row(self, chart: Chart, number: Number, payer: Carrier?, is_shown: Bool) {
+  rows = chart.rows.filter(row => row.number == number.text and row.carrier_id == @id_of(payer))
+  expected = days.map(day => @basis_for([payer], number, day))
+  expect rows.size == if is_shown and expected.any(basis => basis is not none) { 1 } else { 0 }
+  row = rows.first() else return
+  expect row.tally.inferred == expected.count(basis => basis == :inferred)
+  expect row.tally.witnessed == expected.count(basis => basis is some(:witnessed | :corrected))
+
+  latest_walk = days.last_where(day => @paper.is_walked(day)) else panic("a night is billed")
+  is_in_yard = @basis_for([payer], number, latest_walk) is not none
+  expect row.marks.count(mark => mark == :pending) == if is_in_yard { 3 - latest_walk } else { 0 }
 }
 
 fn Both.compare(self) {

@@ -6,12 +6,14 @@ import server/scenarios { TestClient, anonymous }
 import server/two_worlds
 import ./account { joined, signed_in }
 import ./main { play }
+import ./ownership { OwnedStay }
 import ./people { invited, Position }
 import ./rounds { Sheet }
 import ./scene { Crew, february, handing_in }
+import ./spans { Span }
 import ./suspects { Suspect }
 import ./timeline
-import ./trailers { Ownership }
+import ./trailers
 import ./typos
 import ./yard
 import ./billing
@@ -190,8 +192,10 @@ fn undo_the_decision(crew: Crew) {
   crew.manager.send(Server.typos.undo(crew.manager.send(Server.typos.decisions())[0]))
 }
 
+// The call that reassigns a stay of just February 20.
 fn moving_trailer(number: Str, from: Str, to: Text?) -> calls.ExportCall<()> {
-  Server.trailers.assign(Seen.of([Ownership { number, carrier_id: from }]), to)
+  span = Span { number, first: february(20), last: february(20) }
+  Server.trailers.assign(Seen.of([OwnedStay { span, carrier_id: from }]), to)
 }
 
 test "a carrier can't tell whose number was merged into theirs, even once that's undone"

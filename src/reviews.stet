@@ -11,7 +11,6 @@ import ./roles { Role }
 import ./state { database, State }
 import ./stays { Tally }
 import ./suspects { Suspect }
-import ./trailers
 
 pub data ListSummary {
   night: Date,
@@ -206,20 +205,11 @@ export mutation send_back(
       and state.is_step(old db, db, (seen.value.night, seen.value.guard_id), :returned, user.id)
   }
 
-  claim if succeeds { state.leaves_no_stray_owner(old db, db) }
-  claim if succeeds {
-    every trailer: Text {
-      db.owner(trailer) is none or db.owner(trailer) == (old db).owner(trailer)
-    }
-  }
-
   var list = unchanged_list(db, user, seen)
   if list.status is :returned | :withdrawn {
     fail calls.invalid("That list has already been {list.status.name}.")
   }
 
-  counted = list.counted()
   list.mark(:returned, user.id, tx.now, note: reason.trim())
   db.put_list(seen.value.night, seen.value.guard_id, list)
-  trailers.forget_unseen(edit db, user, counted)
 }

@@ -90,7 +90,11 @@ pub data OwnList { sheet: Sheet, status: Status?, history: List<HistoryLine> }
 
 export query one(user: User, db: State, now: Now, night: Date) -> OwnList {
   saved = list_for(db, user, now, night)
-  history = reviews.history_of(saved else NightList {}, id => Signature { name: account.name_of(db, id), email: none })
+  history = reviews.history_of(saved else NightList {}, id => Signature {
+    name: account.name_of(db, id),
+    email: none,
+  })
+
   OwnList { sheet: sheet_of(saved), status: saved?.status, history }
 }
 

@@ -9,7 +9,8 @@ pub State is saved_state.Stored {
 
   fn rules(before: State, after: State, edit tx: saved_state.Tx) {
     // A new table won't compile until it's listed here.
-    State { names, lists, carriers, employers, owners, opening_price, prices, clock } = after
+    State { names, lists, carriers, employers, assignments, owners, opening_price, prices, clock } =
+      after
     role = roles.with_rank(tx.role)
     is_manager = tx.role >= Role.manager.rank()
 
@@ -43,6 +44,7 @@ pub State is saved_state.Stored {
 
     office_is_unchanged = carriers.all_changes(before.carriers, (_, _, _) => false)
       and employers.all_changes(before.employers, (_, _, _) => false)
+      and assignments.all_changes(before.assignments, (_, _, _) => false)
       and owners.all_changes(before.owners, (_, _, _) => false)
       and prices.all_changes(before.prices, (_, _, _) => false)
       and opening_price == before.opening_price
@@ -63,7 +65,6 @@ pub State is saved_state.Stored {
     if not tx.skips_proof {
       proof billed_prices_stay(before, after)
       proved require charges_the_same(before, after)
-      proved require leaves_no_stray_owner(before, after)
       proved require keeps_the_evidence(before, after, tx.user_id)
       proof same_lists_bill_the_same(before, after)
       proved require is_manager or bills_the_same(before, after)
@@ -71,10 +72,16 @@ pub State is saved_state.Stored {
   }
 
   fn invariants(before: State, after: State, edit checks: saved_state.Checks) {
-    State { carriers, employers, owners, .. } = after
+    State { carriers, employers, assignments, owners, .. } = after
     carriers_exist = carriers.all_changes(before.carriers, (_, _, name) => name is not none)
       and employers.all_new_values(before.employers, id => id, id => carriers.has(id))
       and owners.all_new_values(before.owners, id => id, id => carriers.has(id))
+      and assignments.all_changes(before.assignments, (_, old_row, new_row) => {
+        (new_row else []).all(
+          it => it.carrier_id is not some(id) or carriers.has(id) or (old_row else []).has(it)
+        )
+      })
+
     kept_carriers = checks.keeps_rule("a carrier that's referred to exists", carriers_exist)
     proved require kept_carriers
     proved require if before.has_every_owner() and checks.have_passed() { after.has_every_owner() }

@@ -98,6 +98,10 @@ test "a manager can't change what a guard wrote" {
   expect not may_save("mia", list_by("gus"), marked(altered, each(Status.all), "mia"))
 }
 
+fn to(carrier_id: Str) -> List<Assignment> {
+  [Assignment { first: february(1), last: february(1), carrier_id }]
+}
+
 test "only a manager changes the yard's records" {
   var before = State {}
   before.carriers.put("norte", "Norte")
@@ -105,6 +109,7 @@ test "only a manager changes the yard's records" {
   may_edit = user_id == "mia"
   expect passes(before, user_id, db => db.carriers.put("norte", "Sur")) == may_edit
   expect passes(before, user_id, db => db.employers.put("cora", "norte")) == may_edit
+  expect passes(before, user_id, db => db.assignments.put("TX4821", to("norte"))) == may_edit
   expect passes(before, user_id, db => db.owners.put("TX4821", "norte")) == may_edit
   expect passes(before, user_id, db => db.prices.put(february(1), 350)) == may_edit
   expect passes(before, user_id, db => { db.opening_price = 350 }) == may_edit
@@ -116,6 +121,7 @@ test "a carrier that's referred to exists" {
   before.carriers.put("norte", "Norte")
   expect not passes(before, "mia", db => db.carriers.remove("norte"))
   expect not passes(before, "mia", db => db.employers.put("cora", "sur"))
+  expect not passes(before, "mia", db => db.assignments.put("TX4821", to("sur")))
 }
 
 fn merged_by(take list: NightList, by_id: Str, missing: Str = "TX4827") -> NightList {

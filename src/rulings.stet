@@ -104,19 +104,15 @@ spec fn keeps_sightings(before: State, after: State, except: Str) -> Bool {
   }
 }
 
-// Nothing about the lists has changed but rulings, as rules.stet allows, and no trailer has a new
-// carrier.
+// Nothing about the lists has changed but rulings, as rules.stet allows.
 pub spec fn is_revision(before: State, after: State, user_id: Str) -> Bool {
-  (every key: (Date, Text) {
+  every key: (Date, Text) {
     identical(after.lists.row(key), before.lists.row(key))
       or (only_rulings_differ(before, after, key)
         and before.saved_list(key.0, key.1) is some(saved)
         and after.saved_list(key.0, key.1) is some(list)
         and before.allows_rulings(key.0, saved, list, user_id))
-  })
-    and every trailer: Text {
-      after.owner(trailer) is none or after.owner(trailer) == before.owner(trailer)
-    }
+  }
 }
 
 spec fn only_rulings_differ(before: State, after: State, key: (Date, Text)) -> Bool {

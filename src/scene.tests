@@ -5,10 +5,14 @@ import time { Date }
 import server/scenarios { TestClient }
 import ./account { signed_in }
 import ./ledger { Ledger }
+import ./ownership { OwnedStay }
 import ./people { invited }
 import ./reviews { Review }
 import ./rounds { Sheet }
-import ./trailers { Ownership }
+import ./spans { Span }
+import ./tariff { Pesos }
+import ./trailers { Trailer }
+import ./billing
 import ./carriers
 
 // A night in the month that ends as each scene begins. Day 0 is January 31, and day 29 is March 1.
@@ -65,16 +69,47 @@ pub fn Crew.walk(self, first_day: Int, lists: [Str]) {
   }
 }
 
+// Has a list that was returned handed in with these numbers, and accepted.
+pub fn Crew.walk_again(self, day: Int, numbers: Str) {
+  was = @gus.send(Server.rounds.one(february(day))).sheet
+  sheet = Sheet { numbers, is_yard_empty: numbers.is_empty() }
+  _ = @gus.send(Server.rounds.hand_in(february(day), Edit.of(was, sheet)))
+  @accept(day)
+}
+
 // Adds a carrier, and returns someone who works for it, and its id.
 pub fn Crew.add_carrier(self, name: Str) -> (TestClient, Text) {
   id = @manager.send(Server.carriers.add(name))
   (invited(name.lower_ascii(), :carrier, id).0, id)
 }
 
-// Gives a carrier trailers that have none.
+pub fn stay_of(trailer: Trailer) -> OwnedStay {
+  span = Span { number: trailer.number, first: trailer.first_seen, last: trailer.last_seen }
+  OwnedStay { span, carrier_id: trailer.carrier_id }
+}
+
+// Every stay of these numbers, as the manager would pick them now.
+pub fn Crew.stays_of(self, numbers: [Str]) -> List<OwnedStay> {
+  listed = @manager.send(Server.trailers.list()).filter(it => numbers.has(it.number))
+  listed.map(stay_of)
+}
+
+// Gives a carrier every stay that these numbers have had so far.
 pub fn Crew.assign(self, numbers: [Str], carrier_id: Str) {
-  unowned = numbers.map(number => Ownership { number, carrier_id: none })
-  @manager.send(Server.trailers.assign(Seen.of(unowned), carrier_id))
+  @manager.send(Server.trailers.assign(Seen.of(@stays_of(numbers)), carrier_id))
+}
+
+// Gives a carrier the one stay that has this night.
+pub fn Crew.assign_stay(self, number: Str, day: Int, carrier_id: Text?) {
+  picked = @stays_of([number]).filter(stay => stay.span.has(february(day)))
+  expect picked.size == 1
+  @manager.send(Server.trailers.assign(Seen.of(picked), carrier_id))
+}
+
+// What February comes to for a carrier, or with none, for the unassigned stays.
+pub fn Crew.owed_by(self, carrier_id: Text?) -> Pesos {
+  balances = @manager.send(Server.billing.overview(february(1).year_month())).balances
+  balances.first_where(balance => balance.carrier_id == carrier_id)?.charges.amount else 0
 }
 
 // The rows of the screen's table, with " | " between the cells that have any text.

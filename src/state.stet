@@ -15,7 +15,9 @@ import server/saved_state
 import server/store
 import ./ledger { Evidence, Ledger }
 import ./night_list { FiledList, NightList, Ruling, Status }
+import ./ownership { Assignment, OwnedStay, OwnedStays }
 import ./roles { Role }
+import ./spans { Span }
 import ./suspects { Suspect }
 import ./tariff { Price, PriceChange, Tariff }
 import ./yard_clock { YardClock }
@@ -45,9 +47,12 @@ pub type State {
   lists: store.Table<(Date, Text), Private<NightList>, store.InMemory, ListIndexes> = store.Table(),
 
   // Even the keys of these tables are private, so other modules read them through access.stet.
-  carriers: store.Table<Text, CarrierName> = store.Table(),  // by id
-  employers: store.Table<Text, Text> = store.Table(),        // a carrier's id, by user id
-  owners: store.Table<Text, Text> = store.Table(),           // a carrier's id, by trailer number
+  carriers: store.Table<Text, CarrierName> = store.Table(),          // by id
+  employers: store.Table<Text, Text> = store.Table(),                // a carrier's id, by user id
+  assignments: store.Table<Text, List<Assignment>> = store.Table(),  // by trailer number, in order
+
+  // A carrier's id, by trailer number, as earlier releases saved it.
+  owners: store.Table<Text, Text> = store.Table(),
 
   pub opening_price: Price? = none,
   pub prices: store.Table<Date, Price> = store.Table(),  // later ones, by their first night
@@ -89,10 +94,27 @@ pub fn State.set_employer(edit self, user_id: Str, carrier_id: Text?) {
   @employers.put(user_id, id)
 }
 
-pub fn State.set_owner(edit self, trailer: Str, carrier_id: Text?) {
-  id = carrier_id else return @owners.remove(trailer)
-  if not @carriers.has(id) { fail calls.not_found("There's no such carrier.") }
-  @owners.put(trailer, id)
+// Records the carrier on each of the span's nights, or with none, clears them.
+pub fn State.assign(edit self, span: Span, carrier_id: Text?) {
+  claim succeeds == (carrier_id is not some(id) or (old self).has_carrier(id))
+  claim if succeeds {
+    every trailer: Text, night: Date {
+      @record(trailer, night)
+        == if trailer == span.number and span.has(night) {
+          carrier_id
+        } else {
+          (old self).record(trailer, night)
+        }
+    }
+  }
+
+  if carrier_id is some(id) and not @carriers.has(id) {
+    fail calls.not_found("There's no such carrier.")
+  }
+
+  var assignments = @assignments.get(span.number) else []
+  assignments.push(Assignment { first: span.first, last: span.last, carrier_id })
+  @assignments.put(span.number, assignments)
 }
 
 pub fn State.tariff(self) -> Tariff {

@@ -18,37 +18,49 @@ pub data Stretch { key first: Date, last: Date, basis: Basis }
 pub data StayStory {
   key first: Date,
   last: Date,
+  carrier_id: Text?,
+  carrier: Text,
   tally: Tally,
   stretches: List<Stretch>,
   gone_by: Date?,  // the next walk, if there has been one
 }
 
+// `trailer` is on the latest of the stays.
 pub data Timeline { trailer: Trailer, stays: List<StayStory> }
 
 const no_sightings = "There are no sightings of that trailer for you to see."
 
 export query of_trailer(user: User, db: State, number: Text) -> Timeline {
   claim if succeeds {
-    db.is_shown_to(user, number) and result.trailer.number == number
+    db.has_sighting_for(user, number) and result.trailer.number == number
+  }
+
+  // It has no night of anyone else's stay.
+  claim if succeeds {
+    db.is_shown_to(user, number, result.trailer.last_seen) and every stay in result.stays {
+      every night: Date {
+        if stay.first <= night <= stay.last { db.is_shown_to(user, number, night) }
+      }
+    }
   }
 
   // Someone else's trailer is refused in the same words as one that was never seen.
-  claim if user.role == Role.carrier.rank()
-      and not (db.is_shown_to(user, number) and db.has_sighting(number)) {
+  claim if user.role == Role.carrier.rank() and not db.has_sighting_for(user, number) {
     fails calls.CallError(e) and e.kind == :not_found and e.message == no_sightings
   }
 
-  ledger = db.ledger(user)
-  first = ledger.walks.first_where(walk => walk.trailers.has(number))?.night
-    else fail calls.not_found(no_sightings)
-  last = ledger.walks.last_where(walk => walk.trailers.has(number))?.night else first
-  as_written = db.ledger(user, with_merges: false)
-  latest_first = stays.of_trailer(ledger, number, first, last).reversed()
+  (ledger, owned) = db.ledger(user)
+  latest = owned.latest(number) else fail calls.not_found(no_sightings)
+  first = owned.of(number)[0].span.first
+  as_written = db.ledger_as_written(user, owned)
+  latest_first = stays.of_trailer(ledger, number, first, latest.span.last).reversed()
   Timeline {
-    trailer: trailers.describe(db, user, ledger, number, last),
+    trailer: trailers.describe(db, user, ledger, latest),
     stays: latest_first.map(stay => StayStory {
       first: stay.first(),
       last: stay.last(),
+      carrier_id: owned.carrier_on(number, stay.first()),
+      carrier: trailers.carrier_name_of(db, user, owned.carrier_on(number, stay.first())),
       tally: Tally.of([stay]),
       stretches: stretches_of(stay, as_written, number),
       gone_by: ledger.walk_after(stay.last())?.night,

@@ -12,7 +12,7 @@ export query counts(user: User, db: State) -> ToDo {
   ToDo {
     lists: lists.count(filed => filed.list.status == :waiting),
     typos: typos.open_suspects(lists, ledger).size,
-    unassigned: ledger.last_sightings().count((number, _) => db.owner_of(user, number) is none),
+    unassigned: db.owned_stays(user, ledger).all().count(stay => stay.carrier_id is none),
     needs_price: db.opening_price is none,
   }
 }

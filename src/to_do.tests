@@ -14,8 +14,8 @@ test "the manager is reminded of what's waiting, as it changes" with scenarios, 
     wait(5s)
     expect tab.texts(css("nav .count")) == ["2", "1"]
     expect tab.texts(css(".reminders a"))
-      == ["Set the price of a night", "Review 2 lists", "Decide on 1 typo", "Assign 3 trailers"]
-    tab.click("Assign 3 trailers")
+      == ["Set the price of a night", "Review 2 lists", "Decide on 1 typo", "Assign 3 stays"]
+    tab.click("Assign 3 stays")
     expect rows(tab).size == 3
   })
 }

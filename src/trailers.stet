@@ -1,17 +1,20 @@
-// The trailers that have been seen in the yard, and whose they are.
+// The trailers that have been seen in the yard, and whose each stay is.
 import calls { Seen }
 import fields
 import time { Date }
 import server/backend { User }
-import ../share/trailer_number { TrailerNumber }
 import ./ledger { Ledger }
+import ./ownership { OwnedStay }
 import ./roles { Role }
+import ./spans { Span }
 import ./state { State }
 
+// A trailer, on one of its stays.
 pub data Trailer {
   number: Text,
   carrier_id: Text?,
   carrier: Text,
+  first_seen: Date,
   last_seen: Date,
   is_in_yard: Bool,  // whether the latest walk saw it
 }
@@ -20,88 +23,89 @@ pub Trailer is fields.Fields
 
 pub const no_carrier = "No carrier yet"
 
-pub fn carrier_name_of(db: State, user: User, number: Str) -> Text {
-  id = db.owner_of(user, number) else return no_carrier
+pub fn carrier_name_of(db: State, user: User, carrier_id: Text?) -> Text {
+  id = carrier_id else return no_carrier
   db.carrier_name(user, id)
 }
 
-pub fn describe(db: State, user: User, ledger: Ledger, number: Str, last_seen: Date) -> Trailer {
+pub fn describe(db: State, user: User, ledger: Ledger, stay: OwnedStay) -> Trailer {
   Trailer {
-    number,
-    carrier_id: db.owner_of(user, number),
-    carrier: carrier_name_of(db, user, number),
-    last_seen,
-    is_in_yard: ledger.walks.last()?.night == last_seen,
+    number: stay.span.number,
+    carrier_id: stay.carrier_id,
+    carrier: carrier_name_of(db, user, stay.carrier_id),
+    first_seen: stay.span.first,
+    last_seen: stay.span.last,
+    is_in_yard: ledger.walks.last()?.night == stay.span.last,
   }
 }
 
+spec fn Trailer.stay(self) -> OwnedStay {
+  OwnedStay {
+    span: Span { number: @number, first: @first_seen, last: @last_seen },
+    carrier_id: @carrier_id,
+  }
+}
+
+// A manager is given every stay, to pick from. A carrier is given each of their trailers once, on
+// its latest stay that's theirs.
 export query list(user: User, db: State) -> List<Trailer> {
   claim if db.has_every_owner() {
     succeeds == (user.role == Role.manager.rank() or user.role == Role.carrier.rank())
   }
 
   claim if succeeds {
-    every number: Text {
-      (any trailer in result { trailer.number == number })
-        == (db.is_shown_to(user, number) and db.has_sighting(number))
+    every trailer in result {
+      db.is_stay_for(user, trailer.stay())
+        and trailer.is_in_yard == db.is_latest_walk(trailer.last_seen)
     }
   }
 
+  // No sighting that the user may know of is left out, but for one on a carrier's earlier stay.
   claim if succeeds {
-    every trailer in result { trailer.carrier_id == db.owner(trailer.number) }
-  }
-
-  ledger = db.ledger(user)
-  trailers =
-    ledger.last_sightings().map((number, night) => describe(db, user, ledger, number, night))
-  trailers.sorted_by(trailer => trailer.number)
-}
-
-pub data Ownership { number: TrailerNumber, carrier_id: Text? }
-
-// Gives trailers to a carrier, or with none, takes them from theirs. `seen` has whose they were
-// when the manager picked them.
-export mutation assign(user: User, edit db: State, seen: Seen<List<Ownership>>, carrier_id: Text?) {
-  state.permit(user, :manage)
-  numbers = seen.value.map(ownership => ownership.number)
-  current = numbers.map(number => Ownership { number, carrier_id: db.owner_of(user, number) })
-  seen.check_unchanged(current, "Someone has just assigned one of those trailers. Pick them again.")
-  ledger = db.ledger(user)
-  for number in numbers {
-    if carrier_id is not none and not ledger.has_sighting(number) {
-      fail calls.invalid("{number} isn't on any accepted list now. Pick the trailers again.")
-    }
-
-    db.set_owner(number, carrier_id)
-  }
-}
-
-// Takes the carrier from any of these numbers that no longer has a sighting. It was probably a
-// typo, and a real trailer that came with that number might be someone else's.
-pub fn forget_unseen(edit db: State, user: User, numbers: [Text]) {
-  proved require user.role == Role.manager.rank()
-  claim succeeds
-  claim every trailer: Text {
-    db.owner(trailer)
-      == if numbers.has(trailer) and not (old db).has_sighting(trailer) {
-        none
-      } else {
-        (old db).owner(trailer)
+    every number: Text, night: Date {
+      if db.was_seen(number, night) and db.is_shown_to(user, number, night) {
+        any trailer in result {
+          trailer.number == number
+            and night <= trailer.last_seen
+            and (trailer.first_seen <= night or user.role != Role.manager.rank())
+        }
       }
+    }
   }
 
-  ledger = db.ledger(user)
-  prove every trailer: Text { ledger.has_sighting(trailer) == db.has_sighting(trailer) }
-  for done, number in numbers {
-    invariant every trailer: Text {
-      db.owner(trailer)
-        == if numbers[..done].has(trailer) and not (old db).has_sighting(trailer) {
-          none
+  (ledger, owned) = db.ledger(user)
+  listed = if state.is_allowed(user, :manage) { owned.all() } else { owned.latest_of_each() }
+  listed.map(stay => describe(db, user, ledger, stay)).sorted_by(trailer => trailer.number)
+}
+
+const pick_again = "One of those stays has changed since you picked it. Pick them again."
+
+// Gives stays to a carrier, or with none, takes them from theirs. `seen` has them as they were when
+// the manager picked them.
+export mutation assign(user: User, edit db: State, seen: Seen<List<OwnedStay>>, carrier_id: Text?) {
+  claim if succeeds {
+    user.role == Role.manager.rank()
+      and every stay in seen.value { (old db).is_stay_for(user, stay) }
+  }
+
+  // It records the carrier on every night of those stays, and changes no other record.
+  claim if succeeds {
+    every trailer: Text, night: Date {
+      db.record(trailer, night)
+        == if is_picked(seen.value, trailer, night) {
+          carrier_id
         } else {
-          (old db).owner(trailer)
+          (old db).record(trailer, night)
         }
     }
-
-    if not ledger.has_sighting(number) { db.set_owner(number, none) }
   }
+
+  state.permit(user, :manage)
+  (_, owned) = db.ledger(user)
+  seen.check_unchanged(seen.value.filter(stay => owned.of(stay.span.number).has(stay)), pick_again)
+  for stay in seen.value { db.assign(stay.span, carrier_id) }
+}
+
+spec fn is_picked(picked: [OwnedStay], trailer: Str, night: Date) -> Bool {
+  any stay in picked { stay.span.number == trailer and stay.span.has(night) }
 }

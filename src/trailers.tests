@@ -29,16 +29,15 @@ test "a trailer is only assigned by a manager, to a real carrier, from a current
     crew = Crew()
     ((norte, norte_id), (_, bravo_id)) = (crew.add_carrier("Norte"), crew.add_carrier("Bravo"))
     crew.walk(1, ["AA"])
-    taking =
-      Server.trailers.assign(Seen.of([Ownership { number: "AA", carrier_id: none }]), norte_id)
+    taking = Server.trailers.assign(Seen.of(crew.stays_of(["AA"])), norte_id)
     expect norte.send(taking) fails e and e.kind is :forbidden
     expect crew.assign(["AA"], "nobody") fails e and e.message == "There's no such carrier."
     crew.assign(["AA"], bravo_id)
-    expect crew.manager.send(taking) fails e and e.message.contains("Someone has just assigned")
+    expect crew.manager.send(taking) fails e and e.message == pick_again
   })
 }
 
-test "a number loses its carrier when its only sighting is returned" {
+test "a later stay doesn't get the carrier of one whose only sighting was returned" {
   play(() => {
     crew = Crew()
     (norte, norte_id) = crew.add_carrier("Norte")
@@ -50,13 +49,14 @@ test "a number loses its carrier when its only sighting is returned" {
   })
 }
 
-test "a number can't be assigned once it has no sighting, as from an old screen" {
+test "a stay can't be assigned once it has no sighting, as from an old screen" {
   play(() => {
     crew = Crew()
     (norte, norte_id) = crew.add_carrier("Norte")
     crew.walk(1, ["AA", "AA, BB"])
+    assigning = Server.trailers.assign(Seen.of(crew.stays_of(["BB"])), norte_id)
     crew.send_back(2)
-    expect crew.assign(["AA", "BB"], norte_id) fails e and e.message.starts_with("BB isn't on any")
+    expect crew.manager.send(assigning) fails e and e.message == pick_again
     crew.walk(9, ["BB"])
     expect numbers_shown_to(norte).is_empty()
   })
@@ -88,11 +88,11 @@ test "the manager assigns several trailers, and their carrier sees them at once"
 
     office.click("Select AA")
     office.click("Select BB")
-    office.click("Assign 2 trailers…")
+    office.click("Assign 2 stays…")
     office.type("Belongs to", norte_id)
     office.click("Assign")
     office.click("Only unassigned")
-    expect rows(office) == ["CC | No carrier yet | In the yard | Feb 2, 2027"]
+    expect rows(office) == ["CC | No carrier yet | In the yard | Feb 2, 2027 | Feb 2, 2027"]
     scenarios.wait(5s)
     expect rows(tab) == ["BB | In the yard | Feb 2, 2027", "AA | Gone | Feb 1, 2027"]
   })

@@ -6,6 +6,7 @@ import server/backend { Tx, User }
 import ./account
 import ./ledger { Ledger }
 import ./night_list { FiledList, NightList, Ruling, Verdict }
+import ./ownership { OwnedStays }
 import ./roles { Role }
 import ./state { State }
 import ./suspects { Suspect }
@@ -62,8 +63,14 @@ proof fn open_suspects_agree(db: State, lists: [FiledList], ledger: Ledger) {
   }
 }
 
-// What's known of one of a suspect's two numbers.
-pub data Candidate { number: Text, carrier: Text, sighting_count: Int, is_on_next_walk: Bool }
+// What's known of one of a suspect's two numbers. `carriers` are those of its stays on the three
+// walks.
+pub data Candidate {
+  number: Text,
+  carriers: List<Text>,
+  sighting_count: Int,
+  is_on_next_walk: Bool,
+}
 
 pub data Question {
   suspect: Suspect,
@@ -84,21 +91,35 @@ export query questions(user: User, db: State) -> List<Question> {
   lists = db.all_lists(user)
   ledger = night_list.to_ledger(lists)
   proof open_suspects_agree(db, lists, ledger)
-  open_suspects(lists, ledger).map(suspect => Question {
-    suspect,
-    previous_night: ledger.walk_before(suspect.night)?.night else panic("it was seen before"),
-    next_night: ledger.walk_after(suspect.night)?.night else panic("it was seen after"),
-    missing: candidate(db, user, ledger, suspect.missing, suspect.night),
-    written: candidate(db, user, ledger, suspect.written, suspect.night),
+  owned = db.owned_stays(user, ledger)
+  open_suspects(lists, ledger).map(suspect => {
+    previous_night = ledger.walk_before(suspect.night)?.night else panic("it was seen before")
+    next_night = ledger.walk_after(suspect.night)?.night else panic("it was seen after")
+    nights = [previous_night, suspect.night, next_night]
+    Question {
+      suspect,
+      previous_night,
+      next_night,
+      missing: candidate(db, user, ledger, owned, suspect.missing, nights),
+      written: candidate(db, user, ledger, owned, suspect.written, nights),
+    }
   })
 }
 
-fn candidate(db: State, user: User, ledger: Ledger, number: Str, night: Date) -> Candidate {
+fn candidate(
+  db: State,
+  user: User,
+  ledger: Ledger,
+  owned: OwnedStays,
+  number: Str,
+  nights: [Date; 3],
+) -> Candidate {
+  near = owned.of(number).filter(stay => nights.any(night => stay.span.has(night)))
   Candidate {
     number,
-    carrier: trailers.carrier_name_of(db, user, number),
+    carriers: Set.of(near.map(stay => trailers.carrier_name_of(db, user, stay.carrier_id))).keys(),
     sighting_count: ledger.walks.count(walk => walk.trailers.has(number)),
-    is_on_next_walk: ledger.walk_after(night) is some(next) and next.trailers.has(number),
+    is_on_next_walk: ledger.evidence(number, nights[2]) == :witnessed,
   }
 }
 
@@ -133,7 +154,6 @@ export mutation decide(
 ) {
   claim succeeds == (user.role == Role.manager.rank() and is_open(old db, suspect))
   claim if succeeds { state.is_revision(old db, db, user.id) }
-  claim if succeeds { state.leaves_no_stray_owner(old db, db) }
 
   // It saves the decision that the manager sent, on each list that awaited it, and no other.
   claim if succeeds {
@@ -172,7 +192,6 @@ export mutation decide(
   }
 
   db.add_ruling(suspect.night, guard_ids, ruling)
-  trailers.forget_unseen(edit db, user, [written])
   proof state.suspects_stay(old db, db, suspect.night)
 }
 
@@ -190,7 +209,6 @@ export mutation undo(user: User, edit db: State, decision: Decision) {
     == (user.role == Role.manager.rank()
       and any key: (Date, Text) { stands_on(old db, key, decision) })
   claim if succeeds { state.is_revision(old db, db, user.id) }
-  claim if succeeds { state.leaves_no_stray_owner(old db, db) }
 
   // It takes the decision from each list that had it, and changes no other ruling.
   claim if succeeds {
@@ -209,7 +227,6 @@ export mutation undo(user: User, edit db: State, decision: Decision) {
   }
 
   db.remove_rulings(guard_ids, decision.suspect)
-  trailers.forget_unseen(edit db, user, [decision.suspect.missing])
 }
 
 // This doesn't go by the manager's name, which they may have changed since it was shown.

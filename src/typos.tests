@@ -17,7 +17,7 @@ fn with_a_typo() -> Crew {
 }
 
 fn numbers(crew: Crew) -> List<Text> {
-  crew.manager.send(Server.trailers.list()).map(trailer => trailer.number)
+  Set.of(crew.manager.send(Server.trailers.list()).map(trailer => trailer.number)).keys()
 }
 
 fn open_count(crew: Crew) -> Int { crew.manager.send(Server.typos.questions()).size }
@@ -152,7 +152,7 @@ test "returning a list drops the decisions on it" {
   })
 }
 
-test "a number that was only ever a typo loses its carrier when it's merged" {
+test "a later stay doesn't get the carrier of a typo that was merged" {
   play(() => {
     crew = with_a_typo()
     (norte, norte_id) = crew.add_carrier("Norte")
@@ -163,7 +163,7 @@ test "a number that was only ever a typo loses its carrier when it's merged" {
   })
 }
 
-test "a number loses its carrier when a merge that was its last sighting is undone" {
+test "a later stay doesn't get the carrier of one whose last sighting was a merge that's undone" {
   play(() => {
     crew = with_a_typo()
     (norte, norte_id) = crew.add_carrier("Norte")

@@ -1,9 +1,11 @@
-// The chart of the yard, with a row for each trailer and a mark for each night.
+// The chart of the yard, with a row for each trailer and a mark for each night. A number has a row
+// for each carrier whose stays it has, and one for its unassigned stays.
 import calls
 import fields
 import time { Date }
 import server/backend { Now, User }
 import ./ledger { Evidence, Ledger }
+import ./ownership { OwnedStay }
 import ./roles { Role }
 import ./state { State }
 import ./stays { Tally }
@@ -31,6 +33,7 @@ spec fn Mark.evidence(self) -> Evidence? {
 
 pub data ChartRow {
   number: Text,
+  carrier_id: Text?,
   carrier: Text,
   marks: List<Mark>,
   questioned: List<Date>,  // the nights when it's half of a suspected typo
@@ -53,21 +56,31 @@ pub data Chart {
 export query chart(user: User, db: State, now: Now, through: Date?) -> Chart {
   claim if succeeds {
     every row in result.rows {
-      db.is_shown_to(user, row.number)
-        and (user.role == Role.manager.rank() or row.questioned.is_empty())
+      user.role == Role.manager.rank()
+        or (row.carrier_id is some(id)
+          and db.acts_for(user, id)
+          and row.questioned.is_empty()
+          and db.has_sighting_for(user, row.number))
     }
   }
 
-  // A night is marked as witnessed or inferred just when it's billed that way.
+  // A night is marked as witnessed or inferred just when it's billed that way, to the row's
+  // carrier.
   claim if succeeds {
     every row in result.rows {
       row.marks.size == result.nights.size and every i, mark in row.marks {
-        mark.evidence() == db.billed_as(row.number, result.nights[i].night)
+        night = result.nights[i].night
+        mark.evidence()
+          == if db.has_owner(row.number, night, row.carrier_id) {
+            db.billed_as(row.number, night)
+          } else {
+            none
+          }
       }
     }
   }
 
-  ledger = db.ledger(user)
+  (ledger, owned) = db.ledger(user)
   latest = db.clock.latest_night(now)
   last = if through is some(night) and night < latest { night } else { latest }
   first = last.plus_days(1 - chart_nights) else fail calls.not_found("The yard isn't that old.")
@@ -78,12 +91,23 @@ export query chart(user: User, db: State, now: Now, through: Date?) -> Chart {
     []
   }
 
-  rows = stays.trailers_between(ledger, first, last).map(number => ChartRow {
-    number,
-    carrier: trailers.carrier_name_of(db, user, number),
-    marks: nights.map(night => mark_of(ledger, number, night)),
-    questioned: questioned_nights(open, number),
-    tally: Tally.of(stays.of_trailer(ledger, number, first, last)),
+  rows = stays.trailers_between(ledger, first, last).flat_map(number => {
+    in_view = owned.of(number).filter(stay => stay.span.first <= last and first <= stay.span.last)
+    Set.of(in_view.map(stay => stay.carrier_id)).keys().map(carrier_id => {
+      theirs = in_view.filter(stay => stay.carrier_id == carrier_id)
+      marks = nights.map(night => mark_of(ledger, theirs, number, night))
+      ChartRow {
+        number,
+        carrier_id,
+        carrier: trailers.carrier_name_of(db, user, carrier_id),
+        questioned: questioned_nights(open, number),
+        tally: Tally {
+          witnessed: marks.count(mark => mark == :witnessed),
+          inferred: marks.count(mark => mark == :inferred),
+        },
+        marks,
+      }
+    })
   })
 
   Chart {
@@ -96,11 +120,22 @@ export query chart(user: User, db: State, now: Now, through: Date?) -> Chart {
   }
 }
 
-fn mark_of(ledger: Ledger, number: Str, night: Date) -> Mark {
-  claim result.evidence() == ledger.evidence(number, night)
+// `shown` are the number's stays that this row has.
+fn mark_of(ledger: Ledger, shown: [OwnedStay], number: Str, night: Date) -> Mark {
+  claim result.evidence()
+    == if any stay in shown { stay.span.has(night) } {
+      ledger.evidence(number, night)
+    } else {
+      none
+    }
 
-  if ledger.walks.last() is some(walk) and walk.night < night and walk.trailers.has(number) {
-    return :pending
+  if not shown.any(stay => stay.span.has(night)) {
+    latest = ledger.walks.last()?.night else return :unbilled
+    return if latest < night and shown.any(stay => stay.span.has(latest)) {
+      :pending
+    } else {
+      :unbilled
+    }
   }
 
   match ledger.evidence(number, night) {

@@ -81,7 +81,8 @@ def check_a_month():
     assert sum(float(total["amount"]) for total in totals) == (witnessed + inferred) * PRICE
 
     everyone = TRAILERS + 28 * TURNOVER
-    assert len(manager.timed("trailers/list")) == everyone
+    listed = manager.timed("trailers/list")
+    assert len(listed) == everyone
     assert manager.timed("to_do/counts")["unassigned"] == everyone
     assert manager.timed("yard/chart")["in_yard_count"] == TRAILERS
     review = manager.timed("reviews/one", night=nights[-1], guard_id=guard_id)
@@ -89,9 +90,9 @@ def check_a_month():
 
     # One carrier is given every trailer, and then owes all of it.
     carrier_id = manager.call("carriers/add", name="Norte")
-    for first in range(100_000, 100_000 + everyone, TURNOVER):
-        seen = [{"number": str(number)} for number in range(first, first + TURNOVER)]
-        manager.call("trailers/assign", seen=seen, carrier_id=carrier_id)
+    stays = [{"span": {"number": it["number"], "first": it["first_seen"], "last": it["last_seen"]}} for it in listed]
+    for start in range(0, everyone, TRAILERS):
+        manager.timed("trailers/assign", seen=stays[start:start + TRAILERS], carrier_id=carrier_id)
     assert totals == [manager.timed("billing/statement", carrier_id=carrier_id, month=month)["total"] for month in months]
 
 

@@ -1,30 +1,43 @@
-// Saying whose some trailers are.
+// Saying whose some stays are.
 import calls
 import widgets/dialog
 import ../../src/carriers
-import ../../src/trailers { Ownership, Trailer }
-import ./list_parts { Plates, trailer_count }
+import ../../src/ownership { OwnedStay }
+import ../../src/trailers
+import ./list_parts { stay_count }
+import ./night_parts { span_name }
 
-// `picked` has the trailers as they were when the manager chose them.
-pub view AssignDialog(picked: [Trailer], on.close) {
+// It's offered for an unassigned stay too, which may have records that disagree.
+const no_carrier = "none"
+
+// `picked` has the stays as they were when the manager chose them.
+pub view AssignDialog(picked: List<OwnedStay>, on.close) {
   live choices = Server.carriers.list()
-  live ownerships =
-    picked.map(trailer => Ownership { number: trailer.number, carrier_id: trailer.carrier_id })
-  live decision = calls.deciding_on(@ownerships)
-  live owned_count = picked.count(trailer => trailer.carrier_id is not none)
+  live decision = calls.deciding_on(picked)
+  live owned_count = picked.count(stay => stay.carrier_id is not none)
 
-  <dialog.Dialog aria-label="Assign trailers" on.close={on.close()}>
-    <form
-      on.submit={
-        await Server.trailers.assign(@decision.seen, form)
-        on.close()
-      }
-    >
-      <h2>"Assign {trailer_count(picked.size)}"</h2>
-      <Plates numbers={picked.map(trailer => trailer.number)}/>
+  fn assign(choice: Text) {
+    await Server.trailers.assign(
+      @decision.seen,
+      if choice == no_carrier { none } else { some(choice) },
+    )
+    await on.close()
+  }
+
+  <dialog.Dialog aria-label="Assign stays" on.close={on.close()}>
+    <form on.submit={await assign(form)}>
+      <h2>"Assign {stay_count(picked.size)}"</h2>
+      <ul class="plates">
+        for i, stay in picked key i {
+          <li class="plate">
+            "{stay.span.number} "
+            <small>{span_name(stay.span.first, stay.span.last, with_year: true)}</small>
+          </li>
+        }
+      </ul>
       if @owned_count > 0 {
         <p class="alert warning">
-          "{@owned_count.with_noun("trailer has", "trailers have")} a carrier already. Past stays will move to the new one too."
+          "{@owned_count.with_noun("stay has", "stays have")} a carrier already. Nights that are already billed will move too."
         </p>
       }
       if @choices is some(choices) {
@@ -33,11 +46,10 @@ pub view AssignDialog(picked: [Trailer], on.close) {
         }
         <label>
           "Belongs to"
-          <select name="carrier_id" required={@owned_count == 0}>
-            <option value="">
-              if @owned_count == 0 { "Choose…" } else { "No carrier" }
-            </option>
+          <select name="choice" required>
+            <option value="">"Choose…"</option>
             for carrier in choices { <option value={carrier.id}>{carrier.name}</option> }
+            <option value={no_carrier}>"No carrier"</option>
           </select>
         </label>
       }

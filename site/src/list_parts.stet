@@ -11,6 +11,8 @@ pub fn night_name(night: Date) -> Text {
 
 pub fn trailer_count(count: Int) -> Text { count.with_noun("trailer", "trailers") }
 
+pub fn stay_count(count: Int) -> Text { count.with_noun("stay", "stays") }
+
 pub view StatusBadge(status: Status) {
   <span
     class="badge"
@@ -48,7 +50,10 @@ pub view History(lines: [HistoryLine]) {
       for i, line in lines key i {
         <li>
           <div>
-            <p><Signed by={line.by}/>" {deed(line.status)} a list of {trailer_count(line.trailer_count)}"</p>
+            <p>
+              <Signed by={line.by}/>
+              " {deed(line.status)} a list of {trailer_count(line.trailer_count)}"
+            </p>
             if not line.note.is_blank() { <q>{line.note}</q> }
             <small>{locale.date_time(line.at)}</small>
           </div>

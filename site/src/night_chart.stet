@@ -12,7 +12,8 @@ pub view NightChart(chart: Chart, is_manager: Bool) {
     data_table.column("tally.witnessed", "Witnessed", cell_class: "tally-cell", searchable: false),
     data_table.column("tally.inferred", "Inferred", cell_class: "tally-cell", searchable: false),
   ]
-  live table = data_table.table(chart.rows, row => row.number, @columns)
+  live table =
+    data_table.table(chart.rows, row => "{row.number} {row.carrier_id else ""}", @columns)
   live names = chart.nights.map(it => night_name(it.night))
 
   <data_table.Toolbar table={@table}/>

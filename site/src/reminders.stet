@@ -1,7 +1,7 @@
 // Links to what's waiting for the manager.
 import icons { Icon }
 import ../../src/to_do
-import ./list_parts { trailer_count }
+import ./list_parts { stay_count }
 
 pub view Reminders() {
   live counts = Server.to_do.counts()
@@ -24,7 +24,7 @@ pub view Reminders() {
     }
     if waiting.unassigned > 0 {
       <a href="/trailers?unassigned=true">
-        <Icon name={icons.truck}/>"Assign {trailer_count(waiting.unassigned)}"
+        <Icon name={icons.truck}/>"Assign {stay_count(waiting.unassigned)}"
       </a>
     }
   </div>

@@ -2,8 +2,9 @@
 import locale
 import time { Date }
 import ../../src/account
+import ../../src/ownership { OwnedStay }
+import ../../src/spans { Span }
 import ../../src/timeline { StayStory, Stretch }
-import ../../src/trailers { Trailer }
 import ./assign_dialog { AssignDialog }
 import ./layout { Shell }
 import ./list_parts { night_name }
@@ -13,7 +14,12 @@ import ./trailers_screen { Whereabouts }
 view TimelineScreen(number: Text) at "/trailers/{number}" in Shell {
   live me = await Server.account.me()
   live found = await Server.timeline.of_trailer(number)
-  var picked: List<Trailer> = []
+  var picked: List<OwnedStay> = []
+
+  fn pick(stay: StayStory) {
+    span = Span { number, first: stay.first, last: stay.last }
+    @picked = [OwnedStay { span, carrier_id: stay.carrier_id }]
+  }
 
   <title>{number}</title>
   <header>
@@ -21,22 +27,29 @@ view TimelineScreen(number: Text) at "/trailers/{number}" in Shell {
       <h1 class="plate">{number}</h1>
       <p>"{@found.trailer.carrier} " <Whereabouts trailer={@found.trailer}/></p>
     </hgroup>
-    if @me.role is :manager {
-      <button on.click={@picked = [@found.trailer]}>"Assign…"</button>
-    }
   </header>
   <dl class="stats">
     <div><dt>"Stays"</dt><dd>"{@found.stays.size}"</dd></div>
     <TallyStats tally={total_of(@found.stays.map(stay => stay.tally))}/>
   </dl>
-  for stay in @found.stays { <StayCard stay={stay}/> }
+  for stay in @found.stays {
+    <StayCard stay={stay} is_manager={@me.role is :manager} on.pick={pick(stay)}/>
+  }
   if not @picked.is_empty() { <AssignDialog picked={@picked} on.close={@picked = []}/> }
 }
 
-view StayCard(stay: StayStory) {
+view StayCard(stay: StayStory, is_manager: Bool, on.pick) {
+  live name = span_name(stay.first, stay.last, with_year: true)
+
   <article class="card stack stay">
     <div class="row">
-      <h2>{span_name(stay.first, stay.last, with_year: true)}</h2>
+      <h2>{@name}</h2>
+      if is_manager {
+        <span class="owner" class.warning={stay.carrier_id is none}>{stay.carrier}</span>
+        <button class="small" aria-label="Assign the stay of {@name}" on.click={on.pick()}>
+          "Assign…"
+        </button>
+      }
       <strong class="end">{night_count(stay.tally.witnessed + stay.tally.inferred)}</strong>
     </div>
     <div class="days" aria-hidden="true">

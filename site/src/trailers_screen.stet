@@ -1,44 +1,49 @@
-// Every trailer that the user may see. The manager gives them to their carriers here.
+// A carrier's trailers, or for the manager every stay, which they give to their carriers here.
 import locale
 import extra/data_table { DataTable, FilterOption }
 import ../../src/account
+import ../../src/ownership { OwnedStay }
+import ../../src/spans { Span }
 import ../../src/trailers { Trailer }
 import ./assign_dialog { AssignDialog }
 import ./layout { Shell }
-import ./list_parts { trailer_count }
+import ./list_parts { stay_count }
 
 view TrailersScreen(edit unassigned: Bool = false) at "/trailers" in Shell {
   live me = await Server.account.me()
   live all = await Server.trailers.list()
   live is_manager = @me.role is :manager
-  live shown = @all.filter(trailer => not @unassigned or trailer.carrier_id is none)
+  var ticked: List<Trailer> = []
+  live shown = holding(@ticked, @all.filter(trailer => not @unassigned or trailer.carrier_id is none))
   live columns = [
     data_table.column("number", "Trailer"),
     data_table.column("carrier", "Carrier", filter: @is_manager, hidden: not @is_manager),
     data_table.column("is_in_yard", "Where", options: places),
+    data_table.column("first_seen", "First seen", hidden: not @is_manager),
     data_table.column("last_seen", "Last seen"),
   ]
-  live table = data_table.table(
-    @shown,
-    trailer => trailer.number,
-    @columns,
-    default_sort: "-last_seen",
-    selectable: @is_manager,
-  )
+  live table =
+    data_table.table(@shown, id_of, @columns, default_sort: "-last_seen", selectable: @is_manager)
   var picked: List<Trailer> = []
+
+  task hold_ticked {
+    restart on @table.selected
+
+    @ticked = @table.rows_when_selected()
+  }
 
   <title>"Trailers"</title>
   <hgroup>
     <h1>"Trailers"</h1>
     if @is_manager {
-      <p>"A carrier sees a trailer, and is billed for it, once you assign it to them."</p>
+      <p>"A carrier sees a stay, and is billed for it, once you assign it to them."</p>
     }
   </hgroup>
   <DataTable
     table={@table}
     label="All trailers"
     empty={
-      if @unassigned { "Every trailer has a carrier." } else { "No trailers have been seen yet." }
+      if @unassigned { "Every stay has a carrier." } else { "No trailers have been seen yet." }
     }
   >
     view filters() {
@@ -54,7 +59,7 @@ view TrailersScreen(edit unassigned: Bool = false) at "/trailers" in Shell {
           disabled={count == 0}
           on.click={@picked = @table.rows_when_selected()}
         >
-          if count == 0 { "Tick trailers to assign" } else { "Assign {trailer_count(count)}…" }
+          if count == 0 { "Tick stays to assign" } else { "Assign {stay_count(count)}…" }
         </button>
       }
     }
@@ -63,19 +68,36 @@ view TrailersScreen(edit unassigned: Bool = false) at "/trailers" in Shell {
         "number" => <a class="plate" href="/trailers/{trailer.number}">{trailer.number}</a>
         "carrier" => <span class.warning={trailer.carrier_id is none}>{trailer.carrier}</span>
         "is_in_yard" => <Whereabouts trailer={trailer}/>
+        "first_seen" => "{locale.date(trailer.first_seen)}"
         else => "{locale.date(trailer.last_seen)}"
       }
     }
   </DataTable>
   if not @picked.is_empty() {
     <AssignDialog
-      picked={@picked}
+      picked={@picked.map(stay_of)}
       on.close={
         @picked = []
         @table.clear_selection()
       }
     />
   }
+}
+
+fn id_of(trailer: Trailer) -> Text { "{trailer.number} {trailer.first_seen}" }
+
+// Ticked rows stay as they were. The table would drop one that has changed from its selection, and
+// the press would then go through for the rest.
+fn holding(ticked: [Trailer], current: [Trailer]) -> List<Trailer> {
+  var rows = Map<Text, Trailer>()
+  for trailer in current { rows[id_of(trailer)] = trailer }
+  for trailer in ticked { rows[id_of(trailer)] = trailer }
+  rows.values()
+}
+
+fn stay_of(trailer: Trailer) -> OwnedStay {
+  span = Span { number: trailer.number, first: trailer.first_seen, last: trailer.last_seen }
+  OwnedStay { span, carrier_id: trailer.carrier_id }
 }
 
 const places: List<FilterOption> = [

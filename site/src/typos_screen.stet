@@ -117,7 +117,7 @@ view Background(candidate: Candidate) {
   <p class="background">
     <span class="plate">{candidate.number}</span>
     <span class="muted">
-      " · seen on {candidate.sighting_count.with_noun("night", "nights")} · {candidate.carrier}"
+      " · seen on {candidate.sighting_count.with_noun("night", "nights")} · {candidate.carriers.join(", then ")}"
     </span>
   </p>
 }

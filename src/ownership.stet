@@ -1,0 +1,56 @@
+// Whose each stay is. Numbers repeat and trailers change hands, so a number has no carrier itself.
+import time { Date }
+import ./spans { Span }
+
+// A manager recorded this carrier on each of a number's nights from `first` through `last`, or with
+// none, cleared them. It's saved, and doesn't follow the stay as that grows, splits or goes.
+pub data Assignment { first: Date, last: Date, carrier_id: Text? }
+
+// Each of a number's assignments replaces what the earlier ones recorded on its nights.
+pub fn record_on(assignments: [Assignment], night: Date) -> Text? {
+  assignments.last_where(it => it.first <= night <= it.last)?.carrier_id
+}
+
+// A stay has a carrier when at least one of its nights has a record, and all its records agree.
+pub fn carrier_of(span: Span, assignments: [Assignment]) -> Text? {
+  claim every id: Text {
+    (result == id)
+      == ((any night: Date { span.has(night) and record_on(assignments, night) == id })
+        and every night: Date {
+          if span.has(night) and record_on(assignments, night) is some(other) { other == id }
+        })
+  }
+
+  records = span.first.through(span.last).filter_map(night => record_on(assignments, night))
+  id = try records.first()
+  if records.all(other => other == id) { id } else { none }
+}
+
+// `carrier_id` is none if the stay is unassigned.
+pub data OwnedStay { span: Span, carrier_id: Text? }
+
+// Each number's stays, in order.
+pub data OwnedStays { by_number: Map<Text, List<OwnedStay>> = Map() }
+
+pub fn OwnedStays.of(self, number: Str) -> [OwnedStay] {
+  found = @by_number.get(number) else return []
+  found
+}
+
+pub fn OwnedStays.on(self, number: Str, night: Date) -> read OwnedStay? {
+  @of(number).last_where(stay => stay.span.has(night))
+}
+
+pub fn OwnedStays.carrier_on(self, number: Str, night: Date) -> Text? {
+  @on(number, night)?.carrier_id
+}
+
+pub fn OwnedStays.all(self) -> List<OwnedStay> { @by_number.keys().flat_map(number => @of(number)) }
+
+pub fn OwnedStays.latest(self, number: Str) -> read OwnedStay? {
+  @of(number).max_by(stay => stay.span.last)
+}
+
+pub fn OwnedStays.latest_of_each(self) -> List<OwnedStay> {
+  @by_number.keys().filter_map(number => @latest(number))
+}

@@ -1,0 +1,223 @@
+// A carrier belongs to a stay, and not to a number.
+import calls { Seen }
+import tasks
+import test_tabs { css }
+import server/scenarios { TestClient }
+import ./billing
+import ./main { play }
+import ./people { invited }
+import ./scene { Crew, february, rows }
+import ./setup
+import ./stays { Tally }
+import ./timeline
+import ./to_do
+import ./trailers
+import ./yard { Mark }
+
+with scenarios
+
+// A night costs MX$350.
+data Border { crew: Crew, norte: TestClient, norte_id: Text, bravo: TestClient, bravo_id: Text }
+
+fn Border.new() -> Border {
+  crew = Crew()
+  crew.manager.send(Server.setup.set_opening_price(350))
+  ((norte, norte_id), (bravo, bravo_id)) = (crew.add_carrier("Norte"), crew.add_carrier("Bravo"))
+  Border { crew, norte, norte_id, bravo, bravo_id }
+}
+
+// What Norte owes, what Bravo does, and what's unassigned.
+fn Border.amounts(self) -> List<Text> {
+  nortes = @norte.send(Server.billing.statement(@norte_id, none)).total.amount
+  bravos = @bravo.send(Server.billing.statement(@bravo_id, none)).total.amount
+  expect (nortes, bravos) == (@crew.owed_by(@norte_id), @crew.owed_by(@bravo_id))
+  ["{nortes}", "{bravos}", "{@crew.owed_by(none)}"]
+}
+
+fn stays_shown_to(person: TestClient) -> List<Text> {
+  person.send(Server.trailers.list())
+    .map(it => "{it.number} {it.first_seen.day}-{it.last_seen.day} {it.carrier}")
+}
+
+fn sees_nothing(person: TestClient, number: Str) -> Bool {
+  person.send(Server.trailers.list()).is_empty()
+    and person.send(Server.yard.chart(none)).rows.is_empty()
+    and person.post_call(Server.timeline.of_trailer(number)).status() == 404
+}
+
+// Norte's 53012 has left, and another has come.
+fn with_a_second_53012() -> Border {
+  border = Border()
+  border.crew.walk(1, ["53012", "53012", "53012"])
+  border.crew.assign_stay("53012", 1, border.norte_id)
+  border.crew.walk(4, [""])
+  border.crew.walk(20, ["53012", "53012"])
+  border
+}
+
+fn all_that_norte_sees(border: Border) -> List<Text> {
+  [
+    border.norte.post_call(Server.trailers.list()).body,
+    border.norte.post_call(Server.yard.chart(none)).body,
+    border.norte.post_call(Server.timeline.of_trailer("53012")).body,
+    border.norte.post_call(Server.billing.statement(border.norte_id, none)).body,
+  ]
+}
+
+test "two carriers' trailers with one number are kept apart" {
+  play(() => {
+    border = with_a_second_53012()
+    Border { crew, norte, bravo, bravo_id, .. } = border
+    expect border.amounts() == ["1050.00", "0.00", "700.00"]
+    expect stays_shown_to(crew.manager) == ["53012 1-3 Norte", "53012 20-21 No carrier yet"]
+    expect crew.manager.send(Server.to_do.counts()).unassigned == 1
+
+    timeline = norte.send(Server.timeline.of_trailer("53012"))
+    expect timeline.stays.map(stay => (stay.first, stay.last)) == [(february(1), february(3))]
+    expect norte.send(Server.trailers.list()) == [timeline.trailer]
+    expect timeline.trailer.last_seen == february(3) and not timeline.trailer.is_in_yard
+    chart = norte.send(Server.yard.chart(none))
+    expect chart.rows.size == 1 and chart.in_yard_count == 0
+    expect chart.rows[0].marks
+      == List.filled_by(28, i => if i < 3 { Mark.witnessed } else { :unbilled })
+
+    seen_before = all_that_norte_sees(border)
+    crew.assign_stay("53012", 20, bravo_id)
+    expect border.amounts() == ["1050.00", "700.00", "0.00"]
+    expect stays_shown_to(bravo) == ["53012 20-21 Bravo"]
+    expect bravo.send(Server.timeline.of_trailer("53012")).stays.size == 1
+    expect bravo.send(Server.yard.chart(none)).rows[0].marks[..19].all(mark => mark == :unbilled)
+    expect all_that_norte_sees(border) == seen_before
+  })
+}
+
+// The list that parted Norte's stay from Bravo's has been returned.
+fn with_two_stays_joined() -> Border {
+  border = with_a_second_53012()
+  border.crew.assign_stay("53012", 20, border.bravo_id)
+  border.crew.send_back(4)
+  border
+}
+
+test "two carriers' stays that run into one are nobody's, until a list parts them again" {
+  play(() => {
+    border = with_two_stays_joined()
+    expect border.amounts() == ["0.00", "0.00", "7350.00"]
+    expect border.crew.manager.send(Server.timeline.of_trailer("53012")).stays.map(it => it.tally)
+      == [Tally { witnessed: 5, inferred: 16 }]
+    expect sees_nothing(border.norte, "53012") and sees_nothing(border.bravo, "53012")
+    border.crew.walk_again(4, "")
+    expect border.amounts() == ["1050.00", "700.00", "0.00"]
+  })
+}
+
+test "a stay keeps its carrier as it grows, but not a part that's cut off and has no record" {
+  play(() => {
+    border = Border()
+    Border { crew, norte, norte_id, .. } = border
+    crew.walk(1, ["53012"])
+    crew.assign_stay("53012", 1, norte_id)
+    crew.walk(2, ["53012", "?", "?", "53012"])
+    expect border.amounts() == ["1750.00", "0.00", "0.00"]
+    expect norte.send(Server.billing.statement(norte_id, none)).total.tally
+      == Tally { witnessed: 3, inferred: 2 }
+    crew.walk(3, [""])
+    expect border.amounts() == ["700.00", "0.00", "350.00"]
+    expect stays_shown_to(crew.manager) == ["53012 1-2 Norte", "53012 5-5 No carrier yet"]
+  })
+}
+
+test "an inferred night is recorded too, and a record in January counts in February" {
+  play(() => {
+    border = Border()
+    Border { crew, norte_id, .. } = border
+    crew.walk(-2, ["AA", "?", "AA"])
+    crew.assign_stay("AA", 0, norte_id)
+    for day in [-2, 0] { crew.send_back(day) }
+    crew.walk(-1, ["AA", "?", "AA"])
+    expect border.amounts() == ["350.00", "0.00", "0.00"]
+  })
+}
+
+test "of two managers who assign one stay at once, only one succeeds" {
+  play(() => {
+    (border, (mia, _)) = (with_a_second_53012(), invited("mia", :manager))
+    seen = Seen.of(border.crew.stays_of(["53012"]).filter(stay => stay.carrier_id is none))
+    simulate(only: [], () => {
+      replies = tasks.map_index(2, i => match i {
+        0 => border.crew.manager.post_call(Server.trailers.assign(seen, border.norte_id))
+        else => mia.post_call(Server.trailers.assign(seen, border.bravo_id))
+      })
+
+      expect replies.count(reply => reply.status() == 200) == 1
+      expect (border.crew.owed_by(border.bravo_id) == 700) == (replies[1].status() == 200)
+    })
+  })
+}
+
+// ## Through the page
+
+test "the manager gives one of a number's stays to a carrier, on its timeline" with test_tabs {
+  play(() => {
+    border = with_a_second_53012()
+    office = border.crew.manager.open_tab("/trailers/53012")
+    expect office.texts(css(".stay .owner")) == ["No carrier yet", "Norte"]
+    office.click("Assign the stay of Feb 20 – Feb 21, 2027")
+    expect office.texts(css("dialog li")) == ["53012 Feb 20 – Feb 21, 2027"]
+    office.type("Belongs to", border.bravo_id)
+    office.click("Assign")
+    expect office.texts(css(".stay .owner")) == ["Bravo", "Norte"]
+    office.click("Yard")
+    expect rows(office) == ["53012 | Bravo | 2 | 0", "53012 | Norte | 3 | 0"]
+
+    tab = border.norte.open_tab("/trailers")
+    expect rows(tab) == ["53012 | Gone | Feb 3, 2027"]
+    tab.click("Statement")
+    tab.click("Download")
+    expect tab.downloads()[0].text().lines()[1..] == ["53012,2027-02-01,2027-02-03,3,0,1050.00"]
+  })
+}
+
+test "No carrier clears a stay's records, even if they disagree" with test_tabs {
+  play(() => {
+    border = with_two_stays_joined()
+    office = border.crew.manager.open_tab("/trailers/53012")
+    office.click("Assign the stay of Feb 1 – Feb 21, 2027")
+    office.type("Belongs to", "none")
+    office.click("Assign")
+    border.crew.walk_again(4, "")
+    expect border.amounts() == ["0.00", "0.00", "1750.00"]
+  })
+}
+
+test "a press is refused whole if a ticked stay has changed, even one that has left the table"
+    with test_tabs {
+  play(() => {
+    border = Border()
+    Border { crew, norte_id, bravo_id, .. } = border
+    crew.walk(2, ["AA"])
+    crew.walk(3, ["AA, BB"])
+    crew.walk(4, ["BB"])
+    office = crew.manager.open_tab("/trailers?unassigned=true")
+    office.click("Select AA")
+    office.click("Select BB")
+    match each("first night", "last night", "carrier") {
+      "first night" => crew.walk(1, ["AA"])
+      "last night" => crew.walk(5, ["BB"])
+      else => crew.assign(["BB"], bravo_id)
+    }
+
+    scenarios.wait(5s)
+    office.click("Assign 2 stays…")
+    office.type("Belongs to", norte_id)
+    office.click("Assign")
+    expect office.has_text(css("body"), "Pick them again.") and crew.owed_by(norte_id) == 0
+
+    office.click("Cancel")
+    office.click("Select AA")
+    office.click("Assign 1 stay…")
+    office.type("Belongs to", norte_id)
+    office.click("Assign")
+    expect crew.stays_of(["AA"]).map(stay => stay.carrier_id) == [some(norte_id)]
+  })
+}
