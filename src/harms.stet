@@ -25,8 +25,14 @@ spec fn bills_the_same(before: State, after: State) -> Bool {
   every trailer: Text, night: Date {
     after.billed_as(trailer, night) == before.billed_as(trailer, night)
       and after.price_for(night) == before.price_for(night)
-      and after.record(trailer, night) == before.record(trailer, night)
+      and keeps_record(before, after, trailer, night)
   }
+}
+
+// The first start may also record the carrier that an earlier release gave the number.
+spec fn keeps_record(before: State, after: State, trailer: Str, night: Date) -> Bool {
+  after.record(trailer, night) == before.record(trailer, night)
+    or (before.owners.row(trailer) is some(id) and after.record(trailer, night) == id)
 }
 
 proof fn same_lists_bill_the_same(before: State, after: State) {
@@ -45,10 +51,8 @@ proof fn same_lists_bill_the_same(before: State, after: State) {
 }
 
 spec fn have_the_same_basis(before: State, after: State) -> Bool {
-  identical(
-    (before.assignments, before.prices, before.opening_price),
-    (after.assignments, after.prices, after.opening_price),
-  )
+  identical((before.prices, before.opening_price), (after.prices, after.opening_price))
+    and (every trailer: Text, night: Date { keeps_record(before, after, trailer, night) })
     and every night: Date, guard_id: Text {
       identical(before.saved_list(night, guard_id), after.saved_list(night, guard_id))
         or (before.saved_list(night, guard_id)?.status != :accepted

@@ -11,6 +11,7 @@ import server/config
 import server/earlier_pages
 import server/http
 import server/private_rows
+import server/rules
 import server/saved_state
 import ./people
 import ./routes
@@ -22,6 +23,7 @@ claim never uses private_rows.read_as except [
   state.open_list,
   state.State.add_ruling,
   state.State.all_lists,
+  state.State.carry_over_owners,
   state.State.ledger,
   state.State.ledger_as_written,
   state.State.remove_rulings,
@@ -49,6 +51,7 @@ fn main() {
     // After a deploy, a returning visitor then downloads only what has changed in the scripts.
     earlier_pages.remember(edit page, database.upload_folder().path)
     people.add_first_manager()
+    database.change(rules.no_caller(), (db, _) => db.carry_over_owners())
 
     // Up to four cores serve requests. They share what's provided above, and each has its own
     // copy of anything that's created inside this call (stet doc SERVICE.cores).

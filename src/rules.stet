@@ -42,10 +42,17 @@ pub State is saved_state.Stored {
     kept_nights = tx.keeps_rule("a list is for a night that has begun", nights_have_begun)
     proved require kept_nights
 
+    // So a number's records can be carried over just once, by the first start.
+    only_removed = owners.all_changes(before.owners, (_, _, new_row) => new_row is none)
+    kept_owners = tx.keeps_rule("no number is given a carrier for all time", only_removed)
+    proved require kept_owners
+
     office_is_unchanged = carriers.all_changes(before.carriers, (_, _, _) => false)
       and employers.all_changes(before.employers, (_, _, _) => false)
-      and assignments.all_changes(before.assignments, (_, _, _) => false)
-      and owners.all_changes(before.owners, (_, _, _) => false)
+      and assignments.all_changes(
+        before.assignments,
+        (number, _, _) => before.owners.has(number) and not owners.has(number),
+      )
       and prices.all_changes(before.prices, (_, _, _) => false)
       and opening_price == before.opening_price
       and clock == before.clock

@@ -110,10 +110,15 @@ test "only a manager changes the yard's records" {
   expect passes(before, user_id, db => db.carriers.put("norte", "Sur")) == may_edit
   expect passes(before, user_id, db => db.employers.put("cora", "norte")) == may_edit
   expect passes(before, user_id, db => db.assignments.put("TX4821", to("norte"))) == may_edit
-  expect passes(before, user_id, db => db.owners.put("TX4821", "norte")) == may_edit
   expect passes(before, user_id, db => db.prices.put(february(1), 350)) == may_edit
   expect passes(before, user_id, db => { db.opening_price = 350 }) == may_edit
   expect passes(before, user_id, db => { db.clock = :tijuana }) == may_edit
+}
+
+test "no number is given a carrier for all time" {
+  var before = State {}
+  before.carriers.put("norte", "Norte")
+  expect not passes(before, each("mia", "gus", "cora"), db => db.owners.put("TX4821", "norte"))
 }
 
 test "a carrier that's referred to exists" {

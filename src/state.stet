@@ -51,7 +51,7 @@ pub type State {
   employers: store.Table<Text, Text> = store.Table(),                // a carrier's id, by user id
   assignments: store.Table<Text, List<Assignment>> = store.Table(),  // by trailer number, in order
 
-  // A carrier's id, by trailer number, as earlier releases saved it.
+  // A carrier's id, by trailer number, as earlier releases saved it. A start empties it.
   owners: store.Table<Text, Text> = store.Table(),
 
   pub opening_price: Price? = none,
@@ -115,6 +115,29 @@ pub fn State.assign(edit self, span: Span, carrier_id: Text?) {
   var assignments = @assignments.get(span.number) else []
   assignments.push(Assignment { first: span.first, last: span.last, carrier_id })
   @assignments.put(span.number, assignments)
+}
+
+// Earlier releases gave a number one carrier for all time. Each stay so far keeps that one.
+pub fn State.carry_over_owners(edit self) {
+  claim if succeeds {
+    every trailer: Text, night: Date {
+      @owners.row(trailer) is none
+        and @record(trailer, night)
+          == if (old self).billed_as(trailer, night) is not none
+              and (old @owners).row(trailer) is some(id) {
+                some(id)
+              } else {
+                (old self).record(trailer, night)
+              }
+    }
+  }
+
+  if @owners.size() == 0 { return }
+  for span in spans.all_in(@whole_ledger()) {
+    if @owners.get(span.number) is some(id) { @assign(span, id) }
+  }
+
+  @owners.clear()
 }
 
 pub fn State.tariff(self) -> Tariff {

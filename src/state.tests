@@ -1,0 +1,73 @@
+// A yard that was saved when a number had one carrier for all time.
+import server/scenarios { kill, start, wait }
+import ./account { signed_in }
+import ./main { play_on }
+import ./billing
+import ./carriers
+import ./reviews
+import ./scene { Crew, february }
+
+// That release left these files after a scene. 53012 is Norte's, and is on the lists for February
+// 1, 2, 3, 20 and 21. The list for February 4 is empty, and a night costs MX$350.
+const first_log: [u8] = embed "old_yard/state.0"
+const second_log: [u8] = embed "old_yard/state.1"
+const log_end: [u8] = embed "old_yard/state.end"
+
+fn play_on_the_old_yard(scene: fn(Crew, Text)) {
+  files: [(Str, [u8])] = [
+    ("data/state.0", first_log),
+    ("data/state.1", second_log),
+    ("data/state.end", log_end),
+  ]
+  play_on(files, () => {
+    wait(48h)  // Scenes use the same idempotency keys, so that one's have to expire.
+    manager = signed_in("manager")
+    gus_id = manager.send(Server.reviews.all())[0].guard_id
+    scene(
+      Crew { gus: signed_in("gus"), gus_id, manager },
+      manager.send(Server.carriers.list())[0].id,
+    )
+  })
+}
+
+test "an old yard's stays keep their number's carrier, and later ones don't get it" with scenarios {
+  play_on_the_old_yard((crew, norte_id) => {
+    expect crew.stays_of(["53012"]).map(stay => stay.carrier_id) == [some(norte_id), some(norte_id)]
+    expect signed_in("norte")
+        .send(Server.billing.statement(norte_id, february(1).year_month())).total.amount
+      == 1750
+    crew.walk(22, ["", "53012"])
+    expect crew.owed_by(norte_id) == 1750 and crew.owed_by(none) == 350
+    kill()
+    start([])
+    expect crew.owed_by(norte_id) == 1750 and crew.owed_by(none) == 350
+  })
+}
+
+test "nor does a late list's stay between them, and a cleared one stays cleared" with scenarios {
+  play_on_the_old_yard((crew, norte_id) => {
+    crew.walk(10, ["53012", ""])
+    crew.assign_stay("53012", 1, none)
+    kill()
+    start([])
+    expect crew.stays_of(["53012"]).map(stay => stay.carrier_id) == [none, none, some(norte_id)]
+  })
+}
+
+test "each number's carrier is carried over to its own billed nights, and no others" {
+  var db = State {}
+  for id in ["norte", "bravo"] { db.carriers.put(id, id) }
+  db.put_list(february(1), "gus", NightList { numbers: ["AA", "BB", "CC"], status: :accepted })
+  db.put_list(february(3), "gus", NightList { numbers: ["AA"], status: :accepted })
+  db.put_list(february(4), "gus", NightList { numbers: ["AA", "DD"], status: :waiting })
+  for (number, id) in [("AA", "norte"), ("BB", "bravo"), ("DD", "bravo")] {
+    db.owners.put(number, id)
+  }
+
+  db.carry_over_owners()
+  expect db.owners.size() == 0
+    and db.assignments.all().to_list() == [
+      ("AA", [Assignment { first: february(1), last: february(3), carrier_id: "norte" }]),
+      ("BB", [Assignment { first: february(1), last: february(1), carrier_id: "bravo" }]),
+    ]
+}
