@@ -48,6 +48,7 @@ Who may see and do what:
 - A stay keeps its carrier as it grows, but a number that comes back after a walk missed it starts unassigned. A carrier's "Last seen" and "In the yard" go by their own stays alone.
 - When a yard that was saved by an earlier release is first opened, every stay so far is given its number's carrier, as if the manager had assigned it. That's the one exception to rule 11.
 - The manager's Trailers has a row for each stay, with its dates, and the reminder counts the unassigned ones. A press is refused whole if a picked stay's dates or carrier have changed since it was picked. A ticked row stays on the screen as it was until then.
+- An unassigned stay suggests the carrier of its number's latest earlier stay that has one. A suggestion by itself bills nothing and shows a carrier nothing. One press confirms those of all the ticked stays, and leaves the stays without one alone. It's also refused whole if a suggestion has changed.
 - On the manager's chart, a number has a row for each carrier whose stays it has, and one for its unassigned stays. A typo's question names the carriers of each number's stays on its three walks.
 - A merge covers one night's sighting, which then counts as witnessed. It settles the other look-alikes on the same list. One on another guard's list, or on a list that's accepted later, is still asked about.
 - Until a typo is decided, both numbers are billed just as they were written. A decision can be undone, and goes if its list is returned.

@@ -107,6 +107,21 @@ pub spec fn State.has_owner(self, trailer: Str, night: Date, carrier_id: Text?) 
   every id: Text { @belongs_to(trailer, night, id) == (carrier_id == id) }
 }
 
+// An unassigned stay suggests the carrier of its number's latest earlier night that has one.
+pub spec fn State.has_suggestion(self, stay: OwnedStay, carrier_id: Text?) -> Bool {
+  opaque
+
+  Span { number, first, .. } = stay.span
+  if stay.carrier_id is not none { return carrier_id is none }
+  id = carrier_id
+    else return every night: Date { night >= first or @has_owner(number, night, none) }
+  any latest: Date {
+    latest < first and @belongs_to(number, latest, id) and every night: Date {
+      if latest < night < first { @has_owner(number, night, none) }
+    }
+  }
+}
+
 // The ledger bills by that rule every night that the user may know of, and no other.
 pub spec fn State.is_ledger_for(self, user: User, ledger: Ledger) -> Bool {
   every trailer: Text, night: Date {

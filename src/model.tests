@@ -33,6 +33,7 @@ type Step =
   | answer(u8, Verdict)  // one of the open questions
   | undo(u8)
   | assign(Number, Day, Carrier?)
+  | confirm(Numbers)
   | change_price(Day)
   | restart
 
@@ -135,6 +136,10 @@ fn Both.take_step(edit self, step: Step) {
         expect @manager.send(assigning) fails e and e.code == "changed_elsewhere"
       }
     }
+    :confirm(numbers) => {
+      @manager.send(scene.confirming(@manager, numbers.map(number => number.text)))
+      @paper.confirm(numbers)
+    }
     :change_price(day) => {
       pesos = 1000 * (day + 2)
       change = PriceChange {
@@ -193,6 +198,7 @@ fn Both.compare_bills(self, nights: [Day]) {
 // The client has to be shown the stays that are billed to these, and no others.
 fn Both.compare_stays(self, client: TestClient, payers: [Carrier?]) {
   chart = client.send(Server.yard.chart(february(3)))
+  trailers = client.send(Server.trailers.list())
   latest_walk = days.last_where(day => @paper.is_walked(day)).map(day => february(day))
   var listed = List<OwnedStay>()
   for number in Number.all {
@@ -207,6 +213,13 @@ fn Both.compare_stays(self, client: TestClient, payers: [Carrier?]) {
       continue
     }
 
+    for day in billed {
+      row = trailers.first_where(
+        it => it.number == number.text and scene.stay_of(it).span.has(february(day))
+      )
+      expect row?.suggested_id == @id_of(@paper.suggestion(number, day))
+    }
+
     if payers == every_payer { listed.extend(stays) } else { listed.push(latest) }
     timeline = client.send(Server.timeline.of_trailer(number.text))
     expect scene.stay_of(timeline.trailer) == latest
@@ -217,7 +230,6 @@ fn Both.compare_stays(self, client: TestClient, payers: [Carrier?]) {
     expect told == days.map(day => @basis_for(payers, number, day))
   }
 
-  trailers = client.send(Server.trailers.list())
   expect trailers.map(trailer => scene.stay_of(trailer)) == listed
   expect trailers.all(trailer => trailer.is_in_yard == (trailer.last_seen == latest_walk))
   expect chart.in_yard_count == listed.count(stay => stay.span.last == latest_walk)
@@ -310,6 +322,23 @@ test "so it does whichever look-alikes a second guard hands in, before or after 
   numbers = [Number.a, :b, :c].filter(_ => each(true, false))
   (second, answer) = (Step.walk(1, :lupe, numbers), Step.answer(0, each(Verdict.all)))
   play_both(each([second, answer, answer], [answer, second, answer]))
+}
+
+// A number has two stays, which a returned list then joins and a late one parts again.
+test "so it does however a number's stays are assigned, joined and parted" (
+  payers: (Carrier?, Carrier?),
+  steps: Steps,
+) with scenarios {
+  set_time_limit(5m)
+  opening: List<Step> = [
+    :walk(0, :gus, [:a]),
+    :walk(3, :gus, [:c]),
+    :assign(:a, 0, payers.0),
+    :assign(:a, 2, payers.1),
+    :send_back(1, :gus),
+  ]
+
+  play_both(opening + steps + [:walk(1, :gus, []), :confirm([:a, :c])])
 }
 
 // ## Old screens

@@ -37,6 +37,8 @@ pub fn OwnedStays.of(self, number: Str) -> [OwnedStay] {
   found
 }
 
+pub fn OwnedStays.has(self, stay: OwnedStay) -> Bool { @of(stay.span.number).has(stay) }
+
 pub fn OwnedStays.on(self, number: Str, night: Date) -> read OwnedStay? {
   @of(number).last_where(stay => stay.span.has(night))
 }
@@ -53,4 +55,12 @@ pub fn OwnedStays.latest(self, number: Str) -> read OwnedStay? {
 
 pub fn OwnedStays.latest_of_each(self) -> List<OwnedStay> {
   @by_number.keys().filter_map(number => @latest(number))
+}
+
+// For an unassigned stay, the carrier of its number's latest earlier stay that has one.
+pub fn OwnedStays.suggestion_for(self, stay: OwnedStay) -> Text? {
+  if stay.carrier_id is not none { return none }
+  earlier =
+    @of(stay.span.number).filter(it => it.carrier_id is not none and it.span.last < stay.span.first)
+  earlier.max_by(it => it.span.last)?.carrier_id
 }

@@ -1,17 +1,17 @@
 // A carrier belongs to a stay, and not to a number.
 import calls { Seen }
 import tasks
-import test_tabs { css }
+import test_tabs { BrowserTab, css }
 import server/scenarios { TestClient }
 import ./billing
 import ./main { play }
 import ./people { invited }
-import ./scene { Crew, february, rows }
+import ./scene { Crew, confirming, february, rows }
 import ./setup
 import ./stays { Tally }
 import ./timeline
 import ./to_do
-import ./trailers
+import ./trailers { Proposal }
 import ./yard { Mark }
 
 with scenarios
@@ -37,6 +37,10 @@ fn Border.amounts(self) -> List<Text> {
 fn stays_shown_to(person: TestClient) -> List<Text> {
   person.send(Server.trailers.list())
     .map(it => "{it.number} {it.first_seen.day}-{it.last_seen.day} {it.carrier}")
+}
+
+fn suggestions(crew: Crew) -> List<Text> {
+  crew.manager.send(Server.trailers.list()).map(trailer => trailer.suggested)
 }
 
 fn sees_nothing(person: TestClient, number: Str) -> Bool {
@@ -71,6 +75,7 @@ test "two carriers' trailers with one number are kept apart" {
     expect border.amounts() == ["1050.00", "0.00", "700.00"]
     expect stays_shown_to(crew.manager) == ["53012 1-3 Norte", "53012 20-21 No carrier yet"]
     expect crew.manager.send(Server.to_do.counts()).unassigned == 1
+    expect suggestions(crew) == ["", "Norte"]
 
     timeline = norte.send(Server.timeline.of_trailer("53012"))
     expect timeline.stays.map(stay => (stay.first, stay.last)) == [(february(1), february(3))]
@@ -124,6 +129,9 @@ test "a stay keeps its carrier as it grows, but not a part that's cut off and ha
     crew.walk(3, [""])
     expect border.amounts() == ["700.00", "0.00", "350.00"]
     expect stays_shown_to(crew.manager) == ["53012 1-2 Norte", "53012 5-5 No carrier yet"]
+    expect suggestions(crew) == ["", "Norte"]
+    crew.manager.send(confirming(crew.manager, ["53012"]))
+    expect border.amounts() == ["1050.00", "0.00", "0.00"]
   })
 }
 
@@ -136,6 +144,27 @@ test "an inferred night is recorded too, and a record in January counts in Febru
     for day in [-2, 0] { crew.send_back(day) }
     crew.walk(-1, ["AA", "?", "AA"])
     expect border.amounts() == ["350.00", "0.00", "0.00"]
+  })
+}
+
+test "a suggestion is from the latest earlier stay that has a carrier, and is confirmed only as shown" {
+  play(() => {
+    border = Border()
+    Border { crew, norte_id, bravo_id, .. } = border
+    crew.walk(1, ["AA", "", "AA", "", "AA", "", "AA", "", "AA"])
+    crew.assign_stay("AA", 3, norte_id)
+    expect suggestions(crew) == ["", "", "Norte", "Norte", "Norte"]
+    last = OwnedStay {
+      span: Span { number: "AA", first: february(9), last: february(9) },
+      carrier_id: none,
+    }
+
+    crew.assign_stay("AA", 5, bravo_id)
+    expect suggestions(crew) == ["", "", "", "Bravo", "Bravo"]
+
+    outdated = Server.trailers.confirm(Seen.of([Proposal { stay: last, suggested_id: norte_id }]))
+    expect crew.manager.send(outdated) fails e and e.code == "changed_elsewhere"
+    expect border.amounts() == ["350.00", "350.00", "1050.00"]
   })
 }
 
@@ -175,6 +204,48 @@ test "the manager gives one of a number's stays to a carrier, on its timeline" w
     tab.click("Statement")
     tab.click("Download")
     expect tab.downloads()[0].text().lines()[1..] == ["53012,2027-02-01,2027-02-03,3,0,1050.00"]
+  })
+}
+
+// AA and BB have come back, and CC is new. All three unassigned rows are ticked.
+fn with_suggestions_ticked() -> (Border, BrowserTab) {
+  border = Border()
+  border.crew.walk(1, ["AA, BB"])
+  border.crew.assign(["AA"], border.norte_id)
+  border.crew.assign(["BB"], border.bravo_id)
+  border.crew.walk(2, ["", "AA, BB, CC", "BB"])
+  office = border.crew.manager.open_tab("/trailers?unassigned=true")
+  for number in ["AA", "BB", "CC"] { office.click("Select {number}") }
+  (border, office)
+}
+
+test "one press confirms two carriers' suggestions, and leaves a stay that has none"
+    with test_tabs {
+  play(() => {
+    (border, office) = with_suggestions_ticked()
+    expect rows(office) == [
+      "BB | No carrier yet | Bravo | In the yard | Feb 3, 2027 | Feb 4, 2027",
+      "AA | No carrier yet | Norte | Gone | Feb 3, 2027 | Feb 3, 2027",
+      "CC | No carrier yet | Gone | Feb 3, 2027 | Feb 3, 2027",
+    ]
+    expect border.amounts() == ["350.00", "350.00", "1400.00"]
+    office.set_network(each(:ok, :lost_reply(1)))
+    office.click("Confirm 2 suggestions")
+    scenarios.wait(45s)
+    expect border.amounts() == ["700.00", "1050.00", "350.00"]
+    expect rows(office) == ["CC | No carrier yet | Gone | Feb 3, 2027 | Feb 3, 2027"]
+  })
+}
+
+test "none is confirmed if a ticked stay has changed, even one with no suggestion" with test_tabs {
+  play(() => {
+    (border, office) = with_suggestions_ticked()
+    border.crew.assign(["CC"], border.bravo_id)
+    scenarios.wait(5s)
+    office.click("Confirm 2 suggestions")
+    expect office.has_text(css("body"), "Pick them again.")
+    expect border.amounts() == ["350.00", "700.00", "1050.00"]
+    expect rows(office).size == 2 and office.is_disabled("Tick stays to assign")
   })
 }
 

@@ -90,6 +90,12 @@ pub fn PaperYard.owner(self, number: Number, day: Day) -> Carrier? {
   if recorded.size == 1 { recorded.keys()[0] } else { none }
 }
 
+// What the stay that has this night suggests.
+pub fn PaperYard.suggestion(self, number: Number, day: Day) -> Carrier? {
+  if @basis(number, day) is none or @owner(number, day) is not none { return none }
+  @owner(number, try days.last_where(it => it < day and @owner(number, it) is not none))
+}
+
 pub fn PaperYard.price(self, day: Day) -> Int {
   from = days.last_where(it => it <= day and @prices.has(it)) else return first_price
   @prices[from]
@@ -169,6 +175,16 @@ pub fn PaperYard.assign(edit self, number: Number, day: Day, carrier: Carrier?) 
   }
 
   not nights.is_empty()
+}
+
+// Confirms what each of these numbers' stays suggests.
+pub fn PaperYard.confirm(edit self, numbers: [Number]) {
+  before = copy self
+  for number in numbers {
+    for day in days {
+      if before.suggestion(number, day) is some(carrier) { @records[(number, day)] = carrier }
+    }
+  }
 }
 
 pub fn PaperYard.change_price(edit self, day: Day, price: Int) -> Bool {

@@ -29,7 +29,7 @@ test "each route keeps users apart" with scenarios {
 const only_for_managers: List<Text> = [
   "/_calls/billing/overview", "/_calls/carriers/add", "/_calls/carriers/rename", "/_calls/people/*",
   "/_calls/reviews/*", "/_calls/setup/*", "/_calls/to_do/*", "/_calls/trailers/assign",
-  "/_calls/typos/*",
+  "/_calls/trailers/confirm", "/_calls/typos/*",
 ]
 
 // Each role is refused every route but those after `except`, so a new one is covered too.
@@ -55,7 +55,8 @@ fn set_up_users(name: Str) -> Customer {
   for day in [4, 5] { crew.hand_in(day, "{number}1") }
   crew.hand_in(6, number)
   guard.send(Server.rounds.withdraw(february(6), Seen.of(Sheet { numbers: number })))
-  crew.assign(["{number}1"], carrier_id)
+  crew.assign_stay("{number}1", 1, carrier_id)
+  manager.send(scene.confirming(manager, ["{number}1"]))
   _ = carrier.send(Server.timeline.of_trailer("{number}1"))
 
   // This leaves one typo to decide, and one decision to undo.
@@ -262,6 +263,27 @@ test "a carrier can't tell what's on a list that's waiting or returned, even the
     rivals.look(norte)
     crew.accept(22)
     crew.send_back(22)
+    rivals.look(norte)
+  })
+}
+
+test "a carrier can't tell that their trailer's number came back, whoever's it then is"
+    with scenarios {
+  set_time_limit(5m)
+  two_worlds.run(play, worlds => {
+    rivals = Rivals()
+    Rivals { crew, norte, bravo, .. } = rivals
+    crew.walk(21, [bravos])
+    _ = worlds.secretly_either(
+      owner: crew.manager,
+      outsiders: [copy norte.client],
+      () => crew.gus.post_call(handing_in(22, nortes)),
+      () => crew.gus.post_call(handing_in(22, "53012")),
+    )
+    crew.accept(22)
+    rivals.look(norte)
+    newest = crew.stays_of([nortes, "53012"]).filter(stay => stay.carrier_id is none)
+    crew.manager.send(Server.trailers.assign(Seen.of(newest), bravo.id))
     rivals.look(norte)
   })
 }

@@ -11,7 +11,7 @@ import ./reviews { Review }
 import ./rounds { Sheet }
 import ./spans { Span }
 import ./tariff { Pesos }
-import ./trailers { Trailer }
+import ./trailers { Proposal, Trailer }
 import ./billing
 import ./carriers
 
@@ -104,6 +104,13 @@ pub fn Crew.assign_stay(self, number: Str, day: Int, carrier_id: Text?) {
   picked = @stays_of([number]).filter(stay => stay.span.has(february(day)))
   expect picked.size == 1
   @manager.send(Server.trailers.assign(Seen.of(picked), carrier_id))
+}
+
+// The call that confirms what these numbers' stays suggest now.
+pub fn confirming(manager: TestClient, numbers: [Str]) -> ExportCall<()> {
+  listed = manager.send(Server.trailers.list()).filter(it => numbers.has(it.number))
+  proposals = listed.map(it => Proposal { stay: stay_of(it), suggested_id: it.suggested_id })
+  Server.trailers.confirm(Seen.of(proposals))
 }
 
 // What February comes to for a carrier, or with none, for the unassigned stays.

@@ -55,7 +55,7 @@ export query of_trailer(user: User, db: State, number: Text) -> Timeline {
   as_written = db.ledger_as_written(user, owned)
   latest_first = stays.of_trailer(ledger, number, first, latest.span.last).reversed()
   Timeline {
-    trailer: trailers.describe(db, user, ledger, latest),
+    trailer: trailers.describe(db, user, ledger, owned, latest),
     stays: latest_first.map(stay => StayStory {
       first: stay.first(),
       last: stay.last(),

@@ -4,7 +4,7 @@ import fields
 import time { Date }
 import server/backend { User }
 import ./ledger { Ledger }
-import ./ownership { OwnedStay }
+import ./ownership { OwnedStay, OwnedStays }
 import ./roles { Role }
 import ./spans { Span }
 import ./state { State }
@@ -14,6 +14,8 @@ pub data Trailer {
   number: Text,
   carrier_id: Text?,
   carrier: Text,
+  suggested_id: Text?,
+  suggested: Text,  // that carrier's name, or "" if there's no suggestion
   first_seen: Date,
   last_seen: Date,
   is_in_yard: Bool,  // whether the latest walk saw it
@@ -28,11 +30,20 @@ pub fn carrier_name_of(db: State, user: User, carrier_id: Text?) -> Text {
   db.carrier_name(user, id)
 }
 
-pub fn describe(db: State, user: User, ledger: Ledger, stay: OwnedStay) -> Trailer {
+pub fn describe(
+  db: State,
+  user: User,
+  ledger: Ledger,
+  owned: OwnedStays,
+  stay: OwnedStay,
+) -> Trailer {
+  suggested_id = owned.suggestion_for(stay)
   Trailer {
     number: stay.span.number,
     carrier_id: stay.carrier_id,
     carrier: carrier_name_of(db, user, stay.carrier_id),
+    suggested: if suggested_id is some(id) { db.carrier_name(user, id) } else { "" },
+    suggested_id,
     first_seen: stay.span.first,
     last_seen: stay.span.last,
     is_in_yard: ledger.walks.last()?.night == stay.span.last,
@@ -60,6 +71,10 @@ export query list(user: User, db: State) -> List<Trailer> {
     }
   }
 
+  claim if succeeds {
+    every trailer in result { db.has_suggestion(trailer.stay(), trailer.suggested_id) }
+  }
+
   // No sighting that the user may know of is left out, but for one on a carrier's earlier stay.
   claim if succeeds {
     every number: Text, night: Date {
@@ -75,7 +90,7 @@ export query list(user: User, db: State) -> List<Trailer> {
 
   (ledger, owned) = db.ledger(user)
   listed = if state.is_allowed(user, :manage) { owned.all() } else { owned.latest_of_each() }
-  listed.map(stay => describe(db, user, ledger, stay)).sorted_by(trailer => trailer.number)
+  listed.map(stay => describe(db, user, ledger, owned, stay)).sorted_by(trailer => trailer.number)
 }
 
 const pick_again = "One of those stays has changed since you picked it. Pick them again."
@@ -102,10 +117,49 @@ export mutation assign(user: User, edit db: State, seen: Seen<List<OwnedStay>>, 
 
   state.permit(user, :manage)
   (_, owned) = db.ledger(user)
-  seen.check_unchanged(seen.value.filter(stay => owned.of(stay.span.number).has(stay)), pick_again)
+  seen.check_unchanged(seen.value.filter(stay => owned.has(stay)), pick_again)
   for stay in seen.value { db.assign(stay.span, carrier_id) }
 }
 
 spec fn is_picked(picked: [OwnedStay], trailer: Str, night: Date) -> Bool {
   any stay in picked { stay.span.number == trailer and stay.span.has(night) }
+}
+
+// A ticked stay, and what it suggested then.
+pub data Proposal { stay: OwnedStay, suggested_id: Text? }
+
+// Gives each stay to the carrier that it suggests, and leaves those with no suggestion alone.
+export mutation confirm(user: User, edit db: State, seen: Seen<List<Proposal>>) {
+  claim if succeeds {
+    user.role == Role.manager.rank() and every proposal in seen.value {
+      (old db).is_stay_for(user, proposal.stay)
+        and (old db).has_suggestion(proposal.stay, proposal.suggested_id)
+    }
+  }
+
+  // It records a suggestion on every night of the stays that have one, and changes no other record.
+  claim if succeeds {
+    every trailer: Text, night: Date {
+      if any proposal in seen.value { proposal.is_for(trailer, night) } {
+        any proposal in seen.value {
+          proposal.is_for(trailer, night) and db.record(trailer, night) == proposal.suggested_id
+        }
+      } else {
+        db.record(trailer, night) == (old db).record(trailer, night)
+      }
+    }
+  }
+
+  state.permit(user, :manage)
+  (_, owned) = db.ledger(user)
+  current =
+    seen.value.filter(it => owned.has(it.stay) and owned.suggestion_for(it.stay) == it.suggested_id)
+  seen.check_unchanged(current, pick_again)
+  for proposal in seen.value {
+    if proposal.suggested_id is some(id) { db.assign(proposal.stay.span, id) }
+  }
+}
+
+spec fn Proposal.is_for(self, trailer: Str, night: Date) -> Bool {
+  @suggested_id is not none and @stay.span.number == trailer and @stay.span.has(night)
 }

@@ -1,10 +1,11 @@
 // A carrier's trailers, or for the manager every stay, which they give to their carriers here.
+import calls { Seen }
 import locale
 import extra/data_table { DataTable, FilterOption }
 import ../../src/account
 import ../../src/ownership { OwnedStay }
 import ../../src/spans { Span }
-import ../../src/trailers { Trailer }
+import ../../src/trailers { Proposal, Trailer }
 import ./assign_dialog { AssignDialog }
 import ./layout { Shell }
 import ./list_parts { stay_count }
@@ -14,10 +15,12 @@ view TrailersScreen(edit unassigned: Bool = false) at "/trailers" in Shell {
   live all = await Server.trailers.list()
   live is_manager = @me.role is :manager
   var ticked: List<Trailer> = []
-  live shown = holding(@ticked, @all.filter(trailer => not @unassigned or trailer.carrier_id is none))
+  live shown =
+    holding(@ticked, @all.filter(trailer => not @unassigned or trailer.carrier_id is none))
   live columns = [
     data_table.column("number", "Trailer"),
     data_table.column("carrier", "Carrier", filter: @is_manager, hidden: not @is_manager),
+    data_table.column("suggested", "Suggested", hidden: not @is_manager),
     data_table.column("is_in_yard", "Where", options: places),
     data_table.column("first_seen", "First seen", hidden: not @is_manager),
     data_table.column("last_seen", "Last seen"),
@@ -30,6 +33,18 @@ view TrailersScreen(edit unassigned: Bool = false) at "/trailers" in Shell {
     restart on @table.selected
 
     @ticked = @table.rows_when_selected()
+  }
+
+  fn confirm_suggestions() {
+    proposals = @ticked.map(it => Proposal { stay: stay_of(it), suggested_id: it.suggested_id })
+
+    // allow(unchecked-edit): no refresh changes a ticked row.
+    await Server.trailers.confirm(Seen.of(proposals)) catch e {
+      if e.code == "changed_elsewhere" { @table.clear_selection() }
+      fail e
+    }
+
+    @table.clear_selection()
   }
 
   <title>"Trailers"</title>
@@ -54,6 +69,12 @@ view TrailersScreen(edit unassigned: Bool = false) at "/trailers" in Shell {
     view buttons() {
       if @is_manager {
         count = @table.selected.size
+        suggested_count = @ticked.count(trailer => trailer.suggested_id is not none)
+        if suggested_count > 0 {
+          <button on.click={await confirm_suggestions()}>
+            "Confirm {suggested_count.with_noun("suggestion", "suggestions")}"
+          </button>
+        }
         <button
           class="primary"
           disabled={count == 0}
@@ -67,6 +88,7 @@ view TrailersScreen(edit unassigned: Bool = false) at "/trailers" in Shell {
       match field {
         "number" => <a class="plate" href="/trailers/{trailer.number}">{trailer.number}</a>
         "carrier" => <span class.warning={trailer.carrier_id is none}>{trailer.carrier}</span>
+        "suggested" => "{trailer.suggested}"
         "is_in_yard" => <Whereabouts trailer={trailer}/>
         "first_seen" => "{locale.date(trailer.first_seen)}"
         else => "{locale.date(trailer.last_seen)}"
