@@ -12,6 +12,7 @@ import ./stays { Tally }
 import ./timeline
 import ./to_do
 import ./trailers { Proposal }
+import ./typos
 import ./yard { Mark }
 
 with scenarios
@@ -132,6 +133,40 @@ test "a stay keeps its carrier as it grows, but not a part that's cut off and ha
     expect suggestions(crew) == ["", "Norte"]
     crew.manager.send(confirming(crew.manager, ["53012"]))
     expect border.amounts() == ["1050.00", "0.00", "0.00"]
+  })
+}
+
+test "a merge and its undo leave every record as it was" {
+  play(() => {
+    border = Border()
+    Border { crew, norte_id, bravo_id, .. } = border
+    crew.walk(1, ["TX4821", "TX4827", "TX4821"])
+    crew.assign_stay("TX4821", 1, norte_id)
+    crew.assign_stay("TX4827", 2, bravo_id)
+    expect border.amounts() == ["350.00", "350.00", "350.00"]
+    question = crew.manager.send(Server.typos.questions())[0]
+    expect question.missing.carriers == ["Norte", "No carrier yet"]
+      and question.written.carriers == ["Bravo"]
+
+    crew.manager.send(Server.typos.decide(question.suspect, :merged))
+    expect border.amounts() == ["1050.00", "0.00", "0.00"] and sees_nothing(border.bravo, "TX4827")
+    crew.manager.send(Server.typos.undo(crew.manager.send(Server.typos.decisions())[0]))
+    expect border.amounts() == ["350.00", "350.00", "350.00"]
+    expect stays_shown_to(border.norte) == ["TX4821 1-1 Norte"]
+  })
+}
+
+test "so does returning a list, even a stay's only one" {
+  play(() => {
+    border = Border()
+    Border { crew, norte, norte_id, .. } = border
+    crew.walk(1, ["A1"])
+    crew.assign_stay("A1", 1, norte_id)
+    crew.send_back(1)
+    expect sees_nothing(norte, "A1") and border.amounts() == ["0.00", "0.00", "0.00"]
+    crew.walk_again(1, "A1, B22")
+    expect border.amounts() == ["350.00", "0.00", "350.00"] and suggestions(crew) == ["", ""]
+    expect stays_shown_to(crew.manager) == ["A1 1-1 Norte", "B22 1-1 No carrier yet"]
   })
 }
 
