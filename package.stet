@@ -11,6 +11,9 @@ limits src/main.stet
   nobody may use saved_state.Tx.skip_proof
   // No other screen's mutation can decide a typo on the manager's behalf.
   only src/typos may use src/typos.decide
+  // Nor can one assign a stay.
+  only src/trailers may use src/trailers.assign
+  only src/trailers may use src/trailers.confirm
 
 // The sites that the page may load from or send to. It checks each address against this as it runs (stet doc NEEDS, Pages).
 limits site

@@ -88,6 +88,10 @@ pub spec fn State.record(self, trailer: Str, night: Date) -> Text? {
   ownership.record_on(try @assignments.row(trailer), night)
 }
 
+pub spec fn State.has_the_records_of(self, earlier: State) -> Bool {
+  identical(@assignments, earlier.assignments)
+}
+
 // The night is in a stay that has a record of this carrier, and none of any other.
 pub spec fn State.belongs_to(self, trailer: Str, night: Date, carrier_id: Str) -> Bool {
   opaque

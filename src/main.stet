@@ -16,6 +16,7 @@ import server/saved_state
 import ./people
 import ./routes
 import ./state { database }
+import ./trailers
 import ./typos
 
 // Only these can look inside a saved list. This doesn't cover a copy that they return.
@@ -40,6 +41,14 @@ claim never uses private_rows.Private.new except [
 
 claim never uses state.State.add_ruling except [typos.decide]
 claim never uses state.State.remove_rulings except [typos.undo]
+
+// Only assigning changes the records of whose a night is. package.stet keeps other screens from
+// calling these mutations, and the last does nothing once a yard has been opened.
+claim never uses state.State.assign except [
+  trailers.assign,
+  trailers.confirm,
+  state.State.carry_over_owners,
+]
 
 fn main() {
   system.private_file_modes()  // so that this machine's other users can't read what it saves

@@ -205,6 +205,8 @@ export mutation send_back(
       and state.is_step(old db, db, (seen.value.night, seen.value.guard_id), :returned, user.id)
   }
 
+  claim db.has_the_records_of(old db)
+
   var list = unchanged_list(db, user, seen)
   if list.status is :returned | :withdrawn {
     fail calls.invalid("That list has already been {list.status.name}.")

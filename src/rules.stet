@@ -42,6 +42,12 @@ pub State is saved_state.Stored {
     kept_nights = tx.keeps_rule("a list is for a night that has begun", nights_have_begun)
     proved require kept_nights
 
+    // Whatever happens to a list, a stay that comes back has the carrier that it had.
+    records_are_apart = lists.all_changes(before.lists, (_, _, _) => false)
+      or assignments.all_changes(before.assignments, (_, _, _) => false)
+    kept_records = tx.keeps_rule("no record changes along with a list", records_are_apart)
+    proved require kept_records
+
     // So a number's records can be carried over just once, by the first start.
     only_removed = owners.all_changes(before.owners, (_, _, new_row) => new_row is none)
     kept_owners = tx.keeps_rule("no number is given a carrier for all time", only_removed)

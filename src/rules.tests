@@ -168,6 +168,34 @@ test "even a manager can only merge a pair that's suspected" {
   expect not may_save("mia", found, merged_by(found, "mia"))
 }
 
+test "no record is added, changed or removed by a Return, a decision or an undo" {
+  accepted = marked(list_by("gus"), :accepted, "mia")
+  (earlier, list) = each(
+    (copy accepted, marked(accepted, :returned, "mia")),
+    (copy accepted, merged_by(accepted, "mia")),
+    (merged_by(accepted, "mia"), copy accepted),
+  )
+
+  var before = State {}
+  for id in ["norte", "bravo"] { before.carriers.put(id, id) }
+  before.assignments.put("TX4821", to("norte"))
+  for day in [0, 2] {
+    before.put_list(february(day), "lupe", NightList { numbers: ["TX4827"], status: :accepted })
+  }
+
+  key = (february(1), Text("gus"))
+  before.lists.put(key, Private("gus", earlier))
+  edit_made = each("nothing", "added", "changed", "removed")
+  is_allowed = passes(before, "mia", db => {
+    db.lists.put(key, Private("gus", list))
+    if edit_made == "added" { db.assignments.put("TX4827", to("norte")) }
+    if edit_made == "changed" { db.assignments.put("TX4821", to("bravo")) }
+    if edit_made == "removed" { db.assignments.remove("TX4821") }
+  })
+
+  expect is_allowed == (edit_made == "nothing")
+}
+
 test "only a manager undoes a ruling, even one that's no longer suspected" {
   (accepted, user_id) = (marked(list_by("gus"), :accepted, "mia"), each("mia", "gus", "cora"))
   expect may_save(user_id, merged_by(accepted, "max"), accepted, around: ["53012", "53012"])

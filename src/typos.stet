@@ -154,6 +154,7 @@ export mutation decide(
 ) {
   claim succeeds == (user.role == Role.manager.rank() and is_open(old db, suspect))
   claim if succeeds { state.is_revision(old db, db, user.id) }
+  claim db.has_the_records_of(old db)
 
   // It saves the decision that the manager sent, on each list that awaited it, and no other.
   claim if succeeds {
@@ -209,6 +210,7 @@ export mutation undo(user: User, edit db: State, decision: Decision) {
     == (user.role == Role.manager.rank()
       and any key: (Date, Text) { stands_on(old db, key, decision) })
   claim if succeeds { state.is_revision(old db, db, user.id) }
+  claim db.has_the_records_of(old db)
 
   // It takes the decision from each list that had it, and changes no other ruling.
   claim if succeeds {
