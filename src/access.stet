@@ -136,22 +136,37 @@ pub fn State.ledger(self, user: User) -> (Ledger, OwnedStays) {
   permit(user, :see_stays)
   whole = @whole_ledger()
   owned = @owned_stays(user, whole)
-  (shown_part(user, whole, owned), owned)
+  ledger = @shown_part(user, whole, owned)
+  prove every trailer: Text, night: Date {
+    ledger.evidence(trailer, night)
+      == if @is_shown_to(user, trailer, night) { @billed_as(trailer, night) } else { none }
+  } by {
+    shown_part_agrees(self, user, ledger, trailer, night)
+  }
+
+  (ledger, owned)
 }
 
 // The same ledger, with no merges. `owned` are the user's stays.
 pub fn State.ledger_as_written(self, user: User, owned: OwnedStays) -> Ledger {
-  proved require @are_stays_for(user, owned)
+  proved require @are_stays_for(user, owned) and is_allowed(user, :see_stays)
   claim every night: Date { result.has_walk(night) == @has_accepted_list(night) }
   claim every trailer: Text, night: Date {
     result.is_on_list(trailer, night)
       == (@is_shown_to(user, trailer, night) and @was_written(trailer, night))
   }
 
-  shown_part(user, @whole_ledger_as_written(), owned)
+  @shown_part(user, @whole_ledger_as_written(), owned)
 }
 
-fn shown_part(user: User, take whole: Ledger, owned: OwnedStays) -> Ledger {
+fn State.shown_part(self, user: User, take whole: Ledger, owned: OwnedStays) -> Ledger {
+  proved require @are_stays_for(user, owned)
+  claim every night: Date { result.has_walk(night) == (old whole).has_walk(night) }
+  claim every trailer: Text, night: Date {
+    result.is_on_list(trailer, night)
+      == ((old whole).is_on_list(trailer, night) and @is_shown_to(user, trailer, night))
+  }
+
   if is_allowed(user, :manage) { return whole }
   whole.only((trailer, night) => owned.on(trailer, night) is not none)
 }
@@ -161,20 +176,58 @@ pub fn State.owned_stays(self, user: User, whole: Ledger) -> OwnedStays {
   proved require @is_whole_ledger(whole) and is_allowed(user, :see_stays)
   claim @are_stays_for(user, result)
 
-  (is_manager, employer) = (is_allowed(user, :manage), @employers.get(user.id))
+  proof whole_ledger_agrees(self, whole)
+  groups = spans.all_in(whole).group_by(span => span.number)
+  prove every number, found in groups {
+    every span in found { span.number == number and @is_stay(span) }
+  }
+
+  prove every trailer: Text, night: Date {
+    if @billed_as(trailer, night) is not none {
+      groups.get(trailer) is some(found) and spans.cover(found, trailer, night)
+    }
+  }
+
   var owned = OwnedStays {}
-  for number, found in spans.all_in(whole).group_by(span => span.number) {
-    owned.by_number[number] = @with_carriers(number, found).filter(stay => {
-      is_manager or (stay.carrier_id is not none and stay.carrier_id == employer)
-    })
+  for number, found in groups {
+    invariant every trailer: Text {
+      every stay in owned.of(trailer) { stay.span.number == trailer and @is_stay_for(user, stay) }
+    }
+
+    invariant every trailer: Text, night: Date {
+      if not _rest.has(trailer)
+          and @billed_as(trailer, night) is not none
+          and @is_shown_to(user, trailer, night) {
+        any stay in owned.of(trailer) { stay.span.has(night) }
+      }
+    }
+
+    owned.by_number[number] = @shown_stays(user, number, found)
   }
 
   owned
 }
 
-fn State.with_carriers(self, number: Str, found: [Span]) -> List<OwnedStay> {
+// Of these stays of one number, those that the user may know of.
+fn State.shown_stays(self, user: User, number: Str, found: [Span]) -> List<OwnedStay> {
+  proved require is_allowed(user, :see_stays)
+    and every span in found { span.number == number and @is_stay(span) }
+  claim every stay in result { stay.span.number == number and @is_stay_for(user, stay) }
+  claim every night: Date {
+    if spans.cover(found, number, night) and @is_shown_to(user, number, night) {
+      any stay in result { stay.span.has(night) }
+    }
+  }
+
   assignments = @assignments.get(number) else []
-  found.map(span => OwnedStay { span, carrier_id: ownership.carrier_of(span, assignments) })
+  prove every night: Date {
+    ownership.record_on(assignments, night) == @record(number, night)
+  }
+
+  stays = found.map(span => OwnedStay { span, carrier_id: ownership.carrier_of(span, assignments) })
+  prove every stay in stays { @is_owned_stay(stay) } by { records_give_the_owner(self, stay) }
+  if is_allowed(user, :manage) { return stays }
+  stays.filter(stay => stay.carrier_id is some(id) and @may_see_carrier(user, id))
 }
 
 fn State.whole_ledger(self) -> Ledger {

@@ -31,6 +31,10 @@ pub proof fn a_night_is_in_one_month(night: Date, month: YearMonth) {
 spec fn is_right(db: State, line: Line) -> Bool {
   opaque
 
+  claim if result {
+    line.first <= line.last and db.has_owner(line.number, line.first, line.carrier_id)
+  }
+
   Line { number, carrier_id, first, last, charges } = line
   first <= last
     and (every night: Date {

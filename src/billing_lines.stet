@@ -65,6 +65,18 @@ fn lines_for(
   }
 
   found = stays.of_trailer(ledger, number, month.first_day(), month.last_day())
+  prove every stay in found {
+    every night: Date {
+      if stay.first() <= night <= stay.last() {
+        db.is_shown_to(user, number, night)
+          and db.has_owner(number, night, owned.carrier_on(number, stay.first()))
+      }
+    }
+  } by {
+    stays.is_billed_throughout(ledger, number, stay)
+    state.carrier_agrees(db, user, owned, number, stay.first(), stay.last())
+  }
+
   found.map(stay => line_for(db, prices, number, owned.carrier_on(number, stay.first()), stay))
 }
 

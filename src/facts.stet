@@ -78,6 +78,12 @@ pub spec fn State.are_one_stay(self, trailer: Str, one: Date, other: Date) -> Bo
 pub spec fn State.is_stay(self, span: Span) -> Bool {
   opaque
 
+  claim if result {
+    span.first <= span.last and every night: Date {
+      if span.has(night) { @billed_as(span.number, night) is not none }
+    }
+  }
+
   span.first <= span.last and every night: Date {
     span.has(night) == @are_one_stay(span.number, span.first, night)
   }
@@ -96,6 +102,9 @@ pub spec fn State.has_the_records_of(self, earlier: State) -> Bool {
 pub spec fn State.belongs_to(self, trailer: Str, night: Date, carrier_id: Str) -> Bool {
   opaque
 
+  claim if result { @billed_as(trailer, night) is not none }
+  claim if result and @has_every_owner() { @has_carrier(carrier_id) }
+
   (any other: Date {
     @are_one_stay(trailer, night, other) and @record(trailer, other) == carrier_id
   })
@@ -108,6 +117,8 @@ pub spec fn State.belongs_to(self, trailer: Str, night: Date, carrier_id: Str) -
 
 // The night belongs to this carrier, or with none, to no carrier.
 pub spec fn State.has_owner(self, trailer: Str, night: Date, carrier_id: Text?) -> Bool {
+  claim if result and carrier_id is some(id) { @belongs_to(trailer, night, id) }
+
   every id: Text { @belongs_to(trailer, night, id) == (carrier_id == id) }
 }
 
@@ -147,13 +158,21 @@ pub spec fn State.are_stays_for(self, user: User, owned: OwnedStays) -> Bool {
 }
 
 pub spec fn State.is_stay_for(self, user: User, stay: OwnedStay) -> Bool {
-  @is_stay(stay.span) and every night: Date {
-    if stay.span.has(night) {
-      @billed_as(stay.span.number, night) is not none
-        and @is_shown_to(user, stay.span.number, night)
-        and @has_owner(stay.span.number, night, stay.carrier_id)
-    }
+  claim if result and stay.carrier_id is some(id) {
+    @belongs_to(stay.span.number, stay.span.first, id) and @acts_for(user, id)
   }
+
+  @is_owned_stay(stay)
+    and (user.role == Role.manager.rank() or (stay.carrier_id is some(id) and @acts_for(user, id)))
+}
+
+// It's a whole stay, with the carrier that each of its nights belongs to.
+pub spec fn State.is_owned_stay(self, stay: OwnedStay) -> Bool {
+  @is_stay(stay.span)
+    and @has_owner(stay.span.number, stay.span.first, stay.carrier_id)
+    and every night: Date {
+      if stay.span.has(night) { @has_owner(stay.span.number, night, stay.carrier_id) }
+    }
 }
 
 // One trailer vanished for that night, while a nearly identical number appeared. That night goes

@@ -40,6 +40,12 @@ pub fn OwnedStays.of(self, number: Str) -> [OwnedStay] {
 pub fn OwnedStays.has(self, stay: OwnedStay) -> Bool { @of(stay.span.number).has(stay) }
 
 pub fn OwnedStays.on(self, number: Str, night: Date) -> read OwnedStay? {
+  claim if result is some(stay) {
+    @of(number).has(stay) and stay.span.has(night)
+  } else {
+    every stay in @of(number) { not stay.span.has(night) }
+  }
+
   @of(number).last_where(stay => stay.span.has(night))
 }
 
@@ -47,20 +53,58 @@ pub fn OwnedStays.carrier_on(self, number: Str, night: Date) -> Text? {
   @on(number, night)?.carrier_id
 }
 
-pub fn OwnedStays.all(self) -> List<OwnedStay> { @by_number.keys().flat_map(number => @of(number)) }
+pub fn OwnedStays.all(self) -> List<OwnedStay> {
+  claim every stay: OwnedStay {
+    result.has(stay) == any number: Text { @of(number).has(stay) }
+  }
+
+  @by_number.keys().flat_map(number => @of(number))
+}
 
 pub fn OwnedStays.latest(self, number: Str) -> read OwnedStay? {
+  claim if result is some(stay) {
+    @of(number).has(stay) and every other in @of(number) { other.span.last <= stay.span.last }
+  } else {
+    @of(number).is_empty()
+  }
+
   @of(number).max_by(stay => stay.span.last)
 }
 
 pub fn OwnedStays.latest_of_each(self) -> List<OwnedStay> {
+  claim every stay in result {
+    any number: Text { @of(number).has(stay) }
+  }
+
+  claim every number: Text {
+    if @latest(number) is some(stay) { result.has(stay) }
+  }
+
   @by_number.keys().filter_map(number => @latest(number))
 }
 
 // For an unassigned stay, the carrier of its number's latest earlier stay that has one.
 pub fn OwnedStays.suggestion_for(self, stay: OwnedStay) -> Text? {
+  claim stay.carrier_id is none or result is none
+  claim if stay.carrier_id is none {
+    if result is none {
+      every other in @of(stay.span.number) { not other.may_suggest_for(stay) }
+    } else {
+      any latest in @of(stay.span.number) {
+        latest.may_suggest_for(stay)
+          and latest.carrier_id == result
+          and every other in @of(stay.span.number) {
+            if other.may_suggest_for(stay) { other.span.last <= latest.span.last }
+          }
+      }
+    }
+  }
+
   if stay.carrier_id is not none { return none }
-  earlier =
-    @of(stay.span.number).filter(it => it.carrier_id is not none and it.span.last < stay.span.first)
-  earlier.max_by(it => it.span.last)?.carrier_id
+  earlier = @of(stay.span.number).filter(other => other.may_suggest_for(stay))
+  earlier.max_by(other => other.span.last)?.carrier_id
+}
+
+pub fn OwnedStay.may_suggest_for(self, later: OwnedStay) -> Bool {
+  @carrier_id is not none and @span.last < later.span.first
 }

@@ -5,6 +5,7 @@ part facts
 part harms
 part rules
 part rulings
+part stay_proofs
 
 import calls
 import time { Date }
@@ -108,6 +109,8 @@ pub fn State.assign(edit self, span: Span, carrier_id: Text?) {
     }
   }
 
+  claim @assignments.differs_only_at(old @assignments, span.number)
+
   if carrier_id is some(id) and not @carriers.has(id) {
     fail calls.not_found("There's no such carrier.")
   }
@@ -132,8 +135,29 @@ pub fn State.carry_over_owners(edit self) {
     }
   }
 
+  claim every trailer: Text {
+    (old @owners).row(trailer) is not none
+      or identical(@assignments.row(trailer), (old @assignments).row(trailer))
+  }
+
   if @owners.size() == 0 { return }
-  for span in spans.all_in(@whole_ledger()) {
+  whole = @whole_ledger()
+  proof whole_ledger_agrees(self, whole)
+  found = spans.all_in(whole)
+  prove every trailer: Text, night: Date {
+    spans.cover(found, trailer, night) == (@billed_as(trailer, night) is not none)
+  }
+
+  for done, span in found {
+    invariant every trailer: Text, night: Date {
+      @record(trailer, night)
+        == if spans.cover(found[..done], trailer, night) and @owners.row(trailer) is some(id) {
+          some(id)
+        } else {
+          (old self).record(trailer, night)
+        }
+    }
+
     if @owners.get(span.number) is some(id) { @assign(span, id) }
   }
 

@@ -26,6 +26,19 @@ pub spec fn Stay.is_billed_by(self, ledger: Ledger, trailer: Str) -> Bool {
   }
 }
 
+pub proof fn is_billed_throughout(ledger: Ledger, trailer: Str, stay: Stay) {
+  require stay.is_billed_by(ledger, trailer)
+  claim every night: Date {
+    if stay.first() <= night <= stay.last() { ledger.evidence(trailer, night) is not none }
+  }
+
+  prove every night: Date {
+    if stay.first() <= night <= stay.last() {
+      stay.nights[night.day_number() - stay.first().day_number()].night == night
+    }
+  }
+}
+
 // A trailer's stays, cut to the nights from `first` through `last`.
 pub fn of_trailer(ledger: Ledger, trailer: Str, first: Date, last: Date) -> List<Stay> {
   claim every stay in result {

@@ -51,9 +51,19 @@ export query of_trailer(user: User, db: State, number: Text) -> Timeline {
 
   (ledger, owned) = db.ledger(user)
   latest = owned.latest(number) else fail calls.not_found(no_sightings)
+  proof state.a_stay_ends_with_a_sighting(db, latest.span)
+  prove db.is_shown_to(user, number, latest.span.last) and db.has_sighting_for(user, number)
   first = owned.of(number)[0].span.first
   as_written = db.ledger_as_written(user, owned)
   latest_first = stays.of_trailer(ledger, number, first, latest.span.last).reversed()
+  prove every stay in latest_first {
+    every night: Date {
+      if stay.first() <= night <= stay.last() { db.is_shown_to(user, number, night) }
+    }
+  } by {
+    stays.is_billed_throughout(ledger, number, stay)
+  }
+
   Timeline {
     trailer: trailers.describe(db, user, ledger, owned, latest),
     stays: latest_first.map(stay => StayStory {

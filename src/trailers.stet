@@ -26,6 +26,8 @@ pub Trailer is fields.Fields
 pub const no_carrier = "No carrier yet"
 
 pub fn carrier_name_of(db: State, user: User, carrier_id: Text?) -> Text {
+  claim succeeds == (carrier_id is not some(id) or (db.has_carrier(id) and db.acts_for(user, id)))
+
   id = carrier_id else return no_carrier
   db.carrier_name(user, id)
 }
@@ -37,7 +39,14 @@ pub fn describe(
   owned: OwnedStays,
   stay: OwnedStay,
 ) -> Trailer {
+  proved require db.are_stays_for(user, owned) and db.is_stay_for(user, stay)
+  proved require every night: Date { ledger.has_walk(night) == db.has_accepted_list(night) }
+  claim if db.has_every_owner() { succeeds }
+  claim if succeeds { result.stay() == stay and is_right(db, user, result) }
+
   suggested_id = owned.suggestion_for(stay)
+  proof state.suggestion_agrees(db, user, owned, stay)
+  prove every walk in ledger.walks { db.has_accepted_list(walk.night) }
   Trailer {
     number: stay.span.number,
     carrier_id: stay.carrier_id,
@@ -50,7 +59,14 @@ pub fn describe(
   }
 }
 
-spec fn Trailer.stay(self) -> OwnedStay {
+// It's a whole stay that the user may know of, with its carrier and its suggestion.
+pub spec fn is_right(db: State, user: User, trailer: Trailer) -> Bool {
+  db.is_stay_for(user, trailer.stay())
+    and db.has_suggestion(trailer.stay(), trailer.suggested_id)
+    and trailer.is_in_yard == db.is_latest_walk(trailer.last_seen)
+}
+
+pub spec fn Trailer.stay(self) -> OwnedStay {
   OwnedStay {
     span: Span { number: @number, first: @first_seen, last: @last_seen },
     carrier_id: @carrier_id,
@@ -65,14 +81,7 @@ export query list(user: User, db: State) -> List<Trailer> {
   }
 
   claim if succeeds {
-    every trailer in result {
-      db.is_stay_for(user, trailer.stay())
-        and trailer.is_in_yard == db.is_latest_walk(trailer.last_seen)
-    }
-  }
-
-  claim if succeeds {
-    every trailer in result { db.has_suggestion(trailer.stay(), trailer.suggested_id) }
+    every trailer in result { is_right(db, user, trailer) }
   }
 
   // No sighting that the user may know of is left out, but for one on a carrier's earlier stay.
@@ -90,6 +99,21 @@ export query list(user: User, db: State) -> List<Trailer> {
 
   (ledger, owned) = db.ledger(user)
   listed = if state.is_allowed(user, :manage) { owned.all() } else { owned.latest_of_each() }
+  prove every number: Text, night: Date {
+    if db.was_seen(number, night) and db.is_shown_to(user, number, night) {
+      any stay in listed {
+        stay.span.number == number
+          and night <= stay.span.last
+          and (stay.span.first <= night or user.role != Role.manager.rank())
+      }
+    }
+  } by {
+    prove any stay in owned.of(number) { stay.span.has(night) }
+    prove owned.latest(number) is some(latest)
+      and latest.span.number == number
+      and night <= latest.span.last
+  }
+
   listed.map(stay => describe(db, user, ledger, owned, stay)).sorted_by(trailer => trailer.number)
 }
 
@@ -152,6 +176,14 @@ export mutation confirm(user: User, edit db: State, seen: Seen<List<Proposal>>) 
 
   state.permit(user, :manage)
   (_, owned) = db.ledger(user)
+  prove every proposal in seen.value {
+    if owned.has(proposal.stay) {
+      db.has_suggestion(proposal.stay, owned.suggestion_for(proposal.stay))
+    }
+  } by {
+    state.suggestion_agrees(db, user, owned, proposal.stay)
+  }
+
   current =
     seen.value.filter(it => owned.has(it.stay) and owned.suggestion_for(it.stay) == it.suggested_id)
   seen.check_unchanged(current, pick_again)

@@ -114,6 +114,9 @@ fn candidate(
   number: Str,
   nights: [Date; 3],
 ) -> Candidate {
+  proved require db.are_stays_for(user, owned)
+  claim if db.has_every_owner() { succeeds }
+
   near = owned.of(number).filter(stay => nights.any(night => stay.span.has(night)))
   Candidate {
     number,

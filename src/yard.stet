@@ -5,7 +5,7 @@ import fields
 import time { Date }
 import server/backend { Now, User }
 import ./ledger { Evidence, Ledger }
-import ./ownership { OwnedStay }
+import ./ownership { OwnedStay, OwnedStays }
 import ./roles { Role }
 import ./state { State }
 import ./stays { Tally }
@@ -53,31 +53,32 @@ pub data Chart {
   later: Date?,
 }
 
+// A carrier is only shown rows of their own, with no hint of a typo.
+spec fn is_shown(db: State, user: User, row: ChartRow) -> Bool {
+  user.role == Role.manager.rank()
+    or (row.carrier_id is some(id)
+      and db.acts_for(user, id)
+      and row.questioned.is_empty()
+      and any night: Date { db.belongs_to(row.number, night, id) })
+}
+
+// A night is marked as witnessed or inferred just when it's billed that way, to the row's carrier.
+spec fn is_row_for(db: State, user: User, nights: [Date], row: ChartRow) -> Bool {
+  opaque
+
+  is_shown(db, user, row) and row.marks.size == nights.size and every i, mark in row.marks {
+    mark.evidence()
+      == if db.has_owner(row.number, nights[i], row.carrier_id) {
+        db.billed_as(row.number, nights[i])
+      } else {
+        none
+      }
+  }
+}
+
 export query chart(user: User, db: State, now: Now, through: Date?) -> Chart {
   claim if succeeds {
-    every row in result.rows {
-      user.role == Role.manager.rank()
-        or (row.carrier_id is some(id)
-          and db.acts_for(user, id)
-          and row.questioned.is_empty()
-          and db.has_sighting_for(user, row.number))
-    }
-  }
-
-  // A night is marked as witnessed or inferred just when it's billed that way, to the row's
-  // carrier.
-  claim if succeeds {
-    every row in result.rows {
-      row.marks.size == result.nights.size and every i, mark in row.marks {
-        night = result.nights[i].night
-        mark.evidence()
-          == if db.has_owner(row.number, night, row.carrier_id) {
-            db.billed_as(row.number, night)
-          } else {
-            none
-          }
-      }
-    }
+    every row in result.rows { is_row_for(db, user, result.nights.map(it => it.night), row) }
   }
 
   (ledger, owned) = db.ledger(user)
@@ -91,32 +92,90 @@ export query chart(user: User, db: State, now: Now, through: Date?) -> Chart {
     []
   }
 
-  rows = stays.trailers_between(ledger, first, last).flat_map(number => {
-    in_view = owned.of(number).filter(stay => stay.span.first <= last and first <= stay.span.last)
-    Set.of(in_view.map(stay => stay.carrier_id)).keys().map(carrier_id => {
-      theirs = in_view.filter(stay => stay.carrier_id == carrier_id)
-      marks = nights.map(night => mark_of(ledger, theirs, number, night))
-      ChartRow {
-        number,
-        carrier_id,
-        carrier: trailers.carrier_name_of(db, user, carrier_id),
-        questioned: questioned_nights(open, number),
-        tally: Tally {
-          witnessed: marks.count(mark => mark == :witnessed),
-          inferred: marks.count(mark => mark == :inferred),
-        },
-        marks,
-      }
-    })
-  })
+  var rows = List<ChartRow>()
+  for number in stays.trailers_between(ledger, first, last) {
+    invariant every row in rows { is_row_for(db, user, nights, row) }
 
+    questioned = questioned_nights(open, number)
+    for carrier_id in carriers_between(owned.of(number), first, last) {
+      invariant every row in rows { is_row_for(db, user, nights, row) }
+
+      rows.push(row_of(db, user, ledger, owned, number, carrier_id, nights, questioned))
+    }
+  }
+
+  columns = nights.map(night => ChartNight { night, is_walked: db.is_walked(night) })
+  prove columns.map(it => it.night) == nights
   Chart {
-    nights: nights.map(night => ChartNight { night, is_walked: db.is_walked(night) }),
+    nights: columns,
     rows: rows.sorted_by(place_in_chart),
     latest_walk: ledger.walks.last()?.night,
     in_yard_count: ledger.walks.last()?.trailers.size else 0,
     earlier: if ledger.count_before(first) > 0 { first.plus_days(-1) } else { none },
     later: if last < latest { last.plus_days(chart_nights) } else { none },
+  }
+}
+
+fn carriers_between(owned: [OwnedStay], first: Date, last: Date) -> List<Text?> {
+  claim every carrier_id in result {
+    any stay in owned { stay.carrier_id == carrier_id }
+  }
+
+  var found = List<Text?>()
+  for stay in owned {
+    if stay.span.first <= last and first <= stay.span.last and not found.has(stay.carrier_id) {
+      found.push(stay.carrier_id)
+    }
+  }
+
+  found
+}
+
+// The row for one carrier's stays of a number, or with none, for its unassigned ones.
+fn row_of(
+  db: State,
+  user: User,
+  ledger: Ledger,
+  owned: OwnedStays,
+  number: Str,
+  carrier_id: Text?,
+  nights: [Date],
+  questioned: [Date],
+) -> ChartRow {
+  proved require db.is_ledger_for(user, ledger) and db.are_stays_for(user, owned)
+  proved require any stay in owned.of(number) { stay.carrier_id == carrier_id }
+  proved require user.role == Role.manager.rank() or questioned.is_empty()
+  claim if succeeds { is_row_for(db, user, nights, result) }
+
+  shown = owned.of(number).filter(stay => stay.carrier_id == carrier_id)
+  prove every night: Date {
+    if db.has_owner(number, night, carrier_id) { db.is_shown_to(user, number, night) }
+  }
+
+  prove every stay in owned.of(number) {
+    every night: Date {
+      if stay.span.has(night) {
+        db.has_owner(number, night, carrier_id) == (stay.carrier_id == carrier_id)
+      }
+    }
+  }
+
+  prove every night: Date {
+    (any stay in shown { stay.span.has(night) })
+      == (db.billed_as(number, night) is not none and db.has_owner(number, night, carrier_id))
+  }
+
+  marks = nights.map(night => mark_of(ledger, shown, number, night))
+  ChartRow {
+    number,
+    carrier_id,
+    carrier: trailers.carrier_name_of(db, user, carrier_id),
+    questioned,
+    tally: Tally {
+      witnessed: marks.count(mark => mark == :witnessed),
+      inferred: marks.count(mark => mark == :inferred),
+    },
+    marks,
   }
 }
 

@@ -1,0 +1,182 @@
+// Why the stays that the code finds are those of facts.stet, with the right carriers.
+part of state
+
+// All the nights of a stay belong to the same carrier, or to none.
+proof fn a_stay_is_shared(db: State, trailer: Str, one: Date, other: Date) {
+  require db.are_one_stay(trailer, one, other)
+  claim every id: Text {
+    db.belongs_to(trailer, one, id) == db.belongs_to(trailer, other, id)
+  }
+
+  prove every night: Date {
+    db.are_one_stay(trailer, one, night) == db.are_one_stay(trailer, other, night)
+  }
+}
+
+proof fn whole_ledger_agrees(db: State, whole: Ledger) {
+  require db.is_whole_ledger(whole)
+  claim every trailer: Text, night: Date {
+    whole.evidence(trailer, night) == db.billed_as(trailer, night)
+  }
+
+  claim every span: Span {
+    if span.is_stay_in(whole) { db.is_stay(span) }
+  }
+
+  prove every trailer: Text, night: Date {
+    whole.evidence(trailer, night) == db.billed_as(trailer, night)
+  }
+
+  prove every trailer: Text, one: Date, other: Date {
+    spans.are_one_stay(whole, trailer, one, other) == db.are_one_stay(trailer, one, other)
+  }
+}
+
+// The carrier that a stay's records agree on is that of each of its nights.
+proof fn records_give_the_owner(db: State, stay: OwnedStay) {
+  require db.is_stay(stay.span)
+  require every id: Text { (stay.carrier_id == id) == db.is_recorded_for(stay.span, id) }
+  claim db.is_owned_stay(stay)
+
+  Span { number, first, .. } = stay.span
+  prove every night: Date {
+    stay.span.has(night) == db.are_one_stay(number, first, night)
+  }
+
+  prove every id: Text {
+    db.belongs_to(number, first, id) == db.is_recorded_for(stay.span, id)
+  }
+
+  prove every night: Date {
+    if stay.span.has(night) { db.has_owner(number, night, stay.carrier_id) }
+  } by {
+    a_stay_is_shared(db, number, first, night)
+  }
+}
+
+spec fn State.is_recorded_for(self, span: Span, id: Str) -> Bool {
+  (any night: Date { span.has(night) and @record(span.number, night) == id })
+    and every night: Date {
+      if span.has(night) and @record(span.number, night) is some(other) { other == id }
+    }
+}
+
+// Leaving out whole stays changes nothing about the nights of the others.
+proof fn shown_part_agrees(db: State, user: User, ledger: Ledger, trailer: Str, night: Date) {
+  require every other: Date { ledger.has_walk(other) == db.has_accepted_list(other) }
+  require every other: Date {
+    ledger.is_on_list(trailer, other)
+      == (db.is_shown_to(user, trailer, other) and db.was_seen(trailer, other))
+  }
+
+  claim ledger.evidence(trailer, night)
+    == if db.is_shown_to(user, trailer, night) { db.billed_as(trailer, night) } else { none }
+
+  prove every earlier: Date, later: Date {
+    if earlier < night < later
+        and db.was_seen(trailer, earlier)
+        and db.was_seen(trailer, later)
+        and db.are_next_walks(earlier, later) {
+      db.is_shown_to(user, trailer, earlier) == db.is_shown_to(user, trailer, night)
+        and db.is_shown_to(user, trailer, later) == db.is_shown_to(user, trailer, night)
+    }
+  } by {
+    a_bridge_is_one_stay(db, trailer, earlier, later)
+    a_stay_is_shared(db, trailer, earlier, night)
+    a_stay_is_shared(db, trailer, earlier, later)
+  }
+
+  prove ledger.is_bridged(trailer, night)
+    == (db.is_shown_to(user, trailer, night) and db.is_bridged(trailer, night))
+}
+
+proof fn a_bridge_is_one_stay(db: State, trailer: Str, earlier: Date, later: Date) {
+  require db.was_seen(trailer, earlier)
+    and db.was_seen(trailer, later)
+    and db.are_next_walks(earlier, later)
+  claim every night: Date {
+    if earlier <= night <= later { db.billed_as(trailer, night) is not none }
+  }
+}
+
+pub proof fn a_stay_ends_with_a_sighting(db: State, span: Span) {
+  require db.is_stay(span)
+  claim db.was_seen(span.number, span.last)
+
+  prove db.are_one_stay(span.number, span.first, span.last)
+  prove every earlier: Date, later: Date {
+    if earlier < span.last < later
+        and db.was_seen(span.number, earlier)
+        and db.was_seen(span.number, later)
+        and db.are_next_walks(earlier, later) {
+      span.has(later)
+    }
+  } by {
+    a_bridge_is_one_stay(db, span.number, earlier, later)
+    prove db.are_one_stay(span.number, span.first, later)
+  }
+}
+
+// Billed nights in a row all have the carrier that's found for the first.
+pub proof fn carrier_agrees(
+  db: State,
+  user: User,
+  owned: OwnedStays,
+  trailer: Str,
+  first: Date,
+  last: Date,
+) {
+  require db.are_stays_for(user, owned) and db.is_shown_to(user, trailer, first)
+  require every night: Date {
+    if first <= night <= last { db.billed_as(trailer, night) is not none }
+  }
+
+  claim every night: Date {
+    if first <= night <= last {
+      db.has_owner(trailer, night, owned.carrier_on(trailer, first))
+    }
+  }
+
+  prove every night: Date {
+    if first <= night <= last {
+      db.has_owner(trailer, night, owned.carrier_on(trailer, first))
+    }
+  } by {
+    a_stay_is_shared(db, trailer, first, night)
+  }
+}
+
+pub proof fn suggestion_agrees(db: State, user: User, owned: OwnedStays, stay: OwnedStay) {
+  require db.are_stays_for(user, owned) and db.is_stay_for(user, stay)
+  claim db.has_suggestion(stay, owned.suggestion_for(stay))
+
+  if stay.carrier_id is not none { return }
+  Span { number, first, .. } = stay.span
+  prove db.has_owner(number, first, none) and user.role == Role.manager.rank()
+  prove every night: Date, id: Text {
+    if night < first and db.belongs_to(number, night, id) {
+      any other in owned.of(number) { other.carrier_id == id and night <= other.span.last < first }
+    }
+  } by {
+    prove any other in owned.of(number) { other.span.has(night) }
+    prove every other in owned.of(number) {
+      if other.span.has(night) { other.carrier_id == id and not other.span.has(first) }
+    }
+  }
+
+  id = owned.suggestion_for(stay) else return
+  prove every latest in owned.of(number) {
+    if latest.may_suggest_for(stay)
+        and latest.carrier_id == id
+        and every other in owned.of(number) {
+          if other.may_suggest_for(stay) { other.span.last <= latest.span.last }
+        } {
+      db.has_suggestion(stay, id)
+    }
+  } by {
+    prove db.belongs_to(number, latest.span.last, id)
+    prove every night: Date {
+      if latest.span.last < night < first { db.has_owner(number, night, none) }
+    }
+  }
+}
