@@ -122,6 +122,12 @@ pub spec fn State.has_owner(self, trailer: Str, night: Date, carrier_id: Text?) 
   every id: Text { @belongs_to(trailer, night, id) == (carrier_id == id) }
 }
 
+pub spec fn State.keeps_the_owner(self, earlier: State, trailer: Str, night: Date) -> Bool {
+  every id: Text {
+    @belongs_to(trailer, night, id) == earlier.belongs_to(trailer, night, id)
+  }
+}
+
 // An unassigned stay suggests the carrier of its number's latest earlier night that has one.
 pub spec fn State.has_suggestion(self, stay: OwnedStay, carrier_id: Text?) -> Bool {
   opaque

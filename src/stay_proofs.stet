@@ -13,6 +13,49 @@ proof fn a_stay_is_shared(db: State, trailer: Str, one: Date, other: Date) {
   }
 }
 
+// A stay's carrier depends on no records but its own.
+pub proof fn own_records_decide(before: State, after: State, trailer: Str, night: Date) {
+  require after.has_the_lists_of(before)
+  claim every other: Date {
+    after.are_one_stay(trailer, night, other) == before.are_one_stay(trailer, night, other)
+  }
+
+  claim if every other: Date {
+    if before.are_one_stay(trailer, night, other) {
+      after.record(trailer, other) == before.record(trailer, other)
+    }
+  } {
+    after.keeps_the_owner(before, trailer, night)
+  }
+
+  prove every other: Date {
+    after.has_accepted_list(other) == before.has_accepted_list(other)
+  }
+
+  prove every other: Date {
+    after.was_seen(trailer, other) == before.was_seen(trailer, other)
+  }
+
+  prove every other: Date {
+    after.billed_as(trailer, other) == before.billed_as(trailer, other)
+  }
+}
+
+pub spec fn State.has_the_lists_of(self, earlier: State) -> Bool {
+  identical(@lists, earlier.lists)
+}
+
+// A stay that has one of these nights has both.
+pub proof fn a_stay_is_whole(db: State, span: Span, one: Date, other: Date) {
+  claim if db.is_stay(span) and db.are_one_stay(span.number, one, other) {
+    span.has(one) == span.has(other)
+  }
+
+  if not (db.is_stay(span) and db.are_one_stay(span.number, one, other)) { return }
+  prove db.are_one_stay(span.number, span.first, one)
+    == db.are_one_stay(span.number, span.first, other)
+}
+
 proof fn whole_ledger_agrees(db: State, whole: Ledger) {
   require db.is_whole_ledger(whole)
   claim every trailer: Text, night: Date {

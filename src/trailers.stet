@@ -139,14 +139,31 @@ export mutation assign(user: User, edit db: State, seen: Seen<List<OwnedStay>>, 
     }
   }
 
+  claim if succeeds {
+    every trailer: Text, night: Date {
+      if is_picked(seen.value, trailer, night) { db.has_owner(trailer, night, carrier_id) }
+    }
+  }
+
+  claim if succeeds { keeps_other_owners(old db, db, seen.value) }
+
   state.permit(user, :manage)
   (_, owned) = db.ledger(user)
   seen.check_unchanged(seen.value.filter(stay => owned.has(stay)), pick_again)
   for stay in seen.value { db.assign(stay.span, carrier_id) }
+  proof picked_stays_move(old db, db, seen.value, carrier_id)
+  proof other_stays_stay(old db, db, seen.value)
 }
 
 spec fn is_picked(picked: [OwnedStay], trailer: Str, night: Date) -> Bool {
   any stay in picked { stay.span.number == trailer and stay.span.has(night) }
+}
+
+// No stay's carrier has changed, but for these.
+spec fn keeps_other_owners(before: State, after: State, picked: [OwnedStay]) -> Bool {
+  every trailer: Text, night: Date {
+    is_picked(picked, trailer, night) or after.keeps_the_owner(before, trailer, night)
+  }
 }
 
 // A ticked stay, and what it suggested then.
@@ -161,18 +178,8 @@ export mutation confirm(user: User, edit db: State, seen: Seen<List<Proposal>>) 
     }
   }
 
-  // It records a suggestion on every night of the stays that have one, and changes no other record.
-  claim if succeeds {
-    every trailer: Text, night: Date {
-      if any proposal in seen.value { proposal.is_for(trailer, night) } {
-        any proposal in seen.value {
-          proposal.is_for(trailer, night) and db.record(trailer, night) == proposal.suggested_id
-        }
-      } else {
-        db.record(trailer, night) == (old db).record(trailer, night)
-      }
-    }
-  }
+  claim if succeeds { are_recorded(old db, db, seen.value) }
+  claim if succeeds { keeps_other_owners(old db, db, with_suggestions(seen.value)) }
 
   state.permit(user, :manage)
   (_, owned) = db.ledger(user)
@@ -187,11 +194,101 @@ export mutation confirm(user: User, edit db: State, seen: Seen<List<Proposal>>) 
   current =
     seen.value.filter(it => owned.has(it.stay) and owned.suggestion_for(it.stay) == it.suggested_id)
   seen.check_unchanged(current, pick_again)
-  for proposal in seen.value {
+  prove every proposal in seen.value { owned.has(proposal.stay) and db.is_stay(proposal.stay.span) }
+  record_suggestions(edit db, seen.value)
+}
+
+fn record_suggestions(edit db: State, proposals: [Proposal]) {
+  proved require every proposal in proposals { db.is_stay(proposal.stay.span) }
+  claim if succeeds { are_recorded(old db, db, proposals) }
+  claim if succeeds { keeps_other_owners(old db, db, with_suggestions(proposals)) }
+
+  prove every stay in with_suggestions(proposals) { db.is_stay(stay.span) }
+  for done, proposal in proposals {
+    invariant are_recorded(old db, db, proposals[..done])
+
     if proposal.suggested_id is some(id) { db.assign(proposal.stay.span, id) }
+  }
+
+  prove every trailer: Text, night: Date {
+    if any proposal in proposals { proposal.is_for(trailer, night) } {
+      is_picked(with_suggestions(proposals), trailer, night)
+    }
+  }
+
+  proof other_stays_stay(old db, db, with_suggestions(proposals))
+}
+
+// A suggestion is recorded on every night of the stays that have one, and no other record changes.
+spec fn are_recorded(before: State, after: State, proposals: [Proposal]) -> Bool {
+  every trailer: Text, night: Date {
+    if any proposal in proposals { proposal.is_for(trailer, night) } {
+      any proposal in proposals {
+        proposal.is_for(trailer, night) and after.record(trailer, night) == proposal.suggested_id
+      }
+    } else {
+      after.record(trailer, night) == before.record(trailer, night)
+    }
   }
 }
 
 spec fn Proposal.is_for(self, trailer: Str, night: Date) -> Bool {
   @suggested_id is not none and @stay.span.number == trailer and @stay.span.has(night)
+}
+
+spec fn with_suggestions(proposals: [Proposal]) -> List<OwnedStay> {
+  proposals.filter(it => it.suggested_id is not none).map(it => it.stay)
+}
+
+// ## For the proofs
+
+proof fn stays_are_picked_whole(db: State, picked: [OwnedStay], trailer: Str, night: Date) {
+  require every stay in picked { db.is_stay(stay.span) }
+  claim every other: Date {
+    if db.are_one_stay(trailer, night, other) {
+      is_picked(picked, trailer, other) == is_picked(picked, trailer, night)
+    }
+  }
+
+  prove every stay in picked {
+    every other: Date {
+      if stay.span.number == trailer and db.are_one_stay(trailer, night, other) {
+        stay.span.has(night) == stay.span.has(other)
+      }
+    }
+  } by {
+    state.a_stay_is_whole(db, stay.span, night, other)
+  }
+}
+
+proof fn other_stays_stay(before: State, after: State, picked: [OwnedStay]) {
+  require after.has_the_lists_of(before) and every stay in picked { before.is_stay(stay.span) }
+  require every trailer: Text, night: Date {
+    is_picked(picked, trailer, night)
+      or after.record(trailer, night) == before.record(trailer, night)
+  }
+
+  claim keeps_other_owners(before, after, picked)
+
+  prove every trailer: Text, night: Date {
+    is_picked(picked, trailer, night) or after.keeps_the_owner(before, trailer, night)
+  } by {
+    stays_are_picked_whole(before, picked, trailer, night)
+    state.own_records_decide(before, after, trailer, night)
+  }
+}
+
+proof fn picked_stays_move(before: State, after: State, picked: [OwnedStay], carrier_id: Text?) {
+  require after.has_the_lists_of(before) and every stay in picked { before.is_stay(stay.span) }
+  require every trailer: Text, night: Date {
+    if is_picked(picked, trailer, night) { after.record(trailer, night) == carrier_id }
+  }
+
+  claim every trailer: Text, night: Date {
+    if is_picked(picked, trailer, night) { after.has_owner(trailer, night, carrier_id) }
+  } by {
+    stays_are_picked_whole(before, picked, trailer, night)
+    state.own_records_decide(before, after, trailer, night)
+    prove after.are_one_stay(trailer, night, night)
+  }
 }
