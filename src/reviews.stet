@@ -168,6 +168,11 @@ fn effect_on_bills(without: Ledger, with_it: Ledger, night: Date) -> Tally {
 
 // Returns the list, unless it or its effect has changed since the manager saw it.
 fn unchanged_list(db: State, user: User, seen: Seen<ListVersion>) -> NightList {
+  claim if succeeds {
+    user.role == Role.manager.rank()
+      and identical(db.saved_list(seen.value.night, seen.value.guard_id), some(result))
+  }
+
   ListVersion { night, guard_id, .. } = seen.value
   list = db.list_to_review(user, night, guard_id)
   seen.check_unchanged(version_of(lists_near(db, user, night), night, guard_id, list))
@@ -175,6 +180,11 @@ fn unchanged_list(db: State, user: User, seen: Seen<ListVersion>) -> NightList {
 }
 
 export mutation accept(user: User, edit db: State, edit tx: Tx, seen: Seen<ListVersion>) {
+  claim if succeeds {
+    user.role == Role.manager.rank()
+      and state.is_step(old db, db, (seen.value.night, seen.value.guard_id), :accepted, user.id)
+  }
+
   ListVersion { night, guard_id, .. } = seen.value
   var list = unchanged_list(db, user, seen)
   if list.status != :waiting {
