@@ -190,10 +190,6 @@ pub fn State.owned_stays(self, user: User, whole: Ledger) -> OwnedStays {
 
   var owned = OwnedStays {}
   for number, found in groups {
-    invariant every trailer: Text {
-      every stay in owned.of(trailer) { stay.span.number == trailer and @is_stay_for(user, stay) }
-    }
-
     invariant every trailer: Text, night: Date {
       if not _rest.has(trailer)
           and @billed_as(trailer, night) is not none

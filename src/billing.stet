@@ -98,12 +98,6 @@ export query overview(user: User, db: State, now: Now, month: YearMonth?) -> Ove
   lines = lines_of(db, user, period.month)
   balances = balances_of(carriers.visible_to(db, user), lines)
   prove are_the_lines(db, period.month, lines, (_, _) => true)
-  prove every line in lines {
-    if db.has_every_owner() and line.carrier_id is some(id) {
-      db.belongs_to(line.number, line.first, id) and db.has_carrier(id)
-    }
-  }
-
   prove if db.has_every_owner() { are_the_balances(balances, lines) }
   proof balances_add_up(balances, lines)
   Overview { period, balances, total: total_of(lines) }

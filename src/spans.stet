@@ -36,7 +36,6 @@ pub fn all_in(ledger: Ledger) -> List<Span> {
 
   var spans = List<Span>()
   for start, walk in ledger.walks {
-    invariant every span in spans { span.is_stay_in(ledger) }
     invariant every i in 0..start {
       every trailer in ledger.walks[i].trailers { cover(spans, trailer, ledger.walks[i].night) }
     }
@@ -110,7 +109,6 @@ proof fn stays_go_on(ledger: Ledger, spans: [Span], trailer: Str, next: Int) {
   span = spans.first_where(it => it.number == trailer and it.has(from)) else return
   prove are_one_stay(ledger, trailer, span.first, from)
   prove ledger.walks[next - 1].trailers.has(trailer)
-  prove are_one_stay(ledger, trailer, from, to)
   prove are_one_stay(ledger, trailer, span.first, to)
   prove span.has(to)
 }

@@ -7,10 +7,6 @@ proof fn a_stay_is_shared(db: State, trailer: Str, one: Date, other: Date) {
   claim every id: Text {
     db.belongs_to(trailer, one, id) == db.belongs_to(trailer, other, id)
   }
-
-  prove every night: Date {
-    db.are_one_stay(trailer, one, night) == db.are_one_stay(trailer, other, night)
-  }
 }
 
 // A stay's carrier depends on no records but its own.
@@ -45,17 +41,6 @@ pub spec fn State.has_the_lists_of(self, earlier: State) -> Bool {
   identical(@lists, earlier.lists)
 }
 
-// A stay that has one of these nights has both.
-pub proof fn a_stay_is_whole(db: State, span: Span, one: Date, other: Date) {
-  claim if db.is_stay(span) and db.are_one_stay(span.number, one, other) {
-    span.has(one) == span.has(other)
-  }
-
-  if not (db.is_stay(span) and db.are_one_stay(span.number, one, other)) { return }
-  prove db.are_one_stay(span.number, span.first, one)
-    == db.are_one_stay(span.number, span.first, other)
-}
-
 proof fn whole_ledger_agrees(db: State, whole: Ledger) {
   require db.is_whole_ledger(whole)
   claim every trailer: Text, night: Date {
@@ -82,10 +67,6 @@ proof fn records_give_the_owner(db: State, stay: OwnedStay) {
   claim db.is_owned_stay(stay)
 
   Span { number, first, .. } = stay.span
-  prove every night: Date {
-    stay.span.has(night) == db.are_one_stay(number, first, night)
-  }
-
   prove every id: Text {
     db.belongs_to(number, first, id) == db.is_recorded_for(stay.span, id)
   }
@@ -145,19 +126,6 @@ proof fn a_bridge_is_one_stay(db: State, trailer: Str, earlier: Date, later: Dat
 pub proof fn a_stay_ends_with_a_sighting(db: State, span: Span) {
   require db.is_stay(span)
   claim db.was_seen(span.number, span.last)
-
-  prove db.are_one_stay(span.number, span.first, span.last)
-  prove every earlier: Date, later: Date {
-    if earlier < span.last < later
-        and db.was_seen(span.number, earlier)
-        and db.was_seen(span.number, later)
-        and db.are_next_walks(earlier, later) {
-      span.has(later)
-    }
-  } by {
-    a_bridge_is_one_stay(db, span.number, earlier, later)
-    prove db.are_one_stay(span.number, span.first, later)
-  }
 }
 
 // Billed nights in a row all have the carrier that's found for the first.
@@ -202,24 +170,5 @@ pub proof fn suggestion_agrees(db: State, user: User, owned: OwnedStays, stay: O
     }
   } by {
     prove any other in owned.of(number) { other.span.has(night) }
-    prove every other in owned.of(number) {
-      if other.span.has(night) { other.carrier_id == id and not other.span.has(first) }
-    }
-  }
-
-  id = owned.suggestion_for(stay) else return
-  prove every latest in owned.of(number) {
-    if latest.may_suggest_for(stay)
-        and latest.carrier_id == id
-        and every other in owned.of(number) {
-          if other.may_suggest_for(stay) { other.span.last <= latest.span.last }
-        } {
-      db.has_suggestion(stay, id)
-    }
-  } by {
-    prove db.belongs_to(number, latest.span.last, id)
-    prove every night: Date {
-      if latest.span.last < night < first { db.has_owner(number, night, none) }
-    }
   }
 }

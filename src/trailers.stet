@@ -107,11 +107,6 @@ export query list(user: User, db: State) -> List<Trailer> {
           and (stay.span.first <= night or user.role != Role.manager.rank())
       }
     }
-  } by {
-    prove any stay in owned.of(number) { stay.span.has(night) }
-    prove owned.latest(number) is some(latest)
-      and latest.span.number == number
-      and night <= latest.span.last
   }
 
   listed.map(stay => describe(db, user, ledger, owned, stay)).sorted_by(trailer => trailer.number)
@@ -249,16 +244,6 @@ proof fn stays_are_picked_whole(db: State, picked: [OwnedStay], trailer: Str, ni
       is_picked(picked, trailer, other) == is_picked(picked, trailer, night)
     }
   }
-
-  prove every stay in picked {
-    every other: Date {
-      if stay.span.number == trailer and db.are_one_stay(trailer, night, other) {
-        stay.span.has(night) == stay.span.has(other)
-      }
-    }
-  } by {
-    state.a_stay_is_whole(db, stay.span, night, other)
-  }
 }
 
 proof fn other_stays_stay(before: State, after: State, picked: [OwnedStay]) {
@@ -289,6 +274,5 @@ proof fn picked_stays_move(before: State, after: State, picked: [OwnedStay], car
   } by {
     stays_are_picked_whole(before, picked, trailer, night)
     state.own_records_decide(before, after, trailer, night)
-    prove after.are_one_stay(trailer, night, night)
   }
 }

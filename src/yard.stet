@@ -98,8 +98,6 @@ export query chart(user: User, db: State, now: Now, through: Date?) -> Chart {
 
     questioned = questioned_nights(open, number)
     for carrier_id in carriers_between(owned.of(number), first, last) {
-      invariant every row in rows { is_row_for(db, user, nights, row) }
-
       rows.push(row_of(db, user, ledger, owned, number, carrier_id, nights, questioned))
     }
   }
@@ -150,14 +148,6 @@ fn row_of(
   shown = owned.of(number).filter(stay => stay.carrier_id == carrier_id)
   prove every night: Date {
     if db.has_owner(number, night, carrier_id) { db.is_shown_to(user, number, night) }
-  }
-
-  prove every stay in owned.of(number) {
-    every night: Date {
-      if stay.span.has(night) {
-        db.has_owner(number, night, carrier_id) == (stay.carrier_id == carrier_id)
-      }
-    }
   }
 
   prove every night: Date {
