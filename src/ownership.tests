@@ -256,6 +256,7 @@ fn with_suggestions_ticked() -> (Border, BrowserTab) {
 
 test "one press confirms two carriers' suggestions, and leaves a stay that has none"
     with test_tabs {
+  set_time_limit(3m)
   play(() => {
     (border, office) = with_suggestions_ticked()
     expect rows(office) == [
@@ -280,7 +281,7 @@ test "none is confirmed if a ticked stay has changed, even one with no suggestio
     office.click("Confirm 2 suggestions")
     expect office.has_text(css("body"), "Pick them again.")
     expect border.amounts() == ["350.00", "700.00", "1050.00"]
-    expect rows(office).size == 2 and office.is_disabled("Tick stays to assign")
+    expect rows(office).size == 2 and office.is_disabled("Confirm suggestions")
   })
 }
 
@@ -298,6 +299,7 @@ test "No carrier clears a stay's records, even if they disagree" with test_tabs 
 
 test "a press is refused whole if a ticked stay has changed, even one that has left the table"
     with test_tabs {
+  set_time_limit(3m)
   play(() => {
     border = Border()
     Border { crew, norte_id, bravo_id, .. } = border

@@ -20,7 +20,7 @@ view TrailersScreen(edit unassigned: Bool = false) at "/trailers" in Shell {
   live columns = [
     data_table.column("number", "Trailer"),
     data_table.column("carrier", "Carrier", filter: @is_manager, hidden: not @is_manager),
-    data_table.column("suggested", "Suggested", hidden: not @is_manager),
+    data_table.column("suggested", "Suggested", hidden: not @is_manager, searchable: false),
     data_table.column("is_in_yard", "Where", options: places),
     data_table.column("first_seen", "First seen", hidden: not @is_manager),
     data_table.column("last_seen", "Last seen"),
@@ -70,11 +70,13 @@ view TrailersScreen(edit unassigned: Bool = false) at "/trailers" in Shell {
       if @is_manager {
         count = @table.selected.size
         suggested_count = @ticked.count(trailer => trailer.suggested_id is not none)
-        if suggested_count > 0 {
-          <button on.click={await confirm_suggestions()}>
+        <button disabled={suggested_count == 0} on.click={await confirm_suggestions()}>
+          if suggested_count == 0 {
+            "Confirm suggestions"
+          } else {
             "Confirm {suggested_count.with_noun("suggestion", "suggestions")}"
-          </button>
-        }
+          }
+        </button>
         <button
           class="primary"
           disabled={count == 0}
