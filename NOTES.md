@@ -2,12 +2,6 @@
 
 ## Open questions
 - **Should a month be closed once it's invoiced?** Here a statement always follows the accepted lists, so a late list or a decision on a typo can change an earlier month. So can a price, if the manager returns the latest lists, changes it and accepts them again. Taxes and payments are left to the yard's invoicing.
-- **Should a manager be able to take back a Return?** Here only the list's guard can hand it in again, so if they've left, it never counts again. Its typos have to be decided again too.
-- **Should a merge lapse when the lists around it change?** Here it stands until it's undone, even if a late or returned list means that the pair would no longer be flagged.
-- **Is there a longest gap that may be bridged?** The brief gives none, so there's none. The manager sees how many nights a list would infer before accepting it.
-- **Can two guards share a night?** Here they can. A trailer was seen that night if it's on any of the night's accepted lists.
-- **Should a typo be flagged when the night's other list has the right number?** Here it isn't, since the trailer didn't vanish, and both numbers are billed. Flagging it would also flag true arrivals whose numbers are next to those in another guard's rows.
-- **Do the guards need Spanish?** The brief is in English, and so is the app.
 
 ## Rules that always hold
 1. A night with an accepted list is billed, as witnessed, for just the trailers on that list.
@@ -38,11 +32,15 @@ Who may see and do what:
 - Capitals, spaces, hyphens and dots in a trailer number don't matter, so "tx-4821" is TX4821. A number has 2 to 12 letters and digits.
 - An entry is refused if a space has a digit anywhere before it and anywhere after it, as in "53012 53013" or "53 012". The preview and the refusal quote it, and say to put each number on its own line. A no-break space, wide or narrow, is a space.
 - A guard has one list for each night, and can begin one for any of the last 31 nights. They can correct or withdraw it until it's accepted. They're never offered earlier numbers to tick, so that a sighting is a real one.
+- Two guards can share a night. A trailer was seen that night if it's on any of the night's accepted lists.
+- There's no longest gap that may be bridged. The manager sees how many nights a list would infer before accepting it.
 - An empty list has to be ticked as meant, since it ends every stay.
 - Accept and Return are stopped once if the list, or the nights that it would bill, have changed since its review was opened.
 - People can change their own names, to any name. So a list's review shows the manager each person's address beside their name. Guards and carriers are shown nobody else's address.
 - Returning a list takes a reason. An accepted list can be returned too, and then stops counting.
+- A Return can't be taken back. Only the list's guard can hand it in again.
 - A typo is suspected when a trailer is on one walk, off the next and back on the one after, and a nearly identical number is new on the middle one. Nights when nobody walked are skipped. Nearly identical means one character wrong, added or left out, two neighbors swapped, or any mix-ups of O/0, I/1, Z/2, S/5 and B/8.
+- A typo isn't flagged when that night's other list has the right number, and both numbers are then billed.
 - A manager can withdraw an invitation until it's accepted, which ends its link and frees its address.
 - Anyone can create an account, and is a newcomer until a manager gives them a role. Carriers can be renamed but not removed, and no two share a name.
 - A stay keeps its carrier as it grows, but a number that comes back after a walk missed it starts unassigned. A carrier's "Last seen" and "In the yard" go by their own stays alone.
@@ -51,7 +49,8 @@ Who may see and do what:
 - An unassigned stay suggests the carrier of its number's latest earlier stay that has one. A suggestion by itself bills nothing and shows a carrier nothing. One press confirms those of all the ticked stays, and leaves the stays without one alone. It's also refused whole if a suggestion has changed.
 - On the manager's chart, a number has a row for each carrier whose stays it has, and one for its unassigned stays. A typo's question names the carriers of each number's stays on its three walks.
 - A merge covers one night's sighting, which then counts as witnessed. It settles the other look-alikes on the same list. One on another guard's list, or on a list that's accepted later, is still asked about.
-- Until a typo is decided, both numbers are billed just as they were written. A decision can be undone, and goes if its list is returned.
+- Until a typo is decided, both numbers are billed just as they were written. A merge, like any decision, stands until it's undone or its list is returned, even if the lists around it change.
 - A carrier is told that a night's number was corrected, but not what the guard wrote.
 - There's one price for every carrier and both kinds of night, in pesos. The first price covers all earlier nights, and a later one has to start after the latest accepted list.
 - The yard's clock is Nuevo Laredo's until the manager picks another border city.
+- The app is in English.
