@@ -27,7 +27,7 @@ Managers can demote or disable each other.
 | **Whose a stay is.** It has a carrier just when one of its nights has a record and all its records agree. Assigning only succeeds for whole stays whose dates and carriers are as they were picked. It then gives each the chosen carrier, records that on just their nights, and changes no other stay's carrier. Return, Decide and Undo change no record, and nor does any other change to a list. | That a press on stays that haven't changed does succeed, and that the page sends every ticked stay |
 | **Suggestions.** An unassigned stay suggests the carrier of its number's latest earlier stay that has one. Confirming records just the suggestions that were sent, only if they still hold, and changes no other stay's carrier. | That each confirmed stay then shows that carrier |
 | **An old yard.** Its numbers' carriers are recorded on just the nights that are billed when it's first opened, and no change can give a number a carrier for all time again. | That this runs before any request, on files that the last release saved |
-| **Carriers.** A carrier's list of trailers has every number that has a stay of theirs, and no other. "Last seen" and "In the yard" come from their own latest stay. Their chart has only their own stays, with no hint of a typo, and marks each of their nights as it's billed. A timeline has no night of anyone else's stay, and a number with no stay of theirs is refused in the same words as one that was never seen. | That the chart and a timeline leave none of theirs out, the chart's counts and its nights that await a walk, and that nothing else in a reply or a refusal depends on a rival's stays |
+| **Carriers.** A carrier's list of trailers has every number that has a stay of theirs, and no other. "Last seen" and "In the yard" come from their own latest stay. Their chart has only their own stays, with no hint of a typo, and marks each of their nights as it's billed. A timeline has no night of anyone else's stay, and a number with no stay of theirs is refused in the same words as one that was never seen. | That a number is listed just once, that the chart and a timeline leave none of theirs out, the chart's counts and its nights that await a walk, and that nothing else in a reply or a refusal depends on a rival's stays |
 | A saved list is only handed out whole to its guard or a manager. | What each screen then does with it, that a review gives each person's address, and that a guard or a carrier is sent nobody else's |
 | Only a guard hands in a list, in their own name. Only a manager accepts or returns one, and never accepts their own. An accepted list's numbers don't change, and no list or line of its history is erased. | Refusing a press from an out-of-date screen, two people at once, lost replies, crashes and restarts |
 | Only a manager changes carriers, prices, or whose a stay is, and nobody else's call changes any bill. | Accounts, invitations, and giving roles |
