@@ -1,28 +1,30 @@
 # Notes
 
 ## Open questions
-- **Should a month be closed once it's invoiced?** Here a statement always follows the accepted lists, so a late list or a decision on a typo can change an earlier month. So can a price, if the manager returns the latest lists, changes it and accepts them again. Taxes and payments are left to the yard's invoicing.
+None.
 
 ## Rules that always hold
 1. A night with an accepted list is billed, as witnessed, for just the trailers on that list.
 2. A night without one is billed, as inferred, only if the trailer is on the nearest accepted lists on both sides. A list that's waiting, returned or withdrawn counts for nothing.
-3. Nobody is charged twice for a trailer's night.
+3. Over all their statements, charges less credits, a carrier pays exactly once for each night that's now theirs, and for no other.
 4. A suspected typo is never merged without the manager's decision on that pair, and nothing else is merged at all. A merge never changes what the guard wrote.
-5. A carrier never sees, and is never billed for, a stay that isn't theirs, even one with their trailer's number, or the other half of a typo.
+5. A carrier is never shown another carrier's trailer, a stay that isn't theirs, even one with their trailer's number, or the other half of a typo. They see the number on a line or an adjustment only while that trailer is theirs on one of its nights, or on the night just before or after them. Otherwise it reads "Removed", and nothing says whose it is now.
 6. Only a guard hands in a list, in their own name, for a night that has begun.
 7. Only a manager accepts or returns a list, and nobody accepts their own.
 8. An accepted list's numbers can't be changed, and no list or line of its history is ever erased.
-9. A change of price never reaches back to a night that's already billed.
+9. A change of price never reaches back to a night that's already billed, or to one in a closed month, even if every list is returned.
 10. Only a manager says whose a stay is, whom an account works for, and what a night costs.
 11. Assigning a stay records the carrier on each night that it has at that moment, replacing what was there. "No carrier" clears those nights. Nothing else adds, changes or removes a record.
 12. A stay is an unbroken run of one number's billed nights. It has a carrier when at least one of its nights has a record, and all its records agree. Otherwise it's unassigned, and only managers see it.
 13. Assigning one stay changes no other stay's carrier.
+14. Only a manager closes a month, for all carriers at once. Months close in order, even empty ones, and none is reopened.
+15. Once a month is closed, the dates and figures on its statements, its downloads and its Billing never change.
 
 Who may see and do what:
 
 | Person | Sees | Does |
 |-|-|-|
-| Manager | Everything | Accepts and returns lists, decides typos, assigns stays, sets prices, gives roles |
+| Manager | Everything | Accepts and returns lists, decides typos, assigns stays, sets prices, closes months, gives roles |
 | Guard | Their own lists, and which nights have an accepted one. No stays, carriers or prices | Hands in, corrects and withdraws their own lists |
 | Carrier | Their company's stays, with the trailers and statements that those make, and which nights have an accepted list | Only reads |
 | Newcomer | Nothing, until a manager gives them a role | Nothing |
@@ -52,5 +54,13 @@ Who may see and do what:
 - Until a typo is decided, both numbers are billed just as they were written. A merge, like any decision, stands until it's undone or its list is returned, even if the lists around it change.
 - A carrier is told that a night's number was corrected, but not what the guard wrote.
 - There's one price for every carrier and both kinds of night, in pesos. The first price covers all earlier nights, and a later one has to start after the latest accepted list.
+- The first month to close is that of the earliest accepted list. Those before it then count as closed and empty, and give its closing date. A closing date is the day on the yard's clock.
+- Closing needs a first price, an accepted list in a later month, and no waiting list or undecided typo on any night up to the month's end, even in a month that's closed. Billing says what's in the way, and a reminder says when a month is ready. Unassigned stays don't stop it.
+- The confirmation gives what the carriers owe, with their adjustments, and the unassigned amount. The press is refused if any of that month's Billing figures differs from when the confirmation opened. A carrier that's added or renamed changes no figure: a closed month goes by today's names, and gives a later carrier zeros.
+- The first month that isn't closed carries the adjustments. A charge stands once it's on a closed statement, until a closed statement credits it. A closed month's night is charged if it's now billed to the carrier and no charge stands, and credited, as it was charged, if a charge stands and it's no longer billed to them. Each goes at its own night's price. A change between witnessed and inferred makes no adjustment, and nor does an unassigned night.
+- An adjustment is a whole, unbroken run of one number's nights within one month, all charged or all credited. A credit's amount is negative, and its counts of nights aren't. Adjustments keep changing until the month that carries them is closed.
+- A statement, and each carrier's row in Billing, gives the month's own total, the adjustments' total and the amount due, which can be negative. A download that has adjustments has one more column, which marks each as a charge or a credit.
+- "Removed" rows come after the others, in the order of their dates, since a place among the numbers would give one away. Managers always see the number.
+- A list's review says when its night is in a closed month. Taxes and payments are left to the yard's invoicing.
 - The yard's clock is Nuevo Laredo's until the manager picks another border city.
 - The app is in English.
