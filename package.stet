@@ -14,6 +14,8 @@ limits src/main.stet
   // Nor can one assign a stay.
   only src/trailers may use src/trailers.assign
   only src/trailers may use src/trailers.confirm
+  // Or close a month.
+  only src/closing may use src/closing.close
 
 // The sites that the page may load from or send to. It checks each address against this as it runs (stet doc NEEDS, Pages).
 limits site

@@ -103,6 +103,17 @@ pub fn State.employer_of(self, user: User, member_id: Str) -> Text? {
   @employers.get(member_id)
 }
 
+// ## Closed months
+
+// A closed month's bill, with just the lines that the user's statements have.
+pub fn State.closed_bill(self, user: User, month: YearMonth) -> Bill {
+  permit(user, :see_stays)
+  closing = @closings.get(month) else return Bill {}
+  if is_allowed(user, :manage) { return closing.bill }
+  employer = @employers.get(user.id) else return Bill {}
+  closing.bill.only(line => line.carrier_id == employer)
+}
+
 // ## Stays
 
 // Every stay and bill is worked out from this, so a carrier's can't depend on anyone else's stays.

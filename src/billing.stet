@@ -5,6 +5,7 @@ part billing_lines
 import fields
 import time { Date, YearMonth }
 import server/backend { Now, User }
+import ./bill { Bill, Charges, Line }
 import ./carriers { Carrier }
 import ./ledger { Evidence, Ledger }
 import ./ownership { OwnedStays }
@@ -14,16 +15,10 @@ import ./stays { Stay, Tally }
 import ./tariff { Pesos, Tariff }
 import ./trailers
 
-// Some nights, and what each kind comes to.
-pub data Charges { tally: Tally, witnessed_amount: Pesos, inferred_amount: Pesos, amount: Pesos }
-
-pub data Line { number: Text, carrier_id: Text?, first: Date, last: Date, charges: Charges }
-
-pub Line is fields.Fields
-
 pub data Period {
   month: YearMonth,
   is_latest: Bool,
+  closed_on: Date?,
   is_open: Bool,  // whether its last nights still await a walk
   has_price: Bool,
 }
@@ -35,9 +30,18 @@ fn period_of(db: State, now: Moment, asked: YearMonth?) -> Period {
   Period {
     month,
     is_latest: month >= latest,
-    is_open: not db.is_billed_from(month.last_day()),
+    closed_on: db.closing_date(month),
+    is_open: not db.is_closed(month) and not db.is_billed_from(month.last_day()),
     has_price: db.opening_price is not none,
   }
+}
+
+// All of a month's bill that's on the user's statements.
+fn bill_of(db: State, user: User, month: YearMonth) -> Bill {
+  proved require state.is_allowed(user, :see_stays)
+
+  if db.is_closed(month) { return db.closed_bill(user, month) }
+  Bill { lines: lines_of(db, user, month) }
 }
 
 pub data Statement { carrier: Text, period: Period, lines: List<Line>, total: Charges }
@@ -50,7 +54,7 @@ export query statement(
   month: YearMonth?,
 ) -> Statement {
   claim succeeds == (db.has_carrier(carrier_id) and db.acts_for(user, carrier_id))
-  claim if succeeds {
+  claim if succeeds and not db.is_closed(result.period.month) {
     are_the_lines(
       db,
       result.period.month,
@@ -64,8 +68,7 @@ export query statement(
 
   carrier = db.carrier_name(user, carrier_id)
   period = period_of(db, now, month)
-  var lines = lines_of(db, user, period.month)
-  lines.retain(line => line.carrier_id == carrier_id)
+  lines = bill_of(db, user, period.month).only(line => line.carrier_id == carrier_id).lines
   Statement { carrier, period, total: total_of(lines), lines }
 }
 
@@ -74,11 +77,20 @@ pub data Balance { carrier_id: Text?, carrier: Text, charges: Charges }
 
 pub Balance is fields.Fields
 
-pub data Overview { period: Period, balances: List<Balance>, total: Charges }
+// What the manager decides on in closing a month. `balances` goes by the carriers' ids and leaves
+// out those with nothing, so that adding or renaming a carrier changes no figure.
+pub data Figures {
+  month: YearMonth,
+  owed: Pesos,
+  unassigned: Pesos,
+  balances: List<(Text?, Charges)>,
+}
+
+pub data Overview { period: Period, balances: List<Balance>, total: Charges, figures: Figures }
 
 export query overview(user: User, db: State, now: Now, month: YearMonth?) -> Overview {
   claim succeeds == (user.role == Role.manager.rank())
-  claim if succeeds and db.has_every_owner() {
+  claim if succeeds and db.has_every_owner() and not db.is_closed(result.period.month) {
     any lines: List<Line> {
       are_the_lines(db, result.period.month, lines, (_, _) => true)
         and is_total(result.total, lines)
@@ -95,12 +107,30 @@ export query overview(user: User, db: State, now: Now, month: YearMonth?) -> Ove
 
   state.permit(user, :manage)
   period = period_of(db, now, month)
-  lines = lines_of(db, user, period.month)
+  lines = bill_of(db, user, period.month).lines
   balances = balances_of(carriers.visible_to(db, user), lines)
-  prove are_the_lines(db, period.month, lines, (_, _) => true)
   prove if db.has_every_owner() { are_the_balances(balances, lines) }
   proof balances_add_up(balances, lines)
-  Overview { period, balances, total: total_of(lines) }
+  Overview { period, total: total_of(lines), figures: figures_of(period.month, balances), balances }
+}
+
+// The whole yard's bill for a month, and the figures that Billing gives for it.
+pub fn draw_up(db: State, user: User, month: YearMonth) -> (Bill, Figures) {
+  state.permit(user, :manage)
+  bill = bill_of(db, user, month)
+  figures = figures_of(month, balances_of(carriers.visible_to(db, user), bill.lines))
+  (bill, figures)
+}
+
+fn figures_of(month: YearMonth, balances: [Balance]) -> Figures {
+  in_use =
+    balances.filter(it => it.charges.tally != Tally {}).sorted_by(it => it.carrier_id else "")
+  Figures {
+    month,
+    owed: balances.filter(it => it.carrier_id is not none).sum(it => it.charges.amount),
+    unassigned: balances.filter(it => it.carrier_id is none).sum(it => it.charges.amount),
+    balances: in_use.map(it => (copy it.carrier_id, it.charges)),
+  }
 }
 
 fn balances_of(known: [Carrier], lines: [Line]) -> List<Balance> {

@@ -13,6 +13,7 @@ import server/http
 import server/private_rows
 import server/rules
 import server/saved_state
+import ./closing
 import ./people
 import ./routes
 import ./state { database }
@@ -49,6 +50,9 @@ claim never uses state.State.assign except [
   trailers.confirm,
   state.State.carry_over_owners,
 ]
+
+// A month is only closed by the manager's press. package.stet keeps other screens from calling it.
+claim never uses state.State.add_closing except [closing.close]
 
 fn main() {
   system.private_file_modes()  // so that this machine's other users can't read what it saves

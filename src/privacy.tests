@@ -27,7 +27,7 @@ test "each route keeps users apart" with scenarios {
 }
 
 const only_for_managers: List<Text> = [
-  "/_calls/billing/overview", "/_calls/carriers/add", "/_calls/carriers/rename", "/_calls/people/*",
+  "/_calls/billing/overview", "/_calls/carriers/add", "/_calls/carriers/rename", "/_calls/closing/*", "/_calls/people/*",
   "/_calls/reviews/*", "/_calls/setup/*", "/_calls/to_do/*", "/_calls/trailers/assign",
   "/_calls/trailers/confirm", "/_calls/typos/*",
 ]

@@ -5,6 +5,7 @@ import ./account
 import ./account_mail
 import ./billing
 import ./carriers
+import ./closing
 import ./people
 import ./reset
 import ./reviews
@@ -29,6 +30,7 @@ pub fn add(edit router: backend.Router) {
   account.add_routes(edit router)
   billing.add_routes(edit router)
   carriers.add_routes(edit router)
+  closing.add_routes(edit router)
   people.add_routes(edit router)
   reset.add_routes(edit router)
   reviews.add_routes(edit router)

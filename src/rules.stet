@@ -9,8 +9,19 @@ pub State is saved_state.Stored {
 
   fn rules(before: State, after: State, edit tx: saved_state.Tx) {
     // A new table won't compile until it's listed here.
-    State { names, lists, carriers, employers, assignments, owners, opening_price, prices, clock } =
-      after
+    State {
+      names,
+      lists,
+      carriers,
+      employers,
+      assignments,
+      closings,
+      owners,
+      opening_price,
+      prices,
+      clock,
+    } = after
+
     role = roles.with_rank(tx.role)
     is_manager = tx.role >= Role.manager.rank()
 
@@ -53,12 +64,22 @@ pub State is saved_state.Stored {
     kept_owners = tx.keeps_rule("no number is given a carrier for all time", only_removed)
     proved require kept_owners
 
+    only_added = closings.all_changes(before.closings, (_, old_row, _) => old_row is none)
+    kept_closings = tx.keeps_rule("a closed month is never changed or reopened", only_added)
+    proved require kept_closings
+
+    in_order =
+      closings.all_changes(before.closings, (month, _, _) => before.next_to_close() == month)
+    kept_order = tx.keeps_rule("months close in order", in_order)
+    proved require kept_order
+
     office_is_unchanged = carriers.all_changes(before.carriers, (_, _, _) => false)
       and employers.all_changes(before.employers, (_, _, _) => false)
       and assignments.all_changes(
         before.assignments,
         (number, _, _) => before.owners.has(number) and not owners.has(number),
       )
+      and closings.all_changes(before.closings, (_, _, _) => false)
       and prices.all_changes(before.prices, (_, _, _) => false)
       and opening_price == before.opening_price
       and clock == before.clock

@@ -1,7 +1,7 @@
 // These tests break each rule on purpose. The mutations never do, so nothing else would notice if a
 // rule were weakened or removed.
 import ../share/trailer_number { TrailerNumber }
-import ./scene { february }
+import ./scene { february, month }
 
 const now = february(28).start_of_day()
 
@@ -208,4 +208,29 @@ test "a billed night isn't repriced" {
   day = each(1, 2, 3)
   expect passes(before, "mia", db => db.prices.put(february(day), 400)) == (day == 3)
   expect not passes(before, "mia", db => { db.opening_price = 400 })
+}
+
+const empty_closing = Closing { date: february(29), bill: Bill {} }
+
+test "only a manager closes a month, and only the one whose turn it is" {
+  var before = State {}
+  before.put_list(february(2), "gus", list_by("gus", status: :accepted))
+  (user_id, number) = (each("mia", "gus", "cora"), each(1..=4))
+  expect passes(before, user_id, db => db.closings.put(month(number), empty_closing))
+    == (user_id == "mia" and number == 2)
+  before.closings.put(month(2), empty_closing)
+  expect passes(before, user_id, db => db.closings.put(month(number + 1), Closing {
+    ..empty_closing,
+    date: february(60),
+  })) == (user_id == "mia" and number == 2)
+}
+
+test "a closed month is never changed or reopened" {
+  var before = State {}
+  before.closings.put(month(2), empty_closing)
+  expect not passes(before, "mia", db => db.closings.remove(month(2)))
+  expect not passes(before, "mia", db => db.closings.put(month(2), Closing {
+    ..empty_closing,
+    date: february(30),
+  }))
 }

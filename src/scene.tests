@@ -1,8 +1,8 @@
 // What the tests share.
 import calls { Edit, ExportCall, Seen }
 import test_tabs { BrowserTab, css }
-import time { Date }
-import server/scenarios { TestClient }
+import time { Date, YearMonth }
+import server/scenarios { TestClient, wait }
 import ./account { signed_in }
 import ./ledger { Ledger }
 import ./ownership { OwnedStay }
@@ -12,12 +12,19 @@ import ./rounds { Sheet }
 import ./spans { Span }
 import ./tariff { Pesos }
 import ./trailers { Proposal, Trailer }
-import ./billing
+import ./billing { Overview, Statement }
 import ./carriers
+import ./closing
+import ./setup
 
 // A night in the month that ends as each scene begins. Day 0 is January 31, and day 29 is March 1.
 pub fn february(day: Int) -> Date {
   Date.of(2027, 2, 1)?.plus_days(day - 1) else panic("that's a date")
+}
+
+// A month of 2027, the year of the scenes.
+pub fn month(number: Int) -> YearMonth {
+  Date.of(2027, number, 1)?.year_month() else panic("that's a month")
 }
 
 // The call that hands in a guard's first list for a night.
@@ -117,6 +124,53 @@ pub fn confirming(manager: TestClient, numbers: [Str]) -> ExportCall<()> {
 pub fn Crew.owed_by(self, carrier_id: Text?) -> Pesos {
   balances = @manager.send(Server.billing.overview(february(1).year_month())).balances
   balances.first_where(balance => balance.carrier_id == carrier_id)?.charges.amount else 0
+}
+
+pub fn Crew.overview(self, number: Int) -> Overview {
+  @manager.send(Server.billing.overview(month(number)))
+}
+
+// The call that closes a month, with the figures that Billing gives now.
+pub fn Crew.closing(self, number: Int) -> ExportCall<()> {
+  Server.closing.close(Seen.of(@overview(number).figures))
+}
+
+pub fn Crew.close(self, number: Int) { @manager.send(@closing(number)) }
+
+// Someone who works for a carrier, and its id.
+pub data Payer { client: TestClient, id: Text }
+
+pub fn Payer.statement(self, number: Int) -> Statement {
+  @client.send(Server.billing.statement(@id, month(number)))
+}
+
+pub data Yard { crew: Crew, norte: Payer, bravo: Payer }
+
+// A night costs MX$350, there are no lists yet, and it's the evening of March 1.
+pub fn Yard.new() -> Yard {
+  wait(16h)
+  crew = Crew()
+  crew.manager.send(Server.setup.set_opening_price(350))
+  ((norte, norte_id), (bravo, bravo_id)) = (crew.add_carrier("Norte"), crew.add_carrier("Bravo"))
+  Yard { crew, norte: Payer { client: norte, id: norte_id }, bravo: Payer { client: bravo, id: bravo_id } }
+}
+
+// 53012 is on February 25, February 28 and March 1, and that stay is Norte's.
+pub fn usual_yard() -> Yard {
+  yard = Yard()
+  yard.crew.walk(25, ["53012", "?", "?", "53012", "53012"])
+  yard.crew.assign(["53012"], yard.norte.id)
+  yard
+}
+
+// Lets some days pass, after which everyone signs in again.
+pub fn Yard.days_later(self, days: Int) -> Yard {
+  wait(24h * days)
+  Yard {
+    crew: Crew { ..@crew, manager: signed_in("manager"), gus: signed_in("gus") },
+    norte: Payer { ..@norte, client: signed_in("norte") },
+    bravo: Payer { ..@bravo, client: signed_in("bravo") },
+  }
 }
 
 // The rows of the screen's table, with " | " between the cells that have any text.

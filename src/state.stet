@@ -1,6 +1,8 @@
-// What the server saves. Stays and bills aren't among it, since they're worked out from the lists
-// whenever they're shown. rules.stet limits every change, and access.stet says who may see what.
+// What the server saves. Stays aren't among it, and nor is a bill until its month is closed, since
+// they're worked out from the lists whenever they're shown. rules.stet limits every change, and
+// access.stet says who may see what.
 part access
+part closed_months
 part facts
 part harms
 part rules
@@ -8,12 +10,13 @@ part rulings
 part stay_proofs
 
 import calls
-import time { Date }
+import time { Date, YearMonth }
 import server/backend { User }
 import server/members
 import server/private_rows { Private }
 import server/saved_state
 import server/store
+import ./bill { Bill, Closing }
 import ./ledger { Evidence, Ledger }
 import ./night_list { FiledList, NightList, Ruling, Status }
 import ./ownership { Assignment, OwnedStay, OwnedStays }
@@ -51,6 +54,7 @@ pub type State {
   carriers: store.Table<Text, CarrierName> = store.Table(),          // by id
   employers: store.Table<Text, Text> = store.Table(),                // a carrier's id, by user id
   assignments: store.Table<Text, List<Assignment>> = store.Table(),  // by trailer number, in order
+  closings: store.Table<YearMonth, Closing> = store.Table(),
 
   // A carrier's id, by trailer number, as earlier releases saved it. A start empties it.
   owners: store.Table<Text, Text> = store.Table(),

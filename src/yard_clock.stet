@@ -1,6 +1,7 @@
 // Which night it is at the yard.
 import time { Date }
 import tzdata
+import zone { Zone }
 
 // The border's time zones, from west to east.
 pub table YardClock | zone_name: Str          | cities: Str {
@@ -12,10 +13,15 @@ pub table YardClock | zone_name: Str          | cities: Str {
 
 const nightfall_hour = 18
 
+fn YardClock.zone(self) -> Zone {
+  tzdata.load(@zone_name) else panic("every border zone is in tzdata")
+}
+
+pub fn YardClock.today(self, now: Moment) -> Date { @zone().to_local(now).date }
+
 // The latest night that has begun. A night is named for the date of its evening.
 pub fn YardClock.latest_night(self, now: Moment) -> Date {
-  zone = tzdata.load(@zone_name) else panic("every border zone is in tzdata")
-  local = zone.to_local(now)
+  local = @zone().to_local(now)
   if local.time.hour >= nightfall_hour { local.date } else { shifted(local.date, -1) }
 }
 

@@ -2,7 +2,8 @@
 import locale
 import time { YearMonth }
 import extra/data_table { Column }
-import ../../src/billing { Charges, Period }
+import ../../src/bill { Charges }
+import ../../src/billing { Period }
 import ./night_parts { Arrows, night_count, pesos }
 
 pub fn month_name(period: Period) -> Text { locale.date(period.month.first_day(), :month_and_year) }

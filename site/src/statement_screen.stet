@@ -4,7 +4,8 @@ import csv
 import icons { Icon }
 import time { YearMonth }
 import extra/data_table
-import ../../src/billing { Line, Statement }
+import ../../src/bill { Line }
+import ../../src/billing { Statement }
 import ./billing_parts { charge_columns, month_name, MonthButtons, Totals }
 import ./layout { Shell }
 import ./night_parts { pesos, span_name }

@@ -1,0 +1,143 @@
+import calls { Edit }
+import tasks
+import server/scenarios { kill, start, wait }
+import ./carriers
+import ./main { play }
+import ./people { invited }
+import ./rounds { Sheet }
+import ./scene { Crew, Yard, february, month, usual_yard }
+import ./setup
+import ./stays { Tally }
+import ./trailers
+
+with scenarios
+
+fn in_the_way(crew: Crew, number: Int) -> List<Obstacle> {
+  crew.manager.send(Server.closing.obstacles(month(number)))
+}
+
+fn expect_refusal(crew: Crew, number: Int, obstacles: [Obstacle]) {
+  expect in_the_way(crew, number) == obstacles
+  expect crew.close(number) fails e and e.kind is :invalid
+}
+
+test "the manager closes each month in its turn, once nothing is in the way" {
+  play(() => {
+    yard = Yard()
+    Yard { crew, norte, .. } = yard
+    crew.walk(25, ["53012", "?", "?", "53012"])
+    crew.hand_in(29, "53012")
+    expect_refusal(crew, 2, [:no_later_walk])
+    crew.accept(29)
+    crew.assign(["53012"], norte.id)
+    crew.hand_in(26, "53012")
+    expect_refusal(crew, 2, [:waiting_lists(1)])
+    crew.gus.send(Server.rounds.withdraw(february(26), Seen.of(Sheet { numbers: "53012" })))
+    for client in [copy crew.gus, copy norte.client] {
+      expect client.send(crew.closing(2)) fails e and e.kind is :forbidden
+    }
+
+    expect norte.statement(2).period.closed_on is none
+    crew.close(2)
+    kill()
+    start([])
+    closed = norte.statement(2)
+    expect closed.lines.map(line => (line.charges.tally, line.charges.amount))
+      == [(Tally { witnessed: 2, inferred: 2 }, 1400)]
+    expect closed.period.closed_on == february(29)  // It's already March 2 in Greenwich.
+
+    in_may = yard.days_later(61).crew
+    in_may.walk(90, [""])
+    expect_refusal(in_may, 4, [:out_of_turn(month(3))])
+    expect_refusal(in_may, 2, [:already_closed])
+    in_may.close(3)
+    in_may.close(4)
+    expect [1, 2, 3, 4, 5].map(number => in_may.overview(number).period.closed_on)
+      == [some(february(29)), some(february(29)), some(february(90)), some(february(90)), none]
+  })
+}
+
+test "closing needs a price, and begins with the month of the earliest accepted list" {
+  play(() => {
+    crew = Crew()
+    expect_refusal(crew, 1, [:no_price, :no_later_walk])
+    crew.walk(1, ["AA"])
+    expect_refusal(crew, 1, [:out_of_turn(month(2)), :no_price])
+    crew.walk(0, ["AA"])
+    expect_refusal(crew, 1, [:no_price])
+    crew.manager.send(Server.setup.set_opening_price(350))
+    crew.close(1)
+    expect crew.overview(1).total.amount == 350
+  })
+}
+
+test "a waiting list or a typo is in the way up to the month's end, even in a closed month" {
+  play(() => {
+    yard = Yard()
+    yard.crew.walk(27, ["TX4821", "TX4821", "TX4827"])
+    yard.crew.hand_in(0, "AA")
+    crew = yard.days_later(2).crew
+    crew.walk(30, ["TX4821"])
+    crew.hand_in(31, "TX4821")
+    expect_refusal(crew, 2, [:waiting_lists(1)])
+    crew.send_back(0)
+    crew.close(2)
+    _ = crew.gus.send(
+      Server.rounds.hand_in(february(0), Edit.of(Sheet { numbers: "AA" }, Sheet { numbers: "BB" }))
+    )
+    expect_refusal(crew, 3, [:no_later_walk, :waiting_lists(2), :open_typos(1)])
+  })
+}
+
+test "a closed month stays as it was, and so do the empty ones before it" {
+  play(() => {
+    Yard { crew, norte, .. } = usual_yard()
+    crew.close(2)
+    was = [1, 2].map(number => (crew.overview(number), norte.statement(number)))
+    crew.walk(0, ["53012, B22"])
+    crew.walk(26, ["53012, B22"])
+    crew.assign(["B22"], norte.id)
+    crew.send_back(29)
+    expect [1, 2].map(number => (crew.overview(number), norte.statement(number))) == was
+  })
+}
+
+test "a press is refused if a figure has changed, but not for a new carrier or a new name" {
+  play(() => {
+    Yard { crew, norte, bravo } = usual_yard()
+    crew.walk(27, ["53012, B22"])
+    crew.assign(["B22"], bravo.id)
+    stale = crew.closing(2)
+
+    // What the carriers owe in all is the same.
+    crew.assign(["B22"], norte.id)
+    expect crew.manager.send(stale) fails e and e.code == "changed_elsewhere"
+    crew.assign(["B22"], bravo.id)
+    pressed = crew.closing(2)
+    _ = crew.add_carrier("Sur")
+    _ = crew.manager.send(Server.carriers.rename(bravo.id, Edit.of("Bravo", "Zeta")))
+    crew.manager.send(pressed)
+  })
+}
+
+test "if two managers close a month as a third reassigns a stay, it closes at most once, as shown" {
+  play(() => {
+    Yard { crew, norte, bravo } = usual_yard()
+    ((mia, _), (max, _)) = (invited("mia", :manager), invited("max", :manager))
+    closing = crew.closing(2)
+    moving = Server.trailers.assign(Seen.of(crew.stays_of(["53012"])), bravo.id)
+    simulate(only: [], () => {
+      replies = tasks.map_index(3, i => match i {
+        0 => mia.post_call(closing)
+        1 => max.post_call(closing)
+        else => crew.manager.post_call(moving)
+      })
+
+      closed = norte.statement(2)
+      is_closed = closed.period.closed_on is not none
+      expect replies[2].status() == 200
+      expect replies[..2].count(reply => reply.status() == 200) == if is_closed { 1 } else { 0 }
+      expect closed.total.amount == if is_closed { 1400 } else { 0 }
+    })
+  })
+}
