@@ -89,9 +89,9 @@ pub State is saved_state.Stored {
 
     only_unbilled = prices.all_changes(
       before.prices,
-      (night, _, _) => not before.is_billed_from(night),
+      (night, _, _) => before.may_reprice_from(night),
     ) and (opening_price == before.opening_price or before.may_set_opening_price())
-    kept_prices = tx.keeps_rule("a billed night isn't repriced", only_unbilled)
+    kept_prices = tx.keeps_rule("a billed or closed night isn't repriced", only_unbilled)
     proved require kept_prices
 
     // harms.stet has these. They're only proved, which leaves out the tests that break a rule on

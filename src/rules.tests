@@ -234,3 +234,13 @@ test "a closed month is never changed or reopened" {
     date: february(30),
   }))
 }
+
+test "a night in a closed month isn't repriced, even with no accepted list" {
+  var before = State { opening_price: 350 }
+  before.closings.put(month(2), empty_closing)
+  day = each(0, 28, 29)
+  expect passes(before, "mia", db => db.prices.put(february(day), 400)) == (day == 29)
+  expect not passes(before, "mia", db => { db.opening_price = 400 })
+  before.prices.put(february(day), 400)
+  expect passes(before, "mia", db => db.prices.remove(february(day))) == (day == 29)
+}

@@ -17,7 +17,7 @@ pub data Setup {
 export query current(user: User, db: State) -> Setup {
   state.permit(user, :manage)
   changes = db.tariff().changes
-    .map(change => ListedChange { change, may_cancel: not db.is_billed_from(change.from) })
+    .map(change => ListedChange { change, may_cancel: db.may_reprice_from(change.from) })
   Setup {
     opening_price: db.opening_price,
     may_set_opening: db.may_set_opening_price(),
@@ -26,8 +26,11 @@ export query current(user: User, db: State) -> Setup {
   }
 }
 
+const reaches_closed_month = "That would reprice nights in a month that's closed."
+
 export mutation set_opening_price(user: User, edit db: State, price: Price) {
   state.permit(user, :manage)
+  if db.last_closed() is not none { fail calls.invalid(reaches_closed_month) }
   if not db.may_set_opening_price() {
     fail calls.invalid(
       "Nights have been billed at the first price. Add a new price from a later night."
@@ -43,6 +46,7 @@ export mutation change_price(user: User, edit db: State, change: PriceChange) {
     fail calls.invalid("Set the first price before you change it.")
   }
 
+  if db.is_closed(change.from.year_month()) { fail calls.invalid(reaches_closed_month) }
   if db.is_billed_from(change.from) {
     fail calls.invalid(
       "That would reprice nights that are already billed. Choose one after the latest accepted list."
@@ -62,6 +66,7 @@ export mutation cancel_price(user: User, edit db: State, change: PriceChange) {
     fail calls.invalid("That price has already been canceled.")
   }
 
+  if db.is_closed(change.from.year_month()) { fail calls.invalid(reaches_closed_month) }
   if db.is_billed_from(change.from) {
     fail calls.invalid("Nights have already been billed at that price.")
   }

@@ -1,7 +1,7 @@
 import test_tabs { css }
 import server/scenarios { wait }
 import ./main { play }
-import ./scene { Crew, february }
+import ./scene { Crew, Yard, february }
 
 with scenarios
 
@@ -37,6 +37,28 @@ test "a price that has been billed can't be replaced or canceled" {
     expect crew.manager.send(Server.setup.set_opening_price(1)) fails e and e.kind is :invalid
     expect crew.manager.send(Server.setup.cancel_price(change)) fails e and e.kind is :invalid
     expect not crew.manager.send(Server.setup.current()).changes[0].may_cancel
+  })
+}
+
+test "no price reaches a closed month, even once every list is returned" {
+  play(() => {
+    (crew, from) = (Yard().crew, february(27))
+    crew.manager.send(Server.setup.change_price(PriceChange { from, price: 400 }))
+    crew.walk(28, ["53012", "53012"])
+    crew.close(2)
+    for day in [28, 29] { crew.send_back(day) }
+    for call in [
+      Server.setup.set_opening_price(500),
+      Server.setup.change_price(PriceChange { from: february(28), price: 500 }),
+      Server.setup.change_price(PriceChange { from: february(0), price: 500 }),
+      Server.setup.cancel_price(PriceChange { from, price: 400 }),
+    ] {
+      expect crew.manager.send(call) fails e and e.message == reaches_closed_month
+    }
+
+    crew.manager.send(Server.setup.change_price(PriceChange { from: february(29), price: 500 }))
+    current = crew.manager.send(Server.setup.current())
+    expect not current.may_set_opening and current.changes.map(it => it.may_cancel) == [false, true]
   })
 }
 

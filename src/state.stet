@@ -183,9 +183,16 @@ pub fn State.is_billed_from(self, night: Date) -> Bool {
 }
 
 pub fn State.may_set_opening_price(self) -> Bool {
-  claim result == (@opening_price is none or every night: Date { not @has_accepted_list(night) })
+  claim result
+    == ((every month: YearMonth { not @is_closed(month) })
+      and (@opening_price is none or every night: Date { not @has_accepted_list(night) }))
 
-  @opening_price is none or @walked_nights().is_empty()
+  @last_closed() is none and (@opening_price is none or @walked_nights().is_empty())
+}
+
+// Whether a price that starts on this night may be set or canceled.
+pub fn State.may_reprice_from(self, night: Date) -> Bool {
+  not @is_closed(night.year_month()) and not @is_billed_from(night)
 }
 
 fn State.walked_nights(self) -> List<Date> {
