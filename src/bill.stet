@@ -1,5 +1,4 @@
 // What a month comes to. It's saved as the month is closed, and until then it's worked out afresh.
-import fields
 import time { Date }
 import ./stays { Tally }
 import ./tariff { Pesos }
@@ -9,8 +8,6 @@ pub data Charges { tally: Tally, witnessed_amount: Pesos, inferred_amount: Pesos
 
 // One number's nights in a row. `carrier_id` is none if their stay is unassigned.
 pub data Line { number: Text, carrier_id: Text?, first: Date, last: Date, charges: Charges }
-
-pub Line is fields.Fields
 
 pub data Bill { lines: List<Line> = [] }
 

@@ -1,6 +1,7 @@
 // What each carrier owes for a month. A stay that crosses into the next month is split there.
 part billing_claims
 part billing_lines
+part billing_rows
 
 import fields
 import time { Date, YearMonth }
@@ -37,14 +38,15 @@ fn period_of(db: State, now: Moment, asked: YearMonth?) -> Period {
 }
 
 // All of a month's bill that's on the user's statements.
-fn bill_of(db: State, user: User, month: YearMonth) -> Bill {
+fn bill_of(db: State, user: User, ledger: Ledger, owned: OwnedStays, month: YearMonth) -> Bill {
   proved require state.is_allowed(user, :see_stays)
+  proved require db.is_ledger_for(user, ledger) and db.are_stays_for(user, owned)
 
   if db.is_closed(month) { return db.closed_bill(user, month) }
-  Bill { lines: lines_of(db, user, month) }
+  Bill { lines: lines_of(db, user, ledger, owned, month) }
 }
 
-pub data Statement { carrier: Text, period: Period, lines: List<Line>, total: Charges }
+pub data Statement { carrier: Text, period: Period, lines: List<Row>, total: Charges }
 
 export query statement(
   user: User,
@@ -54,22 +56,39 @@ export query statement(
   month: YearMonth?,
 ) -> Statement {
   claim succeeds == (db.has_carrier(carrier_id) and db.acts_for(user, carrier_id))
-  claim if succeeds and not db.is_closed(result.period.month) {
-    are_the_lines(
-      db,
-      result.period.month,
-      result.lines,
-      (trailer, night) => db.belongs_to(trailer, night, carrier_id),
-    )
+  claim if succeeds {
+    any lines: List<Line> {
+      (db.is_closed(result.period.month)
+          or are_the_lines(
+            db,
+            result.period.month,
+            lines,
+            (trailer, night) => db.belongs_to(trailer, night, carrier_id),
+          ))
+        and are_the_rows(db, user, result.lines, lines)
+        and is_total(result.total, lines)
+    }
   }
 
-  claim if succeeds { is_total(result.total, result.lines) }
+  // A carrier is never shown another carrier's trailer.
+  claim if succeeds and user.role != Role.manager.rank() {
+    every row in result.lines {
+      if row.number is some(number) { is_near_theirs(db, carrier_id, number, row.first, row.last) }
+    }
+  }
+
   claim if succeeds and month is some(asked) { result.period.month == asked }
 
   carrier = db.carrier_name(user, carrier_id)
   period = period_of(db, now, month)
-  lines = bill_of(db, user, period.month).only(line => line.carrier_id == carrier_id).lines
-  Statement { carrier, period, total: total_of(lines), lines }
+  (ledger, owned) = db.ledger(user)
+  bill = bill_of(db, user, ledger, owned, period.month).only(line => line.carrier_id == carrier_id)
+  Statement {
+    carrier,
+    period,
+    lines: rows_for(user, owned, bill.lines),
+    total: total_of(bill.lines),
+  }
 }
 
 // `carrier_id` is none for the stays that haven't been assigned.
@@ -107,7 +126,8 @@ export query overview(user: User, db: State, now: Now, month: YearMonth?) -> Ove
 
   state.permit(user, :manage)
   period = period_of(db, now, month)
-  lines = bill_of(db, user, period.month).lines
+  (ledger, owned) = db.ledger(user)
+  lines = bill_of(db, user, ledger, owned, period.month).lines
   balances = balances_of(carriers.visible_to(db, user), lines)
   prove if db.has_every_owner() { are_the_balances(balances, lines) }
   proof balances_add_up(balances, lines)
@@ -117,7 +137,8 @@ export query overview(user: User, db: State, now: Now, month: YearMonth?) -> Ove
 // The whole yard's bill for a month, and the figures that Billing gives for it.
 pub fn draw_up(db: State, user: User, month: YearMonth) -> (Bill, Figures) {
   state.permit(user, :manage)
-  bill = bill_of(db, user, month)
+  (ledger, owned) = db.ledger(user)
+  bill = bill_of(db, user, ledger, owned, month)
   figures = figures_of(month, balances_of(carriers.visible_to(db, user), bill.lines))
   (bill, figures)
 }

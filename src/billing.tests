@@ -1,7 +1,7 @@
 import test_tabs { css }
 import server/scenarios { TestClient }
 import ./main { play }
-import ./scene { Crew, february, rows }
+import ./scene { Crew, Yard, february, month, rows }
 import ./setup
 import ./tariff { PriceChange }
 
@@ -74,5 +74,53 @@ test "a carrier can't read another's statement or the yard's totals, and nor can
     expect norte.send(Server.billing.statement(bravo_id, none)) fails e and e.kind is :not_found
     expect norte.send(Server.billing.overview(none)) fails e and e.kind is :forbidden
     expect crew.gus.send(Server.billing.statement(bravo_id, none)) fails e and e.kind is :forbidden
+  })
+}
+
+// ## A trailer that wasn't theirs
+
+test "a closed line's number is shown while it's theirs on one of its nights, or just beside them" {
+  play(() => {
+    Yard { crew, norte, bravo } = Yard()
+    crew.walk(25, ["53012", "53012"])
+    crew.walk(29, [""])
+    crew.assign(["53012"], norte.id)
+    crew.close(2)
+    for day in [25, 26] { crew.send_back(day) }
+
+    (day, payer) = (each(23..=28), each(copy norte, copy bravo))
+    if day is 25 | 26 { crew.walk_again(day, "53012") } else { crew.walk(day, ["53012"]) }
+    crew.assign(["53012"], payer.id)
+    is_shown = payer.id == norte.id and 24 <= day <= 27
+    expect norte.statement(2).lines.map(row => row.number)
+      == [if is_shown { some("53012") } else { none }]
+    expect crew.manager.send(Server.billing.statement(norte.id, month(2))).lines[0].number
+      == "53012"
+  })
+}
+
+test "removed lines keep their dates and figures, on the screen and in the download"
+    with test_tabs {
+  play(() => {
+    Yard { crew, norte, bravo } = Yard()
+    crew.walk(26, ["AA, BB, CC, DD", "BB, CC, DD", "BB", ""])
+    crew.assign(["AA", "BB", "CC", "DD"], norte.id)
+    crew.close(2)
+    crew.assign(["AA", "CC", "DD"], bravo.id)
+    tab = norte.client.open_tab("/billing/{norte.id}?month=2027-02")
+    expect rows(tab) == [
+      "BB | Feb 26 – Feb 28 | 3 | 0 | MX$1,050.00",
+      "Removed | Feb 26 | 1 | 0 | MX$350.00",
+      "Removed | Feb 26 – Feb 27 | 2 | 0 | MX$700.00",
+      "Removed | Feb 26 – Feb 27 | 2 | 0 | MX$700.00",
+    ]
+    expect tab.count(css("tbody a")) == 1
+    tab.click("Download")
+    expect tab.downloads()[0].text().lines()[1..] == [
+      "BB,2027-02-26,2027-02-28,3,0,1050.00",
+      "Removed,2027-02-26,2027-02-26,1,0,350.00",
+      "Removed,2027-02-26,2027-02-27,2,0,700.00",
+      "Removed,2027-02-26,2027-02-27,2,0,700.00",
+    ]
   })
 }

@@ -95,6 +95,28 @@ spec fn is_total(total: Charges, lines: [Line]) -> Bool {
     and total.amount.units == lines.sum(line => line.charges.amount.units)
 }
 
+// There's a row for each line, with its dates and figures.
+spec fn are_the_rows(db: State, user: User, rows: [Row], lines: [Line]) -> Bool {
+  is_permutation(rows, lines.map(line => shown_as(db, user, line)))
+}
+
+spec fn shown_as(db: State, user: User, line: Line) -> Row {
+  Line { number, first, last, charges, .. } = line
+  is_shown = user.role == Role.manager.rank() or any id: Text {
+    db.acts_for(user, id) and is_near_theirs(db, id, number, first, last)
+  }
+
+  Row { number: if is_shown { some(number) } else { none }, first, last, charges }
+}
+
+// The trailer is that carrier's on one of these nights, or on the one just before or after them.
+spec fn is_near_theirs(db: State, carrier_id: Str, trailer: Str, first: Date, last: Date) -> Bool {
+  any night: Date {
+    first.day_number() - 1 <= night.day_number() <= last.day_number() + 1
+      and db.belongs_to(trailer, night, carrier_id)
+  }
+}
+
 // Each line is in just one balance, which is its carrier's, or the one for no carrier.
 spec fn are_the_balances(balances: [Balance], lines: [Line]) -> Bool {
   balances.all_distinct(balance => balance.carrier_id)

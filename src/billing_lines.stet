@@ -2,14 +2,19 @@
 part of billing
 
 // A line for each stay that the user may see.
-fn lines_of(db: State, user: User, month: YearMonth) -> List<Line> {
-  proved require state.is_allowed(user, :see_stays)
+fn lines_of(
+  db: State,
+  user: User,
+  ledger: Ledger,
+  owned: OwnedStays,
+  month: YearMonth,
+) -> List<Line> {
+  proved require db.is_ledger_for(user, ledger) and db.are_stays_for(user, owned)
   claim succeeds
   claim if succeeds {
     are_the_lines(db, month, result, (trailer, night) => db.is_shown_to(user, trailer, night))
   }
 
-  (ledger, owned) = db.ledger(user)
   (first, last, prices) = (month.first_day(), month.last_day(), db.tariff())
   var lines = List<Line>()
   numbers = stays.trailers_between(ledger, first, last)

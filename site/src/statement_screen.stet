@@ -1,11 +1,12 @@
 // One carrier's stays in a month, to read, print or download.
 import browser
 import csv
+import fields
 import icons { Icon }
-import time { YearMonth }
+import time { Date, YearMonth }
 import extra/data_table
-import ../../src/bill { Line }
-import ../../src/billing { Statement }
+import ../../src/bill { Charges }
+import ../../src/billing { Row, Statement }
 import ./billing_parts { charge_columns, month_name, MonthButtons, Totals }
 import ./layout { Shell }
 import ./night_parts { pesos, span_name }
@@ -36,12 +37,26 @@ view StatementScreen(
   </p>
 }
 
-view Lines(lines: List<Line>) {
+const removed = "Removed"
+
+// Removed rows can be alike in every way, so each goes by its place in the statement.
+data TableRow { place: Int, number: Text?, first: Date, last: Date, charges: Charges }
+
+TableRow is fields.Fields
+
+fn table_rows(rows: [Row]) -> List<TableRow> {
+  List.filled_by(rows.size, place => {
+    Row { number, first, last, charges } = rows[place]
+    TableRow { place, number, first, last, charges }
+  })
+}
+
+view Lines(lines: List<Row>) {
   live columns = [data_table.column("number", "Trailer"), data_table.column("first", "Nights")]
     + charge_columns()
   live table = data_table.table(
-    lines,
-    line => "{line.number} {line.first}",
+    table_rows(lines),
+    line => "{line.place}",
     @columns,
     default_sort: "first",
     is_paged: false,
@@ -50,7 +65,11 @@ view Lines(lines: List<Line>) {
   <data_table.Table table={@table} label="Stays" empty="There were no stays in this month.">
     view cell(line, field) {
       match field {
-        "number" => <a class="plate" href="/trailers/{line.number}">{line.number}</a>
+        "number" => if line.number is some(number) {
+          <a class="plate" href="/trailers/{number}">{number}</a>
+        } else {
+          <span class="muted">{removed}</span>
+        }
         "first" => "{span_name(line.first, line.last)}"
         "charges.amount" => "{pesos(line.charges.amount)}"
         else => "{@table.cell_text(line, field)}"
@@ -65,7 +84,7 @@ fn spreadsheet(statement: Statement) -> File {
   for line in statement.lines {
     tally = line.charges.tally
     sheet.write_row([
-      line.number,
+      line.number else removed,
       "{line.first}",
       "{line.last}",
       "{tally.witnessed}",
