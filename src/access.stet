@@ -114,6 +114,14 @@ pub fn State.closed_bill(self, user: User, month: YearMonth) -> Bill {
   closing.bill.only(line => line.carrier_id == employer)
 }
 
+// Every line and adjustment on the user's closed statements, in the order that they were closed.
+pub fn State.posted_lines(self, user: User) -> List<Line> {
+  @closings.all().keys().flat_map(month => {
+    Bill { lines, adjustments } = take @closed_bill(user, month)
+    lines.filter(line => line.carrier_id is not none) + adjustments
+  })
+}
+
 // ## Stays
 
 // Every stay and bill is worked out from this, so a carrier's can't depend on anyone else's stays.

@@ -1,4 +1,5 @@
 // What each carrier owes for a month. A stay that crosses into the next month is split there.
+part billing_adjustments
 part billing_claims
 part billing_lines
 part billing_rows
@@ -43,10 +44,26 @@ fn bill_of(db: State, user: User, ledger: Ledger, owned: OwnedStays, month: Year
   proved require db.is_ledger_for(user, ledger) and db.are_stays_for(user, owned)
 
   if db.is_closed(month) { return db.closed_bill(user, month) }
-  Bill { lines: lines_of(db, user, ledger, owned, month) }
+  Bill {
+    lines: lines_of(db, user, ledger, owned, month),
+    adjustments: if db.next_to_close() == month {
+      adjustments_of(db, user, ledger, owned)
+    } else {
+      []
+    },
+  }
 }
 
-pub data Statement { carrier: Text, period: Period, lines: List<Row>, total: Charges }
+// `total` is that of the month's own lines, and `adjusted` that of the adjustments.
+pub data Statement {
+  carrier: Text,
+  period: Period,
+  lines: List<Row>,
+  adjustments: List<Row>,
+  total: Charges,
+  adjusted: Pesos,
+  due: Pesos,
+}
 
 export query statement(
   user: User,
@@ -72,7 +89,7 @@ export query statement(
 
   // A carrier is never shown another carrier's trailer.
   claim if succeeds and user.role != Role.manager.rank() {
-    every row in result.lines {
+    every row in result.lines + result.adjustments {
       if row.number is some(number) { is_near_theirs(db, carrier_id, number, row.first, row.last) }
     }
   }
@@ -83,16 +100,20 @@ export query statement(
   period = period_of(db, now, month)
   (ledger, owned) = db.ledger(user)
   bill = bill_of(db, user, ledger, owned, period.month).only(line => line.carrier_id == carrier_id)
+  (total, adjusted) = (total_of(bill.lines), total_of(bill.adjustments).amount)
   Statement {
     carrier,
     period,
     lines: rows_for(user, owned, bill.lines),
-    total: total_of(bill.lines),
+    adjustments: rows_for(user, owned, bill.adjustments),
+    total,
+    adjusted,
+    due: total.amount + adjusted,
   }
 }
 
-// `carrier_id` is none for the stays that haven't been assigned.
-pub data Balance { carrier_id: Text?, carrier: Text, charges: Charges }
+// `carrier_id` is none for the stays that haven't been assigned, for which nothing is due.
+pub data Balance { carrier_id: Text?, carrier: Text, charges: Charges, adjusted: Pesos, due: Pesos }
 
 pub Balance is fields.Fields
 
@@ -102,7 +123,7 @@ pub data Figures {
   month: YearMonth,
   owed: Pesos,
   unassigned: Pesos,
-  balances: List<(Text?, Charges)>,
+  balances: List<(Text?, Charges, Pesos)>,  // each with its adjustments' total
 }
 
 pub data Overview { period: Period, balances: List<Balance>, total: Charges, figures: Figures }
@@ -127,8 +148,9 @@ export query overview(user: User, db: State, now: Now, month: YearMonth?) -> Ove
   state.permit(user, :manage)
   period = period_of(db, now, month)
   (ledger, owned) = db.ledger(user)
-  lines = bill_of(db, user, ledger, owned, period.month).lines
-  balances = balances_of(carriers.visible_to(db, user), lines)
+  bill = bill_of(db, user, ledger, owned, period.month)
+  lines = bill.lines
+  balances = balances_of(carriers.visible_to(db, user), bill)
   prove if db.has_every_owner() { are_the_balances(balances, lines) }
   proof balances_add_up(balances, lines)
   Overview { period, total: total_of(lines), figures: figures_of(period.month, balances), balances }
@@ -139,42 +161,42 @@ pub fn draw_up(db: State, user: User, month: YearMonth) -> (Bill, Figures) {
   state.permit(user, :manage)
   (ledger, owned) = db.ledger(user)
   bill = bill_of(db, user, ledger, owned, month)
-  figures = figures_of(month, balances_of(carriers.visible_to(db, user), bill.lines))
+  figures = figures_of(month, balances_of(carriers.visible_to(db, user), bill))
   (bill, figures)
 }
 
 fn figures_of(month: YearMonth, balances: [Balance]) -> Figures {
-  in_use =
-    balances.filter(it => it.charges.tally != Tally {}).sorted_by(it => it.carrier_id else "")
+  in_use = balances
+    .filter(it => it.charges.tally != Tally {} or it.adjusted != 0)
+    .sorted_by(it => it.carrier_id else "")
   Figures {
     month,
-    owed: balances.filter(it => it.carrier_id is not none).sum(it => it.charges.amount),
+    owed: balances.sum(it => it.due),
     unassigned: balances.filter(it => it.carrier_id is none).sum(it => it.charges.amount),
-    balances: in_use.map(it => (copy it.carrier_id, it.charges)),
+    balances: in_use.map(it => (copy it.carrier_id, it.charges, it.adjusted)),
   }
 }
 
-fn balances_of(known: [Carrier], lines: [Line]) -> List<Balance> {
-  claim if known.all_distinct(carrier => carrier.id) and every line in lines {
+fn balances_of(known: [Carrier], bill: Bill) -> List<Balance> {
+  claim if known.all_distinct(carrier => carrier.id) and every line in bill.lines {
     line.carrier_id is none or any carrier in known { line.carrier_id == carrier.id }
   } {
-    are_the_balances(result, lines)
+    are_the_balances(result, bill.lines)
   }
 
-  var balances = known.map(carrier => balance_of(carrier.id, carrier.name, lines))
-  if lines.any(line => line.carrier_id is none) {
-    balances.push(balance_of(none, trailers.no_carrier, lines))
+  var balances = known.map(carrier => balance_of(carrier.id, carrier.name, bill))
+  if bill.lines.any(line => line.carrier_id is none) {
+    balances.push(balance_of(none, trailers.no_carrier, bill))
   }
 
   balances
 }
 
-fn balance_of(carrier_id: Text?, carrier: Str, lines: [Line]) -> Balance {
-  claim result.carrier_id == carrier_id and is_balance(result, lines)
+fn balance_of(carrier_id: Text?, carrier: Str, bill: Bill) -> Balance {
+  claim result.carrier_id == carrier_id and is_balance(result, bill.lines)
 
-  Balance {
-    carrier_id,
-    carrier,
-    charges: total_of(lines.filter(line => line.carrier_id == carrier_id)),
-  }
+  charges = total_of(bill.lines.filter(line => line.carrier_id == carrier_id))
+  adjusted = total_of(bill.adjustments.filter(line => line.carrier_id == carrier_id)).amount
+  due = if carrier_id is none { 0 } else { charges.amount + adjusted }
+  Balance { carrier_id, carrier, charges, adjusted, due }
 }

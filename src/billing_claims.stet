@@ -35,7 +35,7 @@ spec fn is_right(db: State, line: Line) -> Bool {
     line.first <= line.last and db.has_owner(line.number, line.first, line.carrier_id)
   }
 
-  Line { number, carrier_id, first, last, charges } = line
+  Line { number, carrier_id, first, last, charges, .. } = line
   first <= last
     and (every night: Date {
       if first <= night <= last {
@@ -101,12 +101,12 @@ spec fn are_the_rows(db: State, user: User, rows: [Row], lines: [Line]) -> Bool 
 }
 
 spec fn shown_as(db: State, user: User, line: Line) -> Row {
-  Line { number, first, last, charges, .. } = line
+  Line { number, first, last, is_credit, charges, .. } = line
   is_shown = user.role == Role.manager.rank() or any id: Text {
     db.acts_for(user, id) and is_near_theirs(db, id, number, first, last)
   }
 
-  Row { number: if is_shown { some(number) } else { none }, first, last, charges }
+  Row { number: if is_shown { some(number) } else { none }, first, last, is_credit, charges }
 }
 
 // The trailer is that carrier's on one of these nights, or on the one just before or after them.

@@ -108,12 +108,14 @@ fn line_for(db: State, prices: Tariff, number: Str, carrier_id: Text?, stay: Sta
     carrier_id,
     first: stay.first(),
     last: stay.last(),
+    is_credit: false,
     charges: Charges {
       tally: Tally { witnessed: witnessed.size, inferred: inferred.size },
       witnessed_amount,
       inferred_amount,
       amount: witnessed_amount + inferred_amount,
     },
+    inferred_nights: inferred,
   }
 }
 

@@ -2,7 +2,7 @@
 part of billing
 
 // `number` is none if it has been removed.
-pub data Row { number: Text?, first: Date, last: Date, charges: Charges }
+pub data Row { number: Text?, first: Date, last: Date, is_credit: Bool, charges: Charges }
 
 // `owned` are the user's stays. Removed rows come last, and go by what's left of them, since a
 // row's place among the others would tell its number.
@@ -15,6 +15,7 @@ fn rows_for(user: User, owned: OwnedStays, lines: [Line]) -> List<Row> {
         row.number else "",
         row.first,
         row.last,
+        row.is_credit,
         row.charges.tally.witnessed,
         row.charges.witnessed_amount,
       )
@@ -31,6 +32,7 @@ fn row_for(user: User, owned: OwnedStays, line: Line) -> Row {
     number: if is_shown { some(line.number) } else { none },
     first: line.first,
     last: line.last,
+    is_credit: line.is_credit,
     charges: line.charges,
   }
 }

@@ -16,7 +16,7 @@ import server/members
 import server/private_rows { Private }
 import server/saved_state
 import server/store
-import ./bill { Bill, Closing }
+import ./bill { Bill, Closing, Line }
 import ./ledger { Evidence, Ledger }
 import ./night_list { FiledList, NightList, Ruling, Status }
 import ./ownership { Assignment, OwnedStay, OwnedStays }

@@ -53,9 +53,29 @@ pub fn of_trailer(ledger: Ledger, trailer: Str, first: Date, last: Date) -> List
 
   claim are_apart(result)
 
-  nights = billed_nights(ledger, trailer, first, last)
+  runs_of(first, last, night => ledger.evidence(trailer, night))
+}
+
+// The unbroken runs of nights from `first` through `last` for which there's any evidence.
+pub fn runs_of(first: Date, last: Date, evidence_on: fn(Date) -> Evidence?) -> List<Stay> {
+  claim every stay in result {
+    first <= stay.first() and stay.last() <= last and every i, billed in stay.nights {
+      billed.night.day_number() == stay.first().day_number() + i
+        and evidence_on(billed.night) == billed.evidence
+    }
+  }
+
+  claim every night: Date {
+    if first <= night <= last and evidence_on(night) is not none {
+      any stay in result { stay.first() <= night <= stay.last() }
+    }
+  }
+
+  claim are_apart(result)
+
+  nights = billed_nights(first, last, evidence_on)
   prove every night: Date {
-    if first <= night <= last and ledger.evidence(trailer, night) is not none {
+    if first <= night <= last and evidence_on(night) is not none {
       any billed in nights { billed.night == night }
     }
   } by {
@@ -80,11 +100,11 @@ pub spec fn are_apart(stays: [Stay]) -> Bool {
   }
 }
 
-fn billed_nights(ledger: Ledger, trailer: Str, first: Date, last: Date) -> List<BilledNight> {
-  claim every billed in result { ledger.evidence(trailer, billed.night) == billed.evidence }
+fn billed_nights(first: Date, last: Date, evidence_on: fn(Date) -> Evidence?) -> List<BilledNight> {
+  claim every billed in result { evidence_on(billed.night) == billed.evidence }
 
   claim every day in first.day_number()..=last.day_number() {
-    ledger.evidence(trailer, Date.from_day_number(day)) is none
+    evidence_on(Date.from_day_number(day)) is none
       or any billed in result { billed.night == Date.from_day_number(day) }
   }
 
@@ -99,7 +119,7 @@ fn billed_nights(ledger: Ledger, trailer: Str, first: Date, last: Date) -> List<
     invariant every billed in nights { billed.night.day_number() < day }
 
     night = Date.from_day_number(day)
-    evidence = ledger.evidence(trailer, night) else continue
+    evidence = evidence_on(night) else continue
     nights.push(BilledNight { night, evidence })
   }
 

@@ -95,6 +95,30 @@ def check_a_month():
         manager.timed("trailers/assign", seen=stays[start:start + TRAILERS], carrier_id=carrier_id)
     assert totals == [manager.timed("billing/statement", carrier_id=carrier_id, month=month)["total"] for month in months]
 
+    # On a month's last night or two, a guard can't reach an earlier month, so there's none to close.
+    if len(months) > 1:
+        check_closing(manager, sorted(months), carrier_id, stays)
+
+
+def check_closing(manager, months, norte_id, stays):
+    first, following = months[:2]
+    figures = manager.call("billing/overview", month=first)["figures"]
+    assert manager.timed("closing/obstacles", month=first) == []
+    manager.timed("closing/close", seen=figures)
+    closed = manager.timed("billing/statement", carrier_id=norte_id, month=first)
+
+    # Every stay moves to another carrier, so all of that month is credited and charged again.
+    bravo_id = manager.call("carriers/add", name="Bravo")
+    for start in range(0, len(stays), TRAILERS):
+        picked = [stay | {"carrier_id": norte_id} for stay in stays[start:start + TRAILERS]]
+        manager.call("trailers/assign", seen=picked, carrier_id=bravo_id)
+    assert manager.call("billing/statement", carrier_id=norte_id, month=first) == closed
+    for carrier_id, sign in [(norte_id, -1), (bravo_id, 1)]:
+        statement = manager.timed("billing/statement", carrier_id=carrier_id, month=following)
+        assert len(statement["adjustments"]) == len(closed["lines"])
+        assert float(statement["adjusted"]) == sign * float(figures["owed"])
+    manager.timed("billing/overview", month=following)
+
 
 settings = {"ADMIN_EMAIL": "manager@example.com", "ADMIN_PASSWORD": PASSWORD, "SMTP": "log"}
 with open("server.log", "w") as log:

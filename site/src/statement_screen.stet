@@ -46,7 +46,7 @@ TableRow is fields.Fields
 
 fn table_rows(rows: [Row]) -> List<TableRow> {
   List.filled_by(rows.size, place => {
-    Row { number, first, last, charges } = rows[place]
+    Row { number, first, last, charges, .. } = rows[place]
     TableRow { place, number, first, last, charges }
   })
 }
