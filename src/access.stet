@@ -114,11 +114,17 @@ pub fn State.closed_bill(self, user: User, month: YearMonth) -> Bill {
   closing.bill.only(line => line.carrier_id == employer)
 }
 
-// Every line and adjustment on the user's closed statements, in the order that they were closed.
-pub fn State.posted_lines(self, user: User) -> List<Line> {
-  @closings.all().keys().flat_map(month => {
-    Bill { lines, adjustments } = take @closed_bill(user, month)
-    lines.filter(line => line.carrier_id is not none) + adjustments
+// The lines and adjustments for a month's nights on all of the user's closed statements, in the
+// order that those were closed.
+pub fn State.posted_in(self, user: User, month: YearMonth) -> List<Line> {
+  permit(user, :see_stays)
+  (is_manager, employer) = (is_allowed(user, :manage), @employers.get(user.id))
+  @closings.all().keys().flat_map(closed => {
+    @closings.read(closed, closing => closing.bill.filter(line => {
+      line.first.year_month() == month
+        and line.carrier_id is not none
+        and (is_manager or line.carrier_id == employer)
+    })) else panic("that's one of its keys")
   })
 }
 

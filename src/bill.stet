@@ -53,5 +53,13 @@ pub fn Bill.only(take self, is_kept: fn(Line) -> Bool) -> Bill {
   self
 }
 
+pub fn Bill.filter(self, is_kept: fn(Line) -> Bool) -> List<Line> {
+  @lines.filter(is_kept) + @adjustments.filter(is_kept)
+}
+
+pub fn Bill.first_night(self) -> Date? {
+  (@lines.map(line => line.first) + @adjustments.map(line => line.first)).min()
+}
+
 // `date` is the day that the month was closed, on the yard's clock.
 pub data Closing { date: Date, bill: Bill }

@@ -1,43 +1,59 @@
 // The difference between what closed statements have charged and what's billed now.
 part of billing
 
-// An adjustment is for one carrier and one number, within one month.
-data Slot { carrier_id: Text?, number: Text, month: YearMonth }
-
-fn slot_of(line: Line) -> Slot {
-  Slot { carrier_id: line.carrier_id, number: line.number, month: line.first.year_month() }
-}
-
-// The adjustments that are due on the user's statements.
+// The adjustments that are due on the user's statements. They're found a month at a time, since a
+// request hasn't the memory for a copy of a long history.
 fn adjustments_of(db: State, user: User, ledger: Ledger, owned: OwnedStays) -> List<Line> {
-  last_closed = db.last_closed() else return []
-  (posted, prices) = (db.posted_lines(user).group_by(slot_of), db.tariff())
-  slots = Set.of(posted.keys() + billed_slots(owned, last_closed)).keys()
-  slots.flat_map(slot => adjustments_in(db, ledger, owned, prices, slot, posted.get(slot) else []))
+  prices = db.tariff()
+  months_to_adjust(db, ledger)
+    .flat_map(month => adjustments_in(db, user, ledger, owned, prices, month))
 }
 
-// The slots that have a night in a carrier's stay, up to this month.
-fn billed_slots(owned: OwnedStays, last: YearMonth) -> List<Slot> {
-  owned.all().filter(stay => stay.carrier_id is not none).flat_map(stay => {
-    months = stay.span.first.year_month().through(min(stay.span.last.year_month(), last))
-    months.map(month => Slot { carrier_id: stay.carrier_id, number: stay.span.number, month })
+// The closed months that may have a billed night or a charge.
+fn months_to_adjust(db: State, ledger: Ledger) -> List<YearMonth> {
+  last = db.last_closed() else return []
+  walked = ledger.walks.first()?.night else last.first_day()
+  posted = db.first_posted_night() else last.first_day()
+  min(walked, posted).year_month().through(last)
+}
+
+// An adjustment is for one carrier and one number.
+data Account { carrier_id: Text?, number: Text }
+
+fn adjustments_in(
+  db: State,
+  user: User,
+  ledger: Ledger,
+  owned: OwnedStays,
+  prices: Tariff,
+  month: YearMonth,
+) -> List<Line> {
+  posted = db.posted_in(user, month)
+    .group_by(line => Account { carrier_id: line.carrier_id, number: line.number })
+  var accounts = Set.of(posted.keys())
+  for stay in owned.assigned_between(month.first_day(), month.last_day()) {
+    accounts.add(Account { carrier_id: stay.carrier_id, number: stay.span.number })
+  }
+
+  accounts.keys().flat_map(account => {
+    adjustments_for(db, ledger, owned, prices, month, account, posted.get(account) else [])
   })
 }
 
-// `posted` is what closed statements have for the slot.
-fn adjustments_in(
+// `posted` is what closed statements have for the account's nights in that month.
+fn adjustments_for(
   db: State,
   ledger: Ledger,
   owned: OwnedStays,
   prices: Tariff,
-  slot: Slot,
+  month: YearMonth,
+  account: Account,
   posted: [Line],
 ) -> List<Line> {
-  Slot { carrier_id, number, month } = slot
+  Account { carrier_id, number } = account
   (first, last) = (month.first_day(), month.last_day())
-  theirs = owned.of(number).filter(
-    stay => stay.carrier_id == carrier_id and stay.span.first <= last and first <= stay.span.last
-  )
+  theirs =
+    owned.of(number).filter(stay => stay.carrier_id == carrier_id and stay.span.meets(first, last))
   charged = stays.runs_of(first, last, night => {
     is_due = theirs.any(stay => stay.span.has(night)) and bill.standing(posted, night) is none
     if is_due { ledger.evidence(number, night) } else { none }

@@ -18,6 +18,11 @@ pub fn State.next_to_close(self) -> YearMonth? {
   @walked_nights().min()?.year_month()
 }
 
+// The earliest night that's on any closed bill.
+pub fn State.first_posted_night(self) -> Date? {
+  @closings.all().keys().filter_map(month => try @closings.read(month, it => it.bill.first_night())).min()
+}
+
 pub fn State.add_closing(edit self, month: YearMonth, take closing: Closing) {
   @closings.insert(month, closing)
 }

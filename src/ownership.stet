@@ -61,6 +61,16 @@ pub fn OwnedStays.all(self) -> List<OwnedStay> {
   @by_number.keys().flat_map(number => @of(number))
 }
 
+// The stays that have a carrier, and a night from `first` through `last`.
+pub fn OwnedStays.assigned_between(self, first: Date, last: Date) -> List<OwnedStay> {
+  var found = List<OwnedStay>()
+  for _, stays in @by_number {
+    found.append(stays.filter(stay => stay.carrier_id is not none and stay.span.meets(first, last)))
+  }
+
+  found
+}
+
 pub fn OwnedStays.latest(self, number: Str) -> read OwnedStay? {
   claim if result is some(stay) {
     @of(number).has(stay) and every other in @of(number) { other.span.last <= stay.span.last }

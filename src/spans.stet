@@ -6,6 +6,8 @@ pub data Span { number: Text, first: Date, last: Date }
 
 pub fn Span.has(self, night: Date) -> Bool { @first <= night <= @last }
 
+pub fn Span.meets(self, first: Date, last: Date) -> Bool { @first <= last and first <= @last }
+
 // The trailer is billed for both nights, and for every night between them.
 pub spec fn are_one_stay(ledger: Ledger, trailer: Str, one: Date, other: Date) -> Bool {
   every night: Date {
