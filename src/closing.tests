@@ -1,5 +1,6 @@
 import calls { Edit }
 import tasks
+import test_tabs { css }
 import server/scenarios { kill, start, wait }
 import ./carriers
 import ./main { play }
@@ -139,5 +140,56 @@ test "if two managers close a month as a third reassigns a stay, it closes at mo
       expect replies[..2].count(reply => reply.status() == 200) == if is_closed { 1 } else { 0 }
       expect closed.total.amount == if is_closed { 1400 } else { 0 }
     })
+  })
+}
+
+// ## Through the page
+
+test "Billing says what's in the way of a month" with test_tabs {
+  play(() => {
+    crew = Crew()
+    crew.walk(1, ["TX4821", "TX4827", "TX4821"])
+    for day in [4, 5] { crew.hand_in(day, "TX4821") }
+    tab = crew.manager.open_tab("/billing")
+    expect tab.texts(css(".obstacles li")) == [
+      "Set the first price.",
+      "A list has to be accepted for a night in a later month.",
+      "Review 2 waiting lists from this month or before.",
+      "Decide on 1 typo from this month or before.",
+    ]
+    expect not tab.is_visible("Close February 2027…")
+    tab.click("Previous month")
+    expect tab.texts(css(".obstacles li"))[0]
+      == "Close February 2027, which has the earliest accepted list. The months before it then count as closed."
+  })
+}
+
+test "the manager closes a month from Billing, unless it has changed since they were asked"
+    with test_tabs {
+  play(() => {
+    Yard { crew, norte, .. } = Yard()
+    crew.walk(25, ["53012", "?", "?", "53012, B22", "53012"])
+    crew.assign(["53012"], norte.id)
+    statement = norte.client.open_tab("/billing/{norte.id}?month=2027-02")
+    expect statement.is_visible("Not closed yet")
+    tab = crew.manager.open_tab("/billing")
+    expect tab.texts(css(".obstacles li"))[0] == "Close February 2027 first. Months close in order."
+    tab.click("Close February 2027")
+    tab.click("Close February 2027…")
+    expect tab.has_text(css("dialog"), "The carriers owe MX$1,400.00, and MX$350.00 is unassigned.")
+
+    crew.assign(["B22"], norte.id)
+    wait(5s)
+    tab.click("Close the month")
+    expect tab.screen().contains(look_again) and tab.is_visible("Not closed yet")
+    crew.assign_stay("B22", 28, none)
+    wait(5s)
+    tab.click("Close February 2027…")
+    tab.click("Close the month")
+    wait(5s)
+    expect tab.is_visible("Closed on Mar 1, 2027") and statement.is_visible("Closed on Mar 1, 2027")
+    expect not tab.is_visible("Close February 2027…") and tab.count(css(".obstacles")) == 0
+    tab.click("Next month")
+    expect tab.is_visible("Not closed yet")
   })
 }

@@ -6,7 +6,7 @@ import ../../src/bill { Charges }
 import ../../src/billing { Period }
 import ./night_parts { Arrows, night_count, pesos }
 
-pub fn month_name(period: Period) -> Text { locale.date(period.month.first_day(), :month_and_year) }
+pub fn month_name(month: YearMonth) -> Text { locale.date(month.first_day(), :month_and_year) }
 
 pub view MonthButtons(period: Period, on.pick: YearMonth?) {
   <Arrows
@@ -42,6 +42,14 @@ pub view Totals(total: Charges, period: Period) {
   }
   if period.is_open {
     <p class="alert">"This month is still open. Its last nights await the next accepted list."</p>
+  }
+}
+
+pub view ClosingStatus(period: Period) {
+  if period.closed_on is some(date) {
+    <span class="badge success">"Closed on {locale.date(date)}"</span>
+  } else {
+    <span class="badge">"Not closed yet"</span>
   }
 }
 

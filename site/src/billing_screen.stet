@@ -2,7 +2,8 @@
 import time { YearMonth }
 import extra/data_table
 import ../../src/billing { Overview }
-import ./billing_parts { charge_columns, month_name, MonthButtons, Totals }
+import ./billing_parts { charge_columns, ClosingStatus, month_name, MonthButtons, Totals }
+import ./closing_panel { ClosingPanel }
 import ./layout { Shell }
 import ./night_parts { pesos }
 import ./reminders { Reminders }
@@ -12,11 +13,12 @@ view BillingScreen(edit month: YearMonth? = none) at "/billing" in Shell {
 
   <title>"Billing"</title>
   <header>
-    <hgroup><h1>"Billing"</h1><p>{month_name(@overview.period)}</p></hgroup>
+    <hgroup><h1>"Billing"</h1><p>"{month_name(@overview.period.month)} " <ClosingStatus period={@overview.period}/></p></hgroup>
     <MonthButtons period={@overview.period} on.pick={@month = value}/>
   </header>
   <Reminders/>
   <Totals total={@overview.total} period={@overview.period}/>
+  if @overview.period.closed_on is none { <ClosingPanel figures={@overview.figures}/> }
   <Balances overview={@overview}/>
 }
 

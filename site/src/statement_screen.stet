@@ -7,7 +7,7 @@ import time { Date, YearMonth }
 import extra/data_table
 import ../../src/bill { Charges }
 import ../../src/billing { Row, Statement }
-import ./billing_parts { charge_columns, month_name, MonthButtons, Totals }
+import ./billing_parts { charge_columns, ClosingStatus, month_name, MonthButtons, Totals }
 import ./layout { Shell }
 import ./night_parts { pesos, span_name }
 
@@ -17,10 +17,11 @@ view StatementScreen(
 ) at "/billing/{carrier_id}" in Shell {
   live statement = await Server.billing.statement(carrier_id, @month)
 
-  <title>"{@statement.carrier}, {month_name(@statement.period)}"</title>
+  <title>"{@statement.carrier}, {month_name(@statement.period.month)}"</title>
   <header>
     <hgroup>
-      <h1>{@statement.carrier}</h1><p>"Statement for {month_name(@statement.period)}"</p>
+      <h1>{@statement.carrier}</h1>
+      <p>"Statement for {month_name(@statement.period.month)} " <ClosingStatus period={@statement.period}/></p>
     </hgroup>
     <button class="ghost" on.click={Files.download(spreadsheet(@statement))}>
       <Icon name={icons.download}/>"Download"
