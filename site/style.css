@@ -115,6 +115,7 @@ dialog .plates { max-height: 9rem; overflow-y: auto }
 }
 
 /* Billing */
+.amounts { grid-template-columns: repeat(auto-fit, minmax(max(9rem, 30%), 1fr)) }
 .amounts dt + dd { font-size: clamp(1.2rem, 2.3vw, 1.875rem) }
 
 /* What's waiting for the manager */

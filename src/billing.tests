@@ -30,8 +30,10 @@ test "a statement splits stays at the month's end, and prices each night" with t
       "N2 | Feb 2 – Feb 4 | 3 | 0 | MX$551.00",
       "N1 | Feb 4 | 1 | 0 | MX$200.50",
     ]
-    expect tab.texts(css(".stats dd"))
-      == ["MX$1,051.50", "6 nights", "MX$901.50", "5 nights", "MX$150.00", "1 night"]
+    expect tab.texts(css(".stats dd")) == [
+      "MX$1,051.50", "6 nights", "MX$901.50", "5 nights", "MX$150.00", "1 night", "MX$0.00",
+      "MX$1,051.50",
+    ]
     expect tab.has_text(css("main"), "This month is still open.")
 
     tab.click("Previous month")
@@ -57,8 +59,8 @@ test "the manager sees each carrier's total, and what has no carrier" with test_
   play(() => {
     tab = turn_of_the_month().0.manager.open_tab("/billing")
     expect rows(tab) == [
-      "Bravo | 1 | 1 | MX$300.00",
-      "Norte | 5 | 1 | MX$1,051.50",
+      "Bravo | 1 | 1 | MX$300.00 | MX$0.00 | MX$300.00",
+      "Norte | 5 | 1 | MX$1,051.50 | MX$0.00 | MX$1,051.50",
       "No carrier yet | 1 | 0 | MX$200.50",
     ]
     expect tab.texts(css(".stats dt + dd")) == ["MX$1,552.00", "MX$1,252.00", "MX$300.00"]

@@ -1,10 +1,12 @@
 // What happens to a closed month's nights is carried by the first month that isn't closed.
 import calls { Seen }
+import csv
+import test_tabs { css }
 import server/scenarios
 import ./billing { Row, Statement }
 import ./carriers
 import ./main { play }
-import ./scene { Crew, Payer, Yard, february, month, usual_yard }
+import ./scene { Crew, Payer, Yard, february, month, rows, usual_yard }
 import ./setup
 import ./tariff { PriceChange }
 import ./timeline
@@ -16,8 +18,8 @@ import ./closing
 with scenarios
 
 // As in "53012 2/25-2/28 2+2 1400.00", with the witnessed nights and then the inferred ones.
-fn told(rows: [Row]) -> List<Text> {
-  rows.map(row => {
+fn told(listed: [Row]) -> List<Text> {
+  listed.map(row => {
     Row { number, first, last, charges, .. } = row
     nights = "{first.month}/{first.day}-{last.month}/{last.day}"
     "{number else "Removed"} {nights} {charges.tally.witnessed}+{charges.tally.inferred} {charges.amount}"
@@ -210,4 +212,46 @@ test "a month of 3,000 trailers is closed, and they're all moved to another carr
 fn give_every_stay(crew: Crew, payer: Payer) {
   stays = crew.manager.send(Server.trailers.list()).map(scene.stay_of)
   crew.manager.send(Server.trailers.assign(Seen.of(stays), payer.id))
+}
+
+// ## Through the page
+
+test "a statement, its download and Billing give the adjustments apart, and what's due"
+    with test_tabs {
+  play(() => {
+    Yard { crew, norte, bravo } = Yard()
+    crew.walk(25, ["53012, AA", "?", "?", "53012, B22", "53012, X9"])
+    crew.assign(["53012", "AA"], norte.id)
+    crew.close(2)
+    crew.walk(26, [""])
+    crew.assign(["B22"], norte.id)
+    crew.assign(["AA"], bravo.id)
+
+    tab = norte.client.open_tab("/billing/{norte.id}")
+    expect tab.texts(css(".stats dt"))
+      == ["This month's total", "Witnessed", "Inferred", "Adjustments", "Amount due"]
+    expect tab.texts(css(".stats dt + dd"))
+      == ["MX$350.00", "MX$350.00", "MX$0.00", "-MX$700.00", "-MX$350.00"]
+    expect tab.texts(css(".adjustments td")).chunks(5).map(cells => cells.join(" | ")) == [
+      "Removed | Feb 25, 2027 | 1 | 0 | -MX$350.00",
+      "53012 | Feb 26 – Feb 27, 2027 | 0 | 2 | -MX$700.00",
+      "B22 | Feb 28, 2027 | 1 | 0 | MX$350.00",
+    ]
+    tab.click("Download")
+    expect csv.rows(tab.downloads()[0].text(), ',').map(cells => cells.join(",")) == [
+      "Trailer,First night,Last night,Witnessed,Inferred,Amount (MXN),Adjustment",
+      "53012,2027-03-01,2027-03-01,1,0,350.00,",
+      "53012,2027-02-26,2027-02-27,0,2,-700.00,Credit",
+      "B22,2027-02-28,2027-02-28,1,0,350.00,Charge",
+      "Removed,2027-02-25,2027-02-25,1,0,-350.00,Credit",
+    ]
+    tab.click("Previous month")
+    expect tab.count(css(".adjustments")) == 0
+
+    expect rows(crew.manager.open_tab("/billing")) == [
+      "Bravo | 0 | 0 | MX$0.00 | MX$350.00 | MX$350.00",
+      "Norte | 1 | 0 | MX$350.00 | -MX$700.00 | -MX$350.00",
+      "No carrier yet | 1 | 0 | MX$350.00",
+    ]
+  })
 }

@@ -17,10 +17,11 @@ pub view MonthButtons(period: Period, on.pick: YearMonth?) {
   />
 }
 
-pub view Totals(total: Charges, period: Period) {
+// `children` are more figures, after those of the month's own nights.
+pub view Totals(total: Charges, period: Period, children: view() = view() {}) {
   <dl class="stats amounts">
     <div>
-      <dt>"Total"</dt>
+      <dt>"This month's total"</dt>
       <dd>{pesos(total.amount)}</dd>
       <dd>{night_count(total.tally.witnessed + total.tally.inferred)}</dd>
     </div>
@@ -34,6 +35,7 @@ pub view Totals(total: Charges, period: Period) {
       <dd>{pesos(total.inferred_amount)}</dd>
       <dd>{night_count(total.tally.inferred)}</dd>
     </div>
+    children()
   </dl>
   if not period.has_price {
     <p class="alert warning">
@@ -54,10 +56,10 @@ pub view ClosingStatus(period: Period) {
 }
 
 // For rows that have a field `charges`.
-pub fn charge_columns() -> List<Column> {
+pub fn charge_columns(amount_label: Str = "Amount") -> List<Column> {
   [
     data_table.column("charges.tally.witnessed", "Witnessed", searchable: false),
     data_table.column("charges.tally.inferred", "Inferred", searchable: false),
-    data_table.column("charges.amount", "Amount", searchable: false),
+    data_table.column("charges.amount", amount_label, searchable: false),
   ]
 }

@@ -23,7 +23,11 @@ view BillingScreen(edit month: YearMonth? = none) at "/billing" in Shell {
 }
 
 view Balances(overview: Overview) {
-  live columns = [data_table.column("carrier", "Carrier")] + charge_columns()
+  live columns = [data_table.column("carrier", "Carrier")] + charge_columns("This month")
+    + [
+      data_table.column("adjusted", "Adjustments", searchable: false),
+      data_table.column("due", "Amount due", searchable: false),
+    ]
   live table =
     data_table.table(overview.balances, it => it.carrier_id else "none", @columns, is_paged: false)
 
@@ -33,6 +37,10 @@ view Balances(overview: Overview) {
         <a href="/billing/{id}?month={overview.period.month}">{balance.carrier}</a>
       } else if field == "charges.amount" {
         {pesos(balance.charges.amount)}
+      } else if field is "adjusted" | "due" {
+        if balance.carrier_id is not none {
+          {pesos(if field == "due" { balance.due } else { balance.adjusted })}
+        }
       } else {
         {@table.cell_text(balance, field)}
       }

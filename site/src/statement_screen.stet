@@ -31,8 +31,18 @@ view StatementScreen(
     </button>
     <MonthButtons period={@statement.period} on.pick={@month = value}/>
   </header>
-  <Totals total={@statement.total} period={@statement.period}/>
-  <Lines lines={@statement.lines}/>
+  <Totals total={@statement.total} period={@statement.period}>
+    <div><dt>"Adjustments"</dt><dd>{pesos(@statement.adjusted)}</dd></div>
+    <div><dt>"Amount due"</dt><dd>{pesos(@statement.due)}</dd></div>
+  </Totals>
+  <Lines lines={@statement.lines} label="Stays"/>
+  if not @statement.adjustments.is_empty() {
+    <section class="adjustments">
+      <h2>"Adjustments"</h2>
+      <p class="muted">"These charge or credit nights in earlier months, which changed after those were closed."</p>
+      <Lines lines={@statement.adjustments} label="Adjustments" with_year={true}/>
+    </section>
+  }
   <p class="muted">
     "A night is witnessed if the trailer is on its accepted list. A night with no such list is inferred, and is only billed if the trailer is on the nearest accepted lists on both sides."
   </p>
@@ -52,7 +62,7 @@ fn table_rows(rows: [Row]) -> List<TableRow> {
   })
 }
 
-view Lines(lines: List<Row>) {
+view Lines(lines: List<Row>, label: Str, with_year: Bool = false) {
   live columns = [data_table.column("number", "Trailer"), data_table.column("first", "Nights")]
     + charge_columns()
   live table = data_table.table(
@@ -63,7 +73,7 @@ view Lines(lines: List<Row>) {
     is_paged: false,
   )
 
-  <data_table.Table table={@table} label="Stays" empty="There were no stays in this month.">
+  <data_table.Table table={@table} label={label} empty="There were no stays in this month.">
     view cell(line, field) {
       match field {
         "number" => if line.number is some(number) {
@@ -71,7 +81,7 @@ view Lines(lines: List<Row>) {
         } else {
           <span class="muted">{removed}</span>
         }
-        "first" => "{span_name(line.first, line.last)}"
+        "first" => "{span_name(line.first, line.last, with_year: with_year)}"
         "charges.amount" => "{pesos(line.charges.amount)}"
         else => "{@table.cell_text(line, field)}"
       }
@@ -79,20 +89,33 @@ view Lines(lines: List<Row>) {
   </data_table.Table>
 }
 
+// If there are adjustments, one more column marks them.
 fn spreadsheet(statement: Statement) -> File {
+  is_adjusted = not statement.adjustments.is_empty()
+  var heading: List<Text> = ["Trailer", "First night", "Last night", "Witnessed", "Inferred", "Amount (MXN)"]
+  if is_adjusted { heading.push("Adjustment") }
+
   var sheet = csv.Writer.for_people(',', [:words])
-  sheet.write_row(["Trailer", "First night", "Last night", "Witnessed", "Inferred", "Amount (MXN)"])
+  sheet.write_row(heading)
   for line in statement.lines {
-    tally = line.charges.tally
-    sheet.write_row([
-      line.number else removed,
-      "{line.first}",
-      "{line.last}",
-      "{tally.witnessed}",
-      "{tally.inferred}",
-      "{line.charges.amount}",
-    ])
+    sheet.write_row(if is_adjusted { cells(line) + [""] } else { cells(line) })
+  }
+
+  for line in statement.adjustments {
+    sheet.write_row(cells(line) + [if line.is_credit { "Credit" } else { "Charge" }])
   }
 
   File([sheet.take_text()], "{statement.carrier} {statement.period.month}.csv")
+}
+
+fn cells(line: Row) -> List<Text> {
+  tally = line.charges.tally
+  [
+    line.number else removed,
+    "{line.first}",
+    "{line.last}",
+    "{tally.witnessed}",
+    "{tally.inferred}",
+    "{line.charges.amount}",
+  ]
 }
