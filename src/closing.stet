@@ -50,6 +50,12 @@ fn obstacles_to(
   found
 }
 
+// The month whose turn it is, if nothing is in its way.
+pub fn ready_month(db: State, lists: [FiledList], undecided: [Suspect]) -> YearMonth? {
+  month = try db.next_to_close()
+  if obstacles_to(db, month, lists, undecided).is_empty() { month } else { none }
+}
+
 const look_again = "That month's figures have changed, so it wasn't closed. Check them again."
 
 // `seen` has the month's figures as they were when the confirmation opened.

@@ -193,3 +193,28 @@ test "the manager closes a month from Billing, unless it has changed since they 
     expect tab.is_visible("Not closed yet")
   })
 }
+
+test "the confirmation goes away if a list gets in the way, or another manager closes the month"
+    with test_tabs {
+  play(() => {
+    crew = usual_yard().crew
+    tab = invited("mia", :manager).0.open_tab("/billing?month=2027-02")
+    tab.click("Close February 2027…")
+    is_closed = each(true, false)
+    if is_closed { crew.close(2) } else { crew.hand_in(26, "53012") }
+    wait(5s)
+    expect not tab.is_visible("Close the month")
+    expect tab.is_visible(if is_closed { "Closed on Mar 1, 2027" } else { "Review 1 waiting list" })
+  })
+}
+
+test "a list's review says when its night is in a closed month" with test_tabs {
+  play(() => {
+    crew = usual_yard().crew
+    crew.close(2)
+    crew.hand_in(0, "AA")
+    day = each(0, 28, 29)
+    tab = crew.manager.open_tab("/lists/{february(day)}/{crew.gus_id}")
+    expect tab.screen().contains("This night is in a closed month") == (day != 29)
+  })
+}

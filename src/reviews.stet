@@ -76,6 +76,7 @@ pub data Review {
   comparison: Comparison,
   merges: List<Suspect>,
   may_accept: Bool,
+  is_in_closed_month: Bool,
 }
 
 export query one(user: User, request: Request, night: Date, guard_id: Text) -> Review {
@@ -99,6 +100,7 @@ fn review_of(db: State, accounts: Members, user: User, night: Date, guard_id: St
     ),
     merges: merges.map(ruling => ruling.suspect(night)),
     may_accept: list.status == :waiting and state.may_accept(user, guard_id),
+    is_in_closed_month: db.is_closed(night.year_month()),
   }
 }
 

@@ -1,7 +1,7 @@
 import test_tabs { css }
 import server/scenarios { wait }
 import ./main { play }
-import ./scene { Crew, rows }
+import ./scene { Crew, rows, usual_yard }
 
 test "the manager is reminded of what's waiting, as it changes" with scenarios, test_tabs {
   play(() => {
@@ -17,5 +17,20 @@ test "the manager is reminded of what's waiting, as it changes" with scenarios, 
       == ["Set the price of a night", "Review 2 lists", "Decide on 1 typo", "Assign 3 stays"]
     tab.click("Assign 3 stays")
     expect rows(tab).size == 3
+  })
+}
+
+test "the manager is reminded of a month just while it's ready to close" with scenarios, test_tabs {
+  play(() => {
+    crew = usual_yard().crew
+    crew.hand_in(26, "53012")
+    tab = crew.manager.open_tab("/")
+    expect tab.texts(css(".reminders a")) == ["Review 1 list"]
+    crew.accept(26)
+    wait(5s)
+    tab.click("February 2027 is ready to close")
+    tab.click("Close February 2027…")
+    tab.click("Close the month")
+    expect tab.is_visible("February 2027 has been closed.") and tab.count(css(".reminders a")) == 0
   })
 }

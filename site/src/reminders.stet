@@ -1,6 +1,7 @@
 // Links to what's waiting for the manager.
 import icons { Icon }
 import ../../src/to_do
+import ./billing_parts { month_name }
 import ./list_parts { stay_count }
 
 pub view Reminders() {
@@ -26,6 +27,9 @@ pub view Reminders() {
       <a href="/trailers?unassigned=true">
         <Icon name={icons.truck}/>"Assign {stay_count(waiting.unassigned)}"
       </a>
+    }
+    if waiting.ready_month is some(month) {
+      <a href="/billing?month={month}"><Icon name={icons.lock}/>"{month_name(month)} is ready to close"</a>
     }
   </div>
 }

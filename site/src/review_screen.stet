@@ -75,6 +75,11 @@ view Decision(review: Review) {
 }
 
 view Remarks(review: Review) {
+  if review.is_in_closed_month {
+    <p class="alert warning">
+      "This night is in a closed month, whose statements stay as they are. Any change to what's billed becomes an adjustment in the first month that isn't closed."
+    </p>
+  }
   if review.history.last() is some(latest) and not latest.note.is_blank() {
     <p class="alert"><Signed by={latest.by}/>" says: {latest.note}"</p>
   }
