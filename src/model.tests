@@ -1,11 +1,16 @@
 // Takes generated steps on the real server and on paper, and compares the screens after each one.
 import calls { Edit, ExportCall, Seen }
+import time
 import server/scenarios { TestClient, kill, start }
-import ./billing
+import ./billing { Row }
+import ./closing
 import ./main { play }
 import ./night_list { Verdict }
 import ./ownership { OwnedStay }
-import ./paper_yard { Carrier, Day, Guard, Number, PaperYard, Typo, days, first_price }
+import ./paper_yard {
+  Carrier, Charge, Day, Guard, Number, PaperYard, Typo, days, february_days, first_price,
+  january_days,
+}
 import ./people { invited }
 import ./reviews { ListVersion, Review }
 import ./rounds { Sheet }
@@ -35,6 +40,7 @@ type Step =
   | assign(Number, Day, Carrier?)
   | confirm(Numbers)
   | change_price(Day)
+  | close
   | restart
 
 type Steps = List<Step> where it.size <= 12
@@ -150,6 +156,11 @@ fn Both.take_step(edit self, step: Step) {
       is_allowed = @paper.change_price(day, pesos)
       expect_reply(@manager, Server.setup.change_price(change), is_allowed)
     }
+    :close => {
+      figures = @manager.send(Server.billing.overview(scene.month(1))).figures
+      is_allowed = @paper.close_january()
+      expect_reply(@manager, Server.closing.close(Seen.of(figures)), is_allowed)
+    }
     :restart => {
       kill()
       start([])
@@ -157,21 +168,50 @@ fn Both.take_step(edit self, step: Step) {
   }
 }
 
-// What a carrier's stays cost for these nights on paper, in witnessed nights and in inferred ones.
-fn Both.amounts(self, carrier: Carrier?, nights: [Day]) -> (Pesos, Pesos) {
-  var witnessed = 0, inferred = 0
-  for number in Number.all {
-    for day in nights {
-      basis = @basis_for([carrier], number, day) else continue
-      if basis == :inferred {
-        inferred += @paper.price(day)
-      } else {
-        witnessed += @paper.price(day)
-      }
+fn Both.amount(self, charges: [Charge]) -> Pesos {
+  Pesos(charges.sum(charge => charge.sign * @paper.price(charge.day)))
+}
+
+// A statement has a row for each run of one number's nights that are all charged or all credited.
+fn Both.compare_rows(self, shown: [Row], charges: [Charge]) {
+  runs = charges.sorted_by(it => (Int(it.number), it.sign, it.day))
+  var expected = List<(Text?, time.Date, time.Date, Bool, Int, Pesos)>(), start = 0
+  for i, charge in runs {
+    if runs.get(i + 1) is some(next)
+        and (next.number, next.sign, next.day) == (charge.number, charge.sign, charge.day + 1) {
+      continue
     }
+
+    run = runs[start..i + 1]
+    start = i + 1
+    is_theirs = days.any(
+      day => run[0].day - 1 <= day <= charge.day + 1
+        and @paper.owner(charge.number, day) == charge.payer
+    )
+    expected.push(
+      (
+        if is_theirs { some(Text(charge.number.text)) } else { none },
+        february(run[0].day),
+        february(charge.day),
+        charge.sign < 0,
+        run.count(it => it.is_inferred),
+        @amount(run),
+      )
+    )
   }
 
-  (Pesos(witnessed), Pesos(inferred))
+  told = shown.map(
+    it => (
+      copy it.number,
+      it.first,
+      it.last,
+      it.is_credit,
+      it.charges.tally.inferred,
+      it.charges.amount,
+    )
+  )
+  expect told.size == expected.size
+    and expected.all(row => told.count(it => it == row) == expected.count(it => it == row))
 }
 
 // Why a night is billed to one of these, or none if it isn't.
@@ -185,12 +225,20 @@ fn Both.compare_bills(self, nights: [Day]) {
   month = february(nights[0]).year_month()
   balances = @manager.send(Server.billing.overview(month)).balances
   for carrier in every_payer {
-    balance = balances.first_where(it => it.carrier_id == @id_of(carrier))?.charges
-    expect (balance?.witnessed_amount else 0, balance?.inferred_amount else 0)
-      == @amounts(carrier, nights)
+    own = @paper.charges(nights).filter(it => it.payer == carrier)
+    adjustments = @paper.adjustments(nights).filter(it => it.payer == carrier)
+    balance = balances.first_where(it => it.carrier_id == @id_of(carrier))
+    expect (balance?.charges.witnessed_amount else 0)
+      == @amount(own.filter(it => not it.is_inferred))
+    expect (balance?.charges.inferred_amount else 0) == @amount(own.filter(it => it.is_inferred))
+    expect (balance?.adjusted else 0) == @amount(adjustments)
     if carrier is some(known) {
       (client, id) = @carriers[Int(known)]
-      expect client.send(Server.billing.statement(id, month)).total == balance
+      statement = client.send(Server.billing.statement(id, month))
+      expect statement.total == balance?.charges and statement.due == balance?.due
+      expect statement.due == @amount(own + adjustments)
+      @compare_rows(statement.lines, own)
+      @compare_rows(statement.adjustments, adjustments)
     }
   }
 }
@@ -249,8 +297,8 @@ fn Both.compare_row(self, chart: Chart, number: Number, payer: Carrier?, is_show
 }
 
 fn Both.compare(self) {
-  @compare_bills([-1, 0])
-  @compare_bills([1, 2, 3])
+  @compare_bills(january_days)
+  @compare_bills(february_days)
   @compare_stays(@manager, every_payer)
   for carrier in Carrier.all { @compare_stays(@carriers[Int(carrier)].0, [some(carrier)]) }
 
@@ -264,6 +312,7 @@ fn Both.compare(self) {
   }))
 
   expect to_do.typos == asked.size and to_do.unassigned == unassigned
+  expect to_do.ready_month == if @paper.may_close_january() { some(scene.month(1)) } else { none }
 }
 
 // Random steps seldom make a typo, so the yard begins with one, between two carriers' numbers.
@@ -339,6 +388,12 @@ test "so it does however a number's stays are assigned, joined and parted" (
   ]
 
   play_both(opening + steps + [:walk(1, :gus, []), :confirm([:a, :c])])
+}
+
+test "so it does whatever happens to January once it's closed" (steps: Steps) with scenarios {
+  set_time_limit(5m)
+  closing: List<Step> = [:answer(0, :merged), :assign(:unlike, -1, :bravo), :close]
+  play_both(closing + steps + [:undo(0), :assign(:unlike, -1, :norte)])
 }
 
 // ## Old screens

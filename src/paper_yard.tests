@@ -41,11 +41,15 @@ fn Paper.awaits(self, typo: Typo) -> Bool {
     and not @rulings.any(ruling => ruling.typo == typo)
 }
 
+// One night on a statement. `sign` is -1 for a credit.
+pub data Charge { payer: Carrier?, number: Number, day: Day, is_inferred: Bool, sign: Int = 1 }
+
 pub type PaperYard {
   papers: Map<(Day, Guard), Paper> = Map(),
   records: Map<(Number, Day), Carrier> = Map(),
   prices: Map<Day, Int> = Map(),
   decision_count: Int = 0,
+  january: List<Charge>? = none,  // what was billed as it was closed
 }
 
 pub fn PaperYard.new() -> PaperYard { PaperYard {} }
@@ -128,6 +132,46 @@ pub fn PaperYard.decisions(self) -> List<Decided> {
   standing.keys().sorted_by(decided => -decided.serial)
 }
 
+// ## Statements
+
+pub const january_days: List<Day> = [-1, 0]
+pub const february_days: List<Day> = [1, 2, 3]
+
+pub fn PaperYard.is_january_closed(self) -> Bool { @january is not none }
+
+fn PaperYard.billed_now(self, nights: [Day]) -> List<Charge> {
+  Number.all.flat_map(number => nights.filter_map(day => {
+    is_inferred = (try @basis(number, day)) == :inferred
+    Charge { payer: @owner(number, day), number, day, is_inferred }
+  }))
+}
+
+// The nights on a month's own lines.
+pub fn PaperYard.charges(self, nights: [Day]) -> List<Charge> {
+  if nights == january_days and @january is some(closed) { closed } else { @billed_now(nights) }
+}
+
+// The nights on its adjustments.
+pub fn PaperYard.adjustments(self, nights: [Day]) -> List<Charge> {
+  standing = @january else return []
+  if nights != february_days { return [] }
+  now = @billed_now(january_days)
+  credits = lacking(standing, now).map(charge => Charge { ..charge, sign: -1 })
+  (lacking(now, standing) + credits).filter(charge => charge.payer is not none)
+}
+
+fn lacking(charges: [Charge], others: [Charge]) -> List<Charge> {
+  charges.filter(it => not others.any(other => (other.payer, other.number, other.day) == (it.payer, it.number, it.day)))
+}
+
+pub fn PaperYard.may_close_january(self) -> Bool {
+  @january is none
+    and january_days.any(day => @is_walked(day))
+    and february_days.any(day => @is_walked(day))
+    and not @papers.any((key, paper) => key.0 <= 0 and paper.status == :waiting)
+    and not @questions().any(typo => typo.day <= 0)
+}
+
 // ## Steps
 // These return false if the rules refuse them.
 
@@ -189,6 +233,13 @@ pub fn PaperYard.confirm(edit self, numbers: [Number]) {
 
 pub fn PaperYard.change_price(edit self, day: Day, price: Int) -> Bool {
   if @prices.has(day) or days.any(it => it >= day and @is_walked(it)) { return false }
+  if day <= 0 and @is_january_closed() { return false }
   @prices[day] = price
+  true
+}
+
+pub fn PaperYard.close_january(edit self) -> Bool {
+  if not @may_close_january() { return false }
+  @january = @billed_now(january_days)
   true
 }
