@@ -9,7 +9,7 @@ import ./main { play }
 import ./ownership { OwnedStay }
 import ./people { invited, Position }
 import ./rounds { Sheet }
-import ./scene { Crew, february, handing_in }
+import ./scene { Crew, Yard, february, handing_in, month, usual_yard }
 import ./spans { Span }
 import ./suspects { Suspect }
 import ./timeline
@@ -18,6 +18,7 @@ import ./typos
 import ./yard
 import ./billing
 import ./carriers
+import ./closing
 import ./reviews
 
 // This fails if a user can see or change what's another's, or use what's only for managers.
@@ -26,10 +27,25 @@ test "each route keeps users apart" with scenarios {
   access_test.run(play, set_up_users, [:shared("/_calls/account/join"), :shared("/_calls/reset/*")])
 }
 
+// Every night of the set-up is then in a closed month, so each carrier's March has adjustments.
+test "so does each route once a month is closed" with scenarios {
+  set_time_limit(5m)
+  access_test.run(play_after_closing, set_up_users, [
+    :shared("/_calls/account/join"), :shared("/_calls/reset/*"),
+  ])
+}
+
+fn play_after_closing(scene: fn()) {
+  play(() => {
+    usual_yard().crew.close(2)
+    scene()
+  })
+}
+
 const only_for_managers: List<Text> = [
-  "/_calls/billing/overview", "/_calls/carriers/add", "/_calls/carriers/rename", "/_calls/closing/*", "/_calls/people/*",
-  "/_calls/reviews/*", "/_calls/setup/*", "/_calls/to_do/*", "/_calls/trailers/assign",
-  "/_calls/trailers/confirm", "/_calls/typos/*",
+  "/_calls/billing/overview", "/_calls/carriers/add", "/_calls/carriers/rename",
+  "/_calls/closing/*", "/_calls/people/*", "/_calls/reviews/*", "/_calls/setup/*",
+  "/_calls/to_do/*", "/_calls/trailers/assign", "/_calls/trailers/confirm", "/_calls/typos/*",
 ]
 
 // Each role is refused every route but those after `except`, so a new one is covered too.
@@ -303,5 +319,44 @@ test "a carrier can't tell who has a trailer that was taken from them" with scen
     expect norte.client.send(Server.trailers.list()).is_empty()
     rivals.look(norte)
     rivals.look(sur)
+  })
+}
+
+// The other numbers are on either side of one of these, so the order of the rows could tell.
+test "a carrier can't tell which trailer was taken off their closed statement" with scenarios {
+  set_time_limit(5m)
+  two_worlds.run(play, worlds => {
+    Yard { crew, norte, bravo } = Yard()
+    crew.walk(27, ["53011, 53013"])
+    _ = worlds.secretly_either(
+      owner: crew.manager,
+      outsiders: [copy norte.client],
+      () => crew.gus.post_call(handing_in(28, "53012")),
+      () => crew.gus.post_call(handing_in(28, "TX4827")),
+    )
+    crew.accept(28)
+    crew.walk(29, [""])
+    crew.assign(["53011", "53012", "53013", "TX4827"], norte.id)
+    crew.close(2)
+    crew.assign(["53012", "TX4827"], bravo.id)
+    expect norte.statement(2).lines.size == 3 and norte.statement(3).due == -350
+  })
+}
+
+test "a carrier can't tell who has a trailer that they're credited for" with scenarios {
+  set_time_limit(5m)
+  two_worlds.run(play, worlds => {
+    Yard { crew, norte, bravo } = usual_yard()
+    crew.close(2)
+    picked = Seen.of(crew.stays_of(["53012"]))
+    _ = worlds.secretly_either(
+      owner: crew.manager,
+      outsiders: [copy norte.client],
+      () => crew.manager.post_call(Server.trailers.assign(picked, bravo.id)),
+      () => crew.manager.post_call(Server.trailers.assign(picked, none)),
+    )
+    expect norte.statement(2).due == 1400 and norte.statement(3).due == -1400
+    _ = norte.client.post_call(Server.billing.statement(bravo.id, month(3)))
+    _ = norte.client.post_call(crew.closing(3))
   })
 }
