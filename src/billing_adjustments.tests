@@ -4,7 +4,6 @@ import csv
 import test_tabs { css }
 import server/scenarios
 import ./billing { Row, Statement }
-import ./carriers
 import ./main { play }
 import ./scene { Crew, Payer, Yard, february, month, rows, usual_yard }
 import ./setup

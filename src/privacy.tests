@@ -18,7 +18,6 @@ import ./typos
 import ./yard
 import ./billing
 import ./carriers
-import ./closing
 import ./reviews
 
 // This fails if a user can see or change what's another's, or use what's only for managers.

@@ -13,7 +13,10 @@ view BillingScreen(edit month: YearMonth? = none) at "/billing" in Shell {
 
   <title>"Billing"</title>
   <header>
-    <hgroup><h1>"Billing"</h1><p>"{month_name(@overview.period.month)} " <ClosingStatus period={@overview.period}/></p></hgroup>
+    <hgroup>
+      <h1>"Billing"</h1>
+      <p>"{month_name(@overview.period.month)} " <ClosingStatus period={@overview.period}/></p>
+    </hgroup>
     <MonthButtons period={@overview.period} on.pick={@month = value}/>
   </header>
   <Reminders/>
@@ -23,11 +26,10 @@ view BillingScreen(edit month: YearMonth? = none) at "/billing" in Shell {
 }
 
 view Balances(overview: Overview) {
-  live columns = [data_table.column("carrier", "Carrier")] + charge_columns("This month")
-    + [
-      data_table.column("adjusted", "Adjustments", searchable: false),
-      data_table.column("due", "Amount due", searchable: false),
-    ]
+  live columns = [data_table.column("carrier", "Carrier")] + charge_columns("This month") + [
+    data_table.column("adjusted", "Adjustments", searchable: false),
+    data_table.column("due", "Amount due", searchable: false),
+  ]
   live table =
     data_table.table(overview.balances, it => it.carrier_id else "none", @columns, is_paged: false)
 

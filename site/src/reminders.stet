@@ -29,7 +29,9 @@ pub view Reminders() {
       </a>
     }
     if waiting.ready_month is some(month) {
-      <a href="/billing?month={month}"><Icon name={icons.lock}/>"{month_name(month)} is ready to close"</a>
+      <a href="/billing?month={month}">
+        <Icon name={icons.lock}/>"{month_name(month)} is ready to close"
+      </a>
     }
   </div>
 }

@@ -21,7 +21,10 @@ view StatementScreen(
   <header>
     <hgroup>
       <h1>{@statement.carrier}</h1>
-      <p>"Statement for {month_name(@statement.period.month)} " <ClosingStatus period={@statement.period}/></p>
+      <p>
+        "Statement for {month_name(@statement.period.month)} "
+        <ClosingStatus period={@statement.period}/>
+      </p>
     </hgroup>
     <button class="ghost" on.click={Files.download(spreadsheet(@statement))}>
       <Icon name={icons.download}/>"Download"
@@ -39,7 +42,9 @@ view StatementScreen(
   if not @statement.adjustments.is_empty() {
     <section class="adjustments">
       <h2>"Adjustments"</h2>
-      <p class="muted">"These charge or credit nights in earlier months, which changed after those were closed."</p>
+      <p class="muted">
+        "These charge or credit nights in earlier months, which changed after those were closed."
+      </p>
       <Lines lines={@statement.adjustments} label="Adjustments" with_year={true}/>
     </section>
   }
@@ -92,7 +97,9 @@ view Lines(lines: List<Row>, label: Str, with_year: Bool = false) {
 // If there are adjustments, one more column marks them.
 fn spreadsheet(statement: Statement) -> File {
   is_adjusted = not statement.adjustments.is_empty()
-  var heading: List<Text> = ["Trailer", "First night", "Last night", "Witnessed", "Inferred", "Amount (MXN)"]
+  var heading: List<Text> = [
+    "Trailer", "First night", "Last night", "Witnessed", "Inferred", "Amount (MXN)",
+  ]
   if is_adjusted { heading.push("Adjustment") }
 
   var sheet = csv.Writer.for_people(',', [:words])
