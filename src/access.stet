@@ -107,6 +107,15 @@ pub fn State.employer_of(self, user: User, member_id: Str) -> Text? {
 
 // A closed month's bill, with just the lines that the user's statements have.
 pub fn State.closed_bill(self, user: User, month: YearMonth) -> Bill {
+  claim succeeds == is_allowed(user, :see_stays)
+  claim if succeeds {
+    identical(result.lines, @saved_bill(month).lines.filter(line => @may_read(user, line)))
+      and identical(
+        result.adjustments,
+        @saved_bill(month).adjustments.filter(line => @may_read(user, line)),
+      )
+  }
+
   permit(user, :see_stays)
   closing = @closings.get(month) else return Bill {}
   if is_allowed(user, :manage) { return closing.bill }
@@ -117,14 +126,22 @@ pub fn State.closed_bill(self, user: User, month: YearMonth) -> Bill {
 // The lines and adjustments for a month's nights on all of the user's closed statements, in the
 // order that those were closed.
 pub fn State.posted_in(self, user: User, month: YearMonth) -> List<Line> {
+  claim succeeds == is_allowed(user, :see_stays)
+  claim if succeeds {
+    identical(
+      result,
+      @posted().filter(
+        line => line.meets(month) and line.carrier_id is not none and @may_read(user, line)
+      ),
+    )
+  }
+
   permit(user, :see_stays)
   (is_manager, employer) = (is_allowed(user, :manage), @employers.get(user.id))
-  @closings.all().keys().flat_map(closed => {
-    @closings.read(closed, closing => closing.bill.filter(line => {
-      line.first.year_month() == month
-        and line.carrier_id is not none
-        and (is_manager or line.carrier_id == employer)
-    })) else panic("that's one of its keys")
+  @posted_where(line => {
+    line.meets(month)
+      and line.carrier_id is not none
+      and (is_manager or line.carrier_id == employer)
   })
 }
 

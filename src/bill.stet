@@ -1,5 +1,5 @@
 // What a month comes to. It's saved as the month is closed, and until then it's worked out afresh.
-import time { Date }
+import time { Date, YearMonth }
 import ./ledger { Evidence }
 import ./stays { Tally }
 import ./tariff { Pesos }
@@ -16,9 +16,13 @@ pub data Line {
   inferred_nights: List<Date>,  // The others are witnessed.
   is_credit: Bool,
   charges: Charges,
-}
+} where first <= last
 
 pub fn Line.has(self, night: Date) -> Bool { @first <= night <= @last }
+
+pub fn Line.meets(self, month: YearMonth) -> Bool {
+  @first <= month.last_day() and month.first_day() <= @last
+}
 
 pub fn Line.evidence_on(self, night: Date) -> Evidence {
   if @inferred_nights.has(night) { :inferred } else { :witnessed }
@@ -48,18 +52,48 @@ pub fn standing(posted: [Line], night: Date) -> Evidence? {
 pub data Bill { lines: List<Line> = [], adjustments: List<Line> = [] }
 
 pub fn Bill.only(take self, is_kept: fn(Line) -> Bool) -> Bill {
+  claim identical(result.lines, (old @lines).filter(is_kept))
+  claim identical(result.adjustments, (old @adjustments).filter(is_kept))
+
   @lines.retain(is_kept)
   @adjustments.retain(is_kept)
   self
 }
 
 pub fn Bill.filter(self, is_kept: fn(Line) -> Bool) -> List<Line> {
+  claim identical(result, (@lines + @adjustments).filter(is_kept))
+
   @lines.filter(is_kept) + @adjustments.filter(is_kept)
 }
 
 pub fn Bill.first_night(self) -> Date? {
+  claim every line in @lines + @adjustments { result is some(night) and night <= line.first }
+
   (@lines.map(line => line.first) + @adjustments.map(line => line.first)).min()
 }
 
 // `date` is the day that the month was closed, on the yard's clock.
 pub data Closing { date: Date, bill: Bill }
+
+// ## For the claims
+
+pub spec fn Line.is_for(self, carrier_id: Str, trailer: Str, night: Date) -> Bool {
+  @carrier_id == carrier_id and @number == trailer and @first <= night <= @last
+}
+
+// A charge stands once it's on a statement, until a later one credits it. This is how it was made.
+pub spec fn charge_in(lines: [Line], carrier_id: Str, trailer: Str, night: Date) -> Evidence? {
+  latest = try lines.last_where(line => line.is_for(carrier_id, trailer, night))
+  if latest.is_credit { none } else { latest.evidence_on(night) }
+}
+
+// How often these lines charge a carrier for a trailer's night, less how often they credit it.
+pub spec fn times_charged(lines: [Line], carrier_id: Str, trailer: Str, night: Date) -> Int {
+  lines.sum(line => if not line.is_for(carrier_id, trailer, night) {
+    0
+  } else if line.is_credit {
+    -1
+  } else {
+    1
+  })
+}

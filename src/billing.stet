@@ -1,7 +1,9 @@
 // What each carrier owes for a month. A stay that crosses into the next month is split there.
+part adjustment_proofs
 part billing_adjustments
 part billing_claims
 part billing_lines
+part billing_proofs
 part billing_rows
 
 import fields
@@ -12,6 +14,7 @@ import ./carriers { Carrier }
 import ./ledger { Evidence, Ledger }
 import ./ownership { OwnedStays }
 import ./roles { Role }
+import ./spans { Span }
 import ./state { State }
 import ./stays { Stay, Tally }
 import ./tariff { Pesos, Tariff }
@@ -27,6 +30,9 @@ pub data Period {
 
 // With no month, this is the one that the latest night is in.
 fn period_of(db: State, now: Moment, asked: YearMonth?) -> Period {
+  claim (result.closed_on is not none) == db.has_closed(result.month)
+  claim if asked is some(month) { result.month == month }
+
   latest = db.clock.latest_night(now).year_month()
   month = asked else latest
   Period {
@@ -42,6 +48,8 @@ fn period_of(db: State, now: Moment, asked: YearMonth?) -> Period {
 fn bill_of(db: State, user: User, ledger: Ledger, owned: OwnedStays, month: YearMonth) -> Bill {
   proved require state.is_allowed(user, :see_stays)
   proved require db.is_ledger_for(user, ledger) and db.are_stays_for(user, owned)
+  claim succeeds
+  claim if succeeds { is_bill_for(db, user, month, result) }
 
   if db.is_closed(month) { return db.closed_bill(user, month) }
   Bill {
@@ -74,16 +82,10 @@ export query statement(
 ) -> Statement {
   claim succeeds == (db.has_carrier(carrier_id) and db.acts_for(user, carrier_id))
   claim if succeeds {
-    any lines: List<Line> {
-      (db.is_closed(result.period.month)
-          or are_the_lines(
-            db,
-            result.period.month,
-            lines,
-            (trailer, night) => db.belongs_to(trailer, night, carrier_id),
-          ))
-        and are_the_rows(db, user, result.lines, lines)
-        and is_total(result.total, lines)
+    any drawn: Bill {
+      is_bill_of(db, carrier_id, result.period.month, drawn)
+        and shows(db, user, result, drawn)
+        and pays_once(db, carrier_id, result.period.month, drawn)
     }
   }
 
@@ -99,17 +101,45 @@ export query statement(
   carrier = db.carrier_name(user, carrier_id)
   period = period_of(db, now, month)
   (ledger, owned) = db.ledger(user)
-  bill = bill_of(db, user, ledger, owned, period.month).only(line => line.carrier_id == carrier_id)
-  (total, adjusted) = (total_of(bill.lines), total_of(bill.adjustments).amount)
-  Statement {
+  drawn = bill_for_carrier(db, user, ledger, owned, period.month, carrier_id)
+  (total, adjusted) = (total_of(drawn.lines), total_of(drawn.adjustments).amount)
+  shown = Statement {
     carrier,
     period,
-    lines: rows_for(user, owned, bill.lines),
-    adjustments: rows_for(user, owned, bill.adjustments),
+    lines: rows_for(db, user, owned, drawn.lines),
+    adjustments: rows_for(db, user, owned, drawn.adjustments),
     total,
     adjusted,
     due: total.amount + adjusted,
   }
+
+  prove shows(db, user, shown, drawn)
+  proof rows_are_theirs(db, user, carrier_id, shown.lines, drawn.lines)
+  proof rows_are_theirs(db, user, carrier_id, shown.adjustments, drawn.adjustments)
+  shown
+}
+
+fn bill_for_carrier(
+  db: State,
+  user: User,
+  ledger: Ledger,
+  owned: OwnedStays,
+  month: YearMonth,
+  carrier_id: Str,
+) -> Bill {
+  proved require db.acts_for(user, carrier_id)
+  proved require db.is_ledger_for(user, ledger) and db.are_stays_for(user, owned)
+  claim succeeds
+  claim if succeeds {
+    is_bill_of(db, carrier_id, month, result) and pays_once(db, carrier_id, month, result)
+  }
+
+  whole = bill_of(db, user, ledger, owned, month)
+  spec all = whole
+  drawn = whole.only(line => line.carrier_id == carrier_id)
+  proof a_carriers_share(db, user, month, carrier_id, all, drawn)
+  proof closed_nights_are_paid_once(db, carrier_id, month, drawn)
+  drawn
 }
 
 // `carrier_id` is none for the stays that haven't been assigned, for which nothing is due.
@@ -130,16 +160,17 @@ pub data Overview { period: Period, balances: List<Balance>, total: Charges, fig
 
 export query overview(user: User, db: State, now: Now, month: YearMonth?) -> Overview {
   claim succeeds == (user.role == Role.manager.rank())
-  claim if succeeds and db.has_every_owner() and not db.is_closed(result.period.month) {
-    any lines: List<Line> {
-      are_the_lines(db, result.period.month, lines, (_, _) => true)
-        and is_total(result.total, lines)
-        and are_the_balances(result.balances, lines)
+  claim if succeeds and db.has_every_owner() and db.has_every_payer() {
+    any drawn: Bill {
+      is_bill_for(db, user, result.period.month, drawn)
+        and is_total(result.total, drawn.lines)
+        and are_the_balances(result.balances, drawn.lines)
+        and every balance in result.balances { has_amount_due(balance, drawn) }
     }
   }
 
   // No money goes missing between the carriers, and none is asked of two.
-  claim if succeeds and db.has_every_owner() {
+  claim if succeeds and db.has_every_owner() and db.has_every_payer() {
     result.balances.sum(balance => balance.charges.amount.units) == result.total.amount.units
   }
 
@@ -151,13 +182,16 @@ export query overview(user: User, db: State, now: Now, month: YearMonth?) -> Ove
   bill = bill_of(db, user, ledger, owned, period.month)
   lines = bill.lines
   balances = balances_of(carriers.visible_to(db, user), bill)
-  prove if db.has_every_owner() { are_the_balances(balances, lines) }
+  prove if db.has_every_owner() and db.has_every_payer() { are_the_balances(balances, lines) }
   proof balances_add_up(balances, lines)
   Overview { period, total: total_of(lines), figures: figures_of(period.month, balances), balances }
 }
 
 // The whole yard's bill for a month, and the figures that Billing gives for it.
 pub fn draw_up(db: State, user: User, month: YearMonth) -> (Bill, Figures) {
+  claim succeeds == (user.role == Role.manager.rank())
+  claim if succeeds { is_bill_for(db, user, month, result.0) }
+
   state.permit(user, :manage)
   (ledger, owned) = db.ledger(user)
   bill = bill_of(db, user, ledger, owned, month)
@@ -184,6 +218,8 @@ fn balances_of(known: [Carrier], bill: Bill) -> List<Balance> {
     are_the_balances(result, bill.lines)
   }
 
+  claim every balance in result { has_amount_due(balance, bill) }
+
   var balances = known.map(carrier => balance_of(carrier.id, carrier.name, bill))
   if bill.lines.any(line => line.carrier_id is none) {
     balances.push(balance_of(none, trailers.no_carrier, bill))
@@ -194,6 +230,7 @@ fn balances_of(known: [Carrier], bill: Bill) -> List<Balance> {
 
 fn balance_of(carrier_id: Text?, carrier: Str, bill: Bill) -> Balance {
   claim result.carrier_id == carrier_id and is_balance(result, bill.lines)
+  claim has_amount_due(result, bill)
 
   charges = total_of(bill.lines.filter(line => line.carrier_id == carrier_id))
   adjusted = total_of(bill.adjustments.filter(line => line.carrier_id == carrier_id)).amount

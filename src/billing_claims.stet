@@ -35,19 +35,29 @@ spec fn is_right(db: State, line: Line) -> Bool {
     line.first <= line.last and db.has_owner(line.number, line.first, line.carrier_id)
   }
 
-  Line { number, carrier_id, first, last, charges, .. } = line
+  Line { number, carrier_id, first, last, .. } = line
   first <= last
+    and not line.is_credit
     and (every night: Date {
       if first <= night <= last {
-        db.billed_as(number, night) is not none and db.has_owner(number, night, carrier_id)
+        db.billed_as(number, night) == line.evidence_on(night)
+          and db.has_owner(number, night, carrier_id)
       }
     })
-    and charges.tally.witnessed == nights_of(db, number, first, last, :witnessed).size
-    and charges.tally.inferred == nights_of(db, number, first, last, :inferred).size
+    and adds_up(db, line)
+}
+
+// Each night is counted as the line says, at its own price. A credit's amounts are negative.
+spec fn adds_up(db: State, line: Line) -> Bool {
+  opaque
+
+  (charges, sign) = (line.charges, if line.is_credit { -1 } else { 1 })
+  charges.tally.witnessed == nights_of(line, :witnessed).size
+    and charges.tally.inferred == nights_of(line, :inferred).size
     and charges.witnessed_amount.units
-      == nights_of(db, number, first, last, :witnessed).sum(night => db.price_for(night))
+      == sign * nights_of(line, :witnessed).sum(night => db.price_for(night))
     and charges.inferred_amount.units
-      == nights_of(db, number, first, last, :inferred).sum(night => db.price_for(night))
+      == sign * nights_of(line, :inferred).sum(night => db.price_for(night))
     and charges.amount.units == charges.witnessed_amount.units + charges.inferred_amount.units
 }
 
@@ -55,8 +65,8 @@ spec fn is_in(month: YearMonth, line: Line) -> Bool {
   month.first_day() <= line.first and line.last <= month.last_day()
 }
 
-spec fn nights_of(db: State, trailer: Str, first: Date, last: Date, kind: Evidence) -> List<Date> {
-  calendar(first, last).filter(night => db.billed_as(trailer, night) == kind)
+spec fn nights_of(line: Line, kind: Evidence) -> List<Date> {
+  calendar(line.first, line.last).filter(night => line.evidence_on(night) == kind)
 }
 
 spec fn calendar(first: Date, last: Date) -> List<Date> {
@@ -93,6 +103,158 @@ spec fn is_total(total: Charges, lines: [Line]) -> Bool {
     and total.witnessed_amount.units == lines.sum(line => line.charges.witnessed_amount.units)
     and total.inferred_amount.units == lines.sum(line => line.charges.inferred_amount.units)
     and total.amount.units == lines.sum(line => line.charges.amount.units)
+}
+
+// ## Adjustments
+
+// How a night has to be charged, or with `is_credit` credited, or none if it doesn't.
+spec fn adjustment_for(
+  db: State,
+  carrier_id: Str,
+  trailer: Str,
+  night: Date,
+  is_credit: Bool,
+) -> Evidence? {
+  if not db.has_closed(night.year_month()) { return none }
+  standing = bill.charge_in(db.posted(), carrier_id, trailer, night)
+  if db.belongs_to(trailer, night, carrier_id) {
+    if not is_credit and standing is none { db.billed_as(trailer, night) } else { none }
+  } else {
+    if is_credit { standing } else { none }
+  }
+}
+
+// It's a whole run of one number's nights within one month, which all have to be charged or all
+// have to be credited.
+spec fn is_adjustment(db: State, line: Line) -> Bool {
+  opaque
+
+  claim if result { line.first <= line.last and line.carrier_id is not none }
+
+  Line { number, first, last, is_credit, .. } = line
+  id = line.carrier_id else return false
+  month = first.year_month()
+  first <= last
+    and is_in(month, line)
+    and (every night: Date {
+      if first <= night <= last {
+        adjustment_for(db, id, number, night, is_credit) == line.evidence_on(night)
+      }
+    })
+    and (every night: Date {
+      if is_beside(month, line, night) { adjustment_for(db, id, number, night, is_credit) is none }
+    })
+    and adds_up(db, line)
+}
+
+spec fn is_beside(month: YearMonth, line: Line, night: Date) -> Bool {
+  month.first_day() <= night <= month.last_day()
+    and (night.day_number() == line.first.day_number() - 1
+      or night.day_number() == line.last.day_number() + 1)
+}
+
+// The lines have each night that has to be adjusted for these carriers, once, and no other.
+spec fn are_the_adjustments(db: State, lines: [Line], is_included: fn(Str) -> Bool) -> Bool {
+  (every line in lines {
+    is_adjustment(db, line) and line.carrier_id is some(id) and is_included(id)
+  })
+    and are_apart(lines)
+    and every id: Text, trailer: Text, night: Date {
+      if is_included(id) and needs_adjusting(db, id, trailer, night) {
+        any line in lines { line.is_for(id, trailer, night) }
+      }
+    }
+}
+
+spec fn needs_adjusting(db: State, carrier_id: Str, trailer: Str, night: Date) -> Bool {
+  opaque
+
+  adjustment_for(db, carrier_id, trailer, night, true) is not none
+    or adjustment_for(db, carrier_id, trailer, night, false) is not none
+}
+
+// No two lines have the same night for the same carrier and trailer.
+spec fn are_apart(lines: [Line]) -> Bool {
+  every j in 0..lines.size {
+    every i in 0..j {
+      lines[i].carrier_id != lines[j].carrier_id
+        or lines[i].number != lines[j].number
+        or lines[i].last < lines[j].first
+        or lines[j].last < lines[i].first
+    }
+  }
+}
+
+// ## Whole bills
+
+// It's all that the user may see of a month. A closed one is as it was saved, and only the first
+// that isn't has adjustments.
+pub spec fn is_bill_for(db: State, user: User, month: YearMonth, drawn: Bill) -> Bool {
+  if db.has_closed(month) {
+    saved = db.saved_bill(month)
+    return identical(drawn.lines, saved.lines.filter(line => db.may_read(user, line)))
+      and identical(drawn.adjustments, saved.adjustments.filter(line => db.may_read(user, line)))
+  }
+
+  are_the_lines(db, month, drawn.lines, (trailer, night) => db.is_shown_to(user, trailer, night))
+    and if db.is_first_unclosed(month) {
+      are_the_adjustments(db, drawn.adjustments, id => db.acts_for(user, id))
+    } else {
+      drawn.adjustments.is_empty()
+    }
+}
+
+// The same, for one carrier.
+spec fn is_bill_of(db: State, carrier_id: Str, month: YearMonth, drawn: Bill) -> Bool {
+  opaque
+
+  if db.has_closed(month) {
+    saved = db.saved_bill(month)
+    return identical(drawn.lines, saved.lines.filter(line => line.carrier_id == carrier_id))
+      and identical(
+        drawn.adjustments,
+        saved.adjustments.filter(line => line.carrier_id == carrier_id),
+      )
+  }
+
+  are_the_lines(
+    db,
+    month,
+    drawn.lines,
+    (trailer, night) => db.belongs_to(trailer, night, carrier_id),
+  )
+    and if db.is_first_unclosed(month) {
+      are_the_adjustments(db, drawn.adjustments, id => id == carrier_id)
+    } else {
+      drawn.adjustments.is_empty()
+    }
+}
+
+// Over the closed statements and the adjustments on the next, charges less credits, a carrier pays
+// exactly once for each night of a closed month that's now theirs, and for no other night. Each
+// later night is on its own month's lines.
+spec fn pays_once(db: State, carrier_id: Str, month: YearMonth, drawn: Bill) -> Bool {
+  opaque
+
+  if db.has_sound_books() and db.is_first_unclosed(month) {
+    every trailer: Text, night: Date {
+      bill.times_charged(db.posted() + drawn.adjustments, carrier_id, trailer, night)
+        == if night < month.first_day() and db.belongs_to(trailer, night, carrier_id) {
+          1
+        } else {
+          0
+        }
+    }
+  }
+}
+
+// The statement gives the bill's dates and figures, and what they come to.
+spec fn shows(db: State, user: User, shown: Statement, drawn: Bill) -> Bool {
+  are_the_rows(db, user, shown.lines, drawn.lines)
+    and are_the_rows(db, user, shown.adjustments, drawn.adjustments)
+    and is_total(shown.total, drawn.lines)
+    and shown.adjusted.units == amount_of(drawn.adjustments)
+    and shown.due.units == amount_of(drawn.lines) + amount_of(drawn.adjustments)
 }
 
 // There's a row for each line, with its dates and figures.
@@ -132,29 +294,33 @@ spec fn is_balance(balance: Balance, lines: [Line]) -> Bool {
   is_total(balance.charges, lines.filter(line => line.carrier_id == balance.carrier_id))
 }
 
-// ## For the proofs
-
-spec fn is_stay_of(db: State, trailer: Str, stay: Stay) -> Bool {
-  every i, billed in stay.nights {
-    billed.night.day_number() == stay.first().day_number() + i
-      and db.billed_as(trailer, billed.night) == billed.evidence
-  }
+// A carrier owes their own lines and their adjustments, and nobody owes the unassigned stays.
+spec fn has_amount_due(balance: Balance, drawn: Bill) -> Bool {
+  balance.adjusted.units
+      == amount_of(drawn.adjustments.filter(line => line.carrier_id == balance.carrier_id))
+    and balance.due.units
+      == if balance.carrier_id is none {
+        0
+      } else {
+        balance.charges.amount.units + balance.adjusted.units
+      }
 }
 
-proof fn stay_has_its_nights(db: State, trailer: Str, stay: Stay, kind: Evidence) {
-  require is_stay_of(db, trailer, stay)
-  claim nights_of(db, trailer, stay.first(), stay.last(), kind)
-    == stay.nights.filter(billed => billed.evidence == kind).map(billed => billed.night)
-  claim every night: Date {
-    if stay.first() <= night <= stay.last() { db.billed_as(trailer, night) is not none }
-  }
+// ## For the proofs
 
-  prove calendar(stay.first(), stay.last()) == stay.nights.map(billed => billed.night)
-  prove every night: Date {
-    if stay.first() <= night <= stay.last() {
-      stay.nights[night.day_number() - stay.first().day_number()].night == night
-    }
-  }
+// The line has the run's nights, each of the kind that it is there.
+spec fn is_made_of(line: Line, run: Stay) -> Bool {
+  line.first == run.first()
+    and line.last == run.last()
+    and every billed in run.nights { line.evidence_on(billed.night) == billed.evidence }
+}
+
+proof fn line_has_its_nights(line: Line, run: Stay, kind: Evidence) {
+  require stays.is_unbroken(run.nights) and is_made_of(line, run)
+  claim nights_of(line, kind)
+    == run.nights.filter(billed => billed.evidence == kind).map(billed => billed.night)
+
+  prove calendar(run.first(), run.last()) == run.nights.map(billed => billed.night)
 }
 
 proof fn balances_add_up(balances: [Balance], lines: [Line]) {

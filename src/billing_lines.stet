@@ -87,23 +87,25 @@ fn lines_for(
 
 // `db` is only for the claims.
 fn line_for(db: State, prices: Tariff, number: Str, carrier_id: Text?, stay: Stay) -> Line {
-  proved require is_stay_of(db, number, stay)
-  proved require every night: Date {
-    if stay.first() <= night <= stay.last() { db.has_owner(number, night, carrier_id) }
+  proved require stays.is_unbroken(stay.nights)
+  proved require every night: Date { prices.price_on(night).units == db.price_for(night) }
+  claim adds_up(db, result) and not result.is_credit
+  claim result.number == number and result.carrier_id == carrier_id
+  claim result.first == stay.first() and result.last == stay.last()
+  claim every night: Date {
+    if result.has(night) {
+      any billed in stay.nights {
+        billed.night == night and billed.evidence == result.evidence_on(night)
+      }
+    }
   }
 
-  proved require every night: Date { prices.price_on(night).units == db.price_for(night) }
-  claim is_right(db, result) and result.number == number
-  claim result.first == stay.first() and result.last == stay.last()
-
   (witnessed, inferred) = (stay.nights_of(:witnessed), stay.nights_of(:inferred))
-  proof stay_has_its_nights(db, number, stay, :witnessed)
-  proof stay_has_its_nights(db, number, stay, :inferred)
   witnessed_amount = witnessed.sum(night => prices.price_on(night))
   inferred_amount = inferred.sum(night => prices.price_on(night))
   prove witnessed_amount.units == witnessed.sum(night => db.price_for(night))
   prove inferred_amount.units == inferred.sum(night => db.price_for(night))
-  Line {
+  line = Line {
     number,
     carrier_id,
     first: stay.first(),
@@ -117,6 +119,21 @@ fn line_for(db: State, prices: Tariff, number: Str, carrier_id: Text?, stay: Sta
     },
     inferred_nights: inferred,
   }
+
+  prove every billed in stay.nights {
+    line.inferred_nights.has(billed.night) == (billed.evidence == :inferred)
+  }
+
+  prove is_made_of(line, stay)
+  proof line_has_its_nights(line, stay, :witnessed)
+  proof line_has_its_nights(line, stay, :inferred)
+  prove every night: Date {
+    if line.has(night) {
+      stay.nights[night.day_number() - stay.first().day_number()].night == night
+    }
+  }
+
+  line
 }
 
 fn total_of(lines: [Line]) -> Charges {

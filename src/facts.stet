@@ -1,6 +1,6 @@
 // What the saved rows say, in the words of the brief. Claims are written with these, and no code
-// runs them. They share just `counts_as`, `are_alike`, `record_on`, `Span.has` and the roles'
-// ranks with the code.
+// runs them. They share just `counts_as`, `are_alike`, `record_on`, `Span.has`, `Line.has`,
+// `Line.evidence_on` and the roles' ranks with the code.
 part of state
 
 pub spec fn State.saved_list(self, night: Date, guard_id: Str) -> NightList? {
@@ -254,7 +254,64 @@ pub spec fn State.acts_for(self, user: User, carrier_id: Str) -> Bool {
     or (user.role == Role.carrier.rank() and @employers.row(user.id) == carrier_id)
 }
 
+// This month or a later one has been closed.
+pub spec fn State.has_closed(self, month: YearMonth) -> Bool {
+  any closed: YearMonth { month <= closed and @closings.row(closed) is not none }
+}
+
+pub spec fn State.is_first_unclosed(self, month: YearMonth) -> Bool {
+  not @has_closed(month) and every earlier: YearMonth { earlier >= month or @has_closed(earlier) }
+}
+
+// It follows the closed months, or if there are none, it has the earliest accepted list.
+pub spec fn State.is_turn_of(self, month: YearMonth) -> Bool {
+  if any closed: YearMonth { @closings.row(closed) is not none } {
+    return @is_first_unclosed(month)
+  }
+
+  (any night: Date { night.year_month() == month and @has_accepted_list(night) })
+    and every night: Date { night.year_month() >= month or not @has_accepted_list(night) }
+}
+
+// A month that was closed along with a later one has nothing on its bill.
+pub spec fn State.saved_bill(self, month: YearMonth) -> Bill {
+  @closings.row(month)?.bill else Bill {}
+}
+
+// Every line and adjustment of the closed months, in the order that they were closed.
+pub spec fn State.posted(self) -> List<Line> {
+  @closings.entries().flat_map(entry => entry.1.bill.lines + entry.1.bill.adjustments)
+}
+
+// Closed statements have only closed months' nights, and none is charged while a charge for it
+// stands, or credited while none does. `State.rules` has that proved of every change.
+pub spec fn State.has_sound_books(self) -> Bool {
+  opaque
+
+  every id: Text, trailer: Text, night: Date {
+    stands = bill.charge_in(@posted(), id, trailer, night) is not none
+    bill.times_charged(@posted(), id, trailer, night) == (if stands { 1 } else { 0 })
+      and (@has_closed(night.year_month()) or not stands)
+  }
+}
+
+// The line is on one of the user's statements, or else they're a manager.
+pub spec fn State.may_read(self, user: User, line: Line) -> Bool {
+  user.role == Role.manager.rank() or (line.carrier_id is some(id) and @acts_for(user, id))
+}
+
 // `State.invariants` keeps this true.
+pub spec fn State.has_every_payer(self) -> Bool {
+  every month: YearMonth {
+    if @closings.row(month) is some(closing) {
+      every line in closing.bill.lines {
+        if line.carrier_id is some(id) { @has_carrier(id) }
+      }
+    }
+  }
+}
+
+// And this.
 pub spec fn State.has_every_owner(self) -> Bool {
   every trailer: Text {
     if @assignments.row(trailer) is some(assignments) {

@@ -87,3 +87,45 @@ proof fn billed_prices_stay(before: State, after: State) {
     }
   }
 }
+
+// A closed month stays closed, with the same bill, and its nights at the same prices.
+spec fn keeps_closed_months(before: State, after: State) -> Bool {
+  opaque
+
+  (every month: YearMonth {
+    if before.has_closed(month) {
+      after.has_closed(month) and identical(after.closings.row(month), before.closings.row(month))
+    }
+  })
+    and every night: Date {
+      if before.has_closed(night.year_month()) { after.price_for(night) == before.price_for(night) }
+    }
+}
+
+proof fn closed_months_stay(before: State, after: State) {
+  claim if (every month: YearMonth {
+    if before.has_closed(month) {
+      identical(after.closings.row(month), before.closings.row(month))
+        and after.opening_price == before.opening_price
+    }
+  })
+      and every from: Date {
+        if before.has_closed(from.year_month()) {
+          after.prices.row(from) == before.prices.row(from)
+        }
+      } {
+    keeps_closed_months(before, after)
+  }
+
+  claim if identical(after.closings, before.closings) {
+    after.has_sound_books() == before.has_sound_books()
+  }
+
+  prove every night: Date {
+    if before.opening_price == after.opening_price and every from: Date {
+      if from <= night { before.prices.row(from) == after.prices.row(from) }
+    } {
+      after.price_for(night) == before.price_for(night)
+    }
+  }
+}

@@ -63,8 +63,22 @@ pub fn OwnedStays.all(self) -> List<OwnedStay> {
 
 // The stays that have a carrier, and a night from `first` through `last`.
 pub fn OwnedStays.assigned_between(self, first: Date, last: Date) -> List<OwnedStay> {
+  claim every stay: OwnedStay {
+    result.has(stay)
+      == (stay.carrier_id is not none
+        and stay.span.meets(first, last)
+        and any number: Text { @of(number).has(stay) })
+  }
+
   var found = List<OwnedStay>()
   for _, stays in @by_number {
+    invariant every stay: OwnedStay {
+      found.has(stay)
+        == (stay.carrier_id is not none
+          and stay.span.meets(first, last)
+          and any number: Text { not _rest.has(number) and @of(number).has(stay) })
+    }
+
     found.append(stays.filter(stay => stay.carrier_id is not none and stay.span.meets(first, last)))
   }
 

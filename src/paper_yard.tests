@@ -161,7 +161,11 @@ pub fn PaperYard.adjustments(self, nights: [Day]) -> List<Charge> {
 }
 
 fn lacking(charges: [Charge], others: [Charge]) -> List<Charge> {
-  charges.filter(it => not others.any(other => (other.payer, other.number, other.day) == (it.payer, it.number, it.day)))
+  charges.filter(
+    it => not others.any(
+      other => (other.payer, other.number, other.day) == (it.payer, it.number, it.day)
+    )
+  )
 }
 
 pub fn PaperYard.may_close_january(self) -> Bool {

@@ -102,11 +102,14 @@ pub State is saved_state.Stored {
       proved require keeps_the_evidence(before, after, tx.user_id)
       proof same_lists_bill_the_same(before, after)
       proved require is_manager or bills_the_same(before, after)
+      proof closed_months_stay(before, after)
+      proved require keeps_closed_months(before, after)
+      proved require if before.has_sound_books() { after.has_sound_books() }
     }
   }
 
   fn invariants(before: State, after: State, edit checks: saved_state.Checks) {
-    State { carriers, employers, assignments, owners, .. } = after
+    State { carriers, employers, assignments, closings, owners, .. } = after
     carriers_exist = carriers.all_changes(before.carriers, (_, _, name) => name is not none)
       and employers.all_new_values(before.employers, id => id, id => carriers.has(id))
       and owners.all_new_values(before.owners, id => id, id => carriers.has(id))
@@ -119,10 +122,24 @@ pub State is saved_state.Stored {
     kept_carriers = checks.keeps_rule("a carrier that's referred to exists", carriers_exist)
     proved require kept_carriers
     proved require if before.has_every_owner() and checks.have_passed() { after.has_every_owner() }
+
+    payers_exist = closings.all_changes(before.closings, (_, _, new_row) => {
+      new_row is not some(closing)
+        or closing.bill.lines.all(line => line.carrier_id is not some(id) or carriers.has(id))
+    })
+
+    checks.guard_rule("a closed line's carrier exists", payers_exist)
+    proved require if before.has_every_owner()
+        and before.has_every_payer()
+        and checks.have_passed() {
+      after.has_every_payer()
+    }
   }
 }
 
-pub proof fn a_new_yard_is_valid() { claim State {}.has_every_owner() }
+pub proof fn a_new_yard_is_valid() {
+  claim State {}.has_every_owner() and State {}.has_every_payer() and State {}.has_sound_books()
+}
 
 // Who may give a list which status. `from` is none for a new list.
 table may_move(from: Status?, to: Status, role: Role, is_author: Bool) -> Bool {

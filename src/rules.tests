@@ -2,6 +2,8 @@
 // rule were weakened or removed.
 import ../share/trailer_number { TrailerNumber }
 import ./scene { february, month }
+import ./bill { Charges }
+import ./stays { Tally }
 
 const now = february(28).start_of_day()
 
@@ -223,6 +225,30 @@ test "only a manager closes a month, and only the one whose turn it is" {
     ..empty_closing,
     date: february(60),
   })) == (user_id == "mia" and number == 2)
+}
+
+test "a closed line's carrier exists" {
+  var before = State {}
+  before.carriers.put("norte", "Norte")
+  before.closings.put(month(1), empty_closing)
+  line = Line {
+    number: "TX4821",
+    carrier_id: each(some("norte"), some("sur"), none),
+    first: february(1),
+    last: february(1),
+    inferred_nights: [],
+    is_credit: false,
+    charges: Charges {
+      tally: Tally { witnessed: 1 },
+      witnessed_amount: 350,
+      inferred_amount: 0,
+      amount: 350,
+    },
+  }
+
+  closing = Closing { ..empty_closing, bill: Bill { lines: [line] } }
+  expect passes(before, "mia", db => db.closings.put(month(2), closing))
+    == (line.carrier_id != "sur")
 }
 
 test "a closed month is never changed or reopened" {

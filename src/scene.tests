@@ -152,7 +152,11 @@ pub fn Yard.new() -> Yard {
   crew = Crew()
   crew.manager.send(Server.setup.set_opening_price(350))
   ((norte, norte_id), (bravo, bravo_id)) = (crew.add_carrier("Norte"), crew.add_carrier("Bravo"))
-  Yard { crew, norte: Payer { client: norte, id: norte_id }, bravo: Payer { client: bravo, id: bravo_id } }
+  Yard {
+    crew,
+    norte: Payer { client: norte, id: norte_id },
+    bravo: Payer { client: bravo, id: bravo_id },
+  }
 }
 
 // 53012 is on February 25, February 28 and March 1, and that stay is Norte's.

@@ -184,7 +184,7 @@ pub fn State.is_billed_from(self, night: Date) -> Bool {
 
 pub fn State.may_set_opening_price(self) -> Bool {
   claim result
-    == ((every month: YearMonth { not @is_closed(month) })
+    == ((every month: YearMonth { not @has_closed(month) })
       and (@opening_price is none or every night: Date { not @has_accepted_list(night) }))
 
   @last_closed() is none and (@opening_price is none or @walked_nights().is_empty())
@@ -192,6 +192,10 @@ pub fn State.may_set_opening_price(self) -> Bool {
 
 // Whether a price that starts on this night may be set or canceled.
 pub fn State.may_reprice_from(self, night: Date) -> Bool {
+  claim result
+    == (not @has_closed(night.year_month())
+      and every later: Date { later < night or not @has_accepted_list(later) })
+
   not @is_closed(night.year_month()) and not @is_billed_from(night)
 }
 

@@ -15,6 +15,21 @@ pub fn Stay.count(self, evidence: Evidence) -> Int {
 }
 
 pub fn Stay.nights_of(self, evidence: Evidence) -> List<Date> {
+  claim if is_unbroken(@nights) {
+    every billed in @nights { result.has(billed.night) == (billed.evidence == evidence) }
+  }
+
+  claim identical(
+    result,
+    @nights.filter(billed => billed.evidence == evidence).map(billed => billed.night),
+  )
+
+  prove if is_unbroken(@nights) {
+    every one in @nights {
+      every other in @nights { one.night != other.night or one.evidence == other.evidence }
+    }
+  }
+
   @nights.filter(billed => billed.evidence == evidence).map(billed => billed.night)
 }
 
@@ -59,10 +74,10 @@ pub fn of_trailer(ledger: Ledger, trailer: Str, first: Date, last: Date) -> List
 // The unbroken runs of nights from `first` through `last` for which there's any evidence.
 pub fn runs_of(first: Date, last: Date, evidence_on: fn(Date) -> Evidence?) -> List<Stay> {
   claim every stay in result {
-    first <= stay.first() and stay.last() <= last and every i, billed in stay.nights {
-      billed.night.day_number() == stay.first().day_number() + i
-        and evidence_on(billed.night) == billed.evidence
-    }
+    first <= stay.first()
+      and stay.last() <= last
+      and is_unbroken(stay.nights)
+      and every billed in stay.nights { evidence_on(billed.night) == billed.evidence }
   }
 
   claim every night: Date {
@@ -117,6 +132,10 @@ fn billed_nights(first: Date, last: Date, evidence_on: fn(Date) -> Evidence?) ->
   var nights = List<BilledNight>()
   for day in first.day_number()..=last.day_number() {
     invariant every billed in nights { billed.night.day_number() < day }
+    invariant every earlier in first.day_number()..day {
+      evidence_on(Date.from_day_number(earlier)) is none
+        or any billed in nights { billed.night == Date.from_day_number(earlier) }
+    }
 
     night = Date.from_day_number(day)
     evidence = evidence_on(night) else continue
@@ -133,7 +152,7 @@ spec fn are_in_order(nights: [BilledNight]) -> Bool {
   }
 }
 
-spec fn is_unbroken(nights: [BilledNight]) -> Bool {
+pub spec fn is_unbroken(nights: [BilledNight]) -> Bool {
   every i, billed in nights {
     billed.night.day_number() == nights[0].night.day_number() + i
   }

@@ -34,7 +34,7 @@ fn awaits_ruling(filed: FiledList, suspect: Suspect) -> Bool {
 
 // It's suspected, and the manager hasn't decided on it, merged that sighting into another trailer,
 // or found the missing one elsewhere on the same list.
-spec fn is_open(db: State, suspect: Suspect) -> Bool {
+pub spec fn is_open(db: State, suspect: Suspect) -> Bool {
   db.is_suspected(suspect) and any guard_id: Text {
     db.saved_list(suspect.night, guard_id) is some(list) and is_undecided(list, suspect)
   }
@@ -50,7 +50,7 @@ spec fn is_undecided(list: NightList, suspect: Suspect) -> Bool {
     }
 }
 
-proof fn open_suspects_agree(db: State, lists: [FiledList], ledger: Ledger) {
+pub proof fn open_suspects_agree(db: State, lists: [FiledList], ledger: Ledger) {
   require db.has_just(lists) and night_list.is_made_of(ledger, lists)
   claim every suspect: Suspect {
     is_open(db, suspect)
