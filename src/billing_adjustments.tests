@@ -254,3 +254,17 @@ test "a statement, its download and Billing give the adjustments apart, and what
     ]
   })
 }
+
+// On the screen, only the rows that are in view are drawn.
+test "a long statement is printed with all of its lines and adjustments" with test_tabs {
+  play(() => {
+    Yard { crew, norte, .. } = Yard()
+    numbers = List.filled_by(80, i => "{50_000 + i}").join("\n")
+    crew.walk(28, [numbers, numbers])
+    crew.close(2)
+    give_every_stay(crew, norte)
+    tab = norte.client.open_tab("/billing/{norte.id}")
+    tab.set_printing(true)
+    expect tab.count(css("tbody a")) == 160 and tab.count(css(".adjustments tbody a")) == 80
+  })
+}

@@ -54,6 +54,16 @@ test "nor does a late list's stay between them, and a cleared one stays cleared"
   })
 }
 
+test "a running yard starts with no month closed, and can close its first" with scenarios {
+  play_on_the_old_yard((crew, norte_id) => {
+    expect [1, 2].all(number => crew.overview(number).period.closed_on is none)
+    crew.walk(29, [""])
+    crew.close(2)
+    crew.send_back(21)
+    expect crew.owed_by(norte_id) == 1750 and crew.overview(3).figures.owed == -350
+  })
+}
+
 test "each number's carrier is carried over to its own billed nights, and no others" {
   var db = State {}
   for id in ["norte", "bravo"] { db.carriers.put(id, id) }
