@@ -38,6 +38,9 @@ spec fn may_close(db: State, month: YearMonth) -> Bool {
 
 // What's in the way of closing a month.
 export query obstacles(user: User, db: State, month: YearMonth) -> List<Obstacle> {
+  claim succeeds == (user.role == Role.manager.rank())
+  claim if succeeds { result.is_empty() == may_close(db, month) }
+
   obstacles_for(db, user, month)
 }
 
