@@ -19,19 +19,25 @@ import ./yard
 import ./billing
 import ./carriers
 import ./reviews
+import ./to_do
+
+// A month only closes once, and not while these users' lists are waiting, so that has its own test.
+const exceptions: List<access_test.Exception> = [
+  :shared("/_calls/account/join"),
+  :shared("/_calls/reset/*"),
+  :untested("/_calls/closing/close"),
+]
 
 // This fails if a user can see or change what's another's, or use what's only for managers.
 test "each route keeps users apart" with scenarios {
   set_time_limit(5m)
-  access_test.run(play, set_up_users, [:shared("/_calls/account/join"), :shared("/_calls/reset/*")])
+  access_test.run(play, set_up_users, exceptions)
 }
 
 // Every night of the set-up is then in a closed month, so each carrier's March has adjustments.
 test "so does each route once a month is closed" with scenarios {
   set_time_limit(5m)
-  access_test.run(play_after_closing, set_up_users, [
-    :shared("/_calls/account/join"), :shared("/_calls/reset/*"),
-  ])
+  access_test.run(play_after_closing, set_up_users, exceptions)
 }
 
 fn play_after_closing(scene: fn()) {
@@ -39,6 +45,34 @@ fn play_after_closing(scene: fn()) {
     usual_yard().crew.close(2)
     scene()
   })
+}
+
+test "only a manager can close a month, or ask what's in its way" with scenarios {
+  set_time_limit(5m)
+  access_test.run(play_in_may, set_up_closing, [
+    :untested("/_calls/* except /_calls/closing/* /_calls/billing/* /_calls/carriers/list"),
+  ])
+}
+
+// February, March and April can then be closed.
+fn play_in_may(scene: fn()) {
+  play(() => {
+    usual_yard().days_later(61).crew.walk(90, [""])
+    scene()
+  })
+}
+
+fn set_up_closing(name: Str) -> Customer {
+  ((gus, gus_id), manager) = (invited("guard-{name}", :guard), signed_in("manager"))
+  crew = Crew { manager, gus, gus_id }
+  (carrier, newcomer) = (crew.add_carrier(name).0, joined("new-{name}"))
+  ready = crew.manager.send(Server.to_do.counts()).ready_month else panic("a month is ready")
+  crew.close(ready.month)
+  Customer {
+    people: [carrier, copy crew.gus, newcomer],
+    staff: [copy crew.manager],
+    staff_only: ["/_calls/billing/overview", "/_calls/closing/*"],
+  }
 }
 
 const only_for_managers: List<Text> = [
