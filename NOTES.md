@@ -19,6 +19,8 @@ None.
 13. Assigning one stay changes no other stay's carrier.
 14. Only a manager closes a month, for all carriers at once. Months close in order, even empty ones, and none is reopened.
 15. Once a month is closed, the dates and figures on its statements, its downloads and its Billing never change.
+16. A mail's dates and figures are those of the closed statement. Rule 5 holds for a mail too, as of when it's sent.
+17. Nothing is mailed for a month that isn't closed.
 
 Who may see and do what:
 
@@ -61,6 +63,10 @@ Who may see and do what:
 - An adjustment is a whole, unbroken run of one number's nights within one month, all charged or all credited. A credit's amount is negative, and its counts of nights aren't. Adjustments keep changing until the month that carries them is closed.
 - A statement, and each carrier's row in Billing, gives the month's own total, the adjustments' total and the amount due, which can be negative. A download that has adjustments has one more column, which marks each as a charge or a credit.
 - "Removed" rows come after the others, in the order of their dates, since a place among the numbers would give one away. Managers always see the number.
+- Closing a month mails each carrier's statement to everyone who works for it then, in a separate mail for each, and the confirmation says so. That leaves out anyone who's disabled or hasn't accepted their invitation, and a statement with no lines and no adjustments. A refused press mails nothing, and nor do the months that an earlier release closed.
+- The mail is plain text, with a subject such as "Statement for February 2027: Norte". It has the amount due, the month's own total and the adjustments' total, then the lines, the adjustments and a link to the statement. Rows go by trailer number and then by date, with "Removed" ones last, and an adjustment is marked as a charge or a credit. With more than 500 rows in all, it only says how many there are. Dates and amounts are written as on the screens, in American English.
+- Closing never waits for the mail, or fails because of it. A mail that can't be sent, even one that the relay refuses, is tried again until it goes, also after a restart. It's dropped if, at one of those tries, its person is disabled or no longer works for that carrier. A crash just as the relay takes one can send it twice.
+- The amount due is the first figure on a statement's screen.
 - A list's review says when its night is in a closed month. Taxes and payments are left to the yard's invoicing.
 - The yard's clock is Nuevo Laredo's until the manager picks another border city.
 - The app is in English.
