@@ -31,8 +31,8 @@ test "a statement splits stays at the month's end, and prices each night" with t
       "N1 | Feb 4 | 1 | 0 | MX$200.50",
     ]
     expect tab.texts(css(".stats dd")) == [
-      "MX$1,051.50", "6 nights", "MX$901.50", "5 nights", "MX$150.00", "1 night", "MX$0.00",
-      "MX$1,051.50",
+      "MX$1,051.50", "MX$1,051.50", "6 nights", "MX$901.50", "5 nights", "MX$150.00", "1 night",
+      "MX$0.00",
     ]
     expect tab.has_text(css("main"), "This month is still open.")
 

@@ -228,9 +228,9 @@ test "a statement, its download and Billing give the adjustments apart, and what
 
     tab = norte.client.open_tab("/billing/{norte.id}")
     expect tab.texts(css(".stats dt"))
-      == ["This month's total", "Witnessed", "Inferred", "Adjustments", "Amount due"]
+      == ["Amount due", "This month's total", "Witnessed", "Inferred", "Adjustments"]
     expect tab.texts(css(".stats dt + dd"))
-      == ["MX$350.00", "MX$350.00", "MX$0.00", "-MX$700.00", "-MX$350.00"]
+      == ["-MX$350.00", "MX$350.00", "MX$350.00", "MX$0.00", "-MX$700.00"]
     expect tab.texts(css(".adjustments td")).chunks(5).map(cells => cells.join(" | ")) == [
       "Removed | Feb 25, 2027 | 1 | 0 | -MX$350.00",
       "53012 | Feb 26 – Feb 27, 2027 | 0 | 2 | -MX$700.00",

@@ -4,6 +4,7 @@ import time { YearMonth }
 import extra/data_table { Column }
 import ../../src/bill { Charges }
 import ../../src/billing { Period }
+import ../../src/tariff { Pesos }
 import ./night_parts { Arrows, night_count, pesos }
 
 pub fn month_name(month: YearMonth) -> Text { locale.date(month.first_day(), :month_and_year) }
@@ -17,9 +18,10 @@ pub view MonthButtons(period: Period, on.pick: YearMonth?) {
   />
 }
 
-// `children` are more figures, after those of the month's own nights.
-pub view Totals(total: Charges, period: Period, children: view() = view() {}) {
+// `due` comes before the figures of the month's own nights, and `children` are more after them.
+pub view Totals(total: Charges, period: Period, due: Pesos? = none, children: view() = view() {}) {
   <dl class="stats amounts">
+    if due is some(amount) { <div><dt>"Amount due"</dt><dd>{pesos(amount)}</dd></div> }
     <div>
       <dt>"This month's total"</dt>
       <dd>{pesos(total.amount)}</dd>

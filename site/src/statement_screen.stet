@@ -34,9 +34,8 @@ view StatementScreen(
     </button>
     <MonthButtons period={@statement.period} on.pick={@month = value}/>
   </header>
-  <Totals total={@statement.total} period={@statement.period}>
+  <Totals total={@statement.total} period={@statement.period} due={@statement.due}>
     <div><dt>"Adjustments"</dt><dd>{pesos(@statement.adjusted)}</dd></div>
-    <div><dt>"Amount due"</dt><dd>{pesos(@statement.due)}</dd></div>
   </Totals>
   <Lines lines={@statement.lines} label="Stays"/>
   if not @statement.adjustments.is_empty() {
