@@ -1,11 +1,11 @@
 // Saying whose some stays are.
 import calls
 import widgets/dialog
+import ../../share/wording { span_name }
 import ../../src/carriers
 import ../../src/ownership { OwnedStay }
 import ../../src/trailers
 import ./list_parts { stay_count }
-import ./night_parts { span_name }
 
 // It's offered for an unassigned stay too, which may have records that disagree.
 const no_carrier = "none"

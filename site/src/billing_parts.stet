@@ -2,12 +2,11 @@
 import locale
 import time { YearMonth }
 import extra/data_table { Column }
+import ../../share/wording { pesos }
 import ../../src/bill { Charges }
 import ../../src/billing { Period }
 import ../../src/tariff { Pesos }
-import ./night_parts { Arrows, night_count, pesos }
-
-pub fn month_name(month: YearMonth) -> Text { locale.date(month.first_day(), :month_and_year) }
+import ./night_parts { Arrows, night_count }
 
 pub view MonthButtons(period: Period, on.pick: YearMonth?) {
   <Arrows

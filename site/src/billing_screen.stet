@@ -1,11 +1,11 @@
 // What every carrier owes for a month.
 import time { YearMonth }
 import extra/data_table
+import ../../share/wording { month_name, pesos }
 import ../../src/billing { Overview }
-import ./billing_parts { charge_columns, ClosingStatus, month_name, MonthButtons, Totals }
+import ./billing_parts { charge_columns, ClosingStatus, MonthButtons, Totals }
 import ./closing_panel { ClosingPanel }
 import ./layout { Shell }
-import ./night_parts { pesos }
 import ./reminders { Reminders }
 
 view BillingScreen(edit month: YearMonth? = none) at "/billing" in Shell {

@@ -4,10 +4,9 @@ import icons { Icon }
 import time { YearMonth }
 import widgets/dialog
 import widgets/toasts
+import ../../share/wording { month_name, pesos }
 import ../../src/billing { Figures }
 import ../../src/closing { Obstacle }
-import ./billing_parts { month_name }
-import ./night_parts { pesos }
 
 pub view ClosingPanel(figures: Figures) {
   live obstacles = Server.closing.obstacles(figures.month)

@@ -1,20 +1,9 @@
-// How nights are named, counted and priced, on every screen that shows stays.
+// How nights are counted, on every screen that shows stays.
 import icons { Icon }
 import locale
-import time { Date }
 import ../../src/stays { Tally }
-import ../../src/tariff { Pesos }
-
-// As in "Feb 1 – Feb 4", or "Feb 1 – Feb 4, 2027". A span that crosses New Year has both its years.
-pub fn span_name(first: Date, last: Date, with_year: Bool = false) -> Text {
-  if first.year != last.year { return "{locale.date(first)} – {locale.date(last)}" }
-  end = if with_year { locale.date(last) } else { locale.date(last, :month_and_day) }
-  if first == last { end } else { "{locale.date(first, :month_and_day)} – {end}" }
-}
 
 pub fn night_count(count: Int) -> Text { count.with_noun("night", "nights") }
-
-pub fn pesos(amount: Pesos) -> Text { locale.money(amount, "MXN") }
 
 // Two figures for a list of stats.
 pub view TallyStats(tally: Tally) {

@@ -1,10 +1,10 @@
 // The price of a night, and changes to it.
 import locale
 import widgets/dialog
+import ../../share/wording { pesos }
 import ../../src/setup { ListedChange, Setup }
 import ../../src/tariff { Price }
 import ./layout { Field }
-import ./night_parts { pesos }
 
 pub view PriceSettings(current: Setup) {
   <section class="prices">

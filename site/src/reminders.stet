@@ -1,7 +1,7 @@
 // Links to what's waiting for the manager.
 import icons { Icon }
+import ../../share/wording { month_name }
 import ../../src/to_do
-import ./billing_parts { month_name }
 import ./list_parts { stay_count }
 
 pub view Reminders() {

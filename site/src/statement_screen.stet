@@ -5,11 +5,11 @@ import fields
 import icons { Icon }
 import time { Date, YearMonth }
 import extra/data_table
+import ../../share/wording { month_name, pesos, span_name }
 import ../../src/bill { Charges }
 import ../../src/billing { Row, Statement }
-import ./billing_parts { charge_columns, ClosingStatus, month_name, MonthButtons, Totals }
+import ./billing_parts { charge_columns, ClosingStatus, MonthButtons, Totals }
 import ./layout { Shell }
-import ./night_parts { pesos, span_name }
 
 view StatementScreen(
   carrier_id: Text,

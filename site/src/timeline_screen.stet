@@ -1,6 +1,7 @@
 // One trailer's stays, and why each night is billed.
 import locale
 import time { Date }
+import ../../share/wording { span_name }
 import ../../src/account
 import ../../src/ownership { OwnedStay }
 import ../../src/spans { Span }
@@ -8,7 +9,7 @@ import ../../src/timeline { StayStory, Stretch }
 import ./assign_dialog { AssignDialog }
 import ./layout { Shell }
 import ./list_parts { night_name }
-import ./night_parts { night_count, span_name, TallyStats, total_of }
+import ./night_parts { night_count, TallyStats, total_of }
 import ./trailers_screen { Whereabouts }
 
 view TimelineScreen(number: Text) at "/trailers/{number}" in Shell {

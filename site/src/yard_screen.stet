@@ -1,12 +1,13 @@
 // The yard at a glance: four weeks of nights, for each trailer that the user may see.
 import locale
 import time { Date }
+import ../../share/wording { span_name }
 import ../../src/account
 import ../../src/yard { Chart }
 import ./layout { Shell }
 import ./list_parts { night_name }
 import ./night_chart { NightChart }
-import ./night_parts { Arrows, span_name, TallyStats, total_of }
+import ./night_parts { Arrows, TallyStats, total_of }
 import ./reminders { Reminders }
 
 view YardScreen(edit through: Date? = none) at "/yard" in Shell {
