@@ -145,6 +145,37 @@ pub fn State.posted_in(self, user: User, month: YearMonth) -> List<Line> {
   })
 }
 
+// ## Mail
+// A mail has no caller, so these go by the account that it's for.
+
+// The carrier whose statements are mailed to this person.
+pub fn State.mailed_carrier(self, member: Member) -> Text? {
+  if member.disabled or member.invited or roles.with_rank(member.role) != :carrier { return none }
+  @employers.get(member.id)
+}
+
+// A carrier's name and its part of a closed month's bill, if that's whose this person is mailed.
+pub fn State.mailed_bill(
+  self,
+  member: Member,
+  carrier_id: Str,
+  month: YearMonth,
+) -> (CarrierName, Bill)? {
+  if @mailed_carrier(member) != carrier_id { return none }
+  name = @carriers.get(carrier_id) else panic("an employer is a carrier")
+  closing = try @closings.get(month)
+  (name, closing.bill.only(line => line.carrier_id == carrier_id))
+}
+
+// The stays of these numbers that belong to the carrier whose statements this person is mailed.
+pub fn State.mailed_stays(self, member: Member, numbers: Set<Text>) -> List<Span> {
+  id = @mailed_carrier(member) else return []
+  spans.all_in(@whole_ledger()).filter(span => {
+    numbers.has(span.number)
+      and ownership.carrier_of(span, @assignments.get(span.number) else []) == id
+  })
+}
+
 // ## Stays
 
 // Every stay and bill is worked out from this, so a carrier's can't depend on anyone else's stays.

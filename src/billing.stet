@@ -5,10 +5,12 @@ part billing_claims
 part billing_lines
 part billing_proofs
 part billing_rows
+part billing_summary
 
 import fields
 import time { Date, YearMonth }
 import server/backend { Now, User }
+import server/members { Member }
 import ./bill { Bill, Charges, Line }
 import ./carriers { Carrier }
 import ./ledger { Evidence, Ledger }

@@ -4,25 +4,28 @@ part of billing
 // `number` is none if it has been removed.
 pub data Row { number: Text?, first: Date, last: Date, is_credit: Bool, charges: Charges }
 
-// `owned` are the user's stays. Removed rows come last, and go by what's left of them, since a
-// row's place among the others would tell its number.
+// `owned` are the user's stays.
 fn rows_for(db: State, user: User, owned: OwnedStays, lines: [Line]) -> List<Row> {
   proved require db.are_stays_for(user, owned)
   claim are_the_rows(db, user, result, lines)
 
-  lines
-    .map(line => row_for(db, user, owned, line))
-    .sorted_by(
-      row => (
-        row.number is none,
-        row.number else "",
-        row.first,
-        row.last,
-        row.is_credit,
-        row.charges.tally.witnessed,
-        row.charges.witnessed_amount,
-      )
+  in_order(lines.map(line => row_for(db, user, owned, line)))
+}
+
+// Removed rows come last, and go by what's left of them, since a row's place among the others would
+// tell its number.
+fn in_order(rows: [Row]) -> List<Row> {
+  rows.sorted_by(
+    row => (
+      row.number is none,
+      row.number else "",
+      row.first,
+      row.last,
+      row.is_credit,
+      row.charges.tally.witnessed,
+      row.charges.witnessed_amount,
     )
+  )
 }
 
 // `db` is only for the claims.
@@ -33,6 +36,10 @@ fn row_for(db: State, user: User, owned: OwnedStays, line: Line) -> Row {
   proof stays_are_near(db, user, owned, line)
   is_shown =
     state.is_allowed(user, :manage) or owned.of(line.number).any(stay => touches(stay.span, line))
+  row_of(line, is_shown)
+}
+
+fn row_of(line: Line, is_shown: Bool) -> Row {
   Row {
     number: if is_shown { some(line.number) } else { none },
     first: line.first,

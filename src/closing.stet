@@ -1,4 +1,4 @@
-// The manager closes each month in its turn, which fixes its statements for good.
+// The manager closes each month in its turn, which fixes its statements for good and mails them.
 import calls { Seen }
 import time { Date, YearMonth }
 import server/backend { Tx, User }
@@ -7,6 +7,7 @@ import ./billing { Figures }
 import ./night_list { FiledList }
 import ./roles { Role }
 import ./state { State }
+import ./statement_mail
 import ./suspects { Suspect }
 import ./typos
 
@@ -129,6 +130,7 @@ export mutation close(user: User, edit db: State, edit tx: Tx, seen: Seen<Figure
   (bill, figures) = billing.draw_up(db, user, month)
   seen.check_unchanged(figures, look_again)
   db.add_closing(month, Closing { date: db.clock.today(tx.now), bill })
+  statement_mail.queue(db, edit tx, month)
   proof billing.closing_keeps_the_books(old db, db, user, month, db.saved_bill(month))
   proof billing.a_new_bills_carriers_exist(old db, user, month, db.saved_bill(month))
 }

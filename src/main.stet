@@ -28,6 +28,7 @@ claim never uses private_rows.read_as except [
   state.State.carry_over_owners,
   state.State.ledger,
   state.State.ledger_as_written,
+  state.State.mailed_stays,
   state.State.remove_rulings,
   state.State.rules,
 ]

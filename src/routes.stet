@@ -12,6 +12,7 @@ import ./reviews
 import ./rounds
 import ./setup
 import ./state { database }
+import ./statement_mail
 import ./timeline
 import ./to_do
 import ./trailers
@@ -44,6 +45,7 @@ pub fn add(edit router: backend.Router) {
   backend.add_sign_out(edit router, database)
   router.background(() => account_mail.send_codes(database))
   router.background(() => account_mail.send_links(database))
+  router.background(() => statement_mail.send_queued())
 }
 
 // Says who sent each request.

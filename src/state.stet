@@ -12,7 +12,7 @@ part stay_proofs
 import calls
 import time { Date, YearMonth }
 import server/backend { User }
-import server/members
+import server/members { Member }
 import server/private_rows { Private }
 import server/saved_state
 import server/store

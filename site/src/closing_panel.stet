@@ -13,7 +13,7 @@ pub view ClosingPanel(figures: Figures) {
 
   fn close(shown: Figures) {
     name = month_name(shown.month)
-    detail = "The carriers owe {pesos(shown.owed)}, and {pesos(shown.unassigned)} is unassigned. A closed month can't be reopened, and later changes to it become adjustments."
+    detail = "The carriers owe {pesos(shown.owed)}, and {pesos(shown.unassigned)} is unassigned. The statements will be mailed to the carriers. A closed month can't be reopened, and later changes to it become adjustments."
     if await dialog.confirm("Close {name}?", detail: detail, accept: "Close the month") {
       // allow(unchecked-edit): `shown` is what the confirmation opened with, and no refresh changes it.
       await Server.closing.close(Seen.of(shown))

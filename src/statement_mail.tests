@@ -1,0 +1,138 @@
+import calls { Seen }
+import test_tabs { css, open_tab }
+import server/scenarios { Checkpoint, anonymous, checkpoint, wait }
+import ./account { mailed_code, sign_in_by_form }
+import ./main { play }
+import ./people { invited, Position }
+import ./reset
+import ./rounds { Sheet }
+import ./scene { Yard, february, usual_yard }
+
+with scenarios
+
+pub data Letter { to: Text, subject: Text, lines: List<Text> }
+
+// Waits for longer than the longest pause between tries, and returns the mail by who it's to.
+pub fn mail_since(since: Checkpoint) -> List<Letter> {
+  wait(15m)
+  letters = since.outgoing_calls("MAIL").map(call => Letter {
+    to: call.header("to").replace("@example.com", ""),
+    subject: call.header("subject"),
+    lines: call.body.lines().map(line => Text(line)),
+  })
+
+  letters.sorted_by(letter => copy letter.to)
+}
+
+// The usual yard, where Nora works for Norte too. Returns her account's id as well.
+fn yard_with_nora() -> (Yard, Text) {
+  yard = usual_yard()
+  nora_id = invited("nora", :carrier, yard.norte.id).1
+  (yard, nora_id)
+}
+
+fn link_to(carrier_id: Str, month: Str) -> Text {
+  "https://app.example/billing/{carrier_id}?month={month}"
+}
+
+// What Norte's people are sent when the usual yard closes February.
+fn usual_letters(yard: Yard, names: [Str]) -> List<Letter> {
+  names.map(name => Letter {
+    to: name,
+    subject: "Statement for February 2027: Norte",
+    lines: [
+      "Amount due: MX$1,400.00",
+      "This month's total: MX$1,400.00",
+      "Adjustments: MX$0.00",
+      "",
+      "Stays:",
+      "53012 | Feb 25 – Feb 28, 2027 | 2 witnessed, 2 inferred | MX$1,400.00",
+      "",
+      "See the statement:",
+      link_to(yard.norte.id, "2027-02"),
+    ],
+  })
+}
+
+test "closing mails a statement to each of its carrier's people, with a link that opens it"
+    with test_tabs {
+  play(() => {
+    (yard, _) = yard_with_nora()
+    (office, since) = (yard.crew.manager.open_tab("/billing?month=2027-02"), checkpoint())
+    office.click("Close February 2027…")
+    expect office.has_text(css("dialog"), "The statements will be mailed to the carriers.")
+    office.click("Close the month")
+    letters = mail_since(since)
+    expect letters == usual_letters(yard, ["nora", "norte"])
+
+    link = letters[0].lines.last() else panic("it has lines")
+    tab = open_tab(link.replace("https://app.example", ""), browser: "nora's")
+    sign_in_by_form(tab, "nora", "a-password")
+    expect tab.texts(css("h1")) == ["Norte"]
+    expect tab.has_text(css("hgroup"), "Statement for February 2027")
+    expect tab.texts(css(".stats dt, .stats dd"))[..2] == ["Amount due", "MX$1,400.00"]
+  })
+}
+
+test "nobody who's disabled or hasn't accepted is mailed, even if that changes just afterwards" {
+  play(() => {
+    (yard, nora_id) = yard_with_nora()
+    (manager, before) = (copy yard.crew.manager, checkpoint())
+    manager.send(Server.people.set_disabled(nora_id, true))
+    position = Position { role: :carrier, carrier_id: yard.norte.id }
+    manager.send(Server.people.invite("Cora", "cora@example.com", position))
+    code = mailed_code("cora", before)
+
+    since = checkpoint()
+    yard.crew.close(2)
+    manager.send(Server.people.set_disabled(nora_id, false))
+    anonymous().send(Server.reset.set_password(code, "a-password"))
+    expect mail_since(since) == usual_letters(yard, ["norte"])
+  })
+}
+
+test "a mail gives the adjustments after the lines, and an earlier month isn't mailed again" {
+  play(() => {
+    yard = usual_yard()
+    yard.crew.close(2)
+    yard.crew.walk(26, [""])
+    crew = yard.days_later(31).crew
+    crew.walk(60, [""])
+    since = checkpoint()
+    crew.close(3)
+    expect mail_since(since) == [
+      Letter {
+        to: "norte",
+        subject: "Statement for March 2027: Norte",
+        lines: [
+          "Amount due: -MX$350.00",
+          "This month's total: MX$350.00",
+          "Adjustments: -MX$700.00",
+          "",
+          "Stays:",
+          "53012 | Mar 1, 2027 | 1 witnessed, 0 inferred | MX$350.00",
+          "",
+          "Adjustments to earlier months:",
+          "53012 | Feb 26 – Feb 27, 2027 | 0 witnessed, 2 inferred | -MX$700.00 | Credit",
+          "",
+          "See the statement:",
+          link_to(yard.norte.id, "2027-03"),
+        ],
+      },
+    ]
+  })
+}
+
+test "a press that's refused mails nothing" {
+  play(() => {
+    (yard, _) = yard_with_nora()
+    (crew, since) = (copy yard.crew, checkpoint())
+    crew.hand_in(26, "53012")
+    expect crew.close(2) fails e and e.kind is :invalid
+    expect mail_since(since).is_empty()
+    crew.gus.send(Server.rounds.withdraw(february(26), Seen.of(Sheet { numbers: "53012" })))
+    crew.close(2)
+    expect crew.close(2) fails e and e.kind is :invalid
+    expect mail_since(since) == usual_letters(yard, ["nora", "norte"])
+  })
+}
