@@ -196,21 +196,16 @@ test "a month of 3,000 trailers is closed, and they're all moved to another carr
     numbers = List.filled_by(3000, i => "{50_000 + i}").join("\n")
     crew.walk(1, [numbers])
     crew.walk(28, [numbers, ""])
-    give_every_stay(crew, norte)
+    crew.give_every_stay(norte)
     crew.close(2)
     total = norte.statement(2).total
     expect (total.amount, total.tally.witnessed, total.tally.inferred) == (29_400_000, 6000, 78_000)
 
-    give_every_stay(crew, bravo)
+    crew.give_every_stay(bravo)
     (credits, charges) = (norte.statement(3).adjustments, bravo.statement(3).adjustments)
     expect credits.size == 3000 and credits.all(row => row.charges.amount == -9800)
     expect charges.size == 3000 and charges.all(row => row.charges.amount == 9800)
   })
-}
-
-fn give_every_stay(crew: Crew, payer: Payer) {
-  stays = crew.manager.send(Server.trailers.list()).map(scene.stay_of)
-  crew.manager.send(Server.trailers.assign(Seen.of(stays), payer.id))
 }
 
 // ## Through the page
@@ -262,7 +257,7 @@ test "a long statement is printed with all of its lines and adjustments" with te
     numbers = List.filled_by(80, i => "{50_000 + i}").join("\n")
     crew.walk(28, [numbers, numbers])
     crew.close(2)
-    give_every_stay(crew, norte)
+    crew.give_every_stay(norte)
     tab = norte.client.open_tab("/billing/{norte.id}")
     tab.set_printing(true)
     expect tab.count(css("tbody a")) == 160 and tab.count(css(".adjustments tbody a")) == 80

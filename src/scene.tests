@@ -144,6 +144,11 @@ pub fn Payer.statement(self, number: Int) -> Statement {
   @client.send(Server.billing.statement(@id, month(number)))
 }
 
+pub fn Crew.give_every_stay(self, payer: Payer) {
+  stays = @manager.send(Server.trailers.list()).map(stay_of)
+  @manager.send(Server.trailers.assign(Seen.of(stays), payer.id))
+}
+
 pub data Yard { crew: Crew, norte: Payer, bravo: Payer }
 
 // A night costs MX$350, there are no lists yet, and it's the evening of March 1.

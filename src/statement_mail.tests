@@ -1,7 +1,8 @@
-import calls { Seen }
+import calls { Edit, Seen }
 import test_tabs { css, open_tab }
 import server/scenarios { Checkpoint, anonymous, checkpoint, wait }
 import ./account { mailed_code, sign_in_by_form }
+import ./carriers
 import ./main { play }
 import ./people { invited, Position }
 import ./reset
@@ -29,6 +30,15 @@ fn yard_with_nora() -> (Yard, Text) {
   yard = usual_yard()
   nora_id = invited("nora", :carrier, yard.norte.id).1
   (yard, nora_id)
+}
+
+// Closes March after an empty list for April 1, and returns the mail that follows.
+fn close_march(yard: Yard) -> List<Letter> {
+  crew = yard.days_later(31).crew
+  crew.walk(60, [""])
+  since = checkpoint()
+  crew.close(3)
+  mail_since(since)
 }
 
 fn link_to(carrier_id: Str, month: Str) -> Text {
@@ -96,11 +106,7 @@ test "a mail gives the adjustments after the lines, and an earlier month isn't m
     yard = usual_yard()
     yard.crew.close(2)
     yard.crew.walk(26, [""])
-    crew = yard.days_later(31).crew
-    crew.walk(60, [""])
-    since = checkpoint()
-    crew.close(3)
-    expect mail_since(since) == [
+    expect close_march(yard) == [
       Letter {
         to: "norte",
         subject: "Statement for March 2027: Norte",
@@ -134,5 +140,92 @@ test "a press that's refused mails nothing" {
     crew.close(2)
     expect crew.close(2) fails e and e.kind is :invalid
     expect mail_since(since) == usual_letters(yard, ["nora", "norte"])
+  })
+}
+
+// ## What's in it
+
+test "up to 500 rows are listed, and any more are only counted" {
+  play(() => {
+    Yard { crew, norte, .. } = Yard()
+    (count, due) = each((500, "MX$175,000.00"), (501, "MX$175,350.00"))
+    numbers = List.filled_by(count, i => "{50_000 + i}")
+    crew.walk(28, [numbers.reversed().join("\n"), ""])
+    crew.give_every_stay(norte)
+    since = checkpoint()
+    crew.close(2)
+    listed: List<Text> = if count == 500 {
+      ["Stays:"] + numbers.map(it => "{it} | Feb 28, 2027 | 1 witnessed, 0 inferred | MX$350.00")
+    } else {
+      ["There are 501 rows, which is too many to list here."]
+    }
+
+    totals: List<Text> = [
+      "Amount due: {due}",
+      "This month's total: {due}",
+      "Adjustments: MX$0.00",
+      "",
+    ]
+    expect mail_since(since).map(letter => copy letter.lines)
+      == [totals + listed + ["", "See the statement:", link_to(norte.id, "2027-02")]]
+  })
+}
+
+test "adjustments count toward the 500 rows" {
+  play(() => {
+    yard = Yard()
+    numbers = List.filled_by(250, i => "{50_000 + i}").join("\n")
+    is_over = each(false, true)
+    yard.crew.walk(28, [numbers, if is_over { "{numbers}\nAA" } else { copy numbers }])
+    yard.crew.close(2)
+    yard.crew.give_every_stay(yard.norte)
+    lines = close_march(yard)[0].lines
+    expect lines.count(line => line.contains("witnessed")) == if is_over { 0 } else { 500 }
+    expect lines.any(line => line.starts_with("There are 501 rows")) == is_over
+  })
+}
+
+test "rows go by number and then by date, but a rival's trailer is removed and comes last" {
+  play(() => {
+    yard = Yard()
+    Yard { crew, norte, bravo } = yard
+    crew.walk(25, ["AA, ZZ", "MM", "ZZ", "MM", ""])
+    crew.assign(["AA"], bravo.id)
+    crew.assign_stay("MM", 26, bravo.id)
+    crew.close(2)
+    crew.assign(["AA", "ZZ"], norte.id)
+    crew.assign_stay("MM", 28, bravo.id)
+    letters = close_march(yard)
+    expect letters.map(letter => copy letter.to) == ["bravo", "norte"]
+    expect letters[0].lines[..7] == [
+      "Amount due: MX$0.00",
+      "This month's total: MX$0.00",
+      "Adjustments: MX$0.00",
+      "",
+      "Adjustments to earlier months:",
+      "MM | Feb 28, 2027 | 1 witnessed, 0 inferred | MX$350.00 | Charge",
+      "Removed | Feb 25, 2027 | 1 witnessed, 0 inferred | -MX$350.00 | Credit",
+    ]
+    expect letters[1].lines.filter(line => line.contains("witnessed")) == [
+      "AA | Feb 25, 2027 | 1 witnessed, 0 inferred | MX$350.00 | Charge",
+      "ZZ | Feb 25, 2027 | 1 witnessed, 0 inferred | MX$350.00 | Charge",
+      "ZZ | Feb 27, 2027 | 1 witnessed, 0 inferred | MX$350.00 | Charge",
+    ]
+  })
+}
+
+test "any name that a carrier can have goes in the subject" {
+  play(() => {
+    Yard { crew, norte, .. } = usual_yard()
+    (name, shown) = each(
+      ("Líneas Peñón", "Líneas Peñón"),
+      ("Norte\tSur", "Norte Sur"),
+      ("Norte\r\nBcc: x@example.com\u{7f}", "Norte  Bcc: x@example.com"),
+    )
+    _ = crew.manager.send(Server.carriers.rename(norte.id, Edit.of("Norte", name)))
+    since = checkpoint()
+    crew.close(2)
+    expect mail_since(since).map(letter => (copy letter.to, copy letter.subject))
+      == [("norte", "Statement for February 2027: {shown}")]
   })
 }
