@@ -65,7 +65,7 @@ Who may see and do what:
 - "Removed" rows come after the others, in the order of their dates, since a place among the numbers would give one away. Managers always see the number.
 - Closing a month mails each carrier's statement to everyone who works for it then, in a separate mail for each, and the confirmation says so. That leaves out anyone who's disabled or hasn't accepted their invitation, and a statement with no lines and no adjustments. A refused press mails nothing, and nor do the months that an earlier release closed.
 - The mail is plain text, with a subject such as "Statement for February 2027: Norte". It has the amount due, the month's own total and the adjustments' total, then the lines, the adjustments and a link to the statement. Rows go by trailer number and then by date, with "Removed" ones last, and an adjustment is marked as a charge or a credit. With more than 500 rows in all, it only says how many there are. Dates and amounts are written as on the screens, in American English.
-- Closing never waits for the mail, or fails because of it. A mail that can't be sent, even one that the relay refuses, is tried again until it goes, also after a restart. It's dropped if, at one of those tries, its person is disabled or no longer works for that carrier. A crash just as the relay takes one can send it twice.
+- Closing never waits for the mail, or fails because of it. A mail that can't be sent, even one that the relay refuses, is tried again until it goes, also after a restart. It's dropped if, at one of those tries, its person is disabled or no longer works for that carrier. It's sent twice if the relay takes it and its answer is lost, as in a crash.
 - The amount due is the first figure on a statement's screen.
 - A list's review says when its night is in a closed month. Taxes and payments are left to the yard's invoicing.
 - The yard's clock is Nuevo Laredo's until the manager picks another border city.

@@ -1,6 +1,9 @@
 import calls { Edit, Seen }
+import tasks
 import test_tabs { css, open_tab }
-import server/scenarios { Checkpoint, anonymous, checkpoint, wait }
+import server/scenarios {
+  Checkpoint, PeerResponse, anonymous, checkpoint, kill, set_peer, start, wait,
+}
 import ./account { mailed_code, sign_in_by_form }
 import ./carriers
 import ./main { play }
@@ -13,9 +16,10 @@ with scenarios
 
 pub data Letter { to: Text, subject: Text, lines: List<Text> }
 
-// Waits for longer than the longest pause between tries, and returns the mail by who it's to.
+// Returns the mail, by who it's to. A try can first wait ten minutes for a stalled relay, and the
+// next can come ten minutes after that.
 pub fn mail_since(since: Checkpoint) -> List<Letter> {
-  wait(15m)
+  wait(25m)
   letters = since.outgoing_calls("MAIL").map(call => Letter {
     to: call.header("to").replace("@example.com", ""),
     subject: call.header("subject"),
@@ -227,5 +231,87 @@ test "any name that a carrier can have goes in the subject" {
     crew.close(2)
     expect mail_since(since).map(letter => (copy letter.to, copy letter.subject))
       == [("norte", "Statement for February 2027: {shown}")]
+  })
+}
+
+// ## When things go wrong
+
+test "closing doesn't wait for the relay, and the mail goes once that's back, even after a restart" {
+  play(() => {
+    (yard, _) = yard_with_nora()
+    set_peer("smtp", each(PeerResponse.down, :stall, :drop, :status(451), :status(550)))
+    pressed_at = Clock.now()
+    yard.crew.close(2)
+    expect Clock.now() - pressed_at < 1s and yard.norte.statement(2).period.closed_on is not none
+
+    wait(each(1m, 96h))  // A queue usually gives up after three days.
+    kill()
+    start([])
+    wait(1m)
+    since = checkpoint()
+    set_peer("smtp", :ok)
+    expect mail_since(since) == usual_letters(yard, ["nora", "norte"])
+  })
+}
+
+test "a mail that was held up doesn't go to someone who has left the carrier since" {
+  play(() => {
+    (yard, nora_id) = yard_with_nora()
+    (manager, since) = (copy yard.crew.manager, checkpoint())
+    set_peer("smtp", :down)
+    yard.crew.close(2)
+    at_norte = Position { role: :carrier, carrier_id: yard.norte.id }
+    at_bravo = Position { role: :carrier, carrier_id: yard.bravo.id }
+    if each(none, some(at_bravo), some(Position { role: :guard })) is some(position) {
+      _ = manager.send(Server.people.set_position(nora_id, Edit.of(at_norte, position)))
+    } else {
+      manager.send(Server.people.set_disabled(nora_id, true))
+    }
+
+    set_peer("smtp", :ok)
+    expect mail_since(since) == usual_letters(yard, ["norte"])
+  })
+}
+
+test "a mail that was held up has the closed figures, but not a trailer that's now a rival's" {
+  play(() => {
+    (yard, since) = (usual_yard(), checkpoint())
+    set_peer("smtp", :down)
+    yard.crew.close(2)
+    yard.crew.assign(["53012"], yard.bravo.id)
+    yard.crew.walk(26, [""])
+    set_peer("smtp", :ok)
+    var expected = usual_letters(yard, ["norte"])
+    expected[0].lines[5] = "Removed | Feb 25 – Feb 28, 2027 | 2 witnessed, 2 inferred | MX$1,400.00"
+    expect mail_since(since) == expected
+  })
+}
+
+test "if two managers close a month at once, each person gets one mail" {
+  play(() => {
+    (yard, _) = yard_with_nora()
+    managers = [copy yard.crew.manager, invited("mia", :manager).0]
+    (closing, since) = (yard.crew.closing(2), checkpoint())
+    simulate(only: [], () => { _ = tasks.map_index(2, i => managers[i].post_call(closing)) })
+    expect mail_since(since) == usual_letters(yard, ["nora", "norte"])
+  })
+}
+
+test "whatever fails, the statement is mailed just if the month was closed" {
+  set_time_limit(5m)
+  play(() => {
+    yard = usual_yard()
+    (closing, since) = (yard.crew.closing(2), checkpoint())
+    simulate(() => {
+      _ = yard.crew.manager.post_call(closing)
+      wait(5s)
+    })
+
+    // A mail is sent again if the relay's answer is lost, with an id that marks it as a copy.
+    letters = mail_since(since)
+    is_closed = yard.norte.statement(2).period.closed_on is not none
+    expect Set.of(letters).keys() == usual_letters(yard, if is_closed { ["norte"] } else { [] })
+    ids = Set.of(since.outgoing_calls("MAIL").map(call => call.header("message-id")))
+    expect ids.size <= 1 and not ids.has("")
   })
 }
