@@ -4,13 +4,14 @@ import test_tabs { css, open_tab }
 import server/scenarios {
   Checkpoint, PeerResponse, anonymous, checkpoint, kill, set_peer, start, wait,
 }
-import ./account { mailed_code, sign_in_by_form }
+import ./account { mailed_code, sign_in_by_form, signed_in }
 import ./carriers
-import ./main { play }
+import ./main { play, play_on }
 import ./people { invited, Position }
 import ./reset
+import ./reviews
 import ./rounds { Sheet }
-import ./scene { Yard, february, usual_yard }
+import ./scene { Crew, Yard, february, usual_yard }
 
 with scenarios
 
@@ -313,5 +314,32 @@ test "whatever fails, the statement is mailed just if the month was closed" {
     expect Set.of(letters).keys() == usual_letters(yard, if is_closed { ["norte"] } else { [] })
     ids = Set.of(since.outgoing_calls("MAIL").map(call => call.header("message-id")))
     expect ids.size <= 1 and not ids.has("")
+  })
+}
+
+// ## A yard from before statements were mailed
+
+// That release left these files after the usual yard had closed February.
+const first_log: [u8] = embed "closed_yard/state.0"
+const second_log: [u8] = embed "closed_yard/state.1"
+const log_end: [u8] = embed "closed_yard/state.end"
+
+test "a month that an earlier release closed isn't mailed, and the next one is" {
+  files: [(Str, [u8])] = [
+    ("data/state.0", first_log),
+    ("data/state.1", second_log),
+    ("data/state.end", log_end),
+  ]
+  play_on(files, () => {
+    since = checkpoint()
+    wait(24h * 32)
+    manager = signed_in("manager")
+    gus_id = manager.send(Server.reviews.all())[0].guard_id
+    crew = Crew { gus: signed_in("gus"), gus_id, manager }
+    expect crew.overview(2).period.closed_on is not none
+    crew.walk(60, [""])
+    crew.close(3)
+    expect mail_since(since).map(letter => copy letter.subject)
+      == ["Statement for March 2027: Norte"]
   })
 }

@@ -1,0 +1,2 @@
+
+2600473370 20672 35 3 6038
