@@ -1,7 +1,7 @@
 // Takes generated steps on the real server and on paper, and compares the screens after each one.
 import calls { Edit, ExportCall, Seen }
 import time
-import server/scenarios { TestClient, kill, start }
+import server/scenarios { TestClient, checkpoint, kill, set_peer, start }
 import ./billing { Row }
 import ./closing
 import ./main { play }
@@ -17,6 +17,7 @@ import ./rounds { Sheet }
 import ./scene { Crew, february }
 import ./setup
 import ./spans { Span }
+import ./statement_mail { Letter, mail_since }
 import ./stays { Tally }
 import ./suspects { Suspect }
 import ./tariff { Pesos, Price, PriceChange }
@@ -172,10 +173,13 @@ fn Both.amount(self, charges: [Charge]) -> Pesos {
   Pesos(charges.sum(charge => charge.sign * @paper.price(charge.day)))
 }
 
+// Its number, first and last nights, whether it's a credit, its inferred nights and its amount.
+type PaperRow = (Text?, time.Date, time.Date, Bool, Int, Pesos)
+
 // A statement has a row for each run of one number's nights that are all charged or all credited.
-fn Both.compare_rows(self, shown: [Row], charges: [Charge]) {
+fn Both.rows_of(self, charges: [Charge]) -> List<PaperRow> {
   runs = charges.sorted_by(it => (Int(it.number), it.sign, it.day))
-  var expected = List<(Text?, time.Date, time.Date, Bool, Int, Pesos)>(), start = 0
+  var expected = List<PaperRow>(), start = 0
   for i, charge in runs {
     if runs.get(i + 1) is some(next)
         and (next.number, next.sign, next.day) == (charge.number, charge.sign, charge.day + 1) {
@@ -200,6 +204,11 @@ fn Both.compare_rows(self, shown: [Row], charges: [Charge]) {
     )
   }
 
+  expected
+}
+
+fn Both.compare_rows(self, shown: [Row], charges: [Charge]) {
+  expected = @rows_of(charges)
   told = shown.map(
     it => (
       copy it.number,
@@ -394,6 +403,44 @@ test "so it does whatever happens to January once it's closed" (steps: Steps) wi
   set_time_limit(5m)
   closing: List<Step> = [:answer(0, :merged), :assign(:unlike, -1, :bravo), :close]
   play_both(closing + steps + [:undo(0), :assign(:unlike, -1, :norte)])
+}
+
+// ## Mail
+
+fn Both.compare_mail(self, letters: [Letter], carrier: Carrier) {
+  own = @paper.charges(january_days).filter(it => it.payer == carrier)
+  theirs = letters.filter(letter => letter.to == carrier.name)
+  expect theirs.size == if @paper.is_january_closed() and not own.is_empty() { 1 } else { 0 }
+  letter = theirs.first() else return
+  rows = @rows_of(own).sorted_by(row => (row.0 is none, row.0 else "", row.1, row.2, row.4))
+  expected = rows.map(((number, first, last, _, inferred, amount)) => {
+    from = if first == last { "" } else { "Jan {first.day} – " }
+    nights = "{last.day - first.day + 1 - inferred} witnessed, {inferred} inferred"
+    "{number else "Removed"} | {from}Jan {last.day}, 2027 | {nights} | MX${amount}"
+  })
+
+  expect letter.lines[0] == "Amount due: MX${@amount(own)}"
+  expect letter.lines.filter(line => line.contains(" | ")) == expected
+}
+
+test "each carrier is mailed January as it is on paper, whatever happens until the relay is back" (
+  before: Steps,
+  after: Steps,
+) with scenarios {
+  set_time_limit(5m)
+  play(() => {
+    var both = Both()
+    since = checkpoint()
+    set_peer("smtp", :down, optional: true)  // The steps may keep January from closing.
+    for step in before + [:answer(0, :merged), :assign(:unlike, -1, :bravo), :close] + after {
+      both.take_step(step)
+    }
+
+    set_peer("smtp", :ok)
+    letters = mail_since(since)
+    expect letters.all(letter => Carrier.from_name(letter.to) is not none)
+    for carrier in Carrier.all { both.compare_mail(letters, carrier) }
+  })
 }
 
 // ## Old screens

@@ -1,5 +1,5 @@
 #!/usr/bin/env python3
-"""Runs a month of the longest lists through the built server, and checks the bill.
+"""Runs a month of the longest lists through the built server, and checks the bill and its mail.
 
 That's about as many sightings as a yard of 300 trailers has in two years.
 """
@@ -47,16 +47,21 @@ def sign_in(name):
     return person
 
 
-def hire_guard(manager):
-    manager.call("people/invite", name="Gus", email="gus@example.com", position={"role": "guard"})
-    code = eventually(lambda: re.findall(r"/reset#([\w.-]+)", open("server.log").read())[0])
-    Person().call("reset/set_password", code=code, password=PASSWORD)
-    return sign_in("gus"), manager.call("people/list")[1]["id"]
+def logged(pattern):
+    return re.findall(pattern, open("server.log").read())
+
+
+def hire(manager, name, **position):
+    link = r"/reset#([\w.-]+)"
+    earlier = len(logged(link))
+    manager.call("people/invite", name=name, email=f"{name}@example.com", position=position)
+    Person().call("reset/set_password", code=eventually(lambda: logged(link)[earlier]), password=PASSWORD)
+    return sign_in(name), manager.call("people/list")[-1]["id"]
 
 
 def check_a_month():
     manager = eventually(lambda: sign_in("manager"))
-    guard, guard_id = hire_guard(manager)
+    guard, guard_id = hire(manager, "gus", role="guard")
     manager.call("setup/set_opening_price", price=PRICE)
     nights = sorted(round["night"] for round in guard.call("rounds/mine"))[1:]
 
@@ -104,8 +109,11 @@ def check_closing(manager, months, norte_id, stays):
     first, following = months[:2]
     figures = manager.call("billing/overview", month=first)["figures"]
     assert manager.timed("closing/obstacles", month=first) == []
+    hire(manager, "nora", role="carrier", carrier_id=norte_id)
     manager.timed("closing/close", seen=figures)
     closed = manager.timed("billing/statement", carrier_id=norte_id, month=first)
+    assert eventually(lambda: logged(r"Amount due: MX\$([\d,.]+)")[0]) == f"{float(closed['due']):,.2f}"
+    assert logged(r"There are ([\d,]+) rows") == [f"{len(closed['lines']):,}"]
 
     # Every stay moves to another carrier, so all of that month is credited and charged again.
     bravo_id = manager.call("carriers/add", name="Bravo")
