@@ -1,4 +1,5 @@
 // Mails each carrier's statement to its people, once the month has been closed.
+import cores
 import error
 import json { Json }
 import logging
@@ -8,6 +9,7 @@ import time { YearMonth }
 import server/backend { Tx }
 import server/jobs
 import server/mail
+import server/members { Member }
 import ../share/wording { month_name, pesos, span_name }
 import ./billing { Row, Summary }
 import ./mail_settings { Mailer }
@@ -40,8 +42,9 @@ pub fn send_queued() {
     return
   }
 
-  // A relay may refuse a mail for something that passes, such as a full mailbox.
-  options = jobs.Options { give_up: :not_ever }
+  // A relay may refuse a mail for something that passes, such as a full mailbox. Each try that's
+  // under way may have all of the lists in memory.
+  options = jobs.Options { give_up: :not_ever, max_concurrent: 2 }
   Deliveries {}.run_calls(database, :one_peer, job => send(mailer, site_url, job), options: options)
 }
 
@@ -49,7 +52,7 @@ pub fn send_queued() {
 fn send(mailer: Mailer, site_url: Href, job: jobs.Job<Delivery>) {
   Delivery { member_id, carrier_id, month } = job.value
   member = database.members().get(member_id) else return
-  summary = billing.summary_for(database.state(), member, carrier_id, month) else return
+  summary = look_up(member, carrier_id, month) else return
   address = smtp.Address.parse_international(member.name)
     else fail jobs.give_up(error.other("that account's address can't be mailed"))
   link: Href = "{site_url}/billing/{carrier_id}?month={month}"
@@ -64,6 +67,13 @@ fn send(mailer: Mailer, site_url: Href, job: jobs.Job<Delivery>) {
     // Every try has the same figures, so the key lets a mailbox hide a second copy.
     jobs.require_sent(mail.try_send(job.idempotency_key, message))
   }
+}
+
+// Finding whose the trailers are takes as long as a screen does, and requests go on meanwhile.
+fn look_up(member: Member, carrier_id: Str, month: YearMonth) -> Summary? {
+  db = database.state()
+  cores.compute(() => billing.summary_for(db, member, carrier_id, month))
+    else fail error.other("the statement's lookup was canceled")
 }
 
 fn subject_of(summary: Summary, month: YearMonth) -> Text {
