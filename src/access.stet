@@ -150,6 +150,8 @@ pub fn State.posted_in(self, user: User, month: YearMonth) -> List<Line> {
 
 // The carrier whose statements are mailed to this person.
 pub fn State.mailed_carrier(self, member: Member) -> Text? {
+  claim every id: Text { (result == id) == @gets_mail_for(member, id) }
+
   if member.disabled or member.invited or roles.with_rank(member.role) != :carrier { return none }
   @employers.get(member.id)
 }
@@ -161,6 +163,14 @@ pub fn State.mailed_bill(
   carrier_id: Str,
   month: YearMonth,
 ) -> (CarrierName, Bill)? {
+  claim if result is some((_, share)) {
+    @gets_mail_for(member, carrier_id)
+      and @has_closed(month)
+      and identical(share, @saved_bill(month).share_of(carrier_id))
+  } else {
+    not @gets_mail_for(member, carrier_id) or identical(@saved_bill(month), Bill {})
+  }
+
   if @mailed_carrier(member) != carrier_id { return none }
   name = @carriers.get(carrier_id) else panic("an employer is a carrier")
   closing = try @closings.get(month)
@@ -169,11 +179,31 @@ pub fn State.mailed_bill(
 
 // The stays of these numbers that belong to the carrier whose statements this person is mailed.
 pub fn State.mailed_stays(self, member: Member, numbers: Set<Text>) -> List<Span> {
+  claim every span in result { span.first <= span.last }
+  claim every id: Text, trailer: Text, night: Date {
+    if @gets_mail_for(member, id) {
+      spans.cover(result, trailer, night)
+        == (numbers.has(trailer) and @belongs_to(trailer, night, id))
+    }
+  }
+
   id = @mailed_carrier(member) else return []
-  spans.all_in(@whole_ledger()).filter(span => {
-    numbers.has(span.number)
-      and ownership.carrier_of(span, @assignments.get(span.number) else []) == id
-  })
+  whole = @whole_ledger()
+  proof whole_ledger_agrees(self, whole)
+  spans.all_in(whole).filter(span => numbers.has(span.number) and @carrier_of(span) == id)
+}
+
+fn State.carrier_of(self, span: Span) -> Text? {
+  claim if @is_stay(span) { @is_owned_stay(OwnedStay { span, carrier_id: result }) }
+
+  assignments = @assignments.get(span.number) else []
+  prove every night: Date {
+    ownership.record_on(assignments, night) == @record(span.number, night)
+  }
+
+  carrier_id = ownership.carrier_of(span, assignments)
+  proof if @is_stay(span) { records_give_the_owner(self, OwnedStay { span, carrier_id }) }
+  carrier_id
 }
 
 // ## Stays

@@ -77,6 +77,13 @@ pub data Closing { date: Date, bill: Bill }
 
 // ## For the claims
 
+pub spec fn Bill.share_of(self, carrier_id: Str) -> Bill {
+  Bill {
+    lines: @lines.filter(line => line.carrier_id == carrier_id),
+    adjustments: @adjustments.filter(line => line.carrier_id == carrier_id),
+  }
+}
+
 pub spec fn Line.is_for(self, carrier_id: Str, trailer: Str, night: Date) -> Bool {
   @carrier_id == carrier_id and @number == trailer and @first <= night <= @last
 }

@@ -279,6 +279,30 @@ spec fn is_near_theirs(db: State, carrier_id: Str, trailer: Str, first: Date, la
   }
 }
 
+// The mail gives what the bill comes to, and its rows unless there are more than 500.
+spec fn sums_up(db: State, carrier_id: Str, summary: Summary, drawn: Bill) -> Bool {
+  summary.total.units == amount_of(drawn.lines)
+    and summary.adjusted.units == amount_of(drawn.adjustments)
+    and summary.due.units == amount_of(drawn.lines) + amount_of(drawn.adjustments)
+    and summary.row_count == drawn.lines.size + drawn.adjustments.size
+    and if summary.row_count > 500 {
+      summary.lines.is_empty() and summary.adjustments.is_empty()
+    } else {
+      are_the_mailed_rows(db, carrier_id, summary.lines, drawn.lines)
+        and are_the_mailed_rows(db, carrier_id, summary.adjustments, drawn.adjustments)
+    }
+}
+
+spec fn are_the_mailed_rows(db: State, carrier_id: Str, rows: [Row], lines: [Line]) -> Bool {
+  is_permutation(rows, lines.map(line => mailed_as(db, carrier_id, line)))
+}
+
+spec fn mailed_as(db: State, carrier_id: Str, line: Line) -> Row {
+  Line { number, first, last, is_credit, charges, .. } = line
+  is_shown = is_near_theirs(db, carrier_id, number, first, last)
+  Row { number: if is_shown { some(number) } else { none }, first, last, is_credit, charges }
+}
+
 // Each line is in just one balance, which is its carrier's, or the one for no carrier.
 spec fn are_the_balances(balances: [Balance], lines: [Line]) -> Bool {
   balances.all_distinct(balance => balance.carrier_id)

@@ -15,6 +15,8 @@ fn rows_for(db: State, user: User, owned: OwnedStays, lines: [Line]) -> List<Row
 // Removed rows come last, and go by what's left of them, since a row's place among the others would
 // tell its number.
 fn in_order(rows: [Row]) -> List<Row> {
+  claim is_permutation(result, rows)
+
   rows.sorted_by(
     row => (
       row.number is none,

@@ -16,6 +16,22 @@ pub data Summary {
 
 // Returns none if this person isn't to be mailed that statement.
 pub fn summary_for(db: State, member: Member, carrier_id: Str, month: YearMonth) -> Summary? {
+  spec share = db.saved_bill(month).share_of(carrier_id)
+  claim (result is not none)
+    == (db.gets_mail_for(member, carrier_id) and share.lines.size + share.adjustments.size > 0)
+  claim if result is some(summary) {
+    db.has_closed(month)
+      and is_bill_of(db, carrier_id, month, share)
+      and sums_up(db, carrier_id, summary, share)
+  }
+
+  // A carrier is never mailed another carrier's trailer.
+  claim if result is some(summary) {
+    every row in summary.lines + summary.adjustments {
+      if row.number is some(number) { is_near_theirs(db, carrier_id, number, row.first, row.last) }
+    }
+  }
+
   (carrier, closed) = try db.mailed_bill(member, carrier_id, month)
   row_count = closed.lines.size + closed.adjustments.size
   if row_count == 0 { return none }
@@ -25,14 +41,36 @@ pub fn summary_for(db: State, member: Member, carrier_id: Str, month: YearMonth)
 
   numbers = Set.of((closed.lines + closed.adjustments).map(line => copy line.number))
   theirs = db.mailed_stays(member, numbers)
-  summary.lines = mailed_rows(theirs, closed.lines)
-  summary.adjustments = mailed_rows(theirs, closed.adjustments)
+  summary.lines = mailed_rows(db, carrier_id, theirs, closed.lines)
+  summary.adjustments = mailed_rows(db, carrier_id, theirs, closed.adjustments)
   summary
 }
 
-// `theirs` are the carrier's stays of these lines' numbers.
-fn mailed_rows(theirs: [Span], lines: [Line]) -> List<Row> {
-  in_order(lines.map(line => {
-    row_of(line, theirs.any(stay => stay.number == line.number and touches(stay, line)))
-  }))
+// `theirs` are the carrier's stays of these lines' numbers. `db` and its id are only for the
+// claims.
+fn mailed_rows(db: State, carrier_id: Str, theirs: [Span], lines: [Line]) -> List<Row> {
+  proved require every line in lines { are_their_stays(db, carrier_id, theirs, line.number) }
+  claim are_the_mailed_rows(db, carrier_id, result, lines)
+
+  in_order(lines.map(line => mailed_row(db, carrier_id, theirs, line)))
+}
+
+fn mailed_row(db: State, carrier_id: Str, theirs: [Span], line: Line) -> Row {
+  proved require are_their_stays(db, carrier_id, theirs, line.number)
+  claim identical(result, mailed_as(db, carrier_id, line))
+
+  stay = theirs.first_where(it => it.number == line.number and touches(it, line))
+  prove if stay is some(span) {
+    db.belongs_to(line.number, min(max(line.first, span.first), span.last), carrier_id)
+  }
+
+  row_of(line, stay is not none)
+}
+
+// ## For the proofs
+
+spec fn are_their_stays(db: State, carrier_id: Str, theirs: [Span], trailer: Str) -> Bool {
+  (every span in theirs { span.first <= span.last }) and every night: Date {
+    spans.cover(theirs, trailer, night) == db.belongs_to(trailer, night, carrier_id)
+  }
 }

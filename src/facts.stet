@@ -254,6 +254,14 @@ pub spec fn State.acts_for(self, user: User, carrier_id: Str) -> Bool {
     or (user.role == Role.carrier.rank() and @employers.row(user.id) == carrier_id)
 }
 
+// They work for that carrier, have accepted their invitation and aren't disabled.
+pub spec fn State.gets_mail_for(self, member: Member, carrier_id: Str) -> Bool {
+  member.role == Role.carrier.rank()
+    and @employers.row(member.id) == carrier_id
+    and not member.invited
+    and not member.disabled
+}
+
 // This month or a later one has been closed.
 pub spec fn State.has_closed(self, month: YearMonth) -> Bool {
   any closed: YearMonth { month <= closed and @closings.row(closed) is not none }

@@ -13,10 +13,12 @@ import server/http
 import server/private_rows
 import server/rules
 import server/saved_state
+import ./account_mail
 import ./closing
 import ./people
 import ./routes
 import ./state { database }
+import ./statement_mail
 import ./trailers
 import ./typos
 
@@ -54,6 +56,15 @@ claim never uses state.State.assign except [
 
 // A month is only closed by the manager's press. package.stet keeps other screens from calling it.
 claim never uses state.State.add_closing except [closing.close]
+
+// Only that press queues a statement's mail, and there's no other mail but that about accounts.
+claim never uses statement_mail.queue except [closing.close]
+
+claim never uses Net.connect except [
+  account_mail.send_codes,
+  account_mail.send_links,
+  statement_mail.send,
+]
 
 fn main() {
   system.private_file_modes()  // so that this machine's other users can't read what it saves

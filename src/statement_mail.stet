@@ -9,7 +9,8 @@ import time { YearMonth }
 import server/backend { Tx }
 import server/jobs
 import server/mail
-import server/members { Member }
+import server/members { Member, Members }
+import server/saved_state
 import ../share/wording { month_name, pesos, span_name }
 import ./billing { Row, Summary }
 import ./mail_settings { Mailer }
@@ -50,6 +51,22 @@ pub fn send_queued() {
 
 // If this fails, it's called again later.
 fn send(mailer: Mailer, site_url: Href, job: jobs.Job<Delivery>) {
+  // All that it sends is the wording of a summary that was found for the job's person and month.
+  claim before mail.try_send(_, message) {
+    any look_up(member, carrier_id, month) returned some(summary) {
+      (any Members.get(_, id) returned some(found) {
+        id == job.value.member_id and found == member
+      })
+        and carrier_id == job.value.carrier_id
+        and month == job.value.month
+        and message.to.size == 1
+        and smtp.Address.parse_international(member.name) == message.to[0].address
+        and any text_of(worded, _) returned text {
+          identical(worded, summary) and message.text == text
+        }
+    }
+  }
+
   Delivery { member_id, carrier_id, month } = job.value
   member = database.members().get(member_id) else return
   summary = look_up(member, carrier_id, month) else return
@@ -71,6 +88,12 @@ fn send(mailer: Mailer, site_url: Href, job: jobs.Job<Delivery>) {
 
 // Finding whose the trailers are takes as long as a screen does, and requests go on meanwhile.
 fn look_up(member: Member, carrier_id: Str, month: YearMonth) -> Summary? {
+  claim if succeeds {
+    any saved_state.Database<State>.state(_) returned db {
+      identical(result, billing.summary_for(db, member, carrier_id, month))
+    }
+  }
+
   db = database.state()
   cores.compute(() => billing.summary_for(db, member, carrier_id, month))
     else fail error.other("the statement's lookup was canceled")
