@@ -18,34 +18,62 @@ Managers can demote or disable each other.
 
 ## What's proved, and what's only tested
 
-| Proved, by `stet prove` | Only tested |
-|-|-|
-| **Nights.** A trailer's night is witnessed just when it's on one of that night's accepted lists. It's inferred just when the night has none, and the trailer is on the nearest accepted lists on both sides. No other list counts. | Reading what a guard types into numbers, with the refusal of a space between digits, and that handing in, accepting, returning, withdrawing and setting a price each save what was asked for |
-| **Statements.** One is given just to a manager or that carrier's people. Until the month is closed, it has every night of the month that's billed in one of that carrier's stays, once, and no other. Each night is counted as witnessed or inferred, at that night's price. Its own total, its adjustments' total and the amount due add up. | Which month it is today, whether a month's last nights await a walk, and the spreadsheet |
-| **Closing.** It only succeeds for a manager, in the month's turn, with a first price and an accepted list in a later month, and with no waiting list or undecided typo up to the month's end. Billing is told of an obstacle just when one of those is missing. It saves the bill that the month has at that moment. No change then reopens the month, alters that bill or reprices one of its nights, and its statements and Billing give that bill's dates and figures. | That a press does succeed when nothing is in the way, and is refused if a figure has changed. The confirmation's two amounts, which obstacles are named, the closing date, the reminder and a review's remark |
-| **Adjustments.** Only the first month that isn't closed has any that aren't fixed. They have each closed night that has to be charged or credited, once, and no other, in whole runs within a month. A charge is as the night is now, a credit is as it was charged, and each is at that night's price. Over the closed statements and those adjustments, charges less credits, a carrier pays exactly once for each closed night that's now theirs, and for no other night. | |
-| **Removed numbers.** A carrier's statement gives a row's number just when that trailer is theirs on one of its nights, or on the night just before or after. A manager's always does. | That the order of the rows doesn't give a number away |
-| **Mail.** Only closing a month queues a statement's mail. One is only sent for a month that's closed, to the address of one person who works for that carrier, has accepted their invitation and isn't disabled, and only if the statement has a line or an adjustment. It's written from the closed statement's three totals, and from its rows' dates and figures unless there are more than 500. Those rows give a number just when the carrier's own statement would. All of that is as of the try that sends it. | Putting those dates and figures into words, the rows' order, the subject and the link. That everyone who should get a mail does, and that a refused press mails nothing. That closing doesn't wait, and that a mail is tried again |
-| **The manager's overview** puts each billed night under its stay's carrier, or under none, as of closing if the month is closed. The balances add up to its total, and each carrier's amount due is their own total plus their adjustments. | What a review says that a list would change, that Accept and Return go through only if that's still so, and the reminders' counts |
-| **Typos.** The manager is asked about just the undecided pairs where no guard wrote a trailer on one walk, though it's on those either side, while a nearly identical number appeared. That leaves out a list where either number is already settled by a merge. A decision never changes which pairs are suspected on its own night. The test for whether two numbers are one slip apart is exact. | That "nearly identical" means that or a mix-up such as O for 0, and the evidence that's shown with a question |
-| **Merges.** A number counts as it was written, unless a ruling merges it. Only a manager's Decide adds a ruling, and it saves just the pair and the verdict that they sent. It's accepted just when that pair is an open question. Undo is accepted just when a manager sends a decision that stands, and it takes back that one and no other. | The list of decisions |
-| **Whose a stay is.** It has a carrier just when one of its nights has a record and all its records agree. Assigning only succeeds for whole stays whose dates and carriers are as they were picked. It then gives each the chosen carrier, records that on just their nights, and changes no other stay's carrier. Return, Decide and Undo change no record, and nor does any other change to a list. | That a press on stays that haven't changed does succeed, and that the page sends every ticked stay |
-| **Suggestions.** An unassigned stay suggests the carrier of its number's latest earlier stay that has one. Confirming records just the suggestions that were sent, only if they still hold, and changes no other stay's carrier. | That each confirmed stay then shows that carrier |
-| **An old yard.** Its numbers' carriers are recorded on just the nights that are billed when it's first opened, and no change can give a number a carrier for all time again. | That this runs before any request, on files that the last release saved |
-| **Carriers.** A carrier's list of trailers has every number that has a stay of theirs, and no other. "Last seen" and "In the yard" come from their own latest stay. Their chart has only their own stays, with no hint of a typo, and marks each of their nights as it's billed. A timeline has no night of anyone else's stay, and a number with no stay of theirs is refused in the same words as one that was never seen. | That a number is listed just once, that the chart and a timeline leave none of theirs out, the chart's counts and its nights that await a walk, and that nothing else in a reply or a refusal depends on a rival's stays |
-| A saved list is only handed out whole to its guard or a manager. | What each screen then does with it, that a review gives each person's address, and that a guard or a carrier is sent nobody else's |
-| Only a guard hands in a list, in their own name. Only a manager accepts or returns one, and never accepts their own. An accepted list's numbers don't change, and no list or line of its history is erased. | Refusing a press from an out-of-date screen, two people at once, lost replies, crashes and restarts |
-| Only a manager changes carriers, prices, or whose a stay is, or closes a month, and nobody else's call changes which nights are billed, to whom or at what price. | Accounts, invitations, and giving roles |
-| No list is begun for a night after the yard's latest. Once there's a first price, no change alters the price of a night that's billed. | Working out which night it is |
+Each rule below is proved by `stet prove`. The line under it says which parts of that job are only tested.
+
+**Nights.** A trailer's night is witnessed just when the trailer is on one of that night's accepted lists. It's inferred just when the night has no accepted list, and the trailer is on the nearest ones on both sides. No other list counts.
+- Only tested: reading what a guard types into numbers, and refusing a space between digits.
+
+**Lists.** Only a guard hands in a list, in their own name, for a night that has begun. Only a manager accepts or returns one, and never accepts their own. An accepted list's numbers don't change, and no list or line of its history is erased. A whole list is only handed out to its guard or a manager.
+- Only tested: working out which night it is, and that handing in, accepting, returning and withdrawing each save what was asked for. What a review says that a list would change, and that Accept and Return are stopped if that's no longer so. What each screen shows of a list, that a review gives the manager each person's address, and that a guard or a carrier is sent nobody else's.
+
+**Typos.** A typo is suspected when a trailer is on the walks before and after a night, but no guard wrote it that night, and a nearly identical number appeared. The manager is asked about every such pair that's undecided, and no other. A merge also settles the other pairs that either number is in on the same list. Deciding one pair doesn't change what's suspected on that night.
+- Only tested: which numbers count as nearly identical, though the check for one wrong, added, missing or swapped character is proved. The evidence that's shown with a question.
+
+**Merges.** A number counts as it was written, unless a manager has merged it. Decide works just when a manager sends an open question, and saves their answer on that pair and no other. Undo works just when a manager sends a decision that still stands, and takes back only that one.
+- Only tested: the list of past decisions.
+
+**Whose a stay is.** Assigning a stay records the carrier on each of its nights, and no others. A stay has a carrier just when at least one of its nights has a record, and all its records agree. Assigning is refused if a picked stay's dates or carrier have changed. If it succeeds, each picked stay has the chosen carrier, and no other stay's carrier changes. No change to a list alters a record, and nor does Decide or Undo. They can still change whose a night is, by joining or splitting stays.
+- Only tested: that assigning does succeed when nothing has changed, and that the page sends every ticked stay.
+
+**Suggestions.** An unassigned stay suggests the carrier of its number's latest earlier stay that has one. Confirming records just the suggestions that were sent, only if they still hold, and changes no other stay's carrier.
+- Only tested: that each confirmed stay then shows that carrier.
+
+**Prices.** Once there's a first price, a night's price can't change while that night is billed, or after its month is closed. That leaves one way to reprice a night in a month that isn't closed: return the lists that bill it, change the price, and accept them again.
+- Only tested: that setting a price saves what was asked for.
+
+**Statements.** Only a manager or that carrier's people can read one. Until the month is closed, it has each of the month's billed nights in that carrier's stays, once, and no other. Each night is counted as witnessed or inferred, at that night's price. The month's total and the adjustments' total are the sums of their rows, and together they make the amount due.
+- Only tested: which month it is today, the notice that a month's last nights await a walk, and the download.
+
+**Billing,** the manager's overview, puts each billed night under its stay's carrier, or under "No carrier yet". A closed month has them as they were at closing. Its rows' amounts for the month add up to its total. On each carrier's row, the amount due is that amount plus their adjustments.
+- Only tested: that a carrier who has adjustments but no nights in the month gets a row. The reminders and their counts.
+
+**Closing.** Only a manager can close a month, and only in its turn. There has to be a first price and an accepted list in a later month, and no waiting list or undecided typo up to the month's end. Billing has an obstacle to show just when one of those conditions isn't met. Closing saves the bill that the month has at that moment. Nothing then reopens the month or alters that bill, and its statements and Billing give that bill's dates and figures.
+- Only tested: that closing does succeed when nothing is in the way, and is refused if a figure has changed. The confirmation's two amounts, which obstacles are named, the closing date, and a review's remark that its night is in a closed month.
+
+**Adjustments.** The first month that isn't closed carries the adjustments, and later months have none. They cover each closed night that has to be charged or credited, once, and no other. Each adjustment is a whole run of nights within one month, at those nights' own prices. A charge counts a night as it is now, and a credit counts it as it was charged. Over the closed statements and those adjustments, charges less credits, a carrier pays exactly once for each closed night that's now theirs, and for no other.
+
+**Removed numbers.** A carrier's statement gives a row's trailer number just when that trailer is theirs on one of the row's nights, or on the night just before or after. A manager is always given it.
+- Only tested: that the order of the rows doesn't give a number away.
+
+**Mail.** A statement is only mailed for a closed month, and only if it has a line or an adjustment. It's addressed to one person, who works for that carrier, has accepted their invitation and isn't disabled when it's sent. It's written from the closed statement's three totals, and from its rows' dates and figures unless there are more than 500. It follows the rule on removed numbers, as of when it's sent. Only closing a month queues such a mail.
+- Only tested: that closing mails that month and no earlier one, once to everyone who should get it, and with no copy to anyone else. That a refused press mails nothing, that closing doesn't wait for the mail, and that a mail is tried again. Putting the dates and figures into words, the rows' order, the subject and the link.
+
+**What a carrier sees.** Their list of trailers has every number that has a stay of theirs, and no other. "Last seen" and "In the yard" come from their own latest stay. Their chart has only their own stays, with no hint of a typo, and marks each night as it's billed. The dates of a timeline's stays cover only their own nights. Asking for a number that has no stay of theirs is refused in the same words as one that was never seen.
+- Only tested: the nights that a timeline shows within each stay, and why it says that each is billed. That a number is listed just once, and that the chart and a timeline leave none of their stays out. The counts on both, and the chart's nights that await a walk. That nothing else in a reply or a refusal depends on another carrier's stays.
+
+**Who can change a bill.** Only a manager changes carriers, prices or whose a stay is. Nothing that anyone else does changes which nights are billed, to whom or at what price.
+- Only tested: accounts, invitations and giving roles.
+
+**Upgrading.** An early release gave each number one carrier for all time. When its data is first opened, that carrier is recorded on just the nights that are billed then. No change can give a number a carrier for all time again.
+- Only tested: that this runs before any request, on files that such a release saved.
 
 **Where the proofs stop.**
-- They trust sign-in to say who is calling and in what role, and the store to keep its rows. They're about calls that return, so a panic is left to the tests.
-- Those about changes cover every route and job of this build, but not rows that an earlier one saved.
-- They share with the code the function that reads a night's record from a number's assignments. What assigning does to that record is proved. They also share the one that reads from a line which of its nights were inferred, and a new line is proved to read as its nights are billed.
-- A new export gets the rules on changes by itself, but what it shows needs a claim of its own.
-- Code that's added to src/typos.stet could call `decide` on a manager's behalf, though only for an open question, and code in src/trailers.stet could call `assign` or `confirm`, and code in src/closing.stet could call `close`. No other module can.
+- They trust sign-in to say who is calling and in what role, and the store to keep its rows. Panics, two people at once, lost replies, crashes and restarts are left to the tests, as are most refusals of a press from an out-of-date screen.
+- The rules on changes cover every route and job of this build, but not rows that an earlier one saved. A new export gets those rules by itself, but what it shows needs a claim of its own.
+- The claims share two helpers with the code, so a slip in one would change both. One finds the carrier that's recorded on a night, and the other tells which of a line's nights were inferred. It's proved that each reads back what assigning or billing wrote.
+- New code in src/typos.stet could decide an open question on a manager's behalf. In the same way, new code in src/trailers.stet could assign a stay, in src/closing.stet close a month, and in src/statement_mail.stet queue a mail. No other module can.
 
-**Checked at run time.** That only a manager sets someone else's name, and that a closed line's carrier exists, are checked on every change, and aren't proved as rules. The other rules in src/rules.stet are both checked and proved, and those in src/harms.stet are only proved.
+**Checked at run time.** Two rules are checked on every change, and aren't proved: only a manager sets someone else's name, and a closed line's carrier exists. The other rules in src/rules.stet are both checked and proved, and those in src/harms.stet are only proved.
 
 **The widest tests.** src/model.tests takes generated steps on the real server and in a yard that's run on paper, and compares their bills, adjustments, stays, suggestions, typos and mail. It closes only one month, and scenes cover several. src/privacy.tests tries the routes as each role. It also plays scenes twice, with and without a secret, and compares what a carrier is sent. Those cover a rival's sighting, a number that comes back, a merge between two carriers' numbers, its undo, a returned list, a reassigned stay, a trailer that's taken off a closed statement, and a manager's address.
 
