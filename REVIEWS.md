@@ -25,3 +25,32 @@ These follow the rules as they're written, and could still hurt someone. I saw e
 6. **A mistaken Return can't be undone once its guard has left.** Accepting that list again is refused, and only its guard can hand it in.
 7. **A carrier's own trailer reads "Removed" once its lists are returned,** on both the closed line and its credit, though it never was anyone else's. They can't then tell which trailer either is for.
 8. **Two carriers can have names that look the same.** "Norte Sur" was accepted beside the same name with two spaces in it, and stays are assigned by picking a name.
+
+## January 8, 2027, at 0f36cde
+This second review looked where the one above didn't. The code is the same, so that one's bug and gaps still stand. I found two more small bugs, and no wrong amount, panic or leak between carriers. A night costs MX$350 below, and lists are accepted unless I say otherwise.
+
+### What I tried
+- **Accounts:** inviting odd, taken and already invited addresses, links and sessions after disabling or a new password, ADMIN_EMAIL set to someone else's address, and two managers changing one role.
+- **The page, in Chromium:** sorting and searching the tables, double clicks on Keep apart, Undo and Cancel, ticks under a filter, handing in with no signal or a slow one, drafts for two nights, a session that ends while typing, a move to another carrier with tabs open, and the manager's screens on a phone.
+- **Parts that are only tested:** 1,750 random steps with two guards, merges and assignments, against a model of my own. The charts, timelines, counts and reviews' figures all agreed with it.
+- **Saved data:** two servers on one folder, writes that start to fail, both earlier releases' files, and each journal file cut short, changed or missing. Each time it kept everything or refused to start, but for a journal that was cut short after a kill. It then starts with what's left, and says so in the log.
+- **A long history:** four years of a 300-trailer yard, with 85,000 stays and 47 closed months. A scratch build that allows older lists wrote it, and the committed one read it. The slowest query took 1.2 s, and assigning from Trailers 2.6 s. With 20 statements read at once, the server reached 1 GB.
+
+### Bugs
+**1. Searching for a trailer doesn't find it if its number is typed with a hyphen.**
+- Input: a guard hands in "tx-4821", and that stay is Norte's. As Norte or the manager, type "tx-4821" in the search box of Trailers or Yard.
+- Right answer: the row for TX4821. NOTES.md says that hyphens in a number don't matter, and gives this very number as its example.
+- What it did: "No results", as if the trailer had never been in the yard. "TX 4821" and "TX.4821" both find it.
+
+**2. Accept isn't stopped when the nights that a list would bill change, if their count stays the same.**
+- Input: AA is on December 10. The 15th's list has AA and BB, and is waiting. Open its review, which gives +4 inferred nights: AA's 11th to 14th. From elsewhere, accept a list for the 12th with AA and BB. Then press Accept in the open review.
+- Right answer: it's stopped once, as NOTES.md says it is if "the nights that it would bill" have changed. They're now the 13th and 14th for both AA and BB.
+- What it did: it accepted the list at the first press. With the other list on the 13th, the count changes and it is stopped. The bill is right for the lists either way.
+
+### For the owner to decide
+These follow the rules as they're written, and could still hurt someone. I saw each one, and the worst come first.
+1. **Returning one old list can take a whole stay off its carrier's statement.** 53012 is assigned to Norte on its first night, December 10, and is then on every list through January 1. Return the 10th's list to correct another number, and Norte's December goes from MX$7,700 to nothing, since only that night had a record. The review gives just that night's sightings as its effect. December is still "ready to close", and Norte is mailed no statement. The stay does show as unassigned, and accepting the list again charges those nights as adjustments. Should a Return say which stays would lose their carrier?
+2. **A mistyped change of price is saved without a question, and soon sticks.** The first price asks for a confirmation, but a later one doesn't. I typed 35000 for 350.00, and the next list's review gave no price. Once that list was accepted, Norte owed MX$35,000 for the night, and canceling the price was refused. The only way back is to return every list since then. Should a change be confirmed too?
+3. **A manager who's disabled can get back in by an invitation that they sent earlier.** One invited a second address as a manager, and was then disabled. The link still worked, and gave a manager's account. People does list the invitation, but not who sent it. Should disabling someone withdraw theirs?
+4. **Words on a list are saved as trailers.** "Fila 3" becomes FILA3, and "53013 ok" becomes 53013OK. A list that says only "vacio" or "none" needs no tick for an empty yard, and ends every stay. Should a number have to contain a digit?
+5. **A typo on the first walk of the next month doesn't stop closing, though it changes the bill.** Norte's 53012 is on December 20 and January 2, January 1 has 53O12, and nobody walked on the other nights. December is "ready to close" at MX$350 with that typo undecided. Merging it afterward adds MX$3,850 of December's nights, as an adjustment in January.
