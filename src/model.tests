@@ -1,5 +1,6 @@
 // Takes generated steps on the real server and on paper, and compares the screens after each one.
 import calls { Edit, ExportCall, Seen }
+import test_tabs
 import time
 import server/scenarios { TestClient, checkpoint, kill, set_peer, start }
 import ./billing { Row }
@@ -440,6 +441,61 @@ test "each carrier is mailed January as it is on paper, whatever happens until t
     letters = mail_since(since)
     expect letters.all(letter => Carrier.from_name(letter.to) is not none)
     for carrier in Carrier.all { both.compare_mail(letters, carrier) }
+  })
+}
+
+// ## What a Return does to carriers
+
+table name_of(payer: Carrier?) -> Str {
+  some(:norte) => "Norte"
+  some(:bravo) => "Bravo"
+  none         => "No carrier"
+}
+
+fn day_name(day: Day) -> Text {
+  if day > 0 { "Feb {day}" } else { "Jan {31 + day}" }
+}
+
+// Every list's Return has to show the nights that it would move on paper, and no others.
+fn Both.compare_returns(self) {
+  for day in days {
+    for guard in Guard.all {
+      var returned = copy @paper
+      if not returned.mark(day, guard, :returned) { continue }
+      tab = @manager.open_tab("/lists/{february(day)}/{@guards[Int(guard)].1}")
+      tab.click("Return…")
+      expect scene.rows(tab) == @paper.moved_in(returned).map(run => {
+        start = if run.first == run.last { "" } else { "{day_name(run.first)} – " }
+        nights = "{start}{day_name(run.last)}, 2027"
+        carriers = "{name_of(run.from)} | {name_of(run.to)}"
+        "{run.number.text} | {nights} | {run.last - run.first + 1} | {carriers}"
+      })
+
+      tab.close()
+    }
+  }
+}
+
+// Random steps seldom leave a stay hanging on one list, so these begin with three that do: one
+// whose only record is on that list's night, one that it parts from another, and one that it holds
+// together.
+test "a Return shows just the nights that stay billed and change their carrier" (
+  payers: (Carrier?, Carrier?, Carrier?),
+  steps: Steps,
+) with scenarios, test_tabs {
+  set_time_limit(5m)
+  opening: List<Step> = [
+    :assign(:a, 2, payers.0),
+    :assign(:unlike, -1, payers.1),
+    :walk(2, :gus, [:b, :c, :unlike]),
+    :assign(:b, 2, payers.2),
+    :walk(3, :gus, [:a, :b, :unlike]),
+  ]
+
+  play(() => {
+    var both = Both()
+    for step in opening + steps { both.take_step(step) }
+    both.compare_returns()
   })
 }
 

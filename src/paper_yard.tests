@@ -100,6 +100,30 @@ pub fn PaperYard.suggestion(self, number: Number, day: Day) -> Carrier? {
   @owner(number, try days.last_where(it => it < day and @owner(number, it) is not none))
 }
 
+// An unbroken run of one number's nights that all go from one carrier, or none, to another.
+pub data Moved { number: Number, first: Day, last: Day, from: Carrier?, to: Carrier? }
+
+// The nights that both yards bill, but not to the same carrier.
+pub fn PaperYard.moved_in(self, later: PaperYard) -> List<Moved> {
+  var runs = List<Moved>()
+  for number in Number.all.sorted_by(it => Text(it.text)) {
+    for day in days {
+      (from, to) = (@owner(number, day), later.owner(number, day))
+      if @basis(number, day) is none or later.basis(number, day) is none or from == to { continue }
+      var first = day
+      if runs.last() is some(run)
+          and (run.number, run.last + 1, run.from, run.to) == (number, day, from, to) {
+        first = run.first
+        _ = runs.pop()
+      }
+
+      runs.push(Moved { number, first, last: day, from, to })
+    }
+  }
+
+  runs
+}
+
 pub fn PaperYard.price(self, day: Day) -> Int {
   from = days.last_where(it => it <= day and @prices.has(it)) else return first_price
   @prices[from]
