@@ -21,6 +21,7 @@ None.
 15. Once a month is closed, the dates and figures on its statements, its downloads and its Billing never change.
 16. A mail's dates and figures are those of the closed statement. Rule 5 holds for a mail too, as of when it's sent.
 17. Nothing is mailed for a month that isn't closed.
+18. A Return never changes the carrier of a night that stays billed, unless the manager was shown that change. "No carrier" counts as a carrier here.
 
 Who may see and do what:
 
@@ -42,6 +43,8 @@ Who may see and do what:
 - Accept and Return are stopped once if the list, or the nights that it would bill, have changed since its review was opened.
 - People can change their own names, to any name. So a list's review shows the manager each person's address beside their name. Guards and carriers are shown nobody else's address.
 - Returning a list takes a reason. An accepted list can be returned too, and then stops counting.
+- Before the manager confirms the Return of an accepted list, it shows the nights that are billed both with and without it, and whose carrier it would change, even in a closed month. There's a row for each unbroken run of one number's nights with the same change, by number and then by date. It has the number, the first and last nights, their count, and the carriers now and afterward. With no such nights, nothing more is shown. The manager can still go ahead.
+- Return is also stopped once if those rows have changed since they were shown. Renaming a carrier doesn't change them.
 - A Return can't be taken back. Only the list's guard can hand it in again.
 - A typo is suspected when a trailer is on one walk, off the next and back on the one after, and a nearly identical number is new on the middle one. Nights when nobody walked are skipped. Nearly identical means one character wrong, added or left out, two neighbors swapped, or any mix-ups of O/0, I/1, Z/2, S/5 and B/8.
 - A typo isn't flagged when that night's other list has the right number, and both numbers are then billed.

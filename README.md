@@ -2,7 +2,7 @@
 
 A web app for a trailer yard on the Mexican border. Guards hand in the trailer numbers that they see each night, and the manager accepts or returns each list. From the accepted lists it builds stays and monthly statements, and keeps the nights that were **witnessed** apart from those that are only **inferred**. It flags likely typos for the manager to decide, and each carrier sees just its own stays. Once the manager closes a month its statements are fixed and mailed to the carriers, and later changes to it are carried forward as **adjustments**. NOTES.md has the rules.
 
-A carrier belongs to a stay, which is an unbroken run of one number's billed nights. **Two trailers with one number that no walk separates are one stay,** and it can only have one carrier. That also happens if the only list between them is returned. If just one of the two had a carrier, the whole stay is then that carrier's.
+A carrier belongs to a stay, which is an unbroken run of one number's billed nights. **Two trailers with one number that no walk separates are one stay,** and it can only have one carrier. That also happens if the only list between them is returned. If just one of the two had a carrier, the whole stay is then that carrier's. **The lists can't settle whether two sightings are one trailer.** So a Return first shows the manager the nights whose carrier it would change, and leaves the choice to them. Accepting a list or deciding a typo can join or split stays too, and gives no such warning.
 
 ## Starting it
 

@@ -59,6 +59,8 @@ form .preview .plates { max-height: 9rem; overflow-y: auto }
 .address { color: var(--muted-foreground); font-weight: 400; overflow-wrap: anywhere }
 .arrived .plate { border-color: light-dark(#86c9a0, #2c6b45); background: light-dark(#e6f6ec, #13291c) }
 .gone .plate { border-style: dashed; border-color: var(--muted-foreground); background: none; color: var(--muted-foreground) }
+dialog:has(.moved) { width: min(55rem, 100% - 2rem); max-width: none }
+.moved { max-height: 35dvh }
 
 /* Suspected typos */
 .questions { grid-template-columns: repeat(auto-fill, minmax(min(27rem, 100%), 1fr)) }

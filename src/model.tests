@@ -1,6 +1,5 @@
 // Takes generated steps on the real server and on paper, and compares the screens after each one.
 import calls { Edit, ExportCall, Seen }
-import test_tabs
 import time
 import server/scenarios { TestClient, checkpoint, kill, set_peer, start }
 import ./billing { Row }
@@ -9,11 +8,11 @@ import ./main { play }
 import ./night_list { Verdict }
 import ./ownership { OwnedStay }
 import ./paper_yard {
-  Carrier, Charge, Day, Guard, Number, PaperYard, Typo, days, february_days, first_price,
+  Carrier, Charge, Day, Guard, Moved, Number, PaperYard, Typo, days, february_days, first_price,
   january_days,
 }
 import ./people { invited }
-import ./reviews { ListVersion, Review }
+import ./reviews { ListVersion, MovedNights, Review }
 import ./rounds { Sheet }
 import ./scene { Crew, february }
 import ./setup
@@ -83,6 +82,13 @@ fn Both.version(self, day: Day, guard: Guard) -> Seen<ListVersion> {
   Seen.of(ListVersion { night: february(day), guard_id, step_count: 0, effect: Tally {} })
 }
 
+// So is this.
+fn Both.warning(self, day: Day, guard: Guard) -> Seen<Text> {
+  if @review(day, guard) is none { return Seen.of("") }
+  asking = Server.reviews.return_warning(february(day), @guards[Int(guard)].1)
+  Seen.of(@manager.send(asking).fingerprint)
+}
+
 // The stay that has this night on paper. If there's none, this is made up.
 fn Both.stay(self, number: Number, day: Day) -> OwnedStay {
   nights = @paper.stay(number, day)
@@ -112,7 +118,8 @@ fn Both.take_step(edit self, step: Step) {
     }
     :send_back(day, guard) => {
       is_allowed = @paper.mark(day, guard, :returned)
-      expect_reply(@manager, Server.reviews.send_back(@version(day, guard), "Again."), is_allowed)
+      returning = Server.reviews.send_back(@version(day, guard), @warning(day, guard), "Again.")
+      expect_reply(@manager, returning, is_allowed)
     }
     :withdraw(day, guard) => {
       is_allowed = @paper.mark(day, guard, :withdrawn)
@@ -452,26 +459,27 @@ table name_of(payer: Carrier?) -> Str {
   none         => "No carrier"
 }
 
-fn day_name(day: Day) -> Text {
-  if day > 0 { "Feb {day}" } else { "Jan {31 + day}" }
+// The nights whose carrier a list's Return would change on paper.
+fn Both.moved_by(self, day: Day, guard: Guard) -> List<Moved> {
+  var returned = copy @paper
+  _ = returned.mark(day, guard, :returned)
+  @paper.moved_in(returned)
 }
 
-// Every list's Return has to show the nights that it would move on paper, and no others.
+// Every list's Return has to show those nights, and no others.
 fn Both.compare_returns(self) {
   for day in days {
     for guard in Guard.all {
-      var returned = copy @paper
-      if not returned.mark(day, guard, :returned) { continue }
-      tab = @manager.open_tab("/lists/{february(day)}/{@guards[Int(guard)].1}")
-      tab.click("Return…")
-      expect scene.rows(tab) == @paper.moved_in(returned).map(run => {
-        start = if run.first == run.last { "" } else { "{day_name(run.first)} – " }
-        nights = "{start}{day_name(run.last)}, 2027"
-        carriers = "{name_of(run.from)} | {name_of(run.to)}"
-        "{run.number.text} | {nights} | {run.last - run.first + 1} | {carriers}"
+      if @review(day, guard) is none { continue }
+      asking = Server.reviews.return_warning(february(day), @guards[Int(guard)].1)
+      expect @manager.send(asking).rows == @moved_by(day, guard).map(run => MovedNights {
+        number: run.number.text,
+        first: february(run.first),
+        last: february(run.last),
+        count: run.last - run.first + 1,
+        from: name_of(run.from),
+        to: name_of(run.to),
       })
-
-      tab.close()
     }
   }
 }
@@ -482,7 +490,7 @@ fn Both.compare_returns(self) {
 test "a Return shows just the nights that stay billed and change their carrier" (
   payers: (Carrier?, Carrier?, Carrier?),
   steps: Steps,
-) with scenarios, test_tabs {
+) with scenarios {
   set_time_limit(5m)
   opening: List<Step> = [
     :assign(:a, 2, payers.0),
@@ -494,8 +502,10 @@ test "a Return shows just the nights that stay billed and change their carrier" 
 
   play(() => {
     var both = Both()
-    for step in opening + steps { both.take_step(step) }
-    both.compare_returns()
+    for step in opening + steps {
+      both.take_step(step)
+      both.compare_returns()
+    }
   })
 }
 
@@ -515,8 +525,13 @@ fn difference(more: PaperYard, less: PaperYard) -> Tally {
   tally
 }
 
+// A list's review and its Return's warning, and the nights that were to move when those were
+// opened.
+data Opened { day: Day, guard: Guard, shown: Review, warned: Seen<Text>, moved: List<Moved> }
+
 // Accepts the list if it was waiting, and returns it if it was accepted.
-fn Both.press(edit self, day: Day, guard: Guard, shown: Review) {
+fn Both.press(edit self, opened: Opened) {
+  Opened { day, guard, shown, warned, moved } = opened
   (seen, is_waiting) = (Seen.of(shown.version), shown.status == :waiting)
   var pressed = copy @paper
   if not pressed.mark(day, guard, if is_waiting { :accepted } else { :returned }) { return }
@@ -524,10 +539,10 @@ fn Both.press(edit self, day: Day, guard: Guard, shown: Review) {
   call = if is_waiting {
     Server.reviews.accept(seen)
   } else {
-    Server.reviews.send_back(seen, "Again.")
+    Server.reviews.send_back(seen, warned, "Again.")
   }
 
-  if effect == shown.version.effect {
+  if effect == shown.version.effect and moved == @moved_by(day, guard) {
     @manager.send(call)
     @paper = pressed
   } else {
@@ -538,19 +553,23 @@ fn Both.press(edit self, day: Day, guard: Guard, shown: Review) {
 // Every review is opened before any is acted on, so each press can put the others out of date.
 test "Accept and Return go through just when they change the bills by what the review showed" (
   steps: Steps,
+  meanwhile: (Number, Day, Carrier?)?,
 ) with scenarios {
   set_time_limit(5m)
   play(() => {
-    var both = Both(), opened = List<(Day, Guard, Review)>()
+    var both = Both(), opened = List<Opened>()
     both.take_step(:hand_in(3, :gus, [:a, :unlike]))
     for step in steps { both.take_step(step) }
     for day in days {
       for guard in Guard.all {
-        if both.review(day, guard) is some(review) { opened.push((day, guard, review)) }
+        shown = both.review(day, guard) else continue
+        (warned, moved) = (both.warning(day, guard), both.moved_by(day, guard))
+        opened.push(Opened { day, guard, shown, warned, moved })
       }
     }
 
-    for (day, guard, review) in opened { both.press(day, guard, review) }
+    if meanwhile is some((number, day, payer)) { both.take_step(:assign(number, day, payer)) }
+    for screen in opened { both.press(screen) }
     both.compare()
   })
 }

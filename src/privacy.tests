@@ -226,6 +226,7 @@ fn Rivals.look(self, viewer: Rival) {
   _ = viewer.client.send(Server.trailers.list())
   _ = viewer.client.send(Server.carriers.list())
   _ = viewer.client.post_call(Server.reviews.one(february(22), @crew.gus_id))
+  _ = viewer.client.post_call(Server.reviews.return_warning(february(22), @crew.gus_id))
   for number in [nortes, bravos, surs] {
     _ = viewer.client.post_call(Server.timeline.of_trailer(number))
     _ = viewer.client.post_call(moving_trailer(number, @bravo.id, viewer.id))

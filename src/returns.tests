@@ -1,8 +1,11 @@
 // What the manager is shown of whose nights a Return would change.
+import calls { Seen }
+import tasks
 import test_tabs { BrowserTab }
-import server/scenarios
+import server/scenarios { wait }
 import ./main { play }
 import ./scene { Crew, Yard, february, rows }
+import ./trailers
 
 with scenarios
 
@@ -46,5 +49,121 @@ test "a Return that would take a stay from Norte says so" with test_tabs {
     expect rows(tab) == ["53012 | Feb 11 – Mar 1, 2027 | 19 | Norte | No carrier"]
     tab.click("Return the list")
     expect norte.statement(2).due == 0 and crew.owed_by(none) == 6300
+  })
+}
+
+const joined_rows: List<Text> = [
+  "53012 | Feb 10, 2027 | 1 | Norte | No carrier",
+  "53012 | Feb 20, 2027 | 1 | Bravo | No carrier",
+]
+
+test "Return is stopped once if its rows change, even while the press is on its way"
+    with test_tabs {
+  play(() => {
+    Yard { crew, norte, bravo } = yard_with_two_stays()
+    tab = returning(crew, 11)
+    is_on_its_way = each(false, true)
+    if is_on_its_way {
+      tab.set_network(:late_request(3s), only: "send_back")
+      tab.click("Return the list")
+    }
+
+    crew.assign_stay("53012", 20, bravo.id)
+    wait(5s)
+    tab.set_network(:ok)
+    if not is_on_its_way { tab.click("Return the list") }
+    expect crew.review(11).status == :accepted and rows(tab) == joined_rows
+    tab.click("Return the list")
+    expect crew.review(11).status == :returned
+    expect crew.owed_by(norte.id) == 0 and crew.owed_by(bravo.id) == 0
+    expect crew.owed_by(none) == 3850
+  })
+}
+
+test "so it is if the first row appears, or the last one goes" with test_tabs {
+  play(() => {
+    Yard { crew, norte, .. } = yard_with_two_stays()
+    (first, then) = each<(Text?, Text?)>((copy norte.id, none), (none, copy norte.id))
+    crew.assign_stay("53012", 20, first)
+    tab = returning(crew, 11)
+    crew.assign_stay("53012", 20, then)
+    wait(5s)
+    tab.click("Return the list")
+    expect crew.review(11).status == :accepted and rows(tab).is_empty() == (then is not none)
+    tab.click("Return the list")
+    expect crew.review(11).status == :returned
+  })
+}
+
+test "it's stopped just once if its counts of nights change too" with test_tabs {
+  play(() => {
+    crew = yard_with_two_stays().crew
+    tab = returning(crew, 11)
+    crew.walk(19, ["53012"])
+    wait(5s)
+    tab.click("Return the list")
+    expect crew.review(11).status == :accepted
+    expect rows(tab) == ["53012 | Feb 19 – Feb 20, 2027 | 2 | No carrier | Norte"]
+    tab.click("Return the list")
+    expect crew.review(11).status == :returned
+  })
+}
+
+test "it isn't stopped by another stay's carrier, or a change from before it was opened"
+    with test_tabs {
+  play(() => {
+    Yard { crew, bravo, .. } = yard_with_two_stays()
+    crew.walk(25, ["TX4821"])
+    tab = crew.manager.open_tab("/lists/2027-02-11/{crew.gus_id}")
+    crew.assign_stay("53012", 20, bravo.id)
+    wait(5s)
+    tab.click("Return…")
+    expect rows(tab) == joined_rows
+    crew.assign(["TX4821"], bravo.id)
+    wait(5s)
+    tab.type("What needs correcting?", "Row C is missing.")
+    tab.click("Return the list")
+    expect crew.review(11).status == :returned
+  })
+}
+
+test "a change in its counts still stops it, even one from before it was opened" with test_tabs {
+  play(() => {
+    crew = yard_with_two_stays().crew
+    tab = crew.manager.open_tab("/lists/2027-02-11/{crew.gus_id}")
+    crew.walk(12, [each("53012", "")])
+    wait(5s)
+    tab.click("Return…")
+    tab.type("What needs correcting?", "Row C is missing.")
+    tab.click("Return the list")
+    expect crew.review(11).status == :accepted
+    tab.click("Return the list")
+    expect crew.review(11).status == :returned
+  })
+}
+
+test "a list can't be returned until its rows have come" with test_tabs {
+  play(() => {
+    crew = yard_with_two_stays().crew
+    tab = crew.manager.open_tab("/lists/2027-02-11/{crew.gus_id}")
+    tab.set_network(:offline)
+    tab.click("Return…")
+    expect not tab.is_visible("Return the list")
+    tab.set_network(:ok)
+    wait(30s)
+    expect rows(tab).size == 1 and tab.is_visible("Return the list")
+  })
+}
+
+test "of a Return and an assignment that changes its rows, sent at once, only one succeeds" {
+  play(() => {
+    Yard { crew, bravo, .. } = yard_with_two_stays()
+    second = crew.stays_of(["53012"]).filter(stay => stay.carrier_id is none)
+    presses = [crew.sending_back(11), Server.trailers.assign(Seen.of(second), bravo.id)]
+    simulate(only: [], () => {
+      replies = tasks.map_index(2, i => crew.manager.post_call(presses[i]))
+      expect replies.count(reply => reply.status() == 200) == 1
+      expect crew.owed_by(none) == 0
+    })
   })
 }

@@ -5,6 +5,7 @@ import time { Date }
 import server/backend { Request, Tx, User }
 import server/members { Members }
 import ./account
+import ./carrier_changes { CarrierChange }
 import ./ledger { Ledger }
 import ./night_list { FiledList, NightList, Status }
 import ./roles { Role }
@@ -201,15 +202,56 @@ export mutation accept(user: User, edit db: State, edit tx: Tx, seen: Seen<ListV
   db.put_list(night, guard_id, list)
 }
 
+// A run of nights whose carrier a Return would change, with the carriers' names.
+pub data MovedNights { number: Text, first: Date, last: Date, count: Int, from: Text, to: Text }
+
+pub MovedNights is fields.Fields
+
+pub data ReturnWarning { rows: List<MovedNights> = [], fingerprint: Text = "" }
+
+// This takes every stay in the yard, so it isn't part of a review.
+export query return_warning(user: User, db: State, night: Date, guard_id: Text) -> ReturnWarning {
+  changes = changes_if_returned(db, user, night, guard_id)
+  rows = changes.map(change => MovedNights {
+    number: change.span.number,
+    first: change.span.first,
+    last: change.span.last,
+    count: time.days_between(change.span.first, change.span.last) + 1,
+    from: name_of(db, user, change.from_id),
+    to: name_of(db, user, change.to_id),
+  })
+
+  ReturnWarning { rows, fingerprint: carrier_changes.fingerprint(changes) }
+}
+
+fn name_of(db: State, user: User, carrier_id: Text?) -> Text {
+  if carrier_id is some(id) { db.carrier_name(user, id) } else { "No carrier" }
+}
+
+fn changes_if_returned(db: State, user: User, night: Date, guard_id: Str) -> List<CarrierChange> {
+  if db.list_to_review(user, night, guard_id).status != :accepted { return [] }
+  var without = copy db
+
+  // allow(lost-edit): this is a dry run.
+  without.put_list(night, guard_id, NightList { status: :returned })
+  before = db.ledger(user).1
+  carrier_changes.between(before, without.ledger(user).1)
+}
+
 pub type Reason = Text
   where not it.is_blank() and it.char_count() <= 500, "Tell the guard why, in up to 500 characters."
 
-// An accepted list can be returned too, which is how a mistaken acceptance is undone.
+const look_again =
+  "The nights whose carrier this would change are no longer as they were shown. Check them again."
+
+// An accepted list can be returned too, which is how a mistaken acceptance is undone. `warned` is
+// the fingerprint of the warning that the manager was shown.
 export mutation send_back(
   user: User,
   edit db: State,
   edit tx: Tx,
   seen: Seen<ListVersion>,
+  warned: Seen<Text>,
   reason: Reason,
 ) {
   claim if succeeds {
@@ -219,11 +261,14 @@ export mutation send_back(
 
   claim db.has_the_records_of(old db)
 
+  ListVersion { night, guard_id, .. } = seen.value
   var list = unchanged_list(db, user, seen)
   if list.status is :returned | :withdrawn {
     fail calls.invalid("That list has already been {list.status.name}.")
   }
 
+  changes = changes_if_returned(db, user, night, guard_id)
+  warned.check_unchanged(carrier_changes.fingerprint(changes), look_again)
   list.mark(:returned, user.id, tx.now, note: reason.trim())
-  db.put_list(seen.value.night, seen.value.guard_id, list)
+  db.put_list(night, guard_id, list)
 }

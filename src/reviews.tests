@@ -94,7 +94,7 @@ test "of two managers who decide on a list at once, only one succeeds" {
     simulate(only: [], () => {
       replies = tasks.map_index(2, i => match i {
         0 => crew.manager.post_call(Server.reviews.accept(seen))
-        else => mia.post_call(Server.reviews.send_back(seen, "Walk it again."))
+        else => mia.post_call(Server.reviews.send_back(seen, Seen.of(""), "Walk it again."))
       })
 
       expect replies.count(reply => reply.status() == 200) == 1
@@ -182,7 +182,7 @@ test "whatever names people take, a review never gives one without that person's
   play(() => {
     (crew, (mia, _)) = (Crew(), invited("mia", :manager))
     crew.walk(28, ["AA"])
-    mia.send(Server.reviews.send_back(Seen.of(crew.review(28).version), "Again."))
+    mia.send(crew.sending_back(28))
     change = Edit.of(Sheet { numbers: "AA" }, Sheet { numbers: "BB", remark: "Row C too." })
     _ = crew.gus.send(Server.rounds.hand_in(february(28), change))
     (his, hers) = (each(aliases), each(aliases))

@@ -7,7 +7,7 @@ import ./account { signed_in }
 import ./ledger { Ledger }
 import ./ownership { OwnedStay }
 import ./people { invited }
-import ./reviews { Review }
+import ./reviews { ReturnWarning, Review }
 import ./rounds { Sheet }
 import ./spans { Span }
 import ./tariff { Pesos }
@@ -63,9 +63,17 @@ pub fn Crew.accept(self, day: Int) {
   @manager.send(Server.reviews.accept(Seen.of(@review(day).version)))
 }
 
-pub fn Crew.send_back(self, day: Int) {
-  @manager.send(Server.reviews.send_back(Seen.of(@review(day).version), "Row C is missing."))
+pub fn Crew.return_warning(self, day: Int) -> ReturnWarning {
+  @manager.send(Server.reviews.return_warning(february(day), @gus_id))
 }
+
+// The call that returns a list, with what the manager would be shown now.
+pub fn Crew.sending_back(self, day: Int) -> ExportCall<()> {
+  (seen, warned) = (Seen.of(@review(day).version), Seen.of(@return_warning(day).fingerprint))
+  Server.reviews.send_back(seen, warned, "Row C is missing.")
+}
+
+pub fn Crew.send_back(self, day: Int) { @manager.send(@sending_back(day)) }
 
 // Has a list handed in and accepted for each night from `first_day`, except for those that are "?".
 pub fn Crew.walk(self, first_day: Int, lists: [Str]) {

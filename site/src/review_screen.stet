@@ -2,11 +2,11 @@
 import calls
 import router
 import time { Date }
-import widgets/dialog
 import widgets/toasts
 import ../../src/reviews { Comparison, Review }
 import ./layout { Shell }
 import ./list_parts { History, night_name, Plates, Signed, StatusBadge }
+import ./return_dialog { ReturnDialog }
 
 view ReviewScreen(night: Date, guard_id: Text) at "/lists/{night}/{guard_id}" in Shell {
   live review = await Server.reviews.one(night, guard_id)
@@ -49,28 +49,12 @@ view Decision(review: Review) {
     </button>
   }
   if @is_returning {
-    <dialog.Dialog aria-label="Return this list" on.close={@is_returning = false}>
-      <form
-        on.submit={
-          await Server.reviews.send_back(@decision.seen, form)
-          finish("The list has been returned.")
-        }
-      >
-        <h2>"Return this list to " <Signed by={review.guard}/></h2>
-        if review.status is :accepted {
-          <p class="alert warning">
-            "It has been accepted. Returning it takes its sightings off the bills."
-          </p>
-        }
-        <label>
-          "What needs correcting?" <textarea name="reason" required autofocus></textarea>
-        </label>
-        <footer>
-          <button type="button" on.click={@is_returning = false}>"Cancel"</button>
-          <button class="primary">"Return the list"</button>
-        </footer>
-      </form>
-    </dialog.Dialog>
+    <ReturnDialog
+      review={review}
+      seen={@decision.seen}
+      on.returned={finish("The list has been returned.")}
+      on.close={@is_returning = false}
+    />
   }
 }
 
