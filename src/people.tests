@@ -19,7 +19,7 @@ pub fn moving(id: Str, from: Role, to: Role) -> calls.ExportCall<Position> {
   Server.people.set_position(id, Edit.of(Position { role: from }, Position { role: to }))
 }
 
-fn id_of(staff: TestClient, name: Str) -> Text {
+pub fn id_of(staff: TestClient, name: Str) -> Text {
   everyone = staff.send(Server.people.list())
   copy (everyone.first_where(it => it.email == "{name}@example.com") else panic("not listed")).id
 }
