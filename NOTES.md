@@ -22,6 +22,7 @@ None.
 16. A mail's dates and figures are those of the closed statement. Rule 5 holds for a mail too, as of when it's sent.
 17. Nothing is mailed for a month that isn't closed.
 18. A Return never changes the carrier of a night that stays billed, unless the manager was shown that change. "No carrier" counts as a carrier here.
+19. No invitation can be accepted once its sender has been disabled, or is no longer a manager. Those from before senders were recorded are the one exception.
 
 Who may see and do what:
 
@@ -49,6 +50,8 @@ Who may see and do what:
 - A typo is suspected when a trailer is on one walk, off the next and back on the one after, and a nearly identical number is new on the middle one. Nights when nobody walked are skipped. Nearly identical means one character wrong, added or left out, two neighbors swapped, or any mix-ups of O/0, I/1, Z/2, S/5 and B/8.
 - A typo isn't flagged when that night's other list has the right number, and both numbers are then billed.
 - A manager can withdraw an invitation until it's accepted, which ends its link and frees its address.
+- An invitation is from whoever sent it last. Changing the invited person's role doesn't change that, and nor does their asking for a new link.
+- Disabling a manager, or giving them another role, withdraws every invitation of theirs that hasn't been accepted, whatever its role. Whoever does it is told those addresses, in a notice that stays until it's dismissed. Making them an enabled manager again brings none back.
 - Anyone can create an account, and is a newcomer until a manager gives them a role. Carriers can be renamed but not removed, and no two share a name.
 - A stay keeps its carrier as it grows, but a number that comes back after a walk missed it starts unassigned. A carrier's "Last seen" and "In the yard" go by their own stays alone.
 - When a yard that was saved by an earlier release is first opened, every stay so far is given its number's carrier, as if the manager had assigned it. That's the one exception to rule 11.

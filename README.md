@@ -14,7 +14,7 @@ That needs Node 22.15 or later. Open http://127.0.0.1:8081, and sign in as the m
 3. A guard hands in a list. Accept it in **Lists**, and give each new stay its carrier in **Trailers**.
 4. Once a list has been accepted in the next month, close this one in **Billing**, and invoice from its statements. Each carrier's people are mailed theirs.
 
-Managers can demote or disable each other.
+Managers can demote or disable each other, which also withdraws that manager's invitations that haven't been accepted. **Invitations that an earlier release sent are left alone,** since it didn't record who sent them. Look for "Invited" in **People**, and withdraw those or send them again. Accounts whose invitations were already accepted stay too, so check the list of managers when one leaves.
 
 ## What's proved, and what's only tested
 

@@ -1,11 +1,14 @@
 // What becomes of a manager's invitations when they stop being one.
+import calls
+import tasks
 import test_tabs
-import server/scenarios { TestClient, anonymous, checkpoint, kill, start }
-import ./account { mailed_code, signed_in }
-import ./main { play }
+import server/scenarios { TestClient, anonymous, checkpoint, kill, start, wait }
+import ./account { joined, mailed_code, signed_in }
+import ./main { play, play_on }
 import ./people { Position, id_of, invited, moving }
 import ./reset
 import ./roles { Role }
+import ./carriers
 
 with scenarios
 
@@ -29,7 +32,9 @@ test "disabling a manager withdraws the invitations that they sent, and says whi
     d = invite(first, "d", :guard)
     office = first.open_tab("/people")
     office.click("Manage mia@example.com")
+    office.set_network(each(:ok, :lost_reply(1)))
     office.click("Disable")
+    wait(45s)
     expect not link_works(a) and not link_works(b)
     expect office.is_visible("Their invitations to a@example.com, b@example.com were withdrawn.")
 
@@ -57,6 +62,71 @@ test "so does giving them another role, but not one that was sent again by someo
     office.click("Save")
     expect not link_works(a) and link_works(b)
     expect office.is_visible("Their invitation to a@example.com was withdrawn.")
+  })
+}
+
+test "someone who was invited to a carrier keeps nothing of it, even if they were disabled" {
+  play(() => {
+    (first, (mia, mia_id)) = (signed_in("manager"), invited("mia", :manager))
+    position = Position { role: :carrier, carrier_id: mia.send(Server.carriers.add("Norte")) }
+    mia.send(Server.people.invite("a", "a@example.com", position))
+    _ = first.send(Server.people.set_disabled(id_of(first, "a"), each(false, true)))
+    expect first.send(Server.people.set_disabled(mia_id, true)) == ["a@example.com"]
+    me = joined("a").send(Server.account.me())
+    expect me.role == :newcomer and me.carrier is none
+  })
+}
+
+fn removing(id: Str) -> calls.ExportCall<List<Text>> {
+  each(Server.people.set_disabled(id, true), moving(id, :manager, :guard))
+}
+
+test "an invitation that's sent as its sender is removed is refused or withdrawn" {
+  play(() => {
+    (first, (mia, mia_id)) = (signed_in("manager"), invited("mia", :manager))
+    inviting = Server.people.invite("a", "a@example.com", Position { role: :manager })
+    removal = removing(mia_id)
+    simulate(only: [], () => {
+      replies = tasks.map_index(2, i => match i {
+        0 => mia.post_call(inviting)
+        else => first.post_call(removal)
+      })
+
+      expect replies[0].status() < 500 and replies[1].status() == 200
+      expect replies[1].contains("a@example.com") == (replies[0].status() == 200)
+      expect first.send(Server.people.list()).size == 2
+    })
+  })
+}
+
+test "one that's accepted as its sender is removed is either accepted or withdrawn" {
+  play(() => {
+    (first, (mia, mia_id)) = (signed_in("manager"), invited("mia", :manager))
+    (link, removal) = (invite(mia, "a", :manager), removing(mia_id))
+    simulate(only: [], () => {
+      replies = tasks.map_index(2, i => match i {
+        0 => anonymous().post_call(Server.reset.set_password(link, "a-password"))
+        else => first.post_call(removal)
+      })
+
+      is_accepted = replies[0].status() == 200
+      expect replies[1].status() == 200 and replies[1].contains("a@example.com") != is_accepted
+      expect first.send(Server.people.list()).any(person => person.name == "a") == is_accepted
+    })
+  })
+}
+
+// The release before this rule left these files, after Mia, a manager, had invited a and b.
+const first_log: [u8] = embed "invited_yard/state.0"
+const second_log: [u8] = embed "invited_yard/state.1"
+const old_link_for_a = "7d75c01ed0281f488b07fa14cb1a61an"
+
+test "an earlier release's invitation is left alone, unless it has been sent again" {
+  play_on([("data/state.0", first_log), ("data/state.1", second_log)], () => {
+    wait(48h)  // Scenes use the same idempotency keys, so that one's have to expire.
+    (first, b) = (signed_in("manager"), invite(signed_in("mia"), "b", :guard))
+    expect first.send(Server.people.set_disabled(id_of(first, "mia"), true)) == ["b@example.com"]
+    expect link_works(old_link_for_a) and not link_works(b)
   })
 }
 
@@ -90,6 +160,7 @@ fn Roll.may_invite(self, sender: Sender) -> Bool {
 }
 
 fn Roll.follow(edit self, first: TestClient, event: Event) {
+  var told = List<Text>()
   match event {
     :invite(sender, guest, as_manager) => {
       if not @may_invite(sender) or @joined.has(guest) { return }
@@ -108,13 +179,13 @@ fn Roll.follow(edit self, first: TestClient, event: Event) {
     }
     :set_disabled(:manager, _) | :set_manager(:manager, _) => {}
     :set_disabled(sender, is_disabled) => {
-      _ = first.send(Server.people.set_disabled(id_of(first, sender.name), is_disabled))
+      told = first.send(Server.people.set_disabled(id_of(first, sender.name), is_disabled))
       if is_disabled { @disabled.add(sender) } else { _ = @disabled.swap_remove(sender) }
     }
     :set_manager(sender, is_manager) => {
       from: Role = if @demoted.has(sender) { :guard } else { :manager }
       to: Role = if is_manager { :manager } else { :guard }
-      _ = first.send(moving(id_of(first, sender.name), from, to))
+      told = first.send(moving(id_of(first, sender.name), from, to))
       if is_manager { _ = @demoted.swap_remove(sender) } else { @demoted.add(sender) }
     }
     :restart => {
@@ -123,11 +194,9 @@ fn Roll.follow(edit self, first: TestClient, event: Event) {
     }
   }
 
-  for guest in Guest.all {
-    if @open.get(guest) is some((sender, _)) and not @may_invite(sender) {
-      _ = @open.swap_remove(guest)
-    }
-  }
+  lapsed = Guest.all.filter(it => @open.get(it) is some((sender, _)) and not @may_invite(sender))
+  expect told == lapsed.map(guest => "{guest.name}@example.com")
+  for guest in lapsed { _ = @open.swap_remove(guest) }
 }
 
 test "a link works just while whoever last sent it has been an enabled manager throughout" (

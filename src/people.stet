@@ -3,7 +3,7 @@
 //
 // Nothing here sets a password or an address, since whoever can do that can sign in as anyone, and
 // read what's private to them. People choose their own passwords, by a link that's mailed to them.
-import calls { Edit }
+import calls { Seen }
 import fields
 import server/backend { After, Staff, Tx, User }
 import server/members
@@ -60,14 +60,8 @@ export query list(staff: Staff) -> List<Person> {
   })
 }
 
-// Returns the position as it's saved, which only has a carrier if that's their role.
-fn appoint(
-  staff: Staff,
-  edit db: State,
-  edit tx: Tx,
-  id: Str,
-  take position: Position,
-) -> Position {
+// They only keep a carrier if that's their role.
+fn appoint(staff: Staff, edit db: State, edit tx: Tx, id: Str, take position: Position) {
   if position.role != :carrier { position.carrier_id = none }
   if position.role == :carrier and position.carrier_id is none {
     fail calls.invalid("Choose the carrier that they work for.")
@@ -75,7 +69,6 @@ fn appoint(
 
   members.set_role(edit tx, id, position.role.rank(), members.as_staff(staff), database)
   db.set_employer(id, position.carrier_id)
-  position
 }
 
 // Adds a member, and mails them a link. Until they've used it, inviting them again sends a new one.
@@ -96,45 +89,72 @@ data Invitation { name: UserName, email: Text, position: Position }
 Invitation is backend.Change {
   fn save(self, staff: Staff, edit db: State, edit tx: Tx) {
     member = password_reset.invite(edit tx, @email, members.as_staff(staff), database)
-    _ = appoint(staff, edit db, edit tx, member.id, @position)
+    appoint(staff, edit db, edit tx, member.id, @position)
     db.names.put(member.id, @name)
+    db.inviters.put(member.id, staff.id)
   }
 }
 
-// Removes someone who hasn't accepted, which ends their link and frees their address.
 export mutation withdraw(staff: Staff, edit db: State, edit tx: Tx, id: Text) {
+  remove_invitee(staff, edit db, edit tx, id)
+}
+
+// Removes someone who hasn't accepted, which ends their link and frees their address.
+fn remove_invitee(staff: Staff, edit db: State, edit tx: Tx, id: Str) {
   members.withdraw_invitation(edit tx, id, members.as_staff(staff), database)
   db.names.remove(id)
   db.set_employer(id, none)
+  db.inviters.remove(id)
 }
 
+// Someone who stops being a manager could otherwise come back by a link that they had sent to
+// themselves. Returns the addresses that hadn't accepted, in order.
+fn withdraw_all_from(staff: Staff, edit db: State, edit tx: Tx, inviter_id: Str) -> List<Text> {
+  var addresses = List<Text>()
+  for (id, _) in db.inviters.all().to_list().filter(row => row.1 == inviter_id) {
+    db.inviters.remove(id)
+    if tx.members.get(id) is some(member) and member.invited {
+      remove_invitee(staff, edit db, edit tx, id)
+      addresses.push(member.name)
+    }
+  }
+
+  addresses.sorted()
+}
+
+// Returns the addresses whose invitations this withdrew, which it couldn't if it took an Edit.
 export mutation set_position(
   staff: Staff,
   edit db: State,
   edit tx: Tx,
   id: Text,
-  change: Edit<Position>,
-) -> Position {
+  seen: Seen<Position>,
+  position: Position,
+) -> List<Text> {
   member = tx.members.get(id) else fail calls.not_found("There's no such person.")
-  saved = Position {
+  seen.check_unchanged(Position {
     role: roles.with_rank(member.role),
     carrier_id: db.employer_of(User.of_staff(staff), id),
-  }
+  })
 
-  appoint(staff, edit db, edit tx, id, change.over(saved))
+  appoint(staff, edit db, edit tx, id, position)
+  if position.role == :manager { [] } else { withdraw_all_from(staff, edit db, edit tx, id) }
 }
 
-// For someone who has left. They're signed out and can't sign in, and their rows stay.
+// For someone who has left. They're signed out and can't sign in, and their rows stay. Returns the
+// addresses whose invitations this withdrew.
 export mutation set_disabled(
   staff: Staff,
-  edit _db: State,
+  edit db: State,
   edit tx: Tx,
   id: Text,
   is_disabled: Bool,
-) {
-  if is_disabled {
-    members.disable(edit tx, id, members.as_staff(staff), database)
-  } else {
+) -> List<Text> {
+  if not is_disabled {
     members.enable(edit tx, id, members.as_staff(staff), database)
+    return []
   }
+
+  members.disable(edit tx, id, members.as_staff(staff), database)
+  withdraw_all_from(staff, edit db, edit tx, id)
 }

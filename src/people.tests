@@ -15,8 +15,8 @@ pub fn invited(name: Str, role: Role = :newcomer, carrier_id: Text? = none) -> (
   (signed_in(name), id_of(manager, name))
 }
 
-pub fn moving(id: Str, from: Role, to: Role) -> calls.ExportCall<Position> {
-  Server.people.set_position(id, Edit.of(Position { role: from }, Position { role: to }))
+pub fn moving(id: Str, from: Role, to: Role) -> calls.ExportCall<List<Text>> {
+  Server.people.set_position(id, Seen.of(Position { role: from }), Position { role: to })
 }
 
 pub fn id_of(staff: TestClient, name: Str) -> Text {
@@ -62,7 +62,7 @@ test "only a manager can invite someone, give a role or disable an account" with
 test "a manager can disable another, even the first, but not themselves" with scenarios {
   play(() => {
     ((ann, ann_id), first) = (invited("ann", :manager), signed_in("manager"))
-    ann.send(Server.people.set_disabled(id_of(ann, "manager"), true))
+    _ = ann.send(Server.people.set_disabled(id_of(ann, "manager"), true))
     expect first.send(Server.people.list()) fails e and e.kind is :signed_out
     expect ann.send(Server.people.set_disabled(ann_id, true)) fails e and e.kind is :forbidden
   })
@@ -97,13 +97,40 @@ test "someone who moves to another carrier, or becomes a guard, loses the old on
     (cora, id) = invited("cora", :carrier, norte)
     at_norte = Position { role: :carrier, carrier_id: norte }
     at_bravo = Position { role: :carrier, carrier_id: bravo }
-    _ = manager.send(Server.people.set_position(id, Edit.of(at_norte, at_bravo)))
+    _ = manager.send(Server.people.set_position(id, Seen.of(at_norte), at_bravo))
     expect cora.send(Server.carriers.list()).map(carrier => carrier.id) == [bravo]
 
     // The form still holds the carrier after its field has been hidden.
     as_guard = Position { role: :guard, carrier_id: bravo }
-    _ = manager.send(Server.people.set_position(id, Edit.of(at_bravo, as_guard)))
+    _ = manager.send(Server.people.set_position(id, Seen.of(at_bravo), as_guard))
     expect cora.send(Server.account.me()).carrier is none
+  })
+}
+
+test "a change of role asks what to keep if another manager has changed it meanwhile"
+    with scenarios, test_tabs {
+  play(() => {
+    (manager, (ann, ann_id)) = (signed_in("manager"), invited("ann"))
+    office = manager.open_tab("/people")
+    office.click("Manage ann@example.com")
+    office.click("Change role…")
+    office.type("Their role", "guard")
+    is_on_its_way = each(false, true)
+    if is_on_its_way {
+      office.set_network(:late_request(3s), only: "set_position")
+      office.click("Save")
+    }
+
+    _ = manager.send(moving(ann_id, :newcomer, :manager))
+    scenarios.wait(5s)
+    office.set_network(:ok)
+    if not is_on_its_way { office.click("Save") }
+    expect ann.send(Server.account.me()).role == :manager
+    office.click("Save")
+    expect office.has_text(css("dialog"), "This changed to “Manager” while you were editing.")
+    office.click("Keep mine")
+    office.click("Save")
+    expect ann.send(Server.account.me()).role == :guard
   })
 }
 

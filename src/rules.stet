@@ -16,6 +16,7 @@ pub State is saved_state.Stored {
       employers,
       assignments,
       closings,
+      inviters,
       owners,
       opening_price,
       prices,
@@ -27,6 +28,15 @@ pub State is saved_state.Stored {
 
     only_own_name = names.all_changes(before.names, (member_id, _, _) => member_id == tx.user_id)
     tx.guard_rule("only a manager can set someone else's name", only_own_name or is_manager)
+
+    // A change to an account touches no row, so this looks at them all.
+    inviters_are_managers = inviters.all().values().all(id => {
+      tx.members.get(id) is some(member)
+        and member.role == Role.manager.rank()
+        and not member.disabled
+    })
+
+    tx.guard_rule("an invitation is from an enabled manager", inviters_are_managers)
 
     steps_are_allowed = lists.all_changes(before.lists, (key, old_row, new_row) => {
       row = new_row else return false
@@ -80,6 +90,7 @@ pub State is saved_state.Stored {
         (number, _, _) => before.owners.has(number) and not owners.has(number),
       )
       and closings.all_changes(before.closings, (_, _, _) => false)
+      and inviters.all_changes(before.inviters, (_, _, _) => false)
       and prices.all_changes(before.prices, (_, _, _) => false)
       and opening_price == before.opening_price
       and clock == before.clock

@@ -117,6 +117,15 @@ test "only a manager changes the yard's records" {
   expect passes(before, user_id, db => { db.clock = :tijuana }) == may_edit
 }
 
+// Here nobody has an account, so Max is no manager.
+test "no invitation outlasts its sender's being a manager, and only a manager forgets a sender" {
+  var before = State {}
+  before.inviters.put("ann", "max")
+  user_id = each("mia", "gus", "cora")
+  expect not passes(before, user_id, _ => {})
+  expect passes(before, user_id, db => db.inviters.remove("ann")) == (user_id == "mia")
+}
+
 test "no number is given a carrier for all time" {
   var before = State {}
   before.carriers.put("norte", "Norte")

@@ -56,6 +56,10 @@ pub type State {
   assignments: store.Table<Text, List<Assignment>> = store.Table(),  // by trailer number, in order
   closings: store.Table<YearMonth, Closing> = store.Table(),
 
+  // The manager who last invited each person, by that person's id. The row outlasts their
+  // accepting. An invitation that an earlier release sent has none.
+  pub inviters: store.Table<Text, Text> = store.Table(),
+
   // A carrier's id, by trailer number, as earlier releases saved it. A start empties it.
   owners: store.Table<Text, Text> = store.Table(),
 

@@ -93,14 +93,14 @@ test "nobody who's disabled or hasn't accepted is mailed, even if that changes j
   play(() => {
     (yard, nora_id) = yard_with_nora()
     (manager, before) = (copy yard.crew.manager, checkpoint())
-    manager.send(Server.people.set_disabled(nora_id, true))
+    _ = manager.send(Server.people.set_disabled(nora_id, true))
     position = Position { role: :carrier, carrier_id: yard.norte.id }
     manager.send(Server.people.invite("Cora", "cora@example.com", position))
     code = mailed_code("cora", before)
 
     since = checkpoint()
     yard.crew.close(2)
-    manager.send(Server.people.set_disabled(nora_id, false))
+    _ = manager.send(Server.people.set_disabled(nora_id, false))
     anonymous().send(Server.reset.set_password(code, "a-password"))
     expect mail_since(since) == usual_letters(yard, ["norte"])
   })
@@ -264,9 +264,9 @@ test "a mail that was held up doesn't go to someone who has left the carrier sin
     at_norte = Position { role: :carrier, carrier_id: yard.norte.id }
     at_bravo = Position { role: :carrier, carrier_id: yard.bravo.id }
     if each(none, some(at_bravo), some(Position { role: :guard })) is some(position) {
-      _ = manager.send(Server.people.set_position(nora_id, Edit.of(at_norte, position)))
+      _ = manager.send(Server.people.set_position(nora_id, Seen.of(at_norte), position))
     } else {
-      manager.send(Server.people.set_disabled(nora_id, true))
+      _ = manager.send(Server.people.set_disabled(nora_id, true))
     }
 
     set_peer("smtp", :ok)

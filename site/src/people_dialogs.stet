@@ -1,5 +1,7 @@
 // Inviting someone, and changing their role.
+import calls { Edit, Seen }
 import editing { Draft }
+import form_state
 import widgets/dialog
 import widgets/toasts
 import ../../src/carriers { Carrier }
@@ -32,15 +34,33 @@ pub view InviteDialog(choices: [Carrier], on.close) {
   </dialog.Dialog>
 }
 
+// This stays until it's dismissed, since those people may have to be invited again.
+pub fn report_withdrawn(addresses: [Text]) {
+  if addresses.is_empty() { return }
+  news = if addresses is [address] {
+    "Their invitation to {address} was withdrawn."
+  } else {
+    "Their invitations to {addresses.join(", ")} were withdrawn."
+  }
+
+  toasts.show(news, kind: :warning, duration: 0s)
+}
+
 pub view PositionDialog(person: Person, choices: [Carrier], on.close) {
   var draft = Draft.of(person.position)
+
+  fn save(change: Edit<Position>) {
+    // allow(unchecked-edit): the form stops a press itself if a refresh has changed the position.
+    (seen, position) = (Seen.of(person.position), form_state.typed(change))
+    report_withdrawn(await Server.people.set_position(person.id, seen, position))
+  }
 
   <dialog.Dialog aria-label="Change role" on.close={on.close()}>
     <form
       edits={edit @draft}
       key={person.id}
       on.submit={
-        await Server.people.set_position(person.id, form)
+        await save(form)
         on.close()
       }
     >

@@ -5,7 +5,7 @@ import widgets/menus
 import ../../src/carriers
 import ../../src/people { Person }
 import ./layout { Shell }
-import ./people_dialogs { InviteDialog, PositionDialog }
+import ./people_dialogs { InviteDialog, PositionDialog, report_withdrawn }
 
 view PeopleScreen() at "/people" in Shell {
   live everyone = await Server.people.list()
@@ -68,7 +68,11 @@ view PersonMenu(person: Person, on.edit) {
   <menus.Menu class="ghost icon small" aria-label="Manage {person.email}">
     view label() { <Icon name={icons.ellipsis}/> }
     <menus.MenuItem on.click={on.edit()}>"Change role…"</menus.MenuItem>
-    <menus.MenuItem on.click={Server.people.set_disabled(person.id, not person.is_disabled)}>
+    <menus.MenuItem
+      on.click={report_withdrawn(
+        await Server.people.set_disabled(person.id, not person.is_disabled)
+      )}
+    >
       if person.is_disabled { "Enable" } else { "Disable" }
     </menus.MenuItem>
     if person.is_invited {
