@@ -22,6 +22,9 @@ main section { border-top: 1px solid var(--border); padding-top: 1.25rem }
 .columns { align-items: start }
 .stats { grid-template-columns: repeat(auto-fit, minmax(9rem, 1fr)); column-gap: 1.5rem; margin-block: .25rem .75rem }
 
+/* A toast can list any number of withdrawn invitations. */
+.toasts [data-kind=warning] { align-items: start; max-height: 50dvh; overflow-y: auto }
+
 /* Signing in */
 .welcome { display: grid; grid-template-columns: repeat(auto-fit, minmax(min(24rem, 100%), 1fr)); align-items: center; min-height: 100dvh }
 .welcome > .dark { align-self: stretch; justify-content: center; align-content: center; padding: clamp(1.5rem, 6vw, 6rem); background: var(--sky); color: var(--foreground) }

@@ -43,7 +43,7 @@ pub view Shell(children: view()) in Layout {
     </main>
   </div>
   <dialog.ConfirmDialog/>
-  <toasts.ToastList/>
+  <toasts.ToastList class="toasts"/>
   <tooltips.Tooltips/>
 }
 
