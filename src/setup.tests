@@ -1,4 +1,4 @@
-import test_tabs { css }
+import test_tabs { BrowserTab, css }
 import server/scenarios { wait }
 import ./main { play }
 import ./scene { Crew, Yard, february }
@@ -24,6 +24,39 @@ test "the manager sets a price, and can only change it for nights that aren't bi
       == ["MX$350.00 from the start", "MX$400.50 from Feb 11, 2027"]
     tab.click("Cancel the price from Feb 11, 2027")
     expect tab.count(css(".prices li")) == 1
+  })
+}
+
+// Fills in a change of price from a night in March, and returns the question that it brings.
+fn propose(tab: BrowserTab, pesos: Int, day: Int) -> List<Text> {
+  tab.type("New price in pesos", "{pesos}")
+  tab.type("From the night of", "{february(28 + day)}")
+  tab.click("Change the price")
+  tab.texts(css("dialog h2, dialog p"))
+}
+
+test "a change of price is confirmed, and declining keeps what was typed" with test_tabs {
+  play(() => {
+    tab = scene.usual_yard().crew.manager.open_tab("/settings")
+    expect propose(tab, 35000, 2) == [
+      "Charge MX$35,000.00 a night from Mar 2, 2027?",
+      "That night would otherwise cost MX$350.00.",
+    ]
+    tab.click("Cancel")
+    expect tab.texts(css(".prices li p")) == ["MX$350.00 from the start"]
+    expect tab.value("New price in pesos") == "35000"
+      and tab.value("From the night of") == "2027-03-02"
+
+    tab.type("New price in pesos", "400")
+    tab.click("Change the price")
+    tab.click("Charge that")
+    expect tab.texts(css(".prices li p"))
+      == ["MX$350.00 from the start", "MX$400.00 from Mar 2, 2027"]
+    expect tab.value("New price in pesos") == ""
+    expect propose(tab, 450, 10) == [
+      "Charge MX$450.00 a night from Mar 10, 2027?",
+      "That night would otherwise cost MX$400.00.",
+    ]
   })
 }
 
