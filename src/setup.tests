@@ -60,6 +60,36 @@ test "a change of price is confirmed, and declining keeps what was typed" with t
   })
 }
 
+type WholePesos = Int where 1 <= it <= 999
+type MarchDay = Int where 2 <= it <= 6
+data Proposal { pesos: WholePesos, day: MarchDay, is_agreed: Bool }
+type Proposals = List<Proposal> where it.size <= 6
+
+test "no price is saved until it's agreed to, beside what its first night costs so far" (
+  proposals: Proposals,
+) with test_tabs {
+  set_time_limit(5m)
+  play(() => {
+    manager = scene.usual_yard().crew.manager
+    tab = manager.open_tab("/settings")
+    var agreed = Map<Int, Int>()
+    for proposal in proposals {
+      Proposal { pesos, day, is_agreed } = proposal
+      latest = agreed.keys().filter(from => from <= day).max()
+      expect propose(tab, pesos, day) == [
+        "Charge MX${pesos}.00 a night from Mar {day}, 2027?",
+        "That night would otherwise cost MX${if latest is some(from) { agreed[from] } else { 350 }}.00.",
+      ]
+      expect manager.send(Server.setup.current()).changes.size == agreed.size
+      tab.click(if is_agreed { "Charge that" } else { "Cancel" })
+      if is_agreed and not agreed.has(day) { agreed[day] = pesos }
+      saved = manager.send(Server.setup.current()).changes
+      expect saved.map(it => (Int(it.change.from.day), it.change.price.units))
+        == agreed.keys().sorted().map(from => (from, 100 * agreed[from]))
+    }
+  })
+}
+
 test "a price that has been billed can't be replaced or canceled" {
   play(() => {
     (crew, change) = (Crew(), PriceChange { from: february(5), price: 400 })
