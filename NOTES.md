@@ -62,6 +62,7 @@ Who may see and do what:
 - Until a typo is decided, both numbers are billed just as they were written. A merge, like any decision, stands until it's undone or its list is returned, even if the lists around it change.
 - A carrier is told that a night's number was corrected, but not what the guard wrote.
 - There's one price for every carrier and both kinds of night, in pesos. The first price covers all earlier nights, and a later one has to start after the latest accepted list.
+- Every price is confirmed before it's saved. For a change, the question gives the new price, its first night, and what that night would otherwise cost. Declining saves nothing, and keeps what was typed. Canceling a change asks nothing.
 - The first month to close is that of the earliest accepted list. Those before it then count as closed and empty, and give its closing date. A closing date is the day on the yard's clock.
 - Closing needs a first price, an accepted list in a later month, and no waiting list or undecided typo on any night up to the month's end, even in a month that's closed. Billing says what's in the way, and a reminder says when a month is ready. Unassigned stays don't stop it.
 - The confirmation gives what the carriers owe, with their adjustments, and the unassigned amount. The press is refused if any of that month's Billing figures differs from when the confirmation opened. A carrier that's added or renamed changes no figure: a closed month goes by today's names, and gives a later carrier zeros.

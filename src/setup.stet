@@ -1,8 +1,9 @@
 // The manager's settings, which are the yard's prices and its clock.
 import calls { Edit }
+import time { Date }
 import server/backend { User }
 import ./state { State }
-import ./tariff { Price, PriceChange }
+import ./tariff { Pesos, Price, PriceChange }
 import ./yard_clock { YardClock }
 
 pub data ListedChange { change: PriceChange, may_cancel: Bool }
@@ -24,6 +25,13 @@ export query current(user: User, db: State) -> Setup {
     changes,
     clock: db.clock,
   }
+}
+
+export query price_on(user: User, db: State, night: Date) -> Pesos {
+  claim if succeeds { result.units == db.price_for(night) }
+
+  state.permit(user, :manage)
+  db.tariff().price_on(night)
 }
 
 const reaches_closed_month = "That would reprice nights in a month that's closed."

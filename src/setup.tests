@@ -17,9 +17,11 @@ test "the manager sets a price, and can only change it for nights that aren't bi
     tab.type("New price in pesos", "400.50")
     tab.type("From the night of", "2027-02-10")
     tab.click("Change the price")
+    tab.click("Charge that")
     expect tab.has_text(css(".prices"), "That would reprice nights that are already billed.")
     tab.type("From the night of", "2027-02-11")
     tab.click("Change the price")
+    tab.click("Charge that")
     expect tab.texts(css(".prices li p"))
       == ["MX$350.00 from the start", "MX$400.50 from Feb 11, 2027"]
     tab.click("Cancel the price from Feb 11, 2027")

@@ -3,7 +3,7 @@ import locale
 import widgets/dialog
 import ../../share/wording { pesos }
 import ../../src/setup { ListedChange, Setup }
-import ../../src/tariff { Price }
+import ../../src/tariff { Price, PriceChange }
 import ./layout { Field }
 
 pub view PriceSettings(current: Setup) {
@@ -55,12 +55,19 @@ view OpeningForm() {
 }
 
 view ChangeForm() {
-  <form
-    on.submit={
-      await Server.setup.change_price(form)
-      form.reset()
-    }
-  >
+  // Returns false if the manager declines.
+  fn save(change: PriceChange) -> Bool {
+    otherwise = await Server.setup.price_on(change.from)
+    is_agreed = await dialog.confirm(
+      "Charge {pesos(change.price)} a night from {locale.date(change.from)}?",
+      detail: "That night would otherwise cost {pesos(otherwise)}.",
+      accept: "Charge that",
+    )
+    if is_agreed { await Server.setup.change_price(change) }
+    is_agreed
+  }
+
+  <form on.submit={if await save(form) { form.reset() }}>
     <div class="row">
       <Field label="New price in pesos" name="price" inputmode="decimal" required/>
       <Field label="From the night of" name="from" type="date" required/>
