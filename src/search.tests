@@ -3,6 +3,7 @@ import test_tabs { BrowserTab, css }
 import server/scenarios
 import ./main { play }
 import ./scene { Crew }
+import ./typos
 
 with scenarios
 
@@ -27,5 +28,56 @@ test "a search finds a number as the guard wrote it, and a carrier by its name" 
 
     expect found(office, "53-012") == ["53012"] and found(office, "Trans-Mex") == ["53012"]
     expect found(tab, "53-012").is_empty()
+  })
+}
+
+table Gap  | text: Str {
+  nothing  | ""
+  hyphen   | "-"
+  dot      | "."
+  space    | " "
+  dash     | " - "
+  no_break | "\u{a0}"
+}
+
+// How one character of a number is typed, and what follows it.
+data Stroke { is_capital: Bool, gap: Gap }
+
+fn spelled(number: Str, strokes: [Stroke]) -> Text {
+  var typed = ""
+  for i in 0..number.size {
+    stroke = strokes.get(i) else Stroke { is_capital: true, gap: :nothing }
+    character = number[i..i + 1]
+    typed.add(if stroke.is_capital { character.upper_ascii() } else { character.lower_ascii() })
+    typed.add(stroke.gap.text)
+  }
+
+  typed
+}
+
+// Some of these have each other's characters, in another order or with more between them.
+const numbers: List<Text> = ["4821TX", "53012", "5301X2", "TX14821", "TX4821", "TX4827"]
+
+test "however a number or its start is spelled, each search finds just the numbers that have it" (
+  strokes: List<Stroke>,
+  pick: u8,
+  cut: u8,
+) with test_tabs {
+  set_time_limit(5m)
+  number = numbers[Int(pick) % numbers.size]
+  part = number[..4 + Int(cut) % (number.size - 3)]
+  (search, expected) = (spelled(part, strokes), numbers.filter(it => it.contains(part)))
+  play(() => {
+    crew = Crew()
+    crew.walk(26, ["TX4821", "TX4827", numbers.filter(it => it != "TX4827").join(", ")])
+    suspect = crew.manager.send(Server.typos.questions())[0].suspect
+    crew.manager.send(Server.typos.decide(suspect, :kept_apart))
+    tab = crew.manager.open_tab("/yard")
+    expect found(tab, search) == expected
+    tab.visit("/trailers")
+    expect Set.of(found(tab, search)).keys() == expected
+    tab.visit("/typos")
+    tab.type("Search", search)
+    expect tab.count(css(".outcome")) == if "TX4821 TX4827".contains(part) { 1 } else { 0 }
   })
 }
