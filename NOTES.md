@@ -36,6 +36,7 @@ Who may see and do what:
 ## Other rules
 - A night is named for the date of its evening, and begins at 6 pm on the yard's clock.
 - Capitals, spaces, hyphens and dots in a trailer number don't matter, so "tx-4821" is TX4821. A number has 2 to 12 letters and digits.
+- Nor do they matter to a search for a number, or part of one, in Trailers, Yard or the decisions in Typos. A carrier's name or a date is still searched for as it's written, and can be given beside a number. So a search with spaces is taken for one number if a row has that number, and otherwise each word may be any of the three.
 - An entry is refused if a space has a digit anywhere before it and anywhere after it, as in "53012 53013" or "53 012". The preview and the refusal quote it, and say to put each number on its own line. A no-break space, wide or narrow, is a space.
 - A guard has one list for each night, and can begin one for any of the last 31 nights. They can correct or withdraw it until it's accepted. They're never offered earlier numbers to tick, so that a sighting is a real one.
 - Two guards can share a night. A trailer was seen that night if it's on any of the night's accepted lists.

@@ -7,9 +7,17 @@ pub type TrailerNumber = Text
 
 // Guards write one number as "tx-4821" or "TX 4821", and neither is a typo.
 pub fn parse(typed: Str) -> TrailerNumber? {
-  if is_crowded(typed) { return none }
-  TrailerNumber.of(typed.upper_ascii().replace(" ", "").replace("-", "").replace(".", ""))
+  if is_crowded(with_plain_spaces(typed)) { return none }
+  TrailerNumber.of(normalized(typed))
 }
+
+// In capitals, and without spaces, hyphens or dots.
+pub fn normalized(typed: Str) -> Text {
+  with_plain_spaces(typed).upper_ascii().replace(" ", "").replace("-", "").replace(".", "")
+}
+
+// Replaces the two no-break spaces.
+fn with_plain_spaces(typed: Str) -> Text { typed.replace("\u{a0}", " ").replace("\u{202f}", " ") }
 
 // "53012 53013" may be two trailers, and "53 012" one. Only the guard can say which.
 fn is_crowded(entry: [u8]) -> Bool {
@@ -39,7 +47,7 @@ pub data Reading {
 // Reads numbers that are on separate lines, or have commas, semicolons or tabs between them.
 pub fn read_all(typed: Str) -> Reading {
   var reading = Reading {}, counts = Map<Text, Int>()
-  spaced = typed.replace("\u{a0}", " ").replace("\u{202f}", " ")  // the two no-break spaces
+  spaced = with_plain_spaces(typed)
   for line in spaced.replace(",", "\n").replace(";", "\n").replace("\t", "\n").lines() {
     if line.is_blank() { continue }
     entry = line.trim()

@@ -4,6 +4,7 @@ import server/scenarios
 import ./main { play }
 import ./scene { Crew }
 import ./typos
+import ./carriers
 
 with scenarios
 
@@ -28,6 +29,52 @@ test "a search finds a number as the guard wrote it, and a carrier by its name" 
 
     expect found(office, "53-012") == ["53012"] and found(office, "Trans-Mex") == ["53012"]
     expect found(tab, "53-012").is_empty()
+  })
+}
+
+test "a name or a date is still found just as it's written, with or without a number"
+    with test_tabs {
+  play(() => {
+    crew = Crew()
+    crew.walk(27, ["A1, TX4821, TX4899", "53012, A1, TX4821, TX4899"])
+    for (name, owned) in [
+      ("A-1 Freight", "53012"), ("Trans-Mex", "TX4821"), ("TransMex", "TX4899"),
+    ] {
+      crew.assign([owned], crew.manager.send(Server.carriers.add(name)))
+    }
+
+    tab = crew.manager.open_tab("/yard")
+    expect found(tab, "trans-mex") == ["TX4821"] and found(tab, "transmex") == ["TX4899"]
+    expect found(tab, "a-1") == ["53012", "A1"] and found(tab, "freight a-1") == ["53012"]
+    expect found(tab, "trans-mex tx-48") == ["TX4821"] and found(tab, "48 transmex") == ["TX4899"]
+    tab.visit("/trailers")
+    for date in ["2027-02-27", "Feb 27,"] { expect found(tab, date) == ["A1", "TX4821", "TX4899"] }
+    tab.click("Reset")
+    expect tab.value("Search") == "" and tab.count(css("tbody .plate")) == 4
+  })
+}
+
+test "a stay that a search has found can be assigned" with test_tabs {
+  play(() => {
+    crew = Crew()
+    (_, norte_id) = crew.add_carrier("Norte")
+    crew.walk(28, ["53012, TX4821"])
+    tab = crew.manager.open_tab("/trailers")
+    tab.type("Search", "tx-4821")
+    tab.click("Select TX4821")
+    tab.click("Assign 1 stay…")
+    tab.type("Belongs to", norte_id)
+    tab.click("Assign")
+    expect found(tab, "norte") == ["TX4821"]
+  })
+}
+
+test "a number that was never seen finds nothing, even if another has its parts" with test_tabs {
+  play(() => {
+    crew = Crew()
+    crew.walk(28, ["4821TX, TX14821"])
+    tab = crew.manager.open_tab(each("/trailers", "/yard"))
+    expect found(tab, "TX 4821").is_empty()
   })
 }
 
@@ -78,6 +125,11 @@ test "however a number or its start is spelled, each search finds just the numbe
     expect Set.of(found(tab, search)).keys() == expected
     tab.visit("/typos")
     tab.type("Search", search)
-    expect tab.count(css(".outcome")) == if "TX4821 TX4827".contains(part) { 1 } else { 0 }
+
+    // If no row has the number, its words may rightly find one, as "TX482 1" does TX4827 on Mar 1.
+    is_decided = "TX4821 TX4827".contains(part)
+    if is_decided or search.words().list().size == 1 {
+      expect tab.count(css(".outcome")) == if is_decided { 1 } else { 0 }
+    }
   })
 }

@@ -3,17 +3,40 @@ import locale
 import extra/data_table
 import ../../src/yard { Chart, ChartNight, ChartRow, Mark }
 import ./list_parts { night_name }
+import ./trailer_search
 
 pub view NightChart(chart: Chart, is_manager: Bool) {
   live columns = [
-    data_table.column("number", "Trailer"),
-    data_table.column("carrier", "Carrier", filter: is_manager, hidden: not is_manager, width: 170),
+    trailer_search.column("row.number", "Trailer"),
+    data_table.column(
+      "row.carrier",
+      "Carrier",
+      filter: is_manager,
+      hidden: not is_manager,
+      width: 170,
+    ),
     data_table.column("strip", "Nights", cell_class: "strip-cell", has_data: false),
-    data_table.column("tally.witnessed", "Witnessed", cell_class: "tally-cell", searchable: false),
-    data_table.column("tally.inferred", "Inferred", cell_class: "tally-cell", searchable: false),
+    data_table.column(
+      "row.tally.witnessed",
+      "Witnessed",
+      cell_class: "tally-cell",
+      searchable: false,
+    ),
+    data_table.column(
+      "row.tally.inferred",
+      "Inferred",
+      cell_class: "tally-cell",
+      searchable: false,
+    ),
   ]
-  live table =
-    data_table.table(chart.rows, row => "{row.number} {row.carrier_id else ""}", @columns)
+  live search = trailer_search.over(chart.rows, row => [row.number])
+  live table = data_table.table(
+    @search.rows,
+    it => "{it.row.number} {it.row.carrier_id else ""}",
+    @columns,
+    @search.query,
+    on.query: @search.show(value),
+  )
   live names = chart.nights.map(it => night_name(it.night))
 
   <data_table.Toolbar table={@table}/>
@@ -34,11 +57,12 @@ pub view NightChart(chart: Chart, is_manager: Bool) {
         <data_table.Header table={@table} index={index} column={column}/>
       }
     }
-    view cell(row, field) {
+    view cell(found, field) {
+      row = found.row
       match field {
-        "number" => <a class="plate" href="/trailers/{row.number}">{row.number}</a>
+        "row.number" => <a class="plate" href="/trailers/{row.number}">{row.number}</a>
         "strip" => <Strip row={row} nights={chart.nights} names={@names}/>
-        else => "{@table.cell_text(row, field)}"
+        else => "{@table.cell_text(found, field)}"
       }
     }
   </data_table.Table>

@@ -9,6 +9,7 @@ import ../../src/trailers { Proposal, Trailer }
 import ./assign_dialog { AssignDialog }
 import ./layout { Shell }
 import ./list_parts { stay_count }
+import ./trailer_search
 
 view TrailersScreen(edit unassigned: Bool = false) at "/trailers" in Shell {
   live me = await Server.account.me()
@@ -18,21 +19,29 @@ view TrailersScreen(edit unassigned: Bool = false) at "/trailers" in Shell {
   live shown =
     holding(@ticked, @all.filter(trailer => not @unassigned or trailer.carrier_id is none))
   live columns = [
-    data_table.column("number", "Trailer"),
-    data_table.column("carrier", "Carrier", filter: @is_manager, hidden: not @is_manager),
-    data_table.column("suggested", "Suggested", hidden: not @is_manager, searchable: false),
-    data_table.column("is_in_yard", "Where", options: places),
-    data_table.column("first_seen", "First seen", hidden: not @is_manager),
-    data_table.column("last_seen", "Last seen"),
+    trailer_search.column("row.number", "Trailer"),
+    data_table.column("row.carrier", "Carrier", filter: @is_manager, hidden: not @is_manager),
+    data_table.column("row.suggested", "Suggested", hidden: not @is_manager, searchable: false),
+    data_table.column("row.is_in_yard", "Where", options: places),
+    data_table.column("row.first_seen", "First seen", hidden: not @is_manager),
+    data_table.column("row.last_seen", "Last seen"),
   ]
-  live table =
-    data_table.table(@shown, id_of, @columns, default_sort: "-last_seen", selectable: @is_manager)
+  live search = trailer_search.over(@shown, trailer => [trailer.number])
+  live table = data_table.table(
+    @search.rows,
+    it => id_of(it.row),
+    @columns,
+    @search.query,
+    default_sort: "-row.last_seen",
+    selectable: @is_manager,
+    on.query: @search.show(value),
+  )
   var picked: List<Trailer> = []
 
   task hold_ticked {
     restart on @table.selected
 
-    @ticked = @table.rows_when_selected()
+    @ticked = @table.rows_when_selected().map(it => it.row)
   }
 
   fn confirm_suggestions() {
@@ -80,19 +89,20 @@ view TrailersScreen(edit unassigned: Bool = false) at "/trailers" in Shell {
         <button
           class="primary"
           disabled={count == 0}
-          on.click={@picked = @table.rows_when_selected()}
+          on.click={@picked = @table.rows_when_selected().map(it => it.row)}
         >
           if count == 0 { "Tick stays to assign" } else { "Assign {stay_count(count)}…" }
         </button>
       }
     }
-    view cell(trailer, field) {
+    view cell(found, field) {
+      trailer = found.row
       match field {
-        "number" => <a class="plate" href="/trailers/{trailer.number}">{trailer.number}</a>
-        "carrier" => <span class.warning={trailer.carrier_id is none}>{trailer.carrier}</span>
-        "suggested" => "{trailer.suggested}"
-        "is_in_yard" => <Whereabouts trailer={trailer}/>
-        "first_seen" => "{locale.date(trailer.first_seen)}"
+        "row.number" => <a class="plate" href="/trailers/{trailer.number}">{trailer.number}</a>
+        "row.carrier" => <span class.warning={trailer.carrier_id is none}>{trailer.carrier}</span>
+        "row.suggested" => "{trailer.suggested}"
+        "row.is_in_yard" => <Whereabouts trailer={trailer}/>
+        "row.first_seen" => "{locale.date(trailer.first_seen)}"
         else => "{locale.date(trailer.last_seen)}"
       }
     }

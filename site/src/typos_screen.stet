@@ -9,6 +9,7 @@ import ../../src/suspects { Suspect }
 import ../../src/typos { Candidate, Decision, Question }
 import ./layout { Shell }
 import ./list_parts { night_name }
+import ./trailer_search
 
 view TyposScreen() at "/typos" in Shell {
   live questions = await Server.typos.questions()
@@ -124,24 +125,32 @@ view Background(candidate: Candidate) {
 
 view DecisionTable(decisions: List<Decision>) {
   live columns = [
-    data_table.column("suspect.night", "Night"),
-    data_table.column("suspect.written", "Decision", also_shows: ["suspect.missing"]),
-    data_table.column("manager", "By"),
-    data_table.column("at", "When"),
+    data_table.column("row.suspect.night", "Night"),
+    trailer_search.column("row.suspect.written", "Decision"),
+    data_table.column("row.manager", "By"),
+    data_table.column("row.at", "When"),
     data_table.actions_column("Undo", width: 80),
   ]
-  live table = data_table.table(decisions, it => "{id_of(it.suspect)} {it.at}", @columns)
+  live search = trailer_search.over(decisions, it => [it.suspect.written, it.suspect.missing])
+  live table = data_table.table(
+    @search.rows,
+    it => "{id_of(it.row.suspect)} {it.row.at}",
+    @columns,
+    @search.query,
+    on.query: @search.show(value),
+  )
 
   <DataTable table={@table} label="Decisions" empty="No typo has been decided yet.">
-    view cell(decision, field) {
+    view cell(found, field) {
+      decision = found.row
       match field {
-        "suspect.written" => <span class="outcome">
+        "row.suspect.written" => <span class="outcome">
           {outcome(decision.suspect, decision.verdict)}
         </span>
-        "suspect.night" => "{locale.date(decision.suspect.night)}"
-        "at" => "{locale.date_time(decision.at)}"
+        "row.suspect.night" => "{locale.date(decision.suspect.night)}"
+        "row.at" => "{locale.date_time(decision.at)}"
         "actions" => <UndoButton decision={decision}/>
-        else => "{@table.cell_text(decision, field)}"
+        else => "{@table.cell_text(found, field)}"
       }
     }
   </DataTable>
