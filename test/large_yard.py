@@ -3,9 +3,11 @@
 
 That's about as many sightings as a yard of 300 trailers has in two years.
 """
+import itertools
 import json
 import os
 import re
+import string
 import subprocess
 import time
 import urllib.request
@@ -103,6 +105,26 @@ def check_a_month():
     # On a month's last night or two, a guard can't reach an earlier month, so there's none to close.
     if len(months) > 1:
         check_closing(manager, sorted(months), carrier_id, stays)
+    check_returning(manager, nights[-2:], carrier_id)
+
+
+def check_returning(manager, nights, norte_id):
+    """The most numbers that fit on a list are assigned on one night, which is then returned."""
+    numbers = ["".join(it) for it in itertools.product(string.ascii_uppercase, repeat=3)][:12_500]
+    lupe, lupe_id = hire(manager, "lupe", role="guard")
+    for night in nights:
+        lupe.call("rounds/hand_in", night=night, change={"was": {}, "now": {"numbers": "\n".join(numbers)}})
+        manager.timed("reviews/accept", seen=manager.timed("reviews/one", night=night, guard_id=lupe_id)["version"])
+        if night == nights[0]:
+            stays = [{"span": {"number": number, "first": night, "last": night}} for number in numbers]
+            manager.call("trailers/assign", seen=stays, carrier_id=norte_id)
+
+    warning = manager.timed("reviews/return_warning", night=nights[0], guard_id=lupe_id)
+    row = {"first": nights[1], "last": nights[1], "count": 1, "from": "Norte", "to": "No carrier"}
+    assert warning["rows"] == [row | {"number": number} for number in numbers]
+    seen = manager.call("reviews/one", night=nights[0], guard_id=lupe_id)["version"]
+    manager.timed("reviews/send_back", seen=seen, warned=warning["fingerprint"], reason="Again.")
+    assert manager.call("to_do/counts")["unassigned"] == len(numbers)
 
 
 def check_closing(manager, months, norte_id, stays):
