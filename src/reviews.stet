@@ -8,6 +8,7 @@ import ./account
 import ./carrier_changes { CarrierChange }
 import ./ledger { Ledger }
 import ./night_list { FiledList, NightList, Status }
+import ./ownership { OwnedStays }
 import ./roles { Role }
 import ./state { database, State }
 import ./stays { Tally }
@@ -234,9 +235,11 @@ fn changes_if_returned(db: State, user: User, night: Date, guard_id: Str) -> Lis
 
   // allow(lost-edit): this is a dry run.
   without.put_list(night, guard_id, NightList { status: :returned })
-  before = db.ledger(user).1
-  carrier_changes.between(before, without.ledger(user).1)
+  carrier_changes.between(stays_in(db, user), stays_in(without, user))
 }
+
+// This lets go of the ledger, since a long history's two wouldn't fit in a request's memory.
+fn stays_in(db: State, user: User) -> OwnedStays { db.ledger(user).1 }
 
 pub type Reason = Text
   where not it.is_blank() and it.char_count() <= 500, "Tell the guard why, in up to 500 characters."
