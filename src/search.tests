@@ -36,7 +36,7 @@ test "a name or a date is still found just as it's written, with or without a nu
     with test_tabs {
   play(() => {
     crew = Crew()
-    crew.walk(27, ["A1, TX4821, TX4899", "53012, A1, TX4821, TX4899"])
+    crew.walk(27, ["A1, TX4821, TX4899", "50227, 53012, A1, TX4821, TX4899"])
     for (name, owned) in [
       ("A-1 Freight", "53012"), ("Trans-Mex", "TX4821"), ("TransMex", "TX4899"),
     ] {
@@ -49,8 +49,9 @@ test "a name or a date is still found just as it's written, with or without a nu
     expect found(tab, "trans-mex tx-48") == ["TX4821"] and found(tab, "48 transmex") == ["TX4899"]
     tab.visit("/trailers")
     for date in ["2027-02-27", "Feb 27,"] { expect found(tab, date) == ["A1", "TX4821", "TX4899"] }
+    expect found(tab, "02-27") == ["50227", "A1", "TX4821", "TX4899"]
     tab.click("Reset")
-    expect tab.value("Search") == "" and tab.count(css("tbody .plate")) == 4
+    expect tab.value("Search") == "" and tab.count(css("tbody .plate")) == 5
   })
 }
 
@@ -128,7 +129,7 @@ test "however a number or its start is spelled, each search finds just the numbe
 
     // If no row has the number, its words may rightly find one, as "TX482 1" does TX4827 on Mar 1.
     is_decided = "TX4821 TX4827".contains(part)
-    if is_decided or search.words().list().size == 1 {
+    if is_decided or not (search.contains(" ") or search.contains("\u{a0}")) {
       expect tab.count(css(".outcome")) == if is_decided { 1 } else { 0 }
     }
   })

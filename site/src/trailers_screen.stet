@@ -26,7 +26,11 @@ view TrailersScreen(edit unassigned: Bool = false) at "/trailers" in Shell {
     data_table.column("row.first_seen", "First seen", hidden: not @is_manager),
     data_table.column("row.last_seen", "Last seen"),
   ]
-  live search = trailer_search.over(@shown, trailer => [trailer.number])
+  live search = trailer_search.over(
+    @shown,
+    it => [it.number],
+    it => "{it.carrier} {it.first_seen} {it.last_seen}",
+  )
   live table = data_table.table(
     @search.rows,
     it => id_of(it.row),

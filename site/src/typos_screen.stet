@@ -131,7 +131,11 @@ view DecisionTable(decisions: List<Decision>) {
     data_table.column("row.at", "When"),
     data_table.actions_column("Undo", width: 80),
   ]
-  live search = trailer_search.over(decisions, it => [it.suspect.written, it.suspect.missing])
+  live search = trailer_search.over(
+    decisions,
+    it => [it.suspect.written, it.suspect.missing],
+    it => "{it.manager} {it.suspect.night}",
+  )
   live table = data_table.table(
     @search.rows,
     it => "{id_of(it.row.suspect)} {it.row.at}",
