@@ -10,6 +10,7 @@ import ./ledger { Ledger }
 import ./night_list { FiledList, NightList, Status }
 import ./ownership { OwnedStays }
 import ./roles { Role }
+import ./spans { Span }
 import ./state { database, State }
 import ./stays { Tally }
 import ./suspects { Suspect }
@@ -212,6 +213,17 @@ pub data ReturnWarning { rows: List<MovedNights> = [], fingerprint: Text = "" }
 
 // This takes every stay in the yard, so it isn't part of a review.
 export query return_warning(user: User, db: State, night: Date, guard_id: Text) -> ReturnWarning {
+  claim if succeeds {
+    user.role == Role.manager.rank() and any changes: List<CarrierChange> {
+      result.fingerprint == carrier_changes.fingerprint(changes)
+        and result.rows.map(row => Span { number: row.number, first: row.first, last: row.last })
+          == changes.map(change => change.span)
+        and every after: State {
+          if is_without(db, after, night, guard_id) { carrier_changes.are_all(db, after, changes) }
+        }
+    }
+  }
+
   changes = changes_if_returned(db, user, night, guard_id)
   rows = changes.map(change => MovedNights {
     number: change.span.number,
@@ -230,16 +242,55 @@ fn name_of(db: State, user: User, carrier_id: Text?) -> Text {
 }
 
 fn changes_if_returned(db: State, user: User, night: Date, guard_id: Str) -> List<CarrierChange> {
-  if db.list_to_review(user, night, guard_id).status != :accepted { return [] }
+  claim if succeeds {
+    every after: State {
+      if is_without(db, after, night, guard_id) { carrier_changes.are_all(db, after, result) }
+    }
+  }
+
+  if db.list_to_review(user, night, guard_id).status != :accepted {
+    prove every after: State {
+      if is_without(db, after, night, guard_id) { carrier_changes.are_all(db, after, []) }
+    } by {
+      state.only_accepted_lists_count(db, after)
+    }
+
+    return []
+  }
+
   var without = copy db
 
   // allow(lost-edit): this is a dry run.
   without.put_list(night, guard_id, NightList { status: :returned })
-  carrier_changes.between(stays_in(db, user), stays_in(without, user))
+  prove is_without(db, without, night, guard_id)
+  (was, other) = (stays_in(db, user), stays_in(without, user))
+  changes = carrier_changes.between(was, other)
+  proof carrier_changes.between_has_all(db, without, user, was, other)
+  prove every after: State {
+    if is_without(db, after, night, guard_id) { carrier_changes.are_all(db, after, changes) }
+  } by {
+    state.only_accepted_lists_count(without, after)
+  }
+
+  changes
+}
+
+// That list is returned, and no other list or record has changed.
+spec fn is_without(before: State, after: State, night: Date, guard_id: Str) -> Bool {
+  after.has_the_records_of(before)
+    and after.saved_list(night, guard_id)?.status == :returned
+    and every other: Date, id: Text {
+      (other == night and id == guard_id)
+        or identical(after.saved_list(other, id), before.saved_list(other, id))
+    }
 }
 
 // This lets go of the ledger, since a long history's two wouldn't fit in a request's memory.
-fn stays_in(db: State, user: User) -> OwnedStays { db.ledger(user).1 }
+fn stays_in(db: State, user: User) -> OwnedStays {
+  claim if succeeds { db.are_stays_for(user, result) }
+
+  db.ledger(user).1
+}
 
 pub type Reason = Text
   where not it.is_blank() and it.char_count() <= 500, "Tell the guard why, in up to 500 characters."
@@ -263,6 +314,14 @@ export mutation send_back(
   }
 
   claim db.has_the_records_of(old db)
+
+  // No night that stays billed changes its carrier, but as the manager was warned.
+  claim if succeeds {
+    any shown: List<CarrierChange> {
+      carrier_changes.fingerprint(shown) == warned.value
+        and carrier_changes.are_all(old db, db, shown)
+    }
+  }
 
   ListVersion { night, guard_id, .. } = seen.value
   var list = unchanged_list(db, user, seen)

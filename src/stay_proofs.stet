@@ -41,6 +41,40 @@ pub spec fn State.has_the_lists_of(self, earlier: State) -> Bool {
   identical(@lists, earlier.lists)
 }
 
+// The same lists are accepted, and the same carriers recorded.
+pub spec fn State.has_the_basis_of(self, earlier: State) -> Bool {
+  @has_the_records_of(earlier) and every night: Date, guard_id: Text {
+    identical(@saved_list(night, guard_id), earlier.saved_list(night, guard_id))
+      or (@saved_list(night, guard_id)?.status != :accepted
+        and earlier.saved_list(night, guard_id)?.status != :accepted)
+  }
+}
+
+// A list that isn't accepted makes no difference to which nights are billed, or to whom.
+pub proof fn only_accepted_lists_count(one: State, other: State) {
+  require other.has_the_basis_of(one)
+  claim every trailer: Text, night: Date {
+    other.billed_as(trailer, night) == one.billed_as(trailer, night)
+      and other.keeps_the_owner(one, trailer, night)
+  }
+
+  prove every night: Date {
+    other.has_accepted_list(night) == one.has_accepted_list(night)
+  }
+
+  prove every trailer: Text, night: Date {
+    other.was_seen(trailer, night) == one.was_seen(trailer, night)
+  }
+
+  prove every trailer: Text, night: Date {
+    other.billed_as(trailer, night) == one.billed_as(trailer, night)
+  }
+
+  prove every trailer: Text, first: Date, last: Date {
+    other.are_one_stay(trailer, first, last) == one.are_one_stay(trailer, first, last)
+  }
+}
+
 proof fn whole_ledger_agrees(db: State, whole: Ledger) {
   require db.is_whole_ledger(whole)
   claim every trailer: Text, night: Date {
