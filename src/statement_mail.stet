@@ -95,8 +95,12 @@ fn look_up(member: Member, carrier_id: Str, month: YearMonth) -> Summary? {
   }
 
   db = database.state()
-  cores.compute(() => billing.summary_for(db, member, carrier_id, month))
+  summary = cores.compute(() => billing.summary_for(db, member, carrier_id, month))
     else fail error.other("the statement's lookup was canceled")
+
+  // Without this step, a search from an empty cache can miss the proof.
+  prove identical(summary, billing.summary_for(db, member, carrier_id, month))
+  summary
 }
 
 fn subject_of(summary: Summary, month: YearMonth) -> Text {
