@@ -12,7 +12,7 @@ None.
 6. Only a guard hands in a list, in their own name, for a night that has begun.
 7. Only a manager accepts or returns a list, and nobody accepts their own.
 8. An accepted list's numbers can't be changed, and no list or line of its history is ever erased.
-9. A change of price never reaches back to a night that's already billed, or to one in a closed month, even if every list is returned.
+9. A change of price never reaches back to a night while it's billed. Nor does it reach one in a closed month, even if every list is returned.
 10. Only a manager says whose a stay is, whom an account works for, and what a night costs.
 11. Assigning a stay records the carrier on each night that it has at that moment, replacing what was there. "No carrier" clears those nights. Nothing else adds, changes or removes a record.
 12. A stay is an unbroken run of one number's billed nights. It has a carrier when at least one of its nights has a record, and all its records agree. Otherwise it's unassigned, and only managers see it.
@@ -42,7 +42,7 @@ Who may see and do what:
 - Two guards can share a night. A trailer was seen that night if it's on any of the night's accepted lists.
 - There's no longest gap that may be bridged. The manager sees how many nights a list would infer before accepting it.
 - An empty list has to be ticked as meant, since it ends every stay.
-- Accept and Return are stopped once if the list, or the nights that it would bill, have changed since its review was opened.
+- Accept and Return are stopped once if the list, or its counts of witnessed and inferred nights, have changed since its review was opened. Accept isn't stopped by a change in which nights those are.
 - People can change their own names, to any name. So a list's review shows the manager each person's address beside their name. Guards and carriers are shown nobody else's address.
 - Returning a list takes a reason. An accepted list can be returned too, and then stops counting.
 - Before the manager confirms the Return of an accepted list, it shows the nights that are billed both with and without it, and whose carrier it would change, even in a closed month. There's a row for each unbroken run of one number's nights with the same change, by number and then by date. It has the number, the first and last nights, their count, and the carriers now and afterward. With no such nights, nothing more is shown. The manager can still go ahead.
@@ -62,7 +62,7 @@ Who may see and do what:
 - A merge covers one night's sighting, which then counts as witnessed. It settles the other look-alikes on the same list. One on another guard's list, or on a list that's accepted later, is still asked about.
 - Until a typo is decided, both numbers are billed just as they were written. A merge, like any decision, stands until it's undone or its list is returned, even if the lists around it change.
 - A carrier is told that a night's number was corrected, but not what the guard wrote.
-- There's one price for every carrier and both kinds of night, in pesos. The first price covers all earlier nights, and a later one has to start after the latest accepted list.
+- There's one price for every carrier and both kinds of night, in pesos. The first price covers all earlier nights, and a later one has to start after the latest accepted list. So a night in a month that isn't closed can be repriced once its lists are returned.
 - Every price is confirmed before it's saved. For a change, the question gives the new price, its first night, and what that night would otherwise cost. Declining saves nothing, and keeps what was typed. Canceling a change asks nothing.
 - The first month to close is that of the earliest accepted list. Those before it then count as closed and empty, and give its closing date. A closing date is the day on the yard's clock.
 - Closing needs a first price, an accepted list in a later month, and no waiting list or undecided typo on any night up to the month's end, even in a month that's closed. Billing says what's in the way, and a reminder says when a month is ready. Unassigned stays don't stop it.
@@ -70,7 +70,7 @@ Who may see and do what:
 - The first month that isn't closed carries the adjustments. A charge stands once it's on a closed statement, until a closed statement credits it. A closed month's night is charged if it's now billed to the carrier and no charge stands, and credited, as it was charged, if a charge stands and it's no longer billed to them. Each goes at its own night's price. A change between witnessed and inferred makes no adjustment, and nor does an unassigned night.
 - An adjustment is a whole, unbroken run of one number's nights within one month, all charged or all credited. A credit's amount is negative, and its counts of nights aren't. Adjustments keep changing until the month that carries them is closed.
 - A statement, and each carrier's row in Billing, gives the month's own total, the adjustments' total and the amount due, which can be negative. A download that has adjustments has one more column, which marks each as a charge or a credit.
-- "Removed" rows come after the others, in the order of their dates, since a place among the numbers would give one away. Managers always see the number.
+- "Removed" rows come after the others, in the order of their dates, since a place among the numbers would give one away. A statement's screen may sort them among the others by date. Managers always see the number.
 - Closing a month mails each carrier's statement to everyone who works for it then, in a separate mail for each, and the confirmation says so. That leaves out anyone who's disabled or hasn't accepted their invitation, and a statement with no lines and no adjustments. A refused press mails nothing, and nor do the months that an earlier release closed.
 - The mail is plain text, with a subject such as "Statement for February 2027: Norte". It has the amount due, the month's own total and the adjustments' total, then the lines, the adjustments and a link to the statement. Rows go by trailer number and then by date, with "Removed" ones last, and an adjustment is marked as a charge or a credit. With more than 500 rows in all, it only says how many there are. Dates and amounts are written as on the screens, in American English.
 - Closing never waits for the mail, or fails because of it. A mail that can't be sent, even one that the relay refuses, is tried again until it goes, also after a restart. It's dropped if, at one of those tries, its person is disabled or no longer works for that carrier. It's sent twice if the relay takes it and its answer is lost, as in a crash.

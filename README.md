@@ -26,6 +26,9 @@ Each rule below is proved by `stet prove`. The line under it says which parts of
 **Lists.** Only a guard hands in a list, in their own name, for a night that has begun. Only a manager accepts or returns one, and never accepts their own. An accepted list's numbers don't change, and no list or line of its history is erased. A whole list is only handed out to its guard or a manager.
 - Only tested: working out which night it is, and that handing in, accepting, returning and withdrawing each save what was asked for. What a review says that a list would change, and that Accept and Return are stopped if that's no longer so. What each screen shows of a list, that a review gives the manager each person's address, and that a guard or a carrier is sent nobody else's.
 
+**Returns.** The dates in a Return's warning cover each night that's billed both with and without the list and whose carrier would change, and no other. A Return only succeeds if it's sent the fingerprint of those nights, with their carriers before and after, as they are when it's saved. That trusts SHA-256 to tell two sets of rows apart.
+- Only tested: the rows' carrier names, counts and order, and that each is a whole run. That the fingerprint leaves no part of a row out, that the page shows the rows whose fingerprint it sends, and that a Return does succeed when they haven't changed.
+
 **Typos.** A typo is suspected when a trailer is on the walks before and after a night, but no guard wrote it that night, and a nearly identical number appeared. The manager is asked about every such pair that's undecided, and no other. A merge also settles the other pairs that either number is in on the same list. Deciding one pair doesn't change what's suspected on that night.
 - Only tested: which numbers count as nearly identical, though the check for one wrong, added, missing or swapped character is proved. The evidence that's shown with a question.
 
@@ -39,7 +42,7 @@ Each rule below is proved by `stet prove`. The line under it says which parts of
 - Only tested: that each confirmed stay then shows that carrier.
 
 **Prices.** Once there's a first price, a night's price can't change while that night is billed, or after its month is closed. That leaves one way to reprice a night in a month that isn't closed: return the lists that bill it, change the price, and accept them again.
-- Only tested: that setting a price saves what was asked for.
+- Only tested: that setting a price saves what was asked for, and only once it's confirmed. What the question says, though the price that it's sent for that night is proved.
 
 **Statements.** Only a manager or that carrier's people can read one. Until the month is closed, it has each of the month's billed nights in that carrier's stays, once, and no other. Each night is counted as witnessed or inferred, at that night's price. The month's total and the adjustments' total are the sums of their rows, and together they make the amount due.
 - Only tested: which month it is today, the notice that a month's last nights await a walk, and the download.
@@ -62,7 +65,7 @@ Each rule below is proved by `stet prove`. The line under it says which parts of
 - Only tested: the nights that a timeline shows within each stay, and why it says that each is billed. That a number is listed just once, and that the chart and a timeline leave none of their stays out. The counts on both, and the chart's nights that await a walk. That nothing else in a reply or a refusal depends on another carrier's stays.
 
 **Who can change a bill.** Only a manager changes carriers, prices or whose a stay is. Nothing that anyone else does changes which nights are billed, to whom or at what price.
-- Only tested: accounts, invitations and giving roles.
+- Only tested: accounts, invitations and giving roles. That includes recording who sent an invitation, withdrawing a former manager's, and saying which those were.
 
 **Upgrading.** An early release gave each number one carrier for all time. When its data is first opened, that carrier is recorded on just the nights that are billed then. No change can give a number a carrier for all time again.
 - Only tested: that this runs before any request, on files that such a release saved.
@@ -73,9 +76,9 @@ Each rule below is proved by `stet prove`. The line under it says which parts of
 - The claims share two helpers with the code, so a slip in one would change both. One finds the carrier that's recorded on a night, and the other tells which of a line's nights were inferred. It's proved that each reads back what assigning or billing wrote.
 - New code in src/typos.stet could decide an open question on a manager's behalf. In the same way, new code in src/trailers.stet could assign a stay, in src/closing.stet close a month, and in src/statement_mail.stet queue a mail. No other module can.
 
-**Checked at run time.** Two rules are checked on every change, and aren't proved: only a manager sets someone else's name, and a closed line's carrier exists. The other rules in src/rules.stet are both checked and proved, and those in src/harms.stet are only proved.
+**Checked at run time.** Three rules are checked on every change, and aren't proved: only a manager sets someone else's name, an invitation's recorded sender is an enabled manager, and a closed line's carrier exists. The other rules in src/rules.stet are both checked and proved, and those in src/harms.stet are only proved.
 
-**The widest tests.** src/model.tests takes generated steps on the real server and in a yard that's run on paper, and compares their bills, adjustments, stays, suggestions, typos and mail. It closes only one month, and scenes cover several. src/privacy.tests tries the routes as each role. It also plays scenes twice, with and without a secret, and compares what a carrier is sent. Those cover a rival's sighting, a number that comes back, a merge between two carriers' numbers, its undo, a returned list, a reassigned stay, a trailer that's taken off a closed statement, and a manager's address.
+**The widest tests.** src/model.tests takes generated steps on the real server and in a yard that's run on paper, and compares their bills, adjustments, stays, suggestions, typos, Return warnings and mail. It closes only one month, and scenes cover several. src/invitations.tests does the like for invitations, and src/search.tests draws spellings of a number. src/privacy.tests tries the routes as each role. It also plays scenes twice, with and without a secret, and compares what a carrier is sent. Those cover a rival's sighting, a number that comes back, a merge between two carriers' numbers, its undo, a returned list, a reassigned stay, a trailer that's taken off a closed statement, and a manager's address.
 
 Nothing about the page is proved. Its tests read back figures, tables and the chart, and some need Chromium. To run everything:
 
@@ -83,20 +86,21 @@ Nothing about the page is proved. Its tests read back figures, tables and the ch
 
 ## The code
 - src/ledger.stet has the billing rule, src/stays.stet and src/spans.stet build stays from it, src/ownership.stet says whose each one is, and src/suspects.stet finds typos. They're plain functions.
+- src/carrier_changes.stet finds the nights whose carrier a Return would change.
 - src/bill.stet is what a closed month keeps, src/closing.stet closes one, and src/billing_adjustments.stet works out what has changed since.
 - src/billing_summary.stet is what a mail says of a statement, and src/statement_mail.stet words it, queues it and sends it.
 - src/state.stet is what's saved, src/rules.stet limits every change, and src/access.stet says who may see what. Most other files in src/ export what one screen calls.
 - src/facts.stet says what the saved rows mean, and most claims are written in its terms. src/billing_claims.stet says when a bill is right, and src/harms.stet what no change may do. The files that end in _proofs.stet are only for the prover.
-- site/src/ is the page, which starts in app.stet.
+- site/src/ is the page, which starts in app.stet. A table that can be searched for a trailer gets its rows through trailer_search.stet.
 
-Stays aren't saved, and are worked out from all the lists for each request. What's saved is each assignment, as a number's first night, last night and carrier, and each closed month's lines and adjustments. With 200,000 sightings, or about two years of a 300-trailer yard, the slowest query in test/large_yard.py took about 0.8 s. That grows with the yard's history. At about a million sightings a trailer's timeline runs out of the memory that one request may use, and at about two million so do the other screens that show stays. Adjustments are found by comparing every closed month, one at a time. With 1.4 million sightings over a year, that took Billing from 0.5 s to 0.7 s, or 1.6 s once every stay had been reassigned. One month has to fit in a request's memory: one with about 650,000 sightings did, and after one with 1.1 million was closed, the next month's Billing and statements ran out. The manager's Trailers is sent every stay there has been. One press can take about 15,000 of them, since a request can't be over 2 MB. A mail that lists its rows reads all the lists too, and with a million sightings, 40 mails of 500 rows each took 7 s.
+Stays aren't saved, and are worked out from all the lists for each request. What's saved is each assignment, as a number's first night, last night and carrier, and each closed month's lines and adjustments. With 200,000 sightings, or about two years of a 300-trailer yard, the slowest query in test/large_yard.py took about 0.8 s. That grows with the yard's history. At about a million sightings a trailer's timeline runs out of the memory that one request may use, and at about two million so do the other screens that show stays, and the Return of an accepted list. That works out every stay twice, which took 0.3 s with a million sightings. Reviewing and accepting don't do it. Adjustments are found by comparing every closed month, one at a time. With 1.4 million sightings over a year, that took Billing from 0.5 s to 0.7 s, or 1.6 s once every stay had been reassigned. One month has to fit in a request's memory: one with about 650,000 sightings did, and after one with 1.1 million was closed, the next month's Billing and statements ran out. The manager's Trailers is sent every stay there has been. One press can take about 15,000 of them, since a request can't be over 2 MB. A mail that lists its rows reads all the lists too, and with a million sightings, 40 mails of 500 rows each took 7 s.
 
 The page uses Stet's look, data table, dialogs, menus, toasts, tooltips and icons. It leaves the combobox. A guard's hundreds of numbers go in a text area and not a MultiSelect, since they're kept as one draft and nothing should be suggested. Carriers are few enough for a plain select.
 
 ## Putting it online
 Stet's pages are experimental, and `stet doc KNOWN.pages` lists their known bugs.
 
-**Back up a yard that's already running before you deploy this release.** A release from before months could be closed can't open data that has one, so going back to that takes the backup, and a yard from then starts with no month closed. Months that are already closed aren't mailed. If it's from before each stay had its own carrier, the first start also gives every stay so far its number's carrier. Open tabs need a reload.
+**Back up a yard that's already running before you deploy this release.** An earlier one can't open the data once this one has recorded an invitation's sender, so going back takes the backup. A yard from before months could be closed starts with none closed. Months that are already closed aren't mailed. If it's from before each stay had its own carrier, the first start also gives every stay so far its number's carrier. Open tabs need a reload.
 
 For a hosting service, run `stet release --verify --target x86_64-linux-gnu` and then `stet deploy docker`, which adds a Dockerfile and out/backup. Ship everything in out/, and give it these settings. `stet doc DEPLOY BACKUPS` has the rest.
 - HOST=0.0.0.0 serves other machines, and PORT is 8080 by default. HOSTS lists the names that people call it by, separated by commas, such as notes.example.com or a router's nas.lan or nas.fritz.box. The server refuses any other, apart from an address or a local name such as localhost.
