@@ -4,8 +4,8 @@ import json { Json }
 import sha256
 import time { Date }
 import server/backend { User }
-import ./roles { Role }
 import ./ownership { OwnedStay, OwnedStays }
+import ./roles { Role }
 import ./spans { Span }
 import ./state { State }
 

@@ -1,11 +1,12 @@
 // What the manager is shown of whose nights a Return would change.
-import calls { Seen }
+import calls { Edit, Seen }
 import tasks
 import test_tabs { BrowserTab }
 import server/scenarios { wait }
 import ./main { play }
 import ./scene { Crew, Yard, february, rows }
 import ./trailers
+import ./carriers
 
 with scenarios
 
@@ -139,6 +140,36 @@ test "a change in its counts still stops it, even one from before it was opened"
     expect crew.review(11).status == :accepted
     tab.click("Return the list")
     expect crew.review(11).status == :returned
+  })
+}
+
+test "a Return that's canceled and opened again has the latest rows, and takes one press"
+    with test_tabs {
+  play(() => {
+    Yard { crew, bravo, .. } = yard_with_two_stays()
+    tab = returning(crew, 11)
+    tab.click("Cancel")
+    crew.assign_stay("53012", 20, bravo.id)
+    wait(5s)
+    tab.click("Return…")
+    tab.type("What needs correcting?", "Row C is missing.")
+    expect rows(tab) == joined_rows
+    tab.set_network(each(:ok, :lost_reply(1)))
+    tab.click("Return the list")
+    wait(45s)
+    expect crew.review(11).status == :returned and tab.address() == "/lists"
+  })
+}
+
+test "renaming a carrier doesn't stop a Return, but swapping a row's carrier does" {
+  play(() => {
+    Yard { crew, norte, bravo } = yard_with_two_stays()
+    press = crew.sending_back(11)
+    crew.assign_stay("53012", 10, bravo.id)
+    expect crew.manager.send(press) fails e and e.code == "changed_elsewhere"
+    crew.assign_stay("53012", 10, norte.id)
+    _ = crew.manager.send(Server.carriers.rename(norte.id, Edit.of("Norte", "Sur")))
+    crew.manager.send(press)
   })
 }
 
