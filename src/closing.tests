@@ -4,9 +4,9 @@ import test_tabs { css }
 import server/scenarios { kill, start, wait }
 import ./carriers
 import ./main { play }
-import ./people { invited }
 import ./rounds { Sheet }
 import ./scene { Crew, Yard, february, month, usual_yard }
+import ./scene_people { invited }
 import ./setup
 import ./stays { Tally }
 import ./trailers

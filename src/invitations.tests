@@ -3,26 +3,15 @@ import calls
 import tasks
 import test_tabs
 import server/scenarios { TestClient, anonymous, checkpoint, kill, start, wait }
-import ./account { joined, mailed_code, signed_in }
 import ./main { play, play_on }
-import ./people { Position, id_of, invited, moving }
+import ./people { Position }
 import ./reset
 import ./roles { Role }
 import ./carriers
+import ./scene_people { id_of, invite, invited, joined, link_works, moving, signed_in }
+import ./account
 
 with scenarios
-
-// Returns the code in the link.
-fn invite(sender: TestClient, name: Str, role: Role) -> Text {
-  since = checkpoint()
-  sender.send(Server.people.invite(name, "{name}@example.com", Position { role }))
-  mailed_code(name, since)
-}
-
-// Tries to accept an invitation.
-fn link_works(code: Str) -> Bool {
-  anonymous().post_call(Server.reset.set_password(code, "a-password")).status() == 200
-}
 
 test "disabling a manager withdraws the invitations that they sent, and says which" with test_tabs {
   play(() => {
@@ -68,8 +57,7 @@ test "so does giving them another role, but not one that was sent again by someo
 test "someone who was invited to a carrier keeps nothing of it, even if they were disabled" {
   play(() => {
     (first, (mia, mia_id)) = (signed_in("manager"), invited("mia", :manager))
-    position = Position { role: :carrier, carrier_id: mia.send(Server.carriers.add("Norte")) }
-    mia.send(Server.people.invite("a", "a@example.com", position))
+    _ = invite(mia, "a", :carrier, mia.send(Server.carriers.add("Norte")))
     _ = first.send(Server.people.set_disabled(id_of(first, "a"), each(false, true)))
     expect first.send(Server.people.set_disabled(mia_id, true)) == ["a@example.com"]
     me = joined("a").send(Server.account.me())

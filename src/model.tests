@@ -11,13 +11,12 @@ import ./paper_yard {
   Carrier, Charge, Day, Guard, Moved, Number, PaperYard, Typo, days, february_days, first_price,
   january_days,
 }
-import ./people { invited }
 import ./reviews { ListVersion, MovedNights, Review }
 import ./rounds { Sheet }
 import ./scene { Crew, february }
+import ./scene_people { Letter, id_of, invited, mail_since }
 import ./setup
 import ./spans { Span }
-import ./statement_mail { Letter, mail_since }
 import ./stays { Tally }
 import ./suspects { Suspect }
 import ./tariff { Pesos, Price, PriceChange }

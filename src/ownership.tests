@@ -5,8 +5,8 @@ import test_tabs { BrowserTab, css }
 import server/scenarios { TestClient }
 import ./billing
 import ./main { play }
-import ./people { invited }
 import ./scene { Crew, confirming, february, rows }
+import ./scene_people { invited }
 import ./setup
 import ./stays { Tally }
 import ./timeline

@@ -1,28 +1,11 @@
 import tasks
 import test_tabs { css }
 import server/scenarios { TestClient, anonymous, checkpoint }
-import ./account { joined, mailed_code, signed_in }
 import ./main { play }
 import ./people
 import ./reset
 import ./roles { Role }
-
-// Returns someone whom the manager has invited, and their account's id.
-pub fn invited(name: Str, role: Role = :newcomer, carrier_id: Text? = none) -> (TestClient, Text) {
-  (manager, since) = (signed_in("manager"), checkpoint())
-  manager.send(Server.people.invite(name, "{name}@example.com", Position { role, carrier_id }))
-  anonymous().send(Server.reset.set_password(mailed_code(name, since), "a-password"))
-  (signed_in(name), id_of(manager, name))
-}
-
-pub fn moving(id: Str, from: Role, to: Role) -> calls.ExportCall<List<Text>> {
-  Server.people.set_position(id, Seen.of(Position { role: from }), Position { role: to })
-}
-
-pub fn id_of(staff: TestClient, name: Str) -> Text {
-  everyone = staff.send(Server.people.list())
-  copy (everyone.first_where(it => it.email == "{name}@example.com") else panic("not listed")).id
-}
+import ./scene_people { id_of, invite, invited, joined, mailed_code, moving, signed_in }
 
 test "a manager invites someone as another, demotes them, and disables them"
     with scenarios, test_tabs {
@@ -134,18 +117,11 @@ test "a change of role asks what to keep if another manager has changed it meanw
   })
 }
 
-// Invites Cora to work for a carrier, and returns her account's id and the code in her link.
-fn invite_cora(manager: TestClient, carrier_id: Str) -> (Text, Text) {
-  (position, since) = (Position { role: :carrier, carrier_id }, checkpoint())
-  manager.send(Server.people.invite("Cora", "cora@example.com", position))
-  (id_of(manager, "cora"), mailed_code("cora", since))
-}
-
 test "a withdrawn invitation's link is dead, and its address starts again as a newcomer"
     with scenarios, test_tabs {
   play(() => {
     manager = signed_in("manager")
-    (_, code) = invite_cora(manager, manager.send(Server.carriers.add("Norte")))
+    code = invite(manager, "cora", :carrier, manager.send(Server.carriers.add("Norte")))
     office = manager.open_tab("/people")
     office.click("Manage cora@example.com")
     office.click("Withdraw the invitation")
@@ -161,8 +137,8 @@ test "only a manager withdraws an invitation, and not once it's accepted" with s
   play(() => {
     manager = signed_in("manager")
     norte = manager.send(Server.carriers.add("Norte"))
-    (id, code) = invite_cora(manager, norte)
-    withdrawing = Server.people.withdraw(id)
+    code = invite(manager, "Cora", :carrier, norte)
+    withdrawing = Server.people.withdraw(id_of(manager, "cora"))
     for other in [invited("gus", :guard).0, invited("cy", :carrier, norte).0, joined("ann")] {
       expect other.send(withdrawing) fails e and e.kind is :forbidden
     }
@@ -177,7 +153,8 @@ test "only a manager withdraws an invitation, and not once it's accepted" with s
 test "an invitation that's accepted as it's withdrawn is one or the other" with scenarios {
   play(() => {
     manager = signed_in("manager")
-    (id, code) = invite_cora(manager, manager.send(Server.carriers.add("Norte")))
+    code = invite(manager, "cora", :carrier, manager.send(Server.carriers.add("Norte")))
+    id = id_of(manager, "cora")
     simulate(only: [], () => {
       replies = tasks.map_index(2, i => match i {
         0 => anonymous().post_call(Server.reset.set_password(code, "a-password"))

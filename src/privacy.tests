@@ -4,12 +4,12 @@ import server/access_test { Customer }
 import server/request_search
 import server/scenarios { TestClient, anonymous }
 import server/two_worlds
-import ./account { joined, signed_in }
 import ./main { play }
 import ./ownership { OwnedStay }
-import ./people { invited, Position }
+import ./people { Position }
 import ./rounds { Sheet }
 import ./scene { Crew, Yard, february, handing_in, month, usual_yard }
+import ./scene_people { invited, joined, signed_in }
 import ./spans { Span }
 import ./suspects { Suspect }
 import ./timeline
@@ -20,6 +20,7 @@ import ./billing
 import ./carriers
 import ./reviews
 import ./to_do
+import ./account
 
 // A month only closes once, and not while these users' lists are waiting, so that has its own test.
 const exceptions: List<access_test.Exception> = [

@@ -3,9 +3,9 @@ import tasks
 import test_tabs { css }
 import server/scenarios { kill, start, wait }
 import ./main { play }
-import ./people { invited, moving }
 import ./rounds { Sheet }
 import ./scene { Crew, february, handing_in }
+import ./scene_people { invited, moving }
 
 with scenarios
 

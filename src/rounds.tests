@@ -1,8 +1,8 @@
 import test_tabs { css }
 import server/scenarios { wait }
 import ./main { play }
-import ./people { invited }
 import ./scene { Crew, february, handing_in }
+import ./scene_people { invited }
 
 with scenarios
 

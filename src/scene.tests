@@ -1,12 +1,10 @@
-// What the tests share.
+// The yard that the tests share. scene_people.tests has its accounts and their mail.
 import calls { Edit, ExportCall, Seen }
 import test_tabs { BrowserTab, css }
 import time { Date, YearMonth }
 import server/scenarios { TestClient, wait }
-import ./account { signed_in }
 import ./ledger { Ledger }
 import ./ownership { OwnedStay }
-import ./people { invited }
 import ./reviews { ReturnWarning, Review }
 import ./rounds { Sheet }
 import ./spans { Span }
@@ -15,6 +13,7 @@ import ./trailers { Proposal, Trailer }
 import ./billing { Overview, Statement }
 import ./carriers
 import ./closing
+import ./scene_people { invited, signed_in }
 import ./setup
 
 // A night in the month that ends as each scene begins. Day 0 is January 31, and day 29 is March 1.

@@ -1,11 +1,11 @@
 // A yard that was saved when a number had one carrier for all time.
 import server/scenarios { kill, start, wait }
-import ./account { signed_in }
 import ./main { play_on }
 import ./billing
 import ./carriers
 import ./reviews
 import ./scene { Crew, february }
+import ./scene_people { signed_in }
 
 // That release left these files after a scene. 53012 is Norte's, and is on the lists for February
 // 1, 2, 3, 20 and 21. The list for February 4 is empty, and a night costs MX$350.

@@ -4,31 +4,16 @@ import test_tabs { css, open_tab }
 import server/scenarios {
   Checkpoint, PeerResponse, anonymous, checkpoint, kill, set_peer, start, wait,
 }
-import ./account { mailed_code, sign_in_by_form, signed_in }
 import ./carriers
 import ./main { play, play_on }
-import ./people { invited, Position }
+import ./people { Position }
 import ./reset
 import ./reviews
 import ./rounds { Sheet }
 import ./scene { Crew, Yard, february, usual_yard }
+import ./scene_people { Letter, invite, invited, mail_since, sign_in_by_form, signed_in }
 
 with scenarios
-
-pub data Letter { to: Text, subject: Text, lines: List<Text> }
-
-// Returns the mail, by who it's to. A try can first wait ten minutes for a stalled relay, and the
-// next can come ten minutes after that.
-pub fn mail_since(since: Checkpoint) -> List<Letter> {
-  wait(25m)
-  letters = since.outgoing_calls("MAIL").map(call => Letter {
-    to: call.header("to").replace("@example.com", ""),
-    subject: call.header("subject"),
-    lines: call.body.lines().map(line => Text(line)),
-  })
-
-  letters.sorted_by(letter => copy letter.to)
-}
 
 // The usual yard, where Nora works for Norte too. Returns her account's id as well.
 fn yard_with_nora() -> (Yard, Text) {
@@ -92,11 +77,9 @@ test "closing mails a statement to each of its carrier's people, with a link tha
 test "nobody who's disabled or hasn't accepted is mailed, even if that changes just afterwards" {
   play(() => {
     (yard, nora_id) = yard_with_nora()
-    (manager, before) = (copy yard.crew.manager, checkpoint())
+    manager = copy yard.crew.manager
     _ = manager.send(Server.people.set_disabled(nora_id, true))
-    position = Position { role: :carrier, carrier_id: yard.norte.id }
-    manager.send(Server.people.invite("Cora", "cora@example.com", position))
-    code = mailed_code("cora", before)
+    code = invite(manager, "cora", :carrier, yard.norte.id)
 
     since = checkpoint()
     yard.crew.close(2)

@@ -1,8 +1,8 @@
 import test_tabs { css }
 import server/scenarios
-import ./account { signed_in }
 import ./main { play }
 import ./scene { Crew, february }
+import ./scene_people { signed_in }
 import ./suspects { Suspect }
 import ./typos
 

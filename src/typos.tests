@@ -2,8 +2,8 @@ import tasks
 import test_tabs { css }
 import server/scenarios { kill, start, wait }
 import ./main { play }
-import ./people { invited }
 import ./scene { Crew, february }
+import ./scene_people { invited }
 import ./rounds
 
 with scenarios
