@@ -3,7 +3,7 @@ import calls
 import tasks
 import test_tabs
 import server/scenarios { TestClient, anonymous, checkpoint, kill, start, wait }
-import ./main { play, play_on }
+import ./main { play, play_upgraded }
 import ./people { Position }
 import ./reset
 import ./roles { Role }
@@ -105,13 +105,11 @@ test "one that's accepted as its sender is removed is either accepted or withdra
 }
 
 // The release before this rule left these files, after Mia, a manager, had invited a and b.
-const first_log: [u8] = embed "invited_yard/state.0"
-const second_log: [u8] = embed "invited_yard/state.1"
+const invited_yard = embed "invited_yard/"
 const old_link_for_a = "7d75c01ed0281f488b07fa14cb1a61an"
 
 test "an earlier release's invitation is left alone, unless it has been sent again" {
-  play_on([("data/state.0", first_log), ("data/state.1", second_log)], () => {
-    wait(48h)  // Scenes use the same idempotency keys, so that one's have to expire.
+  play_upgraded(invited_yard, _ => {
     (first, b) = (signed_in("manager"), invite(signed_in("mia"), "b", :guard))
     expect first.send(Server.people.set_disabled(id_of(first, "mia"), true)) == ["b@example.com"]
     expect link_works(old_link_for_a) and not link_works(b)

@@ -52,6 +52,13 @@ pub fn Crew.new() -> Crew {
   Crew { manager: signed_in("manager"), gus, gus_id }
 }
 
+// The crew of a saved yard, in which Gus has handed in a list.
+pub fn Crew.rejoined() -> Crew {
+  manager = signed_in("manager")
+  gus_id = manager.send(Server.reviews.all())[0].guard_id
+  Crew { manager, gus: signed_in("gus"), gus_id }
+}
+
 pub fn Crew.hand_in(self, day: Int, numbers: Str) { _ = @gus.send(handing_in(day, numbers)) }
 
 pub fn Crew.review(self, day: Int) -> Review {

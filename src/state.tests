@@ -1,32 +1,20 @@
 // A yard that was saved when a number had one carrier for all time.
-import server/scenarios { kill, start, wait }
-import ./main { play_on }
+import server/scenarios { kill, start }
+import ./main { play_upgraded }
 import ./billing
 import ./carriers
-import ./reviews
 import ./scene { Crew, february }
 import ./scene_people { signed_in }
 
 // That release left these files after a scene. 53012 is Norte's, and is on the lists for February
 // 1, 2, 3, 20 and 21. The list for February 4 is empty, and a night costs MX$350.
-const first_log: [u8] = embed "old_yard/state.0"
-const second_log: [u8] = embed "old_yard/state.1"
-const log_end: [u8] = embed "old_yard/state.end"
+const old_yard = embed "old_yard/"
 
+// The scene is given Norte's id.
 fn play_on_the_old_yard(scene: fn(Crew, Text)) {
-  files: [(Str, [u8])] = [
-    ("data/state.0", first_log),
-    ("data/state.1", second_log),
-    ("data/state.end", log_end),
-  ]
-  play_on(files, () => {
-    wait(48h)  // Scenes use the same idempotency keys, so that one's have to expire.
-    manager = signed_in("manager")
-    gus_id = manager.send(Server.reviews.all())[0].guard_id
-    scene(
-      Crew { gus: signed_in("gus"), gus_id, manager },
-      manager.send(Server.carriers.list())[0].id,
-    )
+  play_upgraded(old_yard, _ => {
+    crew = Crew.rejoined()
+    scene(crew, crew.manager.send(Server.carriers.list())[0].id)
   })
 }
 

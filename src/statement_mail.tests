@@ -5,10 +5,9 @@ import server/scenarios {
   Checkpoint, PeerResponse, anonymous, checkpoint, kill, set_peer, start, wait,
 }
 import ./carriers
-import ./main { play, play_on }
+import ./main { play, play_upgraded }
 import ./people { Position }
 import ./reset
-import ./reviews
 import ./rounds { Sheet }
 import ./scene { Crew, Yard, february, usual_yard }
 import ./scene_people { Letter, invite, invited, mail_since, sign_in_by_form, signed_in }
@@ -303,26 +302,16 @@ test "whatever fails, the statement is mailed just if the month was closed" {
 // ## A yard from before statements were mailed
 
 // That release left these files after the usual yard had closed February.
-const first_log: [u8] = embed "closed_yard/state.0"
-const second_log: [u8] = embed "closed_yard/state.1"
-const log_end: [u8] = embed "closed_yard/state.end"
+const closed_yard = embed "closed_yard/"
 
 test "a month that an earlier release closed isn't mailed, and the next one is" {
-  files: [(Str, [u8])] = [
-    ("data/state.0", first_log),
-    ("data/state.1", second_log),
-    ("data/state.end", log_end),
-  ]
-  play_on(files, () => {
-    since = checkpoint()
-    wait(24h * 32)
-    manager = signed_in("manager")
-    gus_id = manager.send(Server.reviews.all())[0].guard_id
-    crew = Crew { gus: signed_in("gus"), gus_id, manager }
+  play_upgraded(closed_yard, started => {
+    wait(24h * 30)
+    crew = Crew.rejoined()
     expect crew.overview(2).period.closed_on is not none
     crew.walk(60, [""])
     crew.close(3)
-    expect mail_since(since).map(letter => copy letter.subject)
+    expect mail_since(started).map(letter => copy letter.subject)
       == ["Statement for March 2027: Norte"]
   })
 }
