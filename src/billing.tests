@@ -11,14 +11,14 @@ with scenarios
 // crew, and someone who works for Norte.
 fn turn_of_the_month() -> (Crew, TestClient) {
   crew = Crew()
-  ((norte, norte_id), (_, bravo_id)) = (crew.add_carrier("Norte"), crew.add_carrier("Bravo"))
+  (norte, bravo) = (crew.add_carrier("Norte"), crew.add_carrier("Bravo"))
   crew.manager.send(Server.setup.set_opening_price(100))
   crew.manager.send(Server.setup.change_price(PriceChange { from: february(3), price: 200.50 }))
   crew.manager.send(Server.setup.change_price(PriceChange { from: february(1), price: 150 }))
   crew.walk(-1, ["N1, B1", "?", "?", "N1, N2, B1", "N2, X9", "N1, N2"])
-  crew.assign(["N1", "N2"], norte_id)
-  crew.assign(["B1"], bravo_id)
-  (crew, norte)
+  crew.assign(["N1", "N2"], norte.id)
+  crew.assign(["B1"], bravo.id)
+  (crew, norte.client)
 }
 
 test "a statement splits stays at the month's end, and prices each night" with test_tabs {

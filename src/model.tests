@@ -13,7 +13,7 @@ import ./paper_yard {
 }
 import ./reviews { ListVersion, MovedNights, Review }
 import ./rounds { Sheet }
-import ./scene { Crew, february }
+import ./scene { Crew, Payer, february }
 import ./scene_people { Letter, id_of, invited, mail_since }
 import ./setup
 import ./spans { Span }
@@ -49,7 +49,7 @@ type Steps = List<Step> where it.size <= 12
 data Both {
   manager: TestClient,
   guards: List<(TestClient, Text)>,
-  carriers: List<(TestClient, Text)>,
+  carriers: List<Payer>,
   paper: PaperYard,
 }
 
@@ -62,7 +62,7 @@ fn expect_reply<T: Owned>(client: TestClient, call: ExportCall<T>, is_allowed: B
   expect if is_allowed { status == 200 } else { status is 400 | 404 }
 }
 
-fn Both.id_of(self, carrier: Carrier?) -> Text? { @carriers[Int(try carrier)].1 }
+fn Both.id_of(self, carrier: Carrier?) -> Text? { @carriers[Int(try carrier)].id }
 
 fn Both.sheet(self, day: Day, guard: Guard) -> Sheet {
   @guards[Int(guard)].0.send(Server.rounds.one(february(day))).sheet
@@ -249,7 +249,7 @@ fn Both.compare_bills(self, nights: [Day]) {
     expect (balance?.charges.inferred_amount else 0) == @amount(own.filter(it => it.is_inferred))
     expect (balance?.adjusted else 0) == @amount(adjustments)
     if carrier is some(known) {
-      (client, id) = @carriers[Int(known)]
+      Payer { client, id } = @carriers[Int(known)]
       statement = client.send(Server.billing.statement(id, month))
       expect statement.total == balance?.charges and statement.due == balance?.due
       expect statement.due == @amount(own + adjustments)
@@ -316,7 +316,9 @@ fn Both.compare(self) {
   @compare_bills(january_days)
   @compare_bills(february_days)
   @compare_stays(@manager, every_payer)
-  for carrier in Carrier.all { @compare_stays(@carriers[Int(carrier)].0, [some(carrier)]) }
+  for carrier in Carrier.all {
+    @compare_stays(@carriers[Int(carrier)].client, [some(carrier)])
+  }
 
   asked = @manager.send(Server.typos.questions()).map(question => question.suspect)
   expect asked == @paper.questions().map(typo => suspect_of(typo))

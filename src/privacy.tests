@@ -8,7 +8,7 @@ import ./main { play }
 import ./ownership { OwnedStay }
 import ./people { Position }
 import ./rounds { Sheet }
-import ./scene { Crew, Yard, february, handing_in, month, usual_yard }
+import ./scene { Crew, Payer, Yard, february, handing_in, month, usual_yard }
 import ./scene_people { invited, joined, signed_in }
 import ./spans { Span }
 import ./suspects { Suspect }
@@ -66,7 +66,7 @@ fn play_in_may(scene: fn()) {
 fn set_up_closing(name: Str) -> Customer {
   ((gus, gus_id), manager) = (invited("guard-{name}", :guard), signed_in("manager"))
   crew = Crew { manager, gus, gus_id }
-  (carrier, newcomer) = (crew.add_carrier(name).0, joined("new-{name}"))
+  (carrier, newcomer) = (crew.add_carrier(name).client, joined("new-{name}"))
   ready = crew.manager.send(Server.to_do.counts()).ready_month else panic("a month is ready")
   crew.close(ready.month)
   Customer {
@@ -93,7 +93,7 @@ const for_carriers = "/_calls/billing/statement /_calls/carriers/list /_calls/ti
 fn set_up_users(name: Str) -> Customer {
   ((guard, guard_id), manager) = (invited("guard-{name}", :guard), signed_in("manager"))
   crew = Crew { manager, gus: guard, gus_id: guard_id }
-  (carrier, carrier_id) = crew.add_carrier(name)
+  Payer { client: carrier, id: carrier_id } = crew.add_carrier(name)
   (newcomer, signed_out) = (joined("new-{name}"), joined("old-{name}"))
   expect signed_out.post("/_calls/sign_out", "").status() == 204
   (leaver, leaver_id) = invited("left-{name}", :manager)
@@ -158,13 +158,13 @@ test "a guard can't tell the address of the manager who accepted their list" wit
   set_time_limit(5m)
   two_worlds.run(play, worlds => {
     (crew, (mia, _), (max, _)) = (Crew(), invited("mia", :manager), invited("max", :manager))
-    (norte, _) = crew.add_carrier("Norte")
+    norte = crew.add_carrier("Norte")
     _ = max.send(Server.account.rename(Edit.of("max", "mia")))
     crew.hand_in(28, "AA")
     accepting = Server.reviews.accept(Seen.of(crew.review(28).version))
     _ = worlds.secretly_either(
       owner: crew.manager,
-      outsiders: [copy crew.gus, norte],
+      outsiders: [copy crew.gus, norte.client],
       () => mia.post_call(accepting),
       () => max.post_call(accepting),
     )
@@ -178,65 +178,55 @@ test "neither a carrier nor another guard can tell when Bravo's trailer was ther
   set_time_limit(5m)
   two_worlds.run(play, worlds => {
     (crew, (lupe, _)) = (Crew(), invited("lupe", :guard))
-    ((norte, norte_id), (_, bravo_id)) = (crew.add_carrier("Norte"), crew.add_carrier("Bravo"))
+    (norte, bravo) = (crew.add_carrier("Norte"), crew.add_carrier("Bravo"))
     crew.walk(24, ["TX4827", "TX4821", "?", "TX4821"])
-    crew.assign(["TX4821"], norte_id)
-    crew.assign(["TX4827"], bravo_id)
+    crew.assign(["TX4821"], norte.id)
+    crew.assign(["TX4827"], bravo.id)
     _ = worlds.secretly_either(
       owner: crew.manager,
-      outsiders: [copy norte, lupe, anonymous()],
+      outsiders: [copy norte.client, lupe, anonymous()],
       () => crew.gus.post_call(handing_in(26, "TX4827, 53012")),
       () => crew.gus.post_call(handing_in(26, "53012")),
     )
     crew.accept(26)
-    _ = norte.send(Server.timeline.of_trailer("TX4821"))
-    _ = norte.send(Server.billing.statement(norte_id, none))
+    _ = norte.client.send(Server.timeline.of_trailer("TX4821"))
+    _ = norte.client.send(Server.billing.statement(norte.id, none))
   })
 }
 
-// Three carriers, whose numbers are each one slip from the others'.
-data Rivals { crew: Crew, norte: Rival, bravo: Rival, sur: Rival }
-data Rival { client: TestClient, id: Text }
-
+// Three carriers' numbers, each of which is one slip from the others.
 const nortes = "TX4821"
 const bravos = "TX4827"
 const surs = "TX4822"
 
-// Each of their trailers was first seen on February 20.
-fn Rivals.new() -> Rivals {
-  crew = Crew()
-  crew.walk(20, ["{nortes}, {bravos}, {surs}"])
-  Rivals {
-    norte: rival(crew, "Norte", nortes),
-    bravo: rival(crew, "Bravo", bravos),
-    sur: rival(crew, "Sur", surs),
-    crew,
-  }
-}
-
-fn rival(crew: Crew, name: Str, number: Str) -> Rival {
-  (client, id) = crew.add_carrier(name)
-  crew.assign([number], id)
-  Rival { client, id }
+// Each of those trailers was first seen on February 20. Returns Sur as well.
+fn yard_of_rivals() -> (Yard, Payer) {
+  yard = Yard.in_february()
+  sur = yard.crew.add_carrier("Sur")
+  yard.crew.walk(20, ["{nortes}, {bravos}, {surs}"])
+  yard.crew.assign([nortes], yard.norte.id)
+  yard.crew.assign([bravos], yard.bravo.id)
+  yard.crew.assign([surs], sur.id)
+  (yard, sur)
 }
 
 // Asks for all of a carrier's screens, and tries what only a manager may, in case a refusal tells.
 // The worlds are then compared at this point too, and not only at the scene's end.
-fn Rivals.look(self, viewer: Rival) {
+fn look(yard: Yard, viewer: Payer) {
   _ = viewer.client.send(Server.yard.chart(none))
   _ = viewer.client.send(Server.trailers.list())
   _ = viewer.client.send(Server.carriers.list())
-  _ = viewer.client.post_call(Server.reviews.one(february(22), @crew.gus_id))
-  _ = viewer.client.post_call(Server.reviews.return_warning(february(22), @crew.gus_id))
+  _ = viewer.client.post_call(Server.reviews.one(february(22), yard.crew.gus_id))
+  _ = viewer.client.post_call(Server.reviews.return_warning(february(22), yard.crew.gus_id))
   for number in [nortes, bravos, surs] {
     _ = viewer.client.post_call(Server.timeline.of_trailer(number))
-    _ = viewer.client.post_call(moving_trailer(number, @bravo.id, viewer.id))
+    _ = viewer.client.post_call(moving_trailer(number, yard.bravo.id, viewer.id))
     suspect = Suspect { night: february(22), missing: nortes, written: number }
     _ = viewer.client.post_call(Server.typos.decide(suspect, :merged))
   }
 
-  for id in [copy @norte.id, copy @bravo.id, copy @sur.id] {
-    _ = viewer.client.post_call(Server.billing.statement(id, none))
+  for carrier in yard.crew.manager.send(Server.carriers.list()) {
+    _ = viewer.client.post_call(Server.billing.statement(carrier.id, none))
   }
 }
 
@@ -254,8 +244,8 @@ test "a carrier can't tell whose number was merged into theirs, even once that's
     with scenarios {
   set_time_limit(5m)
   two_worlds.run(play, worlds => {
-    rivals = Rivals()
-    Rivals { crew, norte, .. } = rivals
+    (yard, _) = yard_of_rivals()
+    Yard { crew, norte, .. } = yard
     crew.walk(21, [nortes, "?", nortes])
     _ = worlds.secretly_either(
       owner: crew.manager,
@@ -264,14 +254,14 @@ test "a carrier can't tell whose number was merged into theirs, even once that's
       () => crew.gus.post_call(handing_in(22, surs)),
     )
     crew.accept(22)
-    rivals.look(norte)
+    look(yard, norte)
 
     suspect = crew.manager.send(Server.typos.questions())[0].suspect
     crew.manager.send(Server.typos.decide(suspect, :merged))
     expect norte.client.send(Server.billing.statement(norte.id, none)).total.tally.witnessed == 4
-    rivals.look(norte)
+    look(yard, norte)
     undo_the_decision(crew)
-    rivals.look(norte)
+    look(yard, norte)
     crew.manager.send(Server.typos.decide(suspect, :merged))
     crew.send_back(22)
   })
@@ -281,8 +271,8 @@ test "neither a carrier nor the guard can tell whose trailer a sighting was merg
     with scenarios {
   set_time_limit(5m)
   two_worlds.run(play, worlds => {
-    rivals = Rivals()
-    Rivals { crew, bravo, .. } = rivals
+    (yard, _) = yard_of_rivals()
+    Yard { crew, bravo, .. } = yard
     crew.walk(21, ["{nortes}, {surs}", bravos, "{nortes}, {surs}"])
     suspect = Suspect { night: february(22), missing: nortes, written: bravos }
     _ = worlds.secretly_either(
@@ -294,7 +284,7 @@ test "neither a carrier nor the guard can tell whose trailer a sighting was merg
       ),
     )
     expect bravo.client.send(Server.billing.statement(bravo.id, none)).total.tally.witnessed == 1
-    rivals.look(bravo)
+    look(yard, bravo)
   })
 }
 
@@ -302,8 +292,8 @@ test "a carrier can't tell what's on a list that's waiting or returned, even the
     with scenarios {
   set_time_limit(5m)
   two_worlds.run(play, worlds => {
-    rivals = Rivals()
-    Rivals { crew, norte, .. } = rivals
+    (yard, _) = yard_of_rivals()
+    Yard { crew, norte, .. } = yard
     crew.walk(23, [nortes])
     _ = worlds.secretly_either(
       owner: crew.manager,
@@ -311,10 +301,10 @@ test "a carrier can't tell what's on a list that's waiting or returned, even the
       () => crew.gus.post_call(handing_in(22, "{nortes}, 53012")),
       () => crew.gus.post_call(handing_in(22, bravos)),
     )
-    rivals.look(norte)
+    look(yard, norte)
     crew.accept(22)
     crew.send_back(22)
-    rivals.look(norte)
+    look(yard, norte)
   })
 }
 
@@ -322,8 +312,8 @@ test "a carrier can't tell that their trailer's number came back, whoever's it t
     with scenarios {
   set_time_limit(5m)
   two_worlds.run(play, worlds => {
-    rivals = Rivals()
-    Rivals { crew, norte, bravo, .. } = rivals
+    (yard, _) = yard_of_rivals()
+    Yard { crew, norte, bravo } = yard
     crew.walk(21, [bravos])
     _ = worlds.secretly_either(
       owner: crew.manager,
@@ -332,18 +322,18 @@ test "a carrier can't tell that their trailer's number came back, whoever's it t
       () => crew.gus.post_call(handing_in(22, "53012")),
     )
     crew.accept(22)
-    rivals.look(norte)
+    look(yard, norte)
     newest = crew.stays_of([nortes, "53012"]).filter(stay => stay.carrier_id is none)
     crew.manager.send(Server.trailers.assign(Seen.of(newest), bravo.id))
-    rivals.look(norte)
+    look(yard, norte)
   })
 }
 
 test "a carrier can't tell who has a trailer that was taken from them" with scenarios {
   set_time_limit(5m)
   two_worlds.run(play, worlds => {
-    rivals = Rivals()
-    Rivals { crew, norte, bravo, sur } = rivals
+    (yard, sur) = yard_of_rivals()
+    Yard { crew, norte, bravo } = yard
     _ = worlds.secretly_either(
       owner: crew.manager,
       outsiders: [copy norte.client, copy sur.client],
@@ -352,8 +342,8 @@ test "a carrier can't tell who has a trailer that was taken from them" with scen
     )
     crew.walk(22, ["{nortes}, {surs}"])
     expect norte.client.send(Server.trailers.list()).is_empty()
-    rivals.look(norte)
-    rivals.look(sur)
+    look(yard, norte)
+    look(yard, sur)
   })
 }
 

@@ -60,7 +60,7 @@ test "a night's list can't be handed in before 6 pm" {
 test "nobody but a guard can hand in a list" {
   play(() => {
     crew = Crew()
-    for person in [invited("ann").0, crew.add_carrier("Norte").0, crew.manager] {
+    for person in [invited("ann").0, crew.add_carrier("Norte").client, crew.manager] {
       expect person.send(handing_in(28, "TX4821")) fails e and e.kind is :forbidden
     }
   })

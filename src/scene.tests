@@ -98,12 +98,6 @@ pub fn Crew.walk_again(self, day: Int, numbers: Str) {
   @accept(day)
 }
 
-// Adds a carrier, and returns someone who works for it, and its id.
-pub fn Crew.add_carrier(self, name: Str) -> (TestClient, Text) {
-  id = @manager.send(Server.carriers.add(name))
-  (invited(name.lower_ascii(), :carrier, id).0, id)
-}
-
 pub fn stay_of(trailer: Trailer) -> OwnedStay {
   span = Span { number: trailer.number, first: trailer.first_seen, last: trailer.last_seen }
   OwnedStay { span, carrier_id: trailer.carrier_id }
@@ -154,6 +148,11 @@ pub fn Crew.close(self, number: Int) { @manager.send(@closing(number)) }
 // Someone who works for a carrier, and its id.
 pub data Payer { client: TestClient, id: Text }
 
+pub fn Crew.add_carrier(self, name: Str) -> Payer {
+  id = @manager.send(Server.carriers.add(name))
+  Payer { client: invited(name.lower_ascii(), :carrier, id).0, id }
+}
+
 pub fn Payer.statement(self, number: Int) -> Statement {
   @client.send(Server.billing.statement(@id, month(number)))
 }
@@ -165,17 +164,17 @@ pub fn Crew.give_every_stay(self, payer: Payer) {
 
 pub data Yard { crew: Crew, norte: Payer, bravo: Payer }
 
-// A night costs MX$350, there are no lists yet, and it's the evening of March 1.
-pub fn Yard.new() -> Yard {
-  wait(16h)
+// A night costs MX$350, there are no lists yet, and it's still the night of February 28.
+pub fn Yard.in_february() -> Yard {
   crew = Crew()
   crew.manager.send(Server.setup.set_opening_price(350))
-  ((norte, norte_id), (bravo, bravo_id)) = (crew.add_carrier("Norte"), crew.add_carrier("Bravo"))
-  Yard {
-    crew,
-    norte: Payer { client: norte, id: norte_id },
-    bravo: Payer { client: bravo, id: bravo_id },
-  }
+  Yard { norte: crew.add_carrier("Norte"), bravo: crew.add_carrier("Bravo"), crew }
+}
+
+// The same, on the evening of March 1.
+pub fn Yard.new() -> Yard {
+  wait(16h)
+  Yard.in_february()
 }
 
 // 53012 is on February 25, February 28 and March 1, and that stay is Norte's.

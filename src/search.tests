@@ -17,12 +17,12 @@ fn found(tab: BrowserTab, search: Str) -> List<Text> {
 test "a search finds a number as the guard wrote it, and a carrier by its name" with test_tabs {
   play(() => {
     crew = Crew()
-    (norte, norte_id) = crew.add_carrier("Norte")
+    norte = crew.add_carrier("Norte")
     crew.walk(28, ["tx-4821, 53012"])
-    crew.assign(["TX4821"], norte_id)
-    crew.assign(["53012"], crew.add_carrier("Trans-Mex").1)
+    crew.assign(["TX4821"], norte.id)
+    crew.assign(["53012"], crew.add_carrier("Trans-Mex").id)
     screen = each("/trailers", "/yard")
-    (office, tab) = (crew.manager.open_tab(screen), norte.open_tab(screen))
+    (office, tab) = (crew.manager.open_tab(screen), norte.client.open_tab(screen))
     for search in ["tx-4821", "TX 4821", "t.x.4821", "tx-48"] {
       expect found(office, search) == ["TX4821"] and found(tab, search) == ["TX4821"]
     }
@@ -58,13 +58,13 @@ test "a name or a date is still found just as it's written, with or without a nu
 test "a stay that a search has found can be assigned" with test_tabs {
   play(() => {
     crew = Crew()
-    (_, norte_id) = crew.add_carrier("Norte")
+    norte = crew.add_carrier("Norte")
     crew.walk(28, ["53012, TX4821"])
     tab = crew.manager.open_tab("/trailers")
     tab.type("Search", "tx-4821")
     tab.click("Select TX4821")
     tab.click("Assign 1 stay…")
-    tab.type("Belongs to", norte_id)
+    tab.type("Belongs to", norte.id)
     tab.click("Assign")
     expect found(tab, "norte") == ["TX4821"]
   })

@@ -11,13 +11,13 @@ with scenarios
 test "a carrier reads why each night is billed, but not the number that was merged" with test_tabs {
   play(() => {
     crew = Crew()
-    (norte, norte_id) = crew.add_carrier("Norte")
+    norte = crew.add_carrier("Norte")
     crew.walk(1, ["TX4821", "TX4821", "?", "?", "TX4827", "TX4821", "?", "", "TX4821"])
-    crew.assign(["TX4821"], norte_id)
+    crew.assign(["TX4821"], norte.id)
     suspect = Suspect { night: february(5), missing: "TX4821", written: "TX4827" }
     crew.manager.send(Server.typos.decide(suspect, :merged))
 
-    tab = norte.open_tab("/trailers/TX4821")
+    tab = norte.client.open_tab("/trailers/TX4821")
     expect tab.texts(css(".stats dd")) == ["2", "5", "2"]
     expect tab.texts(css(".stay h2")) == ["Feb 9, 2027", "Feb 1 – Feb 6, 2027"]
     expect tab.texts(css(".stay .end")) == ["1 night", "6 nights"]
@@ -30,7 +30,7 @@ test "a carrier reads why each night is billed, but not the number that was merg
     endings = tab.texts(css(".ending"))
     expect endings[0].contains("on the latest walk") and endings[1].contains("on Mon, Feb 8")
     expect not tab.is_visible("Assign…")
-    expect not norte.post_call(Server.timeline.of_trailer("TX4821")).contains("TX4827")
+    expect not norte.client.post_call(Server.timeline.of_trailer("TX4821")).contains("TX4827")
   })
 }
 
@@ -50,11 +50,11 @@ test "a stay of over a year doesn't read as one of six nights" with test_tabs {
 test "someone else's trailer looks like one that was never seen" {
   play(() => {
     crew = Crew()
-    ((norte, _), (_, bravo_id)) = (crew.add_carrier("Norte"), crew.add_carrier("Bravo"))
+    (norte, bravo) = (crew.add_carrier("Norte"), crew.add_carrier("Bravo"))
     crew.walk(1, ["AA, BB"])
-    crew.assign(["AA"], bravo_id)
+    crew.assign(["AA"], bravo.id)
     for number in ["AA", "BB", "CC"] {
-      expect norte.send(Server.timeline.of_trailer(number)) fails e and e.kind is :not_found
+      expect norte.client.send(Server.timeline.of_trailer(number)) fails e and e.kind is :not_found
     }
   })
 }

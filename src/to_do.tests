@@ -7,7 +7,7 @@ test "the manager is reminded of what's waiting, as it changes" with scenarios, 
   play(() => {
     crew = Crew()
     crew.walk(1, ["AA11, BB, CC", "AA17", "AA11"])
-    crew.assign(["AA11"], crew.add_carrier("Norte").1)
+    crew.assign(["AA11"], crew.add_carrier("Norte").id)
     for day in 4..=6 { crew.hand_in(day, "AA11, ZZ") }
     tab = crew.manager.open_tab("/")
     crew.send_back(6)

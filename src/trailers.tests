@@ -14,12 +14,12 @@ fn numbers_shown_to(person: TestClient) -> List<Text> {
 test "a carrier sees just their own trailers, and a guard sees none" {
   play(() => {
     crew = Crew()
-    ((norte, norte_id), (bravo, bravo_id)) = (crew.add_carrier("Norte"), crew.add_carrier("Bravo"))
+    (norte, bravo) = (crew.add_carrier("Norte"), crew.add_carrier("Bravo"))
     crew.walk(1, ["AA, BB, CC"])
-    crew.assign(["AA"], norte_id)
-    crew.assign(["BB"], bravo_id)
+    crew.assign(["AA"], norte.id)
+    crew.assign(["BB"], bravo.id)
     expect numbers_shown_to(crew.manager) == ["AA", "BB", "CC"]
-    expect numbers_shown_to(norte) == ["AA"] and numbers_shown_to(bravo) == ["BB"]
+    expect numbers_shown_to(norte.client) == ["AA"] and numbers_shown_to(bravo.client) == ["BB"]
     expect numbers_shown_to(crew.gus) fails e and e.kind is :forbidden
   })
 }
@@ -27,12 +27,12 @@ test "a carrier sees just their own trailers, and a guard sees none" {
 test "a trailer is only assigned by a manager, to a real carrier, from a current screen" {
   play(() => {
     crew = Crew()
-    ((norte, norte_id), (_, bravo_id)) = (crew.add_carrier("Norte"), crew.add_carrier("Bravo"))
+    (norte, bravo) = (crew.add_carrier("Norte"), crew.add_carrier("Bravo"))
     crew.walk(1, ["AA"])
-    taking = Server.trailers.assign(Seen.of(crew.stays_of(["AA"])), norte_id)
-    expect norte.send(taking) fails e and e.kind is :forbidden
+    taking = Server.trailers.assign(Seen.of(crew.stays_of(["AA"])), norte.id)
+    expect norte.client.send(taking) fails e and e.kind is :forbidden
     expect crew.assign(["AA"], "nobody") fails e and e.message == "There's no such carrier."
-    crew.assign(["AA"], bravo_id)
+    crew.assign(["AA"], bravo.id)
     expect crew.manager.send(taking) fails e and e.message == pick_again
   })
 }
@@ -40,25 +40,25 @@ test "a trailer is only assigned by a manager, to a real carrier, from a current
 test "a later stay doesn't get the carrier of one whose only sighting was returned" {
   play(() => {
     crew = Crew()
-    (norte, norte_id) = crew.add_carrier("Norte")
+    norte = crew.add_carrier("Norte")
     crew.walk(1, ["AA", "AA, BB"])
-    crew.assign(["AA", "BB"], norte_id)
+    crew.assign(["AA", "BB"], norte.id)
     crew.send_back(2)
     crew.walk(9, ["BB"])
-    expect numbers_shown_to(norte) == ["AA"]
+    expect numbers_shown_to(norte.client) == ["AA"]
   })
 }
 
 test "a stay can't be assigned once it has no sighting, as from an old screen" {
   play(() => {
     crew = Crew()
-    (norte, norte_id) = crew.add_carrier("Norte")
+    norte = crew.add_carrier("Norte")
     crew.walk(1, ["AA", "AA, BB"])
-    assigning = Server.trailers.assign(Seen.of(crew.stays_of(["BB"])), norte_id)
+    assigning = Server.trailers.assign(Seen.of(crew.stays_of(["BB"])), norte.id)
     crew.send_back(2)
     expect crew.manager.send(assigning) fails e and e.message == pick_again
     crew.walk(9, ["BB"])
-    expect numbers_shown_to(norte).is_empty()
+    expect numbers_shown_to(norte.client).is_empty()
   })
 }
 
@@ -66,12 +66,12 @@ test "a carrier isn't shown or billed for a later trailer with their trailer's n
   play(() => {
     crew = Crew()
     crew.manager.send(Server.setup.set_opening_price(350))
-    (norte, norte_id) = crew.add_carrier("Norte")
+    norte = crew.add_carrier("Norte")
     crew.walk(1, ["53012", "53012", "53012", ""])
-    crew.assign(["53012"], norte_id)
+    crew.assign(["53012"], norte.id)
     crew.walk(20, ["53012", "53012"])
-    expect norte.send(Server.billing.statement(norte_id, none)).total.amount == 1050
-    expect norte.send(Server.trailers.list()).map(it => (it.last_seen, it.is_in_yard))
+    expect norte.client.send(Server.billing.statement(norte.id, none)).total.amount == 1050
+    expect norte.client.send(Server.trailers.list()).map(it => (it.last_seen, it.is_in_yard))
       == [(february(3), false)]
   })
 }
@@ -81,15 +81,15 @@ test "a carrier isn't shown or billed for a later trailer with their trailer's n
 test "the manager assigns several trailers, and their carrier sees them at once" with test_tabs {
   play(() => {
     crew = Crew()
-    (norte, norte_id) = crew.add_carrier("Norte")
+    norte = crew.add_carrier("Norte")
     crew.walk(1, ["AA, BB", "BB, CC"])
-    (office, tab) = (crew.manager.open_tab("/trailers"), norte.open_tab("/trailers"))
+    (office, tab) = (crew.manager.open_tab("/trailers"), norte.client.open_tab("/trailers"))
     expect tab.is_visible("No trailers have been seen yet.")
 
     office.click("Select AA")
     office.click("Select BB")
     office.click("Assign 2 stays…")
-    office.type("Belongs to", norte_id)
+    office.type("Belongs to", norte.id)
     office.click("Assign")
     office.click("Only unassigned")
     expect rows(office) == ["CC | No carrier yet | In the yard | Feb 2, 2027 | Feb 2, 2027"]

@@ -26,7 +26,7 @@ test "a typo stays a trailer of its own until the manager merges it" {
   play(() => {
     crew = with_a_typo()
     merging = Server.typos.decide(suspect, :merged)
-    for person in [copy crew.gus, crew.add_carrier("Norte").0] {
+    for person in [copy crew.gus, crew.add_carrier("Norte").client] {
       expect person.send(merging) fails e and e.kind is :forbidden
       expect person.send(Server.typos.questions()) fails e and e.kind is :forbidden
     }
@@ -155,24 +155,24 @@ test "returning a list drops the decisions on it" {
 test "a later stay doesn't get the carrier of a typo that was merged" {
   play(() => {
     crew = with_a_typo()
-    (norte, norte_id) = crew.add_carrier("Norte")
-    crew.assign(["TX4827"], norte_id)
+    norte = crew.add_carrier("Norte")
+    crew.assign(["TX4827"], norte.id)
     crew.manager.send(Server.typos.decide(suspect, :merged))
     crew.walk(20, ["TX4827"])
-    expect norte.send(Server.trailers.list()).is_empty()
+    expect norte.client.send(Server.trailers.list()).is_empty()
   })
 }
 
 test "a later stay doesn't get the carrier of one whose last sighting was a merge that's undone" {
   play(() => {
     crew = with_a_typo()
-    (norte, norte_id) = crew.add_carrier("Norte")
-    crew.assign(["TX4821"], norte_id)
+    norte = crew.add_carrier("Norte")
+    crew.assign(["TX4821"], norte.id)
     crew.manager.send(Server.typos.decide(suspect, :merged))
     for day in [1, 3] { crew.send_back(day) }
     crew.manager.send(Server.typos.undo(crew.manager.send(Server.typos.decisions())[0]))
     crew.walk(20, ["TX4821"])
-    expect norte.send(Server.trailers.list()).is_empty()
+    expect norte.client.send(Server.trailers.list()).is_empty()
   })
 }
 

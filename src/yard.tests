@@ -21,11 +21,11 @@ fn drawn(tab: BrowserTab, row: Int) -> Text {
 // Returns Norte's tab, and the manager's.
 fn busy_week() -> (BrowserTab, BrowserTab) {
   crew = Crew()
-  (norte, norte_id) = crew.add_carrier("Norte")
+  norte = crew.add_carrier("Norte")
   crew.walk(22, ["AA11, BB22", "?", "AA11, CC33", "AA17, CC33", "AA11"])
   crew.hand_in(28, "AA11")
-  crew.assign(["AA11"], norte_id)
-  (norte.open_tab("/"), crew.manager.open_tab("/"))
+  crew.assign(["AA11"], norte.id)
+  (norte.client.open_tab("/"), crew.manager.open_tab("/"))
 }
 
 test "the chart draws each night as it's billed" with test_tabs {
