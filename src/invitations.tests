@@ -35,7 +35,7 @@ test "disabling a manager withdraws the invitations that they sent, and says whi
   })
 }
 
-test "so does giving them another role, but not one that was sent again by someone else"
+test "demoting a manager withdraws their invitations, but not one that another sent again"
     with test_tabs {
   play(() => {
     (first, (mia, _), role) =
@@ -87,7 +87,7 @@ test "an invitation that's sent as its sender is removed is refused or withdrawn
   })
 }
 
-test "one that's accepted as its sender is removed is either accepted or withdrawn" {
+test "an invitation that's accepted as its sender is removed is either accepted or withdrawn" {
   play(() => {
     (first, (mia, mia_id)) = (signed_in("manager"), invited("mia", :manager))
     (link, removal) = (invite(mia, "a", :manager), removing(mia_id))

@@ -372,7 +372,7 @@ test "the server agrees with a yard that's run on paper" (steps: Steps) with sce
   play_both(steps)
 }
 
-test "so it does when a second guard makes the same typo after the first's was kept apart"
+test "the server agrees with paper when a second guard repeats a typo that was kept apart"
     with scenarios {
   play_both([
     :answer(0, :kept_apart),
@@ -383,7 +383,7 @@ test "so it does when a second guard makes the same typo after the first's was k
   ])
 }
 
-test "so it does whichever look-alikes a second guard hands in, before or after a decision"
+test "the server agrees with paper on a second guard's look-alikes, before or after a decision"
     with scenarios {
   set_time_limit(5m)
   numbers = [Number.a, :b, :c].filter(_ => each(true, false))
@@ -392,7 +392,7 @@ test "so it does whichever look-alikes a second guard hands in, before or after 
 }
 
 // A number has two stays, which a returned list then joins and a late one parts again.
-test "so it does however a number's stays are assigned, joined and parted" (
+test "the server agrees with paper however a number's stays are assigned, joined and parted" (
   payers: (Carrier?, Carrier?),
   steps: Steps,
 ) with scenarios {
@@ -408,7 +408,7 @@ test "so it does however a number's stays are assigned, joined and parted" (
   play_both(opening + steps + [:walk(1, :gus, []), :confirm([:a, :c])])
 }
 
-test "so it does whatever happens to January once it's closed" (steps: Steps) with scenarios {
+test "the server agrees with paper whatever happens to January once it's closed" (steps: Steps) with scenarios {
   set_time_limit(5m)
   closing: List<Step> = [:answer(0, :merged), :assign(:unlike, -1, :bravo), :close]
   play_both(closing + steps + [:undo(0), :assign(:unlike, -1, :norte)])

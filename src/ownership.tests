@@ -148,7 +148,7 @@ test "a merge and its undo leave every record as it was" {
   })
 }
 
-test "so does returning a list, even a stay's only one" {
+test "returning a list leaves every record as it was, even if it's a stay's only list" {
   play(() => {
     yard = Yard.in_february()
     Yard { crew, norte, .. } = yard
@@ -265,7 +265,7 @@ test "one press confirms two carriers' suggestions, and leaves a stay that has n
   })
 }
 
-test "none is confirmed if a ticked stay has changed, even one with no suggestion" with test_tabs {
+test "no suggestion is confirmed if a ticked stay has changed, even one that has none" with test_tabs {
   play(() => {
     (yard, office) = with_suggestions_ticked()
     yard.crew.assign(["CC"], yard.bravo.id)

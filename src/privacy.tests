@@ -36,7 +36,7 @@ test "each route keeps users apart" with scenarios {
 }
 
 // Every night of the set-up is then in a closed month, so each carrier's March has adjustments.
-test "so does each route once a month is closed" with scenarios {
+test "each route keeps users apart once a month is closed" with scenarios {
   set_time_limit(5m)
   access_test.run(play_after_closing, set_up_users, exceptions)
 }

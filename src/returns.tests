@@ -81,7 +81,7 @@ test "Return is stopped once if its rows change, even while the press is on its 
   })
 }
 
-test "so it is if the first row appears, or the last one goes" with test_tabs {
+test "Return is stopped once if its first row appears, or its last one goes" with test_tabs {
   play(() => {
     Yard { crew, norte, .. } = yard_with_two_stays()
     (first, then) = each<(Text?, Text?)>((copy norte.id, none), (none, copy norte.id))
@@ -96,7 +96,7 @@ test "so it is if the first row appears, or the last one goes" with test_tabs {
   })
 }
 
-test "it's stopped just once if its counts of nights change too" with test_tabs {
+test "Return is stopped just once if both its rows and its counts of nights change" with test_tabs {
   play(() => {
     crew = yard_with_two_stays().crew
     tab = returning(crew, 11)
@@ -110,7 +110,7 @@ test "it's stopped just once if its counts of nights change too" with test_tabs 
   })
 }
 
-test "it isn't stopped by another stay's carrier, or a change from before it was opened"
+test "Return isn't stopped by another stay's carrier, or by rows that changed before it opened"
     with test_tabs {
   play(() => {
     Yard { crew, bravo, .. } = yard_with_two_stays()
@@ -128,7 +128,8 @@ test "it isn't stopped by another stay's carrier, or a change from before it was
   })
 }
 
-test "a change in its counts still stops it, even one from before it was opened" with test_tabs {
+test "Return is stopped by a change in its counts, even one from before it was opened"
+    with test_tabs {
   play(() => {
     crew = yard_with_two_stays().crew
     tab = crew.manager.open_tab("/lists/2027-02-11/{crew.gus_id}")

@@ -235,7 +235,7 @@ test "Accept is stopped once if the list changes while the manager reads it" wit
   })
 }
 
-test "so it is if another list makes it bill more nights" with test_tabs {
+test "Accept is stopped once if another list makes this one bill more nights" with test_tabs {
   play(() => {
     crew = Crew()
     crew.hand_in(28, "AA, BB")
