@@ -3,9 +3,9 @@ import calls { Seen }
 import csv
 import test_tabs { css }
 import server/scenarios
-import ./billing { Row, Statement }
+import ./billing { Statement }
 import ./main { play }
-import ./scene { Crew, Payer, Yard, february, month, rows, usual_yard }
+import ./scene { Crew, Payer, Yard, february, month, rows, told, usual_yard }
 import ./setup
 import ./tariff { PriceChange }
 import ./timeline
@@ -15,15 +15,6 @@ import ./yard
 import ./closing
 
 with scenarios
-
-// As in "53012 2/25-2/28 2+2 1400.00", with the witnessed nights and then the inferred ones.
-fn told(listed: [Row]) -> List<Text> {
-  listed.map(row => {
-    Row { number, first, last, charges, .. } = row
-    nights = "{first.month}/{first.day}-{last.month}/{last.day}"
-    "{number else "Removed"} {nights} {charges.tally.witnessed}+{charges.tally.inferred} {charges.amount}"
-  })
-}
 
 fn totals(statement: Statement) -> Text {
   "{statement.total.amount} + {statement.adjusted} = {statement.due}"
@@ -140,6 +131,21 @@ test "an undone merge is credited, without the number that the guard wrote" {
     expect not is_sent(norte, "TX4827")
     crew.manager.send(Server.typos.decide(suspect, :merged))
     expect norte.statement(3).adjustments.is_empty()
+  })
+}
+
+test "a typo on the next month's first walk doesn't stop closing, and its merge is charged later" {
+  play(() => {
+    Yard { crew, norte, .. } = Yard().days_later(1)
+    crew.walk(20, ["53012"])
+    crew.walk(29, ["53O12", "53012"])
+    crew.assign(["53012"], norte.id)
+    crew.close(2)
+    suspect = crew.manager.send(Server.typos.questions())[0].suspect
+    crew.manager.send(Server.typos.decide(suspect, :merged))
+    expect norte.statement(2).due == 350
+    expect told(norte.statement(3).adjustments) == ["53012 2/21-2/28 0+8 2800.00"]
+    expect totals(norte.statement(3)) == "700.00 + 2800.00 = 3500.00"
   })
 }
 

@@ -8,7 +8,7 @@ import ./people { Position }
 import ./reset
 import ./roles { Role }
 import ./carriers
-import ./scene_people { id_of, invite, invited, joined, link_works, moving, signed_in }
+import ./scene_people { id_of, invite, invited, joined, link_works, mailed_code, moving, signed_in }
 import ./account
 
 with scenarios
@@ -51,6 +51,20 @@ test "demoting a manager withdraws their invitations, but not one that another s
     office.click("Save")
     expect not link_works(a) and link_works(b)
     expect office.is_visible("Their invitation to a@example.com was withdrawn.")
+  })
+}
+
+test "an invitation is still its sender's after a change of role and a new link" {
+  play(() => {
+    (first, (mia, mia_id)) = (signed_in("manager"), invited("mia", :manager))
+    old_link = invite(mia, "a", :guard)
+    _ = first.send(moving(id_of(first, "a"), :guard, :manager))
+    wait(15m)
+    since = checkpoint()
+    anonymous().send(Server.reset.send_link("a@example.com"))
+    new_link = mailed_code("a", since)
+    expect first.send(Server.people.set_disabled(mia_id, true)) == ["a@example.com"]
+    expect not link_works(old_link) and not link_works(new_link)
   })
 }
 

@@ -408,7 +408,8 @@ test "the server agrees with paper however a number's stays are assigned, joined
   play_both(opening + steps + [:walk(1, :gus, []), :confirm([:a, :c])])
 }
 
-test "the server agrees with paper whatever happens to January once it's closed" (steps: Steps) with scenarios {
+test "the server agrees with paper whatever happens to January once it's closed" (steps: Steps)
+    with scenarios {
   set_time_limit(5m)
   closing: List<Step> = [:answer(0, :merged), :assign(:unlike, -1, :bravo), :close]
   play_both(closing + steps + [:undo(0), :assign(:unlike, -1, :norte)])

@@ -265,7 +265,8 @@ test "one press confirms two carriers' suggestions, and leaves a stay that has n
   })
 }
 
-test "no suggestion is confirmed if a ticked stay has changed, even one that has none" with test_tabs {
+test "no suggestion is confirmed if a ticked stay has changed, even one that has none"
+    with test_tabs {
   play(() => {
     (yard, office) = with_suggestions_ticked()
     yard.crew.assign(["CC"], yard.bravo.id)

@@ -4,9 +4,10 @@ import tasks
 import test_tabs { BrowserTab }
 import server/scenarios { wait }
 import ./main { play }
-import ./scene { Crew, Yard, february, rows }
+import ./scene { Crew, Yard, february, rows, told }
 import ./trailers
 import ./carriers
+import ./typos
 
 with scenarios
 
@@ -50,6 +51,36 @@ test "a Return that would take a stay from Norte says so" with test_tabs {
     expect rows(tab) == ["53012 | Feb 11 – Mar 1, 2027 | 19 | Norte | No carrier"]
     tab.click("Return the list")
     expect norte.statement(2).due == 0 and crew.owed_by(none) == 6300
+  })
+}
+
+test "a Return that joins two stays in a closed month is charged in the next" with test_tabs {
+  play(() => {
+    Yard { crew, norte, .. } = yard_with_two_stays()
+    crew.close(2)
+    tab = returning(crew, 11)
+    expect rows(tab) == ["53012 | Feb 20, 2027 | 1 | No carrier | Norte"]
+    tab.click("Return the list")
+    expect norte.statement(2).due == 350 and norte.statement(3).due == 3500
+    expect told(norte.statement(3).adjustments) == ["53012 2/11-2/20 1+9 3500.00"]
+  })
+}
+
+test "returning a merged typo's list moves no night, and accepting it again asks again" {
+  play(() => {
+    Yard { crew, norte, bravo } = Yard()
+    crew.walk(1, ["TX4821", "TX4827", "TX4821", "TX4821"])
+    crew.assign_stay("TX4821", 1, norte.id)
+    crew.assign(["TX4827"], bravo.id)
+    suspect = crew.manager.send(Server.typos.questions())[0].suspect
+    crew.manager.send(Server.typos.decide(suspect, :merged))
+    expect norte.statement(2).due == 1400 and crew.return_warning(2).rows.is_empty()
+    crew.send_back(2)
+    expect told(norte.statement(2).lines) == ["TX4821 2/1-2/4 3+1 1400.00"]
+
+    crew.walk_again(2, "TX4827")
+    expect crew.manager.send(Server.typos.questions()).map(it => it.suspect) == [suspect]
+    expect (norte.statement(2).due, bravo.statement(2).due, crew.owed_by(none)) == (350, 350, 700)
   })
 }
 

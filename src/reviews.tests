@@ -4,7 +4,7 @@ import test_tabs { css }
 import server/scenarios { kill, start, wait }
 import ./main { play }
 import ./rounds { Sheet }
-import ./scene { Crew, february, handing_in }
+import ./scene { Crew, Yard, february, handing_in }
 import ./scene_people { invited, moving }
 
 with scenarios
@@ -247,5 +247,19 @@ test "Accept is stopped once if another list makes this one bill more nights" wi
     expect tab.texts(css(".stats dt + dd")) == ["2", "+2", "+52"]
     tab.click("Accept")
     expect crew.review(28).status == :accepted
+  })
+}
+
+test "Accept isn't stopped if it would bill other nights, but just as many" with test_tabs {
+  play(() => {
+    crew = Yard().crew
+    crew.walk(10, ["AA"])
+    crew.hand_in(15, "AA, BB")
+    tab = crew.manager.open_tab("/lists/2027-02-15/{crew.gus_id}")
+    expect tab.texts(css(".stats dt + dd")) == ["2", "+2", "+4"]
+    crew.walk(12, ["AA, BB"])
+    wait(5s)
+    tab.click("Accept")
+    expect crew.review(15).status == :accepted and crew.owed_by(none) == 3500
   })
 }

@@ -10,7 +10,7 @@ import ./rounds { Sheet }
 import ./spans { Span }
 import ./tariff { Pesos }
 import ./trailers { Proposal, Trailer }
-import ./billing { Overview, Statement }
+import ./billing { Overview, Row, Statement }
 import ./carriers
 import ./closing
 import ./scene_people { invited, signed_in }
@@ -155,6 +155,15 @@ pub fn Crew.add_carrier(self, name: Str) -> Payer {
 
 pub fn Payer.statement(self, number: Int) -> Statement {
   @client.send(Server.billing.statement(@id, month(number)))
+}
+
+// As in "53012 2/25-2/28 2+2 1400.00", with the witnessed nights and then the inferred ones.
+pub fn told(listed: [Row]) -> List<Text> {
+  listed.map(row => {
+    Row { number, first, last, charges, .. } = row
+    nights = "{first.month}/{first.day}-{last.month}/{last.day}"
+    "{number else "Removed"} {nights} {charges.tally.witnessed}+{charges.tally.inferred} {charges.amount}"
+  })
 }
 
 pub fn Crew.give_every_stay(self, payer: Payer) {

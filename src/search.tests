@@ -2,7 +2,7 @@
 import test_tabs { BrowserTab, css }
 import server/scenarios
 import ./main { play }
-import ./scene { Crew }
+import ./scene { Crew, Yard, rows }
 import ./typos
 import ./carriers
 
@@ -67,6 +67,24 @@ test "a stay that a search has found can be assigned" with test_tabs {
     tab.type("Belongs to", norte.id)
     tab.click("Assign")
     expect found(tab, "norte") == ["TX4821"]
+  })
+}
+
+test "a search narrows the unassigned stays, and the suggestion that it finds can be confirmed"
+    with test_tabs {
+  play(() => {
+    Yard { crew, norte, bravo } = Yard()
+    crew.walk(27, ["TX4821, 53012", "", "TX4821"])
+    crew.assign_stay("TX4821", 27, norte.id)
+    crew.assign(["53012"], bravo.id)
+    tab = crew.manager.open_tab("/trailers")
+    expect found(tab, "tx-4821") == ["TX4821", "TX4821"]
+    tab.click("Only unassigned")
+    expect rows(tab)
+      == ["TX4821 | No carrier yet | Norte | In the yard | Mar 1, 2027 | Mar 1, 2027"]
+    tab.click("Select TX4821")
+    tab.click("Confirm 1 suggestion")
+    expect tab.count(css("tbody .plate")) == 0 and norte.statement(3).due == 350
   })
 }
 

@@ -105,6 +105,21 @@ test "a price that has been billed can't be replaced or canceled" {
   })
 }
 
+test "a night in a month that isn't closed can be repriced while its list is returned" {
+  play(() => {
+    Yard { crew, norte, .. } = Yard()
+    for day in [20, 25] { crew.walk(day, ["53012"]) }
+    crew.assign(["53012"], norte.id)
+    expect norte.statement(2).due == 2100
+    crew.send_back(25)
+    crew.manager.send(Server.setup.change_price(PriceChange { from: february(21), price: 900 }))
+    crew.walk_again(25, "53012")
+    statement = norte.statement(2)
+    expect (statement.due, statement.total.witnessed_amount, statement.total.inferred_amount)
+      == (4850, 1250, 3600)
+  })
+}
+
 test "no price reaches a closed month, even once every list is returned" {
   play(() => {
     (crew, from) = (Yard().crew, february(27))

@@ -32,7 +32,8 @@ test "an old yard's stays keep their number's carrier, and later ones don't get 
   })
 }
 
-test "an old yard's carrier doesn't reach a late list's stay, or come back to a cleared one" with scenarios {
+test "an old yard's carrier doesn't reach a late list's stay, or come back to a cleared one"
+    with scenarios {
   play_on_the_old_yard((crew, norte_id) => {
     crew.walk(10, ["53012", ""])
     crew.assign_stay("53012", 1, none)

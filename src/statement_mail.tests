@@ -9,7 +9,7 @@ import ./main { play, play_upgraded }
 import ./people { Position }
 import ./reset
 import ./rounds { Sheet }
-import ./scene { Crew, Yard, february, usual_yard }
+import ./scene { Crew, Yard, february, told, usual_yard }
 import ./scene_people { Letter, invite, invited, mail_since, sign_in_by_form, signed_in }
 
 with scenarios
@@ -267,6 +267,30 @@ test "a mail that was held up has the closed figures, but not a trailer that's n
     var expected = usual_letters(yard, ["norte"])
     expected[0].lines[5] = "Removed | Feb 25 – Feb 28, 2027 | 2 witnessed, 2 inferred | MX$1,400.00"
     expect mail_since(since) == expected
+  })
+}
+
+test "a mail and its statement both give a number just if it's theirs beside the row's nights"
+    with test_tabs {
+  play(() => {
+    Yard { crew, norte, .. } = Yard()
+    crew.walk(25, ["53012", "53012", "?", "?", ""])
+    crew.assign(["53012"], norte.id)
+    since = checkpoint()
+    set_peer("smtp", :down)
+    crew.close(2)
+    for day in [25, 26] { crew.send_back(day) }
+    (late_day, shown) = each((27, "53012"), (28, "Removed"))
+    crew.walk(late_day, ["53012"])
+    crew.assign(["53012"], norte.id)
+    set_peer("smtp", :ok)
+    expect mail_since(since).map(letter => copy letter.lines[5])
+      == ["{shown} | Feb 25 – Feb 26, 2027 | 2 witnessed, 0 inferred | MX$700.00"]
+    expect told(norte.statement(2).lines) == ["{shown} 2/25-2/26 2+0 700.00"]
+
+    office = crew.manager.open_tab("/billing/{norte.id}?month=2027-02")
+    office.click("Download")
+    expect office.downloads()[0].text().lines()[1..] == ["53012,2027-02-25,2027-02-26,2,0,700.00"]
   })
 }
 
