@@ -178,32 +178,32 @@ pub fn State.mailed_bill(
 }
 
 // The stays of these numbers that belong to the carrier whose statements this person is mailed.
-pub fn State.mailed_stays(self, member: Member, numbers: Set<Text>) -> List<Span> {
-  claim every span in result { span.first <= span.last }
-  claim every id: Text, trailer: Text, night: Date {
-    if @gets_mail_for(member, id) {
-      spans.cover(result, trailer, night)
-        == (numbers.has(trailer) and @belongs_to(trailer, night, id))
+pub fn State.mailed_stays(self, member: Member, numbers: Set<Text>) -> OwnedStays {
+  claim every trailer: Text { numbers.has(trailer) or result.of(trailer).is_empty() }
+  claim every id: Text, trailer: Text {
+    if @gets_mail_for(member, id) and numbers.has(trailer) {
+      @are_their_stays(id, trailer, result.of(trailer))
     }
   }
 
-  id = @mailed_carrier(member) else return []
-  whole = @whole_ledger()
-  proof whole_ledger_agrees(self, whole)
-  spans.all_in(whole).filter(span => numbers.has(span.number) and @carrier_of(span) == id)
-}
+  id = @mailed_carrier(member) else return OwnedStays {}
+  groups = @spans_by_number(@whole_ledger(), number => numbers.has(number))
+  var theirs = OwnedStays {}
+  for number in numbers {
+    invariant every trailer: Text {
+      if numbers.has(trailer) and not _rest.has(trailer) {
+        @are_their_stays(id, trailer, theirs.of(trailer))
+      } else {
+        theirs.of(trailer).is_empty()
+      }
+    }
 
-fn State.carrier_of(self, span: Span) -> Text? {
-  claim if @is_stay(span) { @is_owned_stay(OwnedStay { span, carrier_id: result }) }
-
-  assignments = @assignments.get(span.number) else []
-  prove every night: Date {
-    ownership.record_on(assignments, night) == @record(span.number, night)
+    stays = @with_carriers(number, groups.get(number) else [])
+    proof a_carriers_stays(self, id, number, stays)
+    theirs.by_number[number] = stays.filter(stay => stay.carrier_id == id)
   }
 
-  carrier_id = ownership.carrier_of(span, assignments)
-  proof if @is_stay(span) { records_give_the_owner(self, OwnedStay { span, carrier_id }) }
-  carrier_id
+  theirs
 }
 
 // ## Stays
@@ -279,18 +279,7 @@ pub fn State.owned_stays(self, user: User, whole: Ledger) -> OwnedStays {
   proved require @is_whole_ledger(whole) and is_allowed(user, :see_stays)
   claim @are_stays_for(user, result)
 
-  proof whole_ledger_agrees(self, whole)
-  groups = spans.all_in(whole).group_by(span => span.number)
-  prove every number, found in groups {
-    every span in found { span.number == number and @is_stay(span) }
-  }
-
-  prove every trailer: Text, night: Date {
-    if @billed_as(trailer, night) is not none {
-      groups.get(trailer) is some(found) and spans.cover(found, trailer, night)
-    }
-  }
-
+  groups = @spans_by_number(whole, _ => true)
   var owned = OwnedStays {}
   for number, found in groups {
     invariant every trailer: Text, night: Date {
@@ -318,6 +307,46 @@ fn State.shown_stays(self, user: User, number: Str, found: [Span]) -> List<Owned
     }
   }
 
+  stays = @with_carriers(number, found)
+  if is_allowed(user, :manage) { return stays }
+  stays.filter(stay => stay.carrier_id is some(id) and @may_see_carrier(user, id))
+}
+
+// All the stays of some numbers.
+fn State.spans_by_number(self, whole: Ledger, is_wanted: fn(Str) -> Bool) -> Map<Text, List<Span>> {
+  proved require @is_whole_ledger(whole)
+  claim every number, found in result {
+    every span in found { span.number == number and @is_stay(span) }
+  }
+
+  claim every trailer: Text, night: Date {
+    if is_wanted(trailer) and @billed_as(trailer, night) is not none {
+      result.get(trailer) is some(found) and spans.cover(found, trailer, night)
+    }
+  }
+
+  proof whole_ledger_agrees(self, whole)
+  var wanted = spans.all_in(whole)
+  wanted.retain(span => is_wanted(span.number))
+  prove every trailer: Text, night: Date {
+    if is_wanted(trailer) and @billed_as(trailer, night) is not none {
+      spans.cover(wanted, trailer, night)
+    }
+  }
+
+  groups = wanted.group_by(span => span.number)
+  prove every span in wanted { groups.get(span.number) is some(found) and found.has(span) }
+  groups
+}
+
+// These stays of one number, each with its carrier.
+fn State.with_carriers(self, number: Str, found: [Span]) -> List<OwnedStay> {
+  proved require every span in found { span.number == number and @is_stay(span) }
+  claim every stay in result { stay.span.number == number and @is_owned_stay(stay) }
+  claim every night: Date {
+    spans.cover(found, number, night) == any stay in result { stay.span.has(night) }
+  }
+
   assignments = @assignments.get(number) else []
   prove every night: Date {
     ownership.record_on(assignments, night) == @record(number, night)
@@ -325,8 +354,7 @@ fn State.shown_stays(self, user: User, number: Str, found: [Span]) -> List<Owned
 
   stays = found.map(span => OwnedStay { span, carrier_id: ownership.carrier_of(span, assignments) })
   prove every stay in stays { @is_owned_stay(stay) } by { records_give_the_owner(self, stay) }
-  if is_allowed(user, :manage) { return stays }
-  stays.filter(stay => stay.carrier_id is some(id) and @may_see_carrier(user, id))
+  stays
 }
 
 fn State.whole_ledger(self) -> Ledger {

@@ -14,9 +14,8 @@ import server/members { Member }
 import ./bill { Bill, Charges, Line }
 import ./carriers { Carrier }
 import ./ledger { Evidence, Ledger }
-import ./ownership { OwnedStays }
+import ./ownership { OwnedStay, OwnedStays }
 import ./roles { Role }
-import ./spans { Span }
 import ./state { State }
 import ./stays { Stay, Tally }
 import ./tariff { Pesos, Tariff }
@@ -86,16 +85,14 @@ export query statement(
   claim if succeeds {
     any drawn: Bill {
       is_bill_of(db, carrier_id, result.period.month, drawn)
-        and shows(db, user, result, drawn)
+        and shows(db, user, carrier_id, result, drawn)
         and pays_once(db, carrier_id, result.period.month, drawn)
     }
   }
 
   // A carrier is never shown another carrier's trailer.
   claim if succeeds and user.role != Role.manager.rank() {
-    every row in result.lines + result.adjustments {
-      if row.number is some(number) { is_near_theirs(db, carrier_id, number, row.first, row.last) }
-    }
+    have_no_rivals_number(db, carrier_id, result.lines + result.adjustments)
   }
 
   claim if succeeds and month is some(asked) { result.period.month == asked }
@@ -105,19 +102,20 @@ export query statement(
   (ledger, owned) = db.ledger(user)
   drawn = bill_for_carrier(db, user, ledger, owned, period.month, carrier_id)
   (total, adjusted) = (total_of(drawn.lines), total_of(drawn.adjustments).amount)
+  is_manager = state.is_allowed(user, :manage)
   shown = Statement {
     carrier,
     period,
-    lines: rows_for(db, user, owned, drawn.lines),
-    adjustments: rows_for(db, user, owned, drawn.adjustments),
+    lines: rows_for(db, carrier_id, owned, drawn.lines, is_for_manager: is_manager),
+    adjustments: rows_for(db, carrier_id, owned, drawn.adjustments, is_for_manager: is_manager),
     total,
     adjusted,
     due: total.amount + adjusted,
   }
 
-  prove shows(db, user, shown, drawn)
-  proof rows_are_theirs(db, user, carrier_id, shown.lines, drawn.lines)
-  proof rows_are_theirs(db, user, carrier_id, shown.adjustments, drawn.adjustments)
+  prove shows(db, user, carrier_id, shown, drawn)
+  proof rows_are_theirs(db, carrier_id, shown.lines, drawn.lines)
+  proof rows_are_theirs(db, carrier_id, shown.adjustments, drawn.adjustments)
   shown
 }
 

@@ -249,34 +249,13 @@ spec fn pays_once(db: State, carrier_id: Str, month: YearMonth, drawn: Bill) -> 
 }
 
 // The statement gives the bill's dates and figures, and what they come to.
-spec fn shows(db: State, user: User, shown: Statement, drawn: Bill) -> Bool {
-  are_the_rows(db, user, shown.lines, drawn.lines)
-    and are_the_rows(db, user, shown.adjustments, drawn.adjustments)
+spec fn shows(db: State, user: User, carrier_id: Str, shown: Statement, drawn: Bill) -> Bool {
+  is_for_manager = user.role == Role.manager.rank()
+  are_the_rows(db, carrier_id, is_for_manager, shown.lines, drawn.lines)
+    and are_the_rows(db, carrier_id, is_for_manager, shown.adjustments, drawn.adjustments)
     and is_total(shown.total, drawn.lines)
     and shown.adjusted.units == amount_of(drawn.adjustments)
     and shown.due.units == amount_of(drawn.lines) + amount_of(drawn.adjustments)
-}
-
-// There's a row for each line, with its dates and figures.
-spec fn are_the_rows(db: State, user: User, rows: [Row], lines: [Line]) -> Bool {
-  is_permutation(rows, lines.map(line => shown_as(db, user, line)))
-}
-
-spec fn shown_as(db: State, user: User, line: Line) -> Row {
-  Line { number, first, last, is_credit, charges, .. } = line
-  is_shown = user.role == Role.manager.rank() or any id: Text {
-    db.acts_for(user, id) and is_near_theirs(db, id, number, first, last)
-  }
-
-  Row { number: if is_shown { some(number) } else { none }, first, last, is_credit, charges }
-}
-
-// The trailer is that carrier's on one of these nights, or on the one just before or after them.
-spec fn is_near_theirs(db: State, carrier_id: Str, trailer: Str, first: Date, last: Date) -> Bool {
-  any night: Date {
-    first.day_number() - 1 <= night.day_number() <= last.day_number() + 1
-      and db.belongs_to(trailer, night, carrier_id)
-  }
 }
 
 // The mail gives what the bill comes to, and its rows unless there are more than 500.
@@ -288,19 +267,40 @@ spec fn sums_up(db: State, carrier_id: Str, summary: Summary, drawn: Bill) -> Bo
     and if summary.row_count > 500 {
       summary.lines.is_empty() and summary.adjustments.is_empty()
     } else {
-      are_the_mailed_rows(db, carrier_id, summary.lines, drawn.lines)
-        and are_the_mailed_rows(db, carrier_id, summary.adjustments, drawn.adjustments)
+      are_the_rows(db, carrier_id, false, summary.lines, drawn.lines)
+        and are_the_rows(db, carrier_id, false, summary.adjustments, drawn.adjustments)
     }
 }
 
-spec fn are_the_mailed_rows(db: State, carrier_id: Str, rows: [Row], lines: [Line]) -> Bool {
-  is_permutation(rows, lines.map(line => mailed_as(db, carrier_id, line)))
+// There's a row for each of a carrier's lines, with its dates and figures.
+spec fn are_the_rows(
+  db: State,
+  carrier_id: Str,
+  is_for_manager: Bool,
+  rows: [Row],
+  lines: [Line],
+) -> Bool {
+  is_permutation(rows, lines.map(line => shown_as(db, carrier_id, is_for_manager, line)))
 }
 
-spec fn mailed_as(db: State, carrier_id: Str, line: Line) -> Row {
+spec fn shown_as(db: State, carrier_id: Str, is_for_manager: Bool, line: Line) -> Row {
   Line { number, first, last, is_credit, charges, .. } = line
-  is_shown = is_near_theirs(db, carrier_id, number, first, last)
+  is_shown = is_for_manager or is_near_theirs(db, carrier_id, number, first, last)
   Row { number: if is_shown { some(number) } else { none }, first, last, is_credit, charges }
+}
+
+spec fn have_no_rivals_number(db: State, carrier_id: Str, rows: [Row]) -> Bool {
+  every row in rows {
+    if row.number is some(number) { is_near_theirs(db, carrier_id, number, row.first, row.last) }
+  }
+}
+
+// The trailer is that carrier's on one of these nights, or on the one just before or after them.
+spec fn is_near_theirs(db: State, carrier_id: Str, trailer: Str, first: Date, last: Date) -> Bool {
+  any night: Date {
+    first.day_number() - 1 <= night.day_number() <= last.day_number() + 1
+      and db.belongs_to(trailer, night, carrier_id)
+  }
 }
 
 // Each line is in just one balance, which is its carrier's, or the one for no carrier.

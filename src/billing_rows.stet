@@ -1,15 +1,55 @@
-// How a statement shows its lines. A closed one may have a trailer that proved to be a rival's.
+// How a statement shows its lines, on the screen and in the mail. A closed one may have a trailer
+// that proved to be a rival's.
 part of billing
 
 // `number` is none if it has been removed.
 pub data Row { number: Text?, first: Date, last: Date, is_credit: Bool, charges: Charges }
 
-// `owned` are the user's stays.
-fn rows_for(db: State, user: User, owned: OwnedStays, lines: [Line]) -> List<Row> {
-  proved require db.are_stays_for(user, owned)
-  claim are_the_rows(db, user, result, lines)
+// A carrier is only given a line's number if one of their own stays touches that line. `theirs` has
+// those stays, and a manager needs none. `db` and the carrier's id are only for the claims.
+fn rows_for(
+  db: State,
+  carrier_id: Str,
+  theirs: OwnedStays,
+  lines: [Line],
+  is_for_manager: Bool = false,
+) -> List<Row> {
+  proved require is_for_manager or every line in lines {
+    db.are_their_stays(carrier_id, line.number, theirs.of(line.number))
+  }
 
-  in_order(lines.map(line => row_for(db, user, owned, line)))
+  claim are_the_rows(db, carrier_id, is_for_manager, result, lines)
+
+  rows = lines.map(line => row_of(line, is_for_manager or touches(theirs.of(line.number), line)))
+  prove every line in lines {
+    is_for_manager
+      or touches(theirs.of(line.number), line)
+        == is_near_theirs(db, carrier_id, line.number, line.first, line.last)
+  } by {
+    if not is_for_manager {
+      touching_stays_are_near(db, carrier_id, theirs.of(line.number), line)
+    }
+  }
+
+  in_order(rows)
+}
+
+// One of the stays has one of the line's nights, or the one just before or after them.
+fn touches(theirs: [OwnedStay], line: Line) -> Bool {
+  theirs.any(stay => {
+    time.days_between(stay.span.last, line.first) <= 1
+      and time.days_between(line.last, stay.span.first) <= 1
+  })
+}
+
+fn row_of(line: Line, is_shown: Bool) -> Row {
+  Row {
+    number: if is_shown { some(line.number) } else { none },
+    first: line.first,
+    last: line.last,
+    is_credit: line.is_credit,
+    charges: line.charges,
+  }
 }
 
 // Removed rows come last, and go by what's left of them, since a row's place among the others would
@@ -28,48 +68,4 @@ fn in_order(rows: [Row]) -> List<Row> {
       row.charges.witnessed_amount,
     )
   )
-}
-
-// `db` is only for the claims.
-fn row_for(db: State, user: User, owned: OwnedStays, line: Line) -> Row {
-  proved require db.are_stays_for(user, owned)
-  claim identical(result, shown_as(db, user, line))
-
-  proof stays_are_near(db, user, owned, line)
-  is_shown =
-    state.is_allowed(user, :manage) or owned.of(line.number).any(stay => touches(stay.span, line))
-  row_of(line, is_shown)
-}
-
-fn row_of(line: Line, is_shown: Bool) -> Row {
-  Row {
-    number: if is_shown { some(line.number) } else { none },
-    first: line.first,
-    last: line.last,
-    is_credit: line.is_credit,
-    charges: line.charges,
-  }
-}
-
-// The stay has one of the line's nights, or the one just before or after them.
-fn touches(stay: Span, line: Line) -> Bool {
-  time.days_between(stay.last, line.first) <= 1 and time.days_between(line.last, stay.first) <= 1
-}
-
-// ## For the proofs
-
-proof fn stays_are_near(db: State, user: User, owned: OwnedStays, line: Line) {
-  require db.are_stays_for(user, owned)
-  claim user.role == Role.manager.rank()
-    or (any stay in owned.of(line.number) { touches(stay.span, line) }) == any id: Text {
-      db.acts_for(user, id) and is_near_theirs(db, id, line.number, line.first, line.last)
-    }
-
-  if user.role == Role.manager.rank() { return }
-  stay = owned.of(line.number).first_where(it => touches(it.span, line)) else return
-  night = min(max(line.first, stay.span.first), stay.span.last)
-  prove stay.span.has(night)
-    and stay.carrier_id is some(id)
-    and db.acts_for(user, id)
-    and db.belongs_to(line.number, night, id)
 }

@@ -27,9 +27,7 @@ pub fn summary_for(db: State, member: Member, carrier_id: Str, month: YearMonth)
 
   // A carrier is never mailed another carrier's trailer.
   claim if result is some(summary) {
-    every row in summary.lines + summary.adjustments {
-      if row.number is some(number) { is_near_theirs(db, carrier_id, number, row.first, row.last) }
-    }
+    have_no_rivals_number(db, carrier_id, summary.lines + summary.adjustments)
   }
 
   (carrier, closed) = try db.mailed_bill(member, carrier_id, month)
@@ -41,36 +39,7 @@ pub fn summary_for(db: State, member: Member, carrier_id: Str, month: YearMonth)
 
   numbers = Set.of((closed.lines + closed.adjustments).map(line => copy line.number))
   theirs = db.mailed_stays(member, numbers)
-  summary.lines = mailed_rows(db, carrier_id, theirs, closed.lines)
-  summary.adjustments = mailed_rows(db, carrier_id, theirs, closed.adjustments)
+  summary.lines = rows_for(db, carrier_id, theirs, closed.lines)
+  summary.adjustments = rows_for(db, carrier_id, theirs, closed.adjustments)
   summary
-}
-
-// `theirs` are the carrier's stays of these lines' numbers. `db` and its id are only for the
-// claims.
-fn mailed_rows(db: State, carrier_id: Str, theirs: [Span], lines: [Line]) -> List<Row> {
-  proved require every line in lines { are_their_stays(db, carrier_id, theirs, line.number) }
-  claim are_the_mailed_rows(db, carrier_id, result, lines)
-
-  in_order(lines.map(line => mailed_row(db, carrier_id, theirs, line)))
-}
-
-fn mailed_row(db: State, carrier_id: Str, theirs: [Span], line: Line) -> Row {
-  proved require are_their_stays(db, carrier_id, theirs, line.number)
-  claim identical(result, mailed_as(db, carrier_id, line))
-
-  stay = theirs.first_where(it => it.number == line.number and touches(it, line))
-  prove if stay is some(span) {
-    db.belongs_to(line.number, min(max(line.first, span.first), span.last), carrier_id)
-  }
-
-  row_of(line, stay is not none)
-}
-
-// ## For the proofs
-
-spec fn are_their_stays(db: State, carrier_id: Str, theirs: [Span], trailer: Str) -> Bool {
-  (every span in theirs { span.first <= span.last }) and every night: Date {
-    spans.cover(theirs, trailer, night) == db.belongs_to(trailer, night, carrier_id)
-  }
 }

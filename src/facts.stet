@@ -181,6 +181,13 @@ pub spec fn State.is_owned_stay(self, stay: OwnedStay) -> Bool {
     }
 }
 
+// These have every night when the trailer is that carrier's, and no other.
+pub spec fn State.are_their_stays(self, carrier_id: Str, trailer: Str, stays: [OwnedStay]) -> Bool {
+  (every stay in stays { stay.span.first <= stay.span.last }) and every night: Date {
+    (any stay in stays { stay.span.has(night) }) == @belongs_to(trailer, night, carrier_id)
+  }
+}
+
 // One trailer vanished for that night, while a nearly identical number appeared. That night goes
 // by what the guards wrote, so merging one guard's typo doesn't hide another's.
 pub spec fn State.is_suspected(self, suspect: Suspect) -> Bool {

@@ -119,6 +119,15 @@ spec fn State.is_recorded_for(self, span: Span, id: Str) -> Bool {
     }
 }
 
+proof fn a_carriers_stays(db: State, carrier_id: Str, trailer: Str, stays: [OwnedStay]) {
+  require every stay in stays { stay.span.number == trailer and db.is_owned_stay(stay) }
+  require every night: Date {
+    db.billed_as(trailer, night) is none or any stay in stays { stay.span.has(night) }
+  }
+
+  claim db.are_their_stays(carrier_id, trailer, stays.filter(stay => stay.carrier_id == carrier_id))
+}
+
 // Leaving out whole stays changes nothing about the nights of the others.
 proof fn shown_part_agrees(db: State, user: User, ledger: Ledger, trailer: Str, night: Date) {
   require every other: Date { ledger.has_walk(other) == db.has_accepted_list(other) }
