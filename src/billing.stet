@@ -63,7 +63,7 @@ fn bill_of(db: State, user: User, ledger: Ledger, owned: OwnedStays, month: Year
   }
 }
 
-// `total` is that of the month's own lines, and `adjusted` that of the adjustments.
+// The last three are as in `Totals`.
 pub data Statement {
   carrier: Text,
   period: Period,
@@ -101,7 +101,7 @@ export query statement(
   period = period_of(db, now, month)
   (ledger, owned) = db.ledger(user)
   drawn = bill_for_carrier(db, user, ledger, owned, period.month, carrier_id)
-  (total, adjusted) = (total_of(drawn.lines), total_of(drawn.adjustments).amount)
+  Totals { total, adjusted, due } = add_up(drawn)
   is_manager = state.is_allowed(user, :manage)
   shown = Statement {
     carrier,
@@ -110,7 +110,7 @@ export query statement(
     adjustments: rows_for(db, carrier_id, owned, drawn.adjustments, is_for_manager: is_manager),
     total,
     adjusted,
-    due: total.amount + adjusted,
+    due,
   }
 
   prove shows(db, user, carrier_id, shown, drawn)

@@ -1,4 +1,4 @@
-// The lines of a month's bill, and their total.
+// The lines of a month's bill, and their totals.
 part of billing
 
 // A line for each stay that the user may see.
@@ -134,6 +134,14 @@ fn line_for(db: State, prices: Tariff, number: Str, carrier_id: Text?, stay: Sta
   }
 
   line
+}
+
+// `total` is that of a month's own lines, and `adjusted` that of its adjustments.
+data Totals { total: Charges, adjusted: Pesos, due: Pesos }
+
+fn add_up(drawn: Bill) -> Totals {
+  (total, adjusted) = (total_of(drawn.lines), total_of(drawn.adjustments).amount)
+  Totals { total, adjusted, due: total.amount + adjusted }
 }
 
 fn total_of(lines: [Line]) -> Charges {

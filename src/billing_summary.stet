@@ -33,8 +33,8 @@ pub fn summary_for(db: State, member: Member, carrier_id: Str, month: YearMonth)
   (carrier, closed) = try db.mailed_bill(member, carrier_id, month)
   row_count = closed.lines.size + closed.adjustments.size
   if row_count == 0 { return none }
-  (total, adjusted) = (total_of(closed.lines).amount, total_of(closed.adjustments).amount)
-  var summary = Summary { carrier, total, adjusted, due: total + adjusted, row_count }
+  Totals { total, adjusted, due } = add_up(closed)
+  var summary = Summary { carrier, total: total.amount, adjusted, due, row_count }
   if row_count > max_mailed_rows { return summary }
 
   numbers = Set.of((closed.lines + closed.adjustments).map(line => copy line.number))
