@@ -17,7 +17,7 @@ import ./ledger { Evidence, Ledger }
 import ./ownership { OwnedStay, OwnedStays }
 import ./roles { Role }
 import ./state { State }
-import ./stays { Stay, Tally }
+import ./stays { Run, Tally }
 import ./tariff { Pesos, Tariff }
 import ./trailers
 
@@ -25,7 +25,7 @@ pub data Period {
   month: YearMonth,
   is_latest: Bool,
   closed_on: Date?,
-  is_open: Bool,  // whether its last nights still await a walk
+  awaits_a_walk: Bool,  // whether its last night is after the latest walk, and it isn't closed
   has_price: Bool,
 }
 
@@ -40,7 +40,7 @@ fn period_of(db: State, now: Moment, asked: YearMonth?) -> Period {
     month,
     is_latest: month >= latest,
     closed_on: db.closing_date(month),
-    is_open: not db.is_closed(month) and not db.is_billed_from(month.last_day()),
+    awaits_a_walk: not db.is_closed(month) and not db.is_billed_from(month.last_day()),
     has_price: db.opening_price is not none,
   }
 }

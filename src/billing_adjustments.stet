@@ -313,7 +313,7 @@ fn adjusting_runs(
   lines
 }
 
-fn adjusting_line(db: State, prices: Tariff, account: Account, is_credit: Bool, run: Stay) -> Line {
+fn adjusting_line(db: State, prices: Tariff, account: Account, is_credit: Bool, run: Run) -> Line {
   proved require stays.is_unbroken(run.nights)
   proved require every night: Date { prices.price_on(night).units == db.price_for(night) }
   claim adds_up(db, result) and result.is_credit == is_credit and account_of(result) == account

@@ -333,13 +333,13 @@ spec fn has_amount_due(balance: Balance, drawn: Bill) -> Bool {
 // ## For the proofs
 
 // The line has the run's nights, each of the kind that it is there.
-spec fn is_made_of(line: Line, run: Stay) -> Bool {
+spec fn is_made_of(line: Line, run: Run) -> Bool {
   line.first == run.first()
     and line.last == run.last()
     and every billed in run.nights { line.evidence_on(billed.night) == billed.evidence }
 }
 
-proof fn line_has_its_nights(line: Line, run: Stay, kind: Evidence) {
+proof fn line_has_its_nights(line: Line, run: Run, kind: Evidence) {
   require stays.is_unbroken(run.nights) and is_made_of(line, run)
   claim nights_of(line, kind)
     == run.nights.filter(billed => billed.evidence == kind).map(billed => billed.night)

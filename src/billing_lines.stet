@@ -70,37 +70,37 @@ fn lines_for(
   }
 
   found = stays.of_trailer(ledger, number, month.first_day(), month.last_day())
-  prove every stay in found {
+  prove every run in found {
     every night: Date {
-      if stay.first() <= night <= stay.last() {
+      if run.first() <= night <= run.last() {
         db.is_shown_to(user, number, night)
-          and db.has_owner(number, night, owned.carrier_on(number, stay.first()))
+          and db.has_owner(number, night, owned.carrier_on(number, run.first()))
       }
     }
   } by {
-    stays.is_billed_throughout(ledger, number, stay)
-    state.carrier_agrees(db, user, owned, number, stay.first(), stay.last())
+    stays.is_billed_throughout(ledger, number, run)
+    state.carrier_agrees(db, user, owned, number, run.first(), run.last())
   }
 
-  found.map(stay => line_for(db, prices, number, owned.carrier_on(number, stay.first()), stay))
+  found.map(run => line_for(db, prices, number, owned.carrier_on(number, run.first()), run))
 }
 
 // `db` is only for the claims.
-fn line_for(db: State, prices: Tariff, number: Str, carrier_id: Text?, stay: Stay) -> Line {
-  proved require stays.is_unbroken(stay.nights)
+fn line_for(db: State, prices: Tariff, number: Str, carrier_id: Text?, run: Run) -> Line {
+  proved require stays.is_unbroken(run.nights)
   proved require every night: Date { prices.price_on(night).units == db.price_for(night) }
   claim adds_up(db, result) and not result.is_credit
   claim result.number == number and result.carrier_id == carrier_id
-  claim result.first == stay.first() and result.last == stay.last()
+  claim result.first == run.first() and result.last == run.last()
   claim every night: Date {
     if result.has(night) {
-      any billed in stay.nights {
+      any billed in run.nights {
         billed.night == night and billed.evidence == result.evidence_on(night)
       }
     }
   }
 
-  (witnessed, inferred) = (stay.nights_of(:witnessed), stay.nights_of(:inferred))
+  (witnessed, inferred) = (run.nights_of(:witnessed), run.nights_of(:inferred))
   witnessed_amount = witnessed.sum(night => prices.price_on(night))
   inferred_amount = inferred.sum(night => prices.price_on(night))
   prove witnessed_amount.units == witnessed.sum(night => db.price_for(night))
@@ -108,8 +108,8 @@ fn line_for(db: State, prices: Tariff, number: Str, carrier_id: Text?, stay: Sta
   line = Line {
     number,
     carrier_id,
-    first: stay.first(),
-    last: stay.last(),
+    first: run.first(),
+    last: run.last(),
     is_credit: false,
     charges: Charges {
       tally: Tally { witnessed: witnessed.size, inferred: inferred.size },
@@ -120,16 +120,16 @@ fn line_for(db: State, prices: Tariff, number: Str, carrier_id: Text?, stay: Sta
     inferred_nights: inferred,
   }
 
-  prove every billed in stay.nights {
+  prove every billed in run.nights {
     line.inferred_nights.has(billed.night) == (billed.evidence == :inferred)
   }
 
-  prove is_made_of(line, stay)
-  proof line_has_its_nights(line, stay, :witnessed)
-  proof line_has_its_nights(line, stay, :inferred)
+  prove is_made_of(line, run)
+  proof line_has_its_nights(line, run, :witnessed)
+  proof line_has_its_nights(line, run, :inferred)
   prove every night: Date {
     if line.has(night) {
-      stay.nights[night.day_number() - stay.first().day_number()].night == night
+      run.nights[night.day_number() - run.first().day_number()].night == night
     }
   }
 

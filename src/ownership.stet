@@ -26,7 +26,7 @@ pub fn carrier_of(span: Span, assignments: [Assignment]) -> Text? {
   if records.all(other => other == id) { id } else { none }
 }
 
-// `carrier_id` is none if the stay is unassigned.
+// A whole stay and its carrier, which is none if it's unassigned.
 pub data OwnedStay { span: Span, carrier_id: Text? }
 
 // Each number's stays, in order.

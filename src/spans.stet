@@ -2,6 +2,7 @@
 import time { Date }
 import ./ledger { Ledger }
 
+// One number's nights from `first` through `last`. Each that this file finds is a whole stay.
 pub data Span { number: Text, first: Date, last: Date }
 
 pub fn Span.has(self, night: Date) -> Bool { @first <= night <= @last }

@@ -1,20 +1,21 @@
-// Stays, which are built from the nights that the ledger bills.
+// A trailer's stays night by night, as the ledger bills them. spans.stet has just their dates.
 import time { Date }
 import ./ledger { Evidence, Ledger }
 
 pub data BilledNight { night: Date, evidence: Evidence }
 
-// Billed nights in a row, of which there's at least one.
-pub data Stay { nights: List<BilledNight> } where nights.size > 0
+// Nights in a row, of which there's at least one. They may be a whole stay, one month's part of it,
+// or an adjustment's nights.
+pub data Run { nights: List<BilledNight> } where nights.size > 0
 
-pub fn Stay.first(self) -> Date { @nights[0].night }
-pub fn Stay.last(self) -> Date { @nights[@nights.size - 1].night }
+pub fn Run.first(self) -> Date { @nights[0].night }
+pub fn Run.last(self) -> Date { @nights[@nights.size - 1].night }
 
-pub fn Stay.count(self, evidence: Evidence) -> Int {
+pub fn Run.count(self, evidence: Evidence) -> Int {
   @nights.count(billed => billed.evidence == evidence)
 }
 
-pub fn Stay.nights_of(self, evidence: Evidence) -> List<Date> {
+pub fn Run.nights_of(self, evidence: Evidence) -> List<Date> {
   claim if is_unbroken(@nights) {
     every billed in @nights { result.has(billed.night) == (billed.evidence == evidence) }
   }
@@ -33,36 +34,36 @@ pub fn Stay.nights_of(self, evidence: Evidence) -> List<Date> {
   @nights.filter(billed => billed.evidence == evidence).map(billed => billed.night)
 }
 
-// The stay has every night from its first to its last, and says how the ledger bills each one.
-pub spec fn Stay.is_billed_by(self, ledger: Ledger, trailer: Str) -> Bool {
+// The run has every night from its first to its last, and says how the ledger bills each one.
+pub spec fn Run.is_billed_by(self, ledger: Ledger, trailer: Str) -> Bool {
   every i, billed in @nights {
     billed.night.day_number() == @first().day_number() + i
       and ledger.evidence(trailer, billed.night) == billed.evidence
   }
 }
 
-pub proof fn is_billed_throughout(ledger: Ledger, trailer: Str, stay: Stay) {
-  require stay.is_billed_by(ledger, trailer)
+pub proof fn is_billed_throughout(ledger: Ledger, trailer: Str, run: Run) {
+  require run.is_billed_by(ledger, trailer)
   claim every night: Date {
-    if stay.first() <= night <= stay.last() { ledger.evidence(trailer, night) is not none }
+    if run.first() <= night <= run.last() { ledger.evidence(trailer, night) is not none }
   }
 
   prove every night: Date {
-    if stay.first() <= night <= stay.last() {
-      stay.nights[night.day_number() - stay.first().day_number()].night == night
+    if run.first() <= night <= run.last() {
+      run.nights[night.day_number() - run.first().day_number()].night == night
     }
   }
 }
 
 // A trailer's stays, cut to the nights from `first` through `last`.
-pub fn of_trailer(ledger: Ledger, trailer: Str, first: Date, last: Date) -> List<Stay> {
-  claim every stay in result {
-    stay.is_billed_by(ledger, trailer) and first <= stay.first() and stay.last() <= last
+pub fn of_trailer(ledger: Ledger, trailer: Str, first: Date, last: Date) -> List<Run> {
+  claim every run in result {
+    run.is_billed_by(ledger, trailer) and first <= run.first() and run.last() <= last
   }
 
   claim every night: Date {
     if first <= night <= last and ledger.evidence(trailer, night) is not none {
-      any stay in result { stay.first() <= night <= stay.last() }
+      any run in result { run.first() <= night <= run.last() }
     }
   }
 
@@ -72,17 +73,17 @@ pub fn of_trailer(ledger: Ledger, trailer: Str, first: Date, last: Date) -> List
 }
 
 // The unbroken runs of nights from `first` through `last` for which there's any evidence.
-pub fn runs_of(first: Date, last: Date, evidence_on: fn(Date) -> Evidence?) -> List<Stay> {
-  claim every stay in result {
-    first <= stay.first()
-      and stay.last() <= last
-      and is_unbroken(stay.nights)
-      and every billed in stay.nights { evidence_on(billed.night) == billed.evidence }
+pub fn runs_of(first: Date, last: Date, evidence_on: fn(Date) -> Evidence?) -> List<Run> {
+  claim every run in result {
+    first <= run.first()
+      and run.last() <= last
+      and is_unbroken(run.nights)
+      and every billed in run.nights { evidence_on(billed.night) == billed.evidence }
   }
 
   claim every night: Date {
     if first <= night <= last and evidence_on(night) is not none {
-      any stay in result { stay.first() <= night <= stay.last() }
+      any run in result { run.first() <= night <= run.last() }
     }
   }
 
@@ -98,19 +99,19 @@ pub fn runs_of(first: Date, last: Date, evidence_on: fn(Date) -> Evidence?) -> L
     prove Date.from_day_number(night.day_number()) == night
   }
 
-  stays = group(nights)
+  runs = group(nights)
   prove every billed in nights {
-    any stay in stays { stay.first() <= billed.night <= stay.last() }
+    any run in runs { run.first() <= billed.night <= run.last() }
   }
 
-  stays
+  runs
 }
 
-// The stays are in order, with a free night between any two.
-pub spec fn are_apart(stays: [Stay]) -> Bool {
-  every j in 0..stays.size {
+// The runs are in order, with a free night between any two.
+pub spec fn are_apart(runs: [Run]) -> Bool {
+  every j in 0..runs.size {
     every i in 0..j {
-      stays[i].last().day_number() + 1 < stays[j].first().day_number()
+      runs[i].last().day_number() + 1 < runs[j].first().day_number()
     }
   }
 }
@@ -158,31 +159,31 @@ pub spec fn is_unbroken(nights: [BilledNight]) -> Bool {
   }
 }
 
-fn group(nights: [BilledNight]) -> List<Stay> {
+fn group(nights: [BilledNight]) -> List<Run> {
   proved require are_in_order(nights)
-  claim result.flat_map(stay => stay.nights) == nights
-  claim every stay in result { is_unbroken(stay.nights) }
+  claim result.flat_map(run => run.nights) == nights
+  claim every run in result { is_unbroken(run.nights) }
   claim are_apart(result)
 
-  var stays = List<Stay>(), start = 0
+  var runs = List<Run>(), start = 0
   for i, billed in nights {
-    invariant 0 <= start <= i and stays.flat_map(stay => stay.nights) == nights[..start]
+    invariant 0 <= start <= i and runs.flat_map(run => run.nights) == nights[..start]
     invariant is_unbroken(nights[start..min(i + 1, nights.size)])
-    invariant every stay in stays { is_unbroken(stay.nights) }
-    invariant are_apart(stays)
-    invariant start == nights.size or every stay in stays {
-      stay.last().day_number() + 1 < nights[start].night.day_number()
+    invariant every run in runs { is_unbroken(run.nights) }
+    invariant are_apart(runs)
+    invariant start == nights.size or every run in runs {
+      run.last().day_number() + 1 < nights[start].night.day_number()
     }
 
     if nights.get(i + 1) is some(next) and time.days_between(billed.night, next.night) == 1 {
       continue
     }
 
-    stays.push(Stay { nights: nights[start..i + 1] })
+    runs.push(Run { nights: nights[start..i + 1] })
     start = i + 1
   }
 
-  stays
+  runs
 }
 
 // The trailers that are billed for any night from `first` through `last`, in order.
@@ -228,10 +229,10 @@ fn seen_near(ledger: Ledger, first: Date, last: Date) -> Set<Text> {
 // How many nights are billed, of each kind.
 pub data Tally { witnessed: Int = 0, inferred: Int = 0 }
 
-pub fn Tally.of(stays: [Stay]) -> Tally {
+pub fn Tally.of(runs: [Run]) -> Tally {
   Tally {
-    witnessed: stays.sum(stay => stay.count(:witnessed)),
-    inferred: stays.sum(stay => stay.count(:inferred)),
+    witnessed: runs.sum(run => run.count(:witnessed)),
+    inferred: runs.sum(run => run.count(:inferred)),
   }
 }
 

@@ -5,7 +5,7 @@ import server/backend { User }
 import ./ledger { Ledger }
 import ./roles { Role }
 import ./state { State }
-import ./stays { BilledNight, Stay, Tally }
+import ./stays { BilledNight, Run, Tally }
 import ./trailers { Trailer }
 
 // A corrected night was witnessed under another number. That number is left out, since it might
@@ -56,31 +56,31 @@ export query of_trailer(user: User, db: State, number: Text) -> Timeline {
   first = owned.of(number)[0].span.first
   as_written = db.ledger_as_written(user, owned)
   latest_first = stays.of_trailer(ledger, number, first, latest.span.last).reversed()
-  prove every stay in latest_first {
+  prove every run in latest_first {
     every night: Date {
-      if stay.first() <= night <= stay.last() { db.is_shown_to(user, number, night) }
+      if run.first() <= night <= run.last() { db.is_shown_to(user, number, night) }
     }
   } by {
-    stays.is_billed_throughout(ledger, number, stay)
+    stays.is_billed_throughout(ledger, number, run)
   }
 
   Timeline {
     trailer: trailers.describe(db, user, ledger, owned, latest),
-    stays: latest_first.map(stay => StayStory {
-      first: stay.first(),
-      last: stay.last(),
-      carrier_id: owned.carrier_on(number, stay.first()),
-      carrier: trailers.carrier_name_of(db, user, owned.carrier_on(number, stay.first())),
-      tally: Tally.of([stay]),
-      stretches: stretches_of(stay, as_written, number),
-      gone_by: ledger.walk_after(stay.last())?.night,
+    stays: latest_first.map(run => StayStory {
+      first: run.first(),
+      last: run.last(),
+      carrier_id: owned.carrier_on(number, run.first()),
+      carrier: trailers.carrier_name_of(db, user, owned.carrier_on(number, run.first())),
+      tally: Tally.of([run]),
+      stretches: stretches_of(run, as_written, number),
+      gone_by: ledger.walk_after(run.last())?.night,
     }),
   }
 }
 
-fn stretches_of(stay: Stay, as_written: Ledger, number: Str) -> List<Stretch> {
+fn stretches_of(run: Run, as_written: Ledger, number: Str) -> List<Stretch> {
   var stretches = List<Stretch>()
-  for billed in stay.nights {
+  for billed in run.nights {
     basis = basis_of(billed, as_written, number)
     if stretches.last()?.basis == basis {
       stretches[stretches.size - 1].last = billed.night

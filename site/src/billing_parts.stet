@@ -43,7 +43,7 @@ pub view Totals(total: Charges, period: Period, due: Pesos? = none, children: vi
       "The yard hasn't set its price yet, so these nights have no amounts."
     </p>
   }
-  if period.is_open {
+  if period.awaits_a_walk {
     <p class="alert">"This month is still open. Its last nights await the next accepted list."</p>
   }
 }
