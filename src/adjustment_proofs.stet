@@ -1,7 +1,7 @@
 // Why the code finds the adjustments that billing_claims.stet asks for. No code runs any of this.
 part of billing
 
-spec fn is_adjustment_for(db: State, user: User, line: Line) -> Bool {
+spec fn is_visible_adjustment(db: State, user: User, line: Line) -> Bool {
   is_adjustment(db, line) and line.carrier_id is some(id) and db.acts_for(user, id)
 }
 
@@ -53,7 +53,7 @@ spec fn are_the_runs(
     and every night: Date {
       if account.carrier_id is some(id)
           and month.first_day() <= night <= month.last_day()
-          and adjustment_for(db, id, account.number, night, is_credit) is not none {
+          and needed_adjustment(db, id, account.number, night, is_credit) is not none {
         any line in lines { line.has(night) }
       }
     }
@@ -163,7 +163,7 @@ proof fn a_run_is_an_adjustment(
   require is_in(month, line) and adds_up(db, line)
   require line.carrier_id is some(id) and every night: Date {
     if month.first_day() <= night <= month.last_day() {
-      evidence_on(night) == adjustment_for(db, id, line.number, night, line.is_credit)
+      evidence_on(night) == needed_adjustment(db, id, line.number, night, line.is_credit)
     }
   }
 

@@ -46,17 +46,23 @@ fn period_of(db: State, now: Moment, asked: YearMonth?) -> Period {
 }
 
 // All of a month's bill that's on the user's statements.
-fn bill_of(db: State, user: User, ledger: Ledger, owned: OwnedStays, month: YearMonth) -> Bill {
+fn visible_bill(
+  db: State,
+  user: User,
+  ledger: Ledger,
+  owned: OwnedStays,
+  month: YearMonth,
+) -> Bill {
   proved require state.is_allowed(user, :see_stays)
   proved require db.is_ledger_for(user, ledger) and db.are_stays_for(user, owned)
   claim succeeds
-  claim if succeeds { is_bill_for(db, user, month, result) }
+  claim if succeeds { is_visible_bill(db, user, month, result) }
 
   if db.is_closed(month) { return db.closed_bill(user, month) }
   Bill {
-    lines: lines_of(db, user, ledger, owned, month),
+    lines: month_lines(db, user, ledger, owned, month),
     adjustments: if db.next_to_close() == month {
-      adjustments_of(db, user, ledger, owned)
+      pending_adjustments(db, user, ledger, owned)
     } else {
       []
     },
@@ -84,7 +90,7 @@ export query statement(
   claim succeeds == (db.has_carrier(carrier_id) and db.acts_for(user, carrier_id))
   claim if succeeds {
     any drawn: Bill {
-      is_bill_of(db, carrier_id, result.period.month, drawn)
+      is_carrier_bill(db, carrier_id, result.period.month, drawn)
         and shows(db, user, carrier_id, result, drawn)
         and pays_once(db, carrier_id, result.period.month, drawn)
     }
@@ -100,7 +106,7 @@ export query statement(
   carrier = db.carrier_name(user, carrier_id)
   period = period_of(db, now, month)
   (ledger, owned) = db.ledger(user)
-  drawn = bill_for_carrier(db, user, ledger, owned, period.month, carrier_id)
+  drawn = carrier_bill(db, user, ledger, owned, period.month, carrier_id)
   Totals { total, adjusted, due } = add_up(drawn)
   is_manager = state.is_allowed(user, :manage)
   shown = Statement {
@@ -119,7 +125,8 @@ export query statement(
   shown
 }
 
-fn bill_for_carrier(
+// One carrier's share of a month's bill.
+fn carrier_bill(
   db: State,
   user: User,
   ledger: Ledger,
@@ -131,10 +138,10 @@ fn bill_for_carrier(
   proved require db.is_ledger_for(user, ledger) and db.are_stays_for(user, owned)
   claim succeeds
   claim if succeeds {
-    is_bill_of(db, carrier_id, month, result) and pays_once(db, carrier_id, month, result)
+    is_carrier_bill(db, carrier_id, month, result) and pays_once(db, carrier_id, month, result)
   }
 
-  whole = bill_of(db, user, ledger, owned, month)
+  whole = visible_bill(db, user, ledger, owned, month)
   spec all = whole
   drawn = whole.only(line => line.carrier_id == carrier_id)
   proof a_carriers_share(db, user, month, carrier_id, all, drawn)
@@ -162,7 +169,7 @@ export query overview(user: User, db: State, now: Now, month: YearMonth?) -> Ove
   claim succeeds == (user.role == Role.manager.rank())
   claim if succeeds and db.has_every_owner() and db.has_every_payer() {
     any drawn: Bill {
-      is_bill_for(db, user, result.period.month, drawn)
+      is_visible_bill(db, user, result.period.month, drawn)
         and is_total(result.total, drawn.lines)
         and are_the_balances(result.balances, drawn.lines)
         and every balance in result.balances { has_amount_due(balance, drawn) }
@@ -179,7 +186,7 @@ export query overview(user: User, db: State, now: Now, month: YearMonth?) -> Ove
   state.permit(user, :manage)
   period = period_of(db, now, month)
   (ledger, owned) = db.ledger(user)
-  bill = bill_of(db, user, ledger, owned, period.month)
+  bill = visible_bill(db, user, ledger, owned, period.month)
   lines = bill.lines
   balances = balances_of(carriers.visible_to(db, user), bill)
   prove if db.has_every_owner() and db.has_every_payer() { are_the_balances(balances, lines) }
@@ -190,11 +197,11 @@ export query overview(user: User, db: State, now: Now, month: YearMonth?) -> Ove
 // The whole yard's bill for a month, and the figures that Billing gives for it.
 pub fn draw_up(db: State, user: User, month: YearMonth) -> (Bill, Figures) {
   claim succeeds == (user.role == Role.manager.rank())
-  claim if succeeds { is_bill_for(db, user, month, result.0) }
+  claim if succeeds { is_visible_bill(db, user, month, result.0) }
 
   state.permit(user, :manage)
   (ledger, owned) = db.ledger(user)
-  bill = bill_of(db, user, ledger, owned, month)
+  bill = visible_bill(db, user, ledger, owned, month)
   figures = figures_of(month, balances_of(carriers.visible_to(db, user), bill))
   (bill, figures)
 }

@@ -3,7 +3,7 @@ part of billing
 
 // The adjustments that are due on the user's statements. They're found a month at a time, since a
 // request hasn't the memory for a copy of a long history.
-fn adjustments_of(db: State, user: User, ledger: Ledger, owned: OwnedStays) -> List<Line> {
+fn pending_adjustments(db: State, user: User, ledger: Ledger, owned: OwnedStays) -> List<Line> {
   proved require state.is_allowed(user, :see_stays)
   proved require db.is_ledger_for(user, ledger) and db.are_stays_for(user, owned)
   claim succeeds
@@ -13,13 +13,14 @@ fn adjustments_of(db: State, user: User, ledger: Ledger, owned: OwnedStays) -> L
   var lines = List<Line>()
   for done, month in months {
     invariant every line in lines {
-      is_adjustment_for(db, user, line) and any earlier in months[..done] { is_in(earlier, line) }
+      is_visible_adjustment(db, user, line)
+        and any earlier in months[..done] { is_in(earlier, line) }
     }
 
     invariant are_apart(lines)
     invariant every earlier in months[..done] { cover_month(db, user, earlier, lines) }
 
-    lines.append(adjustments_in(db, user, ledger, owned, prices, month))
+    lines.append(adjust_month(db, user, ledger, owned, prices, month))
   }
 
   lines
@@ -73,7 +74,7 @@ fn account_of(line: Line) -> Account {
   Account { carrier_id: line.carrier_id, number: line.number }
 }
 
-fn adjustments_in(
+fn adjust_month(
   db: State,
   user: User,
   ledger: Ledger,
@@ -87,7 +88,7 @@ fn adjustments_in(
   proved require db.has_closed(month)
   claim succeeds
   claim if succeeds {
-    every line in result { is_adjustment_for(db, user, line) and is_in(month, line) }
+    every line in result { is_visible_adjustment(db, user, line) and is_in(month, line) }
   }
 
   claim if succeeds { are_apart(result) and cover_month(db, user, month, result) }
@@ -96,7 +97,7 @@ fn adjustments_in(
   var lines = List<Line>()
   for done, account in accounts {
     invariant every line in lines {
-      is_adjustment_for(db, user, line)
+      is_visible_adjustment(db, user, line)
         and is_in(month, line)
         and accounts[..done].has(account_of(line))
     }
@@ -105,7 +106,7 @@ fn adjustments_in(
     invariant every earlier in accounts[..done] { cover_account(db, month, earlier, lines) }
 
     lines.append(
-      adjustments_for(db, user, ledger, owned, prices, month, account, posted.get(account) else [])
+      adjust_account(db, user, ledger, owned, prices, month, account, posted.get(account) else [])
     )
   }
 
@@ -206,7 +207,7 @@ fn accounts_in(posted: [Account], owned: OwnedStays, month: YearMonth) -> List<A
 }
 
 // `posted` is what closed statements have for the account's nights in that month.
-fn adjustments_for(
+fn adjust_account(
   db: State,
   user: User,
   ledger: Ledger,
@@ -221,7 +222,7 @@ fn adjustments_for(
   proved require db.has_closed(month) and account.carrier_id is some(id) and db.acts_for(user, id)
   proved require has_the_charges(db, month, account, posted)
   claim every line in result {
-    is_adjustment_for(db, user, line) and is_in(month, line) and account_of(line) == account
+    is_visible_adjustment(db, user, line) and is_in(month, line) and account_of(line) == account
   }
 
   claim are_apart(result) and cover_account(db, month, account, result)
@@ -268,7 +269,7 @@ fn adjusting_runs(
   proved require every night: Date { prices.price_on(night).units == db.price_for(night) }
   proved require account.carrier_id is some(id) and every night: Date {
     if month.first_day() <= night <= month.last_day() {
-      evidence_on(night) == adjustment_for(db, id, account.number, night, is_credit)
+      evidence_on(night) == needed_adjustment(db, id, account.number, night, is_credit)
     }
   }
 
@@ -326,7 +327,7 @@ fn adjusting_line(db: State, prices: Tariff, account: Account, is_credit: Bool, 
     }
   }
 
-  line = line_for(db, prices, account.number, account.carrier_id, run)
+  line = priced_line(db, prices, account.number, account.carrier_id, run)
   if not is_credit { return line }
   credit = line.as_credit()
   proof credit_adds_up(db, line, credit)

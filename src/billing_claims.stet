@@ -108,7 +108,7 @@ spec fn is_total(total: Charges, lines: [Line]) -> Bool {
 // ## Adjustments
 
 // How a night has to be charged, or with `is_credit` credited, or none if it doesn't.
-spec fn adjustment_for(
+spec fn needed_adjustment(
   db: State,
   carrier_id: Str,
   trailer: Str,
@@ -138,11 +138,13 @@ spec fn is_adjustment(db: State, line: Line) -> Bool {
     and is_in(month, line)
     and (every night: Date {
       if first <= night <= last {
-        adjustment_for(db, id, number, night, is_credit) == line.evidence_on(night)
+        needed_adjustment(db, id, number, night, is_credit) == line.evidence_on(night)
       }
     })
     and (every night: Date {
-      if is_beside(month, line, night) { adjustment_for(db, id, number, night, is_credit) is none }
+      if is_beside(month, line, night) {
+        needed_adjustment(db, id, number, night, is_credit) is none
+      }
     })
     and adds_up(db, line)
 }
@@ -169,8 +171,8 @@ spec fn are_the_adjustments(db: State, lines: [Line], is_included: fn(Str) -> Bo
 spec fn needs_adjusting(db: State, carrier_id: Str, trailer: Str, night: Date) -> Bool {
   opaque
 
-  adjustment_for(db, carrier_id, trailer, night, true) is not none
-    or adjustment_for(db, carrier_id, trailer, night, false) is not none
+  needed_adjustment(db, carrier_id, trailer, night, true) is not none
+    or needed_adjustment(db, carrier_id, trailer, night, false) is not none
 }
 
 // No two lines have the same night for the same carrier and trailer.
@@ -189,7 +191,7 @@ spec fn are_apart(lines: [Line]) -> Bool {
 
 // It's all that the user may see of a month. A closed one is as it was saved, and only the first
 // that isn't has adjustments.
-pub spec fn is_bill_for(db: State, user: User, month: YearMonth, drawn: Bill) -> Bool {
+pub spec fn is_visible_bill(db: State, user: User, month: YearMonth, drawn: Bill) -> Bool {
   if db.has_closed(month) {
     saved = db.saved_bill(month)
     return identical(drawn.lines, saved.lines.filter(line => db.may_read(user, line)))
@@ -205,7 +207,7 @@ pub spec fn is_bill_for(db: State, user: User, month: YearMonth, drawn: Bill) ->
 }
 
 // The same, for one carrier.
-spec fn is_bill_of(db: State, carrier_id: Str, month: YearMonth, drawn: Bill) -> Bool {
+spec fn is_carrier_bill(db: State, carrier_id: Str, month: YearMonth, drawn: Bill) -> Bool {
   opaque
 
   if db.has_closed(month) {

@@ -2,7 +2,7 @@
 part of billing
 
 // A line for each stay that the user may see.
-fn lines_of(
+fn month_lines(
   db: State,
   user: User,
   ledger: Ledger,
@@ -31,13 +31,13 @@ fn lines_of(
       have_every_night(db, month, trailer, lines, (it, night) => db.is_shown_to(user, it, night))
     }
 
-    lines.append(lines_for(db, user, ledger, owned, prices, month, number))
+    lines.append(trailer_lines(db, user, ledger, owned, prices, month, number))
   }
 
   lines
 }
 
-fn lines_for(
+fn trailer_lines(
   db: State,
   user: User,
   ledger: Ledger,
@@ -82,11 +82,11 @@ fn lines_for(
     state.carrier_agrees(db, user, owned, number, run.first(), run.last())
   }
 
-  found.map(run => line_for(db, prices, number, owned.carrier_on(number, run.first()), run))
+  found.map(run => priced_line(db, prices, number, owned.carrier_on(number, run.first()), run))
 }
 
 // `db` is only for the claims.
-fn line_for(db: State, prices: Tariff, number: Str, carrier_id: Text?, run: Run) -> Line {
+fn priced_line(db: State, prices: Tariff, number: Str, carrier_id: Text?, run: Run) -> Line {
   proved require stays.is_unbroken(run.nights)
   proved require every night: Date { prices.price_on(night).units == db.price_for(night) }
   claim adds_up(db, result) and not result.is_credit

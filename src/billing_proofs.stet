@@ -9,13 +9,13 @@ proof fn a_carriers_share(
   whole: Bill,
   share: Bill,
 ) {
-  require db.acts_for(user, carrier_id) and is_bill_for(db, user, month, whole)
+  require db.acts_for(user, carrier_id) and is_visible_bill(db, user, month, whole)
   require identical(share.lines, whole.lines.filter(line => line.carrier_id == carrier_id))
   require identical(
     share.adjustments,
     whole.adjustments.filter(line => line.carrier_id == carrier_id),
   )
-  claim is_bill_of(db, carrier_id, month, share)
+  claim is_carrier_bill(db, carrier_id, month, share)
 
   if db.has_closed(month) {
     filters_join(
@@ -110,7 +110,7 @@ proof fn an_adjustment_is_needed(db: State, line: Line, id: Str, trailer: Str, n
 }
 
 proof fn closed_nights_are_paid_once(db: State, carrier_id: Str, month: YearMonth, drawn: Bill) {
-  require is_bill_of(db, carrier_id, month, drawn)
+  require is_carrier_bill(db, carrier_id, month, drawn)
   claim pays_once(db, carrier_id, month, drawn)
 
   if not (db.has_sound_books() and db.is_first_unclosed(month)) { return }
@@ -143,7 +143,7 @@ pub proof fn closing_keeps_the_books(
   month: YearMonth,
   drawn: Bill,
 ) {
-  require is_bill_for(before, user, month, drawn) and not before.has_closed(month)
+  require is_visible_bill(before, user, month, drawn) and not before.has_closed(month)
   require identical(after.posted(), before.posted() + drawn.lines + drawn.adjustments)
   require every other: YearMonth { after.has_closed(other) == (other <= month) }
   claim if before.has_sound_books() { after.has_sound_books() }
@@ -189,7 +189,7 @@ proof fn a_night_stays_sound(
 }
 
 pub proof fn a_new_bills_carriers_exist(db: State, user: User, month: YearMonth, drawn: Bill) {
-  require is_bill_for(db, user, month, drawn) and not db.has_closed(month)
+  require is_visible_bill(db, user, month, drawn) and not db.has_closed(month)
   claim if db.has_every_owner() {
     every line in drawn.lines {
       if line.carrier_id is some(id) { db.has_carrier(id) }

@@ -21,7 +21,7 @@ pub fn summary_for(db: State, member: Member, carrier_id: Str, month: YearMonth)
     == (db.gets_mail_for(member, carrier_id) and share.lines.size + share.adjustments.size > 0)
   claim if result is some(summary) {
     db.has_closed(month)
-      and is_bill_of(db, carrier_id, month, share)
+      and is_carrier_bill(db, carrier_id, month, share)
       and sums_up(db, carrier_id, summary, share)
   }
 

@@ -42,20 +42,21 @@ export query obstacles(user: User, db: State, month: YearMonth) -> List<Obstacle
   claim succeeds == (user.role == Role.manager.rank())
   claim if succeeds { result.is_empty() == may_close(db, month) }
 
-  obstacles_for(db, user, month)
+  look_up_obstacles(db, user, month)
 }
 
-fn obstacles_for(db: State, user: User, month: YearMonth) -> List<Obstacle> {
+fn look_up_obstacles(db: State, user: User, month: YearMonth) -> List<Obstacle> {
   claim succeeds == (user.role == Role.manager.rank())
   claim if succeeds { result.is_empty() == may_close(db, month) }
 
   lists = db.all_lists(user)
   ledger = night_list.to_ledger(lists)
   proof typos.open_suspects_agree(db, lists, ledger)
-  obstacles_to(db, month, lists, typos.open_suspects(lists, ledger))
+  unmet_conditions(db, month, lists, typos.open_suspects(lists, ledger))
 }
 
-fn obstacles_to(
+// For a caller that already has all the lists, and the typos that are undecided.
+fn unmet_conditions(
   db: State,
   month: YearMonth,
   lists: [FiledList],
@@ -98,7 +99,7 @@ fn obstacles_to(
 // The month whose turn it is, if nothing is in its way.
 pub fn ready_month(db: State, lists: [FiledList], undecided: [Suspect]) -> YearMonth? {
   month = try db.next_to_close()
-  if obstacles_to(db, month, lists, undecided).is_empty() { month } else { none }
+  if unmet_conditions(db, month, lists, undecided).is_empty() { month } else { none }
 }
 
 const look_again = "That month's figures have changed, so it wasn't closed. Check them again."
@@ -112,7 +113,7 @@ export mutation close(user: User, edit db: State, edit tx: Tx, seen: Seen<Figure
   // It saves the bill that the month had at that moment, and no other.
   claim if succeeds {
     state.is_closing(old db, db, seen.value.month)
-      and billing.is_bill_for(old db, user, seen.value.month, db.saved_bill(seen.value.month))
+      and billing.is_visible_bill(old db, user, seen.value.month, db.saved_bill(seen.value.month))
   }
 
   claim if succeeds and (old db).has_sound_books() { db.has_sound_books() }
@@ -121,7 +122,7 @@ export mutation close(user: User, edit db: State, edit tx: Tx, seen: Seen<Figure
   }
 
   month = seen.value.month
-  in_the_way = obstacles_for(db, user, month)
+  in_the_way = look_up_obstacles(db, user, month)
   if in_the_way.has(:already_closed) { fail calls.invalid("That month is already closed.") }
   if not in_the_way.is_empty() {
     fail calls.invalid("That month can't be closed yet. Billing says what's in the way.")
