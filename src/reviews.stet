@@ -7,6 +7,7 @@ import server/members { Members }
 import ./account
 import ./carrier_changes { CarrierChange }
 import ./ledger { Ledger }
+import ./list_history { HistoryLine, Signature }
 import ./night_list { FiledList, NightList, Status }
 import ./ownership { OwnedStays }
 import ./roles { Role }
@@ -43,25 +44,6 @@ pub data ListVersion {
   effect: Tally,    // the nights that are billed with this list, less those billed without it
 }
 
-// People can take any name, so a manager is given each one's address too. Nobody else is.
-pub data Signature { name: Text, email: Text? }
-
-pub data HistoryLine { status: Status, by: Signature, at: Moment, trailer_count: Int, note: Text }
-
-pub fn history_of(list: NightList, sign: fn(Str) -> Signature) -> List<HistoryLine> {
-  list.history.map(step => HistoryLine {
-    status: step.status,
-    by: sign(step.by_id),
-    at: step.at,
-    trailer_count: step.trailer_count,
-    note: step.note,
-  })
-}
-
-fn with_address(db: State, accounts: Members, id: Str) -> Signature {
-  Signature { name: account.name_of(db, id), email: accounts.get(id)?.name }
-}
-
 // How a list differs from the walk before it.
 pub data Comparison {
   previous_night: Date?,
@@ -93,9 +75,9 @@ fn review_of(db: State, accounts: Members, user: User, night: Date, guard_id: St
   merges = list.rulings.filter(ruling => ruling.verdict == :merged)
   Review {
     version: version_of(nearby, night, guard_id, list),
-    guard: with_address(db, accounts, guard_id),
+    guard: list_history.with_address(db, accounts, guard_id),
     status: list.status,
-    history: history_of(list, id => with_address(db, accounts, id)),
+    history: list_history.for_a_manager(db, accounts, list),
     comparison: compare(
       with_status(nearby, night, guard_id, :accepted),
       night,

@@ -3,9 +3,8 @@ import calls { Edit, Seen }
 import time { Date }
 import server/backend { Now, Tx, User }
 import ../share/trailer_number { TrailerNumber }
-import ./account
+import ./list_history { HistoryLine }
 import ./night_list { NightList, Status }
-import ./reviews { HistoryLine, Signature }
 import ./state { State }
 import ./yard_clock
 
@@ -90,11 +89,7 @@ pub data OwnList { sheet: Sheet, status: Status?, history: List<HistoryLine> }
 
 export query one(user: User, db: State, now: Now, night: Date) -> OwnList {
   saved = list_for(db, user, now, night)
-  history = reviews.history_of(saved else NightList {}, id => Signature {
-    name: account.name_of(db, id),
-    email: none,
-  })
-
+  history = list_history.for_its_guard(db, saved else NightList {})
   OwnList { sheet: sheet_of(saved), status: saved?.status, history }
 }
 

@@ -1,8 +1,8 @@
 // What the guards' and the manager's screens of lists share.
 import locale
 import time { Date }
+import ../../src/list_history { HistoryLine, Signature }
 import ../../src/night_list { Status }
-import ../../src/reviews { HistoryLine, Signature }
 
 // As in "Sun, Feb 28".
 pub fn night_name(night: Date) -> Text {
