@@ -1,19 +1,57 @@
-// The nights that stay billed when the lists change, but go to another carrier or to none.
+// A Return's warning: the nights that would stay billed, but go to another carrier or to none.
 import codec
+import fields
 import json { Json }
 import sha256
 import time { Date }
 import server/backend { User }
+import ./night_list { NightList }
 import ./ownership { OwnedStay, OwnedStays }
 import ./roles { Role }
 import ./spans { Span }
 import ./state { State }
+import ./trailers
 
 // An unbroken run of one number's nights. An id is none for no carrier.
 pub data CarrierChange { span: Span, from_id: Text?, to_id: Text? }
 
+// A run of nights whose carrier a Return would change, with the carriers' names.
+pub data MovedNights { number: Text, first: Date, last: Date, count: Int, from: Text, to: Text }
+
+pub MovedNights is fields.Fields
+
+pub data ReturnWarning { rows: List<MovedNights> = [], fingerprint: Text = "" }
+
+// Other screens add "yet", which wouldn't suit a stay that loses its carrier.
+const no_carrier = "No carrier"
+
+// ## What's promised
+
+// However the list comes to be returned, the rows have the dates of all the changes that follow,
+// and the fingerprint is theirs.
+pub spec fn warns_of_all(db: State, night: Date, guard_id: Str, shown: ReturnWarning) -> Bool {
+  any changes: List<CarrierChange> {
+    shown.fingerprint == fingerprint(changes)
+      and shown.rows.map(row => Span { number: row.number, first: row.first, last: row.last })
+        == changes.map(change => change.span)
+      and every after: State {
+        if is_without(db, after, night, guard_id) { are_all(db, after, changes) }
+      }
+  }
+}
+
+// That list is returned, and no other list or record has changed.
+pub spec fn is_without(before: State, after: State, night: Date, guard_id: Str) -> Bool {
+  after.has_the_records_of(before)
+    and after.saved_list(night, guard_id)?.status == :returned
+    and every other: Date, id: Text {
+      (other == night and id == guard_id)
+        or identical(after.saved_list(other, id), before.saved_list(other, id))
+    }
+}
+
 // The night is billed in both, but not to the same carrier.
-pub spec fn changes_hands(before: State, after: State, trailer: Str, night: Date) -> Bool {
+spec fn changes_hands(before: State, after: State, trailer: Str, night: Date) -> Bool {
   before.billed_as(trailer, night) is not none
     and after.billed_as(trailer, night) is not none
     and not after.keeps_the_owner(before, trailer, night)
@@ -37,9 +75,79 @@ pub spec fn are_all(before: State, after: State, changes: [CarrierChange]) -> Bo
     }
 }
 
+// ## Finding the changes
+
+pub fn warning(db: State, user: User, night: Date, guard_id: Str) -> ReturnWarning {
+  claim if succeeds {
+    user.role == Role.manager.rank() and warns_of_all(db, night, guard_id, result)
+  }
+
+  changes = if_returned(db, user, night, guard_id)
+  rows = changes.map(change => MovedNights {
+    number: change.span.number,
+    first: change.span.first,
+    last: change.span.last,
+    count: time.days_between(change.span.first, change.span.last) + 1,
+    from: trailers.carrier_name_of(db, user, change.from_id, if_none: no_carrier),
+    to: trailers.carrier_name_of(db, user, change.to_id, if_none: no_carrier),
+  })
+
+  ReturnWarning { rows, fingerprint: fingerprint(changes) }
+}
+
+// A press sends this in place of the changes that were shown, which may not fit in a request.
+pub fn fingerprint(changes: [CarrierChange]) -> Text {
+  if changes.is_empty() { return "" }
+  rows = changes.map(it => (it.span.number, it.span.first, it.span.last, it.from_id, it.to_id))
+  codec.hex(sha256.sha256(json.encode(rows)))
+}
+
+// Whose a night is can hang on a record at the far end of its stay. So this tries the Return on a
+// copy of the whole State, where a review's counts only need the lists near that night.
+pub fn if_returned(db: State, user: User, night: Date, guard_id: Str) -> List<CarrierChange> {
+  claim if succeeds {
+    every after: State {
+      if is_without(db, after, night, guard_id) { are_all(db, after, result) }
+    }
+  }
+
+  if db.list_to_review(user, night, guard_id).status != :accepted {
+    prove every after: State {
+      if is_without(db, after, night, guard_id) { are_all(db, after, []) }
+    } by {
+      state.only_accepted_lists_count(db, after)
+    }
+
+    return []
+  }
+
+  var without = copy db
+
+  // allow(lost-edit): this is a dry run.
+  without.put_list(night, guard_id, NightList { status: :returned })
+  prove is_without(db, without, night, guard_id)
+  (was, other) = (stays_in(db, user), stays_in(without, user))
+  changes = between(was, other)
+  proof between_has_all(db, without, user, was, other)
+  prove every after: State {
+    if is_without(db, after, night, guard_id) { are_all(db, after, changes) }
+  } by {
+    state.only_accepted_lists_count(without, after)
+  }
+
+  changes
+}
+
+// This lets go of the ledger, since a long history's two wouldn't fit in a request's memory.
+fn stays_in(db: State, user: User) -> OwnedStays {
+  claim if succeeds { db.are_stays_for(user, result) }
+
+  db.ledger(user).1
+}
+
 // By number, and then by date. A night that isn't billed parts any two stays, so where one from
 // before overlaps one from after is a whole run.
-pub fn between(before: OwnedStays, after: OwnedStays) -> List<CarrierChange> {
+fn between(before: OwnedStays, after: OwnedStays) -> List<CarrierChange> {
   claim every change: CarrierChange {
     result.has(change) == any number: Text {
       any was in before.of(number) {
@@ -62,16 +170,9 @@ fn change_from(was: OwnedStay, other: OwnedStay) -> CarrierChange? {
   CarrierChange { span, from_id: was.carrier_id, to_id: other.carrier_id }
 }
 
-// A press sends this in place of the changes that were shown, which may not fit in a request.
-pub fn fingerprint(changes: [CarrierChange]) -> Text {
-  if changes.is_empty() { return "" }
-  rows = changes.map(it => (it.span.number, it.span.first, it.span.last, it.from_id, it.to_id))
-  codec.hex(sha256.sha256(json.encode(rows)))
-}
-
 // ## For the proofs
 
-pub proof fn between_has_all(
+proof fn between_has_all(
   before: State,
   after: State,
   user: User,

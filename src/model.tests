@@ -3,6 +3,7 @@ import calls { Edit, ExportCall, Seen }
 import time
 import server/scenarios { TestClient, checkpoint, kill, set_peer, start }
 import ./billing { Row }
+import ./carrier_changes { MovedNights }
 import ./closing
 import ./main { play }
 import ./night_list { Verdict }
@@ -11,7 +12,7 @@ import ./paper_yard {
   Carrier, Charge, Day, Guard, Moved, Number, PaperYard, Typo, days, february_days, first_price,
   january_days,
 }
-import ./reviews { ListVersion, MovedNights, Review }
+import ./reviews { ListVersion, Review }
 import ./rounds { Sheet }
 import ./scene { Crew, Payer, february }
 import ./scene_people { Letter, id_of, invited, mail_since }

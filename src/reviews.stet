@@ -5,13 +5,11 @@ import time { Date }
 import server/backend { Request, Tx, User }
 import server/members { Members }
 import ./account
-import ./carrier_changes { CarrierChange }
+import ./carrier_changes { CarrierChange, ReturnWarning }
 import ./ledger { Ledger }
 import ./list_history { HistoryLine, Signature }
 import ./night_list { FiledList, NightList, Status }
-import ./ownership { OwnedStays }
 import ./roles { Role }
-import ./spans { Span }
 import ./state { database, State }
 import ./stays { Tally }
 import ./suspects { Suspect }
@@ -110,7 +108,9 @@ fn version_of(nearby: [FiledList], night: Date, guard_id: Str, list: NightList) 
   ListVersion { night, guard_id, step_count: list.history.size, effect }
 }
 
-// The lists as they would be if one of them had this status.
+// The lists as they would be if one of them had this status. Counting nights takes just the few
+// lists near it, so a review doesn't try the change on a whole State as a Return's warning does,
+// which would work out every stay in the yard.
 fn with_status(
   take lists: List<FiledList>,
   night: Date,
@@ -186,92 +186,13 @@ export mutation accept(user: User, edit db: State, edit tx: Tx, seen: Seen<ListV
   db.put_list(night, guard_id, list)
 }
 
-// A run of nights whose carrier a Return would change, with the carriers' names.
-pub data MovedNights { number: Text, first: Date, last: Date, count: Int, from: Text, to: Text }
-
-pub MovedNights is fields.Fields
-
-pub data ReturnWarning { rows: List<MovedNights> = [], fingerprint: Text = "" }
-
 // This takes every stay in the yard, so it isn't part of a review.
 export query return_warning(user: User, db: State, night: Date, guard_id: Text) -> ReturnWarning {
   claim if succeeds {
-    user.role == Role.manager.rank() and any changes: List<CarrierChange> {
-      result.fingerprint == carrier_changes.fingerprint(changes)
-        and result.rows.map(row => Span { number: row.number, first: row.first, last: row.last })
-          == changes.map(change => change.span)
-        and every after: State {
-          if is_without(db, after, night, guard_id) { carrier_changes.are_all(db, after, changes) }
-        }
-    }
+    user.role == Role.manager.rank() and carrier_changes.warns_of_all(db, night, guard_id, result)
   }
 
-  changes = changes_if_returned(db, user, night, guard_id)
-  rows = changes.map(change => MovedNights {
-    number: change.span.number,
-    first: change.span.first,
-    last: change.span.last,
-    count: time.days_between(change.span.first, change.span.last) + 1,
-    from: name_of(db, user, change.from_id),
-    to: name_of(db, user, change.to_id),
-  })
-
-  ReturnWarning { rows, fingerprint: carrier_changes.fingerprint(changes) }
-}
-
-fn name_of(db: State, user: User, carrier_id: Text?) -> Text {
-  if carrier_id is some(id) { db.carrier_name(user, id) } else { "No carrier" }
-}
-
-fn changes_if_returned(db: State, user: User, night: Date, guard_id: Str) -> List<CarrierChange> {
-  claim if succeeds {
-    every after: State {
-      if is_without(db, after, night, guard_id) { carrier_changes.are_all(db, after, result) }
-    }
-  }
-
-  if db.list_to_review(user, night, guard_id).status != :accepted {
-    prove every after: State {
-      if is_without(db, after, night, guard_id) { carrier_changes.are_all(db, after, []) }
-    } by {
-      state.only_accepted_lists_count(db, after)
-    }
-
-    return []
-  }
-
-  var without = copy db
-
-  // allow(lost-edit): this is a dry run.
-  without.put_list(night, guard_id, NightList { status: :returned })
-  prove is_without(db, without, night, guard_id)
-  (was, other) = (stays_in(db, user), stays_in(without, user))
-  changes = carrier_changes.between(was, other)
-  proof carrier_changes.between_has_all(db, without, user, was, other)
-  prove every after: State {
-    if is_without(db, after, night, guard_id) { carrier_changes.are_all(db, after, changes) }
-  } by {
-    state.only_accepted_lists_count(without, after)
-  }
-
-  changes
-}
-
-// That list is returned, and no other list or record has changed.
-spec fn is_without(before: State, after: State, night: Date, guard_id: Str) -> Bool {
-  after.has_the_records_of(before)
-    and after.saved_list(night, guard_id)?.status == :returned
-    and every other: Date, id: Text {
-      (other == night and id == guard_id)
-        or identical(after.saved_list(other, id), before.saved_list(other, id))
-    }
-}
-
-// This lets go of the ledger, since a long history's two wouldn't fit in a request's memory.
-fn stays_in(db: State, user: User) -> OwnedStays {
-  claim if succeeds { db.are_stays_for(user, result) }
-
-  db.ledger(user).1
+  carrier_changes.warning(db, user, night, guard_id)
 }
 
 pub type Reason = Text
@@ -311,7 +232,7 @@ export mutation send_back(
     fail calls.invalid("That list has already been {list.status.name}.")
   }
 
-  changes = changes_if_returned(db, user, night, guard_id)
+  changes = carrier_changes.if_returned(db, user, night, guard_id)
   warned.check_unchanged(carrier_changes.fingerprint(changes), look_again)
   list.mark(:returned, user.id, tx.now, note: reason.trim())
   db.put_list(night, guard_id, list)

@@ -3,9 +3,10 @@ import calls { Edit, ExportCall, Seen }
 import test_tabs { BrowserTab, css }
 import time { Date, YearMonth }
 import server/scenarios { TestClient, wait }
+import ./carrier_changes { ReturnWarning }
 import ./ledger { Ledger }
 import ./ownership { OwnedStay }
-import ./reviews { ReturnWarning, Review }
+import ./reviews { Review }
 import ./rounds { Sheet }
 import ./spans { Span }
 import ./tariff { Pesos }

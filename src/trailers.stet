@@ -25,10 +25,15 @@ pub Trailer is fields.Fields
 
 pub const no_carrier = "No carrier yet"
 
-pub fn carrier_name_of(db: State, user: User, carrier_id: Text?) -> Text {
+pub fn carrier_name_of(
+  db: State,
+  user: User,
+  carrier_id: Text?,
+  if_none: Str = no_carrier,
+) -> Text {
   claim succeeds == (carrier_id is not some(id) or (db.has_carrier(id) and db.acts_for(user, id)))
 
-  id = carrier_id else return no_carrier
+  id = carrier_id else return if_none
   db.carrier_name(user, id)
 }
 

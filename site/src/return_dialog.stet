@@ -3,7 +3,8 @@ import calls { Seen }
 import extra/data_table
 import widgets/dialog
 import ../../share/wording { span_name }
-import ../../src/reviews { ListVersion, MovedNights, ReturnWarning, Review }
+import ../../src/carrier_changes { MovedNights, ReturnWarning }
+import ../../src/reviews { ListVersion, Review }
 import ./list_parts { Signed }
 import ./night_parts { night_count }
 
