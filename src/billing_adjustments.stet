@@ -84,7 +84,7 @@ fn adjust_month(
 ) -> List<Line> {
   proved require state.is_allowed(user, :see_stays)
   proved require db.is_ledger_for(user, ledger) and db.are_stays_for(user, owned)
-  proved require every night: Date { prices.price_on(night).units == db.price_for(night) }
+  proved require db.is_the_tariff(prices)
   proved require db.has_closed(month)
   claim succeeds
   claim if succeeds {
@@ -218,7 +218,7 @@ fn adjust_account(
   posted: [Line],
 ) -> List<Line> {
   proved require db.is_ledger_for(user, ledger) and db.are_stays_for(user, owned)
-  proved require every night: Date { prices.price_on(night).units == db.price_for(night) }
+  proved require db.is_the_tariff(prices)
   proved require db.has_closed(month) and account.carrier_id is some(id) and db.acts_for(user, id)
   proved require has_the_charges(db, month, account, posted)
   claim every line in result {
@@ -266,7 +266,7 @@ fn adjusting_runs(
   is_credit: Bool,
   evidence_on: fn(Date) -> Evidence?,
 ) -> List<Line> {
-  proved require every night: Date { prices.price_on(night).units == db.price_for(night) }
+  proved require db.is_the_tariff(prices)
   proved require account.carrier_id is some(id) and every night: Date {
     if month.first_day() <= night <= month.last_day() {
       evidence_on(night) == needed_adjustment(db, id, account.number, night, is_credit)
@@ -316,7 +316,7 @@ fn adjusting_runs(
 
 fn adjusting_line(db: State, prices: Tariff, account: Account, is_credit: Bool, run: Run) -> Line {
   proved require stays.is_unbroken(run.nights)
-  proved require every night: Date { prices.price_on(night).units == db.price_for(night) }
+  proved require db.is_the_tariff(prices)
   claim adds_up(db, result) and result.is_credit == is_credit and account_of(result) == account
   claim result.first == run.first() and result.last == run.last()
   claim every night: Date {

@@ -47,7 +47,7 @@ fn trailer_lines(
   number: Str,
 ) -> List<Line> {
   proved require db.is_ledger_for(user, ledger) and db.are_stays_for(user, owned)
-  proved require every night: Date { prices.price_on(night).units == db.price_for(night) }
+  proved require db.is_the_tariff(prices)
   claim succeeds
   claim if succeeds {
     every line in result {
@@ -88,7 +88,7 @@ fn trailer_lines(
 // `db` is only for the claims.
 fn priced_line(db: State, prices: Tariff, number: Str, carrier_id: Text?, run: Run) -> Line {
   proved require stays.is_unbroken(run.nights)
-  proved require every night: Date { prices.price_on(night).units == db.price_for(night) }
+  proved require db.is_the_tariff(prices)
   claim adds_up(db, result) and not result.is_credit
   claim result.number == number and result.carrier_id == carrier_id
   claim result.first == run.first() and result.last == run.last()

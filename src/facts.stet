@@ -248,6 +248,11 @@ pub spec fn State.price_for(self, night: Date) -> Int {
   @opening_price?.units else 0
 }
 
+// It gives every night the price that's saved for it.
+pub spec fn State.is_the_tariff(self, prices: Tariff) -> Bool {
+  every night: Date { prices.price_on(night).units == @price_for(night) }
+}
+
 spec fn State.is_latest_change(self, from: Date, night: Date) -> Bool {
   from <= night and @prices.row(from) is not none and every later: Date {
     if from < later <= night { @prices.row(later) is none }

@@ -173,7 +173,7 @@ pub fn State.carry_over_owners(edit self) {
 }
 
 pub fn State.tariff(self) -> Tariff {
-  claim every night: Date { result.price_on(night).units == @price_for(night) }
+  claim @is_the_tariff(result)
 
   changes = @prices.all().to_list().map(((from, price)) => PriceChange { from, price })
   Tariff { opening: @opening_price, changes }
