@@ -1,5 +1,4 @@
 // What each carrier owes for a month. A stay that crosses into the next month is split there.
-part adjustment_proofs
 part billing_adjustments
 part billing_claims
 part billing_lines

@@ -1,4 +1,5 @@
-// What it means for a bill to be right, going by the saved lists and prices.
+// What it means for a bill to be right, going by the saved lists and prices. billing_proofs.stet
+// has the lemmas that show it.
 part of billing
 
 // The lines have each of these nights that's billed in the month, once, and no other.
@@ -19,11 +20,6 @@ spec fn has_only(line: Line, is_included: fn(Str, Date) -> Bool) -> Bool {
   every night: Date {
     if line.first <= night <= line.last { is_included(line.number, night) }
   }
-}
-
-// No night falls between two months' bills, or is on both.
-pub proof fn a_night_is_in_one_month(night: Date, month: YearMonth) {
-  claim (month.first_day() <= night <= month.last_day()) == (month == night.year_month())
 }
 
 // The line is for one trailer's billed nights in a row, and names their carrier.
@@ -104,6 +100,8 @@ spec fn is_total(total: Charges, lines: [Line]) -> Bool {
     and total.inferred_amount.units == lines.sum(line => line.charges.inferred_amount.units)
     and total.amount.units == lines.sum(line => line.charges.amount.units)
 }
+
+spec fn amount_of(lines: [Line]) -> Int { lines.sum(line => line.charges.amount.units) }
 
 // ## Adjustments
 
@@ -331,62 +329,3 @@ spec fn has_amount_due(balance: Balance, drawn: Bill) -> Bool {
         balance.charges.amount.units + balance.adjusted.units
       }
 }
-
-// ## For the proofs
-
-// The line has the run's nights, each of the kind that it is there.
-spec fn is_made_of(line: Line, run: Run) -> Bool {
-  line.first == run.first()
-    and line.last == run.last()
-    and every billed in run.nights { line.evidence_on(billed.night) == billed.evidence }
-}
-
-proof fn line_has_its_nights(line: Line, run: Run, kind: Evidence) {
-  require stays.is_unbroken(run.nights) and is_made_of(line, run)
-  claim nights_of(line, kind)
-    == run.nights.filter(billed => billed.evidence == kind).map(billed => billed.night)
-
-  prove calendar(run.first(), run.last()) == run.nights.map(billed => billed.night)
-}
-
-proof fn balances_add_up(balances: [Balance], lines: [Line]) {
-  claim if are_the_balances(balances, lines) {
-    balances.sum(balance => balance.charges.amount.units) == amount_of(lines)
-  }
-
-  if not are_the_balances(balances, lines) { return }
-  shares_add_up(balances, lines)
-  filter_all(lines, line => has_balance(balances, line))
-}
-
-proof fn shares_add_up(balances: [Balance], lines: [Line]) {
-  require balances.all_distinct(balance => balance.carrier_id)
-  require every balance in balances { is_balance(balance, lines) }
-  claim balances.sum(balance => balance.charges.amount.units)
-    == amount_of(lines.filter(line => has_balance(balances, line)))
-
-  last = balances.last() else return
-  earlier = balances[..balances.size - 1]
-  shares_add_up(earlier, lines)
-  amounts_split(
-    lines,
-    line => has_balance(balances, line),
-    line => has_balance(earlier, line),
-    line => line.carrier_id == last.carrier_id,
-  )
-}
-
-proof fn amounts_split(
-  lines: [Line],
-  whole: fn(Line) -> Bool,
-  a: fn(Line) -> Bool,
-  b: fn(Line) -> Bool,
-) {
-  require every line in lines {
-    whole(line) == (a(line) or b(line)) and not (a(line) and b(line))
-  }
-
-  claim amount_of(lines.filter(whole)) == amount_of(lines.filter(a)) + amount_of(lines.filter(b))
-}
-
-spec fn amount_of(lines: [Line]) -> Int { lines.sum(line => line.charges.amount.units) }
