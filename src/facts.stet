@@ -341,30 +341,3 @@ pub spec fn State.has_every_owner(self) -> Bool {
     }
   }
 }
-
-// ## For the proofs
-
-pub proof fn suspects_agree(db: State, ledger: Ledger, lists: [FiledList], suspect: Suspect) {
-  require db.is_whole_ledger(ledger) and db.has_just(lists)
-  claim suspect.is_in(ledger, lists) == db.is_suspected(suspect)
-
-  prove every trailer: Text {
-    night_list.is_written(lists, trailer, suspect.night) == db.was_written(trailer, suspect.night)
-  }
-
-  if not db.is_suspected(suspect) { return }
-  (walks, i) = (ledger.walks, ledger.count_before(suspect.night))
-  prove 1 <= i < walks.size - 1 and walks[i].night == suspect.night
-  prove db.has_accepted_list(walks[i - 1].night) and db.has_accepted_list(walks[i + 1].night)
-  prove every earlier: Date {
-    if db.are_next_walks(earlier, suspect.night) and ledger.has_walk(earlier) {
-      earlier == walks[i - 1].night
-    }
-  }
-
-  prove every later: Date {
-    if db.are_next_walks(suspect.night, later) and ledger.has_walk(later) {
-      later == walks[i + 1].night
-    }
-  }
-}

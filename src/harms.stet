@@ -1,5 +1,5 @@
 // What must never happen to the people who depend on the yard. These don't go by the tests in
-// rules.stet, which has them proved of every change.
+// rules.stet, which has them proved of every change, by the lemmas in state_proofs.stet.
 part of state
 
 // No list or line of its history is lost, an accepted list keeps its numbers, and nobody accepts
@@ -35,56 +35,12 @@ spec fn keeps_record(before: State, after: State, trailer: Str, night: Date) -> 
     or (before.owners.row(trailer) is some(id) and after.record(trailer, night) == id)
 }
 
-proof fn same_lists_bill_the_same(before: State, after: State) {
-  claim if have_the_same_basis(before, after) { bills_the_same(before, after) }
-
-  if not have_the_same_basis(before, after) { return }
-  prove every night: Date {
-    after.has_accepted_list(night) == before.has_accepted_list(night)
-  }
-
-  prove every trailer: Text, night: Date {
-    after.was_seen(trailer, night) == before.was_seen(trailer, night)
-  }
-
-  prove every night: Date { after.price_for(night) == before.price_for(night) }
-}
-
-spec fn have_the_same_basis(before: State, after: State) -> Bool {
-  identical((before.prices, before.opening_price), (after.prices, after.opening_price))
-    and (every trailer: Text, night: Date { keeps_record(before, after, trailer, night) })
-    and every night: Date, guard_id: Text {
-      identical(before.saved_list(night, guard_id), after.saved_list(night, guard_id))
-        or (before.saved_list(night, guard_id)?.status != :accepted
-          and after.saved_list(night, guard_id)?.status != :accepted)
-    }
-}
-
 // Once there's a first price, no night that anyone is billed for comes to cost more or less.
 spec fn charges_the_same(before: State, after: State) -> Bool {
   opaque
 
   before.opening_price is none or every trailer: Text, night: Date {
     before.billed_as(trailer, night) is none or after.price_for(night) == before.price_for(night)
-  }
-}
-
-proof fn billed_prices_stay(before: State, after: State) {
-  claim if every from: Date, later: Date {
-    if from <= later and before.has_accepted_list(later) {
-      after.prices.row(from) == before.prices.row(from)
-        and (before.opening_price is none or after.opening_price == before.opening_price)
-    }
-  } {
-    charges_the_same(before, after)
-  }
-
-  prove every night: Date {
-    if before.opening_price == after.opening_price and every from: Date {
-      if from <= night { before.prices.row(from) == after.prices.row(from) }
-    } {
-      after.price_for(night) == before.price_for(night)
-    }
   }
 }
 
@@ -100,32 +56,4 @@ spec fn keeps_closed_months(before: State, after: State) -> Bool {
     and every night: Date {
       if before.has_closed(night.year_month()) { after.price_for(night) == before.price_for(night) }
     }
-}
-
-proof fn closed_months_stay(before: State, after: State) {
-  claim if (every month: YearMonth {
-    if before.has_closed(month) {
-      identical(after.closings.row(month), before.closings.row(month))
-        and after.opening_price == before.opening_price
-    }
-  })
-      and every from: Date {
-        if before.has_closed(from.year_month()) {
-          after.prices.row(from) == before.prices.row(from)
-        }
-      } {
-    keeps_closed_months(before, after)
-  }
-
-  claim if identical(after.closings, before.closings) {
-    after.has_sound_books() == before.has_sound_books()
-  }
-
-  prove every night: Date {
-    if before.opening_price == after.opening_price and every from: Date {
-      if from <= night { before.prices.row(from) == after.prices.row(from) }
-    } {
-      after.price_for(night) == before.price_for(night)
-    }
-  }
 }

@@ -7,7 +7,7 @@ part facts
 part harms
 part rules
 part rulings
-part stay_proofs
+part state_proofs
 
 import calls
 import time { Date, YearMonth }

@@ -1,11 +1,50 @@
-// Why the stays that the code finds are those of facts.stet, with the right carriers.
+// Why the code finds what facts.stet defines, and does none of the harms in harms.stet. No code
+// runs any of this.
 part of state
 
-// All the nights of a stay belong to the same carrier, or to none.
-proof fn a_stay_is_shared(db: State, trailer: Str, one: Date, other: Date) {
-  require db.are_one_stay(trailer, one, other)
-  claim every id: Text {
-    db.belongs_to(trailer, one, id) == db.belongs_to(trailer, other, id)
+// ## What a bill depends on
+
+pub spec fn State.has_the_lists_of(self, earlier: State) -> Bool {
+  identical(@lists, earlier.lists)
+}
+
+pub spec fn State.has_the_accepted_lists_of(self, earlier: State) -> Bool {
+  every night: Date, guard_id: Text {
+    identical(@saved_list(night, guard_id), earlier.saved_list(night, guard_id))
+      or (@saved_list(night, guard_id)?.status != :accepted
+        and earlier.saved_list(night, guard_id)?.status != :accepted)
+  }
+}
+
+// A list that isn't accepted makes no difference to which nights are billed, or to whom.
+pub proof fn only_accepted_lists_count(before: State, after: State) {
+  require after.has_the_accepted_lists_of(before)
+  claim every trailer: Text, night: Date {
+    after.billed_as(trailer, night) == before.billed_as(trailer, night)
+  }
+
+  claim every trailer: Text, one: Date, other: Date {
+    after.are_one_stay(trailer, one, other) == before.are_one_stay(trailer, one, other)
+  }
+
+  claim if after.has_the_records_of(before) {
+    every trailer: Text, night: Date { after.keeps_the_owner(before, trailer, night) }
+  }
+
+  prove every night: Date {
+    after.has_accepted_list(night) == before.has_accepted_list(night)
+  }
+
+  prove every trailer: Text, night: Date {
+    after.was_seen(trailer, night) == before.was_seen(trailer, night)
+  }
+
+  prove every trailer: Text, night: Date {
+    after.billed_as(trailer, night) == before.billed_as(trailer, night)
+  }
+
+  prove every trailer: Text, one: Date, other: Date {
+    after.are_one_stay(trailer, one, other) == before.are_one_stay(trailer, one, other)
   }
 }
 
@@ -24,54 +63,16 @@ pub proof fn own_records_decide(before: State, after: State, trailer: Str, night
     after.keeps_the_owner(before, trailer, night)
   }
 
-  prove every other: Date {
-    after.has_accepted_list(other) == before.has_accepted_list(other)
-  }
-
-  prove every other: Date {
-    after.was_seen(trailer, other) == before.was_seen(trailer, other)
-  }
-
-  prove every other: Date {
-    after.billed_as(trailer, other) == before.billed_as(trailer, other)
-  }
+  only_accepted_lists_count(before, after)
 }
 
-pub spec fn State.has_the_lists_of(self, earlier: State) -> Bool {
-  identical(@lists, earlier.lists)
-}
+// ## Stays
 
-// The same lists are accepted, and the same carriers recorded.
-pub spec fn State.has_the_basis_of(self, earlier: State) -> Bool {
-  @has_the_records_of(earlier) and every night: Date, guard_id: Text {
-    identical(@saved_list(night, guard_id), earlier.saved_list(night, guard_id))
-      or (@saved_list(night, guard_id)?.status != :accepted
-        and earlier.saved_list(night, guard_id)?.status != :accepted)
-  }
-}
-
-// A list that isn't accepted makes no difference to which nights are billed, or to whom.
-pub proof fn only_accepted_lists_count(one: State, other: State) {
-  require other.has_the_basis_of(one)
-  claim every trailer: Text, night: Date {
-    other.billed_as(trailer, night) == one.billed_as(trailer, night)
-      and other.keeps_the_owner(one, trailer, night)
-  }
-
-  prove every night: Date {
-    other.has_accepted_list(night) == one.has_accepted_list(night)
-  }
-
-  prove every trailer: Text, night: Date {
-    other.was_seen(trailer, night) == one.was_seen(trailer, night)
-  }
-
-  prove every trailer: Text, night: Date {
-    other.billed_as(trailer, night) == one.billed_as(trailer, night)
-  }
-
-  prove every trailer: Text, first: Date, last: Date {
-    other.are_one_stay(trailer, first, last) == one.are_one_stay(trailer, first, last)
+// All the nights of a stay belong to the same carrier, or to none.
+proof fn a_stay_is_shared(db: State, trailer: Str, one: Date, other: Date) {
+  require db.are_one_stay(trailer, one, other)
+  claim every id: Text {
+    db.belongs_to(trailer, one, id) == db.belongs_to(trailer, other, id)
   }
 }
 
@@ -213,5 +214,91 @@ pub proof fn suggestion_agrees(db: State, user: User, owned: OwnedStays, stay: O
     }
   } by {
     prove any other in owned.of(number) { other.span.has(night) }
+  }
+}
+
+// ## Typos
+
+pub proof fn suspects_agree(db: State, ledger: Ledger, lists: [FiledList], suspect: Suspect) {
+  require db.is_whole_ledger(ledger) and db.has_just(lists)
+  claim suspect.is_in(ledger, lists) == db.is_suspected(suspect)
+
+  prove every trailer: Text {
+    night_list.is_written(lists, trailer, suspect.night) == db.was_written(trailer, suspect.night)
+  }
+
+  if not db.is_suspected(suspect) { return }
+  (walks, i) = (ledger.walks, ledger.count_before(suspect.night))
+  prove 1 <= i < walks.size - 1 and walks[i].night == suspect.night
+  prove db.has_accepted_list(walks[i - 1].night) and db.has_accepted_list(walks[i + 1].night)
+  prove every earlier: Date {
+    if db.are_next_walks(earlier, suspect.night) and ledger.has_walk(earlier) {
+      earlier == walks[i - 1].night
+    }
+  }
+
+  prove every later: Date {
+    if db.are_next_walks(suspect.night, later) and ledger.has_walk(later) {
+      later == walks[i + 1].night
+    }
+  }
+}
+
+// ## Harms
+
+proof fn same_lists_bill_the_same(before: State, after: State) {
+  claim if after.has_the_accepted_lists_of(before)
+      and identical((before.prices, before.opening_price), (after.prices, after.opening_price))
+      and every trailer: Text, night: Date { keeps_record(before, after, trailer, night) } {
+    bills_the_same(before, after)
+  }
+
+  if after.has_the_accepted_lists_of(before) { only_accepted_lists_count(before, after) }
+}
+
+proof fn billed_prices_stay(before: State, after: State) {
+  claim if every from: Date, later: Date {
+    if from <= later and before.has_accepted_list(later) {
+      after.prices.row(from) == before.prices.row(from)
+        and (before.opening_price is none or after.opening_price == before.opening_price)
+    }
+  } {
+    charges_the_same(before, after)
+  }
+
+  prove every night: Date {
+    if before.opening_price == after.opening_price and every from: Date {
+      if from <= night { before.prices.row(from) == after.prices.row(from) }
+    } {
+      after.price_for(night) == before.price_for(night)
+    }
+  }
+}
+
+proof fn closed_months_stay(before: State, after: State) {
+  claim if (every month: YearMonth {
+    if before.has_closed(month) {
+      identical(after.closings.row(month), before.closings.row(month))
+        and after.opening_price == before.opening_price
+    }
+  })
+      and every from: Date {
+        if before.has_closed(from.year_month()) {
+          after.prices.row(from) == before.prices.row(from)
+        }
+      } {
+    keeps_closed_months(before, after)
+  }
+
+  claim if identical(after.closings, before.closings) {
+    after.has_sound_books() == before.has_sound_books()
+  }
+
+  prove every night: Date {
+    if before.opening_price == after.opening_price and every from: Date {
+      if from <= night { before.prices.row(from) == after.prices.row(from) }
+    } {
+      after.price_for(night) == before.price_for(night)
+    }
   }
 }
