@@ -55,6 +55,38 @@ test "a name or a date is still found just as it's written, with or without a nu
   })
 }
 
+test "a search that's one row's number finds the others only by a name or a date in digits"
+    with test_tabs {
+  play(() => {
+    crew = Crew()
+    crew.walk(27, ["53012, FEB27, INTHE1"])
+    crew.assign(["53012"], crew.add_carrier("Norte").id)
+    tab = crew.manager.open_tab("/trailers")
+    expect found(tab, "Feb 27") == ["FEB27"] and found(tab, "in the") == ["INTHE1"]
+    expect found(tab, "Feb 27,") == ["53012", "FEB27", "INTHE1"]
+    crew.walk(28, ["NORTE2027"])
+    scenarios.wait(5s)
+    expect found(tab, "norte 2027") == ["53012", "NORTE2027"]
+  })
+}
+
+test "a decision is found by its manager or its night, though that's another's number"
+    with test_tabs {
+  play(() => {
+    crew = Crew()
+    crew.walk(25, ["YARD1, 502261", "YARD7, 502267", "YARD1, 502261"])
+    for question in crew.manager.send(Server.typos.questions()) {
+      crew.manager.send(Server.typos.decide(question.suspect, :kept_apart))
+    }
+
+    tab = crew.manager.open_tab("/typos")
+    for (search, count) in [("02-26", 2), ("ya rd", 2), ("yard-7", 1), ("yard 1", 1)] {
+      tab.type("Search", search)
+      expect tab.count(css(".outcome")) == count
+    }
+  })
+}
+
 test "a stay that a search has found can be assigned" with test_tabs {
   play(() => {
     crew = Crew()
