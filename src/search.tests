@@ -87,6 +87,16 @@ test "a decision is found by its manager or its night, though that's another's n
   })
 }
 
+test "a number is found whatever its carrier's name has in it" with test_tabs {
+  play(() => {
+    crew = Crew()
+    crew.walk(28, ["TX4821"])
+    name = each(" Norte  Sur ", "Norte\tSur\r\n", "Norte\u{a0}", "Peñón", "2027", "true")
+    crew.assign(["TX4821"], crew.manager.send(Server.carriers.add(name)))
+    expect found(crew.manager.open_tab("/trailers"), "tx-48") == ["TX4821"]
+  })
+}
+
 test "a stay that a search has found can be assigned" with test_tabs {
   play(() => {
     crew = Crew()

@@ -29,7 +29,7 @@ pub view NightChart(chart: Chart, is_manager: Bool) {
       searchable: false,
     ),
   ]
-  live search = trailer_search.over(chart.rows, row => [row.number], row => row.carrier)
+  live search = trailer_search.over(chart.rows, row => [row.number], row => [row.carrier], @columns)
   live table = data_table.table(
     @search.rows,
     it => "{it.row.number} {it.row.carrier_id else ""}",

@@ -29,7 +29,8 @@ view TrailersScreen(edit unassigned: Bool = false) at "/trailers" in Shell {
   live search = trailer_search.over(
     @shown,
     it => [it.number],
-    it => "{it.carrier} {it.first_seen} {it.last_seen}",
+    it => [it.carrier, "{it.first_seen}", "{it.last_seen}"],
+    @columns,
   )
   live table = data_table.table(
     @search.rows,

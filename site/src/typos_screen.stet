@@ -134,7 +134,8 @@ view DecisionTable(decisions: List<Decision>) {
   live search = trailer_search.over(
     decisions,
     it => [it.suspect.written, it.suspect.missing],
-    it => "{it.manager} {it.suspect.night}",
+    it => ["{it.suspect.night}", it.manager],
+    @columns,
   )
   live table = data_table.table(
     @search.rows,
