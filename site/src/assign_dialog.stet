@@ -5,7 +5,7 @@ import ../../share/wording { span_name }
 import ../../src/carriers
 import ../../src/ownership { OwnedStay }
 import ../../src/trailers
-import ./list_parts { stay_count }
+import ./night_parts { stay_count }
 
 // It's offered for an unassigned stay too, which may have records that disagree.
 const no_carrier = "none"

@@ -1,17 +1,9 @@
 // What the guards' and the manager's screens of lists share.
 import locale
-import time { Date }
 import ../../src/list_history { HistoryLine, Signature }
 import ../../src/night_list { Status }
 
-// As in "Sun, Feb 28".
-pub fn night_name(night: Date) -> Text {
-  "{locale.date(night, :short_weekday)}, {locale.date(night, :month_and_day)}"
-}
-
 pub fn trailer_count(count: Int) -> Text { count.with_noun("trailer", "trailers") }
-
-pub fn stay_count(count: Int) -> Text { count.with_noun("stay", "stays") }
 
 pub view StatusBadge(status: Status) {
   <span

@@ -5,7 +5,8 @@ import extra/data_table { DataTable, FilterOption }
 import ../../src/night_list { Status }
 import ../../src/reviews { ListSummary }
 import ./layout { Shell }
-import ./list_parts { night_name, StatusBadge, trailer_count }
+import ./list_parts { StatusBadge, trailer_count }
+import ./night_parts { night_name }
 
 view ListsScreen() at "/lists" in Shell {
   live lists = await Server.reviews.all()

@@ -2,7 +2,7 @@
 import locale
 import extra/data_table
 import ../../src/yard { Chart, ChartNight, ChartRow, Mark }
-import ./list_parts { night_name }
+import ./night_parts { night_name }
 import ./trailer_search
 
 pub view NightChart(chart: Chart, is_manager: Bool) {

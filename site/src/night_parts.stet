@@ -1,9 +1,26 @@
-// How nights are counted, on every screen that shows stays.
+// How nights and stays are named and counted, on every screen that shows them.
 import icons { Icon }
 import locale
+import time { Date }
 import ../../src/stays { Tally }
+import ../../src/trailers { Trailer }
+
+// As in "Sun, Feb 28".
+pub fn night_name(night: Date) -> Text {
+  "{locale.date(night, :short_weekday)}, {locale.date(night, :month_and_day)}"
+}
 
 pub fn night_count(count: Int) -> Text { count.with_noun("night", "nights") }
+
+pub fn stay_count(count: Int) -> Text { count.with_noun("stay", "stays") }
+
+pub view Whereabouts(trailer: Trailer) {
+  if trailer.is_in_yard {
+    <span class="badge success">"In the yard"</span>
+  } else {
+    <span class="badge">"Gone"</span>
+  }
+}
 
 // Two figures for a list of stats.
 pub view TallyStats(tally: Tally) {

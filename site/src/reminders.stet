@@ -2,7 +2,7 @@
 import icons { Icon }
 import ../../share/wording { month_name }
 import ../../src/to_do
-import ./list_parts { stay_count }
+import ./night_parts { stay_count }
 
 pub view Reminders() {
   live counts = Server.to_do.counts()

@@ -5,7 +5,8 @@ import time { Date }
 import widgets/toasts
 import ../../src/reviews { Comparison, Review }
 import ./layout { Shell }
-import ./list_parts { History, night_name, Plates, Signed, StatusBadge }
+import ./list_parts { History, Plates, Signed, StatusBadge }
+import ./night_parts { night_name }
 import ./return_dialog { ReturnDialog }
 
 view ReviewScreen(night: Date, guard_id: Text) at "/lists/{night}/{guard_id}" in Shell {

@@ -3,7 +3,8 @@ import icons { Icon }
 import locale
 import ../../src/rounds { Round }
 import ./layout { Shell }
-import ./list_parts { night_name, StatusBadge, trailer_count }
+import ./list_parts { StatusBadge, trailer_count }
+import ./night_parts { night_name }
 
 const usual_night_count = 7
 

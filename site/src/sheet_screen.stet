@@ -10,7 +10,8 @@ import widgets/toasts
 import ../../share/trailer_number { Reading }
 import ../../src/rounds { Sheet }
 import ./layout { Field, Shell }
-import ./list_parts { History, night_name, Plates, StatusBadge, trailer_count }
+import ./list_parts { History, Plates, StatusBadge, trailer_count }
+import ./night_parts { night_name }
 
 view SheetScreen(night: Date) at "/rounds/{night}" in Shell {
   live own = await Server.rounds.one(night)

@@ -8,9 +8,7 @@ import ../../src/spans { Span }
 import ../../src/timeline { StayStory, Stretch }
 import ./assign_dialog { AssignDialog }
 import ./layout { Shell }
-import ./list_parts { night_name }
-import ./night_parts { night_count, TallyStats, total_of }
-import ./trailers_screen { Whereabouts }
+import ./night_parts { night_count, night_name, TallyStats, total_of, Whereabouts }
 
 view TimelineScreen(number: Text) at "/trailers/{number}" in Shell {
   live me = await Server.account.me()

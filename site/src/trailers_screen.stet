@@ -8,7 +8,7 @@ import ../../src/spans { Span }
 import ../../src/trailers { Proposal, Trailer }
 import ./assign_dialog { AssignDialog }
 import ./layout { Shell }
-import ./list_parts { stay_count }
+import ./night_parts { stay_count, Whereabouts }
 import ./trailer_search
 
 view TrailersScreen(edit unassigned: Bool = false) at "/trailers" in Shell {
@@ -143,11 +143,3 @@ const places: List<FilterOption> = [
   FilterOption { value: "true", label: "In the yard" },
   FilterOption { value: "false", label: "Gone" },
 ]
-
-pub view Whereabouts(trailer: Trailer) {
-  if trailer.is_in_yard {
-    <span class="badge success">"In the yard"</span>
-  } else {
-    <span class="badge">"Gone"</span>
-  }
-}

@@ -8,7 +8,7 @@ import ../../src/night_list { Verdict }
 import ../../src/suspects { Suspect }
 import ../../src/typos { Candidate, Decision, Question }
 import ./layout { Shell }
-import ./list_parts { night_name }
+import ./night_parts { night_name }
 import ./trailer_search
 
 view TyposScreen() at "/typos" in Shell {

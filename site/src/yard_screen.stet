@@ -5,9 +5,8 @@ import ../../share/wording { span_name }
 import ../../src/account
 import ../../src/yard { Chart }
 import ./layout { Shell }
-import ./list_parts { night_name }
 import ./night_chart { NightChart }
-import ./night_parts { Arrows, TallyStats, total_of }
+import ./night_parts { Arrows, night_name, TallyStats, total_of }
 import ./reminders { Reminders }
 
 view YardScreen(edit through: Date? = none) at "/yard" in Shell {
