@@ -2,7 +2,7 @@
 import calls { Edit, Seen }
 import server/access_test { Customer }
 import server/request_search
-import server/scenarios { TestClient, anonymous }
+import server/scenarios { anonymous }
 import server/two_worlds
 import ./main { play }
 import ./ownership { OwnedStay }

@@ -1,16 +1,14 @@
 import calls { Edit, Seen }
 import tasks
 import test_tabs { css, open_tab }
-import server/scenarios {
-  Checkpoint, PeerResponse, anonymous, checkpoint, kill, set_peer, start, wait,
-}
+import server/scenarios { PeerResponse, anonymous, checkpoint, kill, set_peer, start, wait }
 import ./carriers
 import ./main { play, play_upgraded }
 import ./people { Position }
 import ./reset
 import ./rounds { Sheet }
 import ./scene { Crew, Yard, february, told, usual_yard }
-import ./scene_people { Letter, invite, invited, mail_since, sign_in_by_form, signed_in }
+import ./scene_people { Letter, invite, invited, mail_since, sign_in_by_form }
 
 with scenarios
 

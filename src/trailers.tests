@@ -1,4 +1,4 @@
-import test_tabs { css }
+import test_tabs
 import server/scenarios { TestClient }
 import ./main { play }
 import ./billing
