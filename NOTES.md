@@ -61,12 +61,12 @@ None.
 ### Mail
 - Closing a month mails each carrier's statement to everyone who works for it then, in a separate mail for each. That leaves out anyone who's disabled or hasn't accepted their invitation, and a statement with no lines and no adjustments.
 - The mail is plain text, with a subject such as "Statement for February 2027: Norte". It has the three totals, the lines, the adjustments and a link to the statement. With more than 500 rows in all, it only says how many there are. Dates and amounts are written as on the screens, in American English.
-- Closing never waits for the mail, or fails because of it. A mail that can't be sent, even one that the relay refuses, is tried again until it goes, also after a restart. It's dropped if, at one of those tries, its person is disabled or no longer works for that carrier. It's sent twice if the relay takes it and its answer is lost, as in a crash.
+- Closing never waits for the mail, or fails because of it. A mail that's waiting outlasts a restart, but is dropped if, at one of its tries, its person is disabled or no longer works for that carrier. It's sent twice if the relay takes it and its answer is lost, as in a crash.
 
 ### People and carriers
 - Anyone can create an account, and is a newcomer until a manager gives them a role.
 - People can change their own names, to any name. So a list's review shows the manager each person's address beside their name.
-- An invitation is from whoever sent it last, even if the invited person's role is changed or they ask for a new link. Until it's accepted, any manager can withdraw it, which ends its link and frees its address. It's also withdrawn, for good, when its sender is disabled or given another role. Whoever does that is told the addresses, in a notice that stays until it's dismissed. An accepted account outlasts whoever invited it.
+- An invitation is from whoever sent it last, even if the invited person's role is changed or they ask for a new link. Until it's accepted, any manager can withdraw it, which ends its link and frees its address. It's also withdrawn, for good, when its sender is disabled or given another role. Whoever does that is told the addresses, in a notice that stays until it's dismissed.
 - Carriers can be renamed but not removed, and no two share a name.
 
 ### Presses from an old screen
