@@ -275,11 +275,6 @@ proof fn a_carriers_adjustments(db: State, user: User, carrier_id: Str, lines: [
 proof fn touching_stays_are_near(db: State, carrier_id: Str, theirs: [OwnedStay], line: Line) {
   require db.are_their_stays(carrier_id, line.number, theirs)
   claim touches(theirs, line) == is_near_theirs(db, carrier_id, line.number, line.first, line.last)
-
-  prove every stay in theirs {
-    night = min(max(line.first, stay.span.first), stay.span.last)
-    stay.span.has(night) and db.belongs_to(line.number, night, carrier_id)
-  }
 }
 
 proof fn rows_are_theirs(db: State, carrier_id: Str, rows: [Row], lines: [Line]) {

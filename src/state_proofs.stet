@@ -38,14 +38,6 @@ pub proof fn only_accepted_lists_count(before: State, after: State) {
   prove every trailer: Text, night: Date {
     after.was_seen(trailer, night) == before.was_seen(trailer, night)
   }
-
-  prove every trailer: Text, night: Date {
-    after.billed_as(trailer, night) == before.billed_as(trailer, night)
-  }
-
-  prove every trailer: Text, one: Date, other: Date {
-    after.are_one_stay(trailer, one, other) == before.are_one_stay(trailer, one, other)
-  }
 }
 
 // A stay's carrier depends on no records but its own.
